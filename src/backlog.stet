@@ -1,0 +1,38 @@
+// Everything that the product lead has entered, and the changes that she can make to it.
+import ./item { Id, Item }
+import ./ranking { is_well_ranked }
+
+pub type Backlog { pub readonly items: List<Item> = [] }
+  // An item never ranks above something it depends on.
+  claim is_well_ranked(@items)
+  // Everything that an item depends on is in the backlog.
+  claim every item in @items {
+    every need in item.needs {
+      any other in @items { other.id == need }
+    }
+  }
+
+pub type Refusal = id_taken(Id) | not_above(item: Id, need: Id)
+
+pub Refusal is Shown {
+  fn text(self) -> Text {
+    match self {
+      :id_taken(id) => "There are two items numbered #{id}."
+      :not_above(item, need) => "#{item} needs #{need}, which isn't ranked above it."
+    }
+  }
+}
+
+pub fn Backlog.new() -> Backlog { Backlog {} }
+
+pub fn Backlog.position(self, id: Id) -> Size? { @items.find_where(item => item.id == id) }
+
+// Puts an item at the bottom of the ranking.
+pub fn Backlog.append(edit self, take item: Item) {
+  if @position(item.id) is not none { fail Refusal.id_taken(item.id) }
+  for need in item.needs {
+    if @position(need) is none { fail Refusal.not_above(item.id, need) }
+  }
+
+  @items.push(item)
+}

@@ -1,0 +1,13 @@
+// One piece of work.
+import ./effort { Effort }
+
+// The number that an item is known by, as in #12. It stays the same when the item's rank changes.
+pub type Id = distinct Int where it >= 1
+
+pub data Item {
+  id: Id,
+  title: Text,
+  estimate: Effort = Effort {},
+  // The item's prerequisites.
+  needs: List<Id> = [],
+}

@@ -1,0 +1,50 @@
+// cutlines FILE
+//
+// Shows a ranked backlog, poured into two-week periods, and saves each change in FILE.
+import cli
+import io
+import screen_io { ScreenIo }
+import system
+import terminal
+import extra/term_ui as ui
+import ./app { App }
+import ./store
+import ./view
+
+// Plans a ranked backlog into two-week periods.
+data Options { file: cli.File }
+
+Options is cli.Cli { file as "FILE" }
+
+// How long the program has to finish after a signal such as SIGTERM.
+const time_to_stop = 5s
+
+// Takes over the terminal, runs the view until it ends, and then puts the terminal back.
+fn run_on_screen(edit app: App) -> ui.Ending {
+  (ending, received) = terminal.full_screen(time_to_stop, screen => with ScreenIo = screen.io() {
+    ui.run(edit app, (edit draft, edit provider) => with ui.View = edit provider {
+      view.show(edit draft)
+    })
+  })
+
+  // If a signal stopped the program, it exits by that signal once main has returned.
+  if received is some(signal) { Signals.exit_with_signal(signal) }
+  ending
+}
+
+fn main() -> u8 {
+  options = cli.read<Options>("cutlines") catch e { return cli.report(e) }
+  backlog = store.load(options.file.path()) catch e {
+    return io.report(1, "cutlines: can't read the backlog: {system.unquoted_line(e.reason)}")
+  }
+
+  var app = App { backlog }
+  ending = run_on_screen(edit app) catch e {
+    return io.report(1, "cutlines: can't use the terminal: {e}")
+  }
+
+  match ending {
+    :quit => 0
+    :interrupted => 130  // as a shell reports Ctrl-C
+  }
+}
