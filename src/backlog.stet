@@ -36,3 +36,20 @@ pub fn Backlog.append(edit self, take item: Item) {
 
   @items.push(item)
 }
+
+// Moves the item at `from` up or down, past everything as far as `to`. Returns the other items that
+// had to go with it, in rank order: prerequisites on the way up, and dependents on the way down.
+pub fn Backlog.move(edit self, from: Size, to: Size) -> List<Item> {
+  require from < @items.size and to < @items.size
+  claim is_permutation(@items, old @items)
+
+  if to <= from {
+    span = copy @items[to..from]
+    lifted = ranking.lift(edit @items, from, to)
+    span.filter(item => lifted.has(item.id))
+  } else {
+    span = copy @items[from + 1..to + 1]
+    passed = ranking.lower(edit @items, from, to)
+    span.filter(item => not passed.has(item.id))
+  }
+}
