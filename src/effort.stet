@@ -21,6 +21,25 @@ pub fn Effort.days(self, specialty: Specialty) -> Days {
   }
 }
 
+pub fn Effort.fits_in(self, room: Effort) -> Bool {
+  claim result == every specialty: Specialty { @days(specialty) <= room.days(specialty) }
+
+  @design <= room.design and @building <= room.building and @testing <= room.testing
+}
+
+// What's left of these days after some work. A specialty that the work overruns has none left.
+pub fn Effort.less(self, work: Effort) -> Effort {
+  claim every specialty: Specialty {
+    result.days(specialty).units == max(@days(specialty).units - work.days(specialty).units, 0)
+  }
+
+  Effort {
+    design: max(@design - work.design, 0),
+    building: max(@building - work.building, 0),
+    testing: max(@testing - work.testing, 0),
+  }
+}
+
 pub fn format_days(days: Days) -> Text { Text(days.text().without_trailing_zeros()) }
 
 expect format_days(10) == "10" and format_days(2.5) == "2.5" and format_days(0) == "0"

@@ -1,4 +1,5 @@
 // One piece of work.
+import time { Date }
 import ./effort { Effort }
 
 // The number that an item is known by, as in #12. It stays the same when the item's rank changes.
@@ -10,4 +11,6 @@ pub data Item {
   estimate: Effort = Effort {},
   // The item's prerequisites.
   needs: List<Id> = [],
+  // The item can't go in a period that ends before this.
+  not_before: Date? = none,
 }

@@ -1,6 +1,41 @@
 // Backlogs for tests.
+import time { Date }
 import ./backlog { Backlog }
+import ./effort { Days, Effort }
 import ./item { Id, Item }
+
+// The first period of each sample starts on this Monday.
+pub const monday = Date { year: 2027, month: 1, day: 4 }
+
+pub fn day(offset: Int) -> Date { monday.plus_days(offset) else panic("that's no date") }
+
+pub fn effort(design: Days, building: Days, testing: Days) -> Effort {
+  Effort { design, building, testing }
+}
+
+// Generated amounts are small, so that items often fill a period exactly.
+pub data SmallEffort { design: u8, building: u8, testing: u8 }
+
+pub fn SmallEffort.below(self, limit: u8) -> Effort {
+  effort(Days(@design % limit), Days(@building % limit), Days(@testing % limit))
+}
+
+pub data Sketch { estimate: SmallEffort, needs: List<u8>, not_before: u8? }
+
+pub fn items_from(sketches: [Sketch]) -> List<Item> {
+  var items = List<Item>()
+  for at, sketch in sketches {
+    items.push(Item {
+      id: Id(at + 1),
+      title: "Item {at + 1}",
+      estimate: sketch.estimate.below(4),
+      needs: needs_from(sketch.needs, at).map(n => Id(n)),
+      not_before: sketch.not_before.map(offset => day(offset % 50)),
+    })
+  }
+
+  items
+}
 
 pub fn ids(items: [Item]) -> List<Int> { items.map(item => Int(item.id)) }
 

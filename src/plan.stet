@@ -1,0 +1,200 @@
+// Pours ranked items into periods.
+import time { Date }
+import ./calendar { Period }
+import ./effort { Effort, Specialty }
+import ./item { Id, Item }
+import ./ranking { is_well_ranked }
+
+// Where an item goes, or why it goes nowhere.
+pub type Slot =
+  // A position in the calendar's periods.
+  | period(Size)
+  // It wouldn't fit in any coming period, even alone.
+  | too_large
+  // This prerequisite isn't in a period.
+  | waiting(Id)
+  // No period that it's allowed in has enough days left.
+  | no_room
+
+pub data Placement { item: Item, slot: Slot }
+
+pub data Plan {
+  // In rank order.
+  placements: List<Placement>,
+  // The days that each period has left.
+  room: List<Effort>,
+}
+
+// The work that these placements give a period, in hundredths of a day.
+pub spec fn load(placements: [Placement], period: Int, specialty: Specialty) -> Int {
+  placements.sum(each => {
+    if each.slot is :period(at) and at == period {
+      each.item.estimate.days(specialty).units
+    } else {
+      0
+    }
+  })
+}
+
+// Whether an item could go in a period, given where the items above it went.
+pub spec fn could_go(
+  item: Item,
+  at: Int,
+  above: [Placement],
+  periods: [Period],
+  today: Date,
+) -> Bool {
+  0 <= at < periods.size
+    and periods[at].last_day >= today
+    and (if item.not_before is some(date) { periods[at].last_day >= date })
+    and (every other in above {
+      if item.needs.has(other.item.id) { other.slot is :period(before) and before <= at }
+    })
+    and every specialty: Specialty {
+      load(above, at, specialty) + item.estimate.days(specialty).units
+        <= periods[at].days.days(specialty).units
+    }
+}
+
+pub spec fn fits_nowhere(item: Item, periods: [Period], today: Date) -> Bool {
+  (any period in periods { period.last_day >= today }) and every period in periods {
+    period.last_day < today or not item.estimate.fits_in(period.days)
+  }
+}
+
+pub spec fn is_right_slot(
+  item: Item,
+  slot: Slot,
+  above: [Placement],
+  periods: [Period],
+  today: Date,
+) -> Bool {
+  (slot is :too_large) == fits_nowhere(item, periods, today)
+    and if slot is :period(at) {
+      could_go(item, at, above, periods, today)
+        and every earlier in 0..at { not could_go(item, earlier, above, periods, today) }
+    } else {
+      every at in 0..periods.size { not could_go(item, at, above, periods, today) }
+    }
+}
+
+pub fn pour(items: [Item], periods: [Period], today: Date) -> Plan {
+  proved require is_well_ranked(items)
+
+  // Every item is in the plan once, whole.
+  claim result.placements.map(each => each.item) == items
+
+  // Each goes in the earliest allowed period with room, and is left out only if there is none.
+  claim every rank, each in result.placements {
+    is_right_slot(each.item, each.slot, result.placements[..rank], periods, today)
+  }
+
+  // Nothing is planned ahead of a prerequisite, or without it.
+  claim every each in result.placements {
+    every other in result.placements {
+      if each.slot is :period(at) and each.item.needs.has(other.item.id) {
+        other.slot is :period(before) and before <= at
+      }
+    }
+  }
+
+  // No period is given more work than it has days for.
+  claim every at, period in periods {
+    every specialty: Specialty {
+      load(result.placements, at, specialty) <= period.days.days(specialty).units
+    }
+  }
+
+  claim is_room_left(result.room, result.placements, periods)
+
+  var placements = List<Placement>(), slots = Map<Id, Slot>()
+  var room = periods.map(period => period.days)
+  for rank, item in items {
+    invariant placements.map(each => each.item) == items[..rank]
+    invariant every r, each in placements {
+      is_right_slot(each.item, each.slot, placements[..r], periods, today)
+    }
+
+    invariant is_room_left(room, placements, periods)
+    invariant is_index_of(slots, placements)
+
+    slot = choose_slot(item, periods, room, slots, today)
+    prove is_right_slot(item, slot, placements, periods, today)
+    spec above = placements
+    if slot is :period(at) { room[at] = room[at].less(item.estimate) }
+    slots[item.id] = slot
+    placements.push(Placement { item, slot })
+    prove every r in 0..=rank { placements[..r] == above[..r] }
+  }
+
+  Plan { placements, room }
+}
+
+pub spec fn is_room_left(room: [Effort], placements: [Placement], periods: [Period]) -> Bool {
+  room.size == periods.size and every at, period in periods {
+    every specialty: Specialty {
+      load(placements, at, specialty) + room[at].days(specialty).units
+        == period.days.days(specialty).units
+    }
+  }
+}
+
+spec fn is_index_of(slots: Map<Id, Slot>, placements: [Placement]) -> Bool {
+  (every each in placements { slots.get(each.item.id) == each.slot }) and every id, _ in slots {
+    any each in placements { each.item.id == id }
+  }
+}
+
+// `slots` says where the items above this one went.
+fn choose_slot(
+  item: Item,
+  periods: [Period],
+  room: [Effort],
+  slots: Map<Id, Slot>,
+  today: Date,
+) -> Slot {
+  require room.size == periods.size
+  claim every above: List<Placement> {
+    if is_room_left(room, above, periods) and is_index_of(slots, above) {
+      is_right_slot(item, result, above, periods, today)
+    }
+  }
+
+  if is_too_large(item, periods, today) { return :too_large }
+
+  var earliest = 0
+  for seen, need in item.needs {
+    invariant every id in item.needs[..seen] {
+      if slots.get(id) is some(found) { found is :period(p) and p <= earliest }
+    }
+
+    invariant earliest == 0
+      or any id in item.needs { slots.get(id) is some(:period(p)) and p == earliest }
+
+    slot = slots.get(need) else continue
+    :period(at) = slot else return :waiting(need)
+    earliest = max(earliest, at)
+  }
+
+  for at in earliest..periods.size {
+    invariant every p in earliest..at {
+      not (item.estimate.fits_in(room[p]) and is_open(periods[p], item, today))
+    }
+
+    if item.estimate.fits_in(room[at]) and is_open(periods[at], item, today) { return :period(at) }
+  }
+
+  :no_room
+}
+
+// With no coming periods, there's nothing to measure an item against.
+fn is_too_large(item: Item, periods: [Period], today: Date) -> Bool {
+  claim result == fits_nowhere(item, periods, today)
+
+  periods.any(period => period.last_day >= today)
+    and not periods.any(period => period.last_day >= today and item.estimate.fits_in(period.days))
+}
+
+fn is_open(period: Period, item: Item, today: Date) -> Bool {
+  period.last_day >= today and period.last_day >= (item.not_before else today)
+}
