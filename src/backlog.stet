@@ -1,8 +1,9 @@
 // Everything that the product lead has entered, and the changes that she can make to it.
+import ./calendar { Calendar }
 import ./item { Id, Item }
 import ./ranking { is_well_ranked }
 
-pub type Backlog { pub readonly items: List<Item> = [] }
+pub type Backlog { pub readonly items: List<Item> = [], pub calendar: Calendar }
   // An item never ranks above something it depends on.
   claim is_well_ranked(@items)
   // Everything that an item depends on is in the backlog.
@@ -23,7 +24,7 @@ pub Refusal is Shown {
   }
 }
 
-pub fn Backlog.new() -> Backlog { Backlog {} }
+pub fn Backlog.new(take calendar: Calendar) -> Backlog { Backlog { calendar } }
 
 pub fn Backlog.position(self, id: Id) -> Size? { @items.find_where(item => item.id == id) }
 

@@ -15,7 +15,9 @@ pub PastLastDate is Shown {
   fn text(self) -> Text { "The periods would run past the year 9999." }
 }
 
-pub fn Calendar.new(start: Date, days: [Effort] = []) -> Calendar {
+pub fn Calendar.new(start: Date) -> Calendar { Calendar { start } }
+
+pub fn Calendar.of(start: Date, days: [Effort]) -> Calendar {
   var calendar = Calendar { start }
   for each in days { calendar.add_period(each) }
   calendar
@@ -28,9 +30,9 @@ pub fn Calendar.add_period(edit self, days: Effort) {
 }
 
 test "periods last fourteen days, and follow each other" {
-  calendar = Calendar.new(Date { year: 2028, month: 2, day: 14 }, [Effort {}, Effort {}])
+  calendar = Calendar.of(Date { year: 2028, month: 2, day: 14 }, [Effort {}, Effort {}])
   expect calendar.periods.map(period => "{period.first_day} {period.last_day}")
     == ["2028-02-14 2028-02-27", "2028-02-28 2028-03-12"]
 }
 
-expect Calendar.new(Date { year: 9999, month: 12, day: 19 }, [Effort {}]) fails PastLastDate {}
+expect Calendar.of(Date { year: 9999, month: 12, day: 19 }, [Effort {}]) fails PastLastDate {}

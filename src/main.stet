@@ -6,23 +6,39 @@ import io
 import screen_io { ScreenIo }
 import system
 import terminal
+import time { Date }
+import zone { Zone }
 import extra/term_ui as ui
 import ./app { App }
 import ./store
 import ./view
 
 // Plans a ranked backlog into two-week periods.
-data Options { file: cli.File }
+data Options {
+  file: cli.File,
+  today: Date?,  // plan as if it were this day, such as 2027-01-06
+}
 
-Options is cli.Cli { file as "FILE" }
+Options is cli.Cli { file as "FILE", today as "--today DATE" }
 
 // How long the program has to finish after a signal such as SIGTERM.
 const time_to_stop = 5s
 
+// Where today's date comes from.
+type Today = fixed(Date) | by_clock(Zone)
+
+fn Today.date(self) -> Date {
+  match self {
+    :fixed(date) => date
+    :by_clock(local) => local.to_local(Clock.now()).date
+  }
+}
+
 // Takes over the terminal, runs the view until it ends, and then puts the terminal back.
-fn run_on_screen(edit app: App) -> ui.Ending {
+fn run_on_screen(edit app: App, today: Today) -> ui.Ending {
   (ending, received) = terminal.full_screen(time_to_stop, screen => with ScreenIo = screen.io() {
     ui.run(edit app, (edit draft, edit provider) => with ui.View = edit provider {
+      if ui.every("date", 1m) { draft.set_today(today.date()) }
       view.show(edit draft)
     })
   })
@@ -34,12 +50,18 @@ fn run_on_screen(edit app: App) -> ui.Ending {
 
 fn main() -> u8 {
   options = cli.read<Options>("cutlines") catch e { return cli.report(e) }
-  backlog = store.load(options.file.path()) catch e {
+  today: Today = if options.today is some(date) {
+    :fixed(date)
+  } else {
+    :by_clock(zone.local(system.time_zone()) catch e { return io.report(2, "cutlines: {e}") })
+  }
+
+  backlog = store.load(options.file.path(), today.date()) catch e {
     return io.report(1, "cutlines: can't read the backlog: {system.unquoted_line(e.reason)}")
   }
 
-  var app = App { backlog }
-  ending = run_on_screen(edit app) catch e {
+  var app = App.new(backlog, today.date())
+  ending = run_on_screen(edit app, today) catch e {
     return io.report(1, "cutlines: can't use the terminal: {e}")
   }
 

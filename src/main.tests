@@ -14,7 +14,8 @@ with Env = FakeEnv { vars: Map(), arguments: ["backlog.json"] },
 test "q quits, and the terminal is put back" {
   // If the q were lost, the program would rightly keep running.
   run_as_written()
-  Fs.files["backlog.json"] = copy `{"items": [{"id": 1, "title": "Sign-in"}]}`.bytes
+  Fs.files["backlog.json"] =
+    copy `{"start": "2027-01-04", "items": [{"id": 1, "title": "Sign-in"}]}`.bytes
   Stdin.after(2s, "q")
   expect main() == 0 and Terminal.mode is :normal
   expect Stdout.out.contains("Sign-in")

@@ -1,6 +1,7 @@
 // Backlogs for tests.
 import time { Date }
 import ./backlog { Backlog }
+import ./calendar { Calendar }
 import ./effort { Days, Effort }
 import ./item { Id, Item }
 
@@ -41,7 +42,7 @@ pub fn ids(items: [Item]) -> List<Int> { items.map(item => Int(item.id)) }
 
 // The items are numbered from 1, and each has the given prerequisites.
 pub fn backlog_needing(needs: [List<Int>]) -> Backlog {
-  var backlog = Backlog.new()
+  var backlog = Backlog.new(Calendar.new(monday))
   for at, numbers in needs {
     backlog.append(Item { id: Id(at + 1), title: "Item {at + 1}", needs: numbers.map(n => Id(n)) })
   }
@@ -56,4 +57,17 @@ pub fn needs_from(picks: [u8], at: Size) -> List<Int> {
   } else {
     Set.of(picks.first_items(2).map(pick => Int(pick) % at + 1)).keys()
   }
+}
+
+// Three periods of 4, 10 and 5 days. #1 and #2 fill the first, #3 and #4 the second, and #5 goes in
+// the third. #6 is too large.
+pub fn shop() -> Backlog {
+  var backlog = Backlog.new(Calendar.of(monday, List.filled(3, effort(4, 10, 5))))
+  backlog.append(Item { id: 1, title: "Checkout", estimate: effort(2, 5, 2) })
+  backlog.append(Item { id: 2, title: "Gift cards", estimate: effort(1, 5, 2) })
+  backlog.append(Item { id: 3, title: "Search", estimate: effort(2, 8, 3) })
+  backlog.append(Item { id: 4, title: "Audit log", estimate: effort(0, 2, 1) })
+  backlog.append(Item { id: 5, title: "Export", estimate: effort(1, 3, 0.5), needs: [4] })
+  backlog.append(Item { id: 6, title: "Rewrite", estimate: effort(3, 40, 5) })
+  backlog
 }

@@ -1,14 +1,56 @@
 // What the screen shows, and what each key does.
 import extra/term_ui as ui
-import ./app { App }
+import extra/tui { Style }
+import ./app { App, Tab }
+import ./item { Item }
+import ./rows { muted }
+import ./words
 
 // This runs again after every key, so the state is changed only inside a handler.
 pub fn show(edit app: App) {
-  items = app.backlog.items
-  app.selected = ui.list("items", items.size, app.selected, at => {
-    ui.label("{at + 1}  #{items[at].id} {items[at].title}")
-  })
-
+  tab_bar(edit app)
+  app.selected = rows.show(app)
+  ui.separator()
+  ui.column(height: :fixed(2), () => details(app))
   if ui.is_pressed(:char('q'), help: "quit") { ui.quit() }
   ui.key_help()
+}
+
+fn tab_bar(edit app: App) {
+  ui.row(gap: 2, () => {
+    for at, tab in Tab.all {
+      ui.row(() => {
+        style = if tab == app.tab { Style { bold: true, underline: true } } else { muted }
+        ui.label("{at + 1} {tab.title}", style: style)
+        if ui.is_clicked() or ui.is_pressed(:char(Char(u8('1' + at)))) { app.open_tab(tab) }
+      })
+    }
+  })
+}
+
+// Two lines about the selected row.
+fn details(app: App) {
+  board = app.board.value
+  match app.selected_row() else return {
+    :ranked(rank) => {
+      each = board.plan.placements[rank]
+      ui.label(item_summary(each.item))
+      ui.label(words.explain_slot(board, each), style: rows.slot_style(each.slot))
+    }
+    :period(at) => {
+      ui.label(words.period_title(board, at))
+      ui.label(
+        "Each specialty shows the days that are taken, out of those available.",
+        style: muted,
+      )
+    }
+    :last_line => ui.label("The items below this line have no place in the coming periods.")
+  }
+}
+
+fn item_summary(item: Item) -> Text {
+  var summary = "#{item.id} {item.title}"
+  if not item.needs.is_empty() { summary += " · needs {words.id_list(item.needs)}" }
+  if item.not_before is some(date) { summary += " · not before {words.date(date)}" }
+  summary
 }

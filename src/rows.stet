@@ -1,0 +1,105 @@
+// Draws the list of items and cut lines.
+import extra/term_ui as ui
+import extra/tui { Style }
+import ./app { App }
+import ./board { Board }
+import ./effort { Effort, Specialty, format_days }
+import ./item { Item }
+import ./plan { Slot }
+import ./words
+
+pub const muted = Style { dim: true }
+pub const alarm = Style { color: :red, bold: true }
+pub const caution = Style { color: :yellow }
+const line_style = Style { color: :cyan, bold: true }
+
+const status_width = 10
+
+// The widths of the columns that depend on the backlog.
+data Widths { rank: Size, id: Size, days: Size }
+
+fn measure(board: Board) -> Widths {
+  var days = "Design".size
+  for at in 0..board.backlog.calendar.periods.size {
+    for specialty in Specialty.all { days = max(days, words.usage(board, at, specialty).size) }
+  }
+
+  highest_id = board.backlog.items.max_by(item => item.id)?.id else 1
+  Widths {
+    rank: max("{board.backlog.items.size}".size, "Rank".size),
+    id: "#{highest_id}".size,
+    days,
+  }
+}
+
+// Returns the position of the selected row.
+pub fn show(app: App) -> Size {
+  widths = measure(app.board.value)
+  ui.row(gap: 1, style: muted, () => {
+    ui.label("Rank", align: :right, width: :fixed(widths.rank))
+    ui.label("Item", width: :fill)
+    day_cells(widths, (specialty, width) => ui.label(specialty.title, align: :right, width: width))
+    ui.label(" Period", width: :fixed(status_width + 1))
+  })
+
+  ui.list("rows", app.rows.size, app.selected, at => match app.rows[at] {
+    :period(period) => period_line(app.board.value, period, widths)
+    :last_line => cut_line("Not in any period", Style { color: :magenta, bold: true })
+    :ranked(rank) => ranked_item(app, rank, widths)
+  })
+}
+
+fn day_cells(widths: Widths, cell: fn(Specialty, ui.Length)) {
+  for specialty in Specialty.all { cell(specialty, :fixed(widths.days)) }
+}
+
+fn cut_line(title: Str, style: Style) {
+  ui.row(width: :fill, style: style, () => {
+    ui.label("━━ {title} ")
+    ui.with_size(height: :fixed(1), (columns, _) => ui.label("━".repeat(columns)))
+  })
+}
+
+fn period_line(board: Board, at: Size, widths: Widths) {
+  ui.row(gap: 1, () => {
+    cut_line(words.period_title(board, at), line_style)
+    day_cells(widths, (specialty, width) => {
+      is_full = board.plan.room[at].days(specialty) == 0
+      style = if is_full { Style { ..caution, bold: true } } else { line_style }
+      ui.label(words.usage(board, at, specialty), style: style, align: :right, width: width)
+    })
+
+    is_under_way = board.period(at).first_day <= board.today
+    ui.label(if is_under_way { " now" } else { "" }, style: line_style, width: :fixed(status_width))
+  })
+}
+
+fn ranked_item(app: App, rank: Size, widths: Widths) {
+  each = app.board.plan.placements[rank]
+  ui.row(gap: 1, () => {
+    ui.label("{rank + 1}", style: muted, align: :right, width: :fixed(widths.rank))
+    item_cells(each.item, widths)
+    ui.label(
+      " {words.slot_name(each.slot)}",
+      style: slot_style(each.slot),
+      width: :fixed(status_width),
+    )
+  })
+}
+
+fn item_cells(item: Item, widths: Widths) {
+  ui.label("#{item.id}", style: muted, width: :fixed(widths.id))
+  ui.label(item.title, width: :fill)
+  day_cells(widths, (specialty, width) => {
+    days = item.estimate.days(specialty)
+    ui.label(if days == 0 { "·" } else { format_days(days) }, align: :right, width: width)
+  })
+}
+
+pub fn slot_style(slot: Slot) -> Style {
+  match slot {
+    :period(_) => Style {}
+    :too_large => alarm
+    :waiting(_) | :no_room => caution
+  }
+}

@@ -1,0 +1,45 @@
+// How the plan is put into words.
+import time { Date }
+import zone
+import ./board { Board }
+import ./effort { Specialty, format_days }
+import ./item { Id }
+import ./plan { Placement, Slot }
+
+pub fn date(day: Date) -> Text { zone.format("%-d %b %Y", day.start_of_day()) }
+
+pub fn id_list(ids: [Id]) -> Text { ids.map(id => "#{id}").join(", ") }
+
+pub fn period_name(at: Size) -> Text { "P{at + 1}" }
+
+pub fn period_title(board: Board, at: Size) -> Text {
+  period = board.period(at)
+  first_day = zone.format("%-d %b", period.first_day.start_of_day())
+  "{period_name(at)}  {first_day} – {date(period.last_day)}"
+}
+
+// The days that are taken and the days that there are, as in 7.5/10.
+pub fn usage(board: Board, at: Size, specialty: Specialty) -> Text {
+  days = board.period(at).days
+  taken = days.less(board.plan.room[at])
+  "{format_days(taken.days(specialty))}/{format_days(days.days(specialty))}"
+}
+
+pub fn slot_name(slot: Slot) -> Text {
+  match slot {
+    :period(at) => period_name(at)
+    :too_large => "TOO LARGE"
+    :waiting(_) => "waiting"
+    :no_room => "no room"
+  }
+}
+
+// Says where an item goes, or why it goes nowhere.
+pub fn explain_slot(board: Board, each: Placement) -> Text {
+  match each.slot {
+    :period(at) => "In {period_name(at)}, ready by {date(board.period(at).last_day)}."
+    :too_large => "Too large for any coming period. Split it, or add days."
+    :waiting(need) => "Waiting for #{need}, which isn't in any period."
+    :no_room => "No period that it's allowed in has room."
+  }
+}
