@@ -56,7 +56,8 @@ fn main() -> u8 {
     :by_clock(zone.local(system.time_zone()) catch e { return io.report(2, "cutlines: {e}") })
   }
 
-  backlog = store.load(options.file.path(), today.date()) catch e {
+  var file = store.File.new(options.file.path())
+  backlog = file.load(today.date()) catch e {
     return io.report(1, "cutlines: can't read the backlog: {system.unquoted_line(e.reason)}")
   }
 

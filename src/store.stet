@@ -1,5 +1,5 @@
 // The backlog's file, which is JSON.
-import io
+import file_changes { Snapshot }
 import json { Json }
 import time { Date }
 import ./backlog { Backlog }
@@ -14,6 +14,16 @@ Saved is Json { is_saved = true }
 
 pub data Unreadable { reason: Text }
 
+pub fn encode(backlog: Backlog) -> Text {
+  saved = Saved {
+    start: backlog.calendar.start,
+    periods: backlog.calendar.periods.map(period => period.days),
+    items: backlog.items,
+  }
+
+  json.pretty(json.encode(saved)) + "\n"
+}
+
 pub fn decode(bytes: [u8]) -> Backlog {
   saved = json.decode_saved<Saved>(bytes) catch e { fail Unreadable { reason: "{e}" } }
   restore(saved) catch e { fail Unreadable { reason: "{e}" } }
@@ -25,12 +35,36 @@ fn restore(saved: Saved) -> Backlog {
   backlog
 }
 
+// `last_seen` is what the file held when this program last read or wrote it.
+pub type File { path: Path, last_seen: Frozen<Snapshot> }
+
+pub fn File.new(take path: Path) -> File {
+  File { path, last_seen: Frozen.of(Snapshot { bytes: none }) }
+}
+
 // A file that doesn't exist yet holds an empty backlog.
-pub fn load(path: Path, today: Date) -> Backlog {
-  bytes = io.read(path) catch e {
-    if e.reason is :missing { return Backlog.new(Calendar.new(today)) }
-    fail Unreadable { reason: e.unquoted() }
+pub fn File.load(edit self, today: Date) -> Backlog {
+  found = file_changes.snapshot(@path) catch e { fail Unreadable { reason: e.unquoted() } }
+  backlog = if found.bytes is some(bytes) {
+    decode(bytes)
+  } else {
+    Backlog.new(Calendar.new(today))
   }
 
-  decode(bytes)
+  // This comes last, so that a file that can't be understood is never saved over.
+  @last_seen = Frozen.of(found)
+  backlog
+}
+
+pub type NotSaved = changed_elsewhere | unwritable(Text)
+
+// Replaces the file all at once, unless it has changed since it was last seen.
+pub fn File.save(edit self, backlog: Backlog) {
+  bytes = encode(backlog).into_bytes()
+  @last_seen.value.replace_if_unchanged(@path, bytes) catch e {
+    if e.reason is :changed { fail NotSaved.changed_elsewhere }
+    fail NotSaved.unwritable(e.unquoted())
+  }
+
+  @last_seen = Frozen.of(Snapshot { bytes })
 }

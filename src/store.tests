@@ -1,3 +1,10 @@
+import sim
+import system { FakeDisk }
+import tasks
+import ./samples { Sketch, SmallEffort, items_from, monday, shop }
+
+with Fs, Disk = FakeDisk.new()
+
 fn problem_with(items: Str) -> Text {
   _ = decode(`{"start": "2027-01-04", "items": ` + items + "}") catch e { return e.reason }
   "none"
@@ -27,4 +34,60 @@ test "a negative estimate or an unknown field is refused" {
   expect problem_with(`[{"id": 1, "title": "a", "estimate": {"design": -1}}]`)
     .contains("can't be negative")
   expect problem_with(`[], "owner": "Ann"`).contains("isn't known")
+}
+
+test "what's saved reads back the same" (
+  sketches: List<Sketch>,
+  sizes: List<SmallEffort>,
+  title: Text,
+) {
+  var backlog = Backlog.new(Calendar.of(monday, sizes.map(size => size.below(30))))
+  for item in items_from(sketches) { backlog.append(Item { ..item, title }) }
+  expect decode(encode(backlog)) == backlog
+}
+
+fn opened() -> File {
+  var file = File.new("backlog.json")
+  _ = file.load(monday)
+  file
+}
+
+test "a save doesn't overwrite someone else's" {
+  var mine = opened(), theirs = opened()
+  theirs.save(shop())
+  empty = Backlog.new(Calendar.new(monday))
+  expect mine.save(empty) fails :changed_elsewhere
+  expect mine.load(monday) == shop()
+  mine.save(empty)
+  mine.save(shop())
+}
+
+test "a file that has become unreadable isn't overwritten" {
+  var file = opened()
+  Fs.files["backlog.json"] = copy "half an edit".bytes
+  expect file.load(monday) fails Unreadable { .. }
+  expect file.save(shop()) fails :changed_elsewhere
+}
+
+// Returns whether the save was accepted.
+fn try_adding(number: Int) -> Bool {
+  var file = File.new("backlog.json")
+  var backlog = file.load(monday) catch _ { return false }
+  backlog.append(Item { id: item.Id(number), title: "new" })
+  file.save(backlog) catch _ { return false }
+  true
+}
+
+test "when several save at once and the disk fails, every accepted change is kept" {
+  var file = opened()
+  file.save(shop())
+  numbers = [7, 8, 9]
+  accepted = simulate(() => tasks.map(numbers, number => try_adding(number)))
+  Disk.restart(Sim.below(9))
+
+  backlog = file.load(monday)
+  expect backlog.items[..6] == shop().items
+  for at, number in numbers {
+    if accepted[at] { expect backlog.position(item.Id(number)) is not none }
+  }
 }
