@@ -3,7 +3,14 @@ import ./calendar { Calendar }
 import ./item { Id, Item }
 import ./ranking { is_well_ranked }
 
-pub type Backlog { pub readonly items: List<Item> = [], pub calendar: Calendar }
+pub type ItemCount = Int where it >= 0
+
+pub type Backlog {
+  pub readonly items: List<Item> = [],
+  pub calendar: Calendar,
+  // The highest number that an item has ever had, or 0.
+  pub readonly last_id: ItemCount = 0,
+}
   // An item never ranks above something it depends on.
   claim is_well_ranked(@items)
   // Everything that an item depends on is in the backlog.
@@ -13,20 +20,33 @@ pub type Backlog { pub readonly items: List<Item> = [], pub calendar: Calendar }
     }
   }
 
-pub type Refusal = id_taken(Id) | not_above(item: Id, need: Id)
+pub type Refusal =
+  | id_taken(Id)
+  | not_above(item: Id, need: Id)
+  | unknown(Id)
+  | circular(item: Id, need: Id)
+  | out_of_ids
 
 pub Refusal is Shown {
   fn text(self) -> Text {
     match self {
       :id_taken(id) => "There are two items numbered #{id}."
       :not_above(item, need) => "#{item} needs #{need}, which isn't ranked above it."
+      :unknown(id) => "There's no item #{id}."
+      :circular(item, need) if item == need => "An item can't need itself."
+      :circular(item, need) => "#{need} already depends on #{item}."
+      :out_of_ids => "There are no item numbers left."
     }
   }
 }
 
-pub fn Backlog.new(take calendar: Calendar) -> Backlog { Backlog { calendar } }
+pub fn Backlog.new(take calendar: Calendar, last_id: ItemCount = 0) -> Backlog {
+  Backlog { calendar, last_id }
+}
 
 pub fn Backlog.position(self, id: Id) -> Size? { @items.find_where(item => item.id == id) }
+
+pub fn Backlog.next_id(self) -> Id { Id(@last_id.checked_add(1) else fail Refusal.out_of_ids) }
 
 // Puts an item at the bottom of the ranking.
 pub fn Backlog.append(edit self, take item: Item) {
@@ -35,6 +55,7 @@ pub fn Backlog.append(edit self, take item: Item) {
     if @position(need) is none { fail Refusal.not_above(item.id, need) }
   }
 
+  @last_id = max(@last_id, Int(item.id))
   @items.push(item)
 }
 
@@ -53,4 +74,31 @@ pub fn Backlog.move(edit self, from: Size, to: Size) -> List<Item> {
     passed = ranking.lower(edit @items, from, to)
     span.filter(item => not passed.has(item.id))
   }
+}
+
+// Replaces the item that has the same id. New prerequisites that rank below it are lifted to just
+// above it. Returns the items that were lifted. If it's refused, nothing changes.
+pub fn Backlog.update(edit self, take item: Item) -> List<Item> {
+  if item.needs.has(item.id) { fail Refusal.circular(item.id, item.id) }
+  for need in item.needs { _ = @find(need) }
+
+  var draft = copy self, lifted = List<Item>()
+  for need in @items[@find(item.id)..].filter(other => item.needs.has(other.id)) {
+    carried = draft.move(draft.find(need.id), draft.find(item.id))
+    if carried.any(other => other.id == item.id) { fail Refusal.circular(item.id, need.id) }
+    lifted += carried + [need]
+  }
+
+  draft.put(draft.find(item.id), item)
+  self = draft
+  lifted
+}
+
+fn Backlog.find(self, id: Id) -> Size { @position(id) else fail Refusal.unknown(id) }
+
+fn Backlog.put(edit self, at: Size, take item: Item) {
+  require at < @items.size and @items[at].id == item.id
+  require item.needs.all(need => @items[..at].any(other => other.id == need))
+
+  @items[at] = item
 }

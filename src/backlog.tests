@@ -47,3 +47,49 @@ test "moves agree with a plain model" (picks: List<List<u8>>, moves: List<(u8, u
     expect backlog.items == before[..high] + middle + before[low..]
   }
 }
+
+fn Backlog.set_needs(edit self, number: Int, needs: [Int]) -> List<Int> {
+  ids(@update(Item { id: Id(number), title: "Changed", needs: needs.map(n => Id(n)) }))
+}
+
+test "new prerequisites are lifted above the item, in their own order" {
+  var backlog = backlog_needing([[], [], [], [], [4], []])
+  expect backlog.set_needs(2, [6, 1, 5]) == [4, 5, 6]
+  expect ids(backlog.items) == [1, 4, 5, 6, 2, 3] and backlog.items[4].title == "Changed"
+}
+
+test "a circle or an unknown prerequisite is refused, and changes nothing" {
+  before = backlog_needing([[], [], [1], [3]])
+  var backlog = copy before
+  expect backlog.set_needs(1, [2, 4]) fails :circular(1, 4)
+  expect backlog.set_needs(1, [1]) fails :circular(1, 1)
+  expect backlog.set_needs(1, [2, 9]) fails :unknown(9)
+  expect backlog == before
+}
+
+test "prerequisites are refused only if they'd make a circle" (changes: List<(u8, List<u8>)>) {
+  var backlog = backlog_needing(List.filled(7, List<Int>()))
+  for (pick, picks) in changes {
+    item = copy backlog.items[pick % 7]
+    needs = needs_from(picks, 7)
+    is_circular = backlog.items.any(other => {
+      needs.has(Int(other.id)) and (other == item or depends_on(backlog.items, other, item))
+    })
+
+    if is_circular {
+      expect backlog.set_needs(Int(item.id), needs) fails :circular(_, _)
+    } else {
+      _ = backlog.set_needs(Int(item.id), needs)
+      expect backlog.items[backlog.find(item.id)].needs == needs.map(n => Id(n))
+    }
+
+    expect ids(backlog.items).sorted() == [1, 2, 3, 4, 5, 6, 7]
+  }
+}
+
+test "a new item's number is higher than any so far" {
+  var backlog = backlog_needing([[], []])
+  expect backlog.next_id() == 3
+  backlog.append(Item { id: Id(Int.max_value()), title: "Last" })
+  expect backlog.next_id() fails :out_of_ids
+}

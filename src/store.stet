@@ -2,14 +2,20 @@
 import file_changes { Snapshot }
 import json { Json }
 import time { Date }
-import ./backlog { Backlog }
+import ./backlog { Backlog, ItemCount }
 import ./calendar { Calendar }
 import ./effort { Effort }
 import ./item { Item }
 
 // A file may have been edited by hand, so it's read into this record, and its items are then
 // entered one by one under the backlog's rules.
-data Saved { start: Date, periods: List<Effort> = [], items: List<Item> = [] }
+data Saved {
+  start: Date,
+  periods: List<Effort> = [],
+  last_id: ItemCount = 0,
+  items: List<Item> = [],
+}
+
 Saved is Json { is_saved = true }
 
 pub data Unreadable { reason: Text }
@@ -18,6 +24,7 @@ pub fn encode(backlog: Backlog) -> Text {
   saved = Saved {
     start: backlog.calendar.start,
     periods: backlog.calendar.periods.map(period => period.days),
+    last_id: backlog.last_id,
     items: backlog.items,
   }
 
@@ -30,7 +37,7 @@ pub fn decode(bytes: [u8]) -> Backlog {
 }
 
 fn restore(saved: Saved) -> Backlog {
-  var backlog = Backlog.new(Calendar.of(saved.start, saved.periods))
+  var backlog = Backlog.new(Calendar.of(saved.start, saved.periods), saved.last_id)
   for item in saved.items { backlog.append(item) }
   backlog
 }
