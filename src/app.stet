@@ -2,24 +2,33 @@
 import time { Date }
 import ./backlog { Backlog }
 import ./board { Board, Row }
+import ./form { Field, Form }
 import ./item { Id, Item }
+import ./store
 
 pub table Tab | title: Str {
   plan        | "Plan"
   ranking     | "Ranking"
 }
 
+pub type Mode = browsing | editing(Form)
+
 // The state is copied for each key, so whatever is large is Frozen.
 pub data App {
+  file: store.File,
   board: Frozen<Board>,
   tab: Tab = :plan,
   rows: Frozen<List<Row>> = Frozen.of(List<Row>()),
   // A position in `rows`, unless there are none.
   selected: Size = 0,
+  mode: Mode = :browsing,
+  // Why the last key didn't do what was asked.
+  notice: Text = "",
 }
 
-pub fn App.new(take backlog: Backlog, today: Date) -> App {
-  var app = App { board: Frozen.of(Board.new(backlog, today)) }
+pub fn App.open(take file: store.File, today: Date) -> App {
+  board = Frozen.of(Board.new(file.load(today), today))
+  var app = App { file, board }
   app.open_tab(:plan)
   app
 }
@@ -64,4 +73,69 @@ fn App.list_rows(edit self, id: Id?) {
 
 fn App.select(edit self, id: Id) {
   if @rows.find_where(row => @item_in(row)?.id == id) is some(at) { @selected = at }
+}
+
+pub fn App.add_item(edit self) { @mode = :editing(Form.for_new_item()) }
+
+pub fn App.edit_selected(edit self) {
+  item = @item_in(@selected_row() else return) else return
+  @mode = :editing(Form.for_item(item))
+}
+
+// Applies the open form and closes it. If that's refused, the form stays open and says why, and
+// this returns the field to correct, if there is one.
+pub fn App.submit(edit self) -> Field? {
+  :editing(open) = @mode else return none
+  var draft = copy @board.backlog
+  applied = open.apply(edit draft) catch e {
+    (problem, field) = match e {
+      form.Invalid(invalid) => (invalid.message, some(invalid.field))
+      backlog.Refusal(refusal) => ("{refusal}", none)
+    }
+
+    @show_problem(problem)
+    return field
+  }
+
+  @commit(draft) catch e {
+    @show_problem(e.message)
+    return none
+  }
+
+  @mode = :browsing
+  if applied.item is some(id) { @select(id) }
+  none
+}
+
+fn App.show_problem(edit self, message: Str) {
+  if edit @mode is :editing(open) { open.problem = message } else { @notice = message }
+}
+
+data NotMade { message: Text }
+
+// Every change goes through here. It takes effect only once it's in the file, so the screen never
+// shows as done what a crash would lose.
+fn App.commit(edit self, take changed: Backlog) {
+  if changed == @board.backlog { return }
+
+  @file.save(changed) catch e {
+    fail NotMade {
+      message: match e {
+        :unwritable(reason) => "Not changed, since it can't be saved: {reason}"
+        :changed_elsewhere => @reload()
+      },
+    }
+  }
+
+  @show(Frozen.of(Board.new(changed, @board.today)))
+}
+
+// Takes up what someone else has saved, and returns what to tell the user.
+fn App.reload(edit self) -> Text {
+  theirs = @file.load(@board.today) catch e {
+    return "Not changed. The file was edited elsewhere, and can't be read: {e.reason}"
+  }
+
+  @show(Frozen.of(Board.new(theirs, @board.today)))
+  "The file was changed elsewhere, and has been reloaded. Try again."
 }

@@ -94,7 +94,7 @@ pub fn Backlog.update(edit self, take item: Item) -> List<Item> {
   lifted
 }
 
-fn Backlog.find(self, id: Id) -> Size { @position(id) else fail Refusal.unknown(id) }
+pub fn Backlog.find(self, id: Id) -> Size { @position(id) else fail Refusal.unknown(id) }
 
 fn Backlog.put(edit self, at: Size, take item: Item) {
   require at < @items.size and @items[at].id == item.id

@@ -56,12 +56,10 @@ fn main() -> u8 {
     :by_clock(zone.local(system.time_zone()) catch e { return io.report(2, "cutlines: {e}") })
   }
 
-  var file = store.File.new(options.file.path())
-  backlog = file.load(today.date()) catch e {
+  var app = App.open(store.File.new(options.file.path()), today.date()) catch e {
     return io.report(1, "cutlines: can't read the backlog: {system.unquoted_line(e.reason)}")
   }
 
-  var app = App.new(backlog, today.date())
   ending = run_on_screen(edit app, today) catch e {
     return io.report(1, "cutlines: can't use the terminal: {e}")
   }

@@ -2,6 +2,7 @@
 import extra/term_ui as ui
 import extra/tui { Style }
 import ./app { App, Tab }
+import ./dialogs
 import ./item { Item }
 import ./rows { muted }
 import ./words
@@ -12,8 +13,15 @@ pub fn show(edit app: App) {
   app.selected = rows.show(app)
   ui.separator()
   ui.column(height: :fixed(2), () => details(app))
-  if ui.is_pressed(:char('q'), help: "quit") { ui.quit() }
+  browsing_keys(edit app)
   ui.key_help()
+  dialogs.form(edit app)
+}
+
+fn browsing_keys(edit app: App) {
+  if ui.is_pressed(:char('a'), help: "add") { app.add_item() }
+  if ui.is_pressed(:enter, help: "edit") { app.edit_selected() }
+  if ui.is_pressed(:char('q'), help: "quit") { ui.quit() }
 }
 
 fn tab_bar(edit app: App) {

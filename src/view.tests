@@ -1,14 +1,30 @@
 // A Session runs the view with no terminal.
+import system { FakeDisk }
 import ./backlog { Backlog }
 import ./samples { day, monday, shop }
+import ./store
 
+with Fs, Disk = FakeDisk.new()
+
+const escape = "\x1b"
+const clear = "\x15"
 const down = "\x1b[B"
 
 type Screen { app: App, session: ui.Session }
 
-fn open(backlog: Backlog) -> Screen {
-  Screen { app: App.new(backlog, monday), session: ui.Session.new((80, 24)) }
+fn reopen() -> Screen {
+  Screen {
+    app: App.open(store.File.new("backlog.json"), monday),
+    session: ui.Session.new((80, 24)),
+  }
 }
+
+fn open(backlog: Backlog) -> Screen {
+  Fs.files["backlog.json"] = store.encode(backlog).into_bytes()
+  reopen()
+}
+
+fn saved() -> Backlog { store.decode(Fs.files["backlog.json"]) }
 
 // Types the keys, and returns the screen's lines with runs of spaces and rules shortened.
 fn Screen.press(edit self, keys: Str) -> Text {
@@ -45,4 +61,35 @@ test "when a period ends, its work flows into the next" {
   screen.app.set_today(day(14))
   text = screen.press("")
   expect text.contains("1 #1 Checkout 2 5 2 P2") and not text.contains("P1")
+}
+
+test "an item that's added is planned, selected and saved" {
+  var screen = open(shop())
+  text = screen.press("aTooltips\t1\t\t1\r")
+  expect text.contains("4/4 10/10 5/5") and text.contains("7 #7 Tooltips 1 · 1 P1")
+  expect text.contains("#7 Tooltips\nIn P1") and saved().items[6].title == "Tooltips"
+}
+
+test "a mistake keeps the form open at its field, and Esc drops the form" {
+  var screen = open(shop())
+  expect screen.press(down + "\r\tx\t\t\r").contains("Give a number of days")
+  expect screen.session.focused_name() == "design"
+  expect screen.press(clear + down.repeat(3) + "1\r").contains("An item can't need itself.")
+  expect not screen.press(escape).contains("Item #1") and saved() == shop()
+}
+
+test "a change that can't be saved isn't made, and can be tried again" {
+  var screen = open(shop())
+  Fs.free_bytes = 0
+  expect screen.press("aTooltips\r").contains("Not changed") and screen.app.board.backlog == shop()
+  Fs.free_bytes = 1 << 20
+  expect screen.press("\r").contains("#7 Tooltips") and saved().items.size == 7
+}
+
+test "two people on one file both keep their changes" {
+  var mine = open(shop()), theirs = reopen()
+  _ = theirs.press("aTheirs\r")
+  expect mine.press("aMine\r").contains("changed elsewhere")
+  _ = mine.press("\r")
+  expect saved().items[6..].map(item => "{item.id} {item.title}") == ["7 Theirs", "8 Mine"]
 }

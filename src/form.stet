@@ -1,0 +1,133 @@
+// What's typed into a form, and how that changes the backlog.
+import time { Date }
+import unicode
+import ./backlog { Backlog }
+import ./calendar { Calendar, Period }
+import ./effort { Amount, Days, Effort, format_days }
+import ./item { Id, Item }
+import ./words
+
+pub table Field | label: Str    | hint: Str {
+  title         | "Title"       | ""
+  design        | "Design days" | "0"
+  building      | "Build days"  | "0"
+  testing       | "Test days"   | "0"
+  needs         | "Needs"       | "item numbers, such as 3, 7"
+  not_before    | "Not before"  | "a period or a date: P2 or 2027-01-18"
+}
+
+// Only an entry whose text differs from `initial` is applied. So if the backlog is reloaded while a
+// form is open, someone else's changes to the other fields are kept.
+pub data Entry { field: Field, initial: Text, text: Text }
+
+pub type Subject = new_item | item(Id)
+
+pub data Form { subject: Subject, title: Text, entries: List<Entry>, problem: Text = "" }
+
+pub data Invalid { field: Field, message: Text }
+
+// What a form did. `lifted` are the prerequisites that had to move up.
+pub data Applied { summary: Text, item: Id? = none, lifted: List<Item> = [] }
+
+fn entry(field: Field, text: Str) -> Entry { Entry { field, initial: text, text } }
+
+fn effort_entries(effort: Effort) -> List<Entry> {
+  [
+    (Field.design, effort.design),
+    (Field.building, effort.building),
+    (Field.testing, effort.testing),
+  ].map(((field, days)) => entry(field, if days == 0 { "" } else { format_days(days) }))
+}
+
+fn date_entry(field: Field, date: Date?) -> Entry { entry(field, date.map(day => "{day}") else "") }
+
+fn item_entries(item: Item) -> List<Entry> {
+  var entries: List<Entry> = [entry(:title, item.title)]
+  entries += effort_entries(item.estimate)
+  entries.push(entry(:needs, words.id_list(item.needs)))
+  entries.push(date_entry(:not_before, item.not_before))
+  entries
+}
+
+pub fn Form.for_new_item() -> Form {
+  Form { subject: :new_item, title: "New item", entries: item_entries(Item { id: 1, title: "" }) }
+}
+
+pub fn Form.for_item(item: Item) -> Form {
+  Form { subject: :item(item.id), title: "Item #{item.id}", entries: item_entries(item) }
+}
+
+// A refusal may leave the backlog half changed, so pass a copy.
+pub fn Form.apply(self, edit backlog: Backlog) -> Applied {
+  match @subject {
+    :new_item => {
+      var item = Item { id: backlog.next_id(), title: "" }
+      backlog.append(item)
+      @fill_item(edit item, backlog.calendar)
+      Applied { summary: "Added #{item.id}", item: item.id, lifted: backlog.update(item) }
+    }
+    :item(id) => {
+      var item = copy backlog.items[backlog.find(id)]
+      @fill_item(edit item, backlog.calendar)
+      Applied { summary: "Edited #{id}", item: id, lifted: backlog.update(item) }
+    }
+  }
+}
+
+fn Form.changed(self, field: Field) -> Str? {
+  found = try @entries.first_where(each => each.field == field and each.text != each.initial)
+  unicode.trim(found.text)
+}
+
+fn Form.fill_item(self, edit item: Item, calendar: Calendar) {
+  if @changed(:title) is some(text) { item.title = text }
+  if item.title.is_empty() {
+    fail Invalid { field: :title, message: "An item needs a title." }
+  }
+
+  @fill_effort(edit item.estimate)
+  if @changed(:needs) is some(text) { item.needs = read_ids(text) }
+  if @changed(:not_before) is some(text) {
+    item.not_before = read_date(:not_before, text, calendar, period => period.first_day)
+  }
+}
+
+fn Form.fill_effort(self, edit effort: Effort) {
+  if @changed(:design) is some(text) { effort.design = read_days(:design, text) }
+  if @changed(:building) is some(text) { effort.building = read_days(:building, text) }
+  if @changed(:testing) is some(text) { effort.testing = read_days(:testing, text) }
+}
+
+fn read_days(field: Field, text: Str) -> Days {
+  if text.is_empty() { return 0 }
+  if Amount.read(text) is some(amount) and amount >= 0 { return amount }
+  fail Invalid { field, message: "Give a number of days such as 3 or 0.25." }
+}
+
+const id_separators = ascii_set(", #")
+
+fn read_ids(text: Str) -> List<Id> {
+  var ids = List<Id>()
+  for word in text.split_in(id_separators) {
+    if word.is_empty() { continue }
+    if word.parse_digits(10) is some(number) and number >= 1 {
+      ids.push_unique(Id(number))
+    } else {
+      fail Invalid { field: :needs, message: "\"{word}\" isn't an item's number." }
+    }
+  }
+
+  ids
+}
+
+// Reads a date, or a period's name, which stands for the day that `day_of` chooses. A blank is
+// none.
+fn read_date(field: Field, text: Str, calendar: Calendar, day_of: fn(Period) -> Date) -> Date? {
+  if text.is_empty() { return none }
+  if Date.parse(text) is some(date) { return date }
+
+  number = text.upper_ascii().strip_prefix("P")?.parse_digits(10)
+    else fail Invalid { field, message: "Give a period such as P2, or a date such as 2027-01-18." }
+  day_of(calendar.periods.get(number - 1)
+    else fail Invalid { field, message: "There's no P{number}." })
+}
