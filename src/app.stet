@@ -77,9 +77,16 @@ fn App.select(edit self, id: Id) {
 
 pub fn App.add_item(edit self) { @mode = :editing(Form.for_new_item()) }
 
+pub fn App.add_period(edit self) {
+  @mode = :editing(Form.for_new_period(@board.backlog.calendar, @board.today) catch e {
+    return @show_problem("{e}")
+  })
+}
+
 pub fn App.edit_selected(edit self) {
-  item = @item_in(@selected_row() else return) else return
-  @mode = :editing(Form.for_item(item))
+  row = @selected_row() else return
+  if row is :period(at) { @mode = :editing(Form.for_period(at, @board.period(at))) }
+  if @item_in(row) is some(item) { @mode = :editing(Form.for_item(item)) }
 }
 
 // Applies the open form and closes it. If that's refused, the form stays open and says why, and
@@ -89,7 +96,7 @@ pub fn App.submit(edit self) -> Field? {
   var draft = copy @board.backlog
   applied = open.apply(edit draft) catch e {
     (problem, field) = match e {
-      form.Invalid(invalid) => (invalid.message, some(invalid.field))
+      form.Invalid(invalid) => (invalid.message, invalid.field)
       backlog.Refusal(refusal) => ("{refusal}", none)
     }
 
@@ -104,6 +111,7 @@ pub fn App.submit(edit self) -> Field? {
 
   @mode = :browsing
   if applied.item is some(id) { @select(id) }
+  if applied.period is some(at) and @rows.find(:period(at)) is some(row) { @selected = row }
   none
 }
 

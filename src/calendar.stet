@@ -9,10 +9,10 @@ pub data Period { first_day: Date, last_day: Date, days: Effort }
 
 pub type Calendar { pub readonly start: Date, pub readonly periods: List<Period> = [] }
 
-pub data PastLastDate {}
+pub data OutOfRange {}
 
-pub PastLastDate is Shown {
-  fn text(self) -> Text { "The periods would run past the year 9999." }
+pub OutOfRange is Shown {
+  fn text(self) -> Text { "The periods would fall outside the years 0 to 9999." }
 }
 
 pub fn Calendar.new(start: Date) -> Calendar { Calendar { start } }
@@ -23,16 +23,31 @@ pub fn Calendar.of(start: Date, days: [Effort]) -> Calendar {
   calendar
 }
 
-pub fn Calendar.add_period(edit self, days: Effort) {
-  first_day = @start.plus_days(@periods.size * period_length) else fail PastLastDate {}
-  last_day = first_day.plus_days(period_length - 1) else fail PastLastDate {}
+fn Calendar.add_period(edit self, days: Effort) {
+  first_day = @start.plus_days(@periods.size * period_length) else fail OutOfRange {}
+  last_day = first_day.plus_days(period_length - 1) else fail OutOfRange {}
   @periods.push(Period { first_day, last_day, days })
 }
 
-test "periods last fourteen days, and follow each other" {
-  calendar = Calendar.of(Date { year: 2028, month: 2, day: 14 }, [Effort {}, Effort {}])
-  expect calendar.periods.map(period => "{period.first_day} {period.last_day}")
-    == ["2028-02-14 2028-02-27", "2028-02-28 2028-03-12"]
+// Sets the days of the period at this position. Any periods that are missing before it are added,
+// with no days. If `first_day` isn't when it starts, all the periods move.
+pub fn Calendar.set_period(edit self, at: Size, first_day: Date, days: Effort) {
+  var all_days = @periods.map(period => period.days)
+  all_days.grow_to(at + 1, Effort {})
+  all_days[at] = days
+  start = first_day.plus_days(-at * period_length) else fail OutOfRange {}
+  self = Calendar.of(start, all_days)
 }
 
-expect Calendar.of(Date { year: 9999, month: 12, day: 19 }, [Effort {}]) fails PastLastDate {}
+pub fn Calendar.remove_last(edit self) { _ = @periods.pop() }
+
+// Returns the position and first day of the next period to enter. That skips any that have already
+// ended. The very first starts on this week's Monday.
+pub fn Calendar.next_period(self, today: Date) -> (Size, Date) {
+  if @periods.is_empty() {
+    return (0, today.plus_days(1 - today.weekday()) else fail OutOfRange {})
+  }
+
+  at = max(@periods.size, time.days_between(@start, today) / period_length)
+  (at, @start.plus_days(at * period_length) else fail OutOfRange {})
+}

@@ -14,20 +14,21 @@ pub table Field | label: Str    | hint: Str {
   testing       | "Test days"   | "0"
   needs         | "Needs"       | "item numbers, such as 3, 7"
   not_before    | "Not before"  | "a period or a date: P2 or 2027-01-18"
+  first_day     | "First day"   | "a date; changing it moves every period"
 }
 
 // Only an entry whose text differs from `initial` is applied. So if the backlog is reloaded while a
 // form is open, someone else's changes to the other fields are kept.
 pub data Entry { field: Field, initial: Text, text: Text }
 
-pub type Subject = new_item | item(Id)
+pub type Subject = new_item | item(Id) | new_period(Size, first_day: Date, Effort) | period(Size)
 
 pub data Form { subject: Subject, title: Text, entries: List<Entry>, problem: Text = "" }
 
-pub data Invalid { field: Field, message: Text }
+pub data Invalid { field: Field? = none, message: Text }
 
 // What a form did. `lifted` are the prerequisites that had to move up.
-pub data Applied { summary: Text, item: Id? = none, lifted: List<Item> = [] }
+pub data Applied { summary: Text, item: Id? = none, period: Size? = none, lifted: List<Item> = [] }
 
 fn entry(field: Field, text: Str) -> Entry { Entry { field, initial: text, text } }
 
@@ -57,6 +58,29 @@ pub fn Form.for_item(item: Item) -> Form {
   Form { subject: :item(item.id), title: "Item #{item.id}", entries: item_entries(item) }
 }
 
+fn period_entries(first_day: Date, days: Effort) -> List<Entry> {
+  effort_entries(days) + [date_entry(:first_day, first_day)]
+}
+
+// A new period is offered the same days as the last one.
+pub fn Form.for_new_period(calendar: Calendar, today: Date) -> Form {
+  (at, first_day) = calendar.next_period(today)
+  days = calendar.periods.last()?.days else Effort {}
+  Form {
+    subject: :new_period(at, first_day, days),
+    title: "Days available in the new period {words.period_name(at)}",
+    entries: period_entries(first_day, days),
+  }
+}
+
+pub fn Form.for_period(at: Size, period: Period) -> Form {
+  Form {
+    subject: :period(at),
+    title: "Days available in {words.period_name(at)}",
+    entries: period_entries(period.first_day, period.days),
+  }
+}
+
 // A refusal may leave the backlog half changed, so pass a copy.
 pub fn Form.apply(self, edit backlog: Backlog) -> Applied {
   match @subject {
@@ -71,6 +95,33 @@ pub fn Form.apply(self, edit backlog: Backlog) -> Applied {
       @fill_item(edit item, backlog.calendar)
       Applied { summary: "Edited #{id}", item: id, lifted: backlog.update(item) }
     }
+    :new_period(at, first_day, days) => {
+      if at < backlog.calendar.periods.size {
+        fail Invalid { message: "Someone else has added {words.period_name(at)}." }
+      }
+
+      @set_period(edit backlog.calendar, at, first_day, days)
+      Applied { summary: "Added {words.period_name(at)}", period: at }
+    }
+    :period(at) => {
+      period = backlog.calendar.periods.get(at)
+        else fail Invalid { message: "Someone else has removed {words.period_name(at)}." }
+      @set_period(edit backlog.calendar, at, period.first_day, period.days)
+      Applied { summary: "Edited {words.period_name(at)}", period: at }
+    }
+  }
+}
+
+fn Form.set_period(self, edit calendar: Calendar, at: Size, old_first_day: Date, old_days: Effort) {
+  var first_day = old_first_day, days = old_days
+  @fill_effort(edit days)
+  if @changed(:first_day) is some(text) {
+    first_day = Date.parse(text)
+      else fail Invalid { field: :first_day, message: "Give a date such as 2027-01-18." }
+  }
+
+  calendar.set_period(at, first_day, days) catch e {
+    fail Invalid { field: :first_day, message: "{e}" }
   }
 }
 

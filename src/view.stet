@@ -2,6 +2,7 @@
 import extra/term_ui as ui
 import extra/tui { Style }
 import ./app { App, Tab }
+import ./board { Board }
 import ./dialogs
 import ./item { Item }
 import ./rows { muted }
@@ -9,10 +10,19 @@ import ./words
 
 // This runs again after every key, so the state is changed only inside a handler.
 pub fn show(edit app: App) {
+  ui.intercept_keys(_ => {
+    app.notice.clear()
+    false
+  })
+
   tab_bar(edit app)
   app.selected = rows.show(app)
+  if next_step(app.board.value) is some(hint) { ui.text(hint, style: rows.caution) }
   ui.separator()
-  ui.column(height: :fixed(2), () => details(app))
+  ui.column(height: :fixed(2), () => {
+    if app.notice.is_empty() { details(app) } else { ui.text(app.notice, style: rows.alarm) }
+  })
+
   browsing_keys(edit app)
   ui.key_help()
   dialogs.form(edit app)
@@ -20,6 +30,7 @@ pub fn show(edit app: App) {
 
 fn browsing_keys(edit app: App) {
   if ui.is_pressed(:char('a'), help: "add") { app.add_item() }
+  if ui.is_pressed(:char('n'), help: "new period") { app.add_period() }
   if ui.is_pressed(:enter, help: "edit") { app.edit_selected() }
   if ui.is_pressed(:char('q'), help: "quit") { ui.quit() }
 }
@@ -34,6 +45,17 @@ fn tab_bar(edit app: App) {
       })
     }
   })
+}
+
+// Says what's missing before there can be a plan.
+fn next_step(board: Board) -> Str? {
+  if not board.backlog.calendar.periods.any(period => period.last_day >= board.today) {
+    "There are no coming periods. Press n to enter the team's days for one."
+  } else if board.backlog.items.is_empty() {
+    "There's no work yet. Press a to add an item."
+  } else {
+    none
+  }
 }
 
 // Two lines about the selected row.

@@ -93,3 +93,31 @@ test "two people on one file both keep their changes" {
   _ = mine.press("\r")
   expect saved().items[6..].map(item => "{item.id} {item.title}") == ["7 Theirs", "8 Mine"]
 }
+
+test "a new file is led to its first period and item" {
+  var screen = reopen()
+  expect screen.press("").contains("Press n") and not Fs.files.has("backlog.json")
+  expect screen.press("n4\t10\t5\r").contains("Press a")
+  expect screen.press("n\r")
+    .contains("P1 4 Jan – 17 Jan 2027 0/4 0/10 0/5 now\nP2 18 Jan – 31 Jan 2027 0/4 0/10 0/5")
+}
+
+test "fewer days in a period redraw its line" {
+  var screen = open(shop())
+  text = screen.press("\r\t" + clear + "7.5\r")
+  expect text.contains("2/4 7/7.5 3/5 now\n1 #1 Checkout 2 5 2 P1\n4 #4 Audit log · 2 1 P1\nP2")
+}
+
+test "changing a period's first day moves them all" {
+  var screen = open(shop())
+  to_first_day = "\r\t\t\t" + clear
+  expect screen.press(to_first_day + "9999-12-01\r").contains("outside the years")
+  expect screen.press(clear + "2027-01-11\r").contains("P3 8 Feb – 21 Feb 2027")
+}
+
+test "a period that two people add at once is added once" {
+  var mine = open(shop()), theirs = reopen()
+  _ = theirs.press("n0\r")
+  expect mine.press("n\r\r").contains("Someone else has added P4.")
+  expect saved().calendar.periods.map(period => period.days.design) == [4, 4, 4, 40]
+}

@@ -1,0 +1,21 @@
+test "periods last fourteen days, and follow each other" {
+  calendar = Calendar.of(Date { year: 2028, month: 2, day: 14 }, [Effort {}, Effort {}])
+  expect calendar.periods.map(period => "{period.first_day} {period.last_day}")
+    == ["2028-02-14 2028-02-27", "2028-02-28 2028-03-12"]
+}
+
+expect Calendar.of(Date { year: 9999, month: 12, day: 19 }, [Effort {}]) fails OutOfRange {}
+
+fn in_january(day: time.Day) -> Date { Date { year: 2027, month: 1, day } }
+
+test "the next period follows the last, unless that one would be over" {
+  expect Calendar.new(in_january(1)).next_period(in_january(10)) == (0, in_january(4))
+
+  var calendar = Calendar.of(in_january(1), [Effort { design: 1 }])
+  expect calendar.next_period(in_january(28)) == (1, in_january(15))
+  expect calendar.next_period(in_january(29)) == (2, in_january(29))
+
+  calendar.set_period(2, in_january(30), Effort { design: 3 })
+  expect calendar.start == in_january(2)
+  expect calendar.periods.map(period => period.days.design) == [1, 0, 3]
+}
