@@ -1,14 +1,16 @@
 // The state of the interface, and what the user can do to it.
 import time { Date }
 import ./backlog { Backlog }
-import ./board { Board, Row }
+import ./board { Board }
 import ./form { Field, Form }
 import ./item { Id, Item }
+import ./lists { Row }
 import ./store
 
 pub table Tab | title: Str {
   plan        | "Plan"
   ranking     | "Ranking"
+  promises    | "Promises"
 }
 
 pub type Mode = browsing | editing(Form)
@@ -38,7 +40,7 @@ pub fn App.selected_row(self) -> Row? { try @rows.get(@selected) }
 pub fn App.item_in(self, row: Row) -> read Item? {
   match row {
     :ranked(rank) => @board.plan.placements[rank].item
-    :period(_) | :last_line => none
+    :period(_) | :heading(_) => none
   }
 }
 
@@ -63,8 +65,9 @@ fn App.show(edit self, take board: Frozen<Board>) {
 // Works out the tab's rows, and selects the item with this id if it's among them.
 fn App.list_rows(edit self, id: Id?) {
   @rows = Frozen.of(match @tab {
-    :plan => @board.plan_rows()
-    :ranking => @board.ranking_rows()
+    :plan => lists.plan_rows(@board.value)
+    :ranking => lists.ranking_rows(@board.value)
+    :promises => lists.promise_rows(@board.value)
   })
 
   @selected = min(@selected, max(@rows.size - 1, 0))

@@ -4,7 +4,7 @@ import unicode
 import ./backlog { Backlog }
 import ./calendar { Calendar, Period }
 import ./effort { Amount, Days, Effort, format_days }
-import ./item { Id, Item }
+import ./item { Id, Item, Promise }
 import ./words
 
 pub table Field | label: Str    | hint: Str {
@@ -14,6 +14,8 @@ pub table Field | label: Str    | hint: Str {
   testing       | "Test days"   | "0"
   needs         | "Needs"       | "item numbers, such as 3, 7"
   not_before    | "Not before"  | "a period or a date: P2 or 2027-01-18"
+  promised_by   | "Promised by" | "a period or a date: P2 or 2027-01-31"
+  promised_to   | "Promised to" | "a customer"
   first_day     | "First day"   | "a date; changing it moves every period"
 }
 
@@ -47,6 +49,8 @@ fn item_entries(item: Item) -> List<Entry> {
   entries += effort_entries(item.estimate)
   entries.push(entry(:needs, words.id_list(item.needs)))
   entries.push(date_entry(:not_before, item.not_before))
+  entries.push(date_entry(:promised_by, item.promise?.by))
+  entries.push(entry(:promised_to, item.promise?.to else ""))
   entries
 }
 
@@ -141,6 +145,21 @@ fn Form.fill_item(self, edit item: Item, calendar: Calendar) {
   if @changed(:not_before) is some(text) {
     item.not_before = read_date(:not_before, text, calendar, period => period.first_day)
   }
+
+  item.promise = @promise(item.promise, calendar)
+}
+
+// Clearing the date withdraws the promise.
+fn Form.promise(self, current: Promise?, calendar: Calendar) -> Promise? {
+  var by = current?.by
+  if @changed(:promised_by) is some(text) {
+    by = read_date(:promised_by, text, calendar, period => period.last_day)
+  }
+
+  to = @changed(:promised_to)
+  if by is some(date) { return Promise { by: date, to: to else current?.to else "" } }
+  if (to else "").is_empty() { return none }
+  fail Invalid { field: :promised_by, message: "A promise needs a date." }
 }
 
 fn Form.fill_effort(self, edit effort: Effort) {

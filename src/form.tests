@@ -56,3 +56,12 @@ test "fields that weren't touched keep what the backlog has now" {
 test "no text in any field causes a panic" (field: Field, text: Text) {
   _ = added([(field, text)]) catch _ { return }
 }
+
+test "a promise needs a date, and is withdrawn with it" {
+  promised = added([(:promised_by, "P2"), (:promised_to, "Acme")])
+  expect promised.promise == Promise { by: day(27), to: "Acme" }
+  expect added([(:promised_to, "Acme")]) fails Invalid { field: :promised_by, .. }
+
+  form = filled(Form.for_item(promised), [(:promised_by, "")])
+  expect form.promise(promised.promise, shop().calendar) is none
+}

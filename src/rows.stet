@@ -5,15 +5,18 @@ import ./app { App }
 import ./board { Board }
 import ./effort { Effort, Specialty, format_days }
 import ./item { Item }
-import ./plan { Slot }
+import ./plan { Placement, Slot }
+import ./promises
 import ./words
 
 pub const muted = Style { dim: true }
 pub const alarm = Style { color: :red, bold: true }
 pub const caution = Style { color: :yellow }
+pub const good = Style { color: :green }
+const bad_line_style = Style { color: :magenta, bold: true }
 const line_style = Style { color: :cyan, bold: true }
 
-const status_width = 10
+const status_width = 19
 
 // The widths of the columns that depend on the backlog.
 data Widths { rank: Size, id: Size, days: Size }
@@ -39,12 +42,13 @@ pub fn show(app: App) -> Size {
     ui.label("Rank", align: :right, width: :fixed(widths.rank))
     ui.label("Item", width: :fill)
     day_cells(widths, (specialty, width) => ui.label(specialty.title, align: :right, width: width))
-    ui.label(" Period", width: :fixed(status_width + 1))
+    ui.label(" Period", width: :fixed(status_width))
   })
 
   ui.list("rows", app.rows.size, app.selected, at => match app.rows[at] {
     :period(period) => period_line(app.board.value, period, widths)
-    :last_line => cut_line("Not in any period", Style { color: :magenta, bold: true })
+    :heading(heading) =>
+      cut_line(heading.title, if heading.is_bad { bad_line_style } else { line_style })
     :ranked(rank) => ranked_item(app, rank, widths)
   })
 }
@@ -75,16 +79,33 @@ fn period_line(board: Board, at: Size, widths: Widths) {
 }
 
 fn ranked_item(app: App, rank: Size, widths: Widths) {
-  each = app.board.plan.placements[rank]
+  board = app.board.value
+  each = board.plan.placements[rank]
   ui.row(gap: 1, () => {
     ui.label("{rank + 1}", style: muted, align: :right, width: :fixed(widths.rank))
     item_cells(each.item, widths)
-    ui.label(
-      " {words.slot_name(each.slot)}",
-      style: slot_style(each.slot),
-      width: :fixed(status_width),
-    )
+    ui.row(width: :fixed(status_width), () => {
+      ui.label(" {words.slot_name(each.slot)}", style: slot_style(each.slot), width: :fill)
+      if each.item.promise is not none {
+        mark = if promises.has_slipped(board, each) { "SLIPPED" } else { "promised" }
+        ui.label(mark, style: promise_style(board, each))
+      }
+    })
   })
+
+  if app.tab == :promises {
+    ui.row(padding: (widths.rank + 1, 0), () => promise_line(board, each))
+  }
+}
+
+pub fn promise_line(board: Board, each: Placement) {
+  if words.explain_promise(board, each) is some(line) {
+    ui.label(line, style: promise_style(board, each))
+  }
+}
+
+fn promise_style(board: Board, each: Placement) -> Style {
+  if promises.has_slipped(board, each) { alarm } else { good }
 }
 
 fn item_cells(item: Item, widths: Widths) {

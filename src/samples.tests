@@ -3,7 +3,7 @@ import time { Date }
 import ./backlog { Backlog }
 import ./calendar { Calendar }
 import ./effort { Days, Effort }
-import ./item { Id, Item }
+import ./item { Id, Item, Promise }
 
 // The first period of each sample starts on this Monday.
 pub const monday = Date { year: 2027, month: 1, day: 4 }
@@ -69,5 +69,13 @@ pub fn shop() -> Backlog {
   backlog.append(Item { id: 4, title: "Audit log", estimate: effort(0, 2, 1) })
   backlog.append(Item { id: 5, title: "Export", estimate: effort(1, 3, 0.5), needs: [4] })
   backlog.append(Item { id: 6, title: "Rewrite", estimate: effort(3, 40, 5) })
+  backlog
+}
+
+// The shop, with #2 promised for the end of the first period and #3 for the end of the second.
+pub fn shop_with_promises() -> Backlog {
+  var backlog = shop()
+  _ = backlog.update(Item { ..backlog.items[1], promise: Promise { by: day(13), to: "Acme" } })
+  _ = backlog.update(Item { ..backlog.items[2], promise: Promise { by: day(27) } })
   backlog
 }

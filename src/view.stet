@@ -5,6 +5,7 @@ import ./app { App, Tab }
 import ./board { Board }
 import ./dialogs
 import ./item { Item }
+import ./promises
 import ./rows { muted }
 import ./words
 
@@ -17,9 +18,9 @@ pub fn show(edit app: App) {
 
   tab_bar(edit app)
   app.selected = rows.show(app)
-  if next_step(app.board.value) is some(hint) { ui.text(hint, style: rows.caution) }
+  if next_step(app) is some(hint) { ui.text(hint, style: rows.caution) }
   ui.separator()
-  ui.column(height: :fixed(2), () => {
+  ui.column(height: :fixed(3), () => {
     if app.notice.is_empty() { details(app) } else { ui.text(app.notice, style: rows.alarm) }
   })
 
@@ -44,21 +45,37 @@ fn tab_bar(edit app: App) {
         if ui.is_clicked() or ui.is_pressed(:char(Char(u8('1' + at)))) { app.open_tab(tab) }
       })
     }
+
+    ui.spacer()
+    ui.label(warnings(app.board.value).join(" · "), style: rows.alarm)
   })
 }
 
+// These stay in sight whichever tab is open.
+fn warnings(board: Board) -> List<Text> {
+  slipped = promises.slipped(board).size
+  too_large = board.plan.placements.count(each => each.slot is :too_large)
+  var found = List<Text>()
+  if slipped > 0 { found.push("{slipped} slipped") }
+  if too_large > 0 { found.push("{too_large} too large") }
+  found
+}
+
 // Says what's missing before there can be a plan.
-fn next_step(board: Board) -> Str? {
+fn next_step(app: App) -> Str? {
+  board = app.board.value
   if not board.backlog.calendar.periods.any(period => period.last_day >= board.today) {
     "There are no coming periods. Press n to enter the team's days for one."
   } else if board.backlog.items.is_empty() {
     "There's no work yet. Press a to add an item."
+  } else if app.rows.is_empty() {
+    "There's nothing in this list."
   } else {
     none
   }
 }
 
-// Two lines about the selected row.
+// A few lines about the selected row.
 fn details(app: App) {
   board = app.board.value
   match app.selected_row() else return {
@@ -66,6 +83,7 @@ fn details(app: App) {
       each = board.plan.placements[rank]
       ui.label(item_summary(each.item))
       ui.label(words.explain_slot(board, each), style: rows.slot_style(each.slot))
+      rows.promise_line(board, each)
     }
     :period(at) => {
       ui.label(words.period_title(board, at))
@@ -74,7 +92,7 @@ fn details(app: App) {
         style: muted,
       )
     }
-    :last_line => ui.label("The items below this line have no place in the coming periods.")
+    :heading(heading) => ui.label(heading.explanation)
   }
 }
 

@@ -1,7 +1,7 @@
 // A Session runs the view with no terminal.
 import system { FakeDisk }
 import ./backlog { Backlog }
-import ./samples { day, monday, shop }
+import ./samples { day, monday, shop, shop_with_promises }
 import ./store
 
 with Fs, Disk = FakeDisk.new()
@@ -120,4 +120,20 @@ test "a period that two people add at once is added once" {
   _ = theirs.press("n0\r")
   expect mine.press("n\r\r").contains("Someone else has added P4.")
   expect saved().calendar.periods.map(period => period.days.design) == [4, 4, 4, 40]
+}
+
+test "the promises that slipped are listed first, with how late they are" {
+  var screen = open(shop_with_promises())
+  expect not screen.press("").contains("slipped")
+  _ = screen.press(down.repeat(2) + "\r" + down.repeat(5) + "P3\r")
+  text = screen.press("3")
+  expect text.contains("1 slipped · 1 too large")
+  expect text.contains("""
+    Slipped
+    2 #2 Gift cards 1 5 2 P3 SLIPPED
+    Promised to Acme by 17 Jan 2027, but 28 days late.
+    On track
+    3 #3 Search 2 8 3 P2 promised
+    Promised by 31 Jan 2027.
+    """)
 }

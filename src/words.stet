@@ -5,6 +5,7 @@ import ./board { Board }
 import ./effort { Specialty, format_days }
 import ./item { Id }
 import ./plan { Placement, Slot }
+import ./promises
 
 pub fn date(day: Date) -> Text { zone.format("%-d %b %Y", day.start_of_day()) }
 
@@ -42,4 +43,15 @@ pub fn explain_slot(board: Board, each: Placement) -> Text {
     :waiting(need) => "Waiting for #{need}, which isn't in any period."
     :no_room => "No period that it's allowed in has room."
   }
+}
+
+// Says what was promised and how the plan compares, or none if nothing was.
+pub fn explain_promise(board: Board, each: Placement) -> Text? {
+  promise = try each.item.promise
+  customer = if promise.to.is_empty() { "" } else { " to {promise.to}" }
+  promised = "Promised{customer} by {date(promise.by)}"
+  ready = promises.ready_on(board, each) else return "{promised}, but not in any period."
+  if not promises.has_slipped(board, each) { return "{promised}." }
+
+  "{promised}, but {time.days_between(promise.by, ready).with_noun("day", "days")} late."
 }

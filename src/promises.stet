@@ -1,0 +1,38 @@
+// Which promises the plan keeps.
+import time { Date }
+import ./board { Board }
+import ./plan { Placement }
+
+// When an item will be delivered, which is the last day of its period.
+pub fn ready_on(board: Board, each: Placement) -> Date? {
+  if each.slot is :period(at) { board.period(at).last_day } else { none }
+}
+
+pub fn has_slipped(board: Board, each: Placement) -> Bool {
+  promise = each.item.promise else return false
+  ready = ready_on(board, each) else return true
+  ready > promise.by
+}
+
+// Returns the rank of each item whose promise has slipped, counting from 0.
+pub fn slipped(board: Board) -> List<Size> {
+  claim every rank in result { rank < board.plan.placements.size }
+  claim every rank, each in board.plan.placements {
+    result.has(rank)
+      == (each.item.promise is some(promise)
+        and not (each.slot is :period(at)
+          and board.backlog.calendar.periods[at].last_day <= promise.by))
+  }
+
+  // A promise whose date has passed is never shown as kept.
+  claim every rank, each in board.plan.placements {
+    if each.item.promise is some(promise) and promise.by < board.today { result.has(rank) }
+  }
+
+  var ranks = List<Size>()
+  for rank, each in board.plan.placements {
+    if has_slipped(board, each) { ranks.push(rank) }
+  }
+
+  ranks
+}
