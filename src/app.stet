@@ -3,6 +3,7 @@ import time { Date }
 import ./backlog { Backlog }
 import ./board { Board }
 import ./form { Field, Form }
+import ./impact { Impact }
 import ./item { Id, Item }
 import ./lists { Row }
 import ./store
@@ -11,6 +12,7 @@ pub table Tab | title: Str {
   plan        | "Plan"
   ranking     | "Ranking"
   promises    | "Promises"
+  changes     | "Changes"
 }
 
 pub type Mode = browsing | editing(Form)
@@ -19,6 +21,8 @@ pub type Mode = browsing | editing(Form)
 pub data App {
   file: store.File,
   board: Frozen<Board>,
+  // How the board differs from the one before the latest change.
+  impact: Frozen<Impact> = Frozen.of(Impact {}),
   tab: Tab = :plan,
   rows: Frozen<List<Row>> = Frozen.of(List<Row>()),
   // A position in `rows`, unless there are none.
@@ -53,12 +57,13 @@ pub fn App.open_tab(edit self, tab: Tab) {
 }
 
 pub fn App.set_today(edit self, today: Date) {
-  if today != @board.today { @show(Frozen.of(Board.new(@board.backlog, today))) }
+  if today != @board.today { @show(Board.new(@board.backlog, today), "A new day began") }
 }
 
-fn App.show(edit self, take board: Frozen<Board>) {
+fn App.show(edit self, take board: Board, summary: Str, carried: [Item] = []) {
   id = @selected_id()
-  @board = board
+  @impact = Frozen.of(impact.compare(@board.value, board, summary, carried))
+  @board = Frozen.of(board)
   @list_rows(id)
 }
 
@@ -68,6 +73,7 @@ fn App.list_rows(edit self, id: Id?) {
     :plan => lists.plan_rows(@board.value)
     :ranking => lists.ranking_rows(@board.value)
     :promises => lists.promise_rows(@board.value)
+    :changes => lists.change_rows(@impact.value)
   })
 
   @selected = min(@selected, max(@rows.size - 1, 0))
@@ -107,7 +113,7 @@ pub fn App.submit(edit self) -> Field? {
     return field
   }
 
-  @commit(draft) catch e {
+  @commit(draft, applied.summary, applied.lifted) catch e {
     @show_problem(e.message)
     return none
   }
@@ -126,7 +132,7 @@ data NotMade { message: Text }
 
 // Every change goes through here. It takes effect only once it's in the file, so the screen never
 // shows as done what a crash would lose.
-fn App.commit(edit self, take changed: Backlog) {
+fn App.commit(edit self, take changed: Backlog, summary: Str, carried: [Item] = []) {
   if changed == @board.backlog { return }
 
   @file.save(changed) catch e {
@@ -138,7 +144,7 @@ fn App.commit(edit self, take changed: Backlog) {
     }
   }
 
-  @show(Frozen.of(Board.new(changed, @board.today)))
+  @show(Board.new(changed, @board.today), summary, carried)
 }
 
 // Takes up what someone else has saved, and returns what to tell the user.
@@ -147,6 +153,6 @@ fn App.reload(edit self) -> Text {
     return "Not changed. The file was edited elsewhere, and can't be read: {e.reason}"
   }
 
-  @show(Frozen.of(Board.new(theirs, @board.today)))
+  @show(Board.new(theirs, @board.today), "Changed elsewhere")
   "The file was changed elsewhere, and has been reloaded. Try again."
 }

@@ -1,11 +1,17 @@
 // The lines that each tab lists.
 import ./board { Board }
+import ./impact { Impact }
 import ./promises
 
 pub table Heading | title: Str          | is_bad: Bool | explanation: Str {
   unplanned       | "Not in any period" | true         | "These items have no place in the coming periods."
   slipped         | "Slipped"           | true         | "The plan doesn't deliver these by the promised day."
   on_track        | "On track"          | false        | "The plan delivers these by the promised day."
+  carried         | "Carried along"     | false        | "These moved to keep items below their prerequisites."
+  newly_slipped   | "Promises broken"   | true         | "These promises slipped with the latest change."
+  later           | "Pushed out"        | true         | "The latest change delays these."
+  sooner          | "Sooner"            | false        | "The latest change brings these forward."
+  recovered       | "Promises mended"   | false        | "These promises had slipped before the latest change."
 }
 
 pub type Row =
@@ -48,4 +54,19 @@ pub fn promise_rows(board: Board) -> List<Row> {
   }
 
   section(:slipped, promises.slipped(board)) + section(:on_track, kept)
+}
+
+// The ranks that a change has touched, with the bad news first.
+pub fn changes(impact: Impact) -> List<(Heading, List<Size>)> {
+  [
+    (Heading.newly_slipped, impact.slipped),
+    (Heading.later, impact.later),
+    (Heading.carried, impact.carried),
+    (Heading.sooner, impact.sooner),
+    (Heading.recovered, impact.recovered),
+  ].filter(((_, ranks)) => not ranks.is_empty())
+}
+
+pub fn change_rows(impact: Impact) -> List<Row> {
+  changes(impact).flat_map(((heading, ranks)) => section(heading, ranks))
 }

@@ -57,7 +57,7 @@ fn day_cells(widths: Widths, cell: fn(Specialty, ui.Length)) {
   for specialty in Specialty.all { cell(specialty, :fixed(widths.days)) }
 }
 
-fn cut_line(title: Str, style: Style) {
+pub fn cut_line(title: Str, style: Style) {
   ui.row(width: :fill, style: style, () => {
     ui.label("━━ {title} ")
     ui.with_size(height: :fixed(1), (columns, _) => ui.label("━".repeat(columns)))
@@ -85,7 +85,11 @@ fn ranked_item(app: App, rank: Size, widths: Widths) {
     ui.label("{rank + 1}", style: muted, align: :right, width: :fixed(widths.rank))
     item_cells(each.item, widths)
     ui.row(width: :fixed(status_width), () => {
-      ui.label(" {words.slot_name(each.slot)}", style: slot_style(each.slot), width: :fill)
+      ui.label(
+        " {words.slot_change(app.impact.value, each)}",
+        style: slot_style(each.slot),
+        width: :fill,
+      )
       if each.item.promise is not none {
         mark = if promises.has_slipped(board, each) { "SLIPPED" } else { "promised" }
         ui.label(mark, style: promise_style(board, each))

@@ -5,6 +5,7 @@ import ./app { App, Tab }
 import ./board { Board }
 import ./dialogs
 import ./item { Item }
+import ./lists
 import ./promises
 import ./rows { muted }
 import ./words
@@ -24,6 +25,7 @@ pub fn show(edit app: App) {
     if app.notice.is_empty() { details(app) } else { ui.text(app.notice, style: rows.alarm) }
   })
 
+  impact_summary(app)
   browsing_keys(edit app)
   ui.key_help()
   dialogs.form(edit app)
@@ -94,6 +96,28 @@ fn details(app: App) {
     }
     :heading(heading) => ui.label(heading.explanation)
   }
+}
+
+// The most that's said about a change outside the Changes tab.
+const impact_lines = 3
+
+fn impact_summary(app: App) {
+  if app.impact.summary.is_empty() { return }
+
+  rows.cut_line(app.impact.summary, muted)
+  ui.column(height: :fixed(impact_lines), () => {
+    if app.impact.later.is_empty() { ui.label("Nothing is pushed out.", style: rows.good) }
+    room = impact_lines - if app.impact.later.is_empty() { 1 } else { 0 }
+    for (heading, ranks) in lists.changes(app.impact.value).first_items(room) {
+      named = ranks.map(rank => {
+        each = app.board.plan.placements[rank]
+        "#{each.item.id} {each.item.title} ({words.slot_change(app.impact.value, each)})"
+      })
+
+      style = if heading.is_bad { rows.caution } else { Style {} }
+      ui.label("{heading.title} ({ranks.size}): {named.join(", ")}", style: style)
+    }
+  })
 }
 
 fn item_summary(item: Item) -> Text {

@@ -60,7 +60,7 @@ test "when a period ends, its work flows into the next" {
   var screen = open(shop())
   screen.app.set_today(day(14))
   text = screen.press("")
-  expect text.contains("1 #1 Checkout 2 5 2 P2") and not text.contains("P1")
+  expect text.contains("1 #1 Checkout 2 5 2 P1→P2") and not text.contains("P1 4 Jan")
 }
 
 test "an item that's added is planned, selected and saved" {
@@ -105,7 +105,7 @@ test "a new file is led to its first period and item" {
 test "fewer days in a period redraw its line" {
   var screen = open(shop())
   text = screen.press("\r\t" + clear + "7.5\r")
-  expect text.contains("2/4 7/7.5 3/5 now\n1 #1 Checkout 2 5 2 P1\n4 #4 Audit log · 2 1 P1\nP2")
+  expect text.contains("2/4 7/7.5 3/5 now\n1 #1 Checkout 2 5 2 P1\n4 #4 Audit log · 2 1 P2→P1\nP2")
 }
 
 test "changing a period's first day moves them all" {
@@ -130,10 +130,21 @@ test "the promises that slipped are listed first, with how late they are" {
   expect text.contains("1 slipped · 1 too large")
   expect text.contains("""
     Slipped
-    2 #2 Gift cards 1 5 2 P3 SLIPPED
+    2 #2 Gift cards 1 5 2 P1→P3 SLIPPED
     Promised to Acme by 17 Jan 2027, but 28 days late.
     On track
     3 #3 Search 2 8 3 P2 promised
     Promised by 31 Jan 2027.
     """)
+}
+
+test "a change says what it pushed out, in brief and in the Changes tab" {
+  var screen = open(shop_with_promises())
+  expect screen.press("\r\t" + clear + "7\r").contains("""
+    Edited P1
+    Promises broken (2): #2 Gift cards (P1→P2), #3 Search (P2→P3)
+    Pushed out (2): #2 Gift cards (P1→P2), #3 Search (P2→P3)
+    Sooner (2): #4 Audit log (P2→P1), #5 Export (P3→P2)
+    """)
+  expect screen.press("4").contains("Sooner\n4 #4 Audit log · 2 1 P2→P1\n5 #5 Export")
 }

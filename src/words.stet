@@ -3,6 +3,7 @@ import time { Date }
 import zone
 import ./board { Board }
 import ./effort { Specialty, format_days }
+import ./impact { Impact }
 import ./item { Id }
 import ./plan { Placement, Slot }
 import ./promises
@@ -33,6 +34,21 @@ pub fn slot_name(slot: Slot) -> Text {
     :waiting(_) => "waiting"
     :no_room => "no room"
   }
+}
+
+// A slot, after the one that the item had before the latest change if that differs.
+pub fn slot_change(impact: Impact, each: Placement) -> Text {
+  if impact.was.get(each.item.id) is some(was)
+      and was != each.slot
+      and each.slot is not :too_large {
+    "{short_slot_name(was)}→{short_slot_name(each.slot)}"
+  } else {
+    slot_name(each.slot)
+  }
+}
+
+fn short_slot_name(slot: Slot) -> Text {
+  if slot is :period(at) { period_name(at) } else { "out" }
 }
 
 // Says where an item goes, or why it goes nowhere.

@@ -1,0 +1,40 @@
+import ./effort { Effort }
+import ./samples { day, monday, shop_with_promises }
+
+fn ids_at(board: Board, ranks: [Size]) -> List<Int> {
+  ranks.map(rank => Int(board.plan.placements[rank].item.id))
+}
+
+test "a lift reports what it pushes out, and undoing it the opposite" {
+  before = Board.new(shop_with_promises(), monday)
+  var backlog = shop_with_promises()
+  carried = backlog.move(4, 0)
+  after = Board.new(backlog, monday)
+
+  lift = compare(before, after, "Lifted #5", carried)
+  expect ids_at(after, lift.carried) == [4]
+    and lift.was.get(3) == :period(1)
+    and not lift.was.has(1)
+  expect ids_at(after, lift.sooner) == [4, 5] and ids_at(after, lift.later) == [2, 3]
+  expect ids_at(after, lift.slipped) == [2, 3] and lift.recovered == []
+
+  back = compare(after, before, "Undid it", [])
+  expect ids_at(before, back.later) == [4, 5] and ids_at(before, back.recovered) == [2, 3]
+}
+
+test "an item that falls out of the plan is later, and one that was already out isn't" {
+  before = Board.new(shop_with_promises(), monday)
+  var backlog = shop_with_promises()
+  backlog.calendar.set_period(2, day(28), Effort {})
+  after = Board.new(backlog, monday)
+  expect ids_at(after, compare(before, after, "Edited P3", []).later) == [5]
+  expect ids_at(before, compare(after, before, "Undid it", []).sooner) == [5]
+}
+
+test "moving the calendar delays items that stay in their period" {
+  var backlog = shop_with_promises()
+  backlog.calendar.set_period(0, day(1), backlog.calendar.periods[0].days)
+  delay =
+    compare(Board.new(shop_with_promises(), monday), Board.new(backlog, monday), "Edited P1", [])
+  expect delay.later == [0, 1, 2, 3, 4] and delay.slipped == [1, 2]
+}
