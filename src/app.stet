@@ -6,6 +6,7 @@ import ./form { Field, Form }
 import ./impact { Impact }
 import ./item { Id, Item }
 import ./lists { Row }
+import ./move { Move }
 import ./store
 
 pub table Tab | title: Str {
@@ -15,7 +16,11 @@ pub table Tab | title: Str {
   changes     | "Changes"
 }
 
-pub type Mode = browsing | editing(Form)
+pub type Mode =
+  | browsing
+  | editing(Form)
+  // The board is only a preview. `earlier` is the impact to show again if the move is canceled.
+  | moving(Move, earlier: Frozen<Impact>)
 
 // The state is copied for each key, so whatever is large is Frozen.
 pub data App {
@@ -56,7 +61,9 @@ pub fn App.open_tab(edit self, tab: Tab) {
   @list_rows(id)
 }
 
+// A move is left to finish against the plan that it began with.
 pub fn App.set_today(edit self, today: Date) {
+  if @mode is :moving(_, _) { return }
   if today != @board.today { @show(Board.new(@board.backlog, today), "A new day began") }
 }
 
@@ -122,6 +129,38 @@ pub fn App.submit(edit self) -> Field? {
   if applied.item is some(id) { @select(id) }
   if applied.period is some(at) and @rows.find(:period(at)) is some(row) { @selected = row }
   none
+}
+
+pub fn App.start_move(edit self) {
+  if @selected_row() is not some(:ranked(_)) { return @show_problem("Select an item to move.") }
+  if @tab != :ranking { @open_tab(:plan) }
+  @mode = :moving(Move.new(@board, @selected_id() else panic("the row is an item's")), @impact)
+  @adjust_move(_ => {})
+}
+
+// Changes the move that's being tried, and previews it.
+pub fn App.adjust_move(edit self, adjust: fn(edit Move)) {
+  if edit @mode is :moving(open, _) { adjust(edit open) }
+  :moving(move, _) = @mode else return
+  (draft, carried) = move.outcome()
+  preview = Board.new(draft, @board.today)
+  @impact = Frozen.of(impact.compare(move.base.value, preview, "If #{move.id} moves here", carried))
+  @board = Frozen.of(preview)
+  @list_rows(move.id)
+}
+
+pub fn App.cancel_move(edit self) {
+  :moving(move, earlier) = replace(edit @mode, :browsing) else panic("no move is being tried")
+  (@board, @impact) = (move.base, earlier)
+  @list_rows(move.id)
+}
+
+pub fn App.keep_move(edit self) {
+  :moving(move, _) = @mode else panic("no move is being tried")
+  (draft, carried) = move.outcome()
+  summary = "{if move.is_upward() { "Lifted" } else { "Lowered" }} #{move.id}"
+  @cancel_move()
+  @commit(draft, summary, carried) catch e { @show_problem(e.message) }
 }
 
 fn App.show_problem(edit self, message: Str) {

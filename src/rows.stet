@@ -45,7 +45,7 @@ pub fn show(app: App) -> Size {
     ui.label(" Period", width: :fixed(status_width))
   })
 
-  ui.list("rows", app.rows.size, app.selected, at => match app.rows[at] {
+  ui.list("rows", app.rows.size, app.selected, takes_focus: false, at => match app.rows[at] {
     :period(period) => period_line(app.board.value, period, widths)
     :heading(heading) =>
       cut_line(heading.title, if heading.is_bad { bad_line_style } else { line_style })

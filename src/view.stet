@@ -17,6 +17,9 @@ pub fn show(edit app: App) {
     false
   })
 
+  // These come before the list, so that they can take its keys.
+  if app.mode is :moving(_, _) { moving_keys(edit app) } else { browsing_keys(edit app) }
+
   tab_bar(edit app)
   app.selected = rows.show(app)
   if next_step(app) is some(hint) { ui.text(hint, style: rows.caution) }
@@ -26,16 +29,45 @@ pub fn show(edit app: App) {
   })
 
   impact_summary(app)
-  browsing_keys(edit app)
-  ui.key_help()
+  help_line(app)
   dialogs.form(edit app)
 }
 
 fn browsing_keys(edit app: App) {
-  if ui.is_pressed(:char('a'), help: "add") { app.add_item() }
-  if ui.is_pressed(:char('n'), help: "new period") { app.add_period() }
-  if ui.is_pressed(:enter, help: "edit") { app.edit_selected() }
-  if ui.is_pressed(:char('q'), help: "quit") { ui.quit() }
+  if ui.is_pressed(:char(' ')) { app.start_move() }
+  if ui.is_pressed(:char('a')) { app.add_item() }
+  if ui.is_pressed(:char('n')) { app.add_period() }
+  if ui.is_pressed(:enter) { app.edit_selected() }
+  if ui.is_pressed(:char('q')) { ui.quit() }
+}
+
+// How many items Page Up and Page Down pass.
+const long_step = 10
+
+fn moving_keys(edit app: App) {
+  // In the other tabs, the arrows are left to the list, so that all of a preview can be read.
+  if app.tab is :plan | :ranking {
+    if ui.is_pressed(:up) { app.adjust_move(move => move.step(-1)) }
+    if ui.is_pressed(:down) { app.adjust_move(move => move.step(1)) }
+    if ui.is_pressed(:page_up) { app.adjust_move(move => move.step(-long_step)) }
+    if ui.is_pressed(:page_down) { app.adjust_move(move => move.step(long_step)) }
+    if ui.is_pressed(:home) { app.adjust_move(move => move.to_top()) }
+    if ui.is_pressed(:end) { app.adjust_move(move => move.to_bottom()) }
+  }
+
+  if ui.is_pressed(:enter) or ui.is_pressed(:char(' ')) { app.keep_move() }
+  if ui.is_pressed(:escape) { app.cancel_move() }
+}
+
+fn help_line(app: App) {
+  if app.mode is :moving(move, _) {
+    ui.label(" Moving #{move.id}: ↑↓ rank · Home top · Enter keep · Esc cancel", style: Style {
+      color: :black,
+      background: :yellow,
+    })
+  } else {
+    ui.label("Space move · a add · Enter edit · n new period · q quit", style: muted)
+  }
 }
 
 fn tab_bar(edit app: App) {

@@ -1,13 +1,15 @@
 // A Session runs the view with no terminal.
 import system { FakeDisk }
 import ./backlog { Backlog }
-import ./samples { day, monday, shop, shop_with_promises }
+import ./samples { day, ids, monday, shop, shop_with_promises }
 import ./store
 
 with Fs, Disk = FakeDisk.new()
 
 const escape = "\x1b"
 const clear = "\x15"
+const up = "\x1b[A"
+const home = "\x1b[H"
 const down = "\x1b[B"
 
 type Screen { app: App, session: ui.Session }
@@ -147,4 +149,33 @@ test "a change says what it pushed out, in brief and in the Changes tab" {
     Sooner (2): #4 Audit log (P2→P1), #5 Export (P3→P2)
     """)
   expect screen.press("4").contains("Sooner\n4 #4 Audit log · 2 1 P2→P1\n5 #5 Export")
+}
+
+// Selects #5, which needs #4, and picks it up.
+const pick_up_export = down.repeat(7) + " "
+
+test "a lift is previewed, with what it carries and pushes out, and saved only when it's kept" {
+  var screen = open(shop_with_promises())
+  text = screen.press(pick_up_export + home)
+  expect text.contains("1 #4 Audit log · 2 1 P2→P1\n2 #5 Export 1 3 0.5 P3→P1\n3 #1 Checkout")
+  expect text.contains("If #5 moves here\nPromises broken (2): #2 Gift cards (P1→P2), #3 Search")
+  expect text.contains("Carried along (1): #4 Audit log") and saved() == shop_with_promises()
+
+  expect screen.press("\r").contains("Lifted #5\nPromises broken (2)")
+  expect ids(saved().items) == [4, 5, 1, 2, 3, 6] and screen.app.selected_id() == 5
+}
+
+test "Esc puts everything back" {
+  var screen = open(shop_with_promises())
+  before = screen.press(down.repeat(7))
+  expect screen.press(" " + up + up + "4" + down) != before
+  expect screen.press(escape + "1").contains("5 #5 Export 1 3 0.5 P3\n")
+  expect screen.app.board.backlog == shop_with_promises() and saved() == shop_with_promises()
+}
+
+test "a move that can't be saved isn't made" {
+  var screen = open(shop())
+  Fs.free_bytes = 0
+  expect screen.press(pick_up_export + up + "\r").contains("Not changed")
+  expect screen.app.board.backlog == shop()
 }

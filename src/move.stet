@@ -1,0 +1,49 @@
+// A move that's being tried out. Each step starts again from the ranking as it was, so stepping
+// back also puts back whatever was carried along.
+import ./backlog { Backlog }
+import ./board { Board }
+import ./item { Id, Item }
+
+pub type Move {
+  pub readonly base: Frozen<Board>,
+  pub readonly id: Id,
+  // The item's position in the backlog before the move.
+  from: Size,
+  // That position, and those of the items that it can pass, from the top down.
+  stops: List<Size>,
+  // The stop that it has reached.
+  at: Size,
+}
+
+pub fn Move.new(take base: Frozen<Board>, id: Id) -> Move {
+  from = base.backlog.position(id) else panic("only an item in the backlog is moved")
+  var tied = Set<Id>()
+  for end in [0, base.backlog.items.size - 1] {
+    var draft = copy base.backlog
+    tied.extend(draft.move(from, end).map(item => item.id))
+  }
+
+  var stops = List<Size>()
+  for position, item in base.backlog.items {
+    if not tied.has(item.id) { stops.push(position) }
+  }
+
+  at = stops.count(position => position < from)
+  Move { base, id, from, stops, at }
+}
+
+// Goes past so many items, upward if that's negative, and stops at either end.
+pub fn Move.step(edit self, count: Int) { @at = (@at + count).clamp(0, @stops.size - 1) }
+
+pub fn Move.to_top(edit self) { @at = 0 }
+
+pub fn Move.to_bottom(edit self) { @at = @stops.size - 1 }
+
+pub fn Move.is_upward(self) -> Bool { @stops[@at] <= @from }
+
+// Returns the backlog as it would be, and the other items that would be carried along.
+pub fn Move.outcome(self) -> (Backlog, List<Item>) {
+  var draft = copy @base.backlog
+  carried = draft.move(@from, @stops[@at])
+  (draft, carried)
+}
