@@ -149,6 +149,19 @@ pub fn App.adjust_move(edit self, adjust: fn(edit Move)) {
   @list_rows(move.id)
 }
 
+// Starts a move if none is being tried.
+pub fn App.make_sooner(edit self) {
+  was_browsing = @mode is :browsing
+  if was_browsing { @start_move() }
+  :moving(move, _) = @mode else return
+
+  var lifted = copy move
+  if lifted.lift_until_sooner() { return @adjust_move(open => open = copy lifted) }
+
+  @show_problem("Even at the top of the ranking, #{lifted.id} would be no sooner.")
+  if was_browsing { @cancel_move() }
+}
+
 pub fn App.cancel_move(edit self) {
   :moving(move, earlier) = replace(edit @mode, :browsing) else panic("no move is being tried")
   (@board, @impact) = (move.base, earlier)

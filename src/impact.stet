@@ -53,7 +53,7 @@ pub fn compare(before: Board, after: Board, summary: Str, carried: [Item]) -> Im
 }
 
 // An item that's in no period has no date, which is later than any.
-fn is_later(day: Date?, other: Date?) -> Bool {
+pub fn is_later(day: Date?, other: Date?) -> Bool {
   reference = other else return false
   (day else return true) > reference
 }

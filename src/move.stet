@@ -1,8 +1,11 @@
 // A move that's being tried out. Each step starts again from the ranking as it was, so stepping
 // back also puts back whatever was carried along.
+import time { Date }
 import ./backlog { Backlog }
 import ./board { Board }
+import ./impact
 import ./item { Id, Item }
+import ./promises
 
 pub type Move {
   pub readonly base: Frozen<Board>,
@@ -38,6 +41,32 @@ pub fn Move.step(edit self, count: Int) { @at = (@at + count).clamp(0, @stops.si
 pub fn Move.to_top(edit self) { @at = 0 }
 
 pub fn Move.to_bottom(edit self) { @at = @stops.size - 1 }
+
+// Lifts the item just far enough to be delivered sooner than it is at its current stop. Returns
+// false, and leaves it there, if even the top of the ranking wouldn't do that.
+pub fn Move.lift_until_sooner(edit self) -> Bool {
+  current = @ready_on(@at)
+  if not impact.is_later(current, @ready_on(0)) { return false }
+
+  // Each try plans the whole backlog, so this halves the range instead of trying every stop.
+  var enough = 0, too_low = @at
+  while too_low - enough > 1 {
+    middle = (enough + too_low) / 2
+    if impact.is_later(current, @ready_on(middle)) { enough = middle } else { too_low = middle }
+  }
+
+  @at = enough
+  true
+}
+
+fn Move.ready_on(self, stop: Size) -> Date? {
+  var draft = copy @base.backlog
+  _ = draft.move(@from, @stops[stop])
+  board = Board.new(draft, @base.today)
+  each = board.plan.placements.first_where(placed => placed.item.id == @id)
+    else panic("the item that's being moved is in the plan")
+  promises.ready_on(board, each)
+}
 
 pub fn Move.is_upward(self) -> Bool { @stops[@at] <= @from }
 

@@ -1,4 +1,5 @@
-import ./samples { backlog_needing, ids, monday }
+import ./calendar { Calendar }
+import ./samples { Sketch, backlog_needing, effort, ids, items_from, monday, shop }
 
 fn start(backlog: Backlog, id: Id) -> Move { Move.new(Frozen.of(Board.new(backlog, monday)), id) }
 
@@ -15,4 +16,29 @@ test "each step passes one item, and stepping back puts a prerequisite back" {
   expect move.after(2) == [1, 2, 3, 4, 5, 6]
   expect move.after(1) == [1, 2, 3, 6, 4, 5]
   expect move.after(10) == [1, 2, 3, 6, 4, 5]
+}
+
+test "sooner lifts an item a period at a time, and no higher than it has to" {
+  var move = start(shop(), 5)
+  expect move.lift_until_sooner() and move.after(0) == [1, 2, 4, 5, 3, 6]
+  expect move.lift_until_sooner() and move.after(0) == [1, 4, 5, 2, 3, 6]
+  expect not move.lift_until_sooner() and move.after(0) == [1, 4, 5, 2, 3, 6]
+}
+
+test "no rank helps an item that's too large" {
+  var move = start(shop(), 6)
+  expect not move.lift_until_sooner()
+}
+
+test "sooner is sooner, and one step lower isn't" (sketches: List<Sketch>) {
+  var backlog = Backlog.new(Calendar.of(monday, List.filled(4, effort(4, 4, 4))))
+  for item in items_from(sketches.first_items(15)) { backlog.append(item) }
+  for item in backlog.items {
+    var move = start(backlog, item.id)
+    before = move.ready_on(move.at)
+    if move.lift_until_sooner() {
+      expect impact.is_later(before, move.ready_on(move.at))
+      expect not impact.is_later(before, move.ready_on(move.at + 1))
+    }
+  }
 }

@@ -35,6 +35,7 @@ pub fn show(edit app: App) {
 
 fn browsing_keys(edit app: App) {
   if ui.is_pressed(:char(' ')) { app.start_move() }
+  if ui.is_pressed(:char('s')) { app.make_sooner() }
   if ui.is_pressed(:char('a')) { app.add_item() }
   if ui.is_pressed(:char('n')) { app.add_period() }
   if ui.is_pressed(:enter) { app.edit_selected() }
@@ -55,18 +56,19 @@ fn moving_keys(edit app: App) {
     if ui.is_pressed(:end) { app.adjust_move(move => move.to_bottom()) }
   }
 
+  if ui.is_pressed(:char('s')) { app.make_sooner() }
   if ui.is_pressed(:enter) or ui.is_pressed(:char(' ')) { app.keep_move() }
   if ui.is_pressed(:escape) { app.cancel_move() }
 }
 
 fn help_line(app: App) {
   if app.mode is :moving(move, _) {
-    ui.label(" Moving #{move.id}: ↑↓ rank · Home top · Enter keep · Esc cancel", style: Style {
-      color: :black,
-      background: :yellow,
-    })
+    ui.label(
+      " Moving #{move.id}: ↑↓ rank · s sooner · Home top · Enter keep · Esc cancel",
+      style: Style { color: :black, background: :yellow },
+    )
   } else {
-    ui.label("Space move · a add · Enter edit · n new period · q quit", style: muted)
+    ui.label("s sooner · Space move · a add · Enter edit · n new period · q quit", style: muted)
   }
 }
 

@@ -179,3 +179,12 @@ test "a move that can't be saved isn't made" {
   expect screen.press(pick_up_export + up + "\r").contains("Not changed")
   expect screen.app.board.backlog == shop()
 }
+
+test "s finds the lift that gains a period, or says that there's none" {
+  var screen = open(shop_with_promises())
+  expect screen.press(down + "s").contains("#1 would be no sooner") and screen.app.mode is :browsing
+  expect screen.press(down.repeat(6) + "s").contains("Promises broken (1): #3 Search (P2→P3)")
+  expect screen.press("ss").contains("#5 would be no sooner")
+  _ = screen.press("\r")
+  expect ids(saved().items) == [1, 4, 5, 2, 3, 6]
+}
