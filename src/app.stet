@@ -14,6 +14,7 @@ pub table Tab | title: Str {
   ranking     | "Ranking"
   promises    | "Promises"
   changes     | "Changes"
+  finished    | "Finished"
 }
 
 pub type Mode =
@@ -49,11 +50,14 @@ pub fn App.selected_row(self) -> Row? { try @rows.get(@selected) }
 pub fn App.item_in(self, row: Row) -> read Item? {
   match row {
     :ranked(rank) => @board.plan.placements[rank].item
+    :finished(at) => @board.backlog.items[at]
     :period(_) | :heading(_) => none
   }
 }
 
-pub fn App.selected_id(self) -> Id? { @item_in(try @selected_row())?.id }
+pub fn App.selected_item(self) -> read Item? { @item_in(try @selected_row()) }
+
+pub fn App.selected_id(self) -> Id? { @selected_item()?.id }
 
 pub fn App.open_tab(edit self, tab: Tab) {
   id = @selected_id()
@@ -81,6 +85,7 @@ fn App.list_rows(edit self, id: Id?) {
     :ranking => lists.ranking_rows(@board.value)
     :promises => lists.promise_rows(@board.value)
     :changes => lists.change_rows(@impact.value)
+    :finished => lists.finished_rows(@board.value)
   })
 
   @selected = min(@selected, max(@rows.size - 1, 0))
@@ -131,8 +136,23 @@ pub fn App.submit(edit self) -> Field? {
   none
 }
 
+// Marks the selected item as finished today, or reopens it if it already is.
+pub fn App.toggle_finished(edit self) {
+  item = @selected_item() else return @show_problem("Select an item to finish.")
+  is_open = item.finished_on is none
+  changed = Item { ..item, finished_on: if is_open { @board.today } else { none } }
+  summary = "{if is_open { "Finished" } else { "Reopened" }} #{item.id}"
+
+  var draft = copy @board.backlog
+  _ = draft.update(changed) catch e { return @show_problem("{e}") }
+  @commit(draft, summary) catch e { @show_problem(e.message) }
+}
+
 pub fn App.start_move(edit self) {
-  if @selected_row() is not some(:ranked(_)) { return @show_problem("Select an item to move.") }
+  if @selected_row() is not some(:ranked(_)) {
+    return @show_problem("Select an unfinished item to move.")
+  }
+
   if @tab != :ranking { @open_tab(:plan) }
   @mode = :moving(Move.new(@board, @selected_id() else panic("the row is an item's")), @impact)
   @adjust_move(_ => {})

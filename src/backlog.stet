@@ -25,6 +25,7 @@ pub type Refusal =
   | not_above(item: Id, need: Id)
   | unknown(Id)
   | circular(item: Id, need: Id)
+  | finished_first(item: Id, need: Id)
   | out_of_ids
 
 pub Refusal is Shown {
@@ -35,6 +36,8 @@ pub Refusal is Shown {
       :unknown(id) => "There's no item #{id}."
       :circular(item, need) if item == need => "An item can't need itself."
       :circular(item, need) => "#{need} already depends on #{item}."
+      :finished_first(item, need) =>
+        "#{item} can't be finished while #{need}, which it needs, isn't."
       :out_of_ids => "There are no item numbers left."
     }
   }
@@ -52,7 +55,8 @@ pub fn Backlog.next_id(self) -> Id { Id(@last_id.checked_add(1) else fail Refusa
 pub fn Backlog.append(edit self, take item: Item) {
   if @position(item.id) is not none { fail Refusal.id_taken(item.id) }
   for need in item.needs {
-    if @position(need) is none { fail Refusal.not_above(item.id, need) }
+    at = @position(need) else fail Refusal.not_above(item.id, need)
+    check_finishing_order(item, @items[at])
   }
 
   @last_id = max(@last_id, Int(item.id))
@@ -80,7 +84,10 @@ pub fn Backlog.move(edit self, from: Size, to: Size) -> List<Item> {
 // above it. Returns the items that were lifted. If it's refused, nothing changes.
 pub fn Backlog.update(edit self, take item: Item) -> List<Item> {
   if item.needs.has(item.id) { fail Refusal.circular(item.id, item.id) }
-  for need in item.needs { _ = @find(need) }
+  for need in item.needs { check_finishing_order(item, @items[@find(need)]) }
+  for other in @items {
+    if other.needs.has(item.id) { check_finishing_order(other, item) }
+  }
 
   var draft = copy self, lifted = List<Item>()
   for need in @items[@find(item.id)..].filter(other => item.needs.has(other.id)) {
@@ -92,6 +99,12 @@ pub fn Backlog.update(edit self, take item: Item) -> List<Item> {
   draft.put(draft.find(item.id), item)
   self = draft
   lifted
+}
+
+fn check_finishing_order(item: Item, need: Item) {
+  if item.finished_on is not none and need.finished_on is none {
+    fail Refusal.finished_first(item.id, need.id)
+  }
 }
 
 pub fn Backlog.find(self, id: Id) -> Size { @position(id) else fail Refusal.unknown(id) }

@@ -16,6 +16,7 @@ pub table Field | label: Str    | hint: Str {
   not_before    | "Not before"  | "a period or a date: P2 or 2027-01-18"
   promised_by   | "Promised by" | "a period or a date: P2 or 2027-01-31"
   promised_to   | "Promised to" | "a customer"
+  finished_on   | "Finished on" | "blank reopens it"
   first_day     | "First day"   | "a date; changing it moves every period"
 }
 
@@ -51,6 +52,7 @@ fn item_entries(item: Item) -> List<Entry> {
   entries.push(date_entry(:not_before, item.not_before))
   entries.push(date_entry(:promised_by, item.promise?.by))
   entries.push(entry(:promised_to, item.promise?.to else ""))
+  if item.finished_on is not none { entries.push(date_entry(:finished_on, item.finished_on)) }
   entries
 }
 
@@ -144,6 +146,10 @@ fn Form.fill_item(self, edit item: Item, calendar: Calendar) {
   if @changed(:needs) is some(text) { item.needs = read_ids(text) }
   if @changed(:not_before) is some(text) {
     item.not_before = read_date(:not_before, text, calendar, period => period.first_day)
+  }
+
+  if @changed(:finished_on) is some(text) {
+    item.finished_on = read_date(:finished_on, text, calendar, period => period.last_day)
   }
 
   item.promise = @promise(item.promise, calendar)

@@ -17,4 +17,5 @@ pub data Item {
   // The item can't go in a period that ends before this.
   not_before: Date? = none,
   promise: Promise? = none,
+  finished_on: Date? = none,
 }

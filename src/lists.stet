@@ -1,4 +1,5 @@
 // The lines that each tab lists.
+import time { Date }
 import ./board { Board }
 import ./impact { Impact }
 import ./promises
@@ -20,6 +21,8 @@ pub type Row =
   | heading(Heading)
   // The item at this position in the plan.
   | ranked(Size)
+  // The item at this position in the backlog.
+  | finished(Size)
 
 // A heading and its items, or nothing if there are none.
 fn section(heading: Heading, ranks: [Size]) -> List<Row> {
@@ -69,4 +72,14 @@ pub fn changes(impact: Impact) -> List<(Heading, List<Size>)> {
 
 pub fn change_rows(impact: Impact) -> List<Row> {
   changes(impact).flat_map(((heading, ranks)) => section(heading, ranks))
+}
+
+// The most recently finished come first.
+pub fn finished_rows(board: Board) -> List<Row> {
+  var found = List<(Date, Size)>()
+  for at, item in board.backlog.items {
+    if item.finished_on is some(day) { found.push((day, at)) }
+  }
+
+  found.sorted().reversed().map(((_, at)) => Row.finished(at))
 }

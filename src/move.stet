@@ -28,7 +28,7 @@ pub fn Move.new(take base: Frozen<Board>, id: Id) -> Move {
 
   var stops = List<Size>()
   for position, item in base.backlog.items {
-    if not tied.has(item.id) { stops.push(position) }
+    if item.finished_on is none and not tied.has(item.id) { stops.push(position) }
   }
 
   at = stops.count(position => position < from)

@@ -4,6 +4,7 @@ import ./calendar { Period }
 import ./effort { Effort, Specialty }
 import ./item { Id, Item }
 import ./ranking { is_well_ranked }
+import ./supply { Supply }
 
 // Where an item goes, or why it goes nowhere.
 pub type Slot =
@@ -37,48 +38,38 @@ pub spec fn load(placements: [Placement], period: Int, specialty: Specialty) -> 
 }
 
 // Whether an item could go in a period, given where the items above it went.
-pub spec fn could_go(
-  item: Item,
-  at: Int,
-  above: [Placement],
-  periods: [Period],
-  today: Date,
-) -> Bool {
-  0 <= at < periods.size
-    and periods[at].last_day >= today
-    and (if item.not_before is some(date) { periods[at].last_day >= date })
+pub spec fn could_go(item: Item, at: Int, above: [Placement], supply: Supply) -> Bool {
+  0 <= at < supply.periods.size
+    and supply.periods[at].last_day >= supply.today
+    and (if item.not_before is some(date) { supply.periods[at].last_day >= date })
     and (every other in above {
       if item.needs.has(other.item.id) { other.slot is :period(before) and before <= at }
     })
     and every specialty: Specialty {
       load(above, at, specialty) + item.estimate.days(specialty).units
-        <= periods[at].days.days(specialty).units
+        <= supply.free[at].days(specialty).units
     }
 }
 
-pub spec fn fits_nowhere(item: Item, periods: [Period], today: Date) -> Bool {
-  (any period in periods { period.last_day >= today }) and every period in periods {
-    period.last_day < today or not item.estimate.fits_in(period.days)
-  }
+pub spec fn fits_nowhere(item: Item, supply: Supply) -> Bool {
+  (any period in supply.periods { period.last_day >= supply.today })
+    and every period in supply.periods {
+      period.last_day < supply.today or not item.estimate.fits_in(period.days)
+    }
 }
 
-pub spec fn is_right_slot(
-  item: Item,
-  slot: Slot,
-  above: [Placement],
-  periods: [Period],
-  today: Date,
-) -> Bool {
-  (slot is :too_large) == fits_nowhere(item, periods, today)
+pub spec fn is_right_slot(item: Item, slot: Slot, above: [Placement], supply: Supply) -> Bool {
+  (slot is :too_large) == fits_nowhere(item, supply)
     and if slot is :period(at) {
-      could_go(item, at, above, periods, today)
-        and every earlier in 0..at { not could_go(item, earlier, above, periods, today) }
+      could_go(item, at, above, supply)
+        and every earlier in 0..at { not could_go(item, earlier, above, supply) }
     } else {
-      every at in 0..periods.size { not could_go(item, at, above, periods, today) }
+      every at in 0..supply.periods.size { not could_go(item, at, above, supply) }
     }
 }
 
-pub fn pour(items: [Item], periods: [Period], today: Date) -> Plan {
+// `items` are the unfinished ones, so a prerequisite that isn't among them holds nothing up.
+pub fn pour(items: [Item], supply: Supply) -> Plan {
   proved require is_well_ranked(items)
 
   // Every item is in the plan once, whole.
@@ -86,7 +77,7 @@ pub fn pour(items: [Item], periods: [Period], today: Date) -> Plan {
 
   // Each goes in the earliest allowed period with room, and is left out only if there is none.
   claim every rank, each in result.placements {
-    is_right_slot(each.item, each.slot, result.placements[..rank], periods, today)
+    is_right_slot(each.item, each.slot, result.placements[..rank], supply)
   }
 
   // Nothing is planned ahead of a prerequisite, or without it.
@@ -99,27 +90,27 @@ pub fn pour(items: [Item], periods: [Period], today: Date) -> Plan {
   }
 
   // No period is given more work than it has days for.
-  claim every at, period in periods {
+  claim every at, period in supply.periods {
     every specialty: Specialty {
       load(result.placements, at, specialty) <= period.days.days(specialty).units
     }
   }
 
-  claim is_room_left(result.room, result.placements, periods)
+  claim is_room_left(result.room, result.placements, supply)
 
   var placements = List<Placement>(), slots = Map<Id, Slot>()
-  var room = periods.map(period => period.days)
+  var room = copy supply.free
   for rank, item in items {
     invariant placements.map(each => each.item) == items[..rank]
     invariant every r, each in placements {
-      is_right_slot(each.item, each.slot, placements[..r], periods, today)
+      is_right_slot(each.item, each.slot, placements[..r], supply)
     }
 
-    invariant is_room_left(room, placements, periods)
+    invariant is_room_left(room, placements, supply)
     invariant is_index_of(slots, placements)
 
-    slot = choose_slot(item, periods, room, slots, today)
-    prove is_right_slot(item, slot, placements, periods, today)
+    slot = choose_slot(item, supply, room, slots)
+    prove is_right_slot(item, slot, placements, supply)
     spec above = placements
     if slot is :period(at) { room[at] = room[at].less(item.estimate) }
     slots[item.id] = slot
@@ -130,11 +121,11 @@ pub fn pour(items: [Item], periods: [Period], today: Date) -> Plan {
   Plan { placements, room }
 }
 
-pub spec fn is_room_left(room: [Effort], placements: [Placement], periods: [Period]) -> Bool {
-  room.size == periods.size and every at, period in periods {
+pub spec fn is_room_left(room: [Effort], placements: [Placement], supply: Supply) -> Bool {
+  room.size == supply.periods.size and every at in 0..supply.periods.size {
     every specialty: Specialty {
       load(placements, at, specialty) + room[at].days(specialty).units
-        == period.days.days(specialty).units
+        == supply.free[at].days(specialty).units
     }
   }
 }
@@ -146,21 +137,15 @@ spec fn is_index_of(slots: Map<Id, Slot>, placements: [Placement]) -> Bool {
 }
 
 // `slots` says where the items above this one went.
-fn choose_slot(
-  item: Item,
-  periods: [Period],
-  room: [Effort],
-  slots: Map<Id, Slot>,
-  today: Date,
-) -> Slot {
-  require room.size == periods.size
+fn choose_slot(item: Item, supply: Supply, room: [Effort], slots: Map<Id, Slot>) -> Slot {
+  require room.size == supply.periods.size
   claim every above: List<Placement> {
-    if is_room_left(room, above, periods) and is_index_of(slots, above) {
-      is_right_slot(item, result, above, periods, today)
+    if is_room_left(room, above, supply) and is_index_of(slots, above) {
+      is_right_slot(item, result, above, supply)
     }
   }
 
-  if is_too_large(item, periods, today) { return :too_large }
+  if is_too_large(item, supply) { return :too_large }
 
   var earliest = 0
   for seen, need in item.needs {
@@ -176,23 +161,27 @@ fn choose_slot(
     earliest = max(earliest, at)
   }
 
-  for at in earliest..periods.size {
+  for at in earliest..supply.periods.size {
     invariant every p in earliest..at {
-      not (item.estimate.fits_in(room[p]) and is_open(periods[p], item, today))
+      not (item.estimate.fits_in(room[p]) and is_open(supply.periods[p], item, supply.today))
     }
 
-    if item.estimate.fits_in(room[at]) and is_open(periods[at], item, today) { return :period(at) }
+    if item.estimate.fits_in(room[at]) and is_open(supply.periods[at], item, supply.today) {
+      return :period(at)
+    }
   }
 
   :no_room
 }
 
 // With no coming periods, there's nothing to measure an item against.
-fn is_too_large(item: Item, periods: [Period], today: Date) -> Bool {
-  claim result == fits_nowhere(item, periods, today)
+fn is_too_large(item: Item, supply: Supply) -> Bool {
+  claim result == fits_nowhere(item, supply)
 
-  periods.any(period => period.last_day >= today)
-    and not periods.any(period => period.last_day >= today and item.estimate.fits_in(period.days))
+  supply.periods.any(period => period.last_day >= supply.today)
+    and not supply.periods.any(
+      period => period.last_day >= supply.today and item.estimate.fits_in(period.days)
+    )
 }
 
 fn is_open(period: Period, item: Item, today: Date) -> Bool {

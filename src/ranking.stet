@@ -146,3 +146,12 @@ fn partition(items: [Item], first: Set<Id>) -> List<Item> {
 
   above + below
 }
+
+// Finished items keep their place, so that one that's reopened returns to it, but they have no
+// rank.
+pub fn unfinished(items: [Item]) -> List<Item> {
+  proved require is_well_ranked(items)
+  claim is_well_ranked(result)
+
+  items.filter(item => item.finished_on is none)
+}

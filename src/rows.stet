@@ -42,7 +42,10 @@ pub fn show(app: App) -> Size {
     ui.label("Rank", align: :right, width: :fixed(widths.rank))
     ui.label("Item", width: :fill)
     day_cells(widths, (specialty, width) => ui.label(specialty.title, align: :right, width: width))
-    ui.label(" Period", width: :fixed(status_width))
+    ui.label(
+      if app.tab == :finished { " Finished" } else { " Period" },
+      width: :fixed(status_width),
+    )
   })
 
   ui.list("rows", app.rows.size, app.selected, takes_focus: false, at => match app.rows[at] {
@@ -50,6 +53,7 @@ pub fn show(app: App) -> Size {
     :heading(heading) =>
       cut_line(heading.title, if heading.is_bad { bad_line_style } else { line_style })
     :ranked(rank) => ranked_item(app, rank, widths)
+    :finished(position) => finished_item(app.board.backlog.items[position], widths)
   })
 }
 
@@ -100,6 +104,15 @@ fn ranked_item(app: App, rank: Size, widths: Widths) {
   if app.tab == :promises {
     ui.row(padding: (widths.rank + 1, 0), () => promise_line(board, each))
   }
+}
+
+fn finished_item(item: Item, widths: Widths) {
+  day = item.finished_on else panic("the row is a finished item's")
+  ui.row(gap: 1, () => {
+    ui.label("✓", style: good, align: :right, width: :fixed(widths.rank))
+    item_cells(item, widths)
+    ui.label(" {words.date(day)}", width: :fixed(status_width))
+  })
 }
 
 pub fn promise_line(board: Board, each: Placement) {

@@ -28,6 +28,9 @@ test "a file that breaks the ranking is refused" {
     == "#1 needs #1, which isn't ranked above it."
   expect problem_with(`[{"id": 1, "title": "a"}, {"id": 1, "title": "b"}]`)
     == "There are two items numbered #1."
+  expect problem_with(
+    `[{"id": 1, "title": "a"}, {"id": 2, "title": "b", "needs": [1], "finished_on": "2027-01-05"}]`
+  ) == "#2 can't be finished while #1, which it needs, isn't."
 }
 
 test "a negative estimate or an unknown field is refused" {

@@ -37,6 +37,7 @@ fn browsing_keys(edit app: App) {
   if ui.is_pressed(:char(' ')) { app.start_move() }
   if ui.is_pressed(:char('s')) { app.make_sooner() }
   if ui.is_pressed(:char('a')) { app.add_item() }
+  if ui.is_pressed(:char('x')) { app.toggle_finished() }
   if ui.is_pressed(:char('n')) { app.add_period() }
   if ui.is_pressed(:enter) { app.edit_selected() }
   if ui.is_pressed(:char('q')) { ui.quit() }
@@ -68,7 +69,10 @@ fn help_line(app: App) {
       style: Style { color: :black, background: :yellow },
     )
   } else {
-    ui.label("s sooner · Space move · a add · Enter edit · n new period · q quit", style: muted)
+    ui.label(
+      "s sooner · Space move · a add · Enter edit · x finish · n new period · q quit",
+      style: muted,
+    )
   }
 }
 
@@ -120,6 +124,13 @@ fn details(app: App) {
       ui.label(item_summary(each.item))
       ui.label(words.explain_slot(board, each), style: rows.slot_style(each.slot))
       rows.promise_line(board, each)
+    }
+    :finished(at) => {
+      ui.label(item_summary(board.backlog.items[at]))
+      ui.label(
+        "Its days count against the period it was finished in. Press x to reopen it.",
+        style: muted,
+      )
     }
     :period(at) => {
       ui.label(words.period_title(board, at))

@@ -188,3 +188,26 @@ test "s finds the lift that gains a period, or says that there's none" {
   _ = screen.press("\r")
   expect ids(saved().items) == [1, 4, 5, 2, 3, 6]
 }
+
+test "a finished item leaves the ranking, but its days stay taken until it's dated earlier" {
+  var screen = open(shop())
+  expect screen.press(down + "x").contains("3/4 10/10 4/5 now\n1 #2 Gift cards 1 5 2 P1\nP2")
+  expect screen.press("5").contains("✓ #1 Checkout 2 5 2 4 Jan 2027")
+  expect screen.press("\r" + down.repeat(8) + clear + "2027-01-03\r")
+    .contains("Sooner (2): #4 Audit")
+  expect screen.press("x").contains("Reopened #1") and saved() == shop()
+}
+
+test "a finished prerequisite isn't carried, and holds nothing up" {
+  var screen = open(shop())
+  _ = screen.press(down.repeat(5) + "x2")
+  text = screen.press(home + down.repeat(3) + " " + home)
+  expect text.contains("1 #5 Export 1 3 0.5 P1\n2 #1 Checkout") and not text.contains("Carried")
+}
+
+test "an item isn't finished before its prerequisite" {
+  var screen = open(shop())
+  refusal = "#5 can't be finished while #4, which it needs, isn't."
+  expect screen.press("2" + down.repeat(4) + "x").contains(refusal) and saved() == shop()
+  expect screen.press(up + "xx5" + down + "x").contains(refusal)
+}
