@@ -8,6 +8,7 @@ import ./item { Id, Item }
 import ./lists { Row }
 import ./move { Move }
 import ./store
+import ./words
 
 pub table Tab | title: Str {
   plan        | "Plan"
@@ -23,6 +24,9 @@ pub type Mode =
   // The board is only a preview. `earlier` is the impact to show again if the move is canceled.
   | moving(Move, earlier: Frozen<Impact>)
 
+// A backlog to go back or forward to, and the change that would be undone or redone.
+pub data Version { backlog: Frozen<Backlog>, summary: Text }
+
 // The state is copied for each key, so whatever is large is Frozen.
 pub data App {
   file: store.File,
@@ -34,6 +38,9 @@ pub data App {
   // A position in `rows`, unless there are none.
   selected: Size = 0,
   mode: Mode = :browsing,
+  // The nearest version is last in each.
+  undo: List<Version> = [],
+  redo: List<Version> = [],
   // Why the last key didn't do what was asked.
   notice: Text = "",
 }
@@ -148,6 +155,21 @@ pub fn App.toggle_finished(edit self) {
   @commit(draft, summary) catch e { @show_problem(e.message) }
 }
 
+pub fn App.delete_selected(edit self) {
+  var draft = copy @board.backlog
+  summary = if @selected_item() is some(item) {
+    draft.remove(item.id) catch e { return @show_problem("{e}") }
+    "Deleted #{item.id} {item.title}"
+  } else if @selected_row() is some(:period(at)) and at == draft.calendar.periods.size - 1 {
+    draft.calendar.remove_last()
+    "Deleted {words.period_name(at)}"
+  } else {
+    return @show_problem("Select an item or the last period to delete.")
+  }
+
+  @commit(draft, summary) catch e { @show_problem(e.message) }
+}
+
 pub fn App.start_move(edit self) {
   if @selected_row() is not some(:ranked(_)) {
     return @show_problem("Select an unfinished item to move.")
@@ -202,11 +224,39 @@ fn App.show_problem(edit self, message: Str) {
 
 data NotMade { message: Text }
 
-// Every change goes through here. It takes effect only once it's in the file, so the screen never
-// shows as done what a crash would lose.
+// Makes a change that can be undone.
 fn App.commit(edit self, take changed: Backlog, summary: Str, carried: [Item] = []) {
   if changed == @board.backlog { return }
 
+  left = @switch_to(changed, summary, carried)
+  @undo.push(Version { backlog: left, summary })
+  @redo.clear()
+}
+
+pub fn App.undo_change(edit self) {
+  Version { backlog, summary } =
+    copy (@undo.last() else return @show_problem("There's nothing to undo."))
+  left = @switch_to(backlog.value, "Undone: {summary}") catch e { return @show_problem(e.message) }
+  _ = @undo.pop()
+  @redo.push(Version { backlog: left, summary })
+}
+
+pub fn App.redo_change(edit self) {
+  Version { backlog, summary } =
+    copy (@redo.last() else return @show_problem("There's nothing to redo."))
+  left = @switch_to(backlog.value, summary) catch e { return @show_problem(e.message) }
+  _ = @redo.pop()
+  @undo.push(Version { backlog: left, summary })
+}
+
+// Every change goes through here. It takes effect only once it's in the file, so the screen never
+// shows as done what a crash would lose. Returns the backlog that was replaced.
+fn App.switch_to(
+  edit self,
+  take changed: Backlog,
+  summary: Str,
+  carried: [Item] = [],
+) -> Frozen<Backlog> {
   @file.save(changed) catch e {
     fail NotMade {
       message: match e {
@@ -216,7 +266,9 @@ fn App.commit(edit self, take changed: Backlog, summary: Str, carried: [Item] = 
     }
   }
 
+  replaced = Frozen.of(@board.backlog)
   @show(Board.new(changed, @board.today), summary, carried)
+  replaced
 }
 
 // Takes up what someone else has saved, and returns what to tell the user.
@@ -225,6 +277,8 @@ fn App.reload(edit self) -> Text {
     return "Not changed. The file was edited elsewhere, and can't be read: {e.reason}"
   }
 
+  // Going back to any of these versions would erase their change.
+  (@undo, @redo) = ([], [])
   @show(Board.new(theirs, @board.today), "Changed elsewhere")
   "The file was changed elsewhere, and has been reloaded. Try again."
 }

@@ -26,6 +26,7 @@ pub type Refusal =
   | unknown(Id)
   | circular(item: Id, need: Id)
   | finished_first(item: Id, need: Id)
+  | still_needed(item: Id, by: Id)
   | out_of_ids
 
 pub Refusal is Shown {
@@ -38,6 +39,7 @@ pub Refusal is Shown {
       :circular(item, need) => "#{need} already depends on #{item}."
       :finished_first(item, need) =>
         "#{item} can't be finished while #{need}, which it needs, isn't."
+      :still_needed(item, by) => "#{item} can't be deleted while #{by} needs it."
       :out_of_ids => "There are no item numbers left."
     }
   }
@@ -99,6 +101,14 @@ pub fn Backlog.update(edit self, take item: Item) -> List<Item> {
   draft.put(draft.find(item.id), item)
   self = draft
   lifted
+}
+
+pub fn Backlog.remove(edit self, id: Id) {
+  if @items.first_where(other => other.needs.has(id)) is some(dependent) {
+    fail Refusal.still_needed(id, dependent.id)
+  }
+
+  @items.remove(@find(id))
 }
 
 fn check_finishing_order(item: Item, need: Item) {

@@ -40,6 +40,9 @@ fn browsing_keys(edit app: App) {
   if ui.is_pressed(:char('x')) { app.toggle_finished() }
   if ui.is_pressed(:char('n')) { app.add_period() }
   if ui.is_pressed(:enter) { app.edit_selected() }
+  if ui.is_pressed(:char('d')) { app.delete_selected() }
+  if ui.is_pressed(:char('u')) { app.undo_change() }
+  if ui.is_pressed(:char('r')) { app.redo_change() }
   if ui.is_pressed(:char('q')) { ui.quit() }
 }
 
@@ -70,7 +73,7 @@ fn help_line(app: App) {
     )
   } else {
     ui.label(
-      "s sooner · Space move · a add · Enter edit · x finish · n new period · q quit",
+      "s sooner · Space move · a add · Enter edit · n period · u undo · q quit",
       style: muted,
     )
   }

@@ -211,3 +211,37 @@ test "an item isn't finished before its prerequisite" {
   expect screen.press("2" + down.repeat(4) + "x").contains(refusal) and saved() == shop()
   expect screen.press(up + "xx5" + down + "x").contains(refusal)
 }
+
+test "an item is deleted unless another needs it, and its number isn't used again" {
+  var screen = open(shop())
+  expect screen.press("2" + down.repeat(3) + "d").contains("#4 can't be deleted while #5 needs it.")
+  expect screen.press(down + down + "d").contains("Deleted #6 Rewrite")
+  screen = reopen()
+  _ = screen.press("aSmaller rewrite\r")
+  expect ids(saved().items) == [1, 2, 3, 4, 5, 7]
+}
+
+test "only the last period can be deleted" {
+  var screen = open(shop())
+  expect screen.press("d").contains("Select an item or the last period")
+  expect screen.press(down.repeat(6) + "d").contains("Pushed out (1): #5 Export (P3→out)")
+}
+
+test "changes are undone and redone in order, in the file too" {
+  var screen = open(shop())
+  _ = screen.press(pick_up_export + home + "\rd")
+  expect screen.press("uu").contains("Undone: Lifted #5") and saved() == shop()
+  expect screen.press("u").contains("nothing to undo")
+  expect screen.press("r").contains("Lifted #5") and ids(saved().items) == [4, 5, 1, 2, 3, 6]
+  expect screen.press("n\rr").contains("nothing to redo")
+}
+
+test "undo never erases someone else's change" {
+  var mine = open(shop())
+  _ = mine.press("aMine\r")
+  var theirs = reopen()
+  _ = theirs.press("aTheirs\r")
+  expect mine.press("u").contains("changed elsewhere")
+    and mine.press("u").contains("nothing to undo")
+  expect saved().items.size == 8
+}
