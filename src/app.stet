@@ -1,5 +1,6 @@
 // The state of the interface, and what the user can do to it.
 import time { Date }
+import unicode
 import ./backlog { Backlog }
 import ./board { Board }
 import ./form { Field, Form }
@@ -21,6 +22,8 @@ pub table Tab | title: Str {
 pub type Mode =
   | browsing
   | editing(Form)
+  | searching
+  | reading_help
   // The board is only a preview. `earlier` is the impact to show again if the move is canceled.
   | moving(Move, earlier: Frozen<Impact>)
 
@@ -38,6 +41,7 @@ pub data App {
   // A position in `rows`, unless there are none.
   selected: Size = 0,
   mode: Mode = :browsing,
+  query: Text = "",
   // The nearest version is last in each.
   undo: List<Version> = [],
   redo: List<Version> = [],
@@ -101,6 +105,28 @@ fn App.list_rows(edit self, id: Id?) {
 
 fn App.select(edit self, id: Id) {
   if @rows.find_where(row => @item_in(row)?.id == id) is some(at) { @selected = at }
+}
+
+// Selects the next item in the list that matches the query, going round from the end to the start.
+pub fn App.find_next(edit self) {
+  @mode = :browsing
+  wanted = unicode.lower(unicode.trim(@query))
+  for distance in 1..=@rows.size {
+    at = (@selected + distance) % @rows.size
+    if @item_in(@rows[at]) is some(item) and matches(item, wanted) {
+      @selected = at
+      return
+    }
+  }
+
+  @show_problem("Nothing in this list matches \"{@query}\".")
+}
+
+// An item is found by its number, or by part of its title or its customer's name.
+fn matches(item: Item, wanted: Str) -> Bool {
+  wanted.trim_prefix("#") == "{item.id}"
+    or unicode.lower(item.title).contains(wanted)
+    or (item.promise is some(promise) and unicode.lower(promise.to).contains(wanted))
 }
 
 pub fn App.add_item(edit self) { @mode = :editing(Form.for_new_item()) }

@@ -1,5 +1,6 @@
 // The boxes that open over the list.
 import extra/term_ui as ui
+import extra/tui { Key, Style }
 import ./app { App }
 import ./form { Form }
 import ./rows { alarm, muted }
@@ -29,4 +30,46 @@ fn fields(edit open: Form) -> Bool {
 
   ui.text(open.problem, style: alarm)
   is_submitted
+}
+
+pub fn search(edit app: App) {
+  ui.dialog("search", "Find", width: :fixed(60), () => {
+    if ui.text_input("query", edit app.query, placeholder: "a title, a customer or #12") {
+      app.find_next()
+    }
+
+    ui.label("Enter finds the next · Ctrl-U clears · Esc cancels", style: muted)
+    if ui.is_pressed(:escape) { app.mode = :browsing }
+  })
+}
+
+const keys: List<(Text, Text)> = [
+  ("↑ ↓", "Select a line; also Page Up, Page Down, Home and End"),
+  ("1 to 5", "Open a tab"),
+  ("/", "Find an item"),
+  ("s", "Preview the item a period sooner; again for another"),
+  ("Space", "Pick the item up, to preview any move with ↑ and ↓"),
+  ("a", "Add an item"),
+  ("n", "Add the next period"),
+  ("Enter", "Edit the item and its promise, or the period's days"),
+  ("x", "Mark the item as finished, or reopen it"),
+  ("d", "Delete the item, or the last period"),
+  ("u r", "Undo, redo"),
+  ("q", "Quit; each change is already saved"),
+]
+
+pub fn help(edit app: App) {
+  ui.dialog("help", "Keys", width: :fixed(68), () => {
+    for (key, action) in keys {
+      ui.row(() => {
+        ui.label(key, style: Style { bold: true }, width: :fixed(8))
+        ui.label(action)
+      })
+    }
+
+    ui.label("Esc closes this", style: muted)
+    if [Key.escape, Key.enter, Key.char('?'), Key.char('q')].any(key => ui.is_pressed(key)) {
+      app.mode = :browsing
+    }
+  })
 }

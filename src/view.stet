@@ -30,7 +30,12 @@ pub fn show(edit app: App) {
 
   impact_summary(app)
   help_line(app)
-  dialogs.form(edit app)
+  match app.mode {
+    :editing(_) => dialogs.form(edit app)
+    :searching => dialogs.search(edit app)
+    :reading_help => dialogs.help(edit app)
+    :browsing | :moving(_, _) => {}
+  }
 }
 
 fn browsing_keys(edit app: App) {
@@ -43,6 +48,8 @@ fn browsing_keys(edit app: App) {
   if ui.is_pressed(:char('d')) { app.delete_selected() }
   if ui.is_pressed(:char('u')) { app.undo_change() }
   if ui.is_pressed(:char('r')) { app.redo_change() }
+  if ui.is_pressed(:char('/')) { app.mode = :searching }
+  if ui.is_pressed(:char('?')) { app.mode = :reading_help }
   if ui.is_pressed(:char('q')) { ui.quit() }
 }
 
@@ -73,7 +80,7 @@ fn help_line(app: App) {
     )
   } else {
     ui.label(
-      "s sooner · Space move · a add · Enter edit · n period · u undo · q quit",
+      "s sooner · Space move · a add · Enter edit · u undo · ? all keys · q quit",
       style: muted,
     )
   }

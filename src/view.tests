@@ -1,6 +1,7 @@
 // A Session runs the view with no terminal.
 import system { FakeDisk }
 import ./backlog { Backlog }
+import ./item { Id }
 import ./samples { day, ids, monday, shop, shop_with_promises }
 import ./store
 
@@ -244,4 +245,20 @@ test "undo never erases someone else's change" {
   expect mine.press("u").contains("changed elsewhere")
     and mine.press("u").contains("nothing to undo")
   expect saved().items.size == 8
+}
+
+test "an item is found by its title, customer or number" {
+  var screen = open(shop_with_promises())
+  for (query, id) in [("AUDIT", 4), ("acme", 2), ("#6", 6), ("ch", 1), ("ch", 3)] {
+    _ = screen.press("/{clear}{query}\r")
+    expect screen.app.selected_id() == Id(id)
+  }
+
+  expect screen.press("/x\r").contains(`Nothing in this list matches "chx".`)
+}
+
+test "the help takes every key until it's closed" {
+  var screen = open(shop())
+  expect screen.press(down + "?d").contains("Add the next period") and saved() == shop()
+  expect not screen.press(escape).contains("Add the next period")
 }
