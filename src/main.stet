@@ -10,6 +10,7 @@ import time { Date }
 import zone { Zone }
 import extra/term_ui as ui
 import ./app { App }
+import ./report
 import ./store
 import ./view
 
@@ -17,6 +18,7 @@ import ./view
 data Options {
   file: cli.File,
   today: Date?,  // plan as if it were this day, such as 2027-01-06
+  print: Bool,   // print the plan and the promises that slipped, and exit
 }
 
 Options is cli.Cli { file as "FILE", today as "--today DATE" }
@@ -58,6 +60,12 @@ fn main() -> u8 {
 
   var app = App.open(store.File.new(options.file.path()), today.date()) catch e {
     return io.report(1, "cutlines: can't read the backlog: {system.unquoted_line(e.reason)}")
+  }
+
+  if options.print {
+    if not app.file.exists() { return io.report(1, "cutlines: there's no such backlog") }
+    Console.print(report.text(app.board.value))
+    return 0
   }
 
   ending = run_on_screen(edit app, today) catch e {

@@ -2,6 +2,7 @@
 import sockets { FakeSignals }
 import system { FakeDisk, FakeEnv, FakeLog, FakeStdin, FakeStdout }
 import unix { FakeTerminal }
+import ./samples { shop_with_promises }
 
 with Env = FakeEnv { vars: Map(), arguments: ["backlog.json"] },
   Fs, Disk = FakeDisk.new(),
@@ -44,4 +45,13 @@ test "a file that isn't a backlog is left alone" {
   Stdin.after(1s, "q")
   expect main() == 1 and Fs.files["backlog.json"] == "shopping list"
   expect Log.lines.any(line => line.contains("can't read the backlog"))
+}
+
+test "--print needs no terminal, but does need the file" {
+  Terminal.attached = false
+  Env.arguments = ["backlog.json", "--print", "--today", "2027-01-18"]
+  expect main() == 1 and Log.lines.any(line => line.contains("no such backlog"))
+
+  Fs.files["backlog.json"] = store.encode(shop_with_promises()).into_bytes()
+  expect main() == 0 and Stdout.out.contains("Promised to Acme by 17 Jan 2027, but 14 days late.")
 }

@@ -63,6 +63,9 @@ pub fn File.load(edit self, today: Date) -> Backlog {
   backlog
 }
 
+// Whether the file was there when it was last seen.
+pub fn File.exists(self) -> Bool { @last_seen.bytes is not none }
+
 pub type NotSaved = changed_elsewhere | unwritable(Text)
 
 // Replaces the file all at once, unless it has changed since it was last seen.

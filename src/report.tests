@@ -1,0 +1,34 @@
+import ./samples { day, monday, shop, shop_with_promises }
+
+test "the report has the plan, what's left out and what slipped" {
+  expect text(Board.new(shop_with_promises(), day(14))) == """
+    Plan as of 18 Jan 2027
+
+    P2  18 Jan – 31 Jan 2027  (Design 3/4, Build 10/10, Test 4/5)
+      1. #1 Checkout (2, 5, 2)
+      2. #2 Gift cards (1, 5, 2)
+
+    P3  1 Feb – 14 Feb 2027  (Design 2/4, Build 10/10, Test 4/5)
+      3. #3 Search (2, 8, 3)
+      4. #4 Audit log (0, 2, 1)
+
+    Not in any period
+      5. #5 Export (1, 3, 0.5)
+         No period that it's allowed in has room.
+      6. #6 Rewrite (3, 40, 5)
+         Too large for any coming period. Split it, or add days.
+
+    Promises that slipped
+      #2 Gift cards
+         Promised to Acme by 17 Jan 2027, but 14 days late.
+      #3 Search
+         Promised by 31 Jan 2027, but 14 days late.
+    """
+}
+
+test "a title can't send commands to the terminal" {
+  var backlog = shop()
+  _ = backlog.update(Item { ..backlog.items[0], title: "\x1b[2J" })
+  report = text(Board.new(backlog, monday))
+  expect not report.contains("\x1b") and report.ends_with("No promises slipped.")
+}
