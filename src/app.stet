@@ -11,12 +11,13 @@ import ./move { Move }
 import ./store
 import ./words
 
-pub table Tab | title: Str {
-  plan        | "Plan"
-  ranking     | "Ranking"
-  promises    | "Promises"
-  changes     | "Changes"
-  finished    | "Finished"
+// The tabs that don't list all the unfinished items open at the top, where the bad news is.
+pub table Tab | title: Str | lists_all: Bool {
+  plan        | "Plan"     | true
+  ranking     | "Ranking"  | true
+  promises    | "Promises" | false
+  changes     | "Changes"  | false
+  finished    | "Finished" | false
 }
 
 pub type Mode =
@@ -71,9 +72,9 @@ pub fn App.selected_item(self) -> read Item? { @item_in(try @selected_row()) }
 pub fn App.selected_id(self) -> Id? { @selected_item()?.id }
 
 pub fn App.open_tab(edit self, tab: Tab) {
-  id = @selected_id()
+  id = if @mode is :moving(move, _) { some(move.id) } else { @selected_id() }
   (@tab, @selected) = (tab, 0)
-  @list_rows(id)
+  @list_rows(if tab.lists_all { id } else { none })
 }
 
 // A move is left to finish against the plan that it began with.
@@ -201,7 +202,7 @@ pub fn App.start_move(edit self) {
     return @show_problem("Select an unfinished item to move.")
   }
 
-  if @tab != :ranking { @open_tab(:plan) }
+  if not @tab.lists_all { @open_tab(:plan) }
   @mode = :moving(Move.new(@board, @selected_id() else panic("the row is an item's")), @impact)
   @adjust_move(_ => {})
 }
@@ -214,7 +215,7 @@ pub fn App.adjust_move(edit self, adjust: fn(edit Move)) {
   preview = Board.new(draft, @board.today)
   @impact = Frozen.of(impact.compare(move.base.value, preview, "If #{move.id} moves here", carried))
   @board = Frozen.of(preview)
-  @list_rows(move.id)
+  @list_rows(if @tab.lists_all { move.id } else { none })
 }
 
 // Starts a move if none is being tried.

@@ -17,6 +17,7 @@ const bad_line_style = Style { color: :magenta, bold: true }
 const line_style = Style { color: :cyan, bold: true }
 
 const status_width = 19
+const scrollbar_width = 1
 
 // The widths of the columns that depend on the backlog.
 data Widths { rank: Size, id: Size, days: Size }
@@ -44,7 +45,7 @@ pub fn show(app: App) -> Size {
     day_cells(widths, (specialty, width) => ui.label(specialty.title, align: :right, width: width))
     ui.label(
       if app.tab == :finished { " Finished" } else { " Period" },
-      width: :fixed(status_width),
+      width: :fixed(status_width + scrollbar_width),
     )
   })
 

@@ -58,7 +58,7 @@ const long_step = 10
 
 fn moving_keys(edit app: App) {
   // In the other tabs, the arrows are left to the list, so that all of a preview can be read.
-  if app.tab is :plan | :ranking {
+  if app.tab.lists_all {
     if ui.is_pressed(:up) { app.adjust_move(move => move.step(-1)) }
     if ui.is_pressed(:down) { app.adjust_move(move => move.step(1)) }
     if ui.is_pressed(:page_up) { app.adjust_move(move => move.step(-long_step)) }

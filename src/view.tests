@@ -262,3 +262,18 @@ test "the help takes every key until it's closed" {
   expect screen.press(down + "?d").contains("Add the next period") and saved() == shop()
   expect not screen.press(escape).contains("Add the next period")
 }
+
+test "the Changes tab opens at the bad news, and the moved item is selected again afterward" {
+  var screen = open(shop_with_promises())
+  expect screen.press(pick_up_export + home + "4")
+    .contains("These promises slipped with the latest")
+  expect screen.press(down + "1").contains("#5 Export · needs #4")
+}
+
+test "the headings line up with their columns" {
+  var screen = open(shop())
+  frame =
+    screen.session.render((edit provider) => with ui.View = edit provider { show(edit screen.app) })
+  lines = frame.text().lines().map(line => Text(line))
+  expect lines[1].find_bytes("Period") == lines[3].find_bytes("P1")
+}
