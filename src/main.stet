@@ -50,7 +50,7 @@ fn run_on_screen(edit app: App, today: Today) -> ui.Ending {
   ending
 }
 
-fn main() -> u8 {
+pub fn main() -> u8 {
   options = cli.read<Options>("cutlines") catch e { return cli.report(e) }
   today: Today = if options.today is some(date) {
     :fixed(date)

@@ -55,3 +55,14 @@ test "--print needs no terminal, but does need the file" {
   Fs.files["backlog.json"] = store.encode(shop_with_promises()).into_bytes()
   expect main() == 0 and Stdout.out.contains("Promised to Acme by 17 Jan 2027, but 14 days late.")
 }
+
+test "the plan moves on when a period ends while the program is open" {
+  run_as_written()
+  set_time_limit(120s)
+  start = time.date(Clock.now()).plus_days(-13) else panic("that's no date")
+  var backlog = shop_with_promises()
+  backlog.calendar.set_period(0, start, backlog.calendar.periods[0].days)
+  Fs.files["backlog.json"] = store.encode(backlog).into_bytes()
+  Stdin.after(25h, "q")
+  expect main() == 0 and Stdout.out.contains("P1→P2")
+}

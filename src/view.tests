@@ -277,3 +277,55 @@ test "the headings line up with their columns" {
   lines = frame.text().lines().map(line => Text(line))
   expect lines[1].find_bytes("Period") == lines[3].find_bytes("P1")
 }
+
+// Single keys, and a few whole edits, since random keys would rarely fill in a form.
+table Keys     | text: Str {
+  up           | "\x1b[A"
+  down         | "\x1b[B"
+  home         | "\x1b[H"
+  end          | "\x1b[F"
+  enter        | "\r"
+  escape       | "\x1b"
+  pick_up      | " "
+  sooner       | "s"
+  finish       | "x"
+  delete       | "d"
+  undo         | "u"
+  redo         | "r"
+  plan_tab     | "1"
+  ranking_tab  | "2"
+  promises_tab | "3"
+  changes_tab  | "4"
+  finished_tab | "5"
+  find         | "/\x15e\r"
+  add_item     | "aNew\t1\t2\t1\t2, 5\t\tP2\r"
+  add_period   | "n\r"
+  need_export  | "\r\t\t\t\t\x155\r"
+}
+
+type Step = press(Keys) | wait_a_week | resize(u8, u8)
+
+test "whatever is pressed, the screen agrees with the file" (steps: List<Step>) {
+  var screen = open(shop_with_promises()), today = 0
+  for step in steps.first_items(30) {
+    match step {
+      :press(keys) => _ = screen.press(keys.text)
+      :wait_a_week => {
+        today += 7
+        screen.app.set_today(day(today))
+      }
+      :resize(columns, lines) => screen.session.resize((columns % 100, lines % 40))
+    }
+
+    // Reading the file checks its ranking, and the order in which items were finished.
+    board = screen.app.board.value
+    expect saved()
+      == if screen.app.mode is :moving(move, _) { move.base.backlog } else { board.backlog }
+
+    if screen.app.tab.lists_all {
+      listed = screen.app.rows.filter_map(row => screen.app.item_in(row)?.id)
+      unfinished = board.backlog.items.filter(item => item.finished_on is none)
+      expect listed.sorted() == unfinished.map(item => item.id).sorted()
+    }
+  }
+}

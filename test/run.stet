@@ -28,7 +28,9 @@ fn main() {
   :started(child) = exec.start("{program} backlog.json", options) else panic("it didn't start")
   terminal = Exec.stream(child, :input) else panic("it has no terminal")
   var screen = tui.Pane.new(80, 24, 0)
-  wait_for(terminal, edit screen, "quit")
+  wait_for(terminal, edit screen, "Press n")
+  terminal.add("n4\t10\t5\raRewrite\t\t40\r".bytes)
+  wait_for(terminal, edit screen, "TOO LARGE")
   terminal.add("q".bytes)
 
   // Read to the end, since it can't end while the terminal's buffer is full.

@@ -1,0 +1,80 @@
+#!/usr/bin/env python3
+"""Drives the built program, $PROGRAM, through a backlog of 5,000 items and ten years of periods."""
+import fcntl
+import json
+import os
+import pty
+import random
+import select
+import struct
+import subprocess
+import termios
+import time
+
+COUNT = 5000
+command = [os.environ["PROGRAM"], "large.json", "--today", "2027-01-06"]
+
+
+def effort(design, building, testing):
+    return {"design": design, "building": building, "testing": testing}
+
+
+def ranking():
+    with open("large.json") as file:
+        return json.load(file)["items"]
+
+
+rng = random.Random(1)
+items = [
+    {
+        "id": number,
+        "title": f"Item {number}",
+        "estimate": effort(rng.randint(0, 2), rng.randint(1, 5), rng.randint(0, 3)),
+        "needs": [number - 10] if number > 10 else [],
+        "promise": {"by": "2031-12-31"},
+    }
+    for number in range(1, COUNT + 1)
+]
+with open("large.json", "w") as file:
+    json.dump({"start": "2027-01-04", "periods": [effort(30, 70, 40)] * 260, "items": items}, file)
+
+report = subprocess.run(command + ["--print"], capture_output=True, text=True, check=True).stdout
+assert f"{COUNT}. #{COUNT} Item {COUNT}" in report and "Promises that slipped" in report
+
+keyboard, terminal = pty.openpty()
+fcntl.ioctl(terminal, termios.TIOCSWINSZ, struct.pack("4H", 40, 120, 0, 0))
+program = subprocess.Popen(command, stdin=terminal, stdout=terminal)
+os.close(terminal)
+
+
+def press(keys, expected):
+    """Types the keys, and waits until the text is drawn."""
+    started, drawn = time.monotonic(), b""
+    os.write(keyboard, keys.encode())
+    while expected.encode() not in drawn:
+        assert select.select([keyboard], [], [], 30)[0], f"{expected!r} wasn't drawn"
+        drawn += os.read(keyboard, 65536)
+    print(f"{time.monotonic() - started:.2f} s: {expected}")
+
+
+try:
+    press("", "q quit")
+    press("2\x1b[Fs", f"If #{COUNT} moves here")
+    press("\x1b[H\r", f"Lifted #{COUNT}")
+    chain = list(range(10, COUNT + 1, 10))
+    assert [item["id"] for item in ranking()] == chain + [n for n in range(1, COUNT) if n % 10]
+
+    press("u", "Undone")
+    assert [item["id"] for item in ranking()] == list(range(1, COUNT + 1))
+    press("aLast\r", f"Added #{COUNT + 1}")
+    assert ranking()[-1]["title"] == "Last"
+
+    os.write(keyboard, b"q")
+    try:
+        while os.read(keyboard, 65536):
+            pass
+    except OSError:
+        pass  # On Linux, this is how a read says that the program has closed the terminal.
+    assert program.wait() == 0
+finally:
+    program.kill()
