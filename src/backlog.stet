@@ -98,6 +98,7 @@ pub fn Backlog.update(edit self, take item: Item) -> List<Item> {
     lifted += carried + [need]
   }
 
+  // allow(slow-guard): It runs once for each edit, and costs less than the plan that follows.
   draft.put(draft.find(item.id), item)
   self = draft
   lifted

@@ -24,7 +24,7 @@ pub table Field | label: Str    | hint: Str {
 // form is open, someone else's changes to the other fields are kept.
 pub data Entry { field: Field, initial: Text, text: Text }
 
-pub type Subject = new_item | item(Id) | new_period(Size, first_day: Date, Effort) | period(Size)
+pub type Subject = new_item | item(Id) | new_period(Size, today: Date, Effort) | period(Size)
 
 pub data Form { subject: Subject, title: Text, entries: List<Entry>, problem: Text = "" }
 
@@ -73,7 +73,7 @@ pub fn Form.for_new_period(calendar: Calendar, today: Date) -> Form {
   (at, first_day) = calendar.next_period(today)
   days = calendar.periods.last()?.days else Effort {}
   Form {
-    subject: :new_period(at, first_day, days),
+    subject: :new_period(at, today, days),
     title: "Days available in the new period {words.period_name(at)}",
     entries: period_entries(first_day, days),
   }
@@ -101,9 +101,14 @@ pub fn Form.apply(self, edit backlog: Backlog) -> Applied {
       @fill_item(edit item, backlog.calendar)
       Applied { summary: "Edited #{id}", item: id, lifted: backlog.update(item) }
     }
-    :new_period(at, first_day, days) => {
-      if at < backlog.calendar.periods.size {
-        fail Invalid { message: "Someone else has added {words.period_name(at)}." }
+    :new_period(at, today, days) => {
+      // Someone else may have changed the calendar since the form opened.
+      (next, first_day) = backlog.calendar.next_period(today) catch e {
+        fail Invalid { message: "{e}" }
+      }
+
+      if next != at {
+        fail Invalid { message: "{words.period_name(at)} is no longer the next period." }
       }
 
       @set_period(edit backlog.calendar, at, first_day, days)

@@ -121,8 +121,15 @@ test "changing a period's first day moves them all" {
 test "a period that two people add at once is added once" {
   var mine = open(shop()), theirs = reopen()
   _ = theirs.press("n0\r")
-  expect mine.press("n\r\r").contains("Someone else has added P4.")
+  expect mine.press("n\r\r").contains("P4 is no longer the next period.")
   expect saved().calendar.periods.map(period => period.days.design) == [4, 4, 4, 40]
+}
+
+test "adding a period doesn't move back a calendar that someone else has moved" {
+  var mine = open(shop()), theirs = reopen()
+  _ = theirs.press("\r\t\t\t" + clear + "2027-01-11\r")
+  _ = mine.press("n\r\r")
+  expect saved().calendar.start == day(7) and saved().calendar.periods.size == 4
 }
 
 test "the promises that slipped are listed first, with how late they are" {
