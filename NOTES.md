@@ -20,3 +20,28 @@
 5. Anything too large for every period is flagged, and never split.
 6. Every promise that the plan doesn't keep is listed as slipped, and no other.
 7. A change that I see accepted is in my file, and it never overwrites someone else's.
+
+## Other rules
+- Only the periods that were entered exist. Work that doesn't fit in them is listed below the last
+  line, as is anything that needs such work. With no coming periods, nothing is called too large.
+- A small item may fill a gap in an earlier period than a higher-ranked item that didn't fit there.
+- Days are given to a hundredth, and a blank is 0.
+- The first period starts on the Monday of the week it's entered. Changing any period's first day
+  moves them all. Periods that ended without being entered are added with no days.
+- When a period ends, its line disappears and its unfinished work flows into the next ones. Today is
+  the local date. `--today` replaces it, also as the day on which `x` finishes an item.
+- Lowering an item takes along the items that depend on it.
+- Giving an item a prerequisite that ranks below it lifts that prerequisite to just above it. A
+  circle is refused.
+- `s` gives up if the top of the ranking is no sooner. It stops where one step lower wouldn't do.
+  Carried prerequisites can rarely make a lower rank better than a higher one, which it may miss.
+- An item has at most one promise. In a form, a period's name stands for its last day, or in "Not
+  before" for its first. A finished item's promise is no longer listed, even if it was late.
+- An item can't be finished before its prerequisites, or deleted while another needs it. A reopened
+  item returns to its old place. A deleted item's number isn't used again.
+- A change that can't be saved isn't made. Someone else's change to the file is noticed at the next
+  save: the file is reloaded, undo is forgotten, and the change has to be made again. An open form
+  stays open, and applies only the fields that were touched.
+- Undo goes back to the start of the session. A move that's only being previewed is never saved.
+- A file that's damaged, has unknown fields or breaks a rule is refused with exit code 1, and left
+  alone.
