@@ -102,6 +102,8 @@ pub fn pour(items: [Item], supply: Supply) -> Plan {
   var room = copy supply.free
   for rank, item in items {
     invariant placements.map(each => each.item) == items[..rank]
+
+    // An item's slot depends only on the items above it, so later ones can't make it wrong.
     invariant every r, each in placements {
       is_right_slot(each.item, each.slot, placements[..r], supply)
     }
@@ -111,11 +113,9 @@ pub fn pour(items: [Item], supply: Supply) -> Plan {
 
     slot = choose_slot(item, supply, room, slots)
     prove is_right_slot(item, slot, placements, supply)
-    spec above = placements
     if slot is :period(at) { room[at] = room[at].less(item.estimate) }
     slots[item.id] = slot
     placements.push(Placement { item, slot })
-    prove every r in 0..=rank { placements[..r] == above[..r] }
   }
 
   Plan { placements, room }

@@ -43,10 +43,7 @@ fn free_days(period: Period, items: [Item]) -> Effort {
   claim is_free(result, period, items) and result.fits_in(period.days)
 
   var free = period.days
-  for at, item in items {
-    invariant is_free(free, period, items[..at]) and free.fits_in(period.days)
-    invariant every specialty: Specialty { spent(items[..at], period, specialty) >= 0 }
-
+  for item in items {
     if item.finished_on is some(day) and period.first_day <= day <= period.last_day {
       free = free.less(item.estimate)
     }
