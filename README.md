@@ -34,7 +34,7 @@ is saved as you make it.
 |-|-|
 | ↑ ↓, Page Up, Page Down, Home, End | Select a line |
 | `1` to `5` | Open a tab: the plan, the plain ranking, promises, all that the latest change or preview did, or finished items |
-| `s` | Preview the smallest lift that delivers the item sooner. Press it again for sooner still |
+| `s` | Preview a lift that's just high enough to deliver the item sooner. Press it again for sooner still |
 | Space | Pick the item up. The selection keys then move it, Enter keeps the move and Esc cancels it |
 | `a`, `n` | Add an item, or the next period |
 | Enter | Edit an item's estimates, prerequisites and promise, or on a cut line, that period's days |
