@@ -28,7 +28,7 @@ the move, and Esc drops it. Then print the plan and the promises that slipped:
     tmp/main tmp/demo.json --today 2027-01-06 --print
 
 To start your own backlog, name a file that doesn't exist yet, and leave out `--today`. Each change
-is saved as you make it.
+is saved as you make it. The screen is laid out for 80 columns or more.
 
 | Key | What it does |
 |-|-|
