@@ -19,3 +19,20 @@ test "the next period follows the last, unless that one would be over" {
   expect calendar.start == in_january(2)
   expect calendar.periods.map(period => period.days.design) == [1, 0, 3]
 }
+
+test "a calendar may reach either end of the years 0 to 9999, but not pass it" {
+  (first, last) = (Date { year: 0, month: 1, day: 1 }, Date { year: 9999, month: 12, day: 31 })
+  full = Calendar.of(Date { year: 9999, month: 12, day: 18 }, [Effort {}])
+  expect full.periods[0].last_day == last and full.next_period(last) fails OutOfRange {}
+  expect Calendar.of(full.start, [Effort {}, Effort {}]) fails OutOfRange {}
+
+  // That day was a Saturday.
+  expect Calendar.new(first).next_period(first) fails OutOfRange {}
+  var calendar = Calendar.of(first, [Effort {}, Effort {}])
+  expect calendar.set_period(1, Date { ..first, day: 14 }, Effort {}) fails OutOfRange {}
+}
+
+test "the first period starts on the Monday of this week" {
+  today = in_january(each(4..=10))
+  expect Calendar.new(today).next_period(today) == (0, in_january(4))
+}
