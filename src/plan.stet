@@ -58,8 +58,24 @@ pub spec fn fits_nowhere(item: Item, supply: Supply) -> Bool {
     }
 }
 
-pub spec fn is_right_slot(item: Item, slot: Slot, above: [Placement], supply: Supply) -> Bool {
+// Whether `need` is a prerequisite of the item, and has been left out of every period.
+pub spec fn is_held_up_by(item: Item, need: Id, above: [Placement]) -> Bool {
+  item.needs.has(need)
+    and any other in above { other.item.id == need and other.slot is not :period(_) }
+}
+
+// An item that's left out is given its true reason. Being too large comes before waiting, and
+// waiting before a lack of room.
+pub spec fn is_right_reason(item: Item, slot: Slot, above: [Placement], supply: Supply) -> Bool {
   (slot is :too_large) == fits_nowhere(item, supply)
+    and (if slot is :waiting(need) { is_held_up_by(item, need, above) })
+    and if slot is :no_room {
+      every need in item.needs { not is_held_up_by(item, need, above) }
+    }
+}
+
+pub spec fn is_right_slot(item: Item, slot: Slot, above: [Placement], supply: Supply) -> Bool {
+  is_right_reason(item, slot, above, supply)
     and if slot is :period(at) {
       could_go(item, at, above, supply)
         and every earlier in 0..at { not could_go(item, earlier, above, supply) }

@@ -32,6 +32,18 @@ test "an item that's too large is flagged, takes no days and holds up what needs
   expect slots(items, [five_each]) == [:too_large, :waiting(Id(1)), :period(0), :no_room]
 }
 
+test "an item that's left out is given its own reason, and names the prerequisite at fault" {
+  items = [
+    work(1, five_each),
+    work(2, effort(1, 0, 0), [1]),
+    work(3, Effort {}, [1, 2]),
+    work(4, Effort {}, [1, 3]),
+    work(5, effort(6, 0, 0), [2]),
+  ]
+  expect slots(items, [five_each])
+    == [:period(0), :no_room, :waiting(Id(2)), :waiting(Id(3)), :too_large]
+}
+
 test "an item is too large if each period is short of a different specialty" {
   expect slots([work(1, five_each)], [effort(4, 9, 9), effort(9, 9, 4)]) == [:too_large]
 }

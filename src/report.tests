@@ -1,3 +1,4 @@
+import ./item { Promise }
 import ./samples { day, monday, shop, shop_with_promises }
 
 test "the report has the plan, what's left out and what slipped" {
@@ -24,6 +25,19 @@ test "the report has the plan, what's left out and what slipped" {
       #3 Search
          Promised by 31 Jan 2027, but 14 days late.
     """
+}
+
+test "the report says what an item is waiting for, and that its promise has no date to meet" {
+  var backlog = shop()
+  _ = backlog.update(Item { ..backlog.items[4], needs: [4, 6], promise: Promise { by: day(99) } })
+  expect text(Board.new(backlog, monday)).ends_with("""
+      6. #5 Export (1, 3, 0.5)
+         Waiting for #6, which isn't in any period.
+
+    Promises that slipped
+      #5 Export
+         Promised by 13 Apr 2027, but not in any period.
+    """)
 }
 
 test "a title can't send commands to the terminal" {
