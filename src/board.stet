@@ -2,6 +2,7 @@
 import time { Date }
 import ./backlog { Backlog }
 import ./calendar { Period }
+import ./effort { Effort, Specialty }
 import ./plan { Plan }
 import ./ranking
 import ./supply { Supply }
@@ -22,6 +23,27 @@ pub type Board {
   claim every rank, each in @plan.placements {
     plan.is_right_slot(each.item, each.slot, @plan.placements[..rank], @supply)
   }
+  claim plan.is_room_left(@plan.room, @plan.placements, @supply)
+  // No work is planned for days that a period doesn't have, or that finished work has used up.
+  claim every at, period in @backlog.calendar.periods {
+    every specialty: Specialty {
+      plan.load(@plan.placements, at, specialty) <= max(
+        period.days.days(specialty).units - supply.spent(@backlog.items, period, specialty),
+        0,
+      )
+    }
+  }
+  // Nothing is planned unless each of its prerequisites is finished, or is planned no later.
+  claim every each in @plan.placements {
+    every need in each.item.needs {
+      if each.slot is :period(at) {
+        (any item in @backlog.items { item.id == need and item.finished_on is not none })
+          or any other in @plan.placements {
+            other.item.id == need and other.slot is :period(before) and before <= at
+          }
+      }
+    }
+  }
 
 pub fn Board.new(take backlog: Backlog, today: Date) -> Board {
   claim result.backlog == old backlog and result.today == today
@@ -32,3 +54,20 @@ pub fn Board.new(take backlog: Backlog, today: Date) -> Board {
 }
 
 pub fn Board.period(self, at: Size) -> read Period { @backlog.calendar.periods[at] }
+
+// The days that a period's cut line shows as taken.
+pub fn Board.taken(self, at: Size) -> Effort {
+  require at < @backlog.calendar.periods.size
+  spec period = @backlog.calendar.periods[at]
+
+  // They're those of the items that are planned for it or were finished in it. Only finished work
+  // can overrun a period, which then shows as full.
+  claim every specialty: Specialty {
+    result.days(specialty).units == min(
+      plan.load(@plan.placements, at, specialty) + supply.spent(@backlog.items, period, specialty),
+      period.days.days(specialty).units,
+    )
+  }
+
+  @period(at).days.less(@plan.room[at])
+}

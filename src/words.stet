@@ -22,8 +22,7 @@ pub fn period_title(board: Board, at: Size) -> Text {
 
 // The days that are taken and the days that there are, as in 7.5/10.
 pub fn usage(board: Board, at: Size, specialty: Specialty) -> Text {
-  days = board.period(at).days
-  taken = days.less(board.plan.room[at])
+  (taken, days) = (board.taken(at), board.period(at).days)
   "{format_days(taken.days(specialty))}/{format_days(days.days(specialty))}"
 }
 
