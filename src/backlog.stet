@@ -19,6 +19,17 @@ pub type Backlog {
       any other in @items { other.id == need }
     }
   }
+  // No item is finished while something that it depends on isn't.
+  claim every item in @items {
+    every other in @items { keeps_finishing_order(item, other) }
+  }
+  // The next item's number is one that no item has ever had, not even a deleted one.
+  claim every item in @items { Int(item.id) <= @last_id }
+  claim every method { @last_id >= old @last_id }
+
+pub spec fn keeps_finishing_order(item: Item, other: Item) -> Bool {
+  if item.finished_on is not none and item.needs.has(other.id) { other.finished_on is not none }
+}
 
 pub type Refusal =
   | id_taken(Id)
@@ -51,10 +62,31 @@ pub fn Backlog.new(take calendar: Calendar, last_id: ItemCount = 0) -> Backlog {
 
 pub fn Backlog.position(self, id: Id) -> Size? { @items.find_where(item => item.id == id) }
 
-pub fn Backlog.next_id(self) -> Id { Id(@last_id.checked_add(1) else fail Refusal.out_of_ids) }
+pub fn Backlog.next_id(self) -> Id {
+  claim if @last_id < Int.max_value() { succeeds and Int(result) > @last_id } else { fails }
+
+  Id(@last_id.checked_add(1) else fail Refusal.out_of_ids)
+}
+
+// Whether an item can go below these without breaking a rule of the backlog.
+pub spec fn can_follow(item: Item, above: [Item]) -> Bool {
+  (every other in above { other.id != item.id and keeps_finishing_order(item, other) })
+    and every need in item.needs {
+      any other in above { other.id == need }
+    }
+}
 
 // Puts an item at the bottom of the ranking.
 pub fn Backlog.append(edit self, take item: Item) {
+  claim succeeds == can_follow(old item, old @items)
+  claim if succeeds {
+    @items == old @items + [old item]
+      and @calendar == old @calendar
+      and @last_id == max(old @last_id, Int(old item.id))
+  } else {
+    self == old self
+  }
+
   if @position(item.id) is not none { fail Refusal.id_taken(item.id) }
   for need in item.needs {
     at = @position(need) else fail Refusal.not_above(item.id, need)
@@ -105,6 +137,17 @@ pub fn Backlog.update(edit self, take item: Item) -> List<Item> {
 }
 
 pub fn Backlog.remove(edit self, id: Id) {
+  claim succeeds
+    == ((any item in old @items { item.id == id })
+      and every item in old @items { not item.needs.has(id) })
+  claim if succeeds {
+    @items == (old @items).filter(item => item.id != id)
+      and @calendar == old @calendar
+      and @last_id == old @last_id
+  } else {
+    self == old self
+  }
+
   if @items.first_where(other => other.needs.has(id)) is some(dependent) {
     fail Refusal.still_needed(id, dependent.id)
   }
@@ -123,6 +166,10 @@ pub fn Backlog.find(self, id: Id) -> Size { @position(id) else fail Refusal.unkn
 fn Backlog.put(edit self, at: Size, take item: Item) {
   require at < @items.size and @items[at].id == item.id
   require item.needs.all(need => @items[..at].any(other => other.id == need))
+  proved require every other in @items {
+    other.id == item.id
+      or (keeps_finishing_order(item, other) and keeps_finishing_order(other, item))
+  }
 
   @items[at] = item
 }

@@ -93,3 +93,15 @@ test "a new item's number is higher than any so far" {
   backlog.append(Item { id: Id(Int.max_value()), title: "Last" })
   expect backlog.next_id() fails :out_of_ids
 }
+
+test "deleting an item leaves the others alone, and a refusal leaves them all" {
+  before = backlog_needing([[], [], [1], []])
+  var backlog = copy before
+  expect backlog.remove(1) fails :still_needed(1, 3)
+  expect backlog.remove(9) fails :unknown(9)
+  expect backlog == before
+
+  backlog.remove(2)
+  backlog.remove(4)
+  expect backlog.items == [before.items[0], before.items[2]] and backlog.next_id() == 5
+}
