@@ -102,14 +102,19 @@ pub fn Backlog.append(edit self, take item: Item) {
 pub fn Backlog.move(edit self, from: Size, to: Size) -> List<Item> {
   require from < @items.size and to < @items.size
   claim is_permutation(@items, old @items)
+  claim ranking.is_move(old @items, from, to, @items, result)
+  claim @calendar == old @calendar and @last_id == old @last_id
 
+  spec before = @items
   if to <= from {
     span = copy @items[to..from]
     lifted = ranking.lift(edit @items, from, to)
+    proof ranking.lift_carries_prerequisites(before[to..from + 1], span, before[from], lifted)
     span.filter(item => lifted.has(item.id))
   } else {
     span = copy @items[from + 1..to + 1]
     passed = ranking.lower(edit @items, from, to)
+    proof ranking.lowering_carries_dependents(before[from..to + 1], before[from], span, passed)
     span.filter(item => not passed.has(item.id))
   }
 }

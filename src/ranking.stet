@@ -12,6 +12,68 @@ pub spec fn may_rank_above(high: Item, low: Item) -> Bool {
   high.id != low.id and not high.needs.has(low.id)
 }
 
+// `after` is `before` with the item at `from` moved as far as `to`, taking `carried` along.
+pub spec fn is_move(before: [Item], from: Int, to: Int, after: [Item], carried: [Item]) -> Bool {
+  if 0 <= to <= from < before.size {
+    is_lift(before[..to], before[to..from], before[from], before[from + 1..], after, carried)
+  } else {
+    0 <= from < to < before.size
+      and is_lowering(
+        before[..from],
+        before[from],
+        before[from + 1..to + 1],
+        before[to + 1..],
+        after,
+        carried,
+      )
+  }
+}
+
+// Of the items in its way, a lifted item carries those that it or another carried item needs, and
+// passes the rest. Both groups keep their order, and nothing above or below them moves.
+pub spec fn is_lift(
+  above: [Item],
+  in_way: [Item],
+  moved: Item,
+  below: [Item],
+  after: [Item],
+  carried: [Item],
+) -> Bool {
+  carried == in_way.filter(item => is_needed_by(item, moved, carried))
+    and after
+      == above
+        + carried
+        + [moved]
+        + in_way.filter(item => not is_needed_by(item, moved, carried))
+        + below
+}
+
+pub spec fn is_needed_by(item: Item, moved: Item, carried: [Item]) -> Bool {
+  moved.needs.has(item.id) or any other in carried { other.needs.has(item.id) }
+}
+
+// The same for a lowered item, which carries those that need it or another carried item.
+pub spec fn is_lowering(
+  above: [Item],
+  moved: Item,
+  in_way: [Item],
+  below: [Item],
+  after: [Item],
+  carried: [Item],
+) -> Bool {
+  carried == in_way.filter(item => needs_any_of(item, moved, carried))
+    and after
+      == above
+        + in_way.filter(item => not needs_any_of(item, moved, carried))
+        + [moved]
+        + carried
+        + below
+}
+
+pub spec fn needs_any_of(item: Item, moved: Item, carried: [Item]) -> Bool {
+  item.needs.has(moved.id) or any other in carried { item.needs.has(other.id) }
+}
+
 // Lifts the item at `from` above everything from `to` down. Those of its prerequisites that it
 // would have passed go with it, and so do theirs. Returns the items that went up, itself included.
 pub fn lift(edit items: List<Item>, from: Size, to: Size) -> Set<Id> {
@@ -41,6 +103,44 @@ pub spec fn is_last_and_prerequisites(ids: Set<Id>, items: [Item]) -> Bool {
         ids.has(items[low].id) and items[low].needs.has(items[at].id)
       })
   }
+}
+
+// Restates what `lift` claims of its span in the terms of `is_lift`.
+pub proof fn lift_carries_prerequisites(
+  span: [Item],
+  in_way: [Item],
+  moved: Item,
+  lifted: Set<Id>,
+) {
+  require span == in_way + [moved]
+  require is_well_ranked(span) and is_last_and_prerequisites(lifted, span)
+
+  spec carried = in_way.filter(item => lifted.has(item.id))
+
+  claim carried == in_way.filter(item => is_needed_by(item, moved, carried))
+  claim span.filter(item => lifted.has(item.id)) == carried + [moved]
+  claim span.filter(item => not lifted.has(item.id))
+    == in_way.filter(item => not is_needed_by(item, moved, carried))
+
+  prove span == in_way + [moved] and lifted.has(moved.id)
+  prove every item in in_way {
+    if lifted.has(item.id) { carried.has(item) }
+  }
+
+  prove every item in in_way {
+    if lifted.has(item.id) { is_needed_by(item, moved, carried) }
+  }
+
+  prove every item in in_way {
+    if is_needed_by(item, moved, carried) { lifted.has(item.id) }
+  }
+
+  filter_same(in_way, item => lifted.has(item.id), item => is_needed_by(item, moved, carried))
+  filter_same(
+    in_way,
+    item => not lifted.has(item.id),
+    item => not is_needed_by(item, moved, carried),
+  )
 }
 
 fn last_and_prerequisites(items: [Item]) -> Set<Id> {
@@ -94,6 +194,40 @@ pub spec fn is_independent_of_first(ids: Set<Id>, items: [Item]) -> Bool {
         ids.has(items[high].id) or not items[at].needs.has(items[high].id)
       })
   }
+}
+
+// Restates what `lower` claims of its span in the terms of `is_lowering`.
+pub proof fn lowering_carries_dependents(
+  span: [Item],
+  moved: Item,
+  in_way: [Item],
+  passed: Set<Id>,
+) {
+  require span == [moved] + in_way
+  require is_well_ranked(span) and is_independent_of_first(passed, span)
+
+  spec carried = in_way.filter(item => not passed.has(item.id))
+
+  claim carried == in_way.filter(item => needs_any_of(item, moved, carried))
+  claim span.filter(item => not passed.has(item.id)) == [moved] + carried
+  claim span.filter(item => passed.has(item.id))
+    == in_way.filter(item => not needs_any_of(item, moved, carried))
+
+  prove span == [moved] + in_way and not passed.has(moved.id)
+  prove every item in in_way {
+    if not passed.has(item.id) { carried.has(item) }
+  }
+
+  prove every item in in_way {
+    if not passed.has(item.id) { needs_any_of(item, moved, carried) }
+  }
+
+  prove every item in in_way {
+    if needs_any_of(item, moved, carried) { not passed.has(item.id) }
+  }
+
+  filter_same(in_way, item => not passed.has(item.id), item => needs_any_of(item, moved, carried))
+  filter_same(in_way, item => passed.has(item.id), item => not needs_any_of(item, moved, carried))
 }
 
 fn independent_of_first(items: [Item]) -> Set<Id> {
