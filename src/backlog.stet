@@ -103,6 +103,7 @@ pub fn Backlog.move(edit self, from: Size, to: Size) -> List<Item> {
   require from < @items.size and to < @items.size
   claim is_permutation(@items, old @items)
   claim ranking.is_move(old @items, from, to, @items, result)
+  claim every item in result { item.id != (old @items)[from].id }
   claim @calendar == old @calendar and @last_id == old @last_id
 
   spec before = @items

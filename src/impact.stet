@@ -54,6 +54,8 @@ pub fn compare(before: Board, after: Board, summary: Str, carried: [Item]) -> Im
 
 // An item that's in no period has no date, which is later than any.
 pub fn is_later(day: Date?, other: Date?) -> Bool {
+  claim result == (other is some(date) and not (day is some(own) and own <= date))
+
   reference = other else return false
   (day else return true) > reference
 }

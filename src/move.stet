@@ -6,6 +6,7 @@ import ./board { Board }
 import ./impact
 import ./item { Id, Item }
 import ./promises
+import ./ranking
 
 pub type Move {
   pub readonly base: Frozen<Board>,
@@ -17,17 +18,34 @@ pub type Move {
   // The stop that it has reached.
   at: Size,
 }
+  claim @from < @base.backlog.items.size and @base.backlog.items[@from].id == @id
+  claim @at < @stops.size and every stop in @stops { stop < @base.backlog.items.size }
+  // Only the stop changes.
+  claim every method { identical(self, Move { ..old self, at: @at }) }
 
 pub fn Move.new(take base: Frozen<Board>, id: Id) -> Move {
+  require base.backlog.items.any(item => item.id == id and item.finished_on is none)
+
+  // Picking an item up doesn't move it.
+  claim result.id == id and identical(result.base, old base)
+  claim result.stops[result.at] == result.from
+
   from = base.backlog.position(id) else panic("only an item in the backlog is moved")
   var tied = Set<Id>()
   for end in [0, base.backlog.items.size - 1] {
+    invariant not tied.has(id)
+
     var draft = copy base.backlog
     tied.extend(draft.move(from, end).map(item => item.id))
   }
 
   var stops = List<Size>()
   for position, item in base.backlog.items {
+    spec above = stops.count(stop => stop < from)
+
+    invariant every stop in stops { stop < position }
+    invariant if position <= from { above == stops.size } else { stops.get(above) == from }
+
     if item.finished_on is none and not tied.has(item.id) { stops.push(position) }
   }
 
@@ -45,6 +63,18 @@ pub fn Move.to_bottom(edit self) { @at = @stops.size - 1 }
 // Lifts the item just far enough to be delivered sooner than it is at its current stop. Returns
 // false, and leaves it there, if even the top of the ranking wouldn't do that.
 pub fn Move.lift_until_sooner(edit self) -> Bool {
+  spec move = old self
+  spec was = move.ready_on(move.at)
+
+  claim result == impact.is_later(was, move.ready_on(0))
+  claim if result {
+    @at < move.at
+      and impact.is_later(was, move.ready_on(@at))
+      and not impact.is_later(was, move.ready_on(@at + 1))
+  } else {
+    @at == move.at
+  }
+
   current = @ready_on(@at)
   if not impact.is_later(current, @ready_on(0)) { return false }
 
@@ -72,6 +102,9 @@ pub fn Move.is_upward(self) -> Bool { @stops[@at] <= @from }
 
 // Returns the backlog as it would be, and the other items that would be carried along.
 pub fn Move.outcome(self) -> (Backlog, List<Item>) {
+  claim ranking.is_move(@base.backlog.items, @from, @stops[@at], result.0.items, result.1)
+  claim result.0.calendar == @base.backlog.calendar and result.0.last_id == @base.backlog.last_id
+
   var draft = copy @base.backlog
   carried = draft.move(@from, @stops[@at])
   (draft, carried)

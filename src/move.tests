@@ -1,5 +1,5 @@
 import ./calendar { Calendar }
-import ./samples { Sketch, backlog_needing, effort, ids, items_from, monday, shop }
+import ./samples { Sketch, backlog_needing, day, effort, ids, items_from, monday, shop }
 
 fn start(backlog: Backlog, id: Id) -> Move { Move.new(Frozen.of(Board.new(backlog, monday)), id) }
 
@@ -18,6 +18,20 @@ test "each step passes one item, and stepping back puts a prerequisite back" {
   expect move.after(10) == [1, 2, 3, 6, 4, 5]
 }
 
+test "a step passes one unfinished item, and Home and End pass them all" {
+  var backlog = backlog_needing([[], [], [], [], [], [4], []])
+  for at in [1, 2] {
+    _ = backlog.update(Item { ..backlog.items[at], finished_on: monday })
+  }
+
+  var move = start(backlog, 4)
+  expect move.after(-1) == [4, 1, 2, 3, 5, 6, 7] and move.is_upward()
+  move.to_bottom()
+  expect move.after(0) == [1, 2, 3, 5, 7, 4, 6] and not move.is_upward()
+  move.to_top()
+  expect move.after(1) == [1, 2, 3, 4, 5, 6, 7]
+}
+
 test "sooner lifts an item a period at a time, and no higher than it has to" {
   var move = start(shop(), 5)
   expect move.lift_until_sooner() and move.after(0) == [1, 2, 4, 5, 3, 6]
@@ -30,6 +44,13 @@ test "no rank helps an item that's too large" {
   expect not move.lift_until_sooner()
 }
 
+// When the preview says that the item would be delivered.
+fn Move.previewed_day(self) -> Date? {
+  board = Board.new(@outcome().0, monday)
+  each = try board.plan.placements.first_where(placed => placed.item.id == @id)
+  if each.slot is :period(at) { day(14 * at + 13) } else { none }
+}
+
 test "sooner is sooner, and one step lower isn't" (sketches: List<Sketch>) {
   var backlog = Backlog.new(Calendar.of(monday, List.filled(4, effort(4, 4, 4))))
   for item in items_from(sketches.first_items(15)) { backlog.append(item) }
@@ -37,6 +58,7 @@ test "sooner is sooner, and one step lower isn't" (sketches: List<Sketch>) {
     var move = start(backlog, item.id)
     before = move.ready_on(move.at)
     if move.lift_until_sooner() {
+      expect move.ready_on(move.at) == move.previewed_day()
       expect impact.is_later(before, move.ready_on(move.at))
       expect not impact.is_later(before, move.ready_on(move.at + 1))
     }
