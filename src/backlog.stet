@@ -1,4 +1,6 @@
 // Everything that the product lead has entered, and the changes that she can make to it.
+part proofs/backlog
+
 import ./calendar { Calendar }
 import ./item { Id, Item }
 import ./ranking { is_well_ranked }
@@ -122,23 +124,87 @@ pub fn Backlog.move(edit self, from: Size, to: Size) -> List<Item> {
 
 // Replaces the item that has the same id. New prerequisites that rank below it are lifted to just
 // above it. Returns the items that were lifted. If it's refused, nothing changes.
-pub fn Backlog.update(edit self, take item: Item) -> List<Item> {
+pub fn Backlog.update(edit self, item: Item) -> List<Item> {
+  claim if succeeds {
+    is_update(old @items, item, @items, result)
+      and @calendar == old @calendar
+      and @last_id == old @last_id
+  } else {
+    self == old self
+  }
+
+  // It's refused only for an unknown item, the order of finishing or a circle.
+  claim if fails {
+    (every other in @items { other.id != item.id })
+      or not is_valid_edit(item, @items)
+      or makes_circle(item, @items)
+  }
+
+  @check_edit(item)
+  start = @find(item.id)
+  var draft = copy self
+  lifted = draft.lift_needs(start, item)
+
+  spec at = start + lifted.size
+  spec moved = draft.items
+  draft.put(start + lifted.size, item)
+  prove draft.items == moved[..at] + [item] + moved[at + 1..]
+  prove is_update_at(start, @items, item, draft.items, lifted)
+  self = draft
+  lifted
+}
+
+// Refuses a new version of an item that would break a rule wherever it was ranked.
+fn Backlog.check_edit(self, item: Item) {
+  claim succeeds == is_valid_edit(item, @items)
+
   if item.needs.has(item.id) { fail Refusal.circular(item.id, item.id) }
   for need in item.needs { check_finishing_order(item, @items[@find(need)]) }
   for other in @items {
     if other.needs.has(item.id) { check_finishing_order(other, item) }
   }
+}
 
-  var draft = copy self, lifted = List<Item>()
-  for need in @items[@find(item.id)..].filter(other => item.needs.has(other.id)) {
-    carried = draft.move(draft.find(need.id), draft.find(item.id))
-    if carried.any(other => other.id == item.id) { fail Refusal.circular(item.id, need.id) }
-    lifted += carried + [need]
+// `item` is the new version of the one at `start`. Lifts each of its prerequisites that ranks below
+// to just above it, and returns all that went up. A circle is refused, maybe after some have moved.
+fn Backlog.lift_needs(edit self, start: Size, item: Item) -> List<Item> {
+  require start < @items.size and @items[start].id == item.id
+  spec first = old @items
+  spec below = first[start + 1..]
+
+  claim is_permutation(@items, first) and @calendar == old @calendar and @last_id == old @last_id
+  claim if succeeds {
+    is_lifted_above(start, first, @items, result)
+      and are_needed(result, item, below)
+      and every other in @items[start + result.size + 1..] { not item.needs.has(other.id) }
   }
 
-  // allow(slow-guard): It runs once for each edit, and costs less than the plan that follows.
-  draft.put(draft.find(item.id), item)
-  self = draft
+  claim if fails { makes_circle(item, first) }
+
+  var lifted = List<Item>(), at = start
+  while @items[at + 1..].find_where(other => item.needs.has(other.id)) is some(offset) {
+    invariant is_permutation(@items, first)
+      and @calendar == old @calendar
+      and @last_id == old @last_id
+    invariant at == start + lifted.size and is_lifted_above(start, first, @items, lifted)
+    invariant are_needed(lifted, item, below)
+
+    spec before = @items
+    from = at + 1 + offset
+    need = @items[from]
+    carried = @move(from, at)
+    if carried.any(other => other.id == item.id) {
+      prove first.has(need) and are_needed(carried, need, first)
+      prove reaches(need, item.id, first)
+      fail Refusal.circular(item.id, need.id)
+    }
+
+    proof lift_leaves_the_rest(before, from, at, @items, carried)
+    proof without_both(below, lifted, carried + [need])
+    lifted += carried + [need]
+    at += carried.size + 1
+  }
+
   lifted
 }
 
@@ -171,11 +237,60 @@ pub fn Backlog.find(self, id: Id) -> Size { @position(id) else fail Refusal.unkn
 
 fn Backlog.put(edit self, at: Size, take item: Item) {
   require at < @items.size and @items[at].id == item.id
-  require item.needs.all(need => @items[..at].any(other => other.id == need))
+  proved require every need in item.needs {
+    any other in @items[..at] { other.id == need }
+  }
+
   proved require every other in @items {
     other.id == item.id
       or (keeps_finishing_order(item, other) and keeps_finishing_order(other, item))
   }
 
+  claim @items == (old @items).with_item_at(at, old item)
+  claim @calendar == old @calendar and @last_id == old @last_id
+
   @items[at] = item
+}
+
+// `item` has replaced the one with its id. The items in `lifted` have come up from below to just
+// above it, each because it or another of them needs it, and all the rest are as they were.
+pub spec fn is_update(before: [Item], item: Item, after: [Item], lifted: [Item]) -> Bool {
+  any at in 0..before.size { is_update_at(at, before, item, after, lifted) }
+}
+
+spec fn is_update_at(at: Int, before: [Item], item: Item, after: [Item], lifted: [Item]) -> Bool {
+  0 <= at < before.size
+    and before[at].id == item.id
+    and after == before[..at] + lifted + [item] + without(before[at + 1..], lifted)
+    and are_needed(lifted, item, before[at + 1..])
+}
+
+spec fn are_needed(lifted: [Item], item: Item, below: [Item]) -> Bool {
+  every each in lifted { below.has(each) and ranking.is_needed_by(each, item, lifted) }
+}
+
+pub spec fn is_valid_edit(item: Item, items: [Item]) -> Bool {
+  not item.needs.has(item.id)
+    and (every need in item.needs {
+      any other in items { other.id == need }
+    })
+    and every other in items {
+      other.id == item.id
+        or (keeps_finishing_order(item, other) and keeps_finishing_order(other, item))
+    }
+}
+
+pub spec fn makes_circle(item: Item, items: [Item]) -> Bool {
+  any need in items { item.needs.has(need.id) and reaches(need, item.id, items) }
+}
+
+// Whether `item` needs the one with this id, directly or through others among well-ranked items.
+spec fn reaches(item: Item, id: Id, items: [Item]) -> Bool {
+  any chain: List<Item> {
+    are_needed(chain, item, items) and any each in chain { each.id == id }
+  }
+}
+
+pub spec fn without(items: [Item], gone: [Item]) -> [Item] {
+  items.filter(item => not gone.has(item))
 }

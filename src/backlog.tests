@@ -105,3 +105,22 @@ test "deleting an item leaves the others alone, and a refusal leaves them all" {
   backlog.remove(4)
   expect backlog.items == [before.items[0], before.items[2]] and backlog.next_id() == 5
 }
+
+test "an edit lifts what the item now depends on, and leaves the rest in their order" (
+  changes: List<(u8, List<u8>)>,
+) {
+  var backlog = backlog_needing(List.filled(7, List<Int>()))
+  for (pick, picks) in changes {
+    (before, at) = (copy backlog.items, Int(pick % 7))
+    item = Item { ..before[at], title: "Changed", needs: needs_from(picks, 7).map(n => Id(n)) }
+    lifted = backlog.update(item) catch :circular(_, _) {
+      expect backlog.items == before
+      continue
+    }
+
+    needed = before[at + 1..].filter(other => depends_on(before, item, other))
+    rest = before[at + 1..].filter(other => not needed.has(other))
+    expect ids(lifted).sorted() == ids(needed).sorted()
+    expect backlog.items == before[..at] + lifted + [item] + rest
+  }
+}
