@@ -37,6 +37,9 @@
   Carried prerequisites can rarely make a lower rank better than a higher one, which it may miss.
 - An item has at most one promise. In a form, a period's name stands for its last day, or in "Not
   before" for its first. A finished item's promise is no longer listed, even if it was late.
+- A change breaks a promise if it has slipped now and hadn't before, even if it was only just made.
+  It mends one that had slipped if the plan now meets its date, even a new date. Withdrawing a
+  promise, or finishing or deleting its item, does neither.
 - An item can't be finished before its prerequisites, or deleted while another needs it. A reopened
   item returns to its old place. A deleted item's number isn't used again.
 - A change that can't be saved isn't made. Someone else's change to the file is noticed at the next

@@ -41,7 +41,7 @@ pub fn compare(before: Board, after: Board, summary: Str, carried: [Item]) -> Im
     then = before.plan.placements[old_rank]
     had_slipped = promises.has_slipped(before, then)
     if has_slipped and not had_slipped { impact.slipped.push(rank) }
-    if had_slipped and not has_slipped { impact.recovered.push(rank) }
+    if had_slipped and promises.is_on_track(after, now) { impact.recovered.push(rank) }
 
     (old_day, new_day) = (promises.ready_on(before, then), promises.ready_on(after, now))
     if old_day != new_day { impact.was[now.item.id] = then.slot }

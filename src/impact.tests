@@ -1,4 +1,5 @@
 import ./effort { Effort }
+import ./item { Promise }
 import ./samples { day, monday, shop_with_promises }
 
 fn ids_at(board: Board, ranks: [Size]) -> List<Int> {
@@ -37,4 +38,18 @@ test "moving the calendar delays items that stay in their period" {
   delay =
     compare(Board.new(shop_with_promises(), monday), Board.new(backlog, monday), "Edited P1", [])
   expect delay.later == [0, 1, 2, 3, 4] and delay.slipped == [1, 2]
+}
+
+// What it does to #2's promise, which has slipped, to give it this one instead.
+fn after_repromising(promise: Promise?) -> Impact {
+  var backlog = shop_with_promises()
+  before = Board.new(backlog, day(14))
+  _ = backlog.update(Item { ..backlog.items[1], promise })
+  compare(before, Board.new(backlog, day(14)), "Edited #2", [])
+}
+
+test "a slipped promise is mended by a date that the plan meets, and not by withdrawing it" {
+  expect after_repromising(Promise { by: day(27) }).recovered == [1]
+  expect after_repromising(each(none, some(Promise { by: day(26) })))
+    == Impact { summary: "Edited #2" }
 }

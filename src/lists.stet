@@ -53,7 +53,7 @@ pub fn ranking_rows(board: Board) -> List<Row> {
 pub fn promise_rows(board: Board) -> List<Row> {
   var kept = List<Size>()
   for rank, each in board.plan.placements {
-    if each.item.promise is not none and not promises.has_slipped(board, each) { kept.push(rank) }
+    if promises.is_on_track(board, each) { kept.push(rank) }
   }
 
   section(:slipped, promises.slipped(board)) + section(:on_track, kept)

@@ -14,6 +14,11 @@ pub fn has_slipped(board: Board, each: Placement) -> Bool {
   ready > promise.by
 }
 
+// An item with no promise has neither slipped nor is on track.
+pub fn is_on_track(board: Board, each: Placement) -> Bool {
+  each.item.promise is not none and not has_slipped(board, each)
+}
+
 // Returns the rank of each item whose promise has slipped, counting from 0.
 pub fn slipped(board: Board) -> List<Size> {
   claim every rank in result { rank < board.plan.placements.size }
