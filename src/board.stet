@@ -20,6 +20,9 @@ pub type Board {
   }
   claim @plan.placements.map(each => each.item)
     == @backlog.items.filter(item => item.finished_on is none)
+  claim every low, each in @plan.placements {
+    every high in 0..low { @plan.placements[high].item.id != each.item.id }
+  }
   claim every rank, each in @plan.placements {
     plan.is_right_slot(each.item, each.slot, @plan.placements[..rank], @supply)
   }

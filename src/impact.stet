@@ -2,8 +2,8 @@
 import time { Date }
 import ./board { Board }
 import ./item { Id, Item }
-import ./plan { Slot }
-import ./promises
+import ./plan { Placement, Slot }
+import ./promises { is_broken, is_kept, is_ready_by }
 
 // Each list of ranks is in rank order, and counts from 0 in the new plan.
 pub data Impact {
@@ -15,41 +15,152 @@ pub data Impact {
   carried: List<Size> = [],
   later: List<Size> = [],
   sooner: List<Size> = [],
-  // The promises that the old plan kept and the new one doesn't, and the other way round.
+  // The promises that have slipped and hadn't before, and those that had and are now kept.
   slipped: List<Size> = [],
   recovered: List<Size> = [],
 }
 
+// Whether the first plan delivers an item on a day by which the second doesn't.
+pub spec fn is_ahead(first: Board, early: Placement, second: Board, late: Placement) -> Bool {
+  early.slot is :period(at)
+    and first.backlog.calendar.periods.get(at) is some(period)
+    and not is_ready_by(second, late, period.last_day)
+}
+
+// `now` is an item's place in the new plan. Each of these looks for the same item in the old one.
+pub spec fn is_pushed_out(before: Board, after: Board, now: Placement) -> Bool {
+  any then in before.plan.placements {
+    then.item.id == now.item.id and is_ahead(before, then, after, now)
+  }
+}
+
+pub spec fn is_brought_forward(before: Board, after: Board, now: Placement) -> Bool {
+  any then in before.plan.placements {
+    then.item.id == now.item.id and is_ahead(after, now, before, then)
+  }
+}
+
+pub spec fn was_broken(before: Board, now: Placement) -> Bool {
+  any then in before.plan.placements { then.item.id == now.item.id and is_broken(before, then) }
+}
+
+// Only an item that's now earlier or later has its old slot recorded.
+pub spec fn is_old_slot(was: Slot?, before: Board, after: Board, now: Placement) -> Bool {
+  if is_pushed_out(before, after, now) or is_brought_forward(before, after, now) {
+    any then in before.plan.placements { then.item.id == now.item.id and was == then.slot }
+  } else {
+    was is none
+  }
+}
+
+// `ranks` are those of the placements that pass the test, each once and in order.
+pub spec fn are_ranks(ranks: [Size], placements: [Placement], test: fn(Placement) -> Bool) -> Bool {
+  (every at, rank in ranks { rank < placements.size and (at == 0 or ranks[at - 1] < rank) })
+    and every rank, each in placements { ranks.has(rank) == test(each) }
+}
+
 pub fn compare(before: Board, after: Board, summary: Str, carried: [Item]) -> Impact {
+  spec plan = after.plan.placements
+
+  claim are_ranks(result.later, plan, now => is_pushed_out(before, after, now))
+  claim are_ranks(result.sooner, plan, now => is_brought_forward(before, after, now))
+  claim are_ranks(
+    result.slipped,
+    plan,
+    now => is_broken(after, now) and not was_broken(before, now),
+  )
+  claim are_ranks(result.recovered, plan, now => is_kept(after, now) and was_broken(before, now))
+  claim are_ranks(result.carried, plan, now => carried.any(item => item.id == now.item.id))
+  claim every now in plan { is_old_slot(result.was.get(now.item.id), before, after, now) }
+
+  // A promise that the old plan kept is never lost without a word, nor without its delay.
+  claim every rank, now in plan {
+    every then in before.plan.placements {
+      if then.item == now.item and is_kept(before, then) and not is_kept(after, now) {
+        result.slipped.has(rank) and result.later.has(rank)
+      }
+    }
+  }
+
   var impact = Impact { summary }
   carried_ids = Set.of(carried.map(item => item.id))
-  old_ranks = Map.of_pairs(
-    List.filled_by(
-      before.plan.placements.size,
-      rank => (before.plan.placements[rank].item.id, rank),
-    )
-  )
+  old_ranks = ranks_by_id(before)
   for rank, now in after.plan.placements {
-    if carried_ids.has(now.item.id) { impact.carried.push(rank) }
+    spec done = plan[..rank]
 
-    has_slipped = promises.has_slipped(after, now)
-    old_rank = old_ranks.get(now.item.id) else {
-      if has_slipped { impact.slipped.push(rank) }
-      continue
+    invariant are_ranks(impact.later, done, each => is_pushed_out(before, after, each))
+    invariant are_ranks(impact.sooner, done, each => is_brought_forward(before, after, each))
+    invariant are_ranks(
+      impact.slipped,
+      done,
+      each => is_broken(after, each) and not was_broken(before, each),
+    )
+    invariant are_ranks(
+      impact.recovered,
+      done,
+      each => is_kept(after, each) and was_broken(before, each),
+    )
+    invariant are_ranks(impact.carried, done, each => carried.any(item => item.id == each.item.id))
+    invariant every each in done {
+      is_old_slot(impact.was.get(each.item.id), before, after, each)
     }
 
-    then = before.plan.placements[old_rank]
-    had_slipped = promises.has_slipped(before, then)
-    if has_slipped and not had_slipped { impact.slipped.push(rank) }
-    if had_slipped and promises.is_on_track(after, now) { impact.recovered.push(rank) }
+    invariant every low in rank..plan.size { not impact.was.has(plan[low].item.id) }
 
-    (old_day, new_day) = (promises.ready_on(before, then), promises.ready_on(after, now))
-    if old_day != new_day { impact.was[now.item.id] = then.slot }
-    if is_later(new_day, old_day) { impact.later.push(rank) }
-    if is_later(old_day, new_day) { impact.sooner.push(rank) }
+    change = change_to(now, before, after, old_ranks)
+    if carried_ids.has(now.item.id) { impact.carried.push(rank) }
+    if change.has_slipped { impact.slipped.push(rank) }
+    if change.has_recovered { impact.recovered.push(rank) }
+    if change.is_later { impact.later.push(rank) }
+    if change.is_sooner { impact.sooner.push(rank) }
+    if change.was is some(slot) { impact.was[now.item.id] = slot }
   }
 
   impact
+}
+
+// What a change does to one item.
+data Change {
+  was: Slot? = none,
+  is_later: Bool = false,
+  is_sooner: Bool = false,
+  has_slipped: Bool,
+  has_recovered: Bool = false,
+}
+
+fn change_to(now: Placement, before: Board, after: Board, old_ranks: Map<Id, Int>) -> Change {
+  proved require is_index_of(old_ranks, before.plan.placements)
+
+  claim is_old_slot(result.was, before, after, now)
+  claim result.is_later == is_pushed_out(before, after, now)
+  claim result.is_sooner == is_brought_forward(before, after, now)
+  claim result.has_slipped == (is_broken(after, now) and not was_broken(before, now))
+  claim result.has_recovered == (is_kept(after, now) and was_broken(before, now))
+
+  has_slipped = promises.has_slipped(after, now)
+  then = before.plan.placements[old_ranks.get(now.item.id) else return Change { has_slipped }]
+  had_slipped = promises.has_slipped(before, then)
+  (old_day, new_day) = (promises.ready_on(before, then), promises.ready_on(after, now))
+  Change {
+    was: if old_day != new_day { then.slot } else { none },
+    is_later: is_later(new_day, old_day),
+    is_sooner: is_later(old_day, new_day),
+    has_slipped: has_slipped and not had_slipped,
+    has_recovered: had_slipped and promises.is_on_track(after, now),
+  }
+}
+
+spec fn is_index_of(ranks: Map<Id, Int>, placements: [Placement]) -> Bool {
+  (every rank, each in placements { ranks.get(each.item.id) == rank })
+    and every id, rank in ranks { placements.get(rank)?.item.id == id }
+}
+
+fn ranks_by_id(board: Board) -> Map<Id, Int> {
+  claim is_index_of(result, board.plan.placements)
+
+  Map.of_pairs(
+    List.filled_by(board.plan.placements.size, rank => (board.plan.placements[rank].item.id, rank))
+  )
 }
 
 // An item that's in no period has no date, which is later than any.

@@ -53,3 +53,17 @@ test "a slipped promise is mended by a date that the plan meets, and not by with
   expect after_repromising(each(none, some(Promise { by: day(26) })))
     == Impact { summary: "Edited #2" }
 }
+
+test "a new item's promise can be broken from the start, but the item isn't pushed out" {
+  var backlog = shop_with_promises()
+  backlog.append(Item { id: 7, title: "Rushed", promise: Promise { by: day(12) } })
+  (before, after) = (Board.new(shop_with_promises(), monday), Board.new(backlog, monday))
+  expect compare(before, after, "Added #7", []) == Impact { summary: "Added #7", slipped: [6] }
+  expect compare(after, before, "Undid it", []) == Impact { summary: "Undid it" }
+}
+
+test "a promise that had already slipped isn't broken again by a longer delay" {
+  before = Board.new(shop_with_promises(), day(14))
+  impact = compare(before, Board.new(shop_with_promises(), day(28)), "A new day began", [])
+  expect impact.later == [0, 1, 2, 3] and impact.slipped == []
+}

@@ -3,12 +3,29 @@ import time { Date }
 import ./board { Board }
 import ./plan { Placement }
 
+// Whether the plan has the item in a period that ends by this day.
+pub spec fn is_ready_by(board: Board, each: Placement, day: Date) -> Bool {
+  each.slot is :period(at)
+    and board.backlog.calendar.periods.get(at) is some(period)
+    and period.last_day <= day
+}
+
+pub spec fn is_kept(board: Board, each: Placement) -> Bool {
+  each.item.promise is some(promise) and is_ready_by(board, each, promise.by)
+}
+
+pub spec fn is_broken(board: Board, each: Placement) -> Bool {
+  each.item.promise is some(promise) and not is_ready_by(board, each, promise.by)
+}
+
 // When an item will be delivered, which is the last day of its period.
 pub fn ready_on(board: Board, each: Placement) -> Date? {
   if each.slot is :period(at) { board.period(at).last_day } else { none }
 }
 
 pub fn has_slipped(board: Board, each: Placement) -> Bool {
+  claim result == is_broken(board, each)
+
   promise = each.item.promise else return false
   ready = ready_on(board, each) else return true
   ready > promise.by
@@ -16,6 +33,8 @@ pub fn has_slipped(board: Board, each: Placement) -> Bool {
 
 // An item with no promise has neither slipped nor is on track.
 pub fn is_on_track(board: Board, each: Placement) -> Bool {
+  claim result == is_kept(board, each)
+
   each.item.promise is not none and not has_slipped(board, each)
 }
 
