@@ -21,7 +21,7 @@ pub fn SmallEffort.below(self, limit: u8) -> Effort {
   effort(Days(@design % limit), Days(@building % limit), Days(@testing % limit))
 }
 
-pub data Sketch { estimate: SmallEffort, needs: List<u8>, not_before: u8? }
+pub data Sketch { estimate: SmallEffort, needs: List<u8>, not_before: u8?, promised_by: u8? }
 
 pub fn items_from(sketches: [Sketch]) -> List<Item> {
   var items = List<Item>()
@@ -32,6 +32,7 @@ pub fn items_from(sketches: [Sketch]) -> List<Item> {
       estimate: sketch.estimate.below(4),
       needs: needs_from(sketch.needs, at).map(n => Id(n)),
       not_before: sketch.not_before.map(offset => day(offset % 50)),
+      promise: sketch.promised_by.map(offset => Promise { by: day(offset % 60), to: "Acme" }),
     })
   }
 

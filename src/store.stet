@@ -2,7 +2,7 @@
 import file_changes { Snapshot }
 import json { Json }
 import time { Date }
-import ./backlog { Backlog, ItemCount }
+import ./backlog { Backlog, ItemCount, can_follow }
 import ./calendar { Calendar }
 import ./effort { Effort }
 import ./item { Item }
@@ -20,15 +20,21 @@ Saved is Json { is_saved = true }
 
 pub data Unreadable { reason: Text }
 
-pub fn encode(backlog: Backlog) -> Text {
-  saved = Saved {
+pub fn encode(backlog: Backlog) -> Text { json.pretty(json.encode(to_saved(backlog))) + "\n" }
+
+fn to_saved(backlog: Backlog) -> Saved {
+  Saved {
     start: backlog.calendar.start,
     periods: backlog.calendar.periods.map(period => period.days),
     last_id: backlog.last_id,
     items: backlog.items,
   }
+}
 
-  json.pretty(json.encode(saved)) + "\n"
+// The program never saves a backlog that its own rules would refuse to read, or would read as
+// another. The JSON in between is only tested.
+pub proof fn what_is_saved_is_restored(backlog: Backlog) {
+  claim restore(to_saved(backlog)) == backlog
 }
 
 pub fn decode(bytes: [u8]) -> Backlog {
@@ -37,6 +43,18 @@ pub fn decode(bytes: [u8]) -> Backlog {
 }
 
 fn restore(saved: Saved) -> Backlog {
+  claim succeeds
+    == (calendar.has_dates_for(saved.start, saved.periods.size)
+      and every at, item in saved.items { can_follow(item, saved.items[..at]) })
+  claim if succeeds {
+    result.items == saved.items
+      and result.calendar.start == saved.start
+      and result.calendar.periods.map(period => period.days) == saved.periods
+      and if every item in saved.items { Int(item.id) <= saved.last_id } {
+        result.last_id == saved.last_id
+      }
+  }
+
   var backlog = Backlog.new(Calendar.of(saved.start, saved.periods), saved.last_id)
   for item in saved.items { backlog.append(item) }
   backlog

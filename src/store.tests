@@ -1,7 +1,8 @@
 import sim
 import system { FakeDisk }
 import tasks
-import ./samples { Sketch, SmallEffort, items_from, monday, shop }
+import ./effort { Days }
+import ./samples { Sketch, SmallEffort, day, items_from, monday, shop }
 
 with Fs, Disk = FakeDisk.new()
 
@@ -43,9 +44,26 @@ test "what's saved reads back the same" (
   sketches: List<Sketch>,
   sizes: List<SmallEffort>,
   title: Text,
+  finished: u8,
+  last_id: u8,
 ) {
-  var backlog = Backlog.new(Calendar.of(monday, sizes.map(size => size.below(30))))
-  for item in items_from(sketches) { backlog.append(Item { ..item, title }) }
+  var backlog = Backlog.new(Calendar.of(monday, sizes.map(size => size.below(30))), last_id)
+  for at, item in items_from(sketches) {
+    backlog.append(Item {
+      ..item,
+      title,
+      finished_on: if at < finished % 4 { day(at) } else { none },
+    })
+  }
+
+  expect decode(encode(backlog)) == backlog
+}
+
+test "the smallest and largest days and dates read back the same" {
+  days = each(Days(0.01), Days(0.07), Days(92_233_720_368_547_758.07))
+  date = each(Date { year: 0, month: 1, day: 1 }, Date { year: 9999, month: 12, day: 18 })
+  var backlog = Backlog.new(Calendar.of(date, [Effort { testing: days }]), Int.max_value())
+  backlog.append(Item { id: 1, title: "", estimate: Effort { design: days }, finished_on: date })
   expect decode(encode(backlog)) == backlog
 }
 
