@@ -2,7 +2,7 @@ import sim
 import system { FakeDisk }
 import tasks
 import ./effort { Days }
-import ./samples { Sketch, SmallEffort, day, items_from, monday, shop }
+import ./samples { Sketch, SmallEffort, day, ids, items_from, monday, shop }
 
 with Fs, Disk = FakeDisk.new()
 
@@ -111,4 +111,34 @@ test "when several save at once and the disk fails, every accepted change is kep
   for at, number in numbers {
     if accepted[at] { expect backlog.position(item.Id(number)) is not none }
   }
+}
+
+// The numbers of the items that were added to the shop, in the file.
+fn added() -> List<Int> { ids(decode(Fs.files["backlog.json"]).items[6..]) }
+
+test "when several save at once and try again if they're refused, all get in, and each only once" {
+  var file = opened()
+  file.save(shop())
+
+  // A writer is refused only because another got in, so three tries are enough.
+  accepted = simulate(only: [], () => {
+    tasks.map([7, 8, 9], number => try_adding(number) or try_adding(number) or try_adding(number))
+  })
+
+  expect accepted == [true, true, true] and added().sorted() == [7, 8, 9]
+}
+
+// A long search of the simulation above remarks on runs like this one, which wait far more often
+// than the rest. The writers that are held up poll for their turn, and sleep in between.
+test "while one writer is stalled in the middle of a save, the others wait for it without spinning" {
+  var file = opened()
+  file.save(shop())
+  start = Clock.monotonic()
+  accepted = simulate(replay: "slow(Fs.read, 6, 10s)", () => {
+    tasks.map([7, 8, 9], number => try_adding(number))
+  })
+
+  // The two that wait each ask about every 5 ms.
+  expect 10s <= Clock.monotonic() - start < 11s and 1000 < Disk.draft_in_turn.calls.size < 5000
+  expect accepted == [true, false, false] and added() == [7]
 }
