@@ -42,9 +42,12 @@
   promise, or finishing or deleting its item, does neither.
 - An item can't be finished before its prerequisites, or deleted while another needs it. A reopened
   item returns to its old place. A deleted item's number isn't used again.
-- A change that can't be saved isn't made. Someone else's change to the file is noticed at the next
-  save: the file is reloaded, undo is forgotten, and the change has to be made again. An open form
-  stays open, and applies only the fields that were touched.
+- A change that can't be saved isn't made. If a failing disk leaves it unclear whether the file has
+  the change, the screen says so and keeps the old plan, and the next save reloads the file if it does.
+- A save waits, with no time limit, while another copy of the program is in the middle of one.
+- Someone else's change to the file is noticed at the next save: the file is reloaded, undo is
+  forgotten, and the change has to be made again. An open form stays open, and applies only the
+  fields that were touched.
 - Undo goes back to the start of the session. A move that's only being previewed is never saved.
 - A file that's damaged, has unknown fields or breaks a rule is refused with exit code 1, and left
   alone.

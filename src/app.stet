@@ -288,6 +288,7 @@ fn App.switch_to(
     fail NotMade {
       message: match e {
         :unwritable(reason) => "Not changed, since it can't be saved: {reason}"
+        :in_doubt(reason) => "The change may or may not have been saved: {reason}"
         :changed_elsewhere => @reload()
       },
     }

@@ -84,15 +84,29 @@ pub fn File.load(edit self, today: Date) -> Backlog {
 // Whether the file was there when it was last seen.
 pub fn File.exists(self) -> Bool { @last_seen.bytes is not none }
 
-pub type NotSaved = changed_elsewhere | unwritable(Text)
+pub type NotSaved =
+  | changed_elsewhere
+  // The file is as it was.
+  | unwritable(Text)
+  // The disk failed, and the file may or may not have the change.
+  | in_doubt(Text)
 
 // Replaces the file all at once, unless it has changed since it was last seen.
 pub fn File.save(edit self, backlog: Backlog) {
   bytes = encode(backlog).into_bytes()
   @last_seen.value.replace_if_unchanged(@path, bytes) catch e {
     if e.reason is :changed { fail NotSaved.changed_elsewhere }
-    fail NotSaved.unwritable(e.unquoted())
+    @recover(bytes, e.unquoted())
   }
 
   @last_seen = Frozen.of(Snapshot { bytes })
+}
+
+// A save can fail after the new file has taken the old one's place. So this looks at what's there,
+// and if it's the new file, saves it again to make it last.
+fn File.recover(self, bytes: [u8], reason: Str) {
+  found = file_changes.snapshot(@path) catch _ { fail NotSaved.in_doubt(reason) }
+  if found.bytes == @last_seen.bytes { fail NotSaved.unwritable(reason) }
+  if found.bytes != bytes { fail NotSaved.in_doubt(reason) }
+  found.replace_if_unchanged(@path, bytes) catch _ { fail NotSaved.in_doubt(reason) }
 }

@@ -90,6 +90,41 @@ test "a file that has become unreadable isn't overwritten" {
   expect file.save(shop()) fails :changed_elsewhere
 }
 
+// Saves the shop over an empty backlog under these faults. Returns how that ended, and whether the
+// file has the shop once the power has failed.
+fn save_with_faults(replay: Str = "") -> (NotSaved?, Bool) {
+  var file = opened()
+  (empty, wanted) = (Backlog.new(Calendar.new(monday)), shop())
+  file.save(empty)
+  problem = simulate(replay: replay, () => {
+    file.save(wanted) catch e { return some(e) }
+    none
+  })
+
+  Disk.restart(Sim.below(9))
+  found = file.load(monday)
+  expect found == empty or found == wanted
+  (problem, found == wanted)
+}
+
+test "whatever fails, a save that's accepted is in the file, and one that's refused isn't" {
+  (problem, is_in_file) = save_with_faults()
+  match problem {
+    none => expect is_in_file
+    some(:unwritable(_)) => expect not is_in_file
+    some(other) => expect other is :in_doubt(_)
+  }
+}
+
+// The second sync is the folder's, which comes after the new file has taken the old one's place.
+test "a save whose last sync fails is tried again, and is in doubt only if that fails too" {
+  if each(false, true) {
+    expect save_with_faults("errors(Disk.sync_yielding, 2, failed(other))").0 is some(:in_doubt(_))
+  } else {
+    expect save_with_faults("error(Disk.sync_yielding, 2, failed(other))") == (none, true)
+  }
+}
+
 // Returns whether the save was accepted.
 fn try_adding(number: Int) -> Bool {
   var file = File.new("backlog.json")
