@@ -284,6 +284,12 @@ fn App.switch_to(
   summary: Str,
   carried: [Item] = [],
 ) -> Frozen<Backlog> {
+  claim if succeeds {
+    @board.backlog == old changed
+      and result.value == old @board.backlog
+      and any store.File.save(_, saved) returned _ { saved == old changed }
+  }
+
   @file.save(changed) catch e {
     fail NotMade {
       message: match e {

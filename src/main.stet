@@ -14,6 +14,9 @@ import ./report
 import ./store
 import ./view
 
+// The only way that a file is written is by a save that first checks for someone else's change.
+claim never uses files except [files.read, store.File.save]
+
 // Plans a ranked backlog into two-week periods.
 data Options {
   file: cli.File,

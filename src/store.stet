@@ -93,6 +93,21 @@ pub type NotSaved =
 
 // Replaces the file all at once, unless it has changed since it was last seen.
 pub fn File.save(edit self, backlog: Backlog) {
+  claim never uses files except [files.read, Snapshot.replace_if_unchanged]
+
+  // It only ever replaces what it last saw, or what it has just written itself.
+  claim before Snapshot.replace_if_unchanged(seen, path, data) {
+    path == old @path and (seen.bytes == old @last_seen.bytes or seen.bytes == data)
+  }
+
+  claim if succeeds {
+    any Snapshot.replace_if_unchanged(_, _, data) returned _ {
+      data == encode(backlog).bytes and @last_seen.bytes == data
+    }
+  } else {
+    @last_seen.bytes == old @last_seen.bytes
+  }
+
   bytes = encode(backlog).into_bytes()
   @last_seen.value.replace_if_unchanged(@path, bytes) catch e {
     if e.reason is :changed { fail NotSaved.changed_elsewhere }
