@@ -1,7 +1,10 @@
 // A Session runs the view with no terminal.
 import system { FakeDisk }
 import ./backlog { Backlog }
+import ./effort { Specialty, format_days }
+import ./impact
 import ./item { Id }
+import ./plan
 import ./samples { day, ids, monday, shop, shop_with_promises }
 import ./store
 
@@ -118,6 +121,24 @@ test "changing a period's first day moves them all" {
   expect screen.press(clear + "2027-01-11\r").contains("P3 8 Feb – 21 Feb 2027")
 }
 
+test "an item that's waiting says what for" {
+  var screen = open(shop())
+  text = screen.press(down + "\r\t\t\t\t6\r")
+  expect text.contains("2 #1 Checkout 2 5 2 P1→out") and text.contains("Waiting for #6")
+  expect text.contains("Carried along (1): #6 Rewrite")
+  screen = reopen()
+  expect screen.press("").contains("2 #1 Checkout 2 5 2 waiting")
+}
+
+test "a form for a period or an item that someone else has deleted changes nothing" {
+  (keys, refusal) =
+    each((down.repeat(6), "Someone else has removed P3."), (down.repeat(9), "There's no item #6."))
+  var mine = open(shop()), theirs = reopen()
+  _ = mine.press(keys + "\r" + clear + "1")
+  _ = theirs.press(keys + "d")
+  expect mine.press("\r\r").contains(refusal) and saved() == theirs.app.board.backlog
+}
+
 test "a period that two people add at once is added once" {
   var mine = open(shop()), theirs = reopen()
   _ = theirs.press("n0\r")
@@ -171,6 +192,7 @@ test "a lift is previewed, with what it carries and pushes out, and saved only w
 
   expect screen.press("\r").contains("Lifted #5\nPromises broken (2)")
   expect ids(saved().items) == [4, 5, 1, 2, 3, 6] and screen.app.selected_id() == 5
+  expect screen.press("4").contains("Carried along\n1 #4 Audit log")
 }
 
 test "Esc puts everything back" {
@@ -334,5 +356,115 @@ test "whatever is pressed, the screen agrees with the file" (steps: List<Step>) 
       unfinished = board.backlog.items.filter(item => item.finished_on is none)
       expect listed.sorted() == unfinished.map(item => item.id).sorted()
     }
+  }
+}
+
+// The cut lines and headings that a tab draws, with the number of each item below them.
+fn outline(app: App, tab: Str) -> List<Text> {
+  var screen = Screen { app, session: ui.Session.new((100, 60)) }
+  text = screen.press(tab)
+  var found = List<Text>()
+  for line in text.lines()[2..] {
+    if line.is_empty() { break }
+    if line.starts_with("Promised") { continue }
+
+    parts = line.words().list()
+    found.push(if parts.get(1) is some(id) and id.starts_with("#") { id } else { line })
+  }
+
+  found
+}
+
+fn numbered(heading: Str, board: Board, ranks: [Size]) -> List<Text> {
+  numbers = ranks.map(rank => "#{board.plan.placements[rank].item.id}")
+  if ranks.is_empty() { [] } else { [Text(heading)] + numbers }
+}
+
+fn ranks_where(board: Board, test: fn(plan.Placement) -> Bool) -> List<Size> {
+  var ranks = List<Size>()
+  for rank, each in board.plan.placements {
+    if test(each) { ranks.push(rank) }
+  }
+
+  ranks
+}
+
+// This adds up the items' estimates itself, and counts days instead of using the calendar's dates.
+fn expected_cut_line(board: Board, at: Size) -> Text {
+  (first, last) = (day(14 * at), day(14 * at + 13))
+  work = board.plan.placements.filter(each => each.slot == :period(at)).map(each => each.item)
+    + board.backlog.items.filter(item => item.finished_on is some(on) and first <= on <= last)
+  usage = Specialty.all.map(specialty => {
+    days = board.period(at).days.days(specialty)
+    taken = min(work.sum(item => item.estimate.days(specialty)), days)
+    "{format_days(taken)}/{format_days(days)}"
+  })
+
+  dates = "{words.date(first).cut_last(' ').0} – {words.date(last)}"
+  "P{at + 1} {dates} {usage.join(" ")}{if first <= board.today { " now" } else { "" }}"
+}
+
+fn expected_plan(board: Board) -> List<Text> {
+  var lines = List<Text>()
+  for at in 0..board.backlog.calendar.periods.size {
+    if day(14 * at + 13) < board.today { continue }
+    lines.push(expected_cut_line(board, at))
+    for each in board.plan.placements {
+      if each.slot == :period(at) { lines.push("#{each.item.id}") }
+    }
+  }
+
+  lines
+    + numbered("Not in any period", board, ranks_where(board, each => each.slot is not :period(_)))
+}
+
+fn expected_promises(board: Board) -> List<Text> {
+  slipped = promises.slipped(board)
+  promised = ranks_where(board, each => each.item.promise is not none)
+  numbered("Slipped", board, slipped)
+    + numbered("On track", board, promised.filter(rank => not slipped.has(rank)))
+}
+
+fn expected_changes(before: Board, after: Board, carried: [Size]) -> List<Text> {
+  change = impact.compare(before, after, "", [])
+  numbered("Promises broken", after, change.slipped)
+    + numbered("Pushed out", after, change.later)
+    + numbered("Carried along", after, carried)
+    + numbered("Sooner", after, change.sooner)
+    + numbered("Promises mended", after, change.recovered)
+}
+
+// A key, pressed after going down so many lines, or a week's wait.
+type Action = press(u8, Keys) | wait_a_week
+
+// The proofs end at the Board and the Impact. This covers the rest of the way to the screen.
+test "whatever is pressed, the tabs draw the plan and what the latest change did to it" (
+  actions: List<Action>,
+) {
+  var screen = open(shop_with_promises()), today = 0
+  var current = Board.new(saved(), monday), previous = Board.new(saved(), monday)
+  for action in actions.first_items(12) {
+    if action is :press(lines, keys) {
+      _ = screen.press(down.repeat(lines % 8) + keys.text)
+      if screen.app.mode is :editing(_) { _ = screen.press(escape) }
+    } else if screen.app.mode is :browsing {
+      today += 7
+      screen.app.set_today(day(today))
+    }
+
+    latest = Board.new(saved(), day(today))
+    if latest != current { previous = replace(edit current, latest) }
+    (before, after) = if screen.app.mode is :moving(move, _) {
+      (draft, carried) = move.outcome()
+      shown = screen.app.impact.carried.map(rank => screen.app.board.plan.placements[rank].item)
+      expect shown == carried.filter(item => item.finished_on is none)
+      (current, Board.new(draft, day(today)))
+    } else {
+      (previous, current)
+    }
+
+    expect outline(screen.app, "1") == expected_plan(after)
+    expect outline(screen.app, "3") == expected_promises(after)
+    expect outline(screen.app, "4") == expected_changes(before, after, screen.app.impact.carried)
   }
 }
