@@ -5,7 +5,7 @@ import ./effort { Specialty, format_days }
 import ./impact
 import ./item { Id }
 import ./plan
-import ./samples { day, ids, monday, shop, shop_with_promises }
+import ./samples { backlog_needing, day, ids, monday, shop, shop_with_promises }
 import ./store
 
 with Fs, Disk = FakeDisk.new()
@@ -90,6 +90,32 @@ test "a change that can't be saved isn't made, and can be tried again" {
   expect screen.press("aTooltips\r").contains("Not changed") and screen.app.board.backlog == shop()
   Fs.free_bytes = 1 << 20
   expect screen.press("\r").contains("#7 Tooltips") and saved().items.size == 7
+}
+
+test "no kind of change is made, or lost from undo, while the disk is full or the file is damaged" {
+  var screen = open(shop())
+  _ = screen.press("n\rn\ru" + home + down)
+  (before, bytes) = (copy screen.app, copy Fs.files["backlog.json"])
+  if each(false, true) { Fs.free_bytes = 0 } else { Fs.files["backlog.json"] = copy "half".bytes }
+
+  found = copy Fs.files["backlog.json"]
+  keys = each("x", "d", "u", "r", "n\r", "\r!\r", " " + down + "\r")
+  expect screen.press(keys).contains("Not changed") and Fs.files["backlog.json"] == found
+  expect screen.app.board.backlog == before.board.backlog
+  expect screen.app.undo == before.undo and screen.app.redo == before.redo
+
+  (Fs.free_bytes, Fs.files["backlog.json"]) = (1 << 20, bytes)
+  if screen.app.mode is :editing(_) { _ = screen.press(escape) }
+  expect screen.press("u").contains("Undone: Added P4") and saved() == shop()
+}
+
+test "a change that's in doubt says so, and turns up at the next save if the file has it" {
+  var screen = open(shop())
+  faults = "errors(Disk.sync_yielding, 2, failed(other))"
+  expect simulate(replay: faults, () => screen.press(down + "d")).contains("may or may not")
+  expect screen.app.board.backlog == shop()
+  expect screen.press("d").contains("reloaded") and ids(saved().items) == [2, 3, 4, 5, 6]
+  expect screen.app.board.backlog == saved()
 }
 
 test "two people on one file both keep their changes" {
@@ -193,6 +219,12 @@ test "a lift is previewed, with what it carries and pushes out, and saved only w
   expect screen.press("\r").contains("Lifted #5\nPromises broken (2)")
   expect ids(saved().items) == [4, 5, 1, 2, 3, 6] and screen.app.selected_id() == 5
   expect screen.press("4").contains("Carried along\n1 #4 Audit log")
+}
+
+test "Page Down and Page Up move an item ten places" {
+  var screen = open(backlog_needing(List.filled(25, List<Int>())))
+  _ = screen.press("2 \x1b[6~\x1b[6~\x1b[5~\r")
+  expect saved().position(1) == 10
 }
 
 test "Esc puts everything back" {
