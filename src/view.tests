@@ -69,6 +69,17 @@ test "when a period ends, its work flows into the next" {
   expect text.contains("1 #1 Checkout 2 5 2 P1→P2") and not text.contains("P1 4 Jan")
 }
 
+test "a period keeps its cut line through its last day" {
+  var screen = open(shop())
+  screen.app.set_today(day(41))
+  text = screen.press("")
+  expect text.contains("P3 1 Feb – 14 Feb 2027 3/4 10/10 4/5 now\n1 #1 Checkout")
+  expect not text.contains("no coming periods")
+
+  screen.app.set_today(day(42))
+  expect screen.press("").contains("no coming periods")
+}
+
 test "an item that's added is planned, selected and saved" {
   var screen = open(shop())
   text = screen.press("aTooltips\t1\t\t1\r")
@@ -466,8 +477,8 @@ fn expected_changes(before: Board, after: Board, carried: [Size]) -> List<Text> 
     + numbered("Promises mended", after, change.recovered)
 }
 
-// A key, pressed after going down so many lines, or a week's wait.
-type Action = press(u8, Keys) | wait_a_week
+// A key that's pressed after going down so many lines, or a wait of so many days.
+type Action = press(u8, Keys) | wait(u8)
 
 // The proofs end at the Board and the Impact. This covers the rest of the way to the screen.
 test "whatever is pressed, the tabs draw the plan and what the latest change did to it" (
@@ -479,8 +490,8 @@ test "whatever is pressed, the tabs draw the plan and what the latest change did
     if action is :press(lines, keys) {
       _ = screen.press(down.repeat(lines % 8) + keys.text)
       if screen.app.mode is :editing(_) { _ = screen.press(escape) }
-    } else if screen.app.mode is :browsing {
-      today += 7
+    } else if action is :wait(days) and screen.app.mode is :browsing {
+      today += days % 15
       screen.app.set_today(day(today))
     }
 
