@@ -159,7 +159,15 @@ fn Backlog.check_edit(self, item: Item) {
   claim succeeds == is_valid_edit(item, @items)
 
   if item.needs.has(item.id) { fail Refusal.circular(item.id, item.id) }
-  for need in item.needs { check_finishing_order(item, @items[@find(need)]) }
+  for seen, need in item.needs {
+    // Each prerequisite so far is in the backlog, and is finished if the item is.
+    invariant every id in item.needs[..seen] {
+      any other in @items { other.id == id and keeps_finishing_order(item, other) }
+    }
+
+    check_finishing_order(item, @items[@find(need)])
+  }
+
   for other in @items {
     if other.needs.has(item.id) { check_finishing_order(other, item) }
   }
