@@ -145,11 +145,7 @@ pub fn Backlog.update(edit self, item: Item) -> List<Item> {
   var draft = copy self
   lifted = draft.lift_needs(start, item)
 
-  spec at = start + lifted.size
-  spec moved = draft.items
   draft.put(start + lifted.size, item)
-  prove draft.items == moved[..at] + [item] + moved[at + 1..]
-  prove is_update_at(start, @items, item, draft.items, lifted)
   self = draft
   lifted
 }

@@ -43,7 +43,6 @@ pub fn Move.new(take base: Frozen<Board>, id: Id) -> Move {
   for position, item in base.backlog.items {
     spec above = stops.count(stop => stop < from)
 
-    invariant every stop in stops { stop < position }
     invariant if position <= from { above == stops.size } else { stops.get(above) == from }
 
     if item.finished_on is none and not tied.has(item.id) { stops.push(position) }

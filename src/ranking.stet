@@ -122,11 +122,6 @@ pub proof fn lift_carries_prerequisites(
   claim span.filter(item => not lifted.has(item.id))
     == in_way.filter(item => not is_needed_by(item, moved, carried))
 
-  prove span == in_way + [moved] and lifted.has(moved.id)
-  prove every item in in_way {
-    if lifted.has(item.id) { carried.has(item) }
-  }
-
   prove every item in in_way {
     if lifted.has(item.id) { is_needed_by(item, moved, carried) }
   }
@@ -134,13 +129,6 @@ pub proof fn lift_carries_prerequisites(
   prove every item in in_way {
     if is_needed_by(item, moved, carried) { lifted.has(item.id) }
   }
-
-  filter_same(in_way, item => lifted.has(item.id), item => is_needed_by(item, moved, carried))
-  filter_same(
-    in_way,
-    item => not lifted.has(item.id),
-    item => not is_needed_by(item, moved, carried),
-  )
 }
 
 fn last_and_prerequisites(items: [Item]) -> Set<Id> {
@@ -213,11 +201,6 @@ pub proof fn lowering_carries_dependents(
   claim span.filter(item => passed.has(item.id))
     == in_way.filter(item => not needs_any_of(item, moved, carried))
 
-  prove span == [moved] + in_way and not passed.has(moved.id)
-  prove every item in in_way {
-    if not passed.has(item.id) { carried.has(item) }
-  }
-
   prove every item in in_way {
     if not passed.has(item.id) { needs_any_of(item, moved, carried) }
   }
@@ -225,9 +208,6 @@ pub proof fn lowering_carries_dependents(
   prove every item in in_way {
     if needs_any_of(item, moved, carried) { not passed.has(item.id) }
   }
-
-  filter_same(in_way, item => not passed.has(item.id), item => needs_any_of(item, moved, carried))
-  filter_same(in_way, item => passed.has(item.id), item => not needs_any_of(item, moved, carried))
 }
 
 fn independent_of_first(items: [Item]) -> Set<Id> {

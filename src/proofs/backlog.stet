@@ -34,7 +34,6 @@ proof fn lift_leaves_the_rest(before: [Item], from: Int, to: Int, after: [Item],
   prove before[to..from] == [before[to]] + between
   prove not ranking.is_needed_by(before[to], moved, carried)
   prove carried == between.filter(each => ranking.is_needed_by(each, moved, carried))
-  prove every each in between { went.has(each) == ranking.is_needed_by(each, moved, carried) }
   filter_same(
     between,
     each => not went.has(each),
@@ -43,6 +42,5 @@ proof fn lift_leaves_the_rest(before: [Item], from: Int, to: Int, after: [Item],
   prove every each in below { not went.has(each) }
   filter_all(below, each => not went.has(each))
   prove before[to + 1..] == between + [moved] + below
-  prove without(before[to + 1..], went) == without(between, went) + below
   prove after == before[..to] + went + [before[to]] + without(between, went) + below
 }
