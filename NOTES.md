@@ -20,6 +20,11 @@
 5. Anything too large for every period is flagged, and never split.
 6. Every promise that the plan doesn't keep is listed as slipped, and no other.
 7. A change that I see accepted is in my file, and it never overwrites someone else's.
+8. A change reports every item that it pushes out and every promise that it breaks or mends, and no
+   other.
+9. Periods last fourteen days and follow each other, so finished work is never charged twice.
+10. No item is finished while one of its prerequisites isn't.
+11. Adding, editing or deleting an item alters no other.
 
 ## Other rules
 - Only the periods that were entered exist. Work that doesn't fit in them is listed below the last
@@ -40,10 +45,12 @@
 - A change breaks a promise if it has slipped now and hadn't before, even if it was only just made.
   It mends one that had slipped if the plan now meets its date, even a new date. Withdrawing a
   promise, or finishing or deleting its item, does neither.
-- An item can't be finished before its prerequisites, or deleted while another needs it. A reopened
-  item returns to its old place. A deleted item's number isn't used again.
+- An item can't be deleted while another needs it. A reopened item returns to its old place. A
+  deleted item's number isn't used again, but undoing an addition frees its number.
+- The day on which an item was finished can be changed to any day, even one before a prerequisite's.
+  If finished work overruns a period, its cut line shows it as full, and not by how much.
 - A change that can't be saved isn't made. If a failing disk leaves it unclear whether the file has
-  the change, the screen says so and keeps the old plan, and the next save reloads the file if it does.
+  the change, the screen says so and keeps the old plan. If the file has it, the next save reloads it.
 - A save waits, with no time limit, while another copy of the program is in the middle of one.
 - Someone else's change to the file is noticed at the next save: the file is reloaded, undo is
   forgotten, and the change has to be made again. An open form stays open, and applies only the

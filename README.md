@@ -47,34 +47,61 @@ is saved as you make it. The screen is laid out for 80 columns or more.
 NOTES.md has the choices that were made where the brief is silent.
 
 ## What's proved
-- No item ranks above something it depends on, and every prerequisite exists, after any change and
-  in any file that's accepted.
-- A lift takes along exactly the prerequisites that it would have passed, direct or not, and keeps
-  the order within both groups. Lowering does the same with dependents. Neither loses, doubles or
-  alters an item. Turning keys into the place to move to is only tested.
-- Every unfinished item is in the plan once, whole. In rank order, each goes in the earliest allowed
-  period with room in every specialty, and is left out only if there's none. None is planned ahead
-  of an unfinished prerequisite, or without it.
-- The work planned for a period fits in its days, less those of the items finished in it.
-- An item is flagged as too large exactly when there are coming periods and it would fit in none of
-  them even alone.
-- The list of slipped promises has exactly the unfinished, promised items that are in no period, or
-  in one that ends after the promised day.
+Each point ends with where its proof stops.
+
+- **The ranking.** After any change, and in any file that's accepted, no item ranks above something
+  it depends on, every prerequisite exists, and no item is finished while a prerequisite isn't. The
+  days on which they were finished aren't compared.
+- **Moves.** A lift takes along exactly the prerequisites that it would have passed, direct or not,
+  and keeps the order within both groups. Lowering does the same with dependents. Neither loses,
+  doubles or alters an item, and the items that it reports as carried are those. That holds for a
+  preview too. Which place a key moves the item to is only tested.
+- **Adding, editing and deleting.** Each leaves the other items and the periods as they were, except
+  that an edit lifts the prerequisites that ranked below the item, and theirs. Each is refused only
+  for an unknown item, a number that's taken or a rule of the ranking, such as a circle, and then
+  changes nothing. The next number is above any that the backlog has had. Reading a form into an
+  item, and the wording of a refusal, are only tested.
+- **Periods.** Each lasts fourteen days, and the next begins the day after, so no day is in two.
+  Entering or editing one leaves the days available in the others alone. That the first starts on a
+  Monday is only tested.
+- **The plan.** Every unfinished item is in it once, whole. In rank order, each goes in the earliest
+  allowed period with room in every specialty, and is left out only if there's none. None is planned
+  ahead of an unfinished prerequisite, or without it. The work planned for a period fits in its
+  days, less those of the items finished in it. Finding today's date is only tested.
+- **Why an item is left out.** It's too large exactly when there are coming periods and it would fit
+  in none of them even alone. Otherwise it's waiting exactly when a prerequisite is in no period,
+  and the one that it names is such a prerequisite. Otherwise there's no room. The words for each
+  are only tested.
+- **Cut lines.** The days taken are those of the items planned for the period or finished in it, up
+  to the days that it has. Printing the numbers is only tested.
+- **Promises.** The list of slipped promises has exactly the unfinished, promised items that are in
+  no period, or in one that ends after the promised day. The list of those on track is only tested.
+- **What a change does.** Between two plans, the items listed as pushed out are exactly those that
+  had a delivery day and now have a later one or none, and those listed as sooner are the reverse. A
+  promise is listed as broken exactly when it has slipped and hadn't before, and as mended exactly
+  when it had slipped and is now kept. That the screen compares the right two plans is only tested.
+- **`s`.** It gives up exactly when the top of the ranking is no sooner. Otherwise it stops at a
+  place that's sooner, where one step lower isn't. That may not be the lowest such place. Working
+  out the item's delivery day for each place that it tries is only tested.
+- **Saving.** A file is only written by a call that first compares it with what the program last saw
+  or has just written, and a save succeeds only if such a call did, with the backlog's JSON. Every
+  backlog that's saved passes the rules for reading one, and is rebuilt the same. The JSON in
+  between, the disk, and that each key's change is saved are only tested.
 
 ## What's only tested
-- The screen, the keys, the forms and the printed report, including the dates of periods.
-- The comparison that says what a change pushed out, and the search behind `s`.
-- That an edit to prerequisites is refused only when it has to be, and that nothing is finished
-  before its prerequisites. That the new prerequisites ended up above the item is checked on every
-  edit.
-- Saving, with a failing disk, power cuts and two people on one file.
+- The screen, the keys, the forms, undo and the printed report. After random keys, the Plan,
+  Promises and Changes tabs are read back from the screen, and compared with the proved answers.
+- Saving, with a failing or full disk, power cuts, and three people on one file. The gate tries only
+  some of the faults with three. For more, run `stet test --only "several save" --for 1m`.
+- That the program doesn't panic. Some indexes and sums are checked at run time, as is that only an
+  unfinished item is picked up. None of the rules above rests on a check of its own answer.
 - Size: with 5,000 items and ten years of periods, a key took about 0.05 s.
 
 ## The code
 | In src/ | What it has |
 |-|-|
 | effort, item, calendar | Days by specialty, items and periods |
-| ranking, backlog | The order of items, and the changes that keep it |
+| ranking, backlog | The order of items, and the changes that keep it. proofs/ has lemmas for an edit |
 | supply, plan, board | The days that are free, and pouring work into them |
 | promises, impact, move | What slipped, what a change did, and a move that's being tried |
 | store | The JSON file |
