@@ -92,7 +92,7 @@ Each point ends with where its proof stops.
 - The screen, the keys, the forms, undo and the printed report. After random keys, the Plan,
   Promises and Changes tabs are read back from the screen, and compared with the proved answers.
 - Saving, with a failing or full disk, power cuts, and three people on one file. The gate tries only
-  some of the faults with three. For more, run `stet test --only "several save" --for 1m`.
+  some of the faults with three. For more, run `stet test src/store.tests --for 1m`.
 - That the program doesn't panic. Some indexes and sums are checked at run time, as is that only an
   unfinished item is picked up. None of the rules above rests on a check of its own answer.
 - Size: with 5,000 items and ten years of periods, a key took about 0.05 s.
@@ -101,7 +101,7 @@ Each point ends with where its proof stops.
 | In src/ | What it has |
 |-|-|
 | effort, item, calendar | Days by specialty, items and periods |
-| ranking, backlog | The order of items, and the changes that keep it. proofs/ has lemmas for an edit |
+| ranking, backlog | The order of items, and the changes that keep it. src/proofs/ has lemmas for an edit |
 | supply, plan, board | The days that are free, and pouring work into them |
 | promises, impact, move | What slipped, what a change did, and a move that's being tried |
 | store | The JSON file |
