@@ -137,6 +137,27 @@ test "two people on one file both keep their changes" {
   expect saved().items[6..].map(item => "{item.id} {item.title}") == ["7 Theirs", "8 Mine"]
 }
 
+test "a prerequisite that someone else has just given an item isn't dropped by my form" {
+  var mine = open(shop()), theirs = reopen()
+  edit_needs = "2" + down.repeat(3) + "\r\t\t\t\t"
+  _ = mine.press(edit_needs + "1")
+  _ = theirs.press(edit_needs + "3\r")
+  text = mine.press("\r")
+  _ = mine.press("\r")
+  expect saved().items[3].needs == [3]
+  expect text.contains("Needs #3") and text.contains(`Needs (you had "1")`)
+}
+
+test "after a reload, a form shows what the file has, and a field can be put back as it was" {
+  var mine = open(shop()), theirs = reopen()
+  _ = mine.press(down + "\r!")
+  _ = theirs.press(down + "\r\t" + clear + "4\r")
+  text = mine.press("\r")
+  _ = mine.press("\t" + clear + "2\r")
+  expect saved().items[0].title == "Checkout!" and saved().items[0].estimate.design == 2
+  expect text.contains("Design days 4")
+}
+
 test "a new file is led to its first period and item" {
   var screen = reopen()
   expect screen.press("").contains("Press n") and not Fs.files.has("backlog.json")
