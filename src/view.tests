@@ -158,6 +158,60 @@ test "after a reload, a form shows what the file has, and a field can be put bac
   expect text.contains("Design days 4")
 }
 
+// Three things that each field might hold. The first is what it holds in the shop with promises.
+const item_texts: List<[Text; 3]> = [
+  ["Search", "Find", "Seek"],
+  ["2", "", "1.5"],
+  ["8", "", "7"],
+  ["3", "", "4"],
+  ["", "#1", "#1, #2"],
+  ["", "2027-01-05", "2027-02-01"],
+  ["2027-01-31", "2027-01-17", "2027-02-14"],
+  ["", "Acme", "Zenith"],
+]
+
+const period_texts: List<[Text; 3]> = [
+  ["4", "", "1.5"],
+  ["10", "", "7"],
+  ["5", "", "4"],
+  ["2027-01-04", "2027-01-03", "2027-01-05"],
+]
+
+// Retypes every field of a form, with the text that's picked for it.
+fn retyping(texts: [[Text; 3]], picks: [u8; 8]) -> Text {
+  List.filled_by(texts.size, at => clear + texts[at][picks[at] % 3]).join("\t")
+}
+
+test "when two people edit one thing, a field keeps the first change that was saved to it" (
+  is_item: Bool,
+  my_picks: [u8; 8],
+  their_picks: [u8; 8],
+) {
+  (keys, texts) = if is_item {
+    ("2" + down + down + "\r", item_texts)
+  } else {
+    ("\r", period_texts)
+  }
+
+  var mine = open(shop_with_promises()), theirs = reopen()
+  _ = mine.press(keys + retyping(texts, my_picks))
+  _ = theirs.press(keys + retyping(texts, their_picks) + "\r")
+  expected = List.filled_by(texts.size, at => {
+    texts[at][if their_picks[at] % 3 == 0 { my_picks[at] % 3 } else { their_picks[at] % 3 }]
+  })
+
+  // If the form stays open, it shows what the next Enter will save.
+  _ = mine.press("\r")
+  if mine.app.mode is :editing(form) {
+    expect form.entries.map(entry => entry.text) == expected
+    _ = mine.press("\r")
+  }
+
+  var later = reopen()
+  _ = later.press(keys)
+  expect later.app.mode is :editing(form) and form.entries.map(entry => entry.text) == expected
+}
+
 test "a new file is led to its first period and item" {
   var screen = reopen()
   expect screen.press("").contains("Press n") and not Fs.files.has("backlog.json")
