@@ -314,5 +314,13 @@ fn App.reload(edit self) -> Text {
   // Going back to any of these versions would erase their change.
   (@undo, @redo) = ([], [])
   @show(Board.new(theirs, @board.today), "Changed elsewhere")
+  if edit @mode is :editing(open) {
+    dropped = open.catch_up(@board.backlog)
+    if not dropped.is_empty() {
+      fields = dropped.map(each => "{each.field.label} (you had \"{each.text}\")")
+      return "Someone else has changed {fields.join(", ")}. Check the form, and try again."
+    }
+  }
+
   "The file was changed elsewhere, and has been reloaded. Try again."
 }

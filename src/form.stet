@@ -20,8 +20,7 @@ pub table Field | label: Str    | hint: Str {
   first_day     | "First day"   | "a date; changing it moves every period"
 }
 
-// Only an entry whose text differs from `initial` is applied. So if the backlog is reloaded while a
-// form is open, someone else's changes to the other fields are kept.
+// `initial` is what the backlog has. Only an entry whose text differs from that is applied.
 pub data Entry { field: Field, initial: Text, text: Text }
 
 pub type Subject = new_item | item(Id) | new_period(Size, today: Date, Effort) | period(Size)
@@ -84,6 +83,39 @@ pub fn Form.for_period(at: Size, period: Period) -> Form {
     subject: :period(at),
     title: "Days available in {words.period_name(at)}",
     entries: period_entries(period.first_day, period.days),
+  }
+}
+
+// Shows someone else's changes, after the backlog has been reloaded. Where a field was also typed
+// in here, theirs wins, and this returns the entry as it had been typed.
+pub fn Form.catch_up(edit self, backlog: Backlog) -> List<Entry> {
+  latest = @entries_in(backlog) else return []
+  var dropped = List<Entry>()
+  for edit each in @entries {
+    // An item that has been reopened has no "Finished on".
+    theirs = latest.first_where(other => other.field == each.field)?.text else ""
+    if theirs == each.initial { continue }
+
+    if each.text != each.initial and each.text != theirs { dropped.push(each) }
+    each = entry(each.field, theirs)
+  }
+
+  dropped
+}
+
+// The entries that the form would open with now, or none if it no longer applies.
+fn Form.entries_in(self, backlog: Backlog) -> List<Entry>? {
+  match @subject {
+    :new_item => none
+    :item(id) => item_entries(backlog.items[try backlog.position(id)])
+    :new_period(at, today, days) => {
+      (next, first_day) = backlog.calendar.next_period(today) catch _ { return none }
+      if next == at { period_entries(first_day, days) } else { none }
+    }
+    :period(at) => {
+      period = try backlog.calendar.periods.get(at)
+      period_entries(period.first_day, period.days)
+    }
   }
 }
 

@@ -261,7 +261,8 @@ test "a period that two people add at once is added once" {
 test "adding a period doesn't move back a calendar that someone else has moved" {
   var mine = open(shop()), theirs = reopen()
   _ = theirs.press("\r\t\t\t" + clear + "2027-01-11\r")
-  _ = mine.press("n\r\r")
+  expect mine.press("n\r").contains("First day 2027-02-22")
+  _ = mine.press("\r")
   expect saved().calendar.start == day(7) and saved().calendar.periods.size == 4
 }
 
