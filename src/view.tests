@@ -212,6 +212,33 @@ test "when two people edit one thing, a field keeps the first change that was sa
   expect later.app.mode is :editing(form) and form.entries.map(entry => entry.text) == expected
 }
 
+test "I'm not told to try again to delete an item that someone else has just finished" {
+  var mine = open(shop()), theirs = reopen()
+  _ = mine.press(down)
+  _ = theirs.press(down + "x")
+  text = mine.press("d")
+  expect not text.contains("Try again") and text.contains("#1 is no longer in this list.")
+}
+
+test "trying again to delete a period deletes the period, though the lines above it have changed" {
+  var mine = open(shop()), theirs = reopen()
+  _ = mine.press(down.repeat(6))
+  _ = theirs.press("aOne\raTwo\r")
+  expect mine.press("d").contains("Try again")
+  _ = mine.press("d")
+  expect ids(saved().items) == [1, 2, 3, 4, 5, 6, 7, 8] and saved().calendar.periods.size == 2
+}
+
+test "an item whose save was in doubt isn't added twice" {
+  var screen = open(shop())
+  faults = "errors(Disk.sync_yielding, 2, failed(other))"
+  expect simulate(replay: faults, () => screen.press("aTooltips\r")).contains("may or may not")
+  text = screen.press("\r")
+  _ = screen.press("\r")
+  expect saved().items.count(item => item.title == "Tooltips") == 1
+  expect text.contains("already has this change")
+}
+
 test "a new file is led to its first period and item" {
   var screen = reopen()
   expect screen.press("").contains("Press n") and not Fs.files.has("backlog.json")
