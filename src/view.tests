@@ -505,6 +505,33 @@ test "whatever is pressed, the screen agrees with the file" (steps: List<Step>) 
   }
 }
 
+// The first word of the details, which names the selected item or period.
+fn Screen.selected_name(edit self) -> Text {
+  below = @press("").cut_text("─\n").1 else panic("there's no separator")
+  Text(below.words().first() else "")
+}
+
+test "whatever someone else did, the key that I'm told to try again is for the same line" {
+  to_line = down.repeat(each(0..10))
+  var mine = open(shop()), theirs = reopen()
+  _ = mine.press(to_line)
+  chosen = mine.selected_name()
+  _ = theirs.press(each(to_line + "d", to_line + "x", down + "d", "aOne\raTwo\r", "\r\t0\r"))
+  if mine.press(each("d", "x")).contains("Try again") {
+    _ = mine.press(escape)  // This only clears the message.
+    expect mine.selected_name() == chosen
+  }
+}
+
+test "I'm never told to try again when the file already has my change" {
+  keys =
+    each(down + "d", down + "x", "aNew\r", "n\r", "\r1\r", down + "\r!\r", down + " " + down + "\r")
+  var mine = open(shop()), theirs = reopen()
+  _ = theirs.press(keys)
+  expect not mine.press(keys).contains("Try again") and mine.app.mode is :browsing
+  expect mine.app.board.backlog == theirs.app.board.backlog and saved() == mine.app.board.backlog
+}
+
 // The cut lines and headings that a tab draws, with the number of each item below them.
 fn outline(app: App, tab: Str) -> List<Text> {
   var screen = Screen { app, session: ui.Session.new((100, 60)) }
