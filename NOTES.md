@@ -54,7 +54,8 @@
 - A save waits, with no time limit, while another copy of the program is in the middle of one.
 - Someone else's change to the file is noticed at the next save: the file is reloaded, undo is
   forgotten, and the change has to be made again. An open form stays open, and shows their changes.
-  Where both changed one field, it takes theirs and says what had been typed there.
+  Where both changed one field, it takes theirs and says what had been typed there. If the file
+  already has just the same change, or the selected line has gone, the screen says that instead.
 - Undo goes back to the start of the session. A move that's only being previewed is never saved.
 - A file that's damaged, has unknown fields or breaks a rule is refused with exit code 1, and left
   alone.

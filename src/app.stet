@@ -71,6 +71,15 @@ pub fn App.selected_item(self) -> read Item? { @item_in(try @selected_row()) }
 
 pub fn App.selected_id(self) -> Id? { @selected_item()?.id }
 
+fn App.selected_period(self) -> Size? {
+  if @selected_row() is some(:period(at)) { at } else { none }
+}
+
+// Such as #5 or P2.
+fn App.selected_name(self) -> Text? {
+  @selected_id().map(id => "#{id}") else @selected_period().map(at => words.period_name(at))
+}
+
 pub fn App.open_tab(edit self, tab: Tab) {
   id = if @mode is :moving(move, _) { some(move.id) } else { @selected_id() }
   (@tab, @selected) = (tab, 0)
@@ -84,10 +93,11 @@ pub fn App.set_today(edit self, today: Date) {
 }
 
 fn App.show(edit self, take board: Board, summary: Str, carried: [Item] = []) {
-  id = @selected_id()
+  (id, period) = (@selected_id(), @selected_period())
   @impact = Frozen.of(impact.compare(@board.value, board, summary, carried))
   @board = Frozen.of(board)
   @list_rows(id)
+  if period is some(at) { @select_period(at) }
 }
 
 // Works out the tab's rows, and selects the item with this id if it's among them.
@@ -106,6 +116,10 @@ fn App.list_rows(edit self, id: Id?) {
 
 fn App.select(edit self, id: Id) {
   if @rows.find_where(row => @item_in(row)?.id == id) is some(at) { @selected = at }
+}
+
+fn App.select_period(edit self, at: Size) {
+  if @rows.find(:period(at)) is some(row) { @selected = row }
 }
 
 // Selects the next item in the list that matches the query, going round from the end to the start.
@@ -166,7 +180,7 @@ pub fn App.submit(edit self) -> Field? {
 
   @mode = :browsing
   if applied.item is some(id) { @select(id) }
-  if applied.period is some(at) and @rows.find(:period(at)) is some(row) { @selected = row }
+  if applied.period is some(at) { @select_period(at) }
   none
 }
 
@@ -187,7 +201,7 @@ pub fn App.delete_selected(edit self) {
   summary = if @selected_item() is some(item) {
     draft.remove(item.id) catch e { return @show_problem("{e}") }
     "Deleted #{item.id} {item.title}"
-  } else if @selected_row() is some(:period(at)) and at == draft.calendar.periods.size - 1 {
+  } else if @selected_period() is some(at) and at == draft.calendar.periods.size - 1 {
     draft.calendar.remove_last()
     "Deleted {words.period_name(at)}"
   } else {
@@ -295,7 +309,7 @@ fn App.switch_to(
       message: match e {
         :unwritable(reason) => "Not changed, since it can't be saved: {reason}"
         :in_doubt(reason) => "The change may or may not have been saved: {reason}"
-        :changed_elsewhere => @reload()
+        :changed_elsewhere => @reload(changed)
       },
     }
   }
@@ -305,21 +319,30 @@ fn App.switch_to(
   replaced
 }
 
-// Takes up what someone else has saved, and returns what to tell the user.
-fn App.reload(edit self) -> Text {
+// Takes up what someone else has saved, and returns what to tell the user, who was trying to save
+// `wanted`. She's only told to try again if the same key would still do what she meant.
+fn App.reload(edit self, wanted: Backlog) -> Text {
   theirs = @file.load(@board.today) catch e {
     return "Not changed. The file was edited elsewhere, and can't be read: {e.reason}"
   }
 
   // Going back to any of these versions would erase their change.
   (@undo, @redo) = ([], [])
+  chosen = @selected_name()
   @show(Board.new(theirs, @board.today), "Changed elsewhere")
+  if @board.backlog == wanted {
+    @mode = :browsing
+    return "The file already has this change, and has been reloaded."
+  }
+
   if edit @mode is :editing(open) {
     dropped = open.catch_up(@board.backlog)
     if not dropped.is_empty() {
       fields = dropped.map(each => "{each.field.label} (you had \"{each.text}\")")
       return "Someone else has changed {fields.join(", ")}. Check the form, and try again."
     }
+  } else if chosen is some(name) and @selected_name() != name {
+    return "The file was changed elsewhere, and {name} is no longer in this list."
   }
 
   "The file was changed elsewhere, and has been reloaded. Try again."
