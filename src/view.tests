@@ -239,6 +239,19 @@ test "an item whose save was in doubt isn't added twice" {
   expect text.contains("already has this change")
 }
 
+test "if the file is deleted while it's open, the plan stays, and trying again saves all of it" {
+  var screen = open(shop())
+  _ = screen.press("n\r")
+  _ = Fs.files.swap_remove("backlog.json")
+  text = screen.press("aTooltips\r")
+  expect ids(screen.app.board.backlog.items) == [1, 2, 3, 4, 5, 6]
+  expect text.contains("moved or deleted") and not Fs.files.has("backlog.json")
+
+  _ = screen.press("\r")
+  expect ids(saved().items) == [1, 2, 3, 4, 5, 6, 7]
+  expect screen.press("uu").contains("Undone: Added P4") and saved().calendar == shop().calendar
+}
+
 test "a new file is led to its first period and item" {
   var screen = reopen()
   expect screen.press("").contains("Press n") and not Fs.files.has("backlog.json")
