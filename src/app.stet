@@ -304,6 +304,11 @@ fn App.switch_to(
       and any store.File.save(_, saved) returned _ { saved == old changed }
   }
 
+  // With no file, the plan on the screen may be the last copy, so a failed save never drops it.
+  claim if fails and not @file.exists() {
+    @board.backlog == old @board.backlog and @undo.size == old @undo.size
+  }
+
   @file.save(changed) catch e {
     fail NotMade {
       message: match e {
