@@ -56,6 +56,8 @@
   forgotten, and the change has to be made again. An open form stays open, and shows their changes.
   Where both changed one field, it takes theirs and says what had been typed there. If the file
   already has just the same change, or the selected line has gone, the screen says that instead.
+- If the file has been moved or deleted, the next change is refused and the plan stays on the screen.
+  The change after that saves the whole plan under the old name.
 - Undo goes back to the start of the session. A move that's only being previewed is never saved.
 - A file that's damaged, has unknown fields or breaks a rule is refused with exit code 1, and left
   alone.

@@ -331,6 +331,10 @@ fn App.reload(edit self, wanted: Backlog) -> Text {
     return "Not changed. The file was edited elsewhere, and can't be read: {e.reason}"
   }
 
+  if not @file.exists() {
+    return "Not changed. The file was moved or deleted. Try again to save this plan in its place."
+  }
+
   // Going back to any of these versions would erase their change.
   (@undo, @redo) = ([], [])
   chosen = @selected_name()
