@@ -410,6 +410,24 @@ test "an item is deleted unless another needs it, and its number isn't used agai
   expect ids(saved().items) == [1, 2, 3, 4, 5, 7]
 }
 
+test "undoing an addition doesn't free its number" {
+  var screen = open(shop())
+  _ = screen.press("aFirst\r" + each("u", "duu", "uru"))
+  screen = reopen()
+  _ = screen.press("aSecond\r")
+  expect ids(saved().items) == [1, 2, 3, 4, 5, 6, 8]
+}
+
+test "a form for an item whose addition was undone doesn't edit a newer item" {
+  var theirs = open(shop())
+  _ = theirs.press("aFirst\r")
+  var mine = reopen()
+  _ = mine.press("/#7\r\r\t3")
+  _ = theirs.press("uaSecond\r")
+  text = mine.press("\r\r")
+  expect saved() == theirs.app.board.backlog and text.contains("There's no item #7.")
+}
+
 test "only the last period can be deleted" {
   var screen = open(shop())
   expect screen.press("d").contains("Select an item or the last period")
