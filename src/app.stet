@@ -304,6 +304,9 @@ fn App.switch_to(
       and any store.File.save(_, saved) returned _ { saved == old changed }
   }
 
+  // No change frees a number for another item, not even going back to an earlier version.
+  claim if succeeds { @board.backlog.last_id >= old @board.backlog.last_id }
+
   // With no file, the plan on the screen may be the last copy, so a failed save never drops it.
   claim if fails and not @file.exists() {
     @board.backlog == old @board.backlog and @undo.size == old @undo.size
