@@ -46,7 +46,7 @@
   It mends one that had slipped if the plan now meets its date, even a new date. Withdrawing a
   promise, or finishing or deleting its item, does neither.
 - An item can't be deleted while another needs it. A reopened item returns to its old place. A
-  deleted item's number isn't used again, but undoing an addition frees its number.
+  number isn't used again, whether its item was deleted or its addition was undone.
 - The day on which an item was finished can be changed to any day, even one before a prerequisite's.
   If finished work overruns a period, its cut line shows it as full, and not by how much.
 - A change that can't be saved isn't made. If a failing disk leaves it unclear whether the file has

@@ -59,8 +59,9 @@ Each point ends with where its proof stops.
 - **Adding, editing and deleting.** Each leaves the other items and the periods as they were, except
   that an edit lifts the prerequisites that ranked below the item, and theirs. Each is refused only
   for an unknown item, a number that's taken or a rule of the ranking, such as a circle, and then
-  changes nothing. The next number is above any that the backlog has had. Reading a form into an
-  item, and the wording of a refusal, are only tested.
+  changes nothing. The next number is above any that the backlog has had, even after an undo, unless
+  the file is replaced from outside. Reading a form into an item, and the wording of a refusal, are
+  only tested.
 - **Periods.** Each lasts fourteen days, and the next begins the day after, so no day is in two.
   Entering or editing one leaves the days available in the others alone. That the first starts on a
   Monday is only tested.

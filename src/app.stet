@@ -299,9 +299,10 @@ fn App.switch_to(
   carried: [Item] = [],
 ) -> Frozen<Backlog> {
   claim if succeeds {
-    @board.backlog == old changed
+    @board.backlog.items == old changed.items
+      and @board.backlog.calendar == old changed.calendar
       and result.value == old @board.backlog
-      and any store.File.save(_, saved) returned _ { saved == old changed }
+      and any store.File.save(_, saved) returned _ { saved == @board.backlog }
   }
 
   // No change frees a number for another item, not even going back to an earlier version.
@@ -312,6 +313,7 @@ fn App.switch_to(
     @board.backlog == old @board.backlog and @undo.size == old @undo.size
   }
 
+  changed.retire_ids(@board.backlog.last_id)
   @file.save(changed) catch e {
     fail NotMade {
       message: match e {

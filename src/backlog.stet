@@ -70,6 +70,9 @@ pub fn Backlog.next_id(self) -> Id {
   Id(@last_id.checked_add(1) else fail Refusal.out_of_ids)
 }
 
+// Keeps every number up to this one from being given to a new item.
+pub fn Backlog.retire_ids(edit self, last_id: ItemCount) { @last_id = max(@last_id, last_id) }
+
 // Whether an item can go below these without breaking a rule of the backlog.
 pub spec fn can_follow(item: Item, above: [Item]) -> Bool {
   (every other in above { other.id != item.id and keeps_finishing_order(item, other) })
