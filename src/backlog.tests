@@ -58,6 +58,11 @@ test "new prerequisites are lifted above the item, in their own order" {
   expect ids(backlog.items) == [1, 4, 5, 6, 2, 3] and backlog.items[4].title == "Changed"
 }
 
+test "a prerequisite's own prerequisite stays above a new one that it outranked" {
+  var backlog = backlog_needing([[], [], [], [2]])
+  expect backlog.set_needs(1, [3, 4]) == [2, 3, 4] and ids(backlog.items) == [2, 3, 4, 1]
+}
+
 test "a circle or an unknown prerequisite is refused, and changes nothing" {
   before = backlog_needing([[], [], [1], [3]])
   var backlog = copy before
