@@ -259,8 +259,8 @@ fn Backlog.put(edit self, at: Size, take item: Item) {
   @items[at] = item
 }
 
-// `item` has replaced the one with its id. The items in `lifted` have come up from below to just
-// above it, each because it or another of them needs it, and all the rest are as they were.
+// `item` has replaced the one with its id, as if it had been lifted there from the bottom. So it
+// has carried just those below that it needs, directly or not, and both groups keep their order.
 pub spec fn is_update(before: [Item], item: Item, after: [Item], lifted: [Item]) -> Bool {
   any at in 0..before.size { is_update_at(at, before, item, after, lifted) }
 }
@@ -268,8 +268,7 @@ pub spec fn is_update(before: [Item], item: Item, after: [Item], lifted: [Item])
 spec fn is_update_at(at: Int, before: [Item], item: Item, after: [Item], lifted: [Item]) -> Bool {
   0 <= at < before.size
     and before[at].id == item.id
-    and after == before[..at] + lifted + [item] + without(before[at + 1..], lifted)
-    and are_needed(lifted, item, before[at + 1..])
+    and ranking.is_lift(before[..at], before[at + 1..], item, [], after, lifted)
 }
 
 spec fn are_needed(lifted: [Item], item: Item, below: [Item]) -> Bool {

@@ -125,7 +125,7 @@ test "an edit lifts what the item now depends on, and leaves the rest in their o
 
     needed = before[at + 1..].filter(other => depends_on(before, item, other))
     rest = before[at + 1..].filter(other => not needed.has(other))
-    expect ids(lifted).sorted() == ids(needed).sorted()
+    expect lifted == needed
     expect backlog.items == before[..at] + lifted + [item] + rest
   }
 }
