@@ -1,9 +1,7 @@
 // Everything that the product lead has entered, and the changes that she can make to it.
-part proofs/backlog
-
 import ./calendar { Calendar }
 import ./item { Id, Item }
-import ./ranking { is_well_ranked }
+import ./ranking { is_needed_by, is_well_ranked }
 
 pub type ItemCount = Int where it >= 0
 
@@ -145,11 +143,8 @@ pub fn Backlog.update(edit self, item: Item) -> List<Item> {
 
   @check_edit(item)
   start = @find(item.id)
-  var draft = copy self
-  lifted = draft.lift_needs(start, item)
-
-  draft.put(start + lifted.size, item)
-  self = draft
+  lifted = @lift_needs(start, item)
+  @put(start + lifted.size, item)
   lifted
 }
 
@@ -172,8 +167,8 @@ fn Backlog.check_edit(self, item: Item) {
   }
 }
 
-// `item` is the new version of the one at `start`. Lifts each of its prerequisites that ranks below
-// to just above it, and returns all that went up. A circle is refused, maybe after some have moved.
+// `item` is the new version of the one at `start`. Lifts all that it needs from below, directly or
+// not, to just above it, and returns them. A circle is refused.
 fn Backlog.lift_needs(edit self, start: Size, item: Item) -> List<Item> {
   require start < @items.size and @items[start].id == item.id
   spec first = old @items
@@ -181,38 +176,43 @@ fn Backlog.lift_needs(edit self, start: Size, item: Item) -> List<Item> {
 
   claim is_permutation(@items, first) and @calendar == old @calendar and @last_id == old @last_id
   claim if succeeds {
-    is_lifted_above(start, first, @items, result)
-      and are_needed(result, item, below)
-      and every other in @items[start + result.size + 1..] { not item.needs.has(other.id) }
+    result == below.filter(other => is_needed_by(other, item, result))
+      and @items
+        == first[..start]
+          + result
+          + [first[start]]
+          + below.filter(other => not is_needed_by(other, item, result))
+  } else {
+    self == old self and makes_circle(item, first)
   }
 
-  claim if fails { makes_circle(item, first) }
-
-  var lifted = List<Item>(), at = start
-  while @items[at + 1..].find_where(other => item.needs.has(other.id)) is some(offset) {
-    invariant is_permutation(@items, first)
-      and @calendar == old @calendar
-      and @last_id == old @last_id
-    invariant at == start + lifted.size and is_lifted_above(start, first, @items, lifted)
-    invariant are_needed(lifted, item, below)
-
-    spec before = @items
-    from = at + 1 + offset
-    need = @items[from]
-    carried = @move(from, at)
-    if carried.any(other => other.id == item.id) {
-      prove first.has(need) and are_needed(carried, need, first)
-      prove reaches(need, item.id, first)
-      fail Refusal.circular(item.id, need.id)
-    }
-
-    proof lift_leaves_the_rest(before, from, at, @items, carried)
-    proof without_both(below, lifted, carried + [need])
-    lifted += carried + [need]
-    at += carried.size + 1
+  lifted = ranking.prerequisites_among(@items[start + 1..], item)
+  if lifted.any(other => other.needs.has(item.id)) {
+    fail Refusal.circular(item.id, @need_that_depends_on(start, item))
   }
 
+  ids = Set.of(lifted.map(other => other.id))
+  prove not ids.has(item.id)
+  prove every other in below { ids.has(other.id) == is_needed_by(other, item, lifted) }
+  proof filter_same(below, other => ids.has(other.id), other => is_needed_by(other, item, lifted))
+  proof filter_same(
+    below,
+    other => not ids.has(other.id),
+    other => not is_needed_by(other, item, lifted),
+  )
+  prove first[start..] == [first[start]] + below
+  prove first[start..].filter(other => ids.has(other.id)) == lifted
+  prove first[start..].filter(other => not ids.has(other.id))
+    == [first[start]] + below.filter(other => not is_needed_by(other, item, lifted))
+  @items = @items[..start] + ranking.partition(@items[start..], ids)
   lifted
+}
+
+// Which of an item's new prerequisites closes a circle, so that the refusal can name it.
+fn Backlog.need_that_depends_on(self, start: Size, item: Item) -> Id {
+  var draft = copy self
+  dependents = draft.move(start, @items.size - 1)
+  dependents.first_where(other => item.needs.has(other.id))?.id else panic("there's a circle")
 }
 
 pub fn Backlog.remove(edit self, id: Id) {
@@ -272,7 +272,7 @@ spec fn is_update_at(at: Int, before: [Item], item: Item, after: [Item], lifted:
 }
 
 spec fn are_needed(lifted: [Item], item: Item, below: [Item]) -> Bool {
-  every each in lifted { below.has(each) and ranking.is_needed_by(each, item, lifted) }
+  every each in lifted { below.has(each) and is_needed_by(each, item, lifted) }
 }
 
 pub spec fn is_valid_edit(item: Item, items: [Item]) -> Bool {
@@ -286,17 +286,9 @@ pub spec fn is_valid_edit(item: Item, items: [Item]) -> Bool {
     }
 }
 
+// Whether the item would need itself, by way of some of these well-ranked items.
 pub spec fn makes_circle(item: Item, items: [Item]) -> Bool {
-  any need in items { item.needs.has(need.id) and reaches(need, item.id, items) }
-}
-
-// Whether `item` needs the one with this id, directly or through others among well-ranked items.
-spec fn reaches(item: Item, id: Id, items: [Item]) -> Bool {
   any chain: List<Item> {
-    are_needed(chain, item, items) and any each in chain { each.id == id }
+    are_needed(chain, item, items) and any each in chain { each.needs.has(item.id) }
   }
-}
-
-pub spec fn without(items: [Item], gone: [Item]) -> [Item] {
-  items.filter(item => not gone.has(item))
 }

@@ -113,7 +113,7 @@ pub proof fn lift_carries_prerequisites(
   lifted: Set<Id>,
 ) {
   require span == in_way + [moved]
-  require is_well_ranked(span) and is_last_and_prerequisites(lifted, span)
+  require is_well_ranked(in_way) and is_last_and_prerequisites(lifted, span)
 
   spec carried = in_way.filter(item => lifted.has(item.id))
 
@@ -131,8 +131,21 @@ pub proof fn lift_carries_prerequisites(
   }
 }
 
+// Those of these items that another needs, directly or not, in rank order.
+pub fn prerequisites_among(items: [Item], item: Item) -> List<Item> {
+  proved require is_well_ranked(items) and every other in items { other.id != item.id }
+  claim result == items.filter(other => is_needed_by(other, item, result))
+
+  needed = last_and_prerequisites(items + [item])
+  proof lift_carries_prerequisites(items + [item], items, item, needed)
+  items.filter(other => needed.has(other.id))
+}
+
 fn last_and_prerequisites(items: [Item]) -> Set<Id> {
-  proved require is_well_ranked(items)
+  proved require every low in 0..items.size {
+    every high in 0..low { items[high].id != items[low].id }
+  }
+
   claim is_last_and_prerequisites(result, items)
 
   var found = Set<Id>(), needed = Set<Id>()
@@ -233,7 +246,7 @@ fn independent_of_first(items: [Item]) -> Set<Id> {
 }
 
 // Puts the items in `first` above the others. Both groups keep their order.
-fn partition(items: [Item], first: Set<Id>) -> List<Item> {
+pub fn partition(items: [Item], first: Set<Id>) -> List<Item> {
   proved require is_well_ranked(items)
   proved require every low in 0..items.size {
     every high in 0..low {
