@@ -1,3 +1,4 @@
+import io
 import sim
 import system { FakeDisk }
 import tasks
@@ -176,4 +177,26 @@ test "while one writer is stalled in the middle of a save, the others wait for i
   // The two that wait each ask about every 5 ms.
   expect 10s <= Clock.monotonic() - start < 11s and 1000 < Disk.draft_in_turn.calls.size < 5000
   expect accepted == [true, false, false] and added() == [7]
+}
+
+test "a save gives up while another copy is stuck in the middle of one, and works afterward" {
+  var file = opened()
+  file.save(shop())
+  wanted = Backlog.new(Calendar.new(monday))
+  _ = tasks.all(
+    () => io.update("backlog.json", had => {
+      _ = tasks.sleep(10m)
+      copy (had else panic("the file was saved"))
+    }),
+    () => {
+      _ = tasks.sleep(1s)
+      var mine = opened()
+      start = Clock.monotonic()
+      expect mine.save(wanted) fails :unwritable(_)
+      expect 15s <= Clock.monotonic() - start < 16s
+    },
+  )
+
+  expect file.load(monday) == shop()
+  file.save(wanted)
 }
