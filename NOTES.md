@@ -51,7 +51,7 @@
   If finished work overruns a period, its cut line shows it as full, and not by how much.
 - A change that can't be saved isn't made. If a failing disk leaves it unclear whether the file has
   the change, the screen says so and keeps the old plan. If the file has it, the next save reloads it.
-- A save waits, with no time limit, while another copy of the program is in the middle of one.
+- A save waits while another copy of the program is in the middle of one, and gives up after 15 s.
 - Someone else's change to the file is noticed at the next save: the file is reloaded, undo is
   forgotten, and the change has to be made again. An open form stays open, and shows their changes.
   Where both changed one field, it takes theirs and says what had been typed there. If the file

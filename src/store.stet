@@ -1,6 +1,7 @@
 // The backlog's file, which is JSON.
 import file_changes { Snapshot }
 import json { Json }
+import tasks
 import time { Date }
 import ./backlog { Backlog, ItemCount, can_follow }
 import ./calendar { Calendar }
@@ -109,12 +110,19 @@ pub fn File.save(edit self, backlog: Backlog) {
   }
 
   bytes = encode(backlog).into_bytes()
-  @last_seen.value.replace_if_unchanged(@path, bytes) catch e {
+  @replace(@last_seen.value, bytes) catch e {
     if e.reason is :changed { fail NotSaved.changed_elsewhere }
     @recover(bytes, e.unquoted())
   }
 
   @last_seen = Frozen.of(Snapshot { bytes })
+}
+
+// The screen is frozen during a save, which waits while another copy of the program is in one.
+const longest_save = 15s
+
+fn File.replace(self, seen: Snapshot, bytes: [u8]) {
+  tasks.limit_waits(longest_save, () => seen.replace_if_unchanged(@path, bytes))
 }
 
 // A save can fail after the new file has taken the old one's place. So this looks at what's there,
@@ -123,5 +131,5 @@ fn File.recover(self, bytes: [u8], reason: Str) {
   found = file_changes.snapshot(@path) catch _ { fail NotSaved.in_doubt(reason) }
   if found.bytes == @last_seen.bytes { fail NotSaved.unwritable(reason) }
   if found.bytes != bytes { fail NotSaved.in_doubt(reason) }
-  found.replace_if_unchanged(@path, bytes) catch _ { fail NotSaved.in_doubt(reason) }
+  @replace(found, bytes) catch _ { fail NotSaved.in_doubt(reason) }
 }
