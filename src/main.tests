@@ -1,8 +1,9 @@
 // These tests run the real main on a fake terminal. Time is simulated, so waiting takes no time.
+import clock { FakeClock }
 import sockets { FakeSignals }
 import system { FakeDisk, FakeEnv, FakeLog, FakeStdin, FakeStdout }
 import unix { FakeTerminal }
-import ./samples { shop_with_promises }
+import ./samples { shop, shop_with_promises }
 
 with Env = FakeEnv { vars: Map(), arguments: ["backlog.json"] },
   Fs, Disk = FakeDisk.new(),
@@ -65,4 +66,14 @@ test "the plan moves on when a period ends while the program is open" {
   Fs.files["backlog.json"] = store.encode(backlog).into_bytes()
   Stdin.after(25h, "q")
   expect main() == 0 and Stdout.out.contains("P1→P2")
+}
+
+test "an item that's finished just after the machine wakes is dated that day"
+    with Clock = FakeClock.new() {
+  run_as_written()
+  Fs.files["backlog.json"] = store.encode(shop()).into_bytes()
+  Clock.jump_after(5s, 72h)
+  Stdin.after(10s, "2xq")
+  expect main() == 0
+  expect store.decode(Fs.files["backlog.json"]).items[0].finished_on == time.date(Clock.now())
 }
