@@ -77,3 +77,17 @@ test "an item that's finished just after the machine wakes is dated that day"
   expect main() == 0
   expect store.decode(Fs.files["backlog.json"]).items[0].finished_on == time.date(Clock.now())
 }
+
+test "however and whenever the date changes, the next key acts on the new one"
+    with Clock = FakeClock.new() {
+  run_as_written()
+  Fs.files["backlog.json"] = store.encode(shop()).into_bytes()
+
+  // The date changes while the list is shown, or during a move, a search or a form.
+  (opening, closing) = each(("2", ""), ("2 ", "\r"), ("2/#1", "\r"), ("2\r", "\r"))
+  Stdin.after(1s, opening)
+  Clock.jump_after(5s, each(-24h, 24h, 24h * 14))
+  Stdin.after(each(6s, 70s), closing + "xq")
+  expect main() == 0
+  expect store.decode(Fs.files["backlog.json"]).items[0].finished_on == time.date(Clock.now())
+}
