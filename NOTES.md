@@ -34,7 +34,8 @@
 - The first period starts on the Monday of the week it's entered. Changing any period's first day
   moves them all. Periods that ended without being entered are added with no days.
 - When a period ends, its line disappears and its unfinished work flows into the next ones. Today is
-  the local date. `--today` replaces it, also as the day on which `x` finishes an item.
+  the local date. `--today` replaces it, also as the day on which `x` finishes an item. A key is
+  ignored if the date has just changed and that takes away the selected line.
 - Lowering an item takes along the items that depend on it.
 - Giving an item a prerequisite that ranks below it lifts that prerequisite to just above it. A
   circle is refused.

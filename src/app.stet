@@ -92,6 +92,13 @@ pub fn App.set_today(edit self, today: Date) {
   if today != @board.today { @show(Board.new(@board.backlog, today), "A new day began") }
 }
 
+// Catches up with the date. Returns false if that took away the line that a key was meant for.
+pub fn App.prepare_for_key(edit self, today: Date) -> Bool {
+  chosen = @selected_name()
+  @set_today(today)
+  @mode is not :browsing or @selected_name() == chosen
+}
+
 fn App.show(edit self, take board: Board, summary: Str, carried: [Item] = []) {
   (id, period) = (@selected_id(), @selected_period())
   @impact = Frozen.of(impact.compare(@board.value, board, summary, carried))

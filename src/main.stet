@@ -43,7 +43,9 @@ fn Today.date(self) -> Date {
 fn run_on_screen(edit app: App, today: Today) -> ui.Ending {
   (ending, received) = terminal.full_screen(time_to_stop, screen => with ScreenIo = screen.io() {
     ui.run(edit app, (edit draft, edit provider) => with ui.View = edit provider {
+      // The timer alone would be late after the machine has slept.
       if ui.every("date", 1m) { draft.set_today(today.date()) }
+      ui.intercept_keys(_ => not draft.prepare_for_key(today.date()))
       view.show(edit draft)
     })
   })

@@ -91,3 +91,14 @@ test "however and whenever the date changes, the next key acts on the new one"
   expect main() == 0
   expect store.decode(Fs.files["backlog.json"]).items[0].finished_on == time.date(Clock.now())
 }
+
+test "a key that was meant for a period that has just ended isn't used on another"
+    with Clock = FakeClock.new() {
+  run_as_written()
+  var backlog = shop()
+  backlog.calendar.set_period(0, time.date(Clock.now()), backlog.calendar.periods[0].days)
+  Fs.files["backlog.json"] = store.encode(backlog).into_bytes()
+  Clock.jump_after(5s, 24h * 28)
+  Stdin.after(10s, "dq")
+  expect main() == 0 and store.decode(Fs.files["backlog.json"]) == backlog
+}
