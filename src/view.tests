@@ -387,6 +387,13 @@ test "a finished item leaves the ranking, but its days stay taken until it's dat
   expect screen.press("x").contains("Reopened #1") and saved() == shop()
 }
 
+test "a prerequisite can't be dated as finished in a period that hasn't begun" {
+  var screen = open(shop())
+  _ = screen.press(down.repeat(5) + "x")
+  text = screen.press("5\r" + down.repeat(8) + clear + "P3\r")
+  expect saved().items[3].finished_on == monday and text.contains("can't be after today")
+}
+
 test "a finished prerequisite isn't carried, and holds nothing up" {
   var screen = open(shop())
   _ = screen.press(down.repeat(5) + "x2")
