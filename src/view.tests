@@ -394,6 +394,25 @@ test "a prerequisite can't be dated as finished in a period that hasn't begun" {
   expect saved().items[3].finished_on == monday and text.contains("can't be after today")
 }
 
+test "any day or period that has begun is accepted as when an item was finished, and no other" {
+  today = day(each(0, 13, 14))
+  (text, first, last) = each(
+    ("2026-12-30", day(-5), day(-5)),
+    ("2027-01-17", day(13), day(13)),
+    ("2027-01-18", day(14), day(14)),
+    ("2027-01-19", day(15), day(15)),
+    ("P1", day(0), day(13)),
+    ("P2", day(14), day(27)),
+  )
+
+  var screen = open(shop())
+  _ = screen.press(down + "x")
+  screen.app.set_today(today)
+  _ = screen.press("5\r" + down.repeat(8) + clear + text + "\r")
+  expect (screen.app.mode is :browsing) == (first <= today)
+  expect saved().items[0].finished_on == if first <= today { min(last, today) } else { monday }
+}
+
 test "a finished prerequisite isn't carried, and holds nothing up" {
   var screen = open(shop())
   _ = screen.press(down.repeat(5) + "x2")
