@@ -48,8 +48,8 @@
   promise, or finishing or deleting its item, does neither.
 - An item can't be deleted while another needs it. A reopened item returns to its old place. A
   number isn't used again, whether its item was deleted or its addition was undone.
-- The day on which an item was finished can be changed to any day, even one before a prerequisite's.
-  If finished work overruns a period, its cut line shows it as full, and not by how much.
+- The day on which an item was finished can be changed to any day up to today, and there the name of
+  the period that's under way stands for today. If finished work overruns a period, its cut line shows it as full, and not by how much.
 - A change that can't be saved isn't made. If a failing disk leaves it unclear whether the file has
   the change, the screen says so and keeps the old plan. If the file has it, the next save reloads it.
 - A save waits while another copy of the program is in the middle of one, and gives up after 15 s.

@@ -170,7 +170,7 @@ pub fn App.edit_selected(edit self) {
 pub fn App.submit(edit self) -> Field? {
   :editing(open) = @mode else return none
   var draft = copy @board.backlog
-  applied = open.apply(edit draft) catch e {
+  applied = open.apply(edit draft, @board.today) catch e {
     (problem, field) = match e {
       form.Invalid(invalid) => (invalid.message, invalid.field)
       backlog.Refusal(refusal) => ("{refusal}", none)

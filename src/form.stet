@@ -23,7 +23,7 @@ pub table Field | label: Str    | hint: Str {
 // `initial` is what the backlog has. Only an entry whose text differs from that is applied.
 pub data Entry { field: Field, initial: Text, text: Text }
 
-pub type Subject = new_item | item(Id) | new_period(Size, today: Date, Effort) | period(Size)
+pub type Subject = new_item | item(Id) | new_period(Size, opened_on: Date, Effort) | period(Size)
 
 pub data Form { subject: Subject, title: Text, entries: List<Entry>, problem: Text = "" }
 
@@ -108,8 +108,8 @@ fn Form.entries_in(self, backlog: Backlog) -> List<Entry>? {
   match @subject {
     :new_item => none
     :item(id) => item_entries(backlog.items[try backlog.position(id)])
-    :new_period(at, today, days) => {
-      (next, first_day) = backlog.calendar.next_period(today) catch _ { return none }
+    :new_period(at, opened_on, days) => {
+      (next, first_day) = backlog.calendar.next_period(opened_on) catch _ { return none }
       if next == at { period_entries(first_day, days) } else { none }
     }
     :period(at) => {
@@ -120,22 +120,22 @@ fn Form.entries_in(self, backlog: Backlog) -> List<Entry>? {
 }
 
 // A refusal may leave the backlog half changed, so pass a copy.
-pub fn Form.apply(self, edit backlog: Backlog) -> Applied {
+pub fn Form.apply(self, edit backlog: Backlog, today: Date) -> Applied {
   match @subject {
     :new_item => {
       var item = Item { id: backlog.next_id(), title: "" }
       backlog.append(item)
-      @fill_item(edit item, backlog.calendar)
+      @fill_item(edit item, backlog.calendar, today)
       Applied { summary: "Added #{item.id}", item: item.id, lifted: backlog.update(item) }
     }
     :item(id) => {
       var item = copy backlog.items[backlog.find(id)]
-      @fill_item(edit item, backlog.calendar)
+      @fill_item(edit item, backlog.calendar, today)
       Applied { summary: "Edited #{id}", item: id, lifted: backlog.update(item) }
     }
-    :new_period(at, today, days) => {
+    :new_period(at, opened_on, days) => {
       // Someone else may have changed the calendar since the form opened.
-      (next, first_day) = backlog.calendar.next_period(today) catch e {
+      (next, first_day) = backlog.calendar.next_period(opened_on) catch e {
         fail Invalid { message: "{e}" }
       }
 
@@ -173,7 +173,7 @@ fn Form.changed(self, field: Field) -> Str? {
   unicode.trim(found.text)
 }
 
-fn Form.fill_item(self, edit item: Item, calendar: Calendar) {
+fn Form.fill_item(self, edit item: Item, calendar: Calendar, today: Date) {
   if @changed(:title) is some(text) { item.title = text }
   if item.title.is_empty() {
     fail Invalid { field: :title, message: "An item needs a title." }
@@ -186,7 +186,14 @@ fn Form.fill_item(self, edit item: Item, calendar: Calendar) {
   }
 
   if @changed(:finished_on) is some(text) {
-    item.finished_on = read_date(:finished_on, text, calendar, period => period.last_day)
+    item.finished_on = read_date(:finished_on, text, calendar, period => {
+      if period.first_day <= today { min(period.last_day, today) } else { period.last_day }
+    })
+
+    // Work that needs this item could otherwise be planned ahead of it.
+    if item.finished_on is some(day) and day > today {
+      fail Invalid { field: :finished_on, message: "The day it was finished can't be after today." }
+    }
   }
 
   item.promise = @promise(item.promise, calendar)

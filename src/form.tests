@@ -1,4 +1,4 @@
-import ./samples { day, effort, ids, shop }
+import ./samples { day, effort, ids, monday, shop }
 
 fn filled(take form: Form, texts: [(Field, Str)]) -> Form {
   for (field, text) in texts {
@@ -12,7 +12,7 @@ fn filled(take form: Form, texts: [(Field, Str)]) -> Form {
 
 fn added(texts: [(Field, Str)]) -> Item {
   var backlog = shop()
-  _ = filled(Form.for_new_item(), [(Field.title, "New")] + texts).apply(edit backlog)
+  _ = filled(Form.for_new_item(), [(Field.title, "New")] + texts).apply(edit backlog, monday)
   backlog.items[6]
 }
 
@@ -48,7 +48,7 @@ test "fields that weren't touched keep what the backlog has now" {
   var backlog = shop()
   form = filled(Form.for_item(backlog.items[0]), [(:design, ""), (:needs, "3")])
   _ = backlog.update(Item { ..backlog.items[0], title: "Renamed elsewhere" })
-  expect ids(form.apply(edit backlog).lifted) == [3]
+  expect ids(form.apply(edit backlog, monday).lifted) == [3]
   expect backlog.items[1]
     == Item { id: 1, title: "Renamed elsewhere", estimate: effort(0, 5, 2), needs: [3] }
 }
