@@ -76,7 +76,8 @@ Each point ends with where its proof stops.
 - **Cut lines.** The days taken are those of the items planned for the period or finished in it, up
   to the days that it has. Printing the numbers is only tested.
 - **Promises.** The list of slipped promises has exactly the unfinished, promised items that are in
-  no period, or in one that ends after the promised day. The list of those on track is only tested.
+  no period, or in one that ends after the promised day. The list of those on track has the other
+  unfinished, promised items. Each is listed once, in rank order. Drawing the lists is only tested.
 - **What a change does.** Between two plans, the items listed as pushed out are exactly those that
   had a delivery day and now have a later one or none, and those listed as sooner are the reverse. A
   promise is listed as broken exactly when it has slipped and hadn't before, and as mended exactly

@@ -2,7 +2,7 @@
 import time { Date }
 import ./board { Board }
 import ./item { Id, Item }
-import ./plan { Placement, Slot }
+import ./plan { Placement, Slot, are_ranks }
 import ./promises { is_broken, is_kept, is_ready_by }
 
 // Each list of ranks is in rank order, and counts from 0 in the new plan.
@@ -51,12 +51,6 @@ pub spec fn is_old_slot(was: Slot?, before: Board, after: Board, now: Placement)
   } else {
     was is none
   }
-}
-
-// `ranks` are those of the placements that pass the test, each once and in order.
-pub spec fn are_ranks(ranks: [Size], placements: [Placement], test: fn(Placement) -> Bool) -> Bool {
-  (every at, rank in ranks { rank < placements.size and (at == 0 or ranks[at - 1] < rank) })
-    and every rank, each in placements { ranks.has(rank) == test(each) }
 }
 
 pub fn compare(before: Board, after: Board, summary: Str, carried: [Item]) -> Impact {

@@ -51,12 +51,7 @@ pub fn ranking_rows(board: Board) -> List<Row> {
 }
 
 pub fn promise_rows(board: Board) -> List<Row> {
-  var kept = List<Size>()
-  for rank, each in board.plan.placements {
-    if promises.is_on_track(board, each) { kept.push(rank) }
-  }
-
-  section(:slipped, promises.slipped(board)) + section(:on_track, kept)
+  section(:slipped, promises.slipped(board)) + section(:on_track, promises.on_track(board))
 }
 
 // The ranks that a change has touched, with the bad news first.

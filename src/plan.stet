@@ -26,6 +26,12 @@ pub data Plan {
   room: List<Effort>,
 }
 
+// `ranks` are those of the placements that pass the test, each once and in order.
+pub spec fn are_ranks(ranks: [Size], placements: [Placement], test: fn(Placement) -> Bool) -> Bool {
+  (every at, rank in ranks { rank < placements.size and (at == 0 or ranks[at - 1] < rank) })
+    and every rank, each in placements { ranks.has(rank) == test(each) }
+}
+
 // The work that these placements give a period, in hundredths of a day.
 pub spec fn load(placements: [Placement], period: Int, specialty: Specialty) -> Int {
   placements.sum(each => {

@@ -1,7 +1,7 @@
 // Which promises the plan keeps.
 import time { Date }
 import ./board { Board }
-import ./plan { Placement }
+import ./plan { Placement, are_ranks }
 
 // Whether the plan has the item in a period that ends by this day.
 pub spec fn is_ready_by(board: Board, each: Placement, day: Date) -> Bool {
@@ -40,7 +40,7 @@ pub fn is_on_track(board: Board, each: Placement) -> Bool {
 
 // Returns the rank of each item whose promise has slipped, counting from 0.
 pub fn slipped(board: Board) -> List<Size> {
-  claim every rank in result { rank < board.plan.placements.size }
+  claim are_ranks(result, board.plan.placements, each => is_broken(board, each))
   claim every rank, each in board.plan.placements {
     result.has(rank)
       == (each.item.promise is some(promise)
@@ -55,7 +55,23 @@ pub fn slipped(board: Board) -> List<Size> {
 
   var ranks = List<Size>()
   for rank, each in board.plan.placements {
+    invariant are_ranks(ranks, board.plan.placements[..rank], other => is_broken(board, other))
+
     if has_slipped(board, each) { ranks.push(rank) }
+  }
+
+  ranks
+}
+
+// The same for the promises that the plan keeps.
+pub fn on_track(board: Board) -> List<Size> {
+  claim are_ranks(result, board.plan.placements, each => is_kept(board, each))
+
+  var ranks = List<Size>()
+  for rank, each in board.plan.placements {
+    invariant are_ranks(ranks, board.plan.placements[..rank], other => is_kept(board, other))
+
+    if is_on_track(board, each) { ranks.push(rank) }
   }
 
   ranks
