@@ -83,8 +83,9 @@ Each point ends with where its proof stops.
   promise is listed as broken exactly when it has slipped and hadn't before, and as mended exactly
   when it had slipped and is now kept. That the screen compares the right two plans is only tested.
 - **`s`.** It gives up exactly when the top of the ranking is no sooner. Otherwise it stops at a
-  place that's sooner, where one step lower isn't. That may not be the lowest such place. Working
-  out the item's delivery day for each place that it tries is only tested.
+  place that's sooner, where one step lower isn't. That may not be the lowest such place. Its places
+  are in rank order, and leave out no unfinished item but its own prerequisites and dependents.
+  Working out the item's delivery day for each place that it tries is only tested.
 - **Saving.** A file is only written by a call that first compares it with what the program last saw
   or has just written, and a save succeeds only if such a call did, with the backlog's JSON. Every
   backlog that's saved passes the rules for reading one, and is rebuilt the same. The JSON in

@@ -20,8 +20,30 @@ pub type Move {
 }
   claim @from < @base.backlog.items.size and @base.backlog.items[@from].id == @id
   claim @at < @stops.size and every stop in @stops { stop < @base.backlog.items.size }
+  // So the first stop is as high as the item can go, and no place on the way there is skipped.
+  claim are_in_order(@stops)
+  claim every position, item in @base.backlog.items {
+    @stops.has(position)
+      or item.finished_on is not none
+      or is_tied(item, @base.backlog.items[@from], @base.backlog.items)
+  }
   // Only the stop changes.
   claim every method { identical(self, Move { ..old self, at: @at }) }
+
+spec fn are_in_order(stops: [Size]) -> Bool {
+  every low in 1..stops.size { stops[low - 1] < stops[low] }
+}
+
+// Whether one of the two needs the other, directly or by way of some of these well-ranked items.
+spec fn is_tied(item: Item, moved: Item, items: [Item]) -> Bool {
+  any chain: List<Item> { chain.has(item) and are_tied(chain, moved, items) }
+}
+
+spec fn are_tied(chain: [Item], moved: Item, items: [Item]) -> Bool {
+  (every each in chain { items.has(each) })
+    and ((every each in chain { ranking.is_needed_by(each, moved, chain) })
+      or every each in chain { ranking.needs_any_of(each, moved, chain) })
+}
 
 pub fn Move.new(take base: Frozen<Board>, id: Id) -> Move {
   require base.backlog.items.any(item => item.id == id and item.finished_on is none)
@@ -31,12 +53,19 @@ pub fn Move.new(take base: Frozen<Board>, id: Id) -> Move {
   claim result.stops[result.at] == result.from
 
   from = base.backlog.position(id) else panic("only an item in the backlog is moved")
+  spec items = base.backlog.items
   var tied = Set<Id>()
   for end in [0, base.backlog.items.size - 1] {
     invariant not tied.has(id)
+    invariant every item in items {
+      if tied.has(item.id) { is_tied(item, items[from], items) }
+    }
 
     var draft = copy base.backlog
-    tied.extend(draft.move(from, end).map(item => item.id))
+    carried = draft.move(from, end)
+    prove are_tied(carried, items[from], items)
+    prove every item in carried { is_tied(item, items[from], items) }
+    tied.extend(carried.map(item => item.id))
   }
 
   var stops = List<Size>()
@@ -44,6 +73,10 @@ pub fn Move.new(take base: Frozen<Board>, id: Id) -> Move {
     spec above = stops.count(stop => stop < from)
 
     invariant if position <= from { above == stops.size } else { stops.get(above) == from }
+    invariant are_in_order(stops) and every stop in stops { stop < position }
+    invariant every seen, other in items[..position] {
+      stops.has(seen) or other.finished_on is not none or tied.has(other.id)
+    }
 
     if item.finished_on is none and not tied.has(item.id) { stops.push(position) }
   }
