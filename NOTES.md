@@ -6,9 +6,23 @@
   period with a prerequisite. If it should wait for the next one, plans get longer.
 - **How much of the period that's under way is left?** Taken to be the days entered for it, less the
   estimates of the items finished in it. Days that merely pass aren't taken off, so late in a period
-  the lead has to lower its days herself.
+  the lead has to lower its days herself. Finished work still comes off what she enters, so she has
+  to enter the days that are left plus those that it took.
 - **When is a promise kept?** Work counts as delivered on the last of its period's fourteen days. So
   a promise for a date in the middle of that period, even its last Friday, counts as slipped.
+- **Should `s` try every rank?** It tries the top and then halves the range, which keeps it quick.
+  When an item has several prerequisites, they can pack worse at the top than lower down. Then `s`
+  may give up, or lift further than it has to, though Space would find the rank. In a model of
+  tightly packed backlogs that was about 1 lift in 2,000. Trying every rank would always find it,
+  at the cost of one whole plan for each.
+- **Should finishing dates follow the prerequisites?** An item can be dated before its prerequisite,
+  which only decides the period that's charged. Refusing that would catch slips, but the lead would
+  have to correct dates in order.
+- **Should a promise that's finished late, deleted or withdrawn stay on a list?** It's on none, and
+  the change doesn't mention it. So the list of slipped promises is no record of those that were
+  missed, and deleting a promised item gives no warning.
+- **Should a cut line show by how much finished work overran it?** It shows only as full, and the
+  excess isn't taken from the next period.
 
 ## Rules that must always hold
 1. An item never ranks above something it depends on.
@@ -37,10 +51,9 @@
   the local date. `--today` replaces it, also as the day on which `x` finishes an item. A key is
   ignored if the date has just changed and that takes away the selected line.
 - Lowering an item takes along the items that depend on it.
-- Giving an item a prerequisite that ranks below it lifts that prerequisite to just above it. A
-  circle is refused.
+- Giving an item a prerequisite that ranks below it lifts that prerequisite, and its own, to just
+  above it. They keep their order. A circle is refused.
 - `s` gives up if the top of the ranking is no sooner. It stops where one step lower wouldn't do.
-  Carried prerequisites can rarely make a lower rank better than a higher one, which it may miss.
 - An item has at most one promise. In a form, a period's name stands for its last day, or in "Not
   before" for its first. A finished item's promise is no longer listed, even if it was late.
 - A change breaks a promise if it has slipped now and hadn't before, even if it was only just made.
@@ -49,16 +62,18 @@
 - An item can't be deleted while another needs it. A reopened item returns to its old place. A
   number isn't used again, whether its item was deleted or its addition was undone.
 - The day on which an item was finished can be changed to any day up to today, and there the name of
-  the period that's under way stands for today. If finished work overruns a period, its cut line shows it as full, and not by how much.
+  the period that's under way stands for today.
 - A change that can't be saved isn't made. If a failing disk leaves it unclear whether the file has
-  the change, the screen says so and keeps the old plan. If the file has it, the next save reloads it.
+  the change, the screen says so and keeps the old plan. If the file has it, the next save reloads
+  it.
 - A save waits while another copy of the program is in the middle of one, and gives up after 15 s.
 - Someone else's change to the file is noticed at the next save: the file is reloaded, undo is
   forgotten, and the change has to be made again. An open form stays open, and shows their changes.
   Where both changed one field, it takes theirs and says what had been typed there. If the file
   already has just the same change, or the selected line has gone, the screen says that instead.
-- If the file has been moved or deleted, the next change is refused and the plan stays on the screen.
-  The change after that saves the whole plan under the old name.
+- If the file has been moved or deleted, the next change is refused and the plan stays on the
+  screen. The change after that saves the whole plan under the old name.
 - Undo goes back to the start of the session. A move that's only being previewed is never saved.
+- A new file can be read only by its owner. A save keeps a file's permissions.
 - A file that's damaged, has unknown fields or breaks a rule is refused with exit code 1, and left
   alone.

@@ -57,11 +57,11 @@ Each point ends with where its proof stops.
   doubles or alters an item, and the items that it reports as carried are those. That holds for a
   preview too. Which place a key moves the item to is only tested.
 - **Adding, editing and deleting.** Each leaves the other items and the periods as they were, except
-  that an edit lifts the prerequisites that ranked below the item, and theirs. Each is refused only
-  for an unknown item, a number that's taken or a rule of the ranking, such as a circle, and then
-  changes nothing. The next number is above any that the backlog has had, even after an undo, unless
-  the file is replaced from outside. Reading a form into an item, and the wording of a refusal, are
-  only tested.
+  that an edit lifts the prerequisites that ranked below the item, and theirs, in their order. Each
+  is refused only for an unknown item, a number that's taken or a rule of the ranking, such as a
+  circle, and then changes nothing. The next number is above any that the backlog has had, even
+  after an undo, unless the file is replaced from outside. Reading a form into an item, and the
+  wording of a refusal, are only tested.
 - **Periods.** Each lasts fourteen days, and the next begins the day after, so no day is in two.
   Entering or editing one leaves the days available in the others alone. That the first starts on a
   Monday is only tested.
@@ -88,12 +88,16 @@ Each point ends with where its proof stops.
   Working out the item's delivery day for each place that it tries is only tested.
 - **Saving.** A file is only written by a call that first compares it with what the program last saw
   or has just written, and a save succeeds only if such a call did, with the backlog's JSON. Every
-  backlog that's saved passes the rules for reading one, and is rebuilt the same. The JSON in
-  between, the disk, and that each key's change is saved are only tested.
+  backlog that's saved passes the rules for reading one, and is rebuilt the same. A save that finds
+  the file gone doesn't drop the plan. The JSON in between, the disk, and that each key's change is
+  saved are only tested.
 
 ## What's only tested
 - The screen, the keys, the forms, undo and the printed report. After random keys, the Plan,
   Promises and Changes tabs are read back from the screen, and compared with the proved answers.
+- Reloading after someone else's change, and what that does to the selection and an open form.
+- That a finishing date isn't in the future. The plan takes every finished item as done, whatever
+  its date, so a file with a later date can have work planned ahead of it.
 - Saving, with a failing or full disk, power cuts, and three people on one file. The gate tries only
   some of the faults with three. For more, run `stet test src/store.tests --for 1m`.
 - That the program doesn't panic. Some indexes and sums are checked at run time, as is that only an
@@ -104,7 +108,7 @@ Each point ends with where its proof stops.
 | In src/ | What it has |
 |-|-|
 | effort, item, calendar | Days by specialty, items and periods |
-| ranking, backlog | The order of items, and the changes that keep it. src/proofs/ has lemmas for an edit |
+| ranking, backlog | The order of items, and the changes that keep it |
 | supply, plan, board | The days that are free, and pouring work into them |
 | promises, impact, move | What slipped, what a change did, and a move that's being tried |
 | store | The JSON file |

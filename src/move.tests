@@ -44,6 +44,20 @@ test "no rank helps an item that's too large" {
   expect not move.lift_until_sooner()
 }
 
+// This is an open question in NOTES.md. At the top, #2 takes design days that #3 then lacks, and #3
+// leaves too few for #5 in the next period.
+test "sooner gives up if the top is no sooner, though a lower rank would be" {
+  var backlog = Backlog.new(Calendar.of(monday, List.filled(3, effort(5, 10, 0))))
+  for at, estimate in [effort(0, 7, 0), effort(2, 4, 0), effort(4, 1, 0), effort(3, 1, 0)] {
+    backlog.append(Item { id: Id(at + 1), title: "", estimate })
+  }
+
+  backlog.append(Item { id: 5, title: "", estimate: effort(2, 0, 0), needs: [2, 3] })
+  var move = start(backlog, 5)
+  expect move.previewed_day() == day(41) and not move.lift_until_sooner()
+  expect move.after(-1) == [1, 2, 3, 5, 4] and move.previewed_day() == day(27)
+}
+
 // When the preview says that the item would be delivered.
 fn Move.previewed_day(self) -> Date? {
   board = Board.new(@outcome().0, monday)
