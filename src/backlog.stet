@@ -114,7 +114,11 @@ pub fn Backlog.move(edit self, from: Size, to: Size) -> List<Item> {
     span = copy @items[to..from]
     lifted = ranking.lift(edit @items, from, to)
     proof ranking.lift_carries_prerequisites(before[to..from + 1], span, before[from], lifted)
-    span.filter(item => lifted.has(item.id))
+    carried = span.filter(item => lifted.has(item.id))
+    spec rest = span.filter(item => not is_needed_by(item, before[from], carried))
+    prove @items == before[..to] + (carried + [before[from]]) + rest + before[from + 1..]
+    prove ranking.is_lift(before[..to], span, before[from], before[from + 1..], @items, carried)
+    carried
   } else {
     span = copy @items[from + 1..to + 1]
     passed = ranking.lower(edit @items, from, to)
