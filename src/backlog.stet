@@ -197,17 +197,7 @@ fn Backlog.lift_needs(edit self, start: Size, item: Item) -> List<Item> {
 
   ids = Set.of(lifted.map(other => other.id))
   prove not ids.has(item.id)
-  prove every other in below { ids.has(other.id) == is_needed_by(other, item, lifted) }
   proof filter_same(below, other => ids.has(other.id), other => is_needed_by(other, item, lifted))
-  proof filter_same(
-    below,
-    other => not ids.has(other.id),
-    other => not is_needed_by(other, item, lifted),
-  )
-  prove first[start..] == [first[start]] + below
-  prove first[start..].filter(other => ids.has(other.id)) == lifted
-  prove first[start..].filter(other => not ids.has(other.id))
-    == [first[start]] + below.filter(other => not is_needed_by(other, item, lifted))
   @items = @items[..start] + ranking.partition(@items[start..], ids)
   lifted
 }

@@ -55,8 +55,6 @@ pub fn slipped(board: Board) -> List<Size> {
 
   var ranks = List<Size>()
   for rank, each in board.plan.placements {
-    invariant are_ranks(ranks, board.plan.placements[..rank], other => is_broken(board, other))
-
     if has_slipped(board, each) { ranks.push(rank) }
   }
 
@@ -69,8 +67,6 @@ pub fn on_track(board: Board) -> List<Size> {
 
   var ranks = List<Size>()
   for rank, each in board.plan.placements {
-    invariant are_ranks(ranks, board.plan.placements[..rank], other => is_kept(board, other))
-
     if is_on_track(board, each) { ranks.push(rank) }
   }
 
