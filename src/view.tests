@@ -479,6 +479,23 @@ test "undo never erases someone else's change" {
   expect saved().items.size == 8
 }
 
+test "I'm not told to try again to undo what a reload has made final" {
+  var mine = open(shop())
+  _ = mine.press("aMine\r")
+  var theirs = reopen()
+  _ = theirs.press("aTheirs\r")
+  text = mine.press("u")
+  expect not text.contains("Try again") and text.contains("Undo is forgotten.")
+}
+
+test "a move that a reload has dropped says to pick the item up again" {
+  var mine = open(shop()), theirs = reopen()
+  _ = theirs.press("aTheirs\r")
+  expect mine.press(pick_up_export + home + "\r").contains("Pick #5 up again.")
+  _ = mine.press(" " + home + "\r")
+  expect ids(saved().items) == [4, 5, 1, 2, 3, 6, 7]
+}
+
 test "an item is found by its title, customer or number" {
   var screen = open(shop_with_promises())
   for (query, id) in [("AUDIT", 4), ("acme", 2), ("#6", 6), ("ch", 1), ("ch", 3)] {
