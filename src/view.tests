@@ -597,6 +597,30 @@ test "whatever someone else did, the key that I'm told to try again is for the s
   }
 }
 
+test "for every kind of change, I'm told to try again just if the same key would then save it" {
+  (opening, key) = each(
+    ("", "d"),
+    ("", "x"),
+    ("", "u"),
+    ("", "r"),
+    ("aNew", "\r"),
+    ("n", "\r"),
+    ("\r!", "\r"),
+    (up + "\r1", "\r"),
+    (" " + down, "\r"),
+    (" " + down, " "),
+    (down.repeat(6) + "s", "\r"),
+  )
+
+  var mine = open(shop())
+  _ = mine.press("n\rn\ru" + home + down + opening)
+  var theirs = reopen()
+  _ = theirs.press("aTheirs\r")
+  is_told = mine.press(key).contains("Try again")
+  _ = mine.press(key)
+  expect is_told == (saved() != theirs.app.board.backlog)
+}
+
 test "I'm never told to try again when the file already has my change" {
   keys =
     each(down + "d", down + "x", "aNew\r", "n\r", "\r1\r", down + "\r!\r", down + " " + down + "\r")
