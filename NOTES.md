@@ -70,7 +70,8 @@
 - Someone else's change to the file is noticed at the next save: the file is reloaded, undo is
   forgotten, and the change has to be made again. An open form stays open, and shows their changes.
   Where both changed one field, it takes theirs and says what had been typed there. If the file
-  already has just the same change, or the selected line has gone, the screen says that instead.
+  already has just the same change, or the selected line has gone, the screen says that instead. A
+  move is dropped, so its item has to be picked up again.
 - If the file has been moved or deleted, the next change is refused and the plan stays on the
   screen. The change after that saves the whole plan under the old name.
 - Undo goes back to the start of the session. A move that's only being previewed is never saved.

@@ -262,8 +262,9 @@ pub fn App.keep_move(edit self) {
   :moving(move, _) = @mode else panic("no move is being tried")
   (draft, carried) = move.outcome()
   summary = "{if move.is_upward() { "Lifted" } else { "Lowered" }} #{move.id}"
+  advice = "Pick #{move.id} up again."
   @cancel_move()
-  @commit(draft, summary, carried) catch e { @show_problem(e.message) }
+  @commit(draft, summary, carried, advice) catch e { @show_problem(e.message) }
 }
 
 fn App.show_problem(edit self, message: Str) {
@@ -273,10 +274,16 @@ fn App.show_problem(edit self, message: Str) {
 data NotMade { message: Text }
 
 // Makes a change that can be undone.
-fn App.commit(edit self, take changed: Backlog, summary: Str, carried: [Item] = []) {
+fn App.commit(
+  edit self,
+  take changed: Backlog,
+  summary: Str,
+  carried: [Item] = [],
+  advice: Str = "Try again.",
+) {
   if changed == @board.backlog { return }
 
-  left = @switch_to(changed, summary, carried)
+  left = @switch_to(changed, summary, advice, carried)
   @undo.push(Version { backlog: left, summary })
   @redo.clear()
 }
@@ -284,7 +291,10 @@ fn App.commit(edit self, take changed: Backlog, summary: Str, carried: [Item] = 
 pub fn App.undo_change(edit self) {
   Version { backlog, summary } =
     copy (@undo.last() else return @show_problem("There's nothing to undo."))
-  left = @switch_to(backlog.value, "Undone: {summary}") catch e { return @show_problem(e.message) }
+  left = @switch_to(backlog.value, "Undone: {summary}", "Undo is forgotten.") catch e {
+    return @show_problem(e.message)
+  }
+
   _ = @undo.pop()
   @redo.push(Version { backlog: left, summary })
 }
@@ -292,7 +302,10 @@ pub fn App.undo_change(edit self) {
 pub fn App.redo_change(edit self) {
   Version { backlog, summary } =
     copy (@redo.last() else return @show_problem("There's nothing to redo."))
-  left = @switch_to(backlog.value, summary) catch e { return @show_problem(e.message) }
+  left = @switch_to(backlog.value, summary, "Redo is forgotten.") catch e {
+    return @show_problem(e.message)
+  }
+
   _ = @redo.pop()
   @undo.push(Version { backlog: left, summary })
 }
@@ -303,6 +316,7 @@ fn App.switch_to(
   edit self,
   take changed: Backlog,
   summary: Str,
+  advice: Str,
   carried: [Item] = [],
 ) -> Frozen<Backlog> {
   claim if succeeds {
@@ -326,7 +340,7 @@ fn App.switch_to(
       message: match e {
         :unwritable(reason) => "Not changed, since it can't be saved: {reason}"
         :in_doubt(reason) => "The change may or may not have been saved: {reason}"
-        :changed_elsewhere => @reload(changed)
+        :changed_elsewhere => @reload(changed, advice)
       },
     }
   }
@@ -337,14 +351,14 @@ fn App.switch_to(
 }
 
 // Takes up what someone else has saved, and returns what to tell the user, who was trying to save
-// `wanted`. She's only told to try again if the same key would still do what she meant.
-fn App.reload(edit self, wanted: Backlog) -> Text {
+// `wanted`. She's given the `advice` on what to do next only if nothing else is in its way.
+fn App.reload(edit self, wanted: Backlog, advice: Str) -> Text {
   theirs = @file.load(@board.today) catch e {
     return "Not changed. The file was edited elsewhere, and can't be read: {e.reason}"
   }
 
   if not @file.exists() {
-    return "Not changed. The file was moved or deleted. Try again to save this plan in its place."
+    return "Not changed. The file was moved or deleted. The next change saves this plan again."
   }
 
   // Going back to any of these versions would erase their change.
@@ -366,5 +380,5 @@ fn App.reload(edit self, wanted: Backlog) -> Text {
     return "The file was changed elsewhere, and {name} is no longer in this list."
   }
 
-  "The file was changed elsewhere, and has been reloaded. Try again."
+  "The file was changed elsewhere, and has been reloaded. {advice}"
 }
