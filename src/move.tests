@@ -1,5 +1,5 @@
 import ./calendar { Calendar }
-import ./samples { Sketch, backlog_needing, day, effort, ids, items_from, monday, shop }
+import ./samples { Sketch, backlog_needing, day, effort, ids, items_from, monday, shop, tight }
 
 fn start(backlog: Backlog, id: Id) -> Move { Move.new(Frozen.of(Board.new(backlog, monday)), id) }
 
@@ -44,18 +44,19 @@ test "no rank helps an item that's too large" {
   expect not move.lift_until_sooner()
 }
 
-// This is an open question in NOTES.md. At the top, #2 takes design days that #3 then lacks, and #3
-// leaves too few for #5 in the next period.
-test "sooner gives up if the top is no sooner, though a lower rank would be" {
-  var backlog = Backlog.new(Calendar.of(monday, List.filled(3, effort(5, 10, 0))))
-  for at, estimate in [effort(0, 7, 0), effort(2, 4, 0), effort(4, 1, 0), effort(3, 1, 0)] {
-    backlog.append(Item { id: Id(at + 1), title: "", estimate })
-  }
+// At the top, #2 takes design days that #3 then lacks, and #3 leaves too few for #5 in the next
+// period.
+test "sooner finds a rank that gains a period, though the top doesn't" {
+  var move = start(tight(3, [(0, 7), (2, 4), (4, 1), (3, 1), (2, 0)], last_needs: [2, 3]), 5)
+  expect move.previewed_day() == day(41) and move.lift_until_sooner()
+  expect move.after(0) == [1, 2, 3, 5, 4] and move.previewed_day() == day(27)
+  expect not move.lift_until_sooner() and move.after(0) == [1, 2, 3, 5, 4]
+}
 
-  backlog.append(Item { id: 5, title: "", estimate: effort(2, 0, 0), needs: [2, 3] })
-  var move = start(backlog, 5)
-  expect move.previewed_day() == day(41) and not move.lift_until_sooner()
-  expect move.after(-1) == [1, 2, 3, 5, 4] and move.previewed_day() == day(27)
+test "sooner stops at the first rank that gains a period, though the next one up doesn't" {
+  estimates = [(2, 2), (2, 5), (4, 2), (2, 3), (2, 6), (0, 7), (1, 4)]
+  var move = start(tight(4, estimates, last_needs: [5, 6]), 7)
+  expect move.lift_until_sooner() and move.after(0) == [1, 2, 3, 5, 6, 7, 4]
 }
 
 // When the preview says that the item would be delivered.

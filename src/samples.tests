@@ -80,3 +80,18 @@ pub fn shop_with_promises() -> Backlog {
   _ = backlog.update(Item { ..backlog.items[2], promise: Promise { by: day(27) } })
   backlog
 }
+
+// So many periods of 5 design and 10 build days, and items with these design and build estimates.
+pub fn tight(periods: Size, estimates: [(Int, Int)], last_needs: [Id]) -> Backlog {
+  var backlog = Backlog.new(Calendar.of(monday, List.filled(periods, effort(5, 10, 0))))
+  for at, (design, building) in estimates {
+    backlog.append(Item {
+      id: Id(at + 1),
+      title: "Item {at + 1}",
+      estimate: effort(Days(design), Days(building), 0),
+      needs: if at == estimates.size - 1 { last_needs } else { [] },
+    })
+  }
+
+  backlog
+}
