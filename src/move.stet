@@ -98,13 +98,15 @@ pub fn Move.lift_until_sooner(edit self) -> Bool {
   spec move = old self
   spec was = move.ready_on(move.at)
 
-  claim result == impact.is_later(was, move.ready_on(0))
   claim if result {
-    @at < move.at
-      and impact.is_later(was, move.ready_on(@at))
-      and not impact.is_later(was, move.ready_on(@at + 1))
+    @at < move.at and impact.is_later(was, move.ready_on(@at))
   } else {
     @at == move.at
+  }
+
+  // No stop that's sooner is passed over.
+  claim every stop in 0..move.at {
+    if impact.is_later(was, move.ready_on(stop)) { result and stop <= @at }
   }
 
   current = @ready_on(@at)

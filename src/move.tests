@@ -1,4 +1,6 @@
+import random
 import ./calendar { Calendar }
+import ./effort as efforts { Days }
 import ./samples { Sketch, backlog_needing, day, effort, ids, items_from, monday, shop, tight }
 
 fn start(backlog: Backlog, id: Id) -> Move { Move.new(Frozen.of(Board.new(backlog, monday)), id) }
@@ -76,6 +78,53 @@ test "sooner is sooner, and one step lower isn't" (sketches: List<Sketch>) {
       expect move.ready_on(move.at) == move.previewed_day()
       expect impact.is_later(before, move.ready_on(move.at))
       expect not impact.is_later(before, move.ready_on(move.at + 1))
+    }
+  }
+}
+
+// Tries `s` on an item at every place that it can reach, and compares that with stepping up.
+fn check_sooner(backlog: Backlog, id: Id) {
+  var move = start(backlog, id), days = List<Date?>()
+  move.to_top()
+  for at in 0..move.stops.size {
+    current = move.previewed_day()
+    lowest = days.find_last_where(above => impact.is_later(current, above))
+    var lifted = copy move
+    expect lifted.lift_until_sooner() == (lowest is not none)
+    expect lifted.at == (lowest else at)
+
+    days.push(current)
+    move.step(1)
+  }
+}
+
+// Large items, the last few with several prerequisites, so that a higher rank sometimes packs
+// worse.
+fn crowded(edit rng: random.Rng) -> Backlog {
+  days = List.filled_by(8, _ => effort(5, Days(8 + rng.below(3)), 5))
+  var backlog = Backlog.new(Calendar.of(day(-rng.below(20)), days))
+  for at in 0..10 {
+    needs = backlog.items.filter(_ => rng.below(if at < 7 { 20 } else { 3 }) == 0)
+    is_finished = rng.below(8) == 0 and needs.all(need => need.finished_on is not none)
+    backlog.append(Item {
+      id: Id(at + 1),
+      title: "",
+      estimate: effort(Days(rng.below(5)), Days(rng.below(9)), Days(rng.below(3))),
+      needs: needs.map(need => need.id),
+      not_before: if rng.below(12) == 0 { day(rng.below(50)) } else { none },
+      finished_on: if is_finished { monday } else { none },
+    })
+  }
+
+  backlog
+}
+
+test "from any place, sooner stops at the first gain that stepping up would find" (seed: u64) {
+  var rng = random.new(seed)
+  for _ in 0..10 {
+    backlog = crowded(edit rng)
+    for item in backlog.items {
+      if item.finished_on is none { check_sooner(backlog, item.id) }
     }
   }
 }
