@@ -10,11 +10,6 @@
   to enter the days that are left plus those that it took.
 - **When is a promise kept?** Work counts as delivered on the last of its period's fourteen days. So
   a promise for a date in the middle of that period, even its last Friday, counts as slipped.
-- **Should `s` try every rank?** It tries the top and then halves the range, which keeps it quick.
-  When an item has several prerequisites, they can pack worse at the top than lower down. Then `s`
-  may give up, or lift further than it has to, though Space would find the rank. In a model of
-  tightly packed backlogs that was about 1 lift in 2,000. Trying every rank would always find it,
-  at the cost of one whole plan for each.
 - **Should finishing dates follow the prerequisites?** An item can be dated before its prerequisite,
   which only decides the period that's charged. Refusing that would catch slips, but the lead would
   have to correct dates in order.
@@ -39,6 +34,7 @@
 9. Periods last fourteen days and follow each other, so finished work is never charged twice.
 10. No item is finished while one of its prerequisites isn't.
 11. Adding, editing or deleting an item alters no other.
+12. If any lift would deliver my item sooner, `s` finds it, and lifts no further than it has to.
 
 ## Other rules
 - Only the periods that were entered exist. Work that doesn't fit in them is listed below the last
@@ -53,7 +49,8 @@
 - Lowering an item takes along the items that depend on it.
 - Giving an item a prerequisite that ranks below it lifts that prerequisite, and its own, to just
   above it. They keep their order. A circle is refused.
-- `s` gives up if the top of the ranking is no sooner. It stops where one step lower wouldn't do.
+- `s` goes by the places that Space can reach. In a preview it starts from the previewed place, even
+  a lowered one, and if it gives up the preview stays.
 - An item has at most one promise. In a form, a period's name stands for its last day, or in "Not
   before" for its first. A finished item's promise is no longer listed, even if it was late.
 - A change breaks a promise if it has slipped now and hadn't before, even if it was only just made.

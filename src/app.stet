@@ -248,7 +248,7 @@ pub fn App.make_sooner(edit self) {
   var lifted = copy move
   if lifted.lift_until_sooner() { return @adjust_move(open => open = copy lifted) }
 
-  @show_problem("Even at the top of the ranking, #{lifted.id} would be no sooner.")
+  @show_problem("No higher rank would deliver #{lifted.id} sooner.")
   if was_browsing { @cancel_move() }
 }
 

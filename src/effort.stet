@@ -24,7 +24,8 @@ pub fn Effort.days(self, specialty: Specialty) -> Days {
 pub fn Effort.fits_in(self, room: Effort) -> Bool {
   claim result == every specialty: Specialty { @days(specialty) <= room.days(specialty) }
 
-  @design <= room.design and @building <= room.building and @testing <= room.testing
+  // `s` can ask this a billion times, and one branch is predicted far better than three.
+  min(min(room.design - @design, room.building - @building), room.testing - @testing) >= 0
 }
 
 // What's left of these days after some work. A specialty that the work overruns has none left.

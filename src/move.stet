@@ -7,6 +7,7 @@ import ./impact
 import ./item { Id, Item }
 import ./promises
 import ./ranking
+import ./trial { Trial }
 
 pub type Move {
   pub readonly base: Frozen<Board>,
@@ -93,7 +94,7 @@ pub fn Move.to_top(edit self) { @at = 0 }
 pub fn Move.to_bottom(edit self) { @at = @stops.size - 1 }
 
 // Lifts the item just far enough to be delivered sooner than it is at its current stop. Returns
-// false, and leaves it there, if even the top of the ranking wouldn't do that.
+// false, and leaves it there, if no higher stop would do that.
 pub fn Move.lift_until_sooner(edit self) -> Bool {
   spec move = old self
   spec was = move.ready_on(move.at)
@@ -109,20 +110,46 @@ pub fn Move.lift_until_sooner(edit self) -> Bool {
     if impact.is_later(was, move.ready_on(stop)) { result and stop <= @at }
   }
 
-  current = @ready_on(@at)
-  if not impact.is_later(current, @ready_on(0)) { return false }
+  (trial, ranks) = @prepare_trial()
+  current = @forecast(@at, trial, ranks)
 
-  // Each try plans the whole backlog, so this halves the range instead of trying every stop.
-  var enough = 0, too_low = @at
-  while too_low - enough > 1 {
-    middle = (enough + too_low) / 2
-    if impact.is_later(current, @ready_on(middle)) { enough = middle } else { too_low = middle }
+  // Prerequisites can pack worse at a higher stop, so one stop's day says nothing of another's.
+  for stop in reverse 0..@at {
+    if impact.is_later(current, @forecast(stop, trial, ranks)) {
+      @at = stop
+      return true
+    }
   }
 
-  @at = enough
-  true
+  false
 }
 
+// Every stop is a lift from the lowest one, so this makes a trial with the item there. It also
+// returns how many of the trial's other items come before each position in the backlog.
+fn Move.prepare_trial(self) -> (Trial, List<Size>) {
+  items = @base.backlog.items
+  independent = ranking.independent_of_first(items[@from..])
+  var above = List<Item>(), ranks: List<Size> = [0]
+  for position, item in items {
+    if item.finished_on is none and (position < @from or independent.has(item.id)) {
+      above.push(item)
+    }
+
+    ranks.push(above.size)
+  }
+
+  (Trial.new(above + [items[@from]], @base.supply), ranks)
+}
+
+// The day on which the item would be delivered at a stop.
+fn Move.forecast(self, stop: Size, trial: Trial, ranks: [Size]) -> Date? {
+  to = @stops[stop]
+  at = try trial.period_at(ranks[if to <= @from { to } else { to + 1 }])
+  @base.period(at).last_day
+}
+
+// The delivery day in the whole plan for a stop. That's too slow to do for every stop, so it only
+// serves to check `forecast`.
 fn Move.ready_on(self, stop: Size) -> Date? {
   var draft = copy @base.backlog
   _ = draft.move(@from, @stops[stop])

@@ -128,3 +128,20 @@ test "from any place, sooner stops at the first gain that stepping up would find
     }
   }
 }
+
+// Few backlogs pack worse at a higher rank, so this draws them from around two that do.
+test "the same holds where a higher rank is often worse" (is_long: Bool, nudges: [u8; 7]) {
+  var backlog = if is_long {
+    tight(4, [(2, 2), (2, 5), (4, 2), (2, 3), (2, 6), (0, 7), (1, 4)], last_needs: [5, 6])
+  } else {
+    tight(3, [(0, 7), (2, 4), (4, 1), (3, 1), (2, 0)], last_needs: [2, 3])
+  }
+
+  for at in 0..backlog.items.size {
+    var item = copy backlog.items[at]
+    item.estimate.building += Days(nudges[at] % 2)
+    _ = backlog.update(item)
+  }
+
+  for item in backlog.items { check_sooner(backlog, item.id) }
+}

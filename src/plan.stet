@@ -206,6 +206,6 @@ fn is_too_large(item: Item, supply: Supply) -> Bool {
     )
 }
 
-fn is_open(period: Period, item: Item, today: Date) -> Bool {
+pub fn is_open(period: Period, item: Item, today: Date) -> Bool {
   period.last_day >= today and period.last_day >= (item.not_before else today)
 }

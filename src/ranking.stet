@@ -141,7 +141,7 @@ pub fn prerequisites_among(items: [Item], item: Item) -> List<Item> {
   items.filter(other => needed.has(other.id))
 }
 
-fn last_and_prerequisites(items: [Item]) -> Set<Id> {
+pub fn last_and_prerequisites(items: [Item]) -> Set<Id> {
   proved require every low in 0..items.size {
     every high in 0..low { items[high].id != items[low].id }
   }
@@ -223,7 +223,7 @@ pub proof fn lowering_carries_dependents(
   }
 }
 
-fn independent_of_first(items: [Item]) -> Set<Id> {
+pub fn independent_of_first(items: [Item]) -> Set<Id> {
   proved require is_well_ranked(items)
   claim is_independent_of_first(result, items)
 

@@ -5,7 +5,7 @@ import ./effort { Specialty, format_days }
 import ./impact
 import ./item { Id }
 import ./plan
-import ./samples { backlog_needing, day, ids, monday, shop, shop_with_promises }
+import ./samples { backlog_needing, day, ids, monday, shop, shop_with_promises, tight }
 import ./store
 
 with Fs, Disk = FakeDisk.new()
@@ -371,11 +371,28 @@ test "a move that can't be saved isn't made" {
 
 test "s finds the lift that gains a period, or says that there's none" {
   var screen = open(shop_with_promises())
-  expect screen.press(down + "s").contains("#1 would be no sooner") and screen.app.mode is :browsing
+  expect screen.press(down + "s").contains("No higher rank would deliver #1 sooner.")
+    and screen.app.mode is :browsing
   expect screen.press(down.repeat(6) + "s").contains("Promises broken (1): #3 Search (P2→P3)")
-  expect screen.press("ss").contains("#5 would be no sooner")
+  expect screen.press("ss").contains("No higher rank would deliver #5 sooner.")
   _ = screen.press("\r")
   expect ids(saved().items) == [1, 4, 5, 2, 3, 6]
+}
+
+test "s previews a step that gains a period, and giving up after it leaves that preview" {
+  var screen = open(tight(3, [(0, 7), (2, 4), (4, 1), (3, 1), (2, 0)], last_needs: [2, 3]))
+  preview = "4 #5 Item 5 2 · · P3→P2\n5 #4 Item 4 3 1 · P2→P3"
+  expect screen.press("2/#5\rs").contains(preview)
+  text = screen.press("s")
+  expect text.contains("No higher rank would deliver #5 sooner.") and text.contains(preview)
+}
+
+test "s pushes out no more than the lowest gain does" {
+  estimates = [(2, 2), (2, 5), (4, 2), (2, 3), (2, 6), (0, 7), (1, 4)]
+  var screen = open(tight(4, estimates, last_needs: [5, 6]))
+  text = screen.press("/#7\rs")
+  expect text.contains("#7 Item 7 1 4 · P4→P3")
+    and text.contains("Pushed out (1): #4 Item 4 (P3→P4)")
 }
 
 test "a finished item leaves the ranking, but its days stay taken until it's dated earlier" {

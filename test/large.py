@@ -19,6 +19,12 @@ def effort(design, building, testing):
     return {"design": design, "building": building, "testing": testing}
 
 
+def save(items):
+    periods = [effort(30, 70, 40)] * 260
+    with open("large.json", "w") as file:
+        json.dump({"start": "2027-01-04", "periods": periods, "items": items}, file)
+
+
 def ranking():
     with open("large.json") as file:
         return json.load(file)["items"]
@@ -35,8 +41,7 @@ items = [
     }
     for number in range(1, COUNT + 1)
 ]
-with open("large.json", "w") as file:
-    json.dump({"start": "2027-01-04", "periods": [effort(30, 70, 40)] * 260, "items": items}, file)
+save(items)
 
 report = subprocess.run(command + ["--print"], capture_output=True, text=True, check=True).stdout
 assert f"{COUNT}. #{COUNT} Item {COUNT}" in report and "Promises that slipped" in report
@@ -48,13 +53,15 @@ os.close(terminal)
 
 
 def press(keys, expected):
-    """Types the keys, and waits until the text is drawn."""
+    """Types the keys, and waits until the text is drawn. Returns how long that took."""
     started, drawn = time.monotonic(), b""
     os.write(keyboard, keys.encode())
     while expected.encode() not in drawn:
         assert select.select([keyboard], [], [], 30)[0], f"{expected!r} wasn't drawn"
         drawn += os.read(keyboard, 65536)
-    print(f"{time.monotonic() - started:.2f} s: {expected}")
+    seconds = time.monotonic() - started
+    print(f"{seconds:.2f} s: {expected}")
+    return seconds
 
 
 try:
@@ -68,6 +75,15 @@ try:
     assert [item["id"] for item in ranking()] == list(range(1, COUNT + 1))
     press("aLast\r", f"Added #{COUNT + 1}")
     assert ranking()[-1]["title"] == "Last"
+
+    # The hardest job for `s`: half the items to pass, the rest to carry, and no rank that helps.
+    for item in items:
+        item["needs"] = []
+    items[-1].update(needs=list(range(COUNT // 2, COUNT)), not_before="2040-01-01")
+    save(items)
+    press("u", "elsewhere")
+    # That takes about a second. The rest is for a busy machine.
+    assert press("\x1b[Fs", "sooner.") < 10
 
     os.write(keyboard, b"q")
     try:
