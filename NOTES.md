@@ -1,23 +1,7 @@
 # Notes
 
 ## Open questions about the spec
-- **Which periods are "allowed"?** Taken to be those that haven't ended, don't end before the item's
-  own "not before" date, and aren't earlier than any of its prerequisites. So an item may share a
-  period with a prerequisite. If it should wait for the next one, plans get longer.
-- **How much of the period that's under way is left?** Taken to be the days entered for it, less the
-  estimates of the items finished in it. Days that merely pass aren't taken off, so late in a period
-  the lead has to lower its days herself. Finished work still comes off what she enters, so she has
-  to enter the days that are left plus those that it took.
-- **When is a promise kept?** Work counts as delivered on the last of its period's fourteen days. So
-  a promise for a date in the middle of that period, even its last Friday, counts as slipped.
-- **Should finishing dates follow the prerequisites?** An item can be dated before its prerequisite,
-  which only decides the period that's charged. Refusing that would catch slips, but the lead would
-  have to correct dates in order.
-- **Should a promise that's finished late, deleted or withdrawn stay on a list?** It's on none, and
-  the change doesn't mention it. So the list of slipped promises is no record of those that were
-  missed, and deleting a promised item gives no warning.
-- **Should a cut line show by how much finished work overran it?** It shows only as full, and the
-  excess isn't taken from the next period.
+None.
 
 ## Rules that must always hold
 1. An item never ranks above something it depends on.
@@ -27,7 +11,8 @@
 4. Each item, in rank order, goes whole into the earliest allowed period with room. It's never
    planned ahead of a prerequisite.
 5. Anything too large for every period is flagged, and never split.
-6. Every promise that the plan doesn't keep is listed as slipped, and no other.
+6. An unfinished item's promise is listed as slipped exactly when the item has no delivery day, or
+   one after the promised day. A promise whose day has passed is never on track.
 7. A change that I see accepted is in my file, and it never overwrites someone else's.
 8. A change reports every item that it pushes out and every promise that it breaks or mends, and no
    other.
@@ -35,8 +20,19 @@
 10. No item is finished while one of its prerequisites isn't.
 11. Adding, editing or deleting an item alters no other.
 12. If any lift would deliver my item sooner, `s` finds it, and lifts no further than it has to.
+13. A cut line shows exactly the days of the work that's planned for its period or was finished in
+    it.
 
 ## Other rules
+- An item's allowed periods are those that haven't ended, don't end before its "not before" date,
+  and aren't earlier than any of its prerequisites. So it may share a period with a prerequisite.
+- The period that's under way has its entered days, less the estimates of the items finished in it.
+  Days that merely pass aren't taken off.
+- Work is delivered on the last day of its period that's a Monday to Friday, or today if that's
+  later. Holidays aren't known. That day serves for "ready by", promises, days late, pushed out and
+  sooner, so on a period's closing weekend each new day pushes out its unfinished work.
+- Finished work can overrun a period. The cut line then shows the true total, such as 27/18, in the
+  color of a slipped promise. The excess isn't taken from the next period.
 - Only the periods that were entered exist. Work that doesn't fit in them is listed below the last
   line, as is anything that needs such work. With no coming periods, nothing is called too large.
 - A small item may fill a gap in an earlier period than a higher-ranked item that didn't fit there.
@@ -52,14 +48,19 @@
 - `s` goes by the places that Space can reach. In a preview it starts from the previewed place, even
   a lowered one, and if it gives up the preview stays.
 - An item has at most one promise. In a form, a period's name stands for its last day, or in "Not
-  before" for its first. A finished item's promise is no longer listed, even if it was late.
+  before" for its first. Clearing a promise there brings no message.
+- The lists of promises are about unfinished work alone. The Finished tab marks an item LATE if it
+  was finished after its promised day, and shows the selected item's promise.
+- Deleting an unfinished item says that its promise is dropped, until the next key, and asks for no
+  confirmation. Redoing the deletion says so again. Undoing an item's addition doesn't.
 - A change breaks a promise if it has slipped now and hadn't before, even if it was only just made.
   It mends one that had slipped if the plan now meets its date, even a new date. Withdrawing a
   promise, or finishing or deleting its item, does neither.
 - An item can't be deleted while another needs it. A reopened item returns to its old place. A
   number isn't used again, whether its item was deleted or its addition was undone.
 - The day on which an item was finished can be changed to any day up to today, and there the name of
-  the period that's under way stands for today.
+  the period that's under way stands for today. Finishing dates needn't follow prerequisites. A file
+  with a future finishing date is still read.
 - A change that can't be saved isn't made. If a failing disk leaves it unclear whether the file has
   the change, the screen says so and keeps the old plan. If the file has it, the next save reloads
   it.
