@@ -58,6 +58,8 @@ pub fn Board.new(take backlog: Backlog, today: Date) -> Board {
 
 pub fn Board.period(self, at: Size) -> read Period { @backlog.calendar.periods[at] }
 
+pub fn Board.delivery_day(self, at: Size) -> Date { @period(at).delivery_day(@today) }
+
 // The days that a period's cut line shows as taken.
 pub fn Board.taken(self, at: Size) -> Effort {
   require at < @backlog.calendar.periods.size

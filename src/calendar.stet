@@ -3,9 +3,25 @@ import time { Date, days_between }
 import ./effort { Effort }
 
 const period_length = 14
+const friday = 5
 
 // `days` is the time that the team has available.
 pub data Period { first_day: Date, last_day: Date, days: Effort }
+
+// How many days ago the latest Monday to Friday was. Holidays aren't known.
+fn days_since_working_day(day: Date) -> Size { max(day.weekday() - friday, 0) }
+
+// When the period's work is delivered: on its last Monday to Friday, or today if that's later.
+pub fn Period.delivery_day(self, today: Date) -> Date {
+  claim today <= result <= max(@last_day, today)
+  claim result == today or result.weekday() <= 5
+  claim every day: Date {
+    if result < day <= @last_day { day.weekday() > 5 }
+  }
+
+  // A working day before the year 0 has no date, but is before today too.
+  max(@last_day.plus_days(-days_since_working_day(@last_day)) else today, today)
+}
 
 pub type Calendar { pub readonly start: Date, pub readonly periods: List<Period> = [] }
   // Each period lasts fourteen days, and the next begins on the day after it ends.

@@ -36,3 +36,11 @@ test "the first period starts on the Monday of this week" {
   today = in_january(each(4..=10))
   expect Calendar.new(today).next_period(today) == (0, in_january(4))
 }
+
+test "work is delivered on its period's last Monday to Friday, or today if that's later" {
+  period = Calendar.of(in_january(each(1..=7)), [Effort {}]).periods[0]
+  working = period.first_day.through(period.last_day).filter(day => day.weekday() is 1..=5)
+  for today in in_january(1).through(period.last_day) {
+    expect period.delivery_day(today) == (working + [today]).max()
+  }
+}

@@ -24,7 +24,7 @@ pub data Impact {
 pub spec fn is_ahead(first: Board, early: Placement, second: Board, late: Placement) -> Bool {
   early.slot is :period(at)
     and first.backlog.calendar.periods.get(at) is some(period)
-    and not is_ready_by(second, late, period.last_day)
+    and not is_ready_by(second, late, period.delivery_day(first.today))
 }
 
 // `now` is an item's place in the new plan. Each of these looks for the same item in the old one.

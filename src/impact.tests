@@ -49,14 +49,14 @@ fn after_repromising(promise: Promise?) -> Impact {
 }
 
 test "a slipped promise is mended by a date that the plan meets, and not by withdrawing it" {
-  expect after_repromising(Promise { by: day(27) }).recovered == [1]
-  expect after_repromising(each(none, some(Promise { by: day(26) })))
+  expect after_repromising(Promise { by: day(25) }).recovered == [1]
+  expect after_repromising(each(none, some(Promise { by: day(24) })))
     == Impact { summary: "Edited #2" }
 }
 
 test "a new item's promise can be broken from the start, but the item isn't pushed out" {
   var backlog = shop_with_promises()
-  backlog.append(Item { id: 7, title: "Rushed", promise: Promise { by: day(12) } })
+  backlog.append(Item { id: 7, title: "Rushed", promise: Promise { by: day(10) } })
   (before, after) = (Board.new(shop_with_promises(), monday), Board.new(backlog, monday))
   expect compare(before, after, "Added #7", []) == Impact { summary: "Added #7", slipped: [6] }
   expect compare(after, before, "Undid it", []) == Impact { summary: "Undid it" }
@@ -66,4 +66,13 @@ test "a promise that had already slipped isn't broken again by a longer delay" {
   before = Board.new(shop_with_promises(), day(14))
   impact = compare(before, Board.new(shop_with_promises(), day(28)), "A new day began", [])
   expect impact.later == [0, 1, 2, 3] and impact.slipped == []
+}
+
+test "an item is sooner or later only if its delivery day changes" {
+  var backlog = shop_with_promises()
+  friday = Board.new(backlog, day(11))
+  expect compare(friday, Board.new(backlog, day(12)), "", []).later == [0, 1]
+
+  backlog.calendar.set_period(0, day(each(-1, -2)), backlog.calendar.periods[0].days)
+  expect compare(friday, Board.new(backlog, day(11)), "", []) == Impact {}
 }

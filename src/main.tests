@@ -54,7 +54,7 @@ test "--print needs no terminal, but does need the file" {
   expect main() == 1 and Log.lines.any(line => line.contains("no such backlog"))
 
   Fs.files["backlog.json"] = store.encode(shop_with_promises()).into_bytes()
-  expect main() == 0 and Stdout.out.contains("Promised to Acme by 17 Jan 2027, but 14 days late.")
+  expect main() == 0 and Stdout.out.contains("Promised to Acme by 17 Jan 2027, but 12 days late.")
 }
 
 test "the plan moves on when a period ends while the program is open" {

@@ -145,7 +145,7 @@ fn Move.prepare_trial(self) -> (Trial, List<Size>) {
 fn Move.forecast(self, stop: Size, trial: Trial, ranks: [Size]) -> Date? {
   to = @stops[stop]
   at = try trial.period_at(ranks[if to <= @from { to } else { to + 1 }])
-  @base.period(at).last_day
+  @base.delivery_day(at)
 }
 
 // The delivery day in the whole plan for a stop. That's too slow to do for every stop, so it only

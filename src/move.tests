@@ -50,8 +50,8 @@ test "no rank helps an item that's too large" {
 // period.
 test "sooner finds a rank that gains a period, though the top doesn't" {
   var move = start(tight(3, [(0, 7), (2, 4), (4, 1), (3, 1), (2, 0)], last_needs: [2, 3]), 5)
-  expect move.previewed_day() == day(41) and move.lift_until_sooner()
-  expect move.after(0) == [1, 2, 3, 5, 4] and move.previewed_day() == day(27)
+  expect move.previewed_day() == day(39) and move.lift_until_sooner()
+  expect move.after(0) == [1, 2, 3, 5, 4] and move.previewed_day() == day(25)
   expect not move.lift_until_sooner() and move.after(0) == [1, 2, 3, 5, 4]
 }
 
@@ -65,7 +65,7 @@ test "sooner stops at the first rank that gains a period, though the next one up
 fn Move.previewed_day(self) -> Date? {
   board = Board.new(@outcome().0, monday)
   each = try board.plan.placements.first_where(placed => placed.item.id == @id)
-  if each.slot is :period(at) { day(14 * at + 13) } else { none }
+  if each.slot is :period(at) { board.delivery_day(at) } else { none }
 }
 
 test "sooner is sooner, and one step lower isn't" (sketches: List<Sketch>) {

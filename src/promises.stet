@@ -3,11 +3,11 @@ import time { Date }
 import ./board { Board }
 import ./plan { Placement, are_ranks }
 
-// Whether the plan has the item in a period that ends by this day.
+// Whether the plan has the item in a period that delivers by this day.
 pub spec fn is_ready_by(board: Board, each: Placement, day: Date) -> Bool {
   each.slot is :period(at)
     and board.backlog.calendar.periods.get(at) is some(period)
-    and period.last_day <= day
+    and period.delivery_day(board.today) <= day
 }
 
 pub spec fn is_kept(board: Board, each: Placement) -> Bool {
@@ -18,9 +18,9 @@ pub spec fn is_broken(board: Board, each: Placement) -> Bool {
   each.item.promise is some(promise) and not is_ready_by(board, each, promise.by)
 }
 
-// When an item will be delivered, which is the last day of its period.
+// When an item will be delivered, or none if it's in no period.
 pub fn ready_on(board: Board, each: Placement) -> Date? {
-  if each.slot is :period(at) { board.period(at).last_day } else { none }
+  if each.slot is :period(at) { board.delivery_day(at) } else { none }
 }
 
 pub fn has_slipped(board: Board, each: Placement) -> Bool {
@@ -45,7 +45,7 @@ pub fn slipped(board: Board) -> List<Size> {
     result.has(rank)
       == (each.item.promise is some(promise)
         and not (each.slot is :period(at)
-          and board.backlog.calendar.periods[at].last_day <= promise.by))
+          and board.backlog.calendar.periods[at].delivery_day(board.today) <= promise.by))
   }
 
   // A promise whose date has passed is never shown as kept.

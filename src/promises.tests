@@ -8,8 +8,8 @@ fn slipped_if(number: Int, by: Int, today: Int = 0) -> List<Size> {
   slipped(Board.new(backlog, day(today)))
 }
 
-test "a promise is kept if its period ends on the day, and not if it ends a day later" {
-  expect slipped_if(3, by: 27) == [] and slipped_if(3, by: 26) == [2]
+test "a promise is kept if it's for its period's last Friday, and not if it's for a day earlier" {
+  expect slipped_if(3, by: each(25, 26, 27)) == [] and slipped_if(3, by: 24) == [2]
 }
 
 test "a promise slips if its item is in no period, however far off it is" {
@@ -18,4 +18,9 @@ test "a promise slips if its item is in no period, however far off it is" {
 
 test "a promise slips when its period ends with the work unfinished" {
   expect slipped_if(1, by: 13, today: 13) == [] and slipped_if(1, by: 13, today: 14) == [0]
+}
+
+test "on a period's closing weekend, a promise is on track only if its day hasn't passed" {
+  (by, today) = (each(11..=13), each(11..=13))
+  expect slipped_if(1, by, today).is_empty() == (by >= today)
 }

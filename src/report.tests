@@ -21,9 +21,9 @@ test "the report has the plan, what's left out and what slipped" {
 
     Promises that slipped
       #2 Gift cards
-         Promised to Acme by 17 Jan 2027, but 14 days late.
+         Promised to Acme by 17 Jan 2027, but 12 days late.
       #3 Search
-         Promised by 31 Jan 2027, but 14 days late.
+         Promised by 31 Jan 2027, but 12 days late.
     """
 }
 

@@ -1,5 +1,6 @@
 // A Session runs the view with no terminal.
 import system { FakeDisk }
+import time { Date }
 import ./backlog { Backlog }
 import ./effort { Specialty, format_days }
 import ./impact
@@ -18,16 +19,21 @@ const down = "\x1b[B"
 
 type Screen { app: App, session: ui.Session }
 
-fn reopen() -> Screen {
-  Screen {
-    app: App.open(store.File.new("backlog.json"), monday),
-    session: ui.Session.new((80, 24)),
-  }
+fn reopen(today: Date = monday) -> Screen {
+  Screen { app: App.open(store.File.new("backlog.json"), today), session: ui.Session.new((80, 24)) }
 }
 
 fn open(backlog: Backlog) -> Screen {
   Fs.files["backlog.json"] = store.encode(backlog).into_bytes()
   reopen()
+}
+
+const example: [u8] = embed "../example.json"
+
+// Opens example.json on this day of January 2027.
+fn open_example(today: Int = 6) -> Screen {
+  Fs.files["backlog.json"] = copy example
+  reopen(day(today - 4))
 }
 
 fn saved() -> Backlog { store.decode(Fs.files["backlog.json"]) }
@@ -58,7 +64,7 @@ test "the plan shows each period's days and items between cut lines" {
 
 test "the selected item is explained, and stays selected in another tab" {
   var screen = open(shop())
-  expect screen.press(down.repeat(7)).contains("#5 Export · needs #4\nIn P3, ready by 14 Feb 2027.")
+  expect screen.press(down.repeat(7)).contains("#5 Export · needs #4\nIn P3, ready by 12 Feb 2027.")
   expect screen.press("2" + down).contains("#6 Rewrite\nToo large for any coming period.")
 }
 
@@ -315,11 +321,39 @@ test "the promises that slipped are listed first, with how late they are" {
   expect text.contains("""
     Slipped
     2 #2 Gift cards 1 5 2 P1→P3 SLIPPED
-    Promised to Acme by 17 Jan 2027, but 28 days late.
+    Promised to Acme by 17 Jan 2027, but 26 days late.
     On track
     3 #3 Search 2 8 3 P2 promised
     Promised by 31 Jan 2027.
     """)
+}
+
+fn promising(date: Str) -> Text { "\r" + down.repeat(6) + clear + date + "\r" }
+
+test "a promise for a period's last Friday is on track" {
+  var screen = open_example()
+  text = screen.press(down + promising("2027-01-15"))
+  expect text.contains("In P1, ready by 15 Jan 2027.\nPromised to Northwind by 15 Jan 2027.")
+  expect text.contains("Faster checkout 2 8 3 P1 promised")
+  late = screen.press(promising("2027-01-14"))
+  expect late.contains("P1 SLIPPED") and late.contains("by 14 Jan 2027, but 1 day late.")
+  expect screen.press(promising("P1")).contains("Promised to Northwind by 17 Jan 2027.")
+}
+
+test "after that Friday, the period's work is ready today" {
+  var screen = open_example(today: 16)
+  expect screen.press(down)
+    .contains("In P1, ready by 16 Jan 2027.\nPromised to Northwind by 17 Jan 2027.")
+  expect screen.press(promising("2027-01-15")).contains("by 15 Jan 2027, but 1 day late.")
+}
+
+test "the delivery day follows the day of the week on which a period ends" {
+  var screen = open_example()
+  to_first_day = home + "\r\t\t\t" + clear
+  expect screen.press(to_first_day + "2027-01-06\r" + down)
+    .contains("ready by 19 Jan 2027.\nPromised to Northwind by 17 Jan 2027, but 2 days late.")
+  text = screen.press(to_first_day + "2027-01-03\r" + down)
+  expect text.contains("P1 3 Jan – 16 Jan 2027") and text.contains("ready by 15 Jan 2027.")
 }
 
 test "a change says what it pushed out, in brief and in the Changes tab" {

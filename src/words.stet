@@ -53,7 +53,7 @@ fn short_slot_name(slot: Slot) -> Text {
 // Says where an item goes, or why it goes nowhere.
 pub fn explain_slot(board: Board, each: Placement) -> Text {
   match each.slot {
-    :period(at) => "In {period_name(at)}, ready by {date(board.period(at).last_day)}."
+    :period(at) => "In {period_name(at)}, ready by {date(board.delivery_day(at))}."
     :too_large => "Too large for any coming period. Split it, or add days."
     :waiting(need) => "Waiting for #{need}, which isn't in any period."
     :no_room => "No period that it's allowed in has room."
