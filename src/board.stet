@@ -2,7 +2,7 @@
 import time { Date }
 import ./backlog { Backlog }
 import ./calendar { Period }
-import ./effort { Effort, Specialty }
+import ./effort { Specialty, Total }
 import ./plan { Plan }
 import ./ranking
 import ./supply { Supply }
@@ -17,6 +17,7 @@ pub type Board {
   claim @supply.periods == @backlog.calendar.periods and @supply.today == @today
   claim every at, period in @supply.periods {
     supply.is_free(@supply.free[at], period, @backlog.items)
+      and supply.is_spent(@supply.finished[at], period, @backlog.items)
   }
   claim @plan.placements.map(each => each.item)
     == @backlog.items.filter(item => item.finished_on is none)
@@ -61,18 +62,25 @@ pub fn Board.period(self, at: Size) -> read Period { @backlog.calendar.periods[a
 pub fn Board.delivery_day(self, at: Size) -> Date { @period(at).delivery_day(@today) }
 
 // The days that a period's cut line shows as taken.
-pub fn Board.taken(self, at: Size) -> Effort {
+pub fn Board.taken(self, at: Size, specialty: Specialty) -> Total {
   require at < @backlog.calendar.periods.size
   spec period = @backlog.calendar.periods[at]
 
-  // They're those of the items that are planned for it or were finished in it. Only finished work
-  // can overrun a period, which then shows as full.
-  claim every specialty: Specialty {
-    result.days(specialty).units == min(
-      plan.load(@plan.placements, at, specialty) + supply.spent(@backlog.items, period, specialty),
-      period.days.days(specialty).units,
-    )
-  }
+  // They're those of the items that are planned for it or were finished in it.
+  claim result
+    == plan.load(@plan.placements, at, specialty) + supply.spent(@backlog.items, period, specialty)
 
-  @period(at).days.less(@plan.room[at])
+  planned = @supply.free[at].days(specialty) - @plan.room[at].days(specialty)
+  @supply.finished[at].total(specialty) + planned.units
+}
+
+pub fn Board.is_overrun(self, at: Size, specialty: Specialty) -> Bool {
+  require at < @backlog.calendar.periods.size
+  spec period = @backlog.calendar.periods[at]
+
+  // Planned work never causes an overrun, or hides one.
+  claim result
+    == (supply.spent(@backlog.items, period, specialty) > period.days.days(specialty).units)
+
+  @taken(at, specialty) > @period(at).days.days(specialty).units
 }

@@ -4,6 +4,10 @@
 pub type Amount = Decimal(2)
 pub type Days = Amount where it >= 0, "can't be negative"
 
+// Hundredths of a day. Finished work has no limit, so its estimates may add up to more than Days
+// can hold.
+pub type Total = i128 where it >= 0
+
 pub table Specialty | title: Str {
   design            | "Design"
   building          | "Build"
@@ -44,3 +48,11 @@ pub fn Effort.less(self, work: Effort) -> Effort {
 pub fn format_days(days: Days) -> Text { Text(days.text().without_trailing_zeros()) }
 
 expect format_days(10) == "10" and format_days(2.5) == "2.5" and format_days(0) == "0"
+
+pub fn format_total(total: Total) -> Text {
+  Text("{total / 100}.{Int(total % 100).zero_pad(2)}".without_trailing_zeros())
+}
+
+test "a total is written as days are" (days: Days) {
+  expect format_total(days.units) == format_days(days)
+}

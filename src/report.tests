@@ -46,3 +46,13 @@ test "a title can't send commands to the terminal" {
   report = text(Board.new(backlog, monday))
   expect not report.contains("\x1b") and report.ends_with("No promises slipped.")
 }
+
+test "finished work is added up exactly, however large its estimates" {
+  var backlog = shop()
+  for at in 0..3 {
+    estimate = samples.effort(0, 90_000_000_000_000_000.01, 0)
+    _ = backlog.update(Item { ..backlog.items[at], estimate, finished_on: monday })
+  }
+
+  expect text(Board.new(backlog, monday)).contains("Build 270000000000000000.03/10,")
+}

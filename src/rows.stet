@@ -73,14 +73,20 @@ fn period_line(board: Board, at: Size, widths: Widths) {
   ui.row(gap: 1, () => {
     cut_line(words.period_title(board, at), line_style)
     day_cells(widths, (specialty, width) => {
-      is_full = board.plan.room[at].days(specialty) == 0
-      style = if is_full { Style { ..caution, bold: true } } else { line_style }
+      style = usage_style(board, at, specialty)
       ui.label(words.usage(board, at, specialty), style: style, align: :right, width: width)
     })
 
     is_under_way = board.period(at).first_day <= board.today
     ui.label(if is_under_way { " now" } else { "" }, style: line_style, width: :fixed(status_width))
   })
+}
+
+fn usage_style(board: Board, at: Size, specialty: Specialty) -> Style {
+  if board.is_overrun(at, specialty) { return alarm }
+
+  is_full = board.plan.room[at].days(specialty) == 0
+  if is_full { Style { ..caution, bold: true } } else { line_style }
 }
 
 fn ranked_item(app: App, rank: Size, widths: Widths) {

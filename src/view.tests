@@ -6,6 +6,7 @@ import ./effort { Specialty, format_days }
 import ./impact
 import ./item { Id }
 import ./plan
+import ./report
 import ./samples { backlog_needing, day, ids, monday, shop, shop_with_promises, tight }
 import ./store
 
@@ -438,6 +439,34 @@ test "a finished item leaves the ranking, but its days stay taken until it's dat
   expect screen.press("x").contains("Reopened #1") and saved() == shop()
 }
 
+// The style of the first run of text on the screen that has these words.
+fn Screen.style_of(edit self, text: Str) -> Style? {
+  frame = @session.render((edit provider) => with ui.View = edit provider { show(edit @app) })
+  frame.runs().flat_map(line => line).first_where(run => run.text.contains(text))?.style
+}
+
+test "a cut line shows an overrun, which isn't taken from the next period" {
+  var screen = open_example()
+  expect screen.press("2xxxx1" + home + down + down).contains("""
+    P1 4 Jan – 17 Jan 2027 7/5 27/18 12.5/9 now
+    P2 18 Jan – 31 Jan 2027 3/5 13/18 6/8
+    1 #5 Gift cards 2 8 4 P2 promised
+    2 #6 Order history 1 5 2 P3→P2
+    P3
+    """)
+  expect screen.style_of(each("7/5", "27/18", "12.5/9")) == rows.alarm
+  printed = report.text(screen.app.board.value)
+  expect printed.contains("(Design 7/5, Build 27/18, Test 12.5/9)")
+  expect printed.contains("(Design 3/5, Build 13/18, Test 6/8)")
+}
+
+test "a specialty that's just full isn't colored as an overrun" {
+  var screen = open(shop())
+  _ = screen.press("/#6\rx")
+  expect screen.style_of("40/10") == rows.alarm
+  expect screen.style_of("5/5") == Style { ..rows.caution, bold: true }
+}
+
 test "a prerequisite can't be dated as finished in a period that hasn't begun" {
   var screen = open(shop())
   _ = screen.press(down.repeat(5) + "x")
@@ -718,7 +747,7 @@ fn expected_cut_line(board: Board, at: Size) -> Text {
     + board.backlog.items.filter(item => item.finished_on is some(on) and first <= on <= last)
   usage = Specialty.all.map(specialty => {
     days = board.period(at).days.days(specialty)
-    taken = min(work.sum(item => item.estimate.days(specialty)), days)
+    taken = work.sum(item => item.estimate.days(specialty))
     "{format_days(taken)}/{format_days(days)}"
   })
 

@@ -2,7 +2,7 @@
 import time { Date }
 import zone
 import ./board { Board }
-import ./effort { Specialty, format_days }
+import ./effort { Specialty, format_days, format_total }
 import ./impact { Impact }
 import ./item { Id }
 import ./plan { Placement, Slot }
@@ -22,8 +22,8 @@ pub fn period_title(board: Board, at: Size) -> Text {
 
 // The days that are taken and the days that there are, as in 7.5/10.
 pub fn usage(board: Board, at: Size, specialty: Specialty) -> Text {
-  (taken, days) = (board.taken(at), board.period(at).days)
-  "{format_days(taken.days(specialty))}/{format_days(days.days(specialty))}"
+  days = board.period(at).days.days(specialty)
+  "{format_total(board.taken(at, specialty))}/{format_days(days)}"
 }
 
 pub fn slot_name(slot: Slot) -> Text {
