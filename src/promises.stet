@@ -1,6 +1,7 @@
 // Which promises the plan keeps.
 import time { Date }
 import ./board { Board }
+import ./item { Item }
 import ./plan { Placement, are_ranks }
 
 // Whether the plan has the item in a period that delivers by this day.
@@ -71,4 +72,13 @@ pub fn on_track(board: Board) -> List<Size> {
   }
 
   ranks
+}
+
+// By how many days a finished item missed its promise, or none if it didn't.
+pub fn days_finished_late(item: Item) -> Int? {
+  claim (result is not none)
+    == (item.promise is some(promise) and item.finished_on is some(day) and day > promise.by)
+
+  days = time.days_between(try item.promise?.by, try item.finished_on)
+  if days > 0 { days } else { none }
 }

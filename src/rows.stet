@@ -118,8 +118,17 @@ fn finished_item(item: Item, widths: Widths) {
   ui.row(gap: 1, () => {
     ui.label("✓", style: good, align: :right, width: :fixed(widths.rank))
     item_cells(item, widths)
-    ui.label(" {words.date(day)}", width: :fixed(status_width))
+    ui.row(width: :fixed(status_width), () => {
+      ui.label(" {words.date(day)}", width: :fill)
+      if promises.days_finished_late(item) is not none { ui.label("LATE", style: alarm) }
+    })
   })
+}
+
+pub fn finished_promise_line(item: Item) {
+  if words.explain_finished_promise(item) is some(line) {
+    ui.label(line, style: if promises.days_finished_late(item) is none { good } else { alarm })
+  }
 }
 
 pub fn promise_line(board: Board, each: Placement) {

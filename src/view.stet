@@ -141,6 +141,7 @@ fn details(app: App) {
         "Its days count against the period it was finished in. Press x to reopen it.",
         style: muted,
       )
+      rows.finished_promise_line(board.backlog.items[at])
     }
     :period(at) => {
       ui.label(words.period_title(board, at))

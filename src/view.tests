@@ -467,6 +467,27 @@ test "a specialty that's just full isn't colored as an overrun" {
   expect screen.style_of("5/5") == Style { ..rows.caution, bold: true }
 }
 
+test "an item that was finished after its promised day is marked, and isn't listed as slipped" {
+  var screen = open_example(today: 20)
+  text = screen.press("2x5")
+  expect text.contains("#1 Faster checkout 2 8 3 20 Jan 2027 LATE")
+  expect text.contains("Promised to Northwind by 17 Jan 2027, but finished 3 days late.")
+  expect outline(screen.app, "3") == ["Slipped", "#4", "#5"]
+
+  to_finished_on = "\r" + down.repeat(8) + clear
+  expect screen.press(to_finished_on + "2027-01-18\r").contains("but finished 1 day late.")
+  on_time = screen.press(to_finished_on + each("2027-01-17", "2027-01-05") + "\r")
+  expect on_time.contains("Promised to Northwind by 17 Jan 2027.") and not on_time.contains("LATE")
+}
+
+test "a finished item's promise may have no customer, and without a promise it's never late" {
+  var screen = open(shop_with_promises())
+  screen.app.set_today(day(29))
+  text = screen.press("2" + home + "x5")
+  expect not text.contains("LATE") and not text.contains("Promised")
+  expect screen.press("2/#3\rx5").contains("Promised by 31 Jan 2027, but finished 2 days late.")
+}
+
 test "a prerequisite can't be dated as finished in a period that hasn't begun" {
   var screen = open(shop())
   _ = screen.press(down.repeat(5) + "x")

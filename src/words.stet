@@ -4,7 +4,7 @@ import zone
 import ./board { Board }
 import ./effort { Specialty, format_days, format_total }
 import ./impact { Impact }
-import ./item { Id }
+import ./item { Id, Item, Promise }
 import ./plan { Placement, Slot }
 import ./promises
 
@@ -60,13 +60,25 @@ pub fn explain_slot(board: Board, each: Placement) -> Text {
   }
 }
 
+// Such as "to Northwind by 17 Jan 2027".
+fn terms(promise: Promise) -> Text {
+  customer = if promise.to.is_empty() { "" } else { "to {promise.to} " }
+  "{customer}by {date(promise.by)}"
+}
+
 // Says what was promised and how the plan compares, or none if nothing was.
 pub fn explain_promise(board: Board, each: Placement) -> Text? {
   promise = try each.item.promise
-  customer = if promise.to.is_empty() { "" } else { " to {promise.to}" }
-  promised = "Promised{customer} by {date(promise.by)}"
+  promised = "Promised {terms(promise)}"
   ready = promises.ready_on(board, each) else return "{promised}, but not in any period."
   if not promises.has_slipped(board, each) { return "{promised}." }
 
   "{promised}, but {time.days_between(promise.by, ready).with_noun("day", "days")} late."
+}
+
+// The same for a finished item.
+pub fn explain_finished_promise(item: Item) -> Text? {
+  promised = "Promised {terms(try item.promise)}"
+  late = promises.days_finished_late(item) else return "{promised}."
+  "{promised}, but finished {late.with_noun("day", "days")} late."
 }
