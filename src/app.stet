@@ -28,8 +28,9 @@ pub type Mode =
   // The board is only a preview. `earlier` is the impact to show again if the move is canceled.
   | moving(Move, earlier: Frozen<Impact>)
 
-// A backlog to go back or forward to, and the change that would be undone or redone.
-pub data Version { backlog: Frozen<Backlog>, summary: Text }
+// A backlog to go back or forward to, and the change that would be undone or redone. `warning` is
+// shown whenever that change is made.
+pub data Version { backlog: Frozen<Backlog>, summary: Text, warning: Text }
 
 // The state is copied for each key, so whatever is large is Frozen.
 pub data App {
@@ -46,7 +47,7 @@ pub data App {
   // The nearest version is last in each.
   undo: List<Version> = [],
   redo: List<Version> = [],
-  // Why the last key didn't do what was asked.
+  // Why the last key didn't do what was asked, or a warning about what it did.
   notice: Text = "",
 }
 
@@ -204,9 +205,10 @@ pub fn App.toggle_finished(edit self) {
 }
 
 pub fn App.delete_selected(edit self) {
-  var draft = copy @board.backlog
+  var draft = copy @board.backlog, warning = ""
   summary = if @selected_item() is some(item) {
     draft.remove(item.id) catch e { return @show_problem("{e}") }
+    warning = words.dropped_promise(item) else ""
     "Deleted #{item.id} {item.title}"
   } else if @selected_period() is some(at) and at == draft.calendar.periods.size - 1 {
     draft.calendar.remove_last()
@@ -215,7 +217,7 @@ pub fn App.delete_selected(edit self) {
     return @show_problem("Select an item or the last period to delete.")
   }
 
-  @commit(draft, summary) catch e { @show_problem(e.message) }
+  @commit(draft, summary, warning: warning) catch e { @show_problem(e.message) }
 }
 
 pub fn App.start_move(edit self) {
@@ -280,34 +282,37 @@ fn App.commit(
   summary: Str,
   carried: [Item] = [],
   advice: Str = "Try again.",
+  warning: Str = "",
 ) {
   if changed == @board.backlog { return }
 
   left = @switch_to(changed, summary, advice, carried)
-  @undo.push(Version { backlog: left, summary })
+  @undo.push(Version { backlog: left, summary, warning })
   @redo.clear()
+  @notice = warning
 }
 
 pub fn App.undo_change(edit self) {
-  Version { backlog, summary } =
+  Version { backlog, summary, warning } =
     copy (@undo.last() else return @show_problem("There's nothing to undo."))
   left = @switch_to(backlog.value, "Undone: {summary}", "Undo is forgotten.") catch e {
     return @show_problem(e.message)
   }
 
   _ = @undo.pop()
-  @redo.push(Version { backlog: left, summary })
+  @redo.push(Version { backlog: left, summary, warning })
 }
 
 pub fn App.redo_change(edit self) {
-  Version { backlog, summary } =
+  Version { backlog, summary, warning } =
     copy (@redo.last() else return @show_problem("There's nothing to redo."))
   left = @switch_to(backlog.value, summary, "Redo is forgotten.") catch e {
     return @show_problem(e.message)
   }
 
   _ = @redo.pop()
-  @undo.push(Version { backlog: left, summary })
+  @undo.push(Version { backlog: left, summary, warning })
+  @notice = warning
 }
 
 // Every change goes through here. It takes effect only once it's in the file, so the screen never

@@ -537,6 +537,31 @@ test "an item is deleted unless another needs it, and its number isn't used agai
   expect ids(saved().items) == [1, 2, 3, 4, 5, 7]
 }
 
+test "deleting an item says that its promise is dropped, however long its title" {
+  var screen = open_example()
+  _ = screen.press("/#4\r\r" + " and more".repeat(each(0, 20)) + "\r")
+  (before, dropped) = (saved(), "Its promise to Fabrikam by 31 Jan 2027 is dropped.")
+  text = screen.press("d")
+  expect text.contains(dropped) and saved().position(4) is none
+  expect text.contains("Sooner (2): #6 Order history (P3→P2), #8 Audit log (P4→P3)")
+  expect not screen.press("u").contains("dropped") and saved() == before
+  expect screen.press("r").contains(dropped)
+
+  unpromised = screen.press("u/{clear}#6\rd")
+  expect unpromised.contains("Deleted #6") and not unpromised.contains("Its promise")
+}
+
+test "a promise isn't called dropped if its item was finished, or couldn't be deleted" {
+  var screen = open(shop_with_promises())
+  text = screen.press("/#2\rx5d")
+  expect text.contains("Deleted #2") and not text.contains("dropped")
+
+  Fs.free_bytes = 0
+  expect not screen.press("1/{clear}#3\rd").contains("dropped")
+  Fs.free_bytes = 1 << 20
+  expect screen.press("d").contains("Its promise by 31 Jan 2027 is dropped.")
+}
+
 test "undoing an addition doesn't free its number" {
   var screen = open(shop())
   _ = screen.press("aFirst\r" + each("u", "duu", "uru"))

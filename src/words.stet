@@ -82,3 +82,9 @@ pub fn explain_finished_promise(item: Item) -> Text? {
   late = promises.days_finished_late(item) else return "{promised}."
   "{promised}, but finished {late.with_noun("day", "days")} late."
 }
+
+// What to say when an item is deleted, or none if that drops no promise.
+pub fn dropped_promise(item: Item) -> Text? {
+  if item.finished_on is not none { return none }
+  "Its promise {terms(try item.promise)} is dropped."
+}
