@@ -1,12 +1,17 @@
 // A move that's being tried out. Each step starts again from the ranking as it was, so stepping
 // back also puts back whatever was carried along.
+part proofs/move
+
 import time { Date }
 import ./backlog { Backlog }
 import ./board { Board }
+import ./effort { Specialty }
 import ./impact
 import ./item { Id, Item }
+import ./plan
 import ./promises
 import ./ranking
+import ./supply
 import ./trial { Trial }
 
 pub type Move {
@@ -20,6 +25,7 @@ pub type Move {
   at: Size,
 }
   claim @from < @base.backlog.items.size and @base.backlog.items[@from].id == @id
+  claim @base.backlog.items[@from].finished_on is none
   claim @at < @stops.size and every stop in @stops { stop < @base.backlog.items.size }
   // So the first stop is as high as the item can go, and no place on the way there is skipped.
   claim are_in_order(@stops)
@@ -97,25 +103,30 @@ pub fn Move.to_bottom(edit self) { @at = @stops.size - 1 }
 // false, and leaves it there, if no higher stop would do that.
 pub fn Move.lift_until_sooner(edit self) -> Bool {
   spec move = old self
-  spec was = move.ready_on(move.at)
 
-  claim if result {
-    @at < move.at and impact.is_later(was, move.ready_on(@at))
-  } else {
-    @at == move.at
+  claim if result { @at < move.at } else { @at == move.at }
+  claim if result and move.ready_on(move.at) returns was and move.ready_on(@at) returns day {
+    impact.is_later(was, day)
   }
 
   // No stop that's sooner is passed over.
   claim every stop in 0..move.at {
-    if impact.is_later(was, move.ready_on(stop)) { result and stop <= @at }
+    if move.ready_on(move.at) returns was and move.ready_on(stop) returns day {
+      if impact.is_later(was, day) { result and stop <= @at }
+    }
   }
 
-  (trial, ranks) = @prepare_trial()
-  current = @forecast(@at, trial, ranks)
+  (lifts, ranks) = @prepare_trial()
+  current = @forecast(@at, lifts, ranks)
 
   // Prerequisites can pack worse at a higher stop, so one stop's day says nothing of another's.
   for stop in reverse 0..@at {
-    if impact.is_later(current, @forecast(stop, trial, ranks)) {
+    invariant identical(self, move)
+    invariant every lower in stop..move.at {
+      if move.ready_on(lower) returns day { not impact.is_later(current, day) }
+    }
+
+    if impact.is_later(current, @forecast(stop, lifts, ranks)) {
       @at = stop
       return true
     }
@@ -127,36 +138,82 @@ pub fn Move.lift_until_sooner(edit self) -> Bool {
 // Every stop is a lift from the lowest one, so this makes a trial with the item there. It also
 // returns how many of the trial's other items come before each position in the backlog.
 fn Move.prepare_trial(self) -> (Trial, List<Size>) {
-  items = @base.backlog.items
-  independent = ranking.independent_of_first(items[@from..])
-  var above = List<Item>(), ranks: List<Size> = [0]
-  for position, item in items {
-    if item.finished_on is none and (position < @from or independent.has(item.id)) {
-      above.push(item)
-    }
+  claim is_prepared(result.0, result.1, @base.value, @from)
 
+  items = @base.backlog.items
+  others = independent_of(items, @from)
+  var above = List<Item>(), ranks: List<Size> = [0]
+  for seen, item in items {
+    invariant above == unfinished_among(items[..seen], others)
+    invariant ranks.size == seen + 1
+    invariant every at, rank in ranks { rank == unfinished_among(items[..at], others).size }
+
+    if item.finished_on is none and others.has(item.id) { above.push(item) }
     ranks.push(above.size)
   }
 
-  (Trial.new(above + [items[@from]], @base.supply), ranks)
+  proof lowest_is_well_ranked(items, @from, others)
+  proof periods_are_in_order(@base.value)
+  lifts = Trial.new(above + [items[@from]], @base.supply)
+  prove is_prepared_with(others, lifts, ranks, items, @from)
+  (lifts, ranks)
+}
+
+// All the items but the one at `from` and those that need it, directly or not.
+fn independent_of(items: [Item], from: Size) -> Set<Id> {
+  proved require ranking.is_well_ranked(items) and from < items.size
+  claim are_independent(result, items, from)
+
+  var ids = ranking.independent_of_first(items[from..])
+  spec below = ids
+  ids.extend(items[..from].map(item => item.id))
+  prove every at in 0..from { ids.has(items[at].id) }
+  prove every at in from..items.size {
+    ids.has(items[at].id) == below.has(items[from..][at - from].id)
+  }
+
+  ids
 }
 
 // The day on which the item would be delivered at a stop.
-fn Move.forecast(self, stop: Size, trial: Trial, ranks: [Size]) -> Date? {
-  to = @stops[stop]
-  at = try trial.period_at(ranks[if to <= @from { to } else { to + 1 }])
-  @base.delivery_day(at)
+fn Move.forecast(self, stop: Size, lifts: Trial, ranks: [Size]) -> Date? {
+  proved require stop < @stops.size and is_prepared(lifts, ranks, @base.value, @from)
+  claim if @ready_on(stop) returns planned { result == planned }
+
+  period = lifts.period_at(ranks[gap_at(@from, @stops[stop])])
+  prove is_outcome(period, lifts, ranks, @base.value, @from, @stops[stop])
+  day = period.map(at => @base.delivery_day(at))
+  prove is_day_of(day, period, @base.value)
+  prove is_forecast(day, self, stop)
+  day
+}
+
+// A lifted item lands above the one at `to`, and a lowered item below it.
+fn gap_at(from: Size, to: Size) -> Int {
+  if to <= from { to } else { to + 1 }
 }
 
 // The delivery day in the whole plan for a stop. That's too slow to do for every stop, so it only
 // serves to check `forecast`.
 fn Move.ready_on(self, stop: Size) -> Date? {
+  require stop < @stops.size
+  claim every day: Date? {
+    if is_forecast(day, self, stop) { result == day }
+  }
+
   var draft = copy @base.backlog
-  _ = draft.move(@from, @stops[stop])
+  carried = draft.move(@from, @stops[stop])
   board = Board.new(draft, @base.today)
   each = board.plan.placements.first_where(placed => placed.item.id == @id)
     else panic("the item that's being moved is in the plan")
-  promises.ready_on(board, each)
+  proof same_supply(@base.value, board)
+  proof trials_agree(@base.value, board, @from, @stops[stop], carried, each)
+  ready = promises.ready_on(board, each)
+  prove every day: Date?, period: Size? {
+    if is_day_of(day, period, @base.value) and trial.is_in(each.slot, period) { ready == day }
+  }
+
+  ready
 }
 
 pub fn Move.is_upward(self) -> Bool { @stops[@at] <= @from }

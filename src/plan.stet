@@ -81,13 +81,16 @@ pub spec fn is_right_reason(item: Item, slot: Slot, above: [Placement], supply: 
 }
 
 pub spec fn is_right_slot(item: Item, slot: Slot, above: [Placement], supply: Supply) -> Bool {
-  is_right_reason(item, slot, above, supply)
-    and if slot is :period(at) {
-      could_go(item, at, above, supply)
-        and every earlier in 0..at { not could_go(item, earlier, above, supply) }
-    } else {
-      every at in 0..supply.periods.size { not could_go(item, at, above, supply) }
-    }
+  is_right_reason(item, slot, above, supply) and is_earliest(item, slot, above, supply)
+}
+
+pub spec fn is_earliest(item: Item, slot: Slot, above: [Placement], supply: Supply) -> Bool {
+  if slot is :period(at) {
+    could_go(item, at, above, supply)
+      and every earlier in 0..at { not could_go(item, earlier, above, supply) }
+  } else {
+    every at in 0..supply.periods.size { not could_go(item, at, above, supply) }
+  }
 }
 
 // `items` are the unfinished ones, so a prerequisite that isn't among them holds nothing up.
