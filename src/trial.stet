@@ -18,6 +18,8 @@ data Entry {
   needs: List<Size>,
   period: Size,
   is_lifted: Bool,
+  // The rank of the nearest lifted item above it that's no larger in any specialty.
+  smaller: Size?,
 }
 
 pub type Trial {
@@ -99,6 +101,9 @@ pub fn Trial.new(items: [Item], supply: Supply) -> Trial {
       needs: ranks_of_needs(item, ranks),
       period: position(placements[rank].slot, supply),
       is_lifted: lifted.has(item.id),
+      smaller: entries.find_last_where(
+        other => other.is_lifted and other.estimate.fits_in(item.estimate)
+      ),
     }
 
     prove describes(next, item, items[..rank], supply)
@@ -143,13 +148,14 @@ fn ranks_of_needs(item: Item, ranks: Map<Id, Size>) -> List<Size> {
 pub fn Trial.period_at(self, to: Size) -> Size? {
   claim ends_in(after_lift(@items, @lifted, to), @supply, result)
 
-  var room = copy @supply.free, periods = List<Size>()
+  var room = copy @supply.free, firsts = List<Size>(), periods = List<Size>()
   spec var done = @placements[..0]
   for rank, entry in @entries {
     invariant periods.size == rank and done.size <= rank
     invariant if rank <= to { done == @placements[..rank] }
     invariant done.map(each => each.item) == after_lift(@items[..rank], @lifted, to)
     invariant is_plan(done, @supply)
+    invariant found_no_room(firsts, periods, room, @items)
     invariant plan.is_room_left(room, done, @supply)
     invariant are_periods_of(periods, done, @items, @supply)
     invariant every r in 0..rank {
@@ -162,11 +168,12 @@ pub fn Trial.period_at(self, to: Size) -> Size? {
       done.size > 0 and done[done.size - 1].item == @items[rank - 1]
     }
 
-    at = if rank < to {
-      entry.period
+    (first, at) = if rank < to {
+      (entry.period, entry.period)
     } else if entry.is_lifted {
-      entry.earliest(periods, room)
+      entry.search(firsts, periods, room)
     } else {
+      firsts.push(room.size)
       periods.push(room.size)
       continue
     }
@@ -183,7 +190,10 @@ pub fn Trial.period_at(self, to: Size) -> Size? {
     proof plan_grows(done, Placement { item, slot }, room, @supply)
     spec done = done + [Placement { item, slot }]
 
+    spec before = room
     if at < room.size { room[at] = room[at].less(entry.estimate) }
+    proof room_only_shrinks(firsts, periods, first, at, before, room, @items)
+    firsts.push(first)
     periods.push(at)
   }
 
@@ -193,10 +203,18 @@ pub fn Trial.period_at(self, to: Size) -> Size? {
   period
 }
 
-// `periods` are those of the items above this one.
-fn Entry.earliest(self, periods: [Size], room: [Effort]) -> Size {
+// Returns the first period that the item is allowed in, and the one that it goes in. `firsts` and
+// `periods` have the same for each item above it, which found no room between the two.
+fn Entry.search(self, firsts: [Size], periods: [Size], room: [Effort]) -> (Size, Size) {
   proved require every need in @needs { need < periods.size }
-  claim is_first_fit(self, periods, room, result)
+  proved require if @smaller is some(rank) {
+    rank < firsts.size
+      and rank < periods.size
+      and has_no_room(room, firsts[rank], periods[rank], @estimate)
+  }
+
+  claim is_first_fit(self, periods, room, result.1)
+  claim has_no_room(room, result.0, result.1, @estimate)
 
   var first = @first_open
   for seen, need in @needs {
@@ -206,11 +224,18 @@ fn Entry.earliest(self, periods: [Size], room: [Effort]) -> Size {
     first = max(first, periods[need])
   }
 
-  for at in first..room.size {
-    invariant every p in first..at { not @estimate.fits_in(room[p]) }
-
-    if @estimate.fits_in(room[at]) { return at }
+  // Where a smaller item didn't fit, this one won't.
+  start = if @smaller is some(rank) and firsts[rank] <= first {
+    max(first, periods[rank])
+  } else {
+    first
   }
 
-  room.size
+  for at in start..room.size {
+    invariant has_no_room(room, first, at, @estimate)
+
+    if @estimate.fits_in(room[at]) { return (first, at) }
+  }
+
+  (first, room.size)
 }

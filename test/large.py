@@ -82,8 +82,8 @@ try:
     items[-1].update(needs=list(range(COUNT // 2, COUNT)), not_before="2040-01-01")
     save(items)
     press("u", "elsewhere")
-    # That takes about a second. The rest is for a busy machine.
-    assert press("\x1b[Fs", "sooner.") < 10
+    # That takes about half a second. The rest is for a busy machine.
+    assert press("\x1b[Fs", "sooner.") < 5
 
     os.write(keyboard, b"q")
     try:

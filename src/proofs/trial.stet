@@ -12,6 +12,9 @@ spec fn is_first_open(first: Int, item: Item, supply: Supply) -> Bool {
 
 spec fn describes(entry: Entry, item: Item, above: [Item], supply: Supply) -> Bool {
   entry.estimate == item.estimate
+    and (if entry.smaller is some(rank) {
+      rank < above.size and above[rank].estimate.fits_in(item.estimate)
+    })
     and is_first_open(entry.first_open, item, supply)
     and (every need in entry.needs { need < above.size and item.needs.has(above[need].id) })
     and every rank, other in above {
@@ -39,6 +42,33 @@ spec fn fits_at(entry: Entry, periods: [Size], room: [Effort], at: Int) -> Bool 
 spec fn is_first_fit(entry: Entry, periods: [Size], room: [Effort], at: Int) -> Bool {
   (at == room.size or fits_at(entry, periods, room, at))
     and every earlier in 0..at { not fits_at(entry, periods, room, earlier) }
+}
+
+spec fn has_no_room(room: [Effort], from: Int, to: Int, estimate: Effort) -> Bool {
+  every at, days in room {
+    if from <= at < to { not estimate.fits_in(days) }
+  }
+}
+
+spec fn found_no_room(firsts: [Size], periods: [Size], room: [Effort], items: [Item]) -> Bool {
+  firsts.size == periods.size and periods.size <= items.size and every rank, first in firsts {
+    has_no_room(room, first, periods[rank], items[rank].estimate)
+  }
+}
+
+proof fn room_only_shrinks(
+  firsts: [Size],
+  periods: [Size],
+  first: Size,
+  at: Size,
+  before: [Effort],
+  after: [Effort],
+  items: [Item],
+) {
+  require found_no_room(firsts, periods, before, items) and periods.size < items.size
+  require has_no_room(before, first, at, items[periods.size].estimate)
+  require after.size == before.size and every p, days in after { days.fits_in(before[p]) }
+  claim found_no_room(firsts + [first], periods + [at], after, items)
 }
 
 spec fn slot_at(at: Size, supply: Supply) -> Slot {
