@@ -34,7 +34,7 @@ is saved as you make it. The screen is laid out for 80 columns or more.
 |-|-|
 | ↑ ↓, Page Up, Page Down, Home, End | Select a line |
 | `1` to `5` | Open a tab: the plan, the plain ranking, promises, all that the latest change or preview did, or finished items |
-| `s` | Preview a lift that's just high enough to deliver the item sooner. Press it again for sooner still |
+| `s` | Preview the lowest lift that delivers the item sooner. Press it again for sooner still |
 | Space | Pick the item up. The selection keys then move it, Enter keeps the move and Esc cancels it |
 | `a`, `n` | Add an item, or the next period |
 | Enter | Edit an item's estimates, prerequisites and promise, or on a cut line, that period's days |
@@ -43,6 +43,9 @@ is saved as you make it. The screen is laid out for 80 columns or more.
 | `u`, `r` | Undo, redo |
 | `/` | Find an item by its title, customer or number |
 | `?`, `q` | List the keys, quit |
+
+Work is delivered on the last Monday to Friday of its period, or today if that's later. A cut line
+that finished work has overrun shows the true total, such as 27/18, in red.
 
 NOTES.md has the choices that were made where the brief is silent.
 
@@ -73,19 +76,24 @@ Each point ends with where its proof stops.
   in none of them even alone. Otherwise it's waiting exactly when a prerequisite is in no period,
   and the one that it names is such a prerequisite. Otherwise there's no room. The words for each
   are only tested.
-- **Cut lines.** The days taken are those of the items planned for the period or finished in it, up
-  to the days that it has. Printing the numbers is only tested.
+- **Cut lines.** The days taken are those of the items planned for the period or finished in it,
+  exactly. It's overrun exactly when the finished work is more than it has days for. Printing the
+  numbers, and their color, are only tested.
+- **Delivery days.** A period delivers on its last Monday to Friday, or today if that's later.
+  Showing that day, and by how many days a promise is late, is only tested.
 - **Promises.** The list of slipped promises has exactly the unfinished, promised items that are in
-  no period, or in one that ends after the promised day. The list of those on track has the other
-  unfinished, promised items. Each is listed once, in rank order. Drawing the lists is only tested.
+  no period, or in one that delivers after the promised day. That includes every one whose day has
+  passed. The list of those on track has the other unfinished, promised items. Each is listed once,
+  in rank order. A finished item is late exactly when it was finished after its promised day.
+  Drawing the lists and the LATE mark is only tested.
 - **What a change does.** Between two plans, the items listed as pushed out are exactly those that
   had a delivery day and now have a later one or none, and those listed as sooner are the reverse. A
   promise is listed as broken exactly when it has slipped and hadn't before, and as mended exactly
   when it had slipped and is now kept. That the screen compares the right two plans is only tested.
-- **`s`.** It gives up exactly when the top of the ranking is no sooner. Otherwise it stops at a
-  place that's sooner, where one step lower isn't. That may not be the lowest such place. Its places
-  are in rank order, and leave out no unfinished item but its own prerequisites and dependents.
-  Working out the item's delivery day for each place that it tries is only tested.
+- **`s`.** It stops at the lowest place above the present or previewed one at which the whole plan
+  delivers the item sooner, and gives up, moving nothing, exactly when there's none. Its places are
+  in rank order, and leave out no unfinished item but its own prerequisites and dependents. The key,
+  its message and its speed are only tested.
 - **Saving.** A file is only written by a call that first compares it with what the program last saw
   or has just written, and a save succeeds only if such a call did, with the backlog's JSON. Every
   backlog that's saved passes the rules for reading one, and is rebuilt the same. A save that finds
@@ -95,6 +103,7 @@ Each point ends with where its proof stops.
 ## What's only tested
 - The screen, the keys, the forms, undo and the printed report. After random keys, the Plan,
   Promises and Changes tabs are read back from the screen, and compared with the proved answers.
+- What's said when deleting an item drops its promise.
 - Reloading after someone else's change, and what that does to the selection and an open form.
 - That a finishing date isn't in the future. The plan takes every finished item as done, whatever
   its date, so a file with a later date can have work planned ahead of it.
@@ -102,7 +111,8 @@ Each point ends with where its proof stops.
   some of the faults with three. For more, run `stet test src/store.tests --for 1m`.
 - That the program doesn't panic. Some indexes and sums are checked at run time, as is that only an
   unfinished item is picked up. None of the rules above rests on a check of its own answer.
-- Size: with 5,000 items and ten years of periods, a key took about 0.05 s.
+- Size: with 5,000 items and ten years of periods, a key took about 0.05 s. `s` took 0.2 s to try
+  every place and give up, and 0.5 s for an item with 2,500 prerequisites.
 
 ## The code
 | In src/ | What it has |
@@ -111,6 +121,8 @@ Each point ends with where its proof stops.
 | ranking, backlog | The order of items, and the changes that keep it |
 | supply, plan, board | The days that are free, and pouring work into them |
 | promises, impact, move | What slipped, what a change did, and a move that's being tried |
+| trial | An item's period at each rank, worked out quickly for `s` |
+| proofs/ | Why a trial agrees with the whole plan |
 | store | The JSON file |
 | app, form, lists | The state of the interface, and what the user can do to it |
 | view, rows, dialogs, words, report | The screen and the printed report |
