@@ -121,11 +121,6 @@ pub fn Move.lift_until_sooner(edit self) -> Bool {
 
   // Prerequisites can pack worse at a higher stop, so one stop's day says nothing of another's.
   for stop in reverse 0..@at {
-    invariant identical(self, move)
-    invariant every lower in stop..move.at {
-      if move.ready_on(lower) returns day { not impact.is_later(current, day) }
-    }
-
     if impact.is_later(current, @forecast(stop, lifts, ranks)) {
       @at = stop
       return true
@@ -146,7 +141,6 @@ fn Move.prepare_trial(self) -> (Trial, List<Size>) {
   for seen, item in items {
     invariant above == unfinished_among(items[..seen], others)
     invariant ranks.size == seen + 1
-    invariant every at, rank in ranks { rank == unfinished_among(items[..at], others).size }
 
     if item.finished_on is none and others.has(item.id) { above.push(item) }
     ranks.push(above.size)
@@ -165,12 +159,7 @@ fn independent_of(items: [Item], from: Size) -> Set<Id> {
   claim are_independent(result, items, from)
 
   var ids = ranking.independent_of_first(items[from..])
-  spec below = ids
   ids.extend(items[..from].map(item => item.id))
-  prove every at in 0..from { ids.has(items[at].id) }
-  prove every at in from..items.size {
-    ids.has(items[at].id) == below.has(items[from..][at - from].id)
-  }
 
   ids
 }
@@ -183,7 +172,6 @@ fn Move.forecast(self, stop: Size, lifts: Trial, ranks: [Size]) -> Date? {
   period = lifts.period_at(ranks[gap_at(@from, @stops[stop])])
   prove is_outcome(period, lifts, ranks, @base.value, @from, @stops[stop])
   day = period.map(at => @base.delivery_day(at))
-  prove is_day_of(day, period, @base.value)
   prove is_forecast(day, self, stop)
   day
 }

@@ -232,8 +232,6 @@ fn Entry.search(self, firsts: [Size], periods: [Size], room: [Effort]) -> (Size,
   }
 
   for at in start..room.size {
-    invariant has_no_room(room, first, at, @estimate)
-
     if @estimate.fits_in(room[at]) { return (first, at) }
   }
 

@@ -82,24 +82,12 @@ proof fn periods_are_in_order(board: Board) { claim trial.is_in_date_order(board
 proof fn lowest_is_well_ranked(items: [Item], from: Size, others: Set<Id>) {
   require ranking.is_well_ranked(items) and are_independent(others, items, from)
   claim ranking.is_well_ranked(unfinished_among(items, others) + [items[from]])
-
-  prove ranking.is_well_ranked(unfinished_among(items, others))
-  prove every item in items {
-    if others.has(item.id) { ranking.may_rank_above(item, items[from]) }
-  }
 }
 
 proof fn same_supply(base: Board, board: Board) {
   require is_permutation(board.backlog.items, base.backlog.items)
   require board.backlog.calendar == base.backlog.calendar and board.today == base.today
   claim board.supply == base.supply
-
-  prove every period in base.supply.periods {
-    every specialty: Specialty {
-      supply.spent(board.backlog.items, period, specialty)
-        == supply.spent(base.backlog.items, period, specialty)
-    }
-  }
 
   prove every at in 0..base.supply.periods.size {
     board.supply.free[at] == base.supply.free[at]
@@ -110,10 +98,6 @@ proof fn same_supply(base: Board, board: Board) {
       a.free[at].days(specialty) == b.free[at].days(specialty)
         and a.finished[at].total(specialty) == b.finished[at].total(specialty)
     }
-
-    prove a.free[at].days(:design) == b.free[at].days(:design)
-      and a.free[at].days(:building) == b.free[at].days(:building)
-      and a.free[at].days(:testing) == b.free[at].days(:testing)
   }
 }
 
@@ -140,7 +124,6 @@ proof fn lifted_are_needed(lifts: Trial, others: Set<Id>, items: [Item], moved: 
   claim are_lifted(lifts.lifted, others, items, moved)
 
   prove lifts.items[above.size] == moved
-  prove every at, item in above { lifts.items[at] == item }
   prove every item in above {
     if lifts.lifted.has(item.id) {
       moved.needs.has(item.id)
@@ -214,12 +197,6 @@ proof fn lifted_are_carried(
       }
     }
 
-    prove every each in carried {
-      any low in to..from {
-        items[low] == each and ranking.is_needed_by(items[low], items[from], carried)
-      }
-    }
-
     if items[at].finished_on is none {
       prove if lifted.has(items[at].id) { ranking.is_needed_by(items[at], items[from], carried) }
       prove if ranking.is_needed_by(items[at], items[from], carried) { lifted.has(items[at].id) }
@@ -246,20 +223,12 @@ proof fn others_are_passed(
 
   if at > from {
     others_are_passed(items, from, to, others, carried, at - 1)
-    prove every low in from + 1..to + 1 {
-      if ranking.needs_any_of(items[low], items[from], carried) {
-        carried.has(items[from + 1..to + 1][low - from - 1])
-      }
-    }
 
     prove every each in carried {
       any low in from + 1..to + 1 {
         items[low] == each and ranking.needs_any_of(items[low], items[from], carried)
       }
     }
-
-    prove if others.has(items[at].id) { not ranking.needs_any_of(items[at], items[from], carried) }
-    prove if not others.has(items[at].id) { ranking.needs_any_of(items[at], items[from], carried) }
   }
 }
 
@@ -292,12 +261,7 @@ proof fn lift_leads(
   none_below_is_lifted(items, from, others, lifted, from + 1)
   prove unfinished_among(items[..to], others) == unfinished(items[..to])
   same_lifted(items[to..from], others, lifted, item => ranking.is_needed_by(item, moved, carried))
-  prove among(unfinished_among(items[to..from], others), lifted) == unfinished(carried)
   same_lifted(items[from..], others, lifted, _ => false)
-  prove among(unfinished_among(items[from..], others), lifted) == []
-  prove items[to..] == items[to..from] + items[from..]
-  prove unfinished_among(items[to..], others)
-    == unfinished_among(items[to..from], others) + unfinished_among(items[from..], others)
   prove among(unfinished_among(items[to..], others), lifted) == unfinished(carried)
   spec rest = items[to..from].filter(item => not ranking.is_needed_by(item, moved, carried))
   unfinished_begins(after, items[..to], carried, moved, rest + items[from + 1..])
@@ -326,11 +290,8 @@ proof fn lowering_leads(
   none_below_is_lifted(items, from, others, lifted, to + 1)
   prove unfinished_among(items[..from], others) == unfinished(items[..from])
   same_unfinished(in_way, others, item => not ranking.needs_any_of(item, moved, carried))
-  prove unfinished_among(in_way, others) == unfinished(passed)
   same_lifted(items[to + 1..], others, lifted, _ => false)
-  prove among(unfinished_among(items[to + 1..], others), lifted) == []
   prove items[..to + 1] == items[..from] + [moved] + in_way
-  prove unfinished_among(items[..to + 1], others) == unfinished(items[..from]) + unfinished(passed)
   unfinished_begins(after, items[..from], passed, moved, carried + items[to + 1..])
 }
 
@@ -350,8 +311,6 @@ proof fn same_lifted(items: [Item], others: Set<Id>, lifted: Set<Id>, test: fn(I
 proof fn unfinished_begins(after: [Item], top: [Item], next: [Item], moved: Item, rest: [Item]) {
   require after == top + next + [moved] + rest and moved.finished_on is none
   claim (unfinished(top) + unfinished(next) + [moved]).is_prefix_of(unfinished(after))
-
-  prove unfinished(after) == unfinished(top) + unfinished(next) + [moved] + unfinished(rest)
 }
 
 proof fn trial_leads(items: [Item], moved: Item, gap: Int, others: Set<Id>, lifted: Set<Id>) {
@@ -361,9 +320,6 @@ proof fn trial_leads(items: [Item], moved: Item, gap: Int, others: Set<Id>, lift
   spec all = unfinished_among(items, others) + [moved]
   claim trial.after_lift(all, lifted, top.size) == leading(items, gap, others, lifted) + [moved]
 
-  prove items == items[..gap] + items[gap..]
-  prove all == top + unfinished_among(items[gap..], others) + [moved]
-  prove all[..top.size] == top
   prove all[top.size..] == unfinished_among(items[gap..], others) + [moved]
 }
 
@@ -402,7 +358,6 @@ proof fn trial_agrees(
 
   claim trial.is_in(each.slot, period)
 
-  prove each.item.finished_on is none
   lifted_are_needed(lifts, others, items, items[from])
   trial_leads(items, items[from], gap_at(from, to), others, lifts.lifted)
   if to <= from {
@@ -419,9 +374,6 @@ proof fn board_ends_in(board: Board, above: [Item], each: plan.Placement, period
   require (above + [each.item]).is_prefix_of(unfinished(board.backlog.items))
   require trial.ends_in(above + [each.item], board.supply, period)
   claim trial.is_in(each.slot, period)
-
-  prove trial.begins_with(board.plan.placements, above + [each.item], board.supply)
-  prove board.plan.placements[above.size] == each
 }
 
 proof fn trials_agree(

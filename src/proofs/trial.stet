@@ -97,26 +97,6 @@ proof fn first_fit_is_earliest(
   require is_first_fit(entry, periods, room, at)
 
   claim plan.is_earliest(item, slot_at(at, supply), done, supply)
-
-  prove every need in entry.needs {
-    any each in done {
-      item.needs.has(each.item.id) and position(each.slot, supply) == periods[need]
-    }
-  }
-
-  prove every each in done {
-    if item.needs.has(each.item.id) {
-      any need in entry.needs { position(each.slot, supply) == periods[need] }
-    }
-  }
-
-  prove every p in 0..room.size {
-    if fits_at(entry, periods, room, p) { plan.could_go(item, p, done, supply) }
-  }
-
-  prove every p in 0..room.size {
-    if plan.could_go(item, p, done, supply) { fits_at(entry, periods, room, p) }
-  }
 }
 
 proof fn plan_grows(done: [Placement], next: Placement, room: [Effort], supply: Supply) {
@@ -145,22 +125,9 @@ spec fn is_same_period(a: Slot, b: Slot) -> Bool {
   a == b or (a is not :period(_) and b is not :period(_))
 }
 
-proof fn same_load(a: [Placement], b: [Placement], at: Int, specialty: Specialty) {
-  require are_alike(a, b)
-  claim plan.load(a, at, specialty) == plan.load(b, at, specialty)
-
-  if a.size > 0 { same_load(a[..a.size - 1], b[..b.size - 1], at, specialty) }
-}
-
 proof fn same_choices(a: [Placement], b: [Placement], item: Item, at: Int, supply: Supply) {
   require are_alike(a, b) and plan.could_go(item, at, a, supply)
   claim plan.could_go(item, at, b, supply)
-
-  prove every specialty: Specialty {
-    plan.load(a, at, specialty) == plan.load(b, at, specialty)
-  } by {
-    same_load(a, b, at, specialty)
-  }
 }
 
 proof fn plans_agree(a: [Placement], b: [Placement], items: [Item], supply: Supply, count: Int) {
