@@ -74,6 +74,10 @@ fn finished_work(period: Period, items: [Item]) -> Spent {
 }
 
 fn free_days(days: Effort, work: Spent) -> Effort {
+  claim result.fits_in(days) and every specialty: Specialty {
+    result.days(specialty).units == max(days.days(specialty).units - work.total(specialty), 0)
+  }
+
   Effort {
     design: days_left(days.design, work.design),
     building: days_left(days.building, work.building),
