@@ -112,7 +112,8 @@ Each point ends with where its proof stops.
 - That the program doesn't panic. Some indexes and sums are checked at run time, as is that only an
   unfinished item is picked up. None of the rules above rests on a check of its own answer.
 - Size: with 5,000 items and ten years of periods, a key took about 0.05 s. `s` took 0.2 s to try
-  every place and give up, and 0.5 s for an item with 2,500 prerequisites.
+  every place and give up, and 0.5 s for an item with 2,500 prerequisites. That rose to 1.7 s when
+  their estimates were chosen so that none was smaller than another in every specialty.
 
 ## The code
 | In src/ | What it has |

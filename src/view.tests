@@ -430,6 +430,20 @@ test "s pushes out no more than the lowest gain does" {
     and text.contains("Pushed out (1): #4 Item 4 (P3→P4)")
 }
 
+test "pressing s three times on the example gives the screen in README.md" {
+  var screen = open_example()
+  screen.session.resize((80, 40))  // This needs no scrollbar.
+  expect screen.press("/bulk\rsss").contains("""
+    P1 4 Jan – 17 Jan 2027 2/5 17/18 8.5/9 now
+    1 #7 Roles and permissions 1 6 3 P3→P1
+    2 #8 Audit log · 4 2 P4→P1
+    3 #9 Bulk export 1 5 2 P4→P1
+    6 #3 Fix rounding on invoices · 2 1.5 P1
+    P2 18 Jan – 31 Jan 2027 4/5 15/18 7/8
+    4 #1 Faster checkout 2 8 3 P1→P2 SLIPPED
+    """)
+}
+
 test "a finished item leaves the ranking, but its days stay taken until it's dated earlier" {
   var screen = open(shop())
   expect screen.press(down + "x").contains("3/4 10/10 4/5 now\n1 #2 Gift cards 1 5 2 P1\nP2")
