@@ -7,32 +7,48 @@ None.
 1. An item never ranks above something it depends on.
 2. Lifting an item brings its unfinished prerequisites along, and nothing else. No item is lost,
    doubled or altered by a move.
-3. No period is given more work than it has days for, in any specialty.
-4. Each item, in rank order, goes whole into the earliest allowed period with room. It's never
-   planned ahead of a prerequisite.
-5. Anything too large for every period is flagged, and never split.
+3. No period is given more work than it has days for, in any specialty. Nothing is planned into days
+   that recorded or finished work has used up.
+4. Each item's days left, in rank order, go whole into the earliest allowed period with room. It's
+   never planned ahead of a prerequisite.
+5. Anything whose days left are too large for every period is flagged, and never split.
 6. An unfinished item's promise is listed as slipped exactly when the item has no delivery day, or
    one after the promised day. A promise whose day has passed is never on track.
 7. A change that I see accepted is in my file, and it never overwrites someone else's.
 8. A change reports every item that it pushes out and every promise that it breaks or mends, and no
    other.
-9. Periods last fourteen days and follow each other, so finished work is never charged twice.
+9. Periods last fourteen days and follow each other, so no work is charged twice.
 10. No item is finished while one of its prerequisites isn't.
 11. Adding, editing or deleting an item alters no other.
-12. If any lift would deliver my item sooner, `s` finds it, and lifts no further than it has to.
-13. A cut line shows exactly the days of the work that's planned for its period or was finished in
-    it.
+12. If any lift among its own kind, under way or not, would deliver my item sooner, `s` finds it,
+    and lifts no further than it has to.
+13. A cut line shows exactly the days that were worked, finished or planned in its period.
+14. Every day of an item's estimate is counted once: as worked, or else as finished or left. Its days
+    left are its estimate less its records, and are never negative.
+15. Items under way rank above all other unfinished items, and need only items that are finished or
+    under way. A finished item isn't under way.
+16. Moving an item that isn't under way never changes the period of one that is.
 
 ## Other rules
 - An item's allowed periods are those that haven't ended, don't end before its "not before" date,
   and aren't earlier than any of its prerequisites. So it may share a period with a prerequisite.
-- The period that's under way has its entered days, less the estimates of the items finished in it.
-  Days that merely pass aren't taken off.
+- A period has its entered days, less the days recorded in it and the days that were left of the
+  items finished in it. Days that merely pass aren't taken off. A record for a day that's in no
+  period is charged to none.
+- An item has one record for a day. A new one replaces it, and all zeros removes it. Recording
+  neither begins, moves nor finishes an item. Pausing and reopening keep its records.
+- The form for `w` opens with today's date and no days, even if today has a record, so Enter alone
+  removes that record, and says so. It lists the five latest records. A blank day is refused, and so
+  is a future one, even to remove a record.
+- An unfinished item's row shows its days left, on the screen and in the report. The edit form and
+  the Finished tab show the whole estimate.
+- Beginning or pausing moves an item to just below the other items under way. Like a move, it passes
+  a finished item's old place only on its way past an unfinished item.
 - Work is delivered on the last day of its period that's a Monday to Friday, or today if that's
   later. Holidays aren't known. That day serves for "ready by", promises, days late, pushed out and
   sooner, so on a period's closing weekend each new day pushes out its unfinished work.
-- Finished work can overrun a period. The cut line then shows the true total, such as 27/18, in the
-  color of a slipped promise. The excess isn't taken from the next period.
+- Recorded or finished work can overrun a period. The cut line then shows the true total, such as
+  27/18, in the color of a slipped promise. The excess isn't taken from the next period.
 - Only the periods that were entered exist. Work that doesn't fit in them is listed below the last
   line, as is anything that needs such work. With no coming periods, nothing is called too large.
 - A small item may fill a gap in an earlier period than a higher-ranked item that didn't fit there.
@@ -45,8 +61,9 @@ None.
 - Lowering an item takes along the items that depend on it.
 - Giving an item a prerequisite that ranks below it lifts that prerequisite, and its own, to just
   above it. They keep their order. A circle is refused.
-- `s` goes by the places that Space can reach. In a preview it starts from the previewed place, even
-  a lowered one, and if it gives up the preview stays.
+- `s` goes by the places that Space can reach, which are among the item's own kind, under way or
+  not. In a preview it starts from the previewed place, even a lowered one, and if it gives up the
+  preview stays.
 - An item has at most one promise. In a form, a period's name stands for its last day, or in "Not
   before" for its first. Clearing a promise there brings no message.
 - The lists of promises are about unfinished work alone. The Finished tab marks an item LATE if it
@@ -56,11 +73,12 @@ None.
 - A change breaks a promise if it has slipped now and hadn't before, even if it was only just made.
   It mends one that had slipped if the plan now meets its date, even a new date. Withdrawing a
   promise, or finishing or deleting its item, does neither.
-- An item can't be deleted while another needs it. A reopened item returns to its old place. A
-  number isn't used again, whether its item was deleted or its addition was undone.
+- An item can't be deleted while another needs it. A reopened item returns to its old place, or to
+  just below the work under way if that's lower, whether by `x` or by its form. A number isn't used
+  again, whether its item was deleted or its addition was undone.
 - The day on which an item was finished can be changed to any day up to today, and there the name of
   the period that's under way stands for today. Finishing dates needn't follow prerequisites. A file
-  with a future finishing date is still read.
+  with a future finishing date or record is still read.
 - A change that can't be saved isn't made. If a failing disk leaves it unclear whether the file has
   the change, the screen says so and keeps the old plan. If the file has it, the next save reloads
   it.
@@ -69,10 +87,12 @@ None.
   forgotten, and the change has to be made again. An open form stays open, and shows their changes.
   Where both changed one field, it takes theirs and says what had been typed there. If the file
   already has just the same change, or the selected line has gone, the screen says that instead. A
-  move is dropped, so its item has to be picked up again.
+  move is dropped, so its item has to be picked up again. The form for `w` goes by their record for
+  the day that's typed in it. If they've already begun or paused the item, `b` says that.
 - If the file has been moved or deleted, the next change is refused and the plan stays on the
   screen. The change after that saves the whole plan under the old name.
 - Undo goes back to the start of the session. A move that's only being previewed is never saved.
 - A new file can be read only by its owner. A save keeps a file's permissions.
 - A file that's damaged, has unknown fields or breaks a rule is refused with exit code 1, and left
-  alone.
+  alone. That includes two records of an item for one day, and a record of no days. Records may be
+  in any order.
