@@ -1,6 +1,8 @@
 // Everything that the product lead has entered, and the changes that she can make to it.
+import time { Date }
 import ./calendar { Calendar }
-import ./item { Id, Item }
+import ./effort { Effort, Specialty }
+import ./item { Id, Item, has_valid_records }
 import ./ranking { is_needed_by, is_well_ranked }
 
 pub type ItemCount = Int where it >= 0
@@ -23,9 +25,13 @@ pub type Backlog {
   claim every item in @items {
     every other in @items { keeps_finishing_order(item, other) }
   }
+  claim every item in @items { is_valid_item(item) }
   // The next item's number is one that no item has ever had, not even a deleted one.
   claim every item in @items { Int(item.id) <= @last_id }
   claim every method { @last_id >= old @last_id }
+
+// The rules that an item has to keep whatever the others are.
+pub spec fn is_valid_item(item: Item) -> Bool { has_valid_records(item) }
 
 pub spec fn keeps_finishing_order(item: Item, other: Item) -> Bool {
   if item.finished_on is not none and item.needs.has(other.id) { other.finished_on is not none }
@@ -39,6 +45,9 @@ pub type Refusal =
   | finished_first(item: Id, need: Id)
   | still_needed(item: Id, by: Id)
   | out_of_ids
+  | overworked(Id, Specialty)
+  | recorded_twice(Id, Date)
+  | empty_record(Id, Date)
 
 pub Refusal is Shown {
   fn text(self) -> Text {
@@ -52,6 +61,10 @@ pub Refusal is Shown {
         "#{item} can't be finished while #{need}, which it needs, isn't."
       :still_needed(item, by) => "#{item} can't be deleted while #{by} needs it."
       :out_of_ids => "There are no item numbers left."
+      :overworked(id, specialty) =>
+        "#{id} can't have more {specialty.word} days worked than estimated."
+      :recorded_twice(id, day) => "#{id} has two records for {day}."
+      :empty_record(id, day) => "#{id} has a record of no days for {day}."
     }
   }
 }
@@ -73,7 +86,8 @@ pub fn Backlog.retire_ids(edit self, last_id: ItemCount) { @last_id = max(@last_
 
 // Whether an item can go below these without breaking a rule of the backlog.
 pub spec fn can_follow(item: Item, above: [Item]) -> Bool {
-  (every other in above { other.id != item.id and keeps_finishing_order(item, other) })
+  is_valid_item(item)
+    and (every other in above { other.id != item.id and keeps_finishing_order(item, other) })
     and every need in item.needs {
       any other in above { other.id == need }
     }
@@ -90,6 +104,7 @@ pub fn Backlog.append(edit self, take item: Item) {
     self == old self
   }
 
+  check_item(item)
   if @position(item.id) is not none { fail Refusal.id_taken(item.id) }
   for need in item.needs {
     at = @position(need) else fail Refusal.not_above(item.id, need)
@@ -138,7 +153,7 @@ pub fn Backlog.update(edit self, item: Item) -> List<Item> {
     self == old self
   }
 
-  // It's refused only for an unknown item, the order of finishing or a circle.
+  // It's refused only for an unknown item, its records, the order of finishing or a circle.
   claim if fails {
     (every other in @items { other.id != item.id })
       or not is_valid_edit(item, @items)
@@ -156,6 +171,7 @@ pub fn Backlog.update(edit self, item: Item) -> List<Item> {
 fn Backlog.check_edit(self, item: Item) {
   claim succeeds == is_valid_edit(item, @items)
 
+  check_item(item)
   if item.needs.has(item.id) { fail Refusal.circular(item.id, item.id) }
   for seen, need in item.needs {
     // Each prerequisite so far is in the backlog, and is finished if the item is.
@@ -228,6 +244,24 @@ pub fn Backlog.remove(edit self, id: Id) {
   @items.remove(@find(id))
 }
 
+fn check_item(item: Item) {
+  claim succeeds == is_valid_item(item)
+
+  var left = item.estimate, seen = Set<Date>()
+  for record in item.records {
+    if record.days == Effort {} { fail Refusal.empty_record(item.id, record.day) }
+    if seen.has(record.day) { fail Refusal.recorded_twice(item.id, record.day) }
+    for specialty in Specialty.all {
+      if record.days.days(specialty) > left.days(specialty) {
+        fail Refusal.overworked(item.id, specialty)
+      }
+    }
+
+    seen.add(record.day)
+    left = left.less(record.days)
+  }
+}
+
 fn check_finishing_order(item: Item, need: Item) {
   if item.finished_on is not none and need.finished_on is none {
     fail Refusal.finished_first(item.id, need.id)
@@ -238,6 +272,7 @@ pub fn Backlog.find(self, id: Id) -> Size { @position(id) else fail Refusal.unkn
 
 fn Backlog.put(edit self, at: Size, take item: Item) {
   require at < @items.size and @items[at].id == item.id
+  proved require is_valid_item(item)
   proved require every need in item.needs {
     any other in @items[..at] { other.id == need }
   }
@@ -270,7 +305,8 @@ spec fn are_needed(lifted: [Item], item: Item, below: [Item]) -> Bool {
 }
 
 pub spec fn is_valid_edit(item: Item, items: [Item]) -> Bool {
-  not item.needs.has(item.id)
+  is_valid_item(item)
+    and not item.needs.has(item.id)
     and (every need in item.needs {
       any other in items { other.id == need }
     })

@@ -1,4 +1,4 @@
-import ./samples { backlog_needing, ids, needs_from }
+import ./samples { backlog_needing, day, effort, ids, needs_from, record, shop }
 
 // Returns the new order, and the items that were carried along.
 fn after_move(needs: [List<Int>], from: Size, to: Size) -> (List<Int>, List<Int>) {
@@ -128,4 +128,28 @@ test "an edit lifts what the item now depends on, and leaves the rest in their o
     expect lifted == needed
     expect backlog.items == before[..at] + lifted + [item] + rest
   }
+}
+
+test "a record replaces the one for its day, and all zeros removes it" {
+  var backlog = shop()
+  record(edit backlog, 3, day(1), effort(1, 5, 0))
+  record(edit backlog, 3, day(0), effort(1, 0.25, 0))
+  record(edit backlog, 3, day(1), effort(0, 7, 3))
+  expect backlog.items[2].days_left() == effort(1, 0.75, 0)
+
+  for offset in 0..3 { record(edit backlog, 3, day(offset), Effort {}) }
+  expect backlog == shop()
+}
+
+test "neither a record nor an estimate can make the days left negative" {
+  var backlog = shop()
+  record(edit backlog, 3, day(0), effort(2, 5, 0))
+  before = copy backlog
+  expect record(edit backlog, 3, day(1), effort(0, 3.01, 0)) fails :overworked(3, :building)
+  expect record(edit backlog, 3, day(0), effort(0, 0, 4)) fails :overworked(3, :testing)
+  expect backlog.update(Item { ..before.items[2], estimate: effort(1.99, 8, 3) }) fails :overworked(
+    3,
+    :design,
+  )
+  expect backlog == before
 }

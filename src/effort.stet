@@ -8,10 +8,10 @@ pub type Days = Amount where it >= 0, "can't be negative"
 // can hold.
 pub type Total = i128 where it >= 0
 
-pub table Specialty | title: Str {
-  design            | "Design"
-  building          | "Build"
-  testing           | "Test"
+pub table Specialty | title: Str | word: Str {
+  design            | "Design"   | "design"
+  building          | "Build"    | "build"
+  testing           | "Test"     | "test"
 }
 
 // An item's estimate, or the days that a period has.

@@ -1,12 +1,15 @@
 // One piece of work.
 import time { Date }
-import ./effort { Effort }
+import ./effort { Effort, Specialty }
 
 // The number that an item is known by, as in #12. It stays the same when the item's rank changes.
 pub type Id = distinct Int where it >= 1
 
 // `to` names the customer, and may be empty.
 pub data Promise { by: Date, to: Text = "" }
+
+// The days of work that an item was given on one day.
+pub data Record { day: Date, days: Effort }
 
 pub data Item {
   id: Id,
@@ -18,4 +21,49 @@ pub data Item {
   not_before: Date? = none,
   promise: Promise? = none,
   finished_on: Date? = none,
+  // In no particular order.
+  records: List<Record> = [],
+}
+
+// What these records add up to, in hundredths of a day.
+pub spec fn worked(records: [Record], specialty: Specialty) -> Int {
+  records.sum(record => record.days.days(specialty).units)
+}
+
+// No record is empty, no day has two, and together they're within the estimate.
+pub spec fn has_valid_records(item: Item) -> Bool {
+  (every at, record in item.records {
+    record.days != Effort {} and every other in item.records[..at] { other.day != record.day }
+  })
+    and every specialty: Specialty {
+      worked(item.records, specialty) <= item.estimate.days(specialty).units
+    }
+}
+
+// The estimate less the records. That's what the plan pours, and what finishing the item charges.
+pub fn Item.days_left(self) -> Effort {
+  claim every specialty: Specialty {
+    result.days(specialty).units
+      == max(@estimate.days(specialty).units - worked(@records, specialty), 0)
+  }
+
+  var left = @estimate
+  for record in @records { left = left.less(record.days) }
+  left
+}
+
+// Replaces the record for this day. All zeros removes it.
+pub fn Item.record(edit self, day: Date, days: Effort) {
+  claim identical(self, Item { ..old self, records: @records })
+  claim every each: Record {
+    @records.has(each)
+      == if each.day == day {
+        each.days == days and days != Effort {}
+      } else {
+        (old @records).has(each)
+      }
+  }
+
+  @records.retain(each => each.day != day)
+  if days != Effort {} { @records.push(Record { day, days }) }
 }

@@ -23,6 +23,25 @@ pub fn SmallEffort.below(self, limit: u8) -> Effort {
 
 pub data Sketch { estimate: SmallEffort, needs: List<u8>, not_before: u8?, promised_by: u8? }
 
+// Gives an item these records, from a week before the first period on, and adds their days to its
+// estimate.
+pub fn with_history(take item: Item, history: [(u8, SmallEffort)]) -> Item {
+  for (offset, days) in history { item.record(day(Int(offset % 64) - 7), days.below(3)) }
+  for each in copy item.records {
+    item.estimate.design += each.days.design
+    item.estimate.building += each.days.building
+    item.estimate.testing += each.days.testing
+  }
+
+  item
+}
+
+pub fn record(edit backlog: Backlog, id: Id, on: Date, days: Effort) {
+  var item = copy backlog.items[backlog.find(id)]
+  item.record(on, days)
+  _ = backlog.update(item)
+}
+
 pub fn items_from(sketches: [Sketch]) -> List<Item> {
   var items = List<Item>()
   for at, sketch in sketches {

@@ -3,7 +3,7 @@ import sim
 import system { FakeDisk }
 import tasks
 import ./effort { Days }
-import ./samples { Sketch, SmallEffort, day, ids, items_from, monday, shop }
+import ./samples { Sketch, SmallEffort, day, ids, items_from, monday, shop, with_history }
 
 with Fs, Disk = FakeDisk.new()
 
@@ -41,17 +41,48 @@ test "a negative estimate or an unknown field is refused" {
   expect problem_with(`[], "owner": "Ann"`).contains("isn't known")
 }
 
+// Each record is a day and its build days.
+fn problem_with_records(estimate: Str, records: [(Str, Str)]) -> Text {
+  listed = records.map(((on, days)) => `{"day": "` + on + `", "days": {"building": ` + days + "}}")
+  problem_with(
+    `[{"id": 1, "title": "a", "estimate": {"building": `
+      + estimate
+      + `}, "records": [`
+      + listed.join(", ")
+      + "]}]"
+  )
+}
+
+test "a file whose records break a rule is refused" {
+  expect problem_with_records("3", [("2027-01-05", "2"), ("2027-01-04", "1.01")])
+    == "#1 can't have more build days worked than estimated."
+  expect problem_with_records("3", [("2027-01-05", "1"), ("2027-01-04", "1"), ("2027-01-05", "1")])
+    == "#1 has two records for 2027-01-05."
+  expect problem_with_records("3", [("2027-01-05", "0")])
+    == "#1 has a record of no days for 2027-01-05."
+  expect problem_with_records("3", [("2027-01-05", "-1")]).contains("can't be negative")
+
+  most = "92233720368547758.07"
+  expect problem_with_records(most, [("2027-01-04", most), ("2027-01-05", most)])
+    .contains("more build days")
+}
+
+test "a file's records may be in the future, and in any order" {
+  expect problem_with_records("3", [("9999-12-31", "2"), ("0000-01-01", "1")]) == "none"
+}
+
 test "what's saved reads back the same" (
   sketches: List<Sketch>,
   sizes: List<SmallEffort>,
   title: Text,
   finished: u8,
   last_id: u8,
+  history: List<(u8, SmallEffort)>,
 ) {
   var backlog = Backlog.new(Calendar.of(monday, sizes.map(size => size.below(30))), last_id)
   for at, item in items_from(sketches) {
     backlog.append(Item {
-      ..item,
+      ..with_history(item, history.first_items(at)),
       title,
       finished_on: if at < finished % 4 { day(at) } else { none },
     })
