@@ -17,7 +17,7 @@ pub type Board {
   claim @supply.periods == @backlog.calendar.periods and @supply.today == @today
   claim every at, period in @supply.periods {
     supply.is_free(@supply.free[at], period, @backlog.items)
-      and supply.is_spent(@supply.finished[at], period, @backlog.items)
+      and supply.is_spent(@supply.used[at], period, @backlog.items)
   }
   claim @plan.placements.map(each => each.item)
     == @backlog.items.filter(item => item.finished_on is none)
@@ -28,7 +28,7 @@ pub type Board {
     plan.is_right_slot(each.item, each.slot, @plan.placements[..rank], @supply)
   }
   claim plan.is_room_left(@plan.room, @plan.placements, @supply)
-  // No work is planned for days that a period doesn't have, or that finished work has used up.
+  // No work is planned for days that a period doesn't have, or that are used up.
   claim every at, period in @backlog.calendar.periods {
     every specialty: Specialty {
       plan.load(@plan.placements, at, specialty) <= max(
@@ -52,7 +52,7 @@ pub type Board {
 pub fn Board.new(take backlog: Backlog, today: Date) -> Board {
   claim result.backlog == old backlog and result.today == today
 
-  days = Supply.new(backlog.calendar.periods, backlog.items, today)
+  days = Supply.new(backlog.calendar, backlog.items, today)
   poured = plan.pour(ranking.unfinished(backlog.items), days)
   Board { backlog, today, supply: days, plan: poured }
 }
@@ -66,12 +66,12 @@ pub fn Board.taken(self, at: Size, specialty: Specialty) -> Total {
   require at < @backlog.calendar.periods.size
   spec period = @backlog.calendar.periods[at]
 
-  // They're those of the items that are planned for it or were finished in it.
+  // They're those that are planned for it, or were worked or finished in it.
   claim result
     == plan.load(@plan.placements, at, specialty) + supply.spent(@backlog.items, period, specialty)
 
   planned = @supply.free[at].days(specialty) - @plan.room[at].days(specialty)
-  @supply.finished[at].total(specialty) + planned.units
+  @supply.used[at].total(specialty) + planned.units
 }
 
 pub fn Board.is_overrun(self, at: Size, specialty: Specialty) -> Bool {

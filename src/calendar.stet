@@ -31,12 +31,24 @@ pub type Calendar { pub readonly start: Date, pub readonly periods: List<Period>
   }
 
 // No day is in two periods, and none between the first period and the last is left out. So work
-// that's finished on any of those days is charged exactly once.
+// that's done on any of those days is charged exactly once.
 pub proof fn each_day_is_in_one_period(calendar: Calendar, day: Date) {
   claim every at, period in calendar.periods {
     (period.first_day <= day <= period.last_day)
       == (calendar.start <= day and days_between(calendar.start, day) / 14 == at)
   }
+}
+
+// The position of the period that holds this day, if any does.
+pub fn Calendar.period_of(self, day: Date) -> Size? {
+  claim if result is some(at) { at < @periods.size }
+  claim every at, period in @periods {
+    (result == at) == (period.first_day <= day <= period.last_day)
+  }
+
+  if day < @start { return none }
+  at = days_between(@start, day) / period_length
+  if at < @periods.size { at } else { none }
 }
 
 pub data OutOfRange {}

@@ -40,12 +40,14 @@ pub spec fn has_valid_records(item: Item) -> Bool {
     }
 }
 
-// The estimate less the records. That's what the plan pours, and what finishing the item charges.
+// The estimate less the records, in hundredths of a day. In a backlog, they never exceed it.
+pub spec fn remaining(item: Item, specialty: Specialty) -> Int {
+  max(item.estimate.days(specialty).units - worked(item.records, specialty), 0)
+}
+
+// What the plan pours, and what finishing the item charges.
 pub fn Item.days_left(self) -> Effort {
-  claim every specialty: Specialty {
-    result.days(specialty).units
-      == max(@estimate.days(specialty).units - worked(@records, specialty), 0)
-  }
+  claim every specialty: Specialty { result.days(specialty).units == remaining(self, specialty) }
 
   var left = @estimate
   for record in @records { left = left.less(record.days) }

@@ -106,14 +106,21 @@ fn crowded(edit rng: random.Rng) -> Backlog {
   for at in 0..10 {
     needs = backlog.items.filter(_ => rng.below(if at < 7 { 20 } else { 3 }) == 0)
     is_finished = rng.below(8) == 0 and needs.all(need => need.finished_on is not none)
-    backlog.append(Item {
+    var item = Item {
       id: Id(at + 1),
       title: "",
       estimate: effort(Days(rng.below(5)), Days(rng.below(9)), Days(rng.below(3))),
       needs: needs.map(need => need.id),
       not_before: if rng.below(12) == 0 { day(rng.below(50)) } else { none },
       finished_on: if is_finished { monday } else { none },
-    })
+    }
+
+    if rng.below(4) == 0 {
+      item.record(day(-rng.below(20)), effort(0, 3, 0))
+      item.estimate.building += 3
+    }
+
+    backlog.append(item)
   }
 
   backlog

@@ -1,8 +1,8 @@
-// Pours ranked items into periods.
+// Pours the days that are left of ranked items into periods.
 import time { Date }
 import ./calendar { Period }
 import ./effort { Effort, Specialty }
-import ./item { Id, Item }
+import ./item { Id, Item, remaining }
 import ./ranking { is_well_ranked }
 import ./supply { Supply }
 
@@ -35,11 +35,7 @@ pub spec fn are_ranks(ranks: [Size], placements: [Placement], test: fn(Placement
 // The work that these placements give a period, in hundredths of a day.
 pub spec fn load(placements: [Placement], period: Int, specialty: Specialty) -> Int {
   placements.sum(each => {
-    if each.slot is :period(at) and at == period {
-      each.item.estimate.days(specialty).units
-    } else {
-      0
-    }
+    if each.slot is :period(at) and at == period { remaining(each.item, specialty) } else { 0 }
   })
 }
 
@@ -52,7 +48,7 @@ pub spec fn could_go(item: Item, at: Int, above: [Placement], supply: Supply) ->
       if item.needs.has(other.item.id) { other.slot is :period(before) and before <= at }
     })
     and every specialty: Specialty {
-      load(above, at, specialty) + item.estimate.days(specialty).units
+      load(above, at, specialty) + remaining(item, specialty)
         <= supply.free[at].days(specialty).units
     }
 }
@@ -60,7 +56,7 @@ pub spec fn could_go(item: Item, at: Int, above: [Placement], supply: Supply) ->
 pub spec fn fits_nowhere(item: Item, supply: Supply) -> Bool {
   (any period in supply.periods { period.last_day >= supply.today })
     and every period in supply.periods {
-      period.last_day < supply.today or not item.estimate.fits_in(period.days)
+      period.last_day < supply.today or not item.days_left().fits_in(period.days)
     }
 }
 
@@ -138,7 +134,7 @@ pub fn pour(items: [Item], supply: Supply) -> Plan {
 
     slot = choose_slot(item, supply, room, slots)
     prove is_right_slot(item, slot, placements, supply)
-    if slot is :period(at) { room[at] = room[at].less(item.estimate) }
+    if slot is :period(at) { room[at] = room[at].less(item.days_left()) }
     slots[item.id] = slot
     placements.push(Placement { item, slot })
   }
@@ -172,6 +168,7 @@ fn choose_slot(item: Item, supply: Supply, room: [Effort], slots: Map<Id, Slot>)
 
   if is_too_large(item, supply) { return :too_large }
 
+  left = item.days_left()
   var earliest = 0
   for seen, need in item.needs {
     invariant every id in item.needs[..seen] {
@@ -188,10 +185,10 @@ fn choose_slot(item: Item, supply: Supply, room: [Effort], slots: Map<Id, Slot>)
 
   for at in earliest..supply.periods.size {
     invariant every p in earliest..at {
-      not (item.estimate.fits_in(room[p]) and is_open(supply.periods[p], item, supply.today))
+      not (left.fits_in(room[p]) and is_open(supply.periods[p], item, supply.today))
     }
 
-    if item.estimate.fits_in(room[at]) and is_open(supply.periods[at], item, supply.today) {
+    if left.fits_in(room[at]) and is_open(supply.periods[at], item, supply.today) {
       return :period(at)
     }
   }
@@ -203,9 +200,10 @@ fn choose_slot(item: Item, supply: Supply, room: [Effort], slots: Map<Id, Slot>)
 fn is_too_large(item: Item, supply: Supply) -> Bool {
   claim result == fits_nowhere(item, supply)
 
+  left = item.days_left()
   supply.periods.any(period => period.last_day >= supply.today)
     and not supply.periods.any(
-      period => period.last_day >= supply.today and item.estimate.fits_in(period.days)
+      period => period.last_day >= supply.today and left.fits_in(period.days)
     )
 }
 

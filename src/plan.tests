@@ -1,5 +1,5 @@
 import ./calendar { Calendar }
-import ./samples { Sketch, SmallEffort, day, effort, items_from, monday }
+import ./samples { Sketch, SmallEffort, day, effort, items_from, model_left, monday }
 
 const five_each = Effort { design: 5, building: 5, testing: 5 }
 
@@ -8,8 +8,7 @@ fn work(number: Int, estimate: Effort, needs: [Int] = []) -> Item {
 }
 
 fn slots(items: [Item], days: [Effort], today: Date = monday) -> List<Slot> {
-  pour(items, Supply.new(Calendar.of(monday, days).periods, [], today)).placements
-    .map(each => each.slot)
+  pour(items, Supply.new(Calendar.of(monday, days), [], today)).placements.map(each => each.slot)
 }
 
 test "one full specialty is enough to push an item to the next period" {
@@ -70,16 +69,16 @@ fn model_slots(items: [Item], days: [Effort], today: Int) -> List<Slot> {
   coming = List.filled_by(days.size, at => at).filter(at => today < 14 * (at + 1))
   for item in items {
     fits = coming.filter(at => {
-      Specialty.all.all(s => item.estimate.days(s) <= days[at].days(s))
+      Specialty.all.all(s => model_left(item, s) <= days[at].days(s))
     })
 
     usable = fits.filter(at => {
       (item.not_before else monday) < day(14 * (at + 1))
         and item.needs.all(need => found[Int(need) - 1] is :period(p) and p <= at)
         and Specialty.all.all(s => {
-          var total = item.estimate.days(s)
+          var total = model_left(item, s)
           for rank, slot in found {
-            if slot == :period(at) { total += items[rank].estimate.days(s) }
+            if slot == :period(at) { total += model_left(items[rank], s) }
           }
 
           total <= days[at].days(s)

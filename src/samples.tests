@@ -2,7 +2,7 @@
 import time { Date }
 import ./backlog { Backlog }
 import ./calendar { Calendar }
-import ./effort { Days, Effort }
+import ./effort { Days, Effort, Specialty }
 import ./item { Id, Item, Promise }
 
 // The first period of each sample starts on this Monday.
@@ -21,7 +21,13 @@ pub fn SmallEffort.below(self, limit: u8) -> Effort {
   effort(Days(@design % limit), Days(@building % limit), Days(@testing % limit))
 }
 
-pub data Sketch { estimate: SmallEffort, needs: List<u8>, not_before: u8?, promised_by: u8? }
+pub data Sketch {
+  estimate: SmallEffort,
+  needs: List<u8>,
+  not_before: u8?,
+  promised_by: u8?,
+  worked: (u8, SmallEffort)?,
+}
 
 // Gives an item these records, from a week before the first period on, and adds their days to its
 // estimate.
@@ -36,6 +42,11 @@ pub fn with_history(take item: Item, history: [(u8, SmallEffort)]) -> Item {
   item
 }
 
+// An item's days left, from the spec's words.
+pub fn model_left(item: Item, specialty: Specialty) -> Days {
+  item.estimate.days(specialty) - item.records.sum(each => each.days.days(specialty))
+}
+
 pub fn record(edit backlog: Backlog, id: Id, on: Date, days: Effort) {
   var item = copy backlog.items[backlog.find(id)]
   item.record(on, days)
@@ -45,14 +56,16 @@ pub fn record(edit backlog: Backlog, id: Id, on: Date, days: Effort) {
 pub fn items_from(sketches: [Sketch]) -> List<Item> {
   var items = List<Item>()
   for at, sketch in sketches {
-    items.push(Item {
+    item = Item {
       id: Id(at + 1),
       title: "Item {at + 1}",
       estimate: sketch.estimate.below(4),
       needs: needs_from(sketch.needs, at).map(n => Id(n)),
       not_before: sketch.not_before.map(offset => day(offset % 50)),
       promise: sketch.promised_by.map(offset => Promise { by: day(offset % 60), to: "Acme" }),
-    })
+    }
+
+    items.push(if sketch.worked is some(once) { with_history(item, [once]) } else { item })
   }
 
   items

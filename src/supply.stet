@@ -1,10 +1,10 @@
 // The days that unfinished work can be poured into.
 import time { Date }
-import ./calendar { Period }
+import ./calendar { Calendar, Period }
 import ./effort { Amount, Days, Effort, Specialty, Total }
-import ./item { Item }
+import ./item { Item, Record, remaining }
 
-// The work that was finished during a period.
+// The work that was recorded or finished during a period.
 pub data Spent { design: Total, building: Total, testing: Total }
 
 pub fn Spent.total(self, specialty: Specialty) -> Total {
@@ -17,23 +17,35 @@ pub fn Spent.total(self, specialty: Specialty) -> Total {
 
 pub type Supply {
   pub readonly periods: List<Period>,
-  // Each period's days, less those of the items that were finished in it. Without that, finishing
-  // an item would hand its days out a second time.
+  // Each period's days, less those that are used. Without that, recording days or finishing an item
+  // would hand them out a second time.
   pub readonly free: List<Effort>,
-  pub readonly finished: List<Spent>,
+  pub readonly used: List<Spent>,
   pub readonly today: Date,
 }
-  claim @free.size == @periods.size and @finished.size == @periods.size
+  claim @free.size == @periods.size and @used.size == @periods.size
   claim every at, period in @periods { @free[at].fits_in(period.days) }
 
-// The work that was finished during a period, in hundredths of a day.
+// The work that was done during a period, in hundredths of a day.
 pub spec fn spent(items: [Item], period: Period, specialty: Specialty) -> Int {
-  items.sum(item => {
-    if item.finished_on is some(day) and period.first_day <= day <= period.last_day {
-      item.estimate.days(specialty).units
+  items.sum(item => charged(item, period.first_day, period.last_day, specialty))
+}
+
+// An item's records for these days, and its days left if it was finished on one of them.
+pub spec fn charged(item: Item, first: Date, last: Date, specialty: Specialty) -> Int {
+  recorded(item.records, first, last, specialty)
+    + if item.finished_on is some(day) and first <= day <= last {
+      remaining(item, specialty)
     } else {
       0
     }
+}
+
+pub spec fn recorded(records: [Record], first: Date, last: Date, specialty: Specialty) -> Int {
+  records.sum(record => if first <= record.day <= last {
+    record.days.days(specialty).units
+  } else {
+    0
   })
 }
 
@@ -44,33 +56,39 @@ pub spec fn is_free(free: Effort, period: Period, items: [Item]) -> Bool {
   }
 }
 
-pub spec fn is_spent(finished: Spent, period: Period, items: [Item]) -> Bool {
-  every specialty: Specialty { finished.total(specialty) == spent(items, period, specialty) }
+pub spec fn is_spent(used: Spent, period: Period, items: [Item]) -> Bool {
+  every specialty: Specialty { used.total(specialty) == spent(items, period, specialty) }
 }
 
-pub fn Supply.new(periods: [Period], items: [Item], today: Date) -> Supply {
-  claim result.periods == periods and result.today == today
-  claim every at, period in periods { is_free(result.free[at], period, items) }
-  claim every at, period in periods { is_spent(result.finished[at], period, items) }
+pub fn Supply.new(calendar: Calendar, items: [Item], today: Date) -> Supply {
+  claim result.periods == calendar.periods and result.today == today
+  claim every at, period in calendar.periods { is_free(result.free[at], period, items) }
+  claim every at, period in calendar.periods { is_spent(result.used[at], period, items) }
 
-  finished = periods.map(period => finished_work(period, items))
-  free = List.filled_by(periods.size, at => free_days(periods[at].days, finished[at]))
-  Supply { periods, free, finished, today }
+  periods = calendar.periods
+  used = work_done(calendar, items)
+  free = List.filled_by(periods.size, at => free_days(periods[at].days, used[at]))
+  Supply { periods, free, used, today }
 }
 
-fn finished_work(period: Period, items: [Item]) -> Spent {
-  claim is_spent(result, period, items)
+fn work_done(calendar: Calendar, items: [Item]) -> List<Spent> {
+  claim result.size == calendar.periods.size
+  claim every at, period in calendar.periods { is_spent(result[at], period, items) }
 
-  var work = Spent { design: 0, building: 0, testing: 0 }
+  var used = List.filled(calendar.periods.size, Spent { design: 0, building: 0, testing: 0 })
   for item in items {
-    if item.finished_on is some(day) and period.first_day <= day <= period.last_day {
-      work.design += item.estimate.design.units
-      work.building += item.estimate.building.units
-      work.testing += item.estimate.testing.units
-    }
+    for record in item.records { charge(edit used, calendar, record.day, record.days) }
+    if item.finished_on is some(day) { charge(edit used, calendar, day, item.days_left()) }
   }
 
-  work
+  used
+}
+
+fn charge(edit used: List<Spent>, calendar: Calendar, day: Date, days: Effort) {
+  edit work = used[calendar.period_of(day) else return]
+  work.design += days.design.units
+  work.building += days.building.units
+  work.testing += days.testing.units
 }
 
 fn free_days(days: Effort, work: Spent) -> Effort {

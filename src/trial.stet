@@ -11,7 +11,7 @@ import ./supply { Supply }
 
 // What's known of an item before any lift. The period after the last stands for none.
 data Entry {
-  estimate: Effort,
+  left: Effort,
   // The first period that today's date and its own "not before" allow.
   first_open: Size,
   // The ranks of its prerequisites.
@@ -95,15 +95,14 @@ pub fn Trial.new(items: [Item], supply: Supply) -> Trial {
         and entry.is_lifted == lifted.has(items[r].id)
     }
 
+    left = item.days_left()
     next = Entry {
-      estimate: item.estimate,
+      left,
       first_open: first_open(item, supply),
       needs: ranks_of_needs(item, ranks),
       period: position(placements[rank].slot, supply),
       is_lifted: lifted.has(item.id),
-      smaller: entries.find_last_where(
-        other => other.is_lifted and other.estimate.fits_in(item.estimate)
-      ),
+      smaller: entries.find_last_where(other => other.is_lifted and other.left.fits_in(left)),
     }
 
     prove describes(next, item, items[..rank], supply)
@@ -186,12 +185,12 @@ pub fn Trial.period_at(self, to: Size) -> Size? {
 
     prove plan.is_earliest(item, slot, done, @supply)
     prove position(slot, @supply) == at and (slot is :period(_)) == (at < room.size)
-    prove entry.estimate == item.estimate
+    prove entry.left == item.days_left()
     proof plan_grows(done, Placement { item, slot }, room, @supply)
     spec done = done + [Placement { item, slot }]
 
     spec before = room
-    if at < room.size { room[at] = room[at].less(entry.estimate) }
+    if at < room.size { room[at] = room[at].less(entry.left) }
     proof room_only_shrinks(firsts, periods, first, at, before, room, @items)
     firsts.push(first)
     periods.push(at)
@@ -210,11 +209,11 @@ fn Entry.search(self, firsts: [Size], periods: [Size], room: [Effort]) -> (Size,
   proved require if @smaller is some(rank) {
     rank < firsts.size
       and rank < periods.size
-      and has_no_room(room, firsts[rank], periods[rank], @estimate)
+      and has_no_room(room, firsts[rank], periods[rank], @left)
   }
 
   claim is_first_fit(self, periods, room, result.1)
-  claim has_no_room(room, result.0, result.1, @estimate)
+  claim has_no_room(room, result.0, result.1, @left)
 
   var first = @first_open
   for seen, need in @needs {
@@ -232,7 +231,7 @@ fn Entry.search(self, firsts: [Size], periods: [Size], room: [Effort]) -> (Size,
   }
 
   for at in start..room.size {
-    if @estimate.fits_in(room[at]) { return (first, at) }
+    if @left.fits_in(room[at]) { return (first, at) }
   }
 
   (first, room.size)

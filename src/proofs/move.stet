@@ -90,13 +90,12 @@ proof fn same_supply(base: Board, board: Board) {
   claim board.supply == base.supply
 
   prove every at in 0..base.supply.periods.size {
-    board.supply.free[at] == base.supply.free[at]
-      and board.supply.finished[at] == base.supply.finished[at]
+    board.supply.free[at] == base.supply.free[at] and board.supply.used[at] == base.supply.used[at]
   } by {
     spec (a, b) = (board.supply, base.supply)
     prove every specialty: Specialty {
       a.free[at].days(specialty) == b.free[at].days(specialty)
-        and a.finished[at].total(specialty) == b.finished[at].total(specialty)
+        and a.used[at].total(specialty) == b.used[at].total(specialty)
     }
   }
 }

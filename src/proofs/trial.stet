@@ -11,9 +11,9 @@ spec fn is_first_open(first: Int, item: Item, supply: Supply) -> Bool {
 }
 
 spec fn describes(entry: Entry, item: Item, above: [Item], supply: Supply) -> Bool {
-  entry.estimate == item.estimate
+  entry.left == item.days_left()
     and (if entry.smaller is some(rank) {
-      rank < above.size and above[rank].estimate.fits_in(item.estimate)
+      rank < above.size and above[rank].days_left().fits_in(item.days_left())
     })
     and is_first_open(entry.first_open, item, supply)
     and (every need in entry.needs { need < above.size and item.needs.has(above[need].id) })
@@ -35,7 +35,7 @@ spec fn are_periods_of(periods: [Size], done: [Placement], items: [Item], supply
 
 spec fn fits_at(entry: Entry, periods: [Size], room: [Effort], at: Int) -> Bool {
   entry.first_open <= at < room.size
-    and entry.estimate.fits_in(room[at])
+    and entry.left.fits_in(room[at])
     and every need in entry.needs { need < periods.size and periods[need] <= at }
 }
 
@@ -44,15 +44,15 @@ spec fn is_first_fit(entry: Entry, periods: [Size], room: [Effort], at: Int) -> 
     and every earlier in 0..at { not fits_at(entry, periods, room, earlier) }
 }
 
-spec fn has_no_room(room: [Effort], from: Int, to: Int, estimate: Effort) -> Bool {
+spec fn has_no_room(room: [Effort], from: Int, to: Int, work: Effort) -> Bool {
   every at, days in room {
-    if from <= at < to { not estimate.fits_in(days) }
+    if from <= at < to { not work.fits_in(days) }
   }
 }
 
 spec fn found_no_room(firsts: [Size], periods: [Size], room: [Effort], items: [Item]) -> Bool {
   firsts.size == periods.size and periods.size <= items.size and every rank, first in firsts {
-    has_no_room(room, first, periods[rank], items[rank].estimate)
+    has_no_room(room, first, periods[rank], items[rank].days_left())
   }
 }
 
@@ -66,7 +66,7 @@ proof fn room_only_shrinks(
   items: [Item],
 ) {
   require found_no_room(firsts, periods, before, items) and periods.size < items.size
-  require has_no_room(before, first, at, items[periods.size].estimate)
+  require has_no_room(before, first, at, items[periods.size].days_left())
   require after.size == before.size and every p, days in after { days.fits_in(before[p]) }
   claim found_no_room(firsts + [first], periods + [at], after, items)
 }
@@ -105,7 +105,7 @@ proof fn plan_grows(done: [Placement], next: Placement, room: [Effort], supply: 
   claim is_plan(done + [next], supply)
   claim if next.slot is :period(at) {
     plan.is_room_left(
-      room.with_item_at(at, room[at].less(next.item.estimate)),
+      room.with_item_at(at, room[at].less(next.item.days_left())),
       done + [next],
       supply,
     )
