@@ -18,9 +18,10 @@ pub fn text(board: Board) -> Text {
       :heading(heading) => lines += ["", heading.title]
       :ranked(rank) => {
         each = board.plan.placements[rank]
-        days = Specialty.all.map(specialty => format_days(each.item.estimate.days(specialty)))
+        days = Specialty.all.map(specialty => format_days(each.item.days_left().days(specialty)))
         lines.push("  {rank + 1}. {name(each.item)} ({days.join(", ")})")
         if each.slot is not :period(_) { lines.push("     {words.explain_slot(board, each)}") }
+        if words.worked_so_far(each.item) is some(line) { lines.push("     {line}") }
       }
       :finished(_) => panic("the plan has no finished items")
     }

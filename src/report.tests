@@ -1,5 +1,5 @@
 import ./item { Promise }
-import ./samples { day, monday, shop, shop_with_promises }
+import ./samples { day, monday, record, shop, shop_with_promises }
 
 test "the report has the plan, what's left out and what slipped" {
   expect text(Board.new(shop_with_promises(), day(14))) == """
@@ -55,4 +55,17 @@ test "finished work is added up exactly, however large its estimates" {
   }
 
   expect text(Board.new(backlog, monday)).contains("Build 270000000000000000.03/10,")
+}
+
+test "the report has an item's days left, and those worked so far" {
+  var backlog = shop()
+  record(edit backlog, 1, day(-1), samples.effort(2, 1, 0))
+  record(edit backlog, 1, monday, samples.effort(0, 0.5, 0))
+  expect text(Board.new(backlog, monday)).contains("""
+    P1  4 Jan – 17 Jan 2027  (Design 1/4, Build 9/10, Test 4/5)
+      1. #1 Checkout (0, 3.5, 2)
+         Worked so far: 2 design, 1.5 build, 0 test.
+      2. #2 Gift cards (1, 5, 2)
+
+    """)
 }

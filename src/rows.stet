@@ -94,7 +94,7 @@ fn ranked_item(app: App, rank: Size, widths: Widths) {
   each = board.plan.placements[rank]
   ui.row(gap: 1, () => {
     ui.label("{rank + 1}", style: muted, align: :right, width: :fixed(widths.rank))
-    item_cells(each.item, widths)
+    item_cells(each.item, each.item.days_left(), widths)
     ui.row(width: :fixed(status_width), () => {
       ui.label(
         " {words.slot_change(app.impact.value, each)}",
@@ -117,7 +117,7 @@ fn finished_item(item: Item, widths: Widths) {
   day = item.finished_on else panic("the row is a finished item's")
   ui.row(gap: 1, () => {
     ui.label("✓", style: good, align: :right, width: :fixed(widths.rank))
-    item_cells(item, widths)
+    item_cells(item, item.estimate, widths)
     ui.row(width: :fixed(status_width), () => {
       ui.label(" {words.date(day)}", width: :fill)
       if promises.days_finished_late(item) is not none { ui.label("LATE", style: alarm) }
@@ -141,11 +141,11 @@ fn promise_style(board: Board, each: Placement) -> Style {
   if promises.has_slipped(board, each) { alarm } else { good }
 }
 
-fn item_cells(item: Item, widths: Widths) {
+fn item_cells(item: Item, work: Effort, widths: Widths) {
   ui.label("#{item.id}", style: muted, width: :fixed(widths.id))
   ui.label(item.title, width: :fill)
   day_cells(widths, (specialty, width) => {
-    days = item.estimate.days(specialty)
+    days = work.days(specialty)
     ui.label(if days == 0 { "·" } else { format_days(days) }, align: :right, width: width)
   })
 }

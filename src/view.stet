@@ -24,7 +24,7 @@ pub fn show(edit app: App) {
   app.selected = rows.show(app)
   if next_step(app) is some(hint) { ui.text(hint, style: rows.caution) }
   ui.separator()
-  ui.column(height: :fixed(3), () => {
+  ui.column(height: :fixed(details_height(app.board.value)), () => {
     if app.notice.is_empty() { details(app) } else { ui.text(app.notice, style: rows.alarm) }
   })
 
@@ -125,6 +125,12 @@ fn next_step(app: App) -> Str? {
   }
 }
 
+// Days worked take another line. It's kept for every row, so that the list doesn't change its size
+// as the selection moves.
+fn details_height(board: Board) -> Size {
+  if board.plan.placements.all(each => each.item.records.is_empty()) { 3 } else { 4 }
+}
+
 // A few lines about the selected row.
 fn details(app: App) {
   board = app.board.value
@@ -134,14 +140,17 @@ fn details(app: App) {
       ui.label(item_summary(each.item))
       ui.label(words.explain_slot(board, each), style: rows.slot_style(each.slot))
       rows.promise_line(board, each)
+      if words.worked_so_far(each.item) is some(line) { ui.label(line) }
     }
     :finished(at) => {
-      ui.label(item_summary(board.backlog.items[at]))
+      item = board.backlog.items[at]
+      days = if item.records.is_empty() { "days" } else { "days left" }
+      ui.label(item_summary(item))
       ui.label(
-        "Its days count against the period it was finished in. Press x to reopen it.",
+        "Its {days} count against the period it was finished in. Press x to reopen it.",
         style: muted,
       )
-      rows.finished_promise_line(board.backlog.items[at])
+      rows.finished_promise_line(item)
     }
     :period(at) => {
       ui.label(words.period_title(board, at))

@@ -7,7 +7,7 @@ import ./impact
 import ./item { Id }
 import ./plan
 import ./report
-import ./samples { backlog_needing, day, ids, monday, shop, shop_with_promises, tight }
+import ./samples { backlog_needing, day, ids, monday, record, shop, shop_with_promises, tight }
 import ./store
 
 with Fs, Disk = FakeDisk.new()
@@ -665,6 +665,26 @@ test "the headings line up with their columns" {
     screen.session.render((edit provider) => with ui.View = edit provider { show(edit screen.app) })
   lines = frame.text().lines().map(line => Text(line))
   expect lines[1].find_bytes("Period") == lines[3].find_bytes("P1")
+}
+
+test "a row shows the days left, and the edit form and the Finished tab the whole estimate" {
+  var backlog = shop_with_promises()
+  record(edit backlog, 2, monday, samples.effort(1, 1.5, 0))
+  var screen = open(backlog)
+  text = screen.press(down + down)
+  expect text.contains("2 #2 Gift cards · 3.5 2 P1 promised") and text.contains("""
+    #2 Gift cards
+    In P1, ready by 15 Jan 2027.
+    Promised to Acme by 17 Jan 2027.
+    Worked so far: 1 design, 1.5 build, 0 test.
+    """)
+  expect screen.press("\r").contains("Build days 5")
+
+  finished = screen.press(escape + "x5")
+  expect finished.contains("✓ #2 Gift cards 1 5 2")
+  expect finished.contains(
+    "Its days left count against the period it was finished in. Press x to reopen it."
+  )
 }
 
 // Single keys, and a few whole edits, since random keys would rarely fill in a form.

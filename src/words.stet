@@ -2,7 +2,7 @@
 import time { Date }
 import zone
 import ./board { Board }
-import ./effort { Specialty, format_days, format_total }
+import ./effort { Effort, Specialty, format_days, format_total }
 import ./impact { Impact }
 import ./item { Id, Item, Promise }
 import ./plan { Placement, Slot }
@@ -58,6 +58,17 @@ pub fn explain_slot(board: Board, each: Placement) -> Text {
     :waiting(need) => "Waiting for #{need}, which isn't in any period."
     :no_room => "No period that it's allowed in has room."
   }
+}
+
+// Such as "2 design, 6 build, 0 test".
+pub fn days_by_specialty(work: Effort) -> Text {
+  Specialty.all.map(each => "{format_days(work.days(each))} {each.word}").join(", ")
+}
+
+// None if the item has no records.
+pub fn worked_so_far(item: Item) -> Text? {
+  if item.records.is_empty() { return none }
+  "Worked so far: {days_by_specialty(item.estimate.less(item.days_left()))}."
 }
 
 // Such as "to Northwind by 17 Jan 2027".
