@@ -70,6 +70,10 @@ pub fn App.item_in(self, row: Row) -> read Item? {
 
 pub fn App.selected_item(self) -> read Item? { @item_in(try @selected_row()) }
 
+fn App.selected_unfinished(self) -> read Item? {
+  if @selected_row() is some(:ranked(_)) { @selected_item() } else { none }
+}
+
 pub fn App.selected_id(self) -> Id? { @selected_item()?.id }
 
 fn App.selected_period(self) -> Size? {
@@ -164,6 +168,12 @@ pub fn App.edit_selected(edit self) {
   row = @selected_row() else return
   if row is :period(at) { @mode = :editing(Form.for_period(at, @board.period(at))) }
   if @item_in(row) is some(item) { @mode = :editing(Form.for_item(item)) }
+}
+
+pub fn App.record_days(edit self) {
+  item =
+    @selected_unfinished() else return @show_problem("Select an unfinished item to record days on.")
+  @mode = :editing(Form.for_record(item, @board.today))
 }
 
 // Applies the open form and closes it. If that's refused, the form stays open and says why, and

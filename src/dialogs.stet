@@ -3,7 +3,9 @@ import extra/term_ui as ui
 import extra/tui { Key, Style }
 import ./app { App }
 import ./form { Form }
+import ./item { Record }
 import ./rows { alarm, muted }
+import ./words
 
 pub fn form(edit app: App) {
   :editing(shown) = app.mode else return
@@ -29,7 +31,23 @@ fn fields(edit open: Form) -> Bool {
   }
 
   ui.text(open.problem, style: alarm)
+  if open.subject is :record(_, records) { latest_records(records) }
   is_submitted
+}
+
+const listed_records = 5
+
+fn latest_records(records: [Record]) {
+  if records.is_empty() { return }
+
+  ui.label("A record replaces the one for its day, and all zeros removes it.", style: muted)
+  for record in records.sorted_by(each => each.day).last_items(listed_records).reversed() {
+    ui.label("  {words.date(record.day).pad_start(11)}  {words.days_by_specialty(record.days)}")
+  }
+
+  if records.size > listed_records {
+    ui.label("  and {records.size - listed_records} earlier", style: muted)
+  }
 }
 
 pub fn search(edit app: App) {
@@ -52,6 +70,7 @@ const keys: List<(Text, Text)> = [
   ("a", "Add an item"),
   ("n", "Add the next period"),
   ("Enter", "Edit the item and its promise, or the period's days"),
+  ("w", "Record the days worked on the item"),
   ("x", "Mark the item as finished, or reopen it"),
   ("d", "Delete the item, or the last period"),
   ("u r", "Undo, redo"),

@@ -4,7 +4,7 @@ import unicode
 import ./backlog { Backlog }
 import ./calendar { Calendar, Period }
 import ./effort { Amount, Days, Effort, format_days }
-import ./item { Id, Item, Promise }
+import ./item { Id, Item, Promise, Record }
 import ./words
 
 pub table Field | label: Str    | hint: Str {
@@ -17,13 +17,19 @@ pub table Field | label: Str    | hint: Str {
   promised_by   | "Promised by" | "a period or a date: P2 or 2027-01-31"
   promised_to   | "Promised to" | "a customer"
   finished_on   | "Finished on" | "blank reopens it"
+  worked_on     | "Worked on"   | "a period or a date: P1 or 2027-01-06"
   first_day     | "First day"   | "a date; changing it moves every period"
 }
 
 // `initial` is what the backlog has. Only an entry whose text differs from that is applied.
 pub data Entry { field: Field, initial: Text, text: Text }
 
-pub type Subject = new_item | item(Id) | new_period(Size, opened_on: Date, Effort) | period(Size)
+pub type Subject =
+  | new_item
+  | item(Id)
+  | record(Id, seen: List<Record>)
+  | new_period(Size, opened_on: Date, Effort)
+  | period(Size)
 
 pub data Form { subject: Subject, title: Text, entries: List<Entry>, problem: Text = "" }
 
@@ -61,6 +67,15 @@ pub fn Form.for_new_item() -> Form {
 
 pub fn Form.for_item(item: Item) -> Form {
   Form { subject: :item(item.id), title: "Item #{item.id}", entries: item_entries(item) }
+}
+
+// It opens with no days, so that today's aren't carried over to another day that's typed.
+pub fn Form.for_record(item: Item, today: Date) -> Form {
+  Form {
+    subject: :record(item.id, item.records),
+    title: "Days worked on #{item.id}",
+    entries: [date_entry(:worked_on, today)] + effort_entries(Effort {}),
+  }
 }
 
 fn period_entries(first_day: Date, days: Effort) -> List<Entry> {
@@ -106,7 +121,7 @@ pub fn Form.catch_up(edit self, backlog: Backlog) -> List<Entry> {
 // The entries that the form would open with now, or none if it no longer applies.
 fn Form.entries_in(self, backlog: Backlog) -> List<Entry>? {
   match @subject {
-    :new_item => none
+    :new_item | :record(_, _) => none
     :item(id) => item_entries(backlog.items[try backlog.position(id)])
     :new_period(at, opened_on, days) => {
       (next, first_day) = backlog.calendar.next_period(opened_on) catch _ { return none }
@@ -133,6 +148,7 @@ pub fn Form.apply(self, edit backlog: Backlog, today: Date) -> Applied {
       @fill_item(edit item, backlog.calendar, today)
       Applied { summary: "Edited #{id}", item: id, lifted: backlog.update(item) }
     }
+    :record(id, _) => @record(edit backlog, id, today)
     :new_period(at, opened_on, days) => {
       // Someone else may have changed the calendar since the form opened.
       (next, first_day) = backlog.calendar.next_period(opened_on) catch e {
@@ -153,6 +169,27 @@ pub fn Form.apply(self, edit backlog: Backlog, today: Date) -> Applied {
       Applied { summary: "Edited {words.period_name(at)}", period: at }
     }
   }
+}
+
+fn Form.record(self, edit backlog: Backlog, id: Id, today: Date) -> Applied {
+  var item = copy backlog.items[backlog.find(id)], days = Effort {}
+  if item.finished_on is not none { fail Invalid { message: "Someone else has finished #{id}." } }
+
+  day = @worked_on(backlog.calendar, today)
+  @fill_effort(edit days)
+  item.record(day, days)
+  action = if days == Effort {} { "Removed" } else { "Recorded" }
+  Applied {
+    summary: "{action} #{id}'s days for {words.date(day)}",
+    item: id,
+    lifted: backlog.update(item),
+  }
+}
+
+fn Form.worked_on(self, calendar: Calendar, today: Date) -> Date {
+  typed = @entries.first_where(each => each.field == :worked_on) else panic("it's a record's form")
+  read_past_date(:worked_on, unicode.trim(typed.text), calendar, today, "worked")
+    else fail Invalid { field: :worked_on, message: "A record needs a day." }
 }
 
 fn Form.set_period(self, edit calendar: Calendar, at: Size, old_first_day: Date, old_days: Effort) {
@@ -186,14 +223,8 @@ fn Form.fill_item(self, edit item: Item, calendar: Calendar, today: Date) {
   }
 
   if @changed(:finished_on) is some(text) {
-    item.finished_on = read_date(:finished_on, text, calendar, period => {
-      if period.first_day <= today { min(period.last_day, today) } else { period.last_day }
-    })
-
-    // Work that needs this item could otherwise be planned ahead of it.
-    if item.finished_on is some(day) and day > today {
-      fail Invalid { field: :finished_on, message: "The day it was finished can't be after today." }
-    }
+    // With a later date, work that needs this item could be planned ahead of it.
+    item.finished_on = read_past_date(:finished_on, text, calendar, today, "finished")
   }
 
   item.promise = @promise(item.promise, calendar)
@@ -250,4 +281,18 @@ fn read_date(field: Field, text: Str, calendar: Calendar, day_of: fn(Period) -> 
     else fail Invalid { field, message: "Give a period such as P2, or a date such as 2027-01-18." }
   day_of(calendar.periods.get(number - 1)
     else fail Invalid { field, message: "There's no P{number}." })
+}
+
+// Reads the day on which something was `done`. A period stands for its last day, or for today if
+// it's the present one.
+fn read_past_date(field: Field, text: Str, calendar: Calendar, today: Date, done: Str) -> Date? {
+  day = try read_date(field, text, calendar, period => {
+    if period.first_day <= today { min(period.last_day, today) } else { period.last_day }
+  })
+
+  if day > today {
+    fail Invalid { field, message: "The day it was {done} can't be after today." }
+  }
+
+  day
 }

@@ -42,6 +42,7 @@ fn browsing_keys(edit app: App) {
   if ui.is_pressed(:char(' ')) { app.start_move() }
   if ui.is_pressed(:char('s')) { app.make_sooner() }
   if ui.is_pressed(:char('a')) { app.add_item() }
+  if ui.is_pressed(:char('w')) { app.record_days() }
   if ui.is_pressed(:char('x')) { app.toggle_finished() }
   if ui.is_pressed(:char('n')) { app.add_period() }
   if ui.is_pressed(:enter) { app.edit_selected() }

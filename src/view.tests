@@ -7,7 +7,9 @@ import ./impact
 import ./item { Id }
 import ./plan
 import ./report
-import ./samples { backlog_needing, day, ids, monday, record, shop, shop_with_promises, tight }
+import ./samples {
+  backlog_needing, day, ids, model_left, monday, record, shop, shop_with_promises, tight,
+}
 import ./store
 
 with Fs, Disk = FakeDisk.new()
@@ -117,7 +119,7 @@ test "no kind of change is made, or lost from undo, while the disk is full or th
   if each(false, true) { Fs.free_bytes = 0 } else { Fs.files["backlog.json"] = copy "half".bytes }
 
   found = copy Fs.files["backlog.json"]
-  keys = each("x", "d", "u", "r", "n\r", "\r!\r", " " + down + "\r")
+  keys = each("x", "d", "u", "r", "n\r", "\r!\r", "w\t1\r", " " + down + "\r")
   expect screen.press(keys).contains("Not changed") and Fs.files["backlog.json"] == found
   expect screen.app.board.backlog == before.board.backlog
   expect screen.app.undo == before.undo and screen.app.redo == before.redo
@@ -687,6 +689,113 @@ test "a row shows the days left, and the edit form and the Finished tab the whol
   )
 }
 
+fn selecting(id: Int) -> Text { "/{clear}#{id}\r" }
+
+// `days` are the design, build and test days, with spaces between them.
+fn recording(id: Int, days: Str, on: Str? = none) -> Text {
+  retyped = on.map(text => clear + text) else ""
+  "{selecting(id)}w{retyped}\t{days.replace(" ", "\t")}\r"
+}
+
+fn Screen.planned_in(self, period: Int) -> List<Int> {
+  ids(
+    @app.board.plan.placements
+      .filter(each => each.slot == :period(period - 1))
+      .map(each => each.item)
+  )
+}
+
+fn Screen.ids_at(self, ranks: [Size]) -> List<Int> {
+  ids(ranks.map(rank => @app.board.plan.placements[rank].item))
+}
+
+test "days worked in a period that has ended aren't taken from the next, even by finishing" {
+  var screen = open_example(today: 15)
+  _ = screen.press(selecting(1) + "x" + selecting(3) + "x")
+  screen = reopen(day(14))
+  expect screen.planned_in(2) == [2, 4]
+  expect screen.press(selecting(10)).contains("No period that it's allowed in has room.")
+
+  text = screen.press(home + recording(2, "2 6 2", on: "P1"))
+  expect text.contains("#2 Saved payment cards · 1 2 P2") and text.contains("4/5 16/18 8/8 now")
+  expect text.contains("Worked so far: 2 design, 6 build, 2 test.")
+  expect text.contains("Recorded #2's days for 17 Jan 2027")
+  expect screen.planned_in(2) == [2, 4, 6] and screen.ids_at(screen.app.impact.sooner) == [6, 7, 10]
+  expect screen.press("x").contains("4/5 16/18 8/8 now")
+  expect screen.press("5").contains("#2 Saved payment cards 2 7 4")
+}
+
+test "a day's record is replaced, refused, saved and removed" {
+  var screen = open_example()
+  expect screen.press(recording(1, "2 5 0")).contains("4/5 17/18 8.5/9 now")
+  expect screen.press("").contains("#1 Faster checkout · 3 3 P1")
+  expect screen.press(recording(1, "2 3 0")).contains("#1 Faster checkout · 5 3 P1")
+
+  (before, too_many) = (saved(), "#1 can't have more build days worked than estimated.")
+  for (keys, refusal) in [
+    (recording(1, "0 5.5 0", on: "2027-01-05"), too_many),
+    (recording(1, "0 1 0", on: "2027-01-07"), "The day it was worked can't be after today."),
+    (recording(1, "0 1 0", on: "P2"), "The day it was worked can't be after today."),
+    (recording(1, "0 1 0", on: ""), "A record needs a day."),
+    ("\r\t\t{clear}2\r", too_many),
+  ] {
+    expect screen.press(keys).contains(refusal) and saved() == before
+    _ = screen.press(escape)
+  }
+
+  screen = reopen(day(2))
+  expect screen.press("").contains("#1 Faster checkout · 5 3 P1")
+  text = screen.press(recording(1, each("0 0 0", ""), on: each("2027-01-06", "p1")))
+  expect text.contains("#1 Faster checkout 2 8 3 P1") and not text.contains("Worked so far")
+  expect text.contains("Removed #1's days for 6 Jan 2027")
+}
+
+test "days worked out of turn push other work out, and can overrun a period" {
+  var screen = open_example()
+  before = saved()
+  text = screen.press(recording(6, "0 2 0") + home)
+  expect screen.planned_in(1) == [1, 2] and text.contains("4/5 17/18 7/9 now")
+  expect text.contains("Pushed out (2): #3 Fix rounding on invoices (P1→P2), #5 Gift cards (P2→P3)")
+  expect text.contains("#6 Order history (P3→P2)") and ids(saved().items) == ids(before.items)
+  expect screen.press("u").contains("Undone: Recorded #6") and saved() == before
+
+  expect screen.press(recording(11, "0 20 0") + home + down).contains("0/5 20/18 0/9 now")
+  expect screen.planned_in(1) == [] and screen.style_of("20/18") == rows.alarm
+  expect screen.ids_at(screen.app.impact.slipped) == [1, 4, 5]
+}
+
+test "an item is too large only while its days left are" {
+  var screen = open_example()
+  _ = screen.press("n\r")
+  before = outline(screen.app, "1").filter(line => line.starts_with("P"))
+  expect not screen.press(recording(11, "7 42 11", on: "2027-01-01")).contains("too large")
+  expect screen.planned_in(5) == [11]
+  expect outline(screen.app, "1").filter(line => line.starts_with("P"))
+    == before[..4] + [Text("P5 1 Mar – 14 Mar 2027 5/5 18/18 9/9")]
+  expect screen.press(selecting(12)).contains("#12 Push notifications 1 4 2 no room")
+}
+
+test "reopening an item keeps its records, and deleting it removes them" {
+  var screen = open_example()
+  _ = screen.press(recording(6, "0 2 0"))
+  before = saved()
+  expect screen.press("x5w").contains("Select an unfinished item")
+  expect screen.press("x").contains("Reopened #6") and saved() == before
+  expect screen.press("1" + selecting(6) + "d" + home).contains("4/5 17/18 8.5/9 now")
+}
+
+test "the form lists the latest records, newest first" {
+  var screen = open_example(today: 12)
+  for on in [5, 9, 3, 8, 4, 7, 6] {
+    _ = screen.press(recording(11, "0 {on} 0", on: "2027-01-0{on}"))
+  }
+
+  text = screen.press("w")
+  listed = text.lines().filter_map(line => line.cut_text("Jan 2027 0 design, ").1?.first_bytes(7))
+  expect listed == ["9 build", "8 build", "7 build", "6 build", "5 build"]
+  expect text.contains("Worked on 2027-01-12") and text.contains("and 2 earlier")
+}
+
 // Single keys, and a few whole edits, since random keys would rarely fill in a form.
 table Keys     | text: Str {
   up           | "\x1b[A"
@@ -708,6 +817,8 @@ table Keys     | text: Str {
   finished_tab | "5"
   find         | "/\x15e\r"
   add_item     | "aNew\t1\t2\t1\t2, 5\t\tP2\r"
+  work_today   | "w\t\t2\r"
+  work_in_p1   | "w\x15P1\t1\t1\r"
   add_period   | "n\r"
   need_export  | "\r\t\t\t\t\x155\r"
 }
@@ -765,6 +876,7 @@ test "for every kind of change, I'm told to try again just if the same key would
     ("", "r"),
     ("aNew", "\r"),
     ("n", "\r"),
+    ("w\t1", "\r"),
     ("\r!", "\r"),
     (up + "\r1", "\r"),
     (" " + down, "\r"),
@@ -820,14 +932,17 @@ fn ranks_where(board: Board, test: fn(plan.Placement) -> Bool) -> List<Size> {
   ranks
 }
 
-// This adds up the items' estimates itself, and counts days instead of using the calendar's dates.
+// This adds up the items' days itself, and counts days instead of using the calendar's dates.
 fn expected_cut_line(board: Board, at: Size) -> Text {
   (first, last) = (day(14 * at), day(14 * at + 13))
   work = board.plan.placements.filter(each => each.slot == :period(at)).map(each => each.item)
     + board.backlog.items.filter(item => item.finished_on is some(on) and first <= on <= last)
+  records =
+    board.backlog.items.flat_map(item => item.records).filter(each => first <= each.day <= last)
   usage = Specialty.all.map(specialty => {
     days = board.period(at).days.days(specialty)
-    taken = work.sum(item => item.estimate.days(specialty))
+    taken =
+      work.sum(item => model_left(item, specialty)) + records.sum(each => each.days.days(specialty))
     "{format_days(taken)}/{format_days(days)}"
   })
 
