@@ -386,7 +386,7 @@ fn App.reload(edit self, wanted: Backlog, advice: Str) -> Text {
   }
 
   if edit @mode is :editing(open) {
-    dropped = open.catch_up(@board.backlog)
+    dropped = open.catch_up(@board.backlog, @board.today)
     if not dropped.is_empty() {
       fields = dropped.map(each => "{each.field.label} (you had \"{each.text}\")")
       return "Someone else has changed {fields.join(", ")}. Check the form, and try again."

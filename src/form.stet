@@ -4,7 +4,7 @@ import unicode
 import ./backlog { Backlog }
 import ./calendar { Calendar, Period }
 import ./effort { Amount, Days, Effort, format_days }
-import ./item { Id, Item, Promise, Record }
+import ./item { Id, Item, Promise, Record, days_on }
 import ./words
 
 pub table Field | label: Str    | hint: Str {
@@ -21,7 +21,8 @@ pub table Field | label: Str    | hint: Str {
   first_day     | "First day"   | "a date; changing it moves every period"
 }
 
-// `initial` is what the backlog has. Only an entry whose text differs from that is applied.
+// `initial` is what the backlog has. Only an entry whose text differs from that is applied, except
+// in a record, which is replaced whole.
 pub data Entry { field: Field, initial: Text, text: Text }
 
 pub type Subject =
@@ -103,19 +104,34 @@ pub fn Form.for_period(at: Size, period: Period) -> Form {
 
 // Shows someone else's changes, after the backlog has been reloaded. Where a field was also typed
 // in here, theirs wins, and this returns the entry as it had been typed.
-pub fn Form.catch_up(edit self, backlog: Backlog) -> List<Entry> {
-  latest = @entries_in(backlog) else return []
+pub fn Form.catch_up(edit self, backlog: Backlog, today: Date) -> List<Entry> {
+  :record(id, seen) =
+    copy @subject else return @take_changes(copy @entries, @entries_in(backlog) else return [])
+
+  // What this form would overwrite is the record for the day that's typed in it.
+  records = backlog.items[backlog.position(id) else return []].records
+  @subject = :record(id, records)
+  day = @worked_on(backlog.calendar, today) catch _ { return [] }
+  @take_changes(effort_entries(days_on(seen, day)), effort_entries(days_on(records, day)))
+}
+
+// Takes each field that differs between what the backlog had and what it has now.
+fn Form.take_changes(edit self, earlier: [Entry], latest: [Entry]) -> List<Entry> {
   var dropped = List<Entry>()
   for edit each in @entries {
-    // An item that has been reopened has no "Finished on".
-    theirs = latest.first_where(other => other.field == each.field)?.text else ""
-    if theirs == each.initial { continue }
+    (was, theirs) = (initial_text(earlier, each.field), initial_text(latest, each.field))
+    if theirs == was { continue }
 
-    if each.text != each.initial and each.text != theirs { dropped.push(each) }
+    if each.text != was and each.text != theirs { dropped.push(each) }
     each = entry(each.field, theirs)
   }
 
   dropped
+}
+
+// An item that has been reopened has no "Finished on".
+fn initial_text(entries: [Entry], field: Field) -> Str {
+  entries.first_where(each => each.field == field)?.initial else ""
 }
 
 // The entries that the form would open with now, or none if it no longer applies.
@@ -172,11 +188,16 @@ pub fn Form.apply(self, edit backlog: Backlog, today: Date) -> Applied {
 }
 
 fn Form.record(self, edit backlog: Backlog, id: Id, today: Date) -> Applied {
-  var item = copy backlog.items[backlog.find(id)], days = Effort {}
+  var item = copy backlog.items[backlog.find(id)]
   if item.finished_on is not none { fail Invalid { message: "Someone else has finished #{id}." } }
 
   day = @worked_on(backlog.calendar, today)
-  @fill_effort(edit days)
+  days = Effort {
+    design: read_days(:design, @typed(:design)),
+    building: read_days(:building, @typed(:building)),
+    testing: read_days(:testing, @typed(:testing)),
+  }
+
   item.record(day, days)
   action = if days == Effort {} { "Removed" } else { "Recorded" }
   Applied {
@@ -187,8 +208,7 @@ fn Form.record(self, edit backlog: Backlog, id: Id, today: Date) -> Applied {
 }
 
 fn Form.worked_on(self, calendar: Calendar, today: Date) -> Date {
-  typed = @entries.first_where(each => each.field == :worked_on) else panic("it's a record's form")
-  read_past_date(:worked_on, unicode.trim(typed.text), calendar, today, "worked")
+  read_past_date(:worked_on, @typed(:worked_on), calendar, today, "worked")
     else fail Invalid { field: :worked_on, message: "A record needs a day." }
 }
 
@@ -203,6 +223,11 @@ fn Form.set_period(self, edit calendar: Calendar, at: Size, old_first_day: Date,
   calendar.set_period(at, first_day, days) catch e {
     fail Invalid { field: :first_day, message: "{e}" }
   }
+}
+
+fn Form.typed(self, field: Field) -> Str {
+  found = @entries.first_where(each => each.field == field) else panic("the form has this field")
+  unicode.trim(found.text)
 }
 
 fn Form.changed(self, field: Field) -> Str? {

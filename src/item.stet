@@ -54,6 +54,10 @@ pub fn Item.days_left(self) -> Effort {
   left
 }
 
+pub fn days_on(records: [Record], day: Date) -> Effort {
+  records.first_where(each => each.day == day)?.days else Effort {}
+}
+
 // Replaces the record for this day. All zeros removes it.
 pub fn Item.record(edit self, day: Date, days: Effort) {
   claim identical(self, Item { ..old self, records: @records })

@@ -796,6 +796,35 @@ test "the form lists the latest records, newest first" {
   expect text.contains("Worked on 2027-01-12") and text.contains("and 2 earlier")
 }
 
+test "my record doesn't overwrite one that someone else has just made for the same day" {
+  on = each("2027-01-06", "2027-01-05", "P1")
+  var mine = open_example()
+  _ = mine.press(each("", recording(1, "0 1 0", on)))
+  var theirs = reopen(day(2))
+  _ = theirs.press(recording(1, "2 5 0", on))
+  text = mine.press(recording(1, " 3 1", on))
+  expect text.contains(`Build days (you had "3")`)
+    and text.contains("2027 2 design, 5 build, 0 test")
+  _ = mine.press("\r")
+  expect saved().items[0].records.map(each => each.days) == [samples.effort(2, 5, 1)]
+}
+
+test "two people's records for different days are both kept, if the estimate has room for them" {
+  var mine = open_example(), theirs = reopen(day(2))
+  _ = theirs.press(recording(1, "0 5 0", on: "2027-01-05"))
+  expect mine.press(recording(1, "0 4")).contains("Try again")
+  expect mine.press("\r").contains("more build days")
+  expect mine.press(clear + "3\r").contains("Worked so far: 0 design, 8 build, 0 test.")
+}
+
+test "no days are recorded on an item that someone else has finished or deleted" {
+  (key, refusal) = each(("x", "Someone else has finished #3."), ("d", "There's no item #3."))
+  var mine = open_example(), theirs = reopen(day(2))
+  _ = theirs.press(selecting(3) + key)
+  expect mine.press(recording(3, "0 1 0") + "\r").contains(refusal)
+  expect saved() == theirs.app.board.backlog
+}
+
 // Single keys, and a few whole edits, since random keys would rarely fill in a form.
 table Keys     | text: Str {
   up           | "\x1b[A"
@@ -894,8 +923,16 @@ test "for every kind of change, I'm told to try again just if the same key would
 }
 
 test "I'm never told to try again when the file already has my change" {
-  keys =
-    each(down + "d", down + "x", "aNew\r", "n\r", "\r1\r", down + "\r!\r", down + " " + down + "\r")
+  keys = each(
+    down + "d",
+    down + "x",
+    down + "w\t1\r",
+    "aNew\r",
+    "n\r",
+    "\r1\r",
+    down + "\r!\r",
+    down + " " + down + "\r",
+  )
   var mine = open(shop()), theirs = reopen()
   _ = theirs.press(keys)
   expect not mine.press(keys).contains("Try again") and mine.app.mode is :browsing
