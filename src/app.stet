@@ -206,11 +206,19 @@ pub fn App.submit(edit self) -> Field? {
 pub fn App.toggle_finished(edit self) {
   item = @selected_item() else return @show_problem("Select an item to finish.")
   is_open = item.finished_on is none
-  changed = Item { ..item, finished_on: if is_open { @board.today } else { none } }
   summary = "{if is_open { "Finished" } else { "Reopened" }} #{item.id}"
 
   var draft = copy @board.backlog
-  _ = draft.update(changed) catch e { return @show_problem("{e}") }
+  {
+    if is_open {
+      _ = draft.update(Item { ..item, finished_on: @board.today, under_way: false })
+    } else {
+      draft.requeue(draft.find(item.id))
+    }
+  } catch e {
+    return @show_problem("{e}")
+  }
+
   @commit(draft, summary) catch e { @show_problem(e.message) }
 }
 

@@ -3,7 +3,7 @@ import time { Date }
 import ./calendar { Calendar }
 import ./effort { Effort, Specialty }
 import ./item { Id, Item, has_valid_records }
-import ./ranking { is_needed_by, is_well_ranked }
+import ./ranking { has_under_way_first, is_needed_by, is_well_ranked }
 
 pub type ItemCount = Int where it >= 0
 
@@ -15,15 +15,16 @@ pub type Backlog {
 }
   // An item never ranks above something it depends on.
   claim is_well_ranked(@items)
+  claim has_under_way_first(@items)
   // Everything that an item depends on is in the backlog.
   claim every item in @items {
     every need in item.needs {
       any other in @items { other.id == need }
     }
   }
-  // No item is finished while something that it depends on isn't.
+  // No item is further along than something that it depends on.
   claim every item in @items {
-    every other in @items { keeps_finishing_order(item, other) }
+    every other in @items { keeps_work_order(item, other) }
   }
   claim every item in @items { is_valid_item(item) }
   // The next item's number is one that no item has ever had, not even a deleted one.
@@ -31,10 +32,16 @@ pub type Backlog {
   claim every method { @last_id >= old @last_id }
 
 // The rules that an item has to keep whatever the others are.
-pub spec fn is_valid_item(item: Item) -> Bool { has_valid_records(item) }
+pub spec fn is_valid_item(item: Item) -> Bool {
+  has_valid_records(item) and not (item.under_way and item.finished_on is not none)
+}
 
-pub spec fn keeps_finishing_order(item: Item, other: Item) -> Bool {
-  if item.finished_on is not none and item.needs.has(other.id) { other.finished_on is not none }
+// A finished item needs only finished items, and one under way only those or others under way.
+pub spec fn keeps_work_order(item: Item, other: Item) -> Bool {
+  if item.needs.has(other.id) {
+    (if item.finished_on is not none { other.finished_on is not none })
+      and if item.under_way { other.finished_on is not none or other.under_way }
+  }
 }
 
 pub type Refusal =
@@ -43,6 +50,9 @@ pub type Refusal =
   | unknown(Id)
   | circular(item: Id, need: Id)
   | finished_first(item: Id, need: Id)
+  | begun_first(item: Id, need: Id)
+  | below_queued(item: Id, queued: Id)
+  | finished_and_under_way(Id)
   | still_needed(item: Id, by: Id)
   | out_of_ids
   | overworked(Id, Specialty)
@@ -59,6 +69,10 @@ pub Refusal is Shown {
       :circular(item, need) => "#{need} already depends on #{item}."
       :finished_first(item, need) =>
         "#{item} can't be finished while #{need}, which it needs, isn't."
+      :begun_first(item, need) =>
+        "#{item} can't be under way unless #{need}, which it needs, is under way or finished."
+      :below_queued(item, queued) => "#{item} is under way, but ranks below #{queued}, which isn't."
+      :finished_and_under_way(id) => "#{id} can't be both finished and under way."
       :still_needed(item, by) => "#{item} can't be deleted while #{by} needs it."
       :out_of_ids => "There are no item numbers left."
       :overworked(id, specialty) =>
@@ -87,7 +101,10 @@ pub fn Backlog.retire_ids(edit self, last_id: ItemCount) { @last_id = max(@last_
 // Whether an item can go below these without breaking a rule of the backlog.
 pub spec fn can_follow(item: Item, above: [Item]) -> Bool {
   is_valid_item(item)
-    and (every other in above { other.id != item.id and keeps_finishing_order(item, other) })
+    and (every other in above { other.id != item.id and keeps_work_order(item, other) })
+    and (if item.under_way {
+      every other in above { not other.is_queued() }
+    })
     and every need in item.needs {
       any other in above { other.id == need }
     }
@@ -108,7 +125,11 @@ pub fn Backlog.append(edit self, take item: Item) {
   if @position(item.id) is not none { fail Refusal.id_taken(item.id) }
   for need in item.needs {
     at = @position(need) else fail Refusal.not_above(item.id, need)
-    check_finishing_order(item, @items[at])
+    check_work_order(item, @items[at])
+  }
+
+  if item.under_way and @items.first_where(other => other.is_queued()) is some(queued) {
+    fail Refusal.below_queued(item.id, queued.id)
   }
 
   @last_id = max(@last_id, Int(item.id))
@@ -118,7 +139,7 @@ pub fn Backlog.append(edit self, take item: Item) {
 // Moves the item at `from` up or down, past everything as far as `to`. Returns the other items that
 // had to go with it, in rank order: prerequisites on the way up, and dependents on the way down.
 pub fn Backlog.move(edit self, from: Size, to: Size) -> List<Item> {
-  require from < @items.size and to < @items.size
+  require from < @items.size and to < @items.size and @items[from].is_same_kind(@items[to])
   claim is_permutation(@items, old @items)
   claim ranking.is_move(old @items, from, to, @items, result)
   claim every item in result { item.id != (old @items)[from].id }
@@ -145,6 +166,7 @@ pub fn Backlog.move(edit self, from: Size, to: Size) -> List<Item> {
 // Replaces the item that has the same id. New prerequisites that rank below it are lifted to just
 // above it. Returns the items that were lifted. If it's refused, nothing changes.
 pub fn Backlog.update(edit self, item: Item) -> List<Item> {
+  require @items.all(other => other.id != item.id or can_stay_in_place(other, item))
   claim if succeeds {
     is_update(old @items, item, @items, result)
       and @calendar == old @calendar
@@ -153,7 +175,7 @@ pub fn Backlog.update(edit self, item: Item) -> List<Item> {
     self == old self
   }
 
-  // It's refused only for an unknown item, its records, the order of finishing or a circle.
+  // It's refused only for an unknown item, its records, the order of work or a circle.
   claim if fails {
     (every other in @items { other.id != item.id })
       or not is_valid_edit(item, @items)
@@ -167,6 +189,68 @@ pub fn Backlog.update(edit self, item: Item) -> List<Item> {
   lifted
 }
 
+// Beginning, pausing and reopening can move an item, so they're left to `begin` and `requeue`.
+pub fn can_stay_in_place(was: Item, item: Item) -> Bool {
+  item.finished_on is not none or item.is_same_kind(was)
+}
+
+// Puts the item under way, just below the others that are. Of its prerequisites, only finished ones
+// can be in its way, and they keep their places above it.
+pub fn Backlog.begin(edit self, at: Size) {
+  require at < @items.size and @items[at].is_queued()
+  spec first = old @items
+  spec begun = Item { ..first[at], under_way: true }
+
+  claim fails == any other in first { begun.needs.has(other.id) and other.is_queued() }
+  claim if succeeds {
+    is_just_below_under_way(begun, first, @items)
+      and is_permutation(@items, first.with_item_at(at, begun))
+      and @calendar == old @calendar
+      and @last_id == old @last_id
+  } else {
+    self == old self
+  }
+
+  item = Item { ..@items[at], under_way: true }
+  @check_edit(item)
+  to = @items.find_where(other => other.is_queued()) else panic("the item itself is queued")
+  carried = @move(at, to)
+  @put(to + carried.size, item)
+}
+
+// Pauses or reopens the item. It stays in its place, unless there's work under way below that.
+pub fn Backlog.requeue(edit self, at: Size) {
+  require at < @items.size
+  spec first = old @items
+  spec queued = Item { ..first[at], under_way: false, finished_on: none }
+
+  claim fails == any other in first { other.needs.has(queued.id) and not other.is_queued() }
+  claim if succeeds {
+    (any to in at..first.size {
+      (to == at or first[to].under_way)
+        and @items == first[..at] + first[at + 1..to + 1] + [queued] + first[to + 1..]
+    })
+      and @calendar == old @calendar
+      and @last_id == old @last_id
+  } else {
+    self == old self
+  }
+
+  item = Item { ..@items[at], under_way: false, finished_on: none }
+  @check_edit(item)
+  to = max(at, @items.find_last_where(other => other.under_way) else at)
+  @items = @items[..at] + @items[at + 1..to + 1] + [item] + @items[to + 1..]
+}
+
+// Of the unfinished items, the others that are under way come first, then `item`, and then the
+// rest. Both groups keep their order.
+pub spec fn is_just_below_under_way(item: Item, before: [Item], after: [Item]) -> Bool {
+  after.filter(other => other.finished_on is none)
+    == before.filter(other => other.under_way and other.id != item.id)
+      + [item]
+      + before.filter(other => other.is_queued() and other.id != item.id)
+}
+
 // Refuses a new version of an item that would break a rule wherever it was ranked.
 fn Backlog.check_edit(self, item: Item) {
   claim succeeds == is_valid_edit(item, @items)
@@ -174,16 +258,16 @@ fn Backlog.check_edit(self, item: Item) {
   check_item(item)
   if item.needs.has(item.id) { fail Refusal.circular(item.id, item.id) }
   for seen, need in item.needs {
-    // Each prerequisite so far is in the backlog, and is finished if the item is.
+    // Each prerequisite so far is in the backlog, and is at least as far along as the item.
     invariant every id in item.needs[..seen] {
-      any other in @items { other.id == id and keeps_finishing_order(item, other) }
+      any other in @items { other.id == id and keeps_work_order(item, other) }
     }
 
-    check_finishing_order(item, @items[@find(need)])
+    check_work_order(item, @items[@find(need)])
   }
 
   for other in @items {
-    if other.needs.has(item.id) { check_finishing_order(other, item) }
+    if other.needs.has(item.id) { check_work_order(other, item) }
   }
 }
 
@@ -191,6 +275,7 @@ fn Backlog.check_edit(self, item: Item) {
 // not, to just above it, and returns them. A circle is refused.
 fn Backlog.lift_needs(edit self, start: Size, item: Item) -> List<Item> {
   require start < @items.size and @items[start].id == item.id
+  proved require is_valid_edit(item, @items) and can_stay_in_place(@items[start], item)
   spec first = old @items
   spec below = first[start + 1..]
 
@@ -220,9 +305,9 @@ fn Backlog.lift_needs(edit self, start: Size, item: Item) -> List<Item> {
 
 // Which of an item's new prerequisites closes a circle, so that the refusal can name it.
 fn Backlog.need_that_depends_on(self, start: Size, item: Item) -> Id {
-  var draft = copy self
-  dependents = draft.move(start, @items.size - 1)
-  dependents.first_where(other => item.needs.has(other.id))?.id else panic("there's a circle")
+  others = ranking.independent_of_first(@items[start..])
+  @items[start..].first_where(other => item.needs.has(other.id) and not others.has(other.id))?.id
+    else panic("there's a circle")
 }
 
 pub fn Backlog.remove(edit self, id: Id) {
@@ -247,6 +332,10 @@ pub fn Backlog.remove(edit self, id: Id) {
 fn check_item(item: Item) {
   claim succeeds == is_valid_item(item)
 
+  if item.under_way and item.finished_on is not none {
+    fail Refusal.finished_and_under_way(item.id)
+  }
+
   var left = item.estimate, seen = Set<Date>()
   for record in item.records {
     if record.days == Effort {} { fail Refusal.empty_record(item.id, record.day) }
@@ -262,24 +351,25 @@ fn check_item(item: Item) {
   }
 }
 
-fn check_finishing_order(item: Item, need: Item) {
+fn check_work_order(item: Item, need: Item) {
   if item.finished_on is not none and need.finished_on is none {
     fail Refusal.finished_first(item.id, need.id)
   }
+
+  if item.under_way and need.is_queued() { fail Refusal.begun_first(item.id, need.id) }
 }
 
 pub fn Backlog.find(self, id: Id) -> Size { @position(id) else fail Refusal.unknown(id) }
 
 fn Backlog.put(edit self, at: Size, take item: Item) {
   require at < @items.size and @items[at].id == item.id
-  proved require is_valid_item(item)
+  proved require is_valid_item(item) and has_under_way_first(@items.with_item_at(at, item))
   proved require every need in item.needs {
     any other in @items[..at] { other.id == need }
   }
 
   proved require every other in @items {
-    other.id == item.id
-      or (keeps_finishing_order(item, other) and keeps_finishing_order(other, item))
+    other.id == item.id or (keeps_work_order(item, other) and keeps_work_order(other, item))
   }
 
   claim @items == (old @items).with_item_at(at, old item)
@@ -311,8 +401,7 @@ pub spec fn is_valid_edit(item: Item, items: [Item]) -> Bool {
       any other in items { other.id == need }
     })
     and every other in items {
-      other.id == item.id
-        or (keeps_finishing_order(item, other) and keeps_finishing_order(other, item))
+      other.id == item.id or (keeps_work_order(item, other) and keeps_work_order(other, item))
     }
 }
 

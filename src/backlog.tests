@@ -153,3 +153,57 @@ test "neither a record nor an estimate can make the days left negative" {
   )
   expect backlog == before
 }
+
+test "a begun item stays below its finished prerequisite, and passes no more than it has to" {
+  var backlog = backlog_needing([[], [], [], [], [3]])
+  for at in [0, 2] {
+    _ = backlog.update(Item { ..backlog.items[at], finished_on: day(0) })
+  }
+
+  backlog.begin(4)
+  expect ids(backlog.items) == [1, 3, 5, 2, 4]
+  backlog.requeue(2)
+  expect ids(backlog.items) == [1, 3, 5, 2, 4]
+}
+
+type Work = begin_or_pause(u8) | finish_or_reopen(u8)
+
+// The model has just the unfinished items' order, in two lists.
+test "beginning, pausing and reopening agree with a plain model" (
+  picks: [List<u8>; 6],
+  steps: List<Work>,
+) {
+  needs = List.filled_by(6, at => needs_from(picks[at].filter(pick => pick % 3 == 1), at))
+  var backlog = backlog_needing(needs), begun = List<Int>(), queued = ids(backlog.items)
+  for step in steps {
+    id = match step {
+      :begin_or_pause(pick) | :finish_or_reopen(pick) => Int(pick) % 6 + 1
+    }
+
+    (at, before) = (backlog.find(Id(id)), copy backlog)
+    is_finished = not (begun + queued).has(id)
+    if step is :finish_or_reopen(_) and not is_finished {
+      if needs[id - 1].any(need => (begun + queued).has(need)) { continue }
+      _ = backlog.update(Item { ..backlog.items[at], finished_on: day(0), under_way: false })
+      begun.retain(other => other != id)
+      queued.retain(other => other != id)
+    } else if queued.has(id) {
+      if needs[id - 1].any(need => queued.has(need)) {
+        expect backlog.begin(at) fails :begun_first(_, _)
+      } else {
+        backlog.begin(at)
+        begun.push(id)
+        queued.retain(other => other != id)
+      }
+    } else if before.items.any(other => other.needs.has(Id(id)) and not queued.has(Int(other.id))) {
+      expect backlog.requeue(at) fails :begun_first(_, _) | :finished_first(_, _)
+    } else {
+      backlog.requeue(at)
+      begun.retain(other => other != id)
+      queued.insert(ids(before.items[..at]).count(other => queued.has(other)), id)
+    }
+
+    expect ids(backlog.items.filter(item => item.finished_on is none)) == begun + queued
+    expect ids(backlog.items.filter(item => item.under_way)) == begun
+  }
+}

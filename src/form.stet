@@ -160,8 +160,13 @@ pub fn Form.apply(self, edit backlog: Backlog, today: Date) -> Applied {
       Applied { summary: "Added #{item.id}", item: item.id, lifted: backlog.update(item) }
     }
     :item(id) => {
-      var item = copy backlog.items[backlog.find(id)]
+      at = backlog.find(id)
+      var item = copy backlog.items[at]
       @fill_item(edit item, backlog.calendar, today)
+      if item.finished_on is none and backlog.items[at].finished_on is not none {
+        backlog.requeue(at)
+      }
+
       Applied { summary: "Edited #{id}", item: id, lifted: backlog.update(item) }
     }
     :record(id, _) => @record(edit backlog, id, today)
@@ -250,6 +255,7 @@ fn Form.fill_item(self, edit item: Item, calendar: Calendar, today: Date) {
   if @changed(:finished_on) is some(text) {
     // With a later date, work that needs this item could be planned ahead of it.
     item.finished_on = read_past_date(:finished_on, text, calendar, today, "finished")
+    if item.finished_on is not none { item.under_way = false }
   }
 
   item.promise = @promise(item.promise, calendar)

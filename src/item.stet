@@ -23,6 +23,15 @@ pub data Item {
   finished_on: Date? = none,
   // In no particular order.
   records: List<Record> = [],
+  under_way: Bool = false,
+}
+
+// Neither finished nor under way.
+pub fn Item.is_queued(self) -> Bool { @finished_on is none and not @under_way }
+
+// Whether both are unfinished, and both or neither are under way.
+pub fn Item.is_same_kind(self, other: Item) -> Bool {
+  @finished_on is none and other.finished_on is none and @under_way == other.under_way
 }
 
 // What these records add up to, in hundredths of a day.

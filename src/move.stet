@@ -27,11 +27,15 @@ pub type Move {
   claim @from < @base.backlog.items.size and @base.backlog.items[@from].id == @id
   claim @base.backlog.items[@from].finished_on is none
   claim @at < @stops.size and every stop in @stops { stop < @base.backlog.items.size }
+  // It stays among its own kind, under way or not.
+  claim every stop in @stops {
+    @base.backlog.items[stop].is_same_kind(@base.backlog.items[@from])
+  }
   // So the first stop is as high as the item can go, and no place on the way there is skipped.
   claim are_in_order(@stops)
   claim every position, item in @base.backlog.items {
     @stops.has(position)
-      or item.finished_on is not none
+      or not item.is_same_kind(@base.backlog.items[@from])
       or is_tied(item, @base.backlog.items[@from], @base.backlog.items)
   }
   // Only the stop changes.
@@ -60,9 +64,12 @@ pub fn Move.new(take base: Frozen<Board>, id: Id) -> Move {
   claim result.stops[result.at] == result.from
 
   from = base.backlog.position(id) else panic("only an item in the backlog is moved")
-  spec items = base.backlog.items
+  items = base.backlog.items
+  top = items.find_where(item => item.is_same_kind(items[from])) else panic("it's of its own kind")
+  bottom =
+    items.find_last_where(item => item.is_same_kind(items[from])) else panic("it's of its own kind")
   var tied = Set<Id>()
-  for end in [0, base.backlog.items.size - 1] {
+  for end in [top, bottom] {
     invariant not tied.has(id)
     invariant every item in items {
       if tied.has(item.id) { is_tied(item, items[from], items) }
@@ -82,10 +89,10 @@ pub fn Move.new(take base: Frozen<Board>, id: Id) -> Move {
     invariant if position <= from { above == stops.size } else { stops.get(above) == from }
     invariant are_in_order(stops) and every stop in stops { stop < position }
     invariant every seen, other in items[..position] {
-      stops.has(seen) or other.finished_on is not none or tied.has(other.id)
+      stops.has(seen) or not other.is_same_kind(items[from]) or tied.has(other.id)
     }
 
-    if item.finished_on is none and not tied.has(item.id) { stops.push(position) }
+    if item.is_same_kind(items[from]) and not tied.has(item.id) { stops.push(position) }
   }
 
   at = stops.count(position => position < from)

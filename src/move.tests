@@ -34,6 +34,14 @@ test "a step passes one unfinished item, and Home and End pass them all" {
   expect move.after(1) == [1, 2, 3, 4, 5, 6, 7]
 }
 
+test "an item stays among its own kind" {
+  var backlog = backlog_needing([[], [], [1], [], [1], [5]])
+  for at in 0..3 { backlog.begin(at) }
+
+  var begun = start(backlog, 1), queued = start(backlog, 6)
+  expect begun.after(10) == [2, 1, 3, 4, 5, 6] and queued.after(-10) == [1, 2, 3, 5, 6, 4]
+}
+
 test "sooner lifts an item a period at a time, and no higher than it has to" {
   var move = start(shop(), 5)
   expect move.lift_until_sooner() and move.after(0) == [1, 2, 4, 5, 3, 6]
@@ -123,7 +131,31 @@ fn crowded(edit rng: random.Rng) -> Backlog {
     backlog.append(item)
   }
 
+  for _ in 0..rng.below(6) {
+    at = rng.below(10)
+    if backlog.items[at].is_queued() {
+      backlog.begin(at) catch :begun_first(_, _) {}
+    }
+  }
+
   backlog
+}
+
+fn under_way(backlog: Backlog) -> List<plan.Placement> {
+  Board.new(backlog, monday).plan.placements.filter(each => each.item.under_way)
+}
+
+test "no move of an item that isn't under way changes the period of one that is" (seed: u64) {
+  var rng = random.new(seed)
+  backlog = crowded(edit rng)
+  for item in backlog.items.filter(each => each.is_queued()) {
+    var move = start(backlog, item.id)
+    move.to_top()
+    for _ in backlog.items {
+      expect under_way(move.outcome().0) == under_way(backlog)
+      move.step(1)
+    }
+  }
 }
 
 test "from any place, sooner stops at the first gain that stepping up would find" (seed: u64) {

@@ -12,6 +12,13 @@ pub spec fn may_rank_above(high: Item, low: Item) -> Bool {
   high.id != low.id and not high.needs.has(low.id)
 }
 
+// Items under way rank above all other unfinished items.
+pub spec fn has_under_way_first(items: [Item]) -> Bool {
+  every low in 0..items.size {
+    every high in 0..low { not (items[high].is_queued() and items[low].under_way) }
+  }
+}
+
 // `after` is `before` with the item at `from` moved as far as `to`, taking `carried` along.
 pub spec fn is_move(before: [Item], from: Int, to: Int, after: [Item], carried: [Item]) -> Bool {
   if 0 <= to <= from < before.size {

@@ -41,6 +41,19 @@ test "a negative estimate or an unknown field is refused" {
   expect problem_with(`[], "owner": "Ann"`).contains("isn't known")
 }
 
+// The two items are given these further fields.
+fn problem_with_pair(first: Str, second: Str) -> Text {
+  problem_with(`[{"id": 1, "title": "a"` + first + `}, {"id": 2, "title": "b"` + second + "}]")
+}
+
+test "a file whose work under way breaks a rule is refused" {
+  (begun, finished) = (`, "under_way": true`, `, "finished_on": "2027-01-05"`)
+  expect problem_with_pair("", begun) == "#2 is under way, but ranks below #1, which isn't."
+  expect problem_with_pair("", begun + `, "needs": [1]`).contains("unless #1, which it needs")
+  expect problem_with_pair(begun + finished, "") == "#1 can't be both finished and under way."
+  expect problem_with_pair(each(begun, finished), begun + `, "needs": [1]`) == "none"
+}
+
 // Each record is a day and its build days.
 fn problem_with_records(estimate: Str, records: [(Str, Str)]) -> Text {
   listed = records.map(((on, days)) => `{"day": "` + on + `", "days": {"building": ` + days + "}}")
@@ -85,6 +98,7 @@ test "what's saved reads back the same" (
       ..with_history(item, history.first_items(at)),
       title,
       finished_on: if at < finished % 4 { day(at) } else { none },
+      under_way: finished % 4 <= at < finished % 7,
     })
   }
 
