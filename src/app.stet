@@ -222,6 +222,31 @@ pub fn App.toggle_finished(edit self) {
   @commit(draft, summary) catch e { @show_problem(e.message) }
 }
 
+// Begins the selected item, or pauses it if it's under way.
+pub fn App.toggle_under_way(edit self) {
+  item =
+    @selected_unfinished() else return @show_problem("Select an unfinished item to begin or pause.")
+  (id, was_queued) = (item.id, item.is_queued())
+
+  var draft = copy @board.backlog
+  {
+    at = draft.find(id)
+    if was_queued { draft.begin(at) } else { draft.requeue(at) }
+  } catch e {
+    return @show_problem("{e}")
+  }
+
+  @commit(draft, "{if was_queued { "Began" } else { "Paused" }} #{id}") catch e {
+    // If a reload has brought in the same change, trying again would take it back.
+    if @selected_unfinished() is some(now) and now.id == id and now.is_queued() != was_queued {
+      state = if was_queued { "under way" } else { "paused" }
+      @show_problem("The file was changed elsewhere, and #{id} is already {state}.")
+    } else {
+      @show_problem(e.message)
+    }
+  }
+}
+
 pub fn App.delete_selected(edit self) {
   var draft = copy @board.backlog, warning = ""
   summary = if @selected_item() is some(item) {
@@ -268,7 +293,7 @@ pub fn App.make_sooner(edit self) {
   var lifted = copy move
   if lifted.lift_until_sooner() { return @adjust_move(open => open = copy lifted) }
 
-  @show_problem("No higher rank would deliver #{lifted.id} sooner.")
+  @show_problem(words.no_sooner_rank(@board.value, lifted.id))
   if was_browsing { @cancel_move() }
 }
 

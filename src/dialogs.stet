@@ -70,6 +70,7 @@ const keys: List<(Text, Text)> = [
   ("a", "Add an item"),
   ("n", "Add the next period"),
   ("Enter", "Edit the item and its promise, or the period's days"),
+  ("b", "Begin the item, or pause it if it's under way (▸)"),
   ("w", "Record the days worked on the item"),
   ("x", "Mark the item as finished, or reopen it"),
   ("d", "Delete the item, or the last period"),

@@ -20,6 +20,7 @@ pub fn text(board: Board) -> Text {
         each = board.plan.placements[rank]
         days = Specialty.all.map(specialty => format_days(each.item.days_left().days(specialty)))
         lines.push("  {rank + 1}. {name(each.item)} ({days.join(", ")})")
+        if each.item.under_way { lines.push("     {words.under_way}") }
         if each.slot is not :period(_) { lines.push("     {words.explain_slot(board, each)}") }
         if words.worked_so_far(each.item) is some(line) { lines.push("     {line}") }
       }

@@ -69,3 +69,15 @@ test "the report has an item's days left, and those worked so far" {
 
     """)
 }
+
+test "the report says which items are under way" {
+  var backlog = shop()
+  backlog.begin(1)
+  expect text(Board.new(backlog, monday)).contains("""
+    Test 4/5)
+      1. #2 Gift cards (1, 5, 2)
+         Under way.
+      2. #1 Checkout (2, 5, 2)
+
+    """)
+}

@@ -143,6 +143,7 @@ fn promise_style(board: Board, each: Placement) -> Style {
 
 fn item_cells(item: Item, work: Effort, widths: Widths) {
   ui.label("#{item.id}", style: muted, width: :fixed(widths.id))
+  if item.under_way { ui.label("▸", style: good, width: :fixed(1)) }
   ui.label(item.title, width: :fill)
   day_cells(widths, (specialty, width) => {
     days = work.days(specialty)

@@ -42,6 +42,7 @@ fn browsing_keys(edit app: App) {
   if ui.is_pressed(:char(' ')) { app.start_move() }
   if ui.is_pressed(:char('s')) { app.make_sooner() }
   if ui.is_pressed(:char('a')) { app.add_item() }
+  if ui.is_pressed(:char('b')) { app.toggle_under_way() }
   if ui.is_pressed(:char('w')) { app.record_days() }
   if ui.is_pressed(:char('x')) { app.toggle_finished() }
   if ui.is_pressed(:char('n')) { app.add_period() }
@@ -139,7 +140,11 @@ fn details(app: App) {
     :ranked(rank) => {
       each = board.plan.placements[rank]
       ui.label(item_summary(each.item))
-      ui.label(words.explain_slot(board, each), style: rows.slot_style(each.slot))
+      ui.row(gap: 1, () => {
+        if each.item.under_way { ui.label(words.under_way) }
+        ui.label(words.explain_slot(board, each), style: rows.slot_style(each.slot))
+      })
+
       rows.promise_line(board, each)
       if words.worked_so_far(each.item) is some(line) { ui.label(line) }
     }

@@ -18,6 +18,7 @@ const escape = "\x1b"
 const clear = "\x15"
 const up = "\x1b[A"
 const home = "\x1b[H"
+const end = "\x1b[F"
 const down = "\x1b[B"
 
 type Screen { app: App, session: ui.Session }
@@ -119,7 +120,7 @@ test "no kind of change is made, or lost from undo, while the disk is full or th
   if each(false, true) { Fs.free_bytes = 0 } else { Fs.files["backlog.json"] = copy "half".bytes }
 
   found = copy Fs.files["backlog.json"]
-  keys = each("x", "d", "u", "r", "n\r", "\r!\r", "w\t1\r", " " + down + "\r")
+  keys = each("x", "d", "b", "u", "r", "n\r", "\r!\r", "w\t1\r", " " + down + "\r")
   expect screen.press(keys).contains("Not changed") and Fs.files["backlog.json"] == found
   expect screen.app.board.backlog == before.board.backlog
   expect screen.app.undo == before.undo and screen.app.redo == before.redo
@@ -825,6 +826,116 @@ test "no days are recorded on an item that someone else has finished or deleted"
   expect saved() == theirs.app.board.backlog
 }
 
+fn beginning(numbers: [Int]) -> Text { numbers.map(id => selecting(id) + "b").join("") }
+
+// The ranking on the screen, which may be a preview.
+fn Screen.ranking(self) -> List<Int> { ids(@app.board.plan.placements.map(each => each.item)) }
+
+const stays_first = "Work under way stays first; b pauses it."
+
+test "neither s nor Space takes an item past work of the other kind" {
+  var screen = open_example()
+  expect screen.press(beginning([1, 2]) + selecting(9) + "s").contains("Bulk export 1 5 2 P4→P3")
+  expect screen.press("s").contains("Bulk export 1 5 2 P4→P2")
+  expect screen.ranking() == [1, 2, 3, 7, 8, 9, 4, 5, 6, 10, 11, 12]
+  expect screen.press("s").contains("No higher rank would deliver #9 sooner.\n{stays_first}")
+  _ = screen.press(escape + " " + home)
+  expect screen.ranking()[..6] == [1, 2, 7, 8, 9, 3]
+  _ = screen.press(escape + selecting(1) + " " + end)
+  expect screen.app.mode is :moving(_, _) and screen.ranking() == List.filled_by(12, at => at + 1)
+}
+
+test "s mentions work under way only for an item that it holds back" {
+  var screen = open_example()
+  text = screen.press(each("", beginning([1, 2])) + selecting(2) + "s")
+  expect text.contains("No higher rank would deliver #2 sooner.") and not text.contains(stays_first)
+}
+
+test "beginning or pausing an item moves it to just below the other work under way" {
+  var screen = open_example()
+  before = saved()
+  expect screen.press(beginning([8]))
+    .contains("#8 can't be under way unless #7, which it needs, is under way or finished.")
+  expect saved() == before
+
+  expect screen.press(beginning([4])).contains("Began #4")
+    and screen.ranking()[..5] == [4, 1, 2, 3, 5]
+  expect screen.ids_at(screen.app.impact.later) == [2, 3, 5]
+  expect screen.press(beginning([7])).contains("Promises broken (1): #1 Faster checkout")
+  expect screen.ranking()[..5] == [4, 7, 1, 2, 3] and screen.planned_in(1) == [4, 7, 3]
+
+  paused = screen.press(beginning([4]) + home)
+  expect paused.contains("Paused #4") and screen.ranking()[..5] == [7, 4, 1, 2, 3]
+  expect screen.app.impact.was.is_empty()
+  var restarted = reopen(day(2))
+  for text in [paused, restarted.press("")] {
+    expect text.count("▸") == 1 and text.contains("1 #7 ▸ Roles and permissions")
+  }
+
+  expect screen.press("uuu").contains("Undone: Began #4") and saved() == before
+}
+
+test "an item under way needs only items that are finished or under way" {
+  var screen = open_example()
+  _ = screen.press(beginning([1, 2, 3]))
+  (before, to_needs) = (saved(), "\r\t\t\t\t")
+  expect screen.press(beginning([1])).contains("#2 can't be under way unless #1,")
+  expect screen.press(selecting(3) + to_needs + "6\r").contains("#3 can't be under way unless #6,")
+  expect saved() == before
+
+  _ = screen.press(escape + beginning([2]))
+  expect screen.ranking()[..4] == [1, 3, 2, 4]
+  _ = screen.press(selecting(1) + to_needs + "3\r")
+  expect screen.ranking()[..4] == [3, 1, 2, 4]
+}
+
+test "an item that's reopened, by x or by its form, goes below the work under way" {
+  reopening = each("x", "\r" + down.repeat(8) + clear + "\r")
+  var screen = open_example()
+  _ = screen.press(selecting(1) + "x" + selecting(3) + each("x", "bx") + beginning([2, 6]))
+  expect screen.press("5b").contains("Select an unfinished item")
+  expect screen.press(selecting(1) + reopening).contains("#2 can't be under way unless #1,")
+  _ = screen.press(escape + selecting(3) + reopening)
+  expect screen.ranking()[..5] == [2, 6, 3, 4, 5]
+  expect ids(saved().items.filter(item => item.under_way)) == [2, 6]
+}
+
+test "one form can reopen an item and give it prerequisites of both kinds" {
+  var screen = open_example()
+  _ = screen.press(selecting(1) + "x" + beginning([3, 6]))
+  _ = screen.press("5\r\t\t\t\t6 8\t\t\t\t{clear}\r")
+  expect screen.ranking()[..6] == [3, 6, 7, 8, 1, 2] and saved() == screen.app.board.backlog
+}
+
+test "at 80 by 24, neither being under way nor days worked hides anything else" {
+  var screen = open_example()
+  _ = screen.press(beginning([11]) + "\r" + " and more".repeat(10) + "\r" + promising("P2"))
+  text = screen.press(recording(11, "10.25 10.25 10.25"))
+  expect text.lines()
+    .any(line => line.contains("#11 ▸ Rewrite") and line.contains("TOO LARGE SLIPPED"))
+  expect text.contains("""
+    Under way. Too large for any coming period. Split it, or add days.
+    Promised by 31 Jan 2027, but not in any period.
+    Worked so far: 10.25 design, 10.25 build, 10.25 test.
+    """)
+
+  help = screen.press("?")
+  expect ["b Begin the item", "w Record the days", "Esc closes this"].all(
+    line => help.contains(line)
+  )
+}
+
+test "I'm not told to try again to begin or pause an item once someone else has" {
+  (keys, state) = each(("", "under way"), ("b", "paused"))
+  var mine = open(shop())
+  _ = mine.press(down + keys)
+  var theirs = reopen()
+  _ = theirs.press(down + "baTheirs\r")
+  text = mine.press("b")
+  expect text.contains("#1 is already {state}.") and not text.contains("Try again")
+  expect saved() == theirs.app.board.backlog
+}
+
 // Single keys, and a few whole edits, since random keys would rarely fill in a form.
 table Keys     | text: Str {
   up           | "\x1b[A"
@@ -835,6 +946,7 @@ table Keys     | text: Str {
   escape       | "\x1b"
   pick_up      | " "
   sooner       | "s"
+  begin        | "b"
   finish       | "x"
   delete       | "d"
   undo         | "u"
@@ -901,6 +1013,7 @@ test "for every kind of change, I'm told to try again just if the same key would
   (opening, key) = each(
     ("", "d"),
     ("", "x"),
+    ("", "b"),
     ("", "u"),
     ("", "r"),
     ("aNew", "\r"),
@@ -926,6 +1039,7 @@ test "I'm never told to try again when the file already has my change" {
   keys = each(
     down + "d",
     down + "x",
+    down + "b",
     down + "w\t1\r",
     "aNew\r",
     "n\r",

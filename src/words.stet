@@ -50,6 +50,8 @@ fn short_slot_name(slot: Slot) -> Text {
   if slot is :period(at) { period_name(at) } else { "out" }
 }
 
+pub const under_way = "Under way."
+
 // Says where an item goes, or why it goes nowhere.
 pub fn explain_slot(board: Board, each: Placement) -> Text {
   match each.slot {
@@ -92,6 +94,17 @@ pub fn explain_finished_promise(item: Item) -> Text? {
   promised = "Promised {terms(try item.promise)}"
   late = promises.days_finished_late(item) else return "{promised}."
   "{promised}, but finished {late.with_noun("day", "days")} late."
+}
+
+// What to say when `s` gives up.
+pub fn no_sooner_rank(board: Board, id: Id) -> Text {
+  items = board.backlog.items
+  var message = "No higher rank would deliver #{id} sooner."
+  if items.any(item => item.under_way) and items.any(item => item.id == id and item.is_queued()) {
+    message += "\nWork under way stays first; b pauses it."
+  }
+
+  message
 }
 
 // What to say when an item is deleted, or none if that drops no promise.
