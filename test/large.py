@@ -85,6 +85,25 @@ try:
     # That takes about half a second. The rest is for a busy machine.
     assert press("\x1b[Fs", "sooner.") < 5
 
+    # Every item has records, in three periods, and the upper half of them are under way.
+    for item in items:
+        item.update(needs=[], not_before=None, under_way=item["id"] <= COUNT // 2)
+        item["records"] = [
+            {"day": day, "days": effort(0, 0.01, 0)}
+            for day in ["2027-01-05", "2027-01-19", "2027-02-02"]
+        ]
+    save(items)
+    press("d", "reloaded")
+    press("b", f"Began #{COUNT}")
+    assert ranking()[COUNT // 2]["id"] == COUNT and ranking()[COUNT // 2]["under_way"]
+    press("w", "Days worked")
+    press("\t\t0.5\r", f"Recorded #{COUNT}")
+    assert len(ranking()[COUNT // 2]["records"]) == 4
+    press(" \x1b[H\r", f"Lifted #{COUNT}")
+    assert ranking()[0]["id"] == COUNT
+    press("b", "Paus")  # The rest of the word is on the screen already, and may not be drawn again.
+    assert ranking()[COUNT // 2]["id"] == COUNT and not ranking()[COUNT // 2]["under_way"]
+
     os.write(keyboard, b"q")
     try:
         while os.read(keyboard, 65536):
