@@ -1,8 +1,10 @@
 // Everything that the product lead has entered, and the changes that she can make to it.
+part proofs/backlog
+
 import time { Date }
 import ./calendar { Calendar }
 import ./effort { Effort, Specialty }
-import ./item { Id, Item, has_valid_records }
+import ./item { Id, Item, has_valid_records, worked }
 import ./ranking { has_under_way_first, is_needed_by, is_well_ranked }
 
 pub type ItemCount = Int where it >= 0
@@ -149,16 +151,12 @@ pub fn Backlog.move(edit self, from: Size, to: Size) -> List<Item> {
   if to <= from {
     span = copy @items[to..from]
     lifted = ranking.lift(edit @items, from, to)
-    proof ranking.lift_carries_prerequisites(before[to..from + 1], span, before[from], lifted)
-    carried = span.filter(item => lifted.has(item.id))
-    spec rest = span.filter(item => not is_needed_by(item, before[from], carried))
-    prove @items == before[..to] + (carried + [before[from]]) + rest + before[from + 1..]
-    prove ranking.is_lift(before[..to], span, before[from], before[from + 1..], @items, carried)
-    carried
+    proof lift_is_move(before, from, to, lifted, @items)
+    span.filter(item => lifted.has(item.id))
   } else {
     span = copy @items[from + 1..to + 1]
     passed = ranking.lower(edit @items, from, to)
-    proof ranking.lowering_carries_dependents(before[from..to + 1], before[from], span, passed)
+    proof lowering_is_move(before, from, to, passed, @items)
     span.filter(item => not passed.has(item.id))
   }
 }
@@ -215,6 +213,16 @@ pub fn Backlog.begin(edit self, at: Size) {
   @check_edit(item)
   to = @items.find_where(other => other.is_queued()) else panic("the item itself is queued")
   carried = @move(at, to)
+  prove carried == first[to..at].filter(other => is_needed_by(other, item, carried))
+  proof no_need_is_queued(item, first[to..at], carried)
+  proof begun_is_in_place(
+    first,
+    to,
+    at,
+    item,
+    carried,
+    @items.with_item_at(to + carried.size, item),
+  )
   @put(to + carried.size, item)
 }
 
@@ -245,10 +253,17 @@ pub fn Backlog.requeue(edit self, at: Size) {
 // Of the unfinished items, the others that are under way come first, then `item`, and then the
 // rest. Both groups keep their order.
 pub spec fn is_just_below_under_way(item: Item, before: [Item], after: [Item]) -> Bool {
-  after.filter(other => other.finished_on is none)
-    == before.filter(other => other.under_way and other.id != item.id)
-      + [item]
-      + before.filter(other => other.is_queued() and other.id != item.id)
+  unfinished(after) == others_under_way(before, item) + [item] + others_queued(before, item)
+}
+
+spec fn unfinished(items: [Item]) -> [Item] { items.filter(other => other.finished_on is none) }
+
+spec fn others_under_way(items: [Item], item: Item) -> [Item] {
+  items.filter(other => other.under_way and other.id != item.id)
+}
+
+spec fn others_queued(items: [Item], item: Item) -> [Item] {
+  items.filter(other => other.is_queued() and other.id != item.id)
 }
 
 // Refuses a new version of an item that would break a rule wherever it was ranked.
@@ -293,12 +308,21 @@ fn Backlog.lift_needs(edit self, start: Size, item: Item) -> List<Item> {
 
   lifted = ranking.prerequisites_among(@items[start + 1..], item)
   if lifted.any(other => other.needs.has(item.id)) {
+    proof circle_is_found(item, first, start, lifted)
     fail Refusal.circular(item.id, @need_that_depends_on(start, item))
   }
 
   ids = Set.of(lifted.map(other => other.id))
   prove not ids.has(item.id)
   proof filter_same(below, other => ids.has(other.id), other => is_needed_by(other, item, lifted))
+  prove if not item.is_queued() {
+    every other in lifted { not other.is_queued() }
+  } by {
+    no_need_is_queued(item, below, lifted)
+  }
+
+  prove first[start..].filter(other => ids.has(other.id)) == lifted
+  proof ranking.regrouping_keeps_under_way_first(first, start, first.size, ids)
   @items = @items[..start] + ranking.partition(@items[start..], ids)
   lifted
 }
@@ -337,11 +361,21 @@ fn check_item(item: Item) {
   }
 
   var left = item.estimate, seen = Set<Date>()
-  for record in item.records {
+  for at, record in item.records {
+    invariant every specialty: Specialty {
+      worked(item.records[..at], specialty) + left.days(specialty).units
+        == item.estimate.days(specialty).units
+    }
+
+    invariant every day: Date {
+      seen.has(day) == any other in item.records[..at] { other.day == day }
+    }
+
     if record.days == Effort {} { fail Refusal.empty_record(item.id, record.day) }
     if seen.has(record.day) { fail Refusal.recorded_twice(item.id, record.day) }
     for specialty in Specialty.all {
       if record.days.days(specialty) > left.days(specialty) {
+        proof excess_stays(item, at, specialty)
         fail Refusal.overworked(item.id, specialty)
       }
     }

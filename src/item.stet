@@ -41,6 +41,7 @@ pub spec fn worked(records: [Record], specialty: Specialty) -> Int {
 
 // No record is empty, no day has two, and together they're within the estimate.
 pub spec fn has_valid_records(item: Item) -> Bool {
+  opaque
   (every at, record in item.records {
     record.days != Effort {} and every other in item.records[..at] { other.day != record.day }
   })

@@ -47,6 +47,7 @@ spec fn are_in_order(stops: [Size]) -> Bool {
 
 // Whether one of the two needs the other, directly or by way of some of these well-ranked items.
 spec fn is_tied(item: Item, moved: Item, items: [Item]) -> Bool {
+  opaque
   any chain: List<Item> { chain.has(item) and are_tied(chain, moved, items) }
 }
 
@@ -77,8 +78,7 @@ pub fn Move.new(take base: Frozen<Board>, id: Id) -> Move {
 
     var draft = copy base.backlog
     carried = draft.move(from, end)
-    prove are_tied(carried, items[from], items)
-    prove every item in carried { is_tied(item, items[from], items) }
+    proof carried_are_tied(items, from, end, draft.items, carried)
     tied.extend(carried.map(item => item.id))
   }
 
@@ -218,7 +218,38 @@ pub fn Move.outcome(self) -> (Backlog, List<Item>) {
   claim ranking.is_move(@base.backlog.items, @from, @stops[@at], result.0.items, result.1)
   claim result.0.calendar == @base.backlog.calendar and result.0.last_id == @base.backlog.last_id
 
+  // Moving an item that isn't under way never changes the period of one that is.
+  claim every board: Board {
+    if board.backlog == result.0
+        and board.today == @base.today
+        and not @base.backlog.items[@from].under_way {
+      keeps_work_under_way(@base.value, board)
+    }
+  }
+
   var draft = copy @base.backlog
   carried = draft.move(@from, @stops[@at])
+  prove every board: Board {
+    if board.backlog == draft
+        and board.today == @base.today
+        and not @base.backlog.items[@from].under_way {
+      keeps_work_under_way(@base.value, board)
+    }
+  } by {
+    same_supply(@base.value, board)
+    top_keeps_its_periods(@base.value, board, min(@from, @stops[@at]))
+  }
+
   (draft, carried)
+}
+
+pub spec fn keeps_work_under_way(before: Board, after: Board) -> Bool {
+  opaque
+  every rank, then in before.plan.placements {
+    if then.item.under_way {
+      after.plan.placements.get(rank) is some(now)
+        and now.item == then.item
+        and plan.is_same_period(then.slot, now.slot)
+    }
+  }
 }

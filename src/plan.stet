@@ -17,6 +17,10 @@ pub type Slot =
   // No period that it's allowed in has enough days left.
   | no_room
 
+pub spec fn is_same_period(a: Slot, b: Slot) -> Bool {
+  a == b or (a is not :period(_) and b is not :period(_))
+}
+
 pub data Placement { item: Item, slot: Slot }
 
 pub data Plan {

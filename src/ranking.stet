@@ -14,9 +14,18 @@ pub spec fn may_rank_above(high: Item, low: Item) -> Bool {
 
 // Items under way rank above all other unfinished items.
 pub spec fn has_under_way_first(items: [Item]) -> Bool {
+  opaque
   every low in 0..items.size {
     every high in 0..low { not (items[high].is_queued() and items[low].under_way) }
   }
+}
+
+// Two rankings can be joined, if no queued item comes before work under way across the join.
+pub proof fn split_has_under_way_first(above: [Item], middle: [Item], below: [Item]) {
+  require has_under_way_first(above) and has_under_way_first(below)
+  require (every item in above + middle { not item.is_queued() })
+    or every item in middle + below { not item.under_way }
+  claim has_under_way_first(above + middle + below)
 }
 
 // `after` is `before` with the item at `from` moved as far as `to`, taking `carried` along.
@@ -90,6 +99,10 @@ pub fn lift(edit items: List<Item>, from: Size, to: Size) -> Set<Id> {
 
   claim is_well_ranked(items)
   claim is_permutation(items, old items)
+  claim if has_under_way_first(old items) and (old items)[from].is_same_kind((old items)[to]) {
+    has_under_way_first(items)
+  }
+
   claim is_last_and_prerequisites(result, span)
   claim items
     == (old items)[..to]
@@ -98,6 +111,7 @@ pub fn lift(edit items: List<Item>, from: Size, to: Size) -> Set<Id> {
       + (old items)[from + 1..]
 
   lifted = last_and_prerequisites(items[to..from + 1])
+  proof regrouping_keeps_under_way_first(items, to, from + 1, lifted)
   items = items[..to] + partition(items[to..from + 1], lifted) + items[from + 1..]
   lifted
 }
@@ -182,6 +196,10 @@ pub fn lower(edit items: List<Item>, from: Size, to: Size) -> Set<Id> {
 
   claim is_well_ranked(items)
   claim is_permutation(items, old items)
+  claim if has_under_way_first(old items) and (old items)[from].is_same_kind((old items)[to]) {
+    has_under_way_first(items)
+  }
+
   claim is_independent_of_first(result, span)
   claim items
     == (old items)[..from]
@@ -190,6 +208,7 @@ pub fn lower(edit items: List<Item>, from: Size, to: Size) -> Set<Id> {
       + (old items)[to + 1..]
 
   passed = independent_of_first(items[from..to + 1])
+  proof regrouping_keeps_under_way_first(items, from, to + 1, passed)
   items = items[..from] + partition(items[from..to + 1], passed) + items[to + 1..]
   passed
 }
@@ -279,6 +298,27 @@ pub fn partition(items: [Item], first: Set<Id>) -> List<Item> {
   }
 
   above + below
+}
+
+// A partition of these positions is harmless unless it lifts a queued item and lowers one that's
+// under way.
+pub proof fn regrouping_keeps_under_way_first(items: [Item], from: Int, to: Int, first: Set<Id>) {
+  require 0 <= from <= to <= items.size
+
+  spec span = items[from..to]
+  spec up = span.filter(item => first.has(item.id))
+  spec down = span.filter(item => not first.has(item.id))
+
+  claim if has_under_way_first(items)
+      and ((every item in up { not item.is_queued() })
+        or every item in down { not item.under_way }) {
+    has_under_way_first(items[..from] + up + down + items[to..])
+  }
+
+  if has_under_way_first(items) {
+    prove has_under_way_first(span)
+    prove has_under_way_first(up) and has_under_way_first(down)
+  }
 }
 
 // Finished items keep their place, so that one that's reopened returns to it, but they have no

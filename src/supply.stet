@@ -1,8 +1,10 @@
 // The days that unfinished work can be poured into.
+part proofs/supply
+
 import time { Date }
 import ./calendar { Calendar, Period }
 import ./effort { Amount, Days, Effort, Specialty, Total }
-import ./item { Item, Record, remaining }
+import ./item { Item, Record, has_valid_records, remaining, worked }
 
 // The work that was recorded or finished during a period.
 pub data Spent { design: Total, building: Total, testing: Total }
@@ -49,6 +51,29 @@ pub spec fn recorded(records: [Record], first: Date, last: Date, specialty: Spec
   })
 }
 
+// Every day of an item's estimate is counted once: as worked, or else as finished or left. Only
+// work that was done outside the calendar is charged to no period.
+pub proof fn each_day_is_counted_once(item: Item, calendar: Calendar, specialty: Specialty) {
+  require has_valid_records(item) and calendar.periods.size > 0
+
+  spec (first, last) = (calendar.start, calendar.periods[calendar.periods.size - 1].last_day)
+  spec poured = if item.finished_on is none { remaining(item, specialty) } else { 0 }
+  spec counted = charged_to(calendar.periods, item, specialty) + poured
+
+  claim counted <= item.estimate.days(specialty).units
+  claim if (every record in item.records { first <= record.day <= last })
+      and (if item.finished_on is some(day) { first <= day <= last }) {
+    counted == item.estimate.days(specialty).units
+  }
+
+  charges_add_up(calendar, calendar.periods.size, item, specialty)
+  prove recorded(item.records, first, last, specialty) <= worked(item.records, specialty)
+}
+
+pub spec fn charged_to(periods: [Period], item: Item, specialty: Specialty) -> Int {
+  periods.sum(period => charged(item, period.first_day, period.last_day, specialty))
+}
+
 pub spec fn is_free(free: Effort, period: Period, items: [Item]) -> Bool {
   every specialty: Specialty {
     free.days(specialty).units
@@ -76,8 +101,23 @@ fn work_done(calendar: Calendar, items: [Item]) -> List<Spent> {
   claim every at, period in calendar.periods { is_spent(result[at], period, items) }
 
   var used = List.filled(calendar.periods.size, Spent { design: 0, building: 0, testing: 0 })
-  for item in items {
-    for record in item.records { charge(edit used, calendar, record.day, record.days) }
+  for seen, item in items {
+    invariant used.size == calendar.periods.size
+    invariant every at, period in calendar.periods { is_spent(used[at], period, items[..seen]) }
+
+    for count, record in item.records {
+      invariant used.size == calendar.periods.size
+      invariant every at, period in calendar.periods {
+        every specialty: Specialty {
+          used[at].total(specialty)
+            == spent(items[..seen], period, specialty)
+              + recorded(item.records[..count], period.first_day, period.last_day, specialty)
+        }
+      }
+
+      charge(edit used, calendar, record.day, record.days)
+    }
+
     if item.finished_on is some(day) { charge(edit used, calendar, day, item.days_left()) }
   }
 

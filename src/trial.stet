@@ -5,7 +5,7 @@ part proofs/trial
 
 import ./effort { Effort, Specialty }
 import ./item { Id, Item }
-import ./plan { Placement, Slot }
+import ./plan { Placement, Slot, is_same_period }
 import ./ranking
 import ./supply { Supply }
 

@@ -1,4 +1,4 @@
-// Why a trial's ranking is the start of the one that a move gives.
+// Why a trial's ranking is the start of the one that a move gives, and what a move leaves alone.
 part of move
 
 spec fn are_independent(ids: Set<Id>, items: [Item], from: Int) -> Bool {
@@ -396,4 +396,49 @@ proof fn trials_agree(
   } by {
     trial_agrees(base, board, from, to, carried, each, lifts, ranks, others, period)
   }
+}
+
+proof fn carried_are_tied(items: [Item], from: Size, to: Size, after: [Item], carried: List<Item>) {
+  require ranking.is_well_ranked(items) and ranking.is_move(items, from, to, after, carried)
+  claim every item in items {
+    if any each in carried { each.id == item.id } { is_tied(item, items[from], items) }
+  }
+
+  prove are_tied(carried, items[from], items)
+  prove every item in carried { is_tied(item, items[from], items) }
+}
+
+// The work under way is all above a queued item, and a plan's top doesn't depend on the rest.
+proof fn top_keeps_its_periods(base: Board, board: Board, queued: Size) {
+  spec (before, after) = (base.backlog.items, board.backlog.items)
+
+  require queued < before.size and queued < after.size and before[queued].is_queued()
+  require board.supply == base.supply and after[..queued] == before[..queued]
+
+  claim keeps_work_under_way(base, board)
+
+  spec top = unfinished(before[..queued])
+  plan_splits(base, queued)
+  plan_splits(board, queued)
+  prove every item in before[queued..] { not item.under_way }
+  prove every rank, each in base.plan.placements {
+    if each.item.under_way { rank < top.size }
+  }
+
+  if top.size > 0 {
+    trial.plans_agree(base.plan.placements, board.plan.placements, top, base.supply, top.size)
+  }
+}
+
+proof fn plan_splits(board: Board, at: Size) {
+  spec items = board.backlog.items
+
+  require at <= items.size
+
+  spec top = unfinished(items[..at])
+
+  claim top.size == 0 or trial.begins_with(board.plan.placements, top, board.supply)
+  claim every rank, each in board.plan.placements { rank < top.size or items[at..].has(each.item) }
+
+  prove board.plan.placements.map(each => each.item) == top + unfinished(items[at..])
 }

@@ -115,14 +115,10 @@ proof fn plan_grows(done: [Placement], next: Placement, room: [Effort], supply: 
 }
 
 // They may differ in why an item is left out.
-spec fn are_alike(a: [Placement], b: [Placement]) -> Bool {
+pub spec fn are_alike(a: [Placement], b: [Placement]) -> Bool {
   a.size == b.size and every rank in 0..a.size {
     a[rank].item == b[rank].item and is_same_period(a[rank].slot, b[rank].slot)
   }
-}
-
-spec fn is_same_period(a: Slot, b: Slot) -> Bool {
-  a == b or (a is not :period(_) and b is not :period(_))
 }
 
 proof fn same_choices(a: [Placement], b: [Placement], item: Item, at: Int, supply: Supply) {
@@ -130,7 +126,13 @@ proof fn same_choices(a: [Placement], b: [Placement], item: Item, at: Int, suppl
   claim plan.could_go(item, at, b, supply)
 }
 
-proof fn plans_agree(a: [Placement], b: [Placement], items: [Item], supply: Supply, count: Int) {
+pub proof fn plans_agree(
+  a: [Placement],
+  b: [Placement],
+  items: [Item],
+  supply: Supply,
+  count: Int,
+) {
   require begins_with(a, items, supply) and begins_with(b, items, supply)
   require 0 <= count <= items.size
   claim are_alike(a[..count], b[..count])
