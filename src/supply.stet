@@ -67,7 +67,6 @@ pub proof fn each_day_is_counted_once(item: Item, calendar: Calendar, specialty:
   }
 
   charges_add_up(calendar, calendar.periods.size, item, specialty)
-  prove recorded(item.records, first, last, specialty) <= worked(item.records, specialty)
 }
 
 pub spec fn charged_to(periods: [Period], item: Item, specialty: Specialty) -> Int {

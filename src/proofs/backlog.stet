@@ -17,16 +17,6 @@ proof fn lift_is_move(before: [Item], from: Size, to: Size, lifted: Set<Id>, aft
   claim ranking.is_move(before, from, to, after, carried)
 
   ranking.lift_carries_prerequisites(span, before[to..from], before[from], lifted)
-  spec rest = before[to..from].filter(item => not is_needed_by(item, before[from], carried))
-  prove after == before[..to] + (carried + [before[from]]) + rest + before[from + 1..]
-  prove ranking.is_lift(
-    before[..to],
-    before[to..from],
-    before[from],
-    before[from + 1..],
-    after,
-    carried,
-  )
 }
 
 proof fn lowering_is_move(before: [Item], from: Size, to: Size, passed: Set<Id>, after: [Item]) {
@@ -60,8 +50,6 @@ proof fn excess_stays(item: Item, at: Size, specialty: Specialty) {
   require at < item.records.size
   require worked(item.records[..at + 1], specialty) > item.estimate.days(specialty).units
   claim not has_valid_records(item)
-
-  prove worked(item.records[at + 1..], specialty) >= 0
 }
 
 // Nothing that a finished or begun item needs, directly or not, is queued.

@@ -405,6 +405,8 @@ proof fn carried_are_tied(items: [Item], from: Size, to: Size, after: [Item], ca
   }
 
   prove are_tied(carried, items[from], items)
+
+  // The carried items are themselves the chain that ties each of them.
   prove every item in carried { is_tied(item, items[from], items) }
 }
 
@@ -420,10 +422,6 @@ proof fn top_keeps_its_periods(base: Board, board: Board, queued: Size) {
   spec top = unfinished(before[..queued])
   plan_splits(base, queued)
   plan_splits(board, queued)
-  prove every item in before[queued..] { not item.under_way }
-  prove every rank, each in base.plan.placements {
-    if each.item.under_way { rank < top.size }
-  }
 
   if top.size > 0 {
     trial.plans_agree(base.plan.placements, board.plan.placements, top, base.supply, top.size)

@@ -18,8 +18,6 @@ proof fn charges_add_up(calendar: Calendar, count: Int, item: Item, specialty: S
       periods[count - 1],
       specialty,
     )
-  } else {
-    prove periods[0].first_day == calendar.start
   }
 }
 

@@ -140,11 +140,8 @@ pub proof fn plans_agree(
   if count > 0 {
     last = count - 1
     plans_agree(a, b, items, supply, last)
-    prove plan.is_earliest(items[last], a[last].slot, a[..last], supply)
-    prove plan.is_earliest(items[last], b[last].slot, b[..last], supply)
     if a[last].slot is :period(at) { same_choices(a[..last], b[..last], items[last], at, supply) }
     if b[last].slot is :period(at) { same_choices(b[..last], a[..last], items[last], at, supply) }
-    prove is_same_period(a[last].slot, b[last].slot)
   }
 }
 
