@@ -164,7 +164,7 @@ pub fn Backlog.move(edit self, from: Size, to: Size) -> List<Item> {
 // Replaces the item that has the same id. New prerequisites that rank below it are lifted to just
 // above it. Returns the items that were lifted. If it's refused, nothing changes.
 pub fn Backlog.update(edit self, item: Item) -> List<Item> {
-  require @items.all(other => other.id != item.id or can_stay_in_place(other, item))
+  proved require every other in @items { other.id != item.id or can_stay_in_place(other, item) }
   claim if succeeds {
     is_update(old @items, item, @items, result)
       and @calendar == old @calendar
