@@ -11,7 +11,7 @@ None.
    that recorded or finished work has used up.
 4. Each item's days left, in rank order, go whole into the earliest allowed period with room. It's
    never planned ahead of a prerequisite.
-5. Anything whose days left are too large for every period is flagged, and never split.
+5. Anything whose days left are too large for every period is flagged. Only `h` splits an item.
 6. An unfinished item's promise is listed as slipped exactly when the item has no delivery day, or
    one after the promised day. A promise whose day has passed is never on track.
 7. A change that I see accepted is in my file, and it never overwrites someone else's.
@@ -28,6 +28,8 @@ None.
 15. Items under way rank above all other unfinished items, and need only items that are finished or
     under way. A finished item isn't under way.
 16. Moving an item that isn't under way never changes the period of one that is.
+17. Splitting an item alters no other, and leaves the others in their order.
+18. Whatever needed an item that's split, or was promised of it, still waits for both halves.
 
 ## Other rules
 - An item's allowed periods are those that haven't ended, don't end before its "not before" date,
@@ -40,6 +42,14 @@ None.
 - The form for `w` opens with today's date and no days, even if today has a record, so Enter alone
   removes that record, and says so. It lists the five latest records. A blank day is refused, and so
   is a future one, even to remove a record.
+- A split's first half is a new item, ranked just above the original. It takes half of the days
+  left in each specialty, rounded down to a hundredth, and the same prerequisites and "not before"
+  date, but no promise. The original keeps the rest, and needs the first half. Their titles gain
+  " (1)" and " (2)". If the first half would have no days at all, the split is refused.
+- The original keeps all its records, so its estimate falls by just the first half's days. If it's
+  under way, so is the first half, as rule 15 requires.
+- The original stays selected after a split. If the Changes tab no longer lists it, the Plan tab
+  opens.
 - An unfinished item's row shows its days left, on the screen and in the report. The edit form and
   the Finished tab show the whole estimate.
 - Beginning or pausing moves an item to just below the other items under way. Like a move, it passes
