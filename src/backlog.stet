@@ -56,6 +56,7 @@ pub type Refusal =
   | below_queued(item: Id, queued: Id)
   | finished_and_under_way(Id)
   | still_needed(item: Id, by: Id)
+  | too_small(Id)
   | out_of_ids
   | overworked(Id, Specialty)
   | recorded_twice(Id, Date)
@@ -76,6 +77,7 @@ pub Refusal is Shown {
       :below_queued(item, queued) => "#{item} is under way, but ranks below #{queued}, which isn't."
       :finished_and_under_way(id) => "#{id} can't be both finished and under way."
       :still_needed(item, by) => "#{item} can't be deleted while #{by} needs it."
+      :too_small(id) => "#{id} is too small to split."
       :out_of_ids => "There are no item numbers left."
       :overworked(id, specialty) =>
         "#{id} can't have more {specialty.word} days worked than estimated."
@@ -332,6 +334,18 @@ fn Backlog.need_that_depends_on(self, start: Size, item: Item) -> Id {
   others = ranking.independent_of_first(@items[start..])
   @items[start..].first_where(other => item.needs.has(other.id) and not others.has(other.id))?.id
     else panic("there's a circle")
+}
+
+// Puts the item's two halves in its place, and returns the number of the first, which is new.
+pub fn Backlog.split(edit self, at: Size) -> Id {
+  require at < @items.size and @items[at].finished_on is none
+
+  id = @next_id()
+  (first, second) = @items[at].halves(id) else fail Refusal.too_small(@items[at].id)
+  @last_id = Int(id)
+  @items[at] = second
+  @items.insert(at, first)
+  id
 }
 
 pub fn Backlog.remove(edit self, id: Id) {

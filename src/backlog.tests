@@ -1,4 +1,7 @@
-import ./samples { backlog_needing, day, effort, ids, needs_from, record, shop }
+import ./item { Promise }
+import ./samples {
+  Sketch, backlog_needing, day, effort, ids, items_from, model_left, needs_from, record, shop,
+}
 
 // Returns the new order, and the items that were carried along.
 fn after_move(needs: [List<Int>], from: Size, to: Size) -> (List<Int>, List<Int>) {
@@ -205,5 +208,64 @@ test "beginning, pausing and reopening agree with a plain model" (
 
     expect ids(backlog.items.filter(item => item.finished_on is none)) == begun + queued
     expect ids(backlog.items.filter(item => item.under_way)) == begun
+  }
+}
+
+test "a split halves the days left, and the original keeps its records and its promise" {
+  var backlog = shop()
+  promise = Promise { by: day(41), to: "Acme" }
+  _ = backlog.update(Item { ..backlog.items[4], not_before: day(14), promise })
+  record(edit backlog, 5, day(0), effort(1, 0.95, 0))
+  before = copy backlog.items
+  expect backlog.split(4) == 7
+
+  first = Item {
+    id: 7,
+    title: "Export (1)",
+    estimate: effort(0, 1.02, 0.25),
+    needs: [4],
+    not_before: day(14),
+  }
+
+  second = Item { ..before[4], title: "Export (2)", estimate: effort(1, 1.98, 0.25), needs: [4, 7] }
+  expect backlog.items == before[..4] + [first, second, before[5]] and backlog.next_id() == 8
+}
+
+test "a split is refused, and changes nothing, with too few days left or no number to give" {
+  var backlog = shop()
+  record(edit backlog, 1, day(0), each(effort(2, 5, 2), effort(1.99, 4.99, 1.99)))
+  var before = copy backlog
+  expect backlog.split(0) fails :too_small(1)
+  expect backlog == before
+
+  backlog.retire_ids(Int.max_value())
+  before = copy backlog
+  expect backlog.split(1) fails :out_of_ids
+  expect backlog == before
+}
+
+test "splits lose no days, and leave the other items alone" (
+  sketches: [Sketch; 4],
+  picks: List<u8>,
+) {
+  var backlog = Backlog.new(Calendar.new(day(0)))
+  for item in items_from(sketches) { backlog.append(item) }
+  backlog.begin(0)
+  for pick in picks {
+    before = copy backlog.items
+    at = Int(pick) % before.size
+    if Specialty.all.all(specialty => model_left(before[at], specialty) < 0.02) {
+      expect backlog.split(at) fails :too_small(_)
+      continue
+    }
+
+    expect backlog.split(at) == Id(before.size + 1)
+    (first, second) = (backlog.items[at], backlog.items[at + 1])
+    expect backlog.items == before[..at] + [first, second] + before[at + 1..]
+    expect first.under_way == before[at].under_way and second.under_way == first.under_way
+    for specialty in Specialty.all {
+      (early, late) = (model_left(first, specialty), model_left(second, specialty))
+      expect early + late == model_left(before[at], specialty) and early <= late <= early + 0.01
+    }
   }
 }

@@ -45,6 +45,15 @@ pub fn Effort.less(self, work: Effort) -> Effort {
   }
 }
 
+// Each specialty is rounded down to a hundredth.
+pub fn Effort.half(self) -> Effort {
+  Effort {
+    design: @design.div(2, :floor),
+    building: @building.div(2, :floor),
+    testing: @testing.div(2, :floor),
+  }
+}
+
 pub fn format_days(days: Days) -> Text { Text(days.text().without_trailing_zeros()) }
 
 expect format_days(10) == "10" and format_days(2.5) == "2.5" and format_days(0) == "0"

@@ -64,6 +64,28 @@ pub fn Item.days_left(self) -> Effort {
   left
 }
 
+// The first half is a new item with this id, and the second is what becomes of this one. There are
+// none if the first would have no days.
+pub fn Item.halves(self, id: Id) -> (Item, Item)? {
+  days = @days_left().half()
+  if days == Effort {} { return none }
+
+  first = Item {
+    id,
+    title: "{@title} (1)",
+    estimate: days,
+    needs: @needs,
+    not_before: @not_before,
+    // Work that's under way can't need a queued item, or rank below one.
+    under_way: @under_way,
+  }
+
+  (
+    first,
+    Item { ..self, title: "{@title} (2)", estimate: @estimate.less(days), needs: @needs + [id] },
+  )
+}
+
 pub fn days_on(records: [Record], day: Date) -> Effort {
   records.first_where(each => each.day == day)?.days else Effort {}
 }
