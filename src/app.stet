@@ -247,6 +247,20 @@ pub fn App.toggle_under_way(edit self) {
   }
 }
 
+pub fn App.split_selected(edit self) {
+  id = @selected_unfinished()?.id else return @show_problem("Select an unfinished item to split.")
+
+  var draft = copy @board.backlog
+  first = draft.split(draft.find(id)) catch e { return @show_problem("{e}") }
+  @commit(draft, "Split #{id} into #{first} and #{id}") catch e { return @show_problem(e.message) }
+
+  // The Changes tab lists the item only if the split has changed its delivery day.
+  if @selected_id() != id {
+    @open_tab(:plan)
+    @select(id)
+  }
+}
+
 pub fn App.delete_selected(edit self) {
   var draft = copy @board.backlog, warning = ""
   summary = if @selected_item() is some(item) {

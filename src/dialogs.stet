@@ -72,6 +72,7 @@ const keys: List<(Text, Text)> = [
   ("Enter", "Edit the item and its promise, or the period's days"),
   ("b", "Begin the item, or pause it if it's under way (▸)"),
   ("w", "Record the days worked on the item"),
+  ("h", "Split the item into halves"),
   ("x", "Mark the item as finished, or reopen it"),
   ("d", "Delete the item, or the last period"),
   ("u r", "Undo, redo"),

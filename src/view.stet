@@ -44,6 +44,7 @@ fn browsing_keys(edit app: App) {
   if ui.is_pressed(:char('a')) { app.add_item() }
   if ui.is_pressed(:char('b')) { app.toggle_under_way() }
   if ui.is_pressed(:char('w')) { app.record_days() }
+  if ui.is_pressed(:char('h')) { app.split_selected() }
   if ui.is_pressed(:char('x')) { app.toggle_finished() }
   if ui.is_pressed(:char('n')) { app.add_period() }
   if ui.is_pressed(:enter) { app.edit_selected() }
