@@ -85,6 +85,10 @@ try:
     # That takes about half a second. The rest is for a busy machine.
     assert press("\x1b[Fs", "sooner.") < 5
 
+    press("h", f"Split #{COUNT}")
+    first, second = ranking()[-2:]
+    assert first["needs"] == items[-1]["needs"] and second["needs"] == first["needs"] + [first["id"]]
+
     # Every item has records, in three periods, and the upper half of them are under way.
     for item in items:
         item.update(needs=[], not_before=None, under_way=item["id"] <= COUNT // 2)
@@ -101,6 +105,9 @@ try:
     assert len(ranking()[COUNT // 2]["records"]) == 4
     press(" \x1b[H\r", f"Lifted #{COUNT}")
     assert ranking()[0]["id"] == COUNT
+    press("h", f"Split #{COUNT}")
+    assert [item["id"] for item in ranking()[:3]] == [COUNT + 1, COUNT, 1]
+    press("u", "Undone")
     press("b", "Paus")  # The rest of the word is on the screen already, and may not be drawn again.
     assert ranking()[COUNT // 2]["id"] == COUNT and not ranking()[COUNT // 2]["under_way"]
 
