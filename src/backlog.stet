@@ -4,7 +4,7 @@ part proofs/backlog
 import time { Date }
 import ./calendar { Calendar }
 import ./effort { Effort, Specialty }
-import ./item { Id, Item, has_valid_records, worked }
+import ./item { Id, Item, are_halves, has_valid_records, is_too_small, remaining, worked }
 import ./ranking { has_under_way_first, is_needed_by, is_well_ranked }
 
 pub type ItemCount = Int where it >= 0
@@ -339,6 +339,29 @@ fn Backlog.need_that_depends_on(self, start: Size, item: Item) -> Id {
 // Puts the item's two halves in its place, and returns the number of the first, which is new.
 pub fn Backlog.split(edit self, at: Size) -> Id {
   require at < @items.size and @items[at].finished_on is none
+  spec before = old @items
+
+  claim fails == (is_too_small(before[at]) or old @last_id == Int.max_value())
+  claim if succeeds {
+    is_split(before, at, @items)
+      and @items[at].id == result
+      and @calendar == old @calendar
+      and @last_id == old @last_id + 1
+      and Int(result) == @last_id
+  } else {
+    self == old self
+  }
+
+  // No work is lost or invented, and neither half is left with none.
+  claim if succeeds {
+    (every specialty: Specialty {
+      remaining(@items[at], specialty) + remaining(@items[at + 1], specialty)
+        == remaining(before[at], specialty)
+    })
+      and any specialty: Specialty {
+        0 < remaining(@items[at], specialty) <= remaining(@items[at + 1], specialty)
+      }
+  }
 
   id = @next_id()
   (first, second) = @items[at].halves(id) else fail Refusal.too_small(@items[at].id)
@@ -346,6 +369,14 @@ pub fn Backlog.split(edit self, at: Size) -> Id {
   @items[at] = second
   @items.insert(at, first)
   id
+}
+
+// The halves have taken the place of the item at `at`, and the others are just as they were.
+pub spec fn is_split(before: [Item], at: Int, after: [Item]) -> Bool {
+  0 <= at < before.size
+    and after.size == before.size + 1
+    and are_halves(after[at], after[at + 1], before[at])
+    and after == before[..at] + [after[at], after[at + 1]] + before[at + 1..]
 }
 
 pub fn Backlog.remove(edit self, id: Id) {

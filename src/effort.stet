@@ -47,6 +47,8 @@ pub fn Effort.less(self, work: Effort) -> Effort {
 
 // Each specialty is rounded down to a hundredth.
 pub fn Effort.half(self) -> Effort {
+  claim every specialty: Specialty { result.days(specialty).units == @days(specialty).units / 2 }
+
   Effort {
     design: @design.div(2, :floor),
     building: @building.div(2, :floor),

@@ -64,9 +64,40 @@ pub fn Item.days_left(self) -> Effort {
   left
 }
 
+// Half of its days left would round down to nothing in every specialty.
+pub spec fn is_too_small(item: Item) -> Bool {
+  every specialty: Specialty { remaining(item, specialty) < 2 }
+}
+
+// The first takes half of the days left, and the second is the whole with the rest of them.
+pub spec fn are_halves(first: Item, second: Item, whole: Item) -> Bool {
+  first.title == whole.title + " (1)"
+    and first.needs == whole.needs
+    and first.not_before == whole.not_before
+    and first.under_way == whole.under_way
+    and first.promise is none
+    and first.finished_on is none
+    and first.records.is_empty()
+    and second.title == whole.title + " (2)"
+    and second.needs == whole.needs + [first.id]
+    and second
+      == Item { ..whole, title: second.title, needs: second.needs, estimate: second.estimate }
+    and every specialty: Specialty {
+      remaining(first, specialty) == remaining(whole, specialty) / 2
+        and first.estimate.days(specialty).units + second.estimate.days(specialty).units
+          == whole.estimate.days(specialty).units
+    }
+}
+
 // The first half is a new item with this id, and the second is what becomes of this one. There are
 // none if the first would have no days.
 pub fn Item.halves(self, id: Id) -> (Item, Item)? {
+  claim (result is none) == is_too_small(self)
+  claim if result is some((first, second)) { first.id == id and are_halves(first, second, self) }
+  claim if result is some((first, second)) and has_valid_records(self) {
+    has_valid_records(first) and has_valid_records(second)
+  }
+
   days = @days_left().half()
   if days == Effort {} { return none }
 

@@ -1,5 +1,6 @@
 // Which promises the plan keeps.
 import time { Date }
+import ./backlog { is_split }
 import ./board { Board }
 import ./item { Item }
 import ./plan { Placement, are_ranks }
@@ -72,6 +73,50 @@ pub fn on_track(board: Board) -> List<Size> {
   }
 
   ranks
+}
+
+// The item at `at` has been split. By any day on which the plan delivers it, or something that
+// needed it, the plan delivers both halves. So a promise isn't met by just one of them.
+pub proof fn both_halves_are_awaited(
+  before: [Item],
+  at: Size,
+  board: Board,
+  each: Placement,
+  day: Date,
+) {
+  require is_split(before, at, board.backlog.items) and before[at].finished_on is none
+  require board.plan.placements.has(each) and is_ready_by(board, each, day)
+  require any was in before {
+    was.id == each.item.id and (was.id == before[at].id or was.needs.has(before[at].id))
+  }
+
+  claim is_delivered_by(board, board.backlog.items[at], day)
+  claim is_delivered_by(board, board.backlog.items[at + 1], day)
+
+  spec (first, second) = (board.backlog.items[at], board.backlog.items[at + 1])
+  prove board.backlog.items.has(each.item)
+  prove each.item == second or each.item.needs.has(second.id)
+  if each.item != second { needs_are_delivered_first(board, each.item, second, day) }
+  needs_are_delivered_first(board, second, first, day)
+}
+
+proof fn needs_are_delivered_first(board: Board, item: Item, need: Item, day: Date) {
+  require is_delivered_by(board, item, day) and item.needs.has(need.id)
+  require board.backlog.items.has(need) and need.finished_on is none
+  claim is_delivered_by(board, need, day)
+
+  spec periods = board.backlog.calendar.periods
+  prove every other in board.backlog.items { other.id != need.id or other == need }
+  prove every each in board.plan.placements { board.backlog.items.has(each.item) }
+  prove every late in 0..periods.size {
+    every early in 0..late {
+      periods[early].delivery_day(board.today) <= periods[late].delivery_day(board.today)
+    }
+  }
+}
+
+pub spec fn is_delivered_by(board: Board, item: Item, day: Date) -> Bool {
+  any each in board.plan.placements { each.item == item and is_ready_by(board, each, day) }
 }
 
 // By how many days a finished item missed its promise, or none if it didn't.
