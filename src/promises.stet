@@ -107,7 +107,6 @@ proof fn needs_are_delivered_first(board: Board, item: Item, need: Item, day: Da
 
   spec periods = board.backlog.calendar.periods
   prove every other in board.backlog.items { other.id != need.id or other == need }
-  prove every each in board.plan.placements { board.backlog.items.has(each.item) }
   prove every late in 0..periods.size {
     every early in 0..late {
       periods[early].delivery_day(board.today) <= periods[late].delivery_day(board.today)
