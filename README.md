@@ -40,6 +40,7 @@ is saved as you make it. The screen is laid out for 80 columns or more.
 | Enter | Edit an item's estimates, prerequisites and promise, or on a cut line, that period's days |
 | `b` | Begin the item, or pause it. Work under way is marked ▸, and ranks above the rest |
 | `w` | Record the days worked on the item on one day, in place of any record for that day |
+| `h` | Split the item's days left into halves. The first is a new item, which the original needs |
 | `x` | Mark the item as finished, or reopen it |
 | `d` | Delete the item, or the last period |
 | `u`, `r` | Undo, redo |
@@ -82,6 +83,13 @@ Each point ends with where its proof stops.
   above, and then changes nothing. The next number is above any that the backlog has had, even
   after an undo, unless the file is replaced from outside. Reading a form into an item, and the
   wording of a refusal, are only tested.
+- **Splitting.** The first half has a new number and half of the days left, rounded down, and ranks
+  just above the original, which keeps the rest and now needs it. No day is lost or added. Titles,
+  prerequisites, dates, the promise, records and being under way go as NOTES.md says. The other
+  items, their order and the periods stay as they were. It's refused exactly when the first half
+  would have no days or there's no number left, and then changes nothing. In the plan that follows,
+  neither the original nor an item that needed it is delivered before both halves are, so one half
+  never meets a promise. Which item `h` splits, the selection and the messages are only tested.
 - **Periods.** Each lasts fourteen days, and the next begins the day after, so no day is in two.
   Entering or editing one leaves the days available in the others alone. That the first starts on a
   Monday is only tested.
@@ -127,7 +135,8 @@ Each point ends with where its proof stops.
 - Saving, with a failing or full disk, power cuts, and three people on one file. The gate tries only
   some of the faults with three. For more, run `stet test src/store.tests --for 1m`.
 - That the program doesn't panic. Some indexes and sums are checked at run time, as is that only an
-  unfinished item is picked up or begun. None of the rules above rests on a check of its own answer.
+  unfinished item is picked up, begun or split. None of the rules above rests on a check of its own
+  answer.
 - Size: with 5,000 items and ten years of periods, a key took about 0.05 s. `s` took 0.2 s to try
   every place and give up, and 0.5 s for an item with 2,500 prerequisites. That rose to 1.7 s when
   their estimates were chosen so that none was smaller than another in every specialty. With ten
