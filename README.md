@@ -57,73 +57,76 @@ kind, under way or not, so lifting other work never pushes out what the team has
 NOTES.md has the choices that were made where the brief is silent.
 
 ## What's proved
-Each point ends with where its proof stops.
+The proofs are about the backlog, its plan and the changes that can be made to it. The way there and
+back is only tested: finding today's date, reading a key or a form, choosing the item and the change
+that it asks for, and putting the answer on the screen or in the report. Other gaps are named below.
 
-- **The ranking.** After any change, and in any file that's accepted, no item ranks above something
-  it depends on, every prerequisite exists, and no item is finished while a prerequisite isn't. The
-  days on which they were finished aren't compared.
-- **Work under way.** It's unfinished, ranks above all other unfinished items, and needs only items
-  that are finished or under way. Beginning, pausing and reopening are refused exactly when they'd
-  break a rule about prerequisites. Otherwise the item goes just below the other work under way, or
-  if it's reopened, stays in its old place if that's lower. The other unfinished items keep their
-  order. A move stays among its own kind, and moving an item that isn't under way changes the period
-  of none that is. Which of these a key or a form asks for, and whom a refusal names, are only
-  tested.
-- **Days worked.** A record replaces just the one for its day, and all zeros removes it. An item's
-  records never exceed its estimate, and its days left are the rest. What it's charged in all the
-  periods, plus its days left if it's unfinished, is never more than its estimate, and is exactly
-  that if every day it was worked or finished on is in a period. Reading the form is only tested.
-- **Moves.** A lift takes along exactly the prerequisites that it would have passed, direct or not,
-  and keeps the order within both groups. Lowering does the same with dependents. Neither loses,
-  doubles or alters an item, and the items that it reports as carried are those. That holds for a
-  preview too. Which place a key moves the item to is only tested.
-- **Adding, editing and deleting.** Each leaves the other items and the periods as they were, except
-  that an edit lifts the prerequisites that ranked below the item, and theirs, in their order. Each
-  is refused only for an unknown item, a number that's taken, a circle or another of the rules
-  above, and then changes nothing. The next number is above any that the backlog has had, even
-  after an undo, unless the file is replaced from outside. Reading a form into an item, and the
-  wording of a refusal, are only tested.
-- **Splitting.** The first half has a new number and half of the days left, rounded down, and ranks
-  just above the original, which keeps the rest and now needs it. No day is lost or added. Titles,
-  prerequisites, dates, the promise, records and being under way go as NOTES.md says. The other
-  items, their order and the periods stay as they were. It's refused exactly when the first half
-  would have no days or there's no number left, and then changes nothing. In the plan that follows,
-  neither the original nor an item that needed it is delivered before both halves are, so one half
-  never meets a promise. Which item `h` splits, the selection and the messages are only tested.
-- **Periods.** Each lasts fourteen days, and the next begins the day after, so no day is in two.
-  Entering or editing one leaves the days available in the others alone. That the first starts on a
-  Monday is only tested.
+- **The ranking.** No item ranks above something it depends on, every prerequisite exists, and no
+  item is finished while a prerequisite isn't. That holds after any change, and in any file that's
+  accepted. The days on which they were finished aren't compared.
 - **The plan.** Every unfinished item is in it once, with all its days left. In rank order, each
   goes in the earliest allowed period with room in every specialty, and is left out only if there's
-  none. None is planned ahead of an unfinished prerequisite, or without it. The work planned for a
-  period fits in its days, less those worked or finished in it. Finding today's date is only tested.
+  none.
+  - A period is allowed if it hasn't ended, doesn't end before the item's "not before" date, and is
+    no earlier than that of each unfinished prerequisite. If one of those is left out, so is the
+    item.
+  - A period's room is its days, less those worked, finished or already planned in it. Days that
+    merely pass aren't taken off.
 - **Why an item is left out.** It's too large exactly when there are coming periods and its days
-  left would fit in none of them even alone. Otherwise it's waiting exactly when a prerequisite is
-  in no period, and the one that it names is such a prerequisite. Otherwise there's no room. The
-  words for each are only tested.
+  left would fit in none of them, even an empty one. Otherwise it's waiting if a prerequisite is in
+  no period, and it names such a prerequisite. Otherwise there's no room.
+- **Periods.** Each lasts fourteen days, and the next begins the day after. Entering or editing one
+  leaves the days available in the others alone, though a new first day moves all their dates. That
+  the first starts on a Monday is only tested.
 - **Cut lines.** The days taken are exactly those recorded in the period, and the days left of the
   items planned for it or finished in it. It's overrun exactly when the recorded and finished work
-  is more than it has days for. Printing the numbers, and their color, are only tested.
-- **Delivery days.** A period delivers on its last Monday to Friday, or today if that's later.
-  Showing that day, and by how many days a promise is late, is only tested.
-- **Promises.** The list of slipped promises has exactly the unfinished, promised items that are in
-  no period, or in one that delivers after the promised day. That includes every one whose day has
-  passed. The list of those on track has the other unfinished, promised items. Each is listed once,
-  in rank order. A finished item is late exactly when it was finished after its promised day.
-  Drawing the lists and the LATE mark is only tested.
-- **What a change does.** Between two plans, the items listed as pushed out are exactly those that
-  had a delivery day and now have a later one or none, and those listed as sooner are the reverse. A
-  promise is listed as broken exactly when it has slipped and hadn't before, and as mended exactly
-  when it had slipped and is now kept. That the screen compares the right two plans is only tested.
-- **`s`.** It stops at the lowest place above the present or previewed one at which the whole plan
-  delivers the item sooner, and gives up, moving nothing, exactly when there's none. Its places are
-  in rank order, and leave out no item of its kind but its own prerequisites and dependents. The
-  key, its message and its speed are only tested.
-- **Saving.** A file is only written by a call that first compares it with what the program last saw
-  or has just written, and a save succeeds only if such a call did, with the backlog's JSON. Every
-  backlog that's saved passes the rules for reading one, and is rebuilt the same. A save that finds
-  the file gone doesn't drop the plan. The JSON in between, the disk, and that each key's change is
-  saved are only tested.
+  is more than it has days for.
+- **Delivery days.** A period delivers on its last Monday to Friday, or today if that's later. So an
+  item whose "not before" date is on the closing weekend can be shown as ready the Friday before.
+- **Promises.** An unfinished item's promise has slipped exactly when the item is in no period, or
+  in one that delivers after the promised day. Otherwise it's on track. One whose day has passed has
+  always slipped. Each is listed once, in rank order. A finished item is late exactly when it was
+  finished after its promised day. By how many days anything is late is only tested.
+- **What a change does.** Take the items that are unfinished both before and after it. Exactly those
+  that are now delivered later, or no longer at all, are listed as pushed out, and the reverse as
+  sooner. A promise is listed as broken exactly when it has slipped and its item had no slipped
+  promise before, and as mended exactly when the item had one and is now on track. That the right
+  two plans are compared is only tested.
+- **Moves.** A lift takes along exactly the prerequisites that it would have passed, direct or not.
+  Those keep their order, and so do the items that it passes. Lowering does the same with
+  dependents. No move or preview loses, doubles or alters an item, or misreports what it carried.
+- **`s`.** Of the higher places that Space can reach, it stops at the lowest one that delivers the
+  item sooner. It gives up, and moves nothing, exactly when there's none. There's a place at
+  every item of the same kind, under way or not, except the item's own prerequisites and dependents.
+- **Work under way.** It's unfinished, ranks above all other unfinished items, and needs only items
+  that are finished or under way. A move stays among its own kind, and moving other work never
+  changes the period of an item that's under way.
+- **Beginning, pausing and reopening.** Each is refused exactly when it would break a rule about
+  prerequisites. Otherwise the item goes just below the other work under way, except that a reopened
+  item stays in its old place if that's lower. The other unfinished items keep their order.
+- **Days worked.** A record replaces just the one for its day, and all zeros removes it. An item's
+  records never exceed its estimate, and its days left are the rest. Each day of the estimate is
+  counted once: as worked, or else as finished or left. Work dated outside every period is charged
+  to none.
+- **Adding, editing and deleting.** Each leaves the other items and the periods as they were, except
+  that an edit lifts any prerequisites that ranked below the item, direct or not, in their order.
+  Apart from a mistake in its form or a failed save, each is refused only for an unknown item, a
+  circle of prerequisites or another of these rules, and then changes nothing. No number is used
+  twice, even after an undo, unless the file is replaced from outside.
+- **Splitting.** No day is lost or added, and the other items, their order and the periods stay as
+  they were.
+  - The first half has a new number, half of the days left, rounded down, and the same prerequisites
+    and "not before" date. It ranks just above the original, and is under way if that is.
+  - The original keeps the rest of the days, its promise and its records, and now needs the first
+    half. Its promise, and whatever needed it, wait for both halves.
+  - A split is refused exactly when the first half would have no days or there's no number left, and
+    then changes nothing.
+- **Saving.** Every save first checks that the file is as the program last read or wrote it. A
+  backlog that's saved always passes the rules for reading one back.
+  - Only tested: that each key's change is saved, that the JSON reads back the same, and that the
+    program notices when the file has gone. Once it has, a failed save never drops the plan.
+  - Not covered: copies of this program take turns to save, but other programs don't. What an editor
+    writes in the instant between the check and the save is lost.
 
 ## What's only tested
 - The screen, the keys, the forms, undo and the printed report. After random keys, the Plan,
