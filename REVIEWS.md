@@ -43,3 +43,54 @@ Each starts from example.json, on 6 Jan 2027. Those that could mislead a custome
    before saving can't rule it out. Is it enough for rule 7 to say so?
 
 Also seen: undo keeps every version, so 500 additions to 5,000 items took 750 MB of memory.
+
+## 7 Jan 2027, a second look, at 520988e
+**One small bug was found.** Three more cases are left for the owner to decide.
+
+### The bug
+**A preview that's left open overnight keeps yesterday's date, and shows a promise whose day has
+passed as on track.** It needs the real clock, so leave out `--today`. A setting such as
+`TZ=AAA4:59:30` brings midnight near, in that case to 04:59:30 UTC.
+- **Input.** Take example.json, with `start` set to 2026-12-24, so that P1 ends today, 6 Jan. Promise
+  #9 to Contoso by 6 Jan. Before midnight, pick #9 up with Space. Two minutes after midnight, press
+  `s` three times, and then Enter.
+- **The right answer.** It's 7 Jan, so P1 has ended, and no lift can keep the promise. NOTES.md's rule
+  6 says that "a promise whose day has passed is never on track", and neither it nor README.md makes
+  an exception for a preview. `--print` at that moment starts with P2.
+- **What it did.** P1 is still marked "now". `s` lifts #9 into it, with "In P1, ready by 6 Jan 2027",
+  and the Promises tab lists #9 under "On track". Nothing says that the date is old. Enter saves the
+  lift, and the screen still reads the same. Only at the next key, or within a minute, does it change
+  to "In P2" and "14 days late". So the lift was chosen on a wrong answer, though `u` takes it back.
+
+### What was tried
+All of it was on the built program, and is what the first review doesn't list.
+- Midnight on a period's last day, by the real clock: while idle, in a preview, in three forms, and
+  just before `x`. Sixteen settings of TZ each gave the date that `date` gives, or a refusal.
+- 400 random runs of keys and clicks, about 200,000 in all, each sent in one burst. They included
+  changing tabs in a preview, and typing on after a form's error. None panicked or left an unreadable
+  file. Sixty were also typed a key at a time, and saved the same file.
+- Ctrl and Alt keys, other terminals' sequences, five signals during a preview, and resuming.
+- Files with a byte order mark, CRLF, exponents, a third decimal or impossible dates. Titles with
+  control characters or 20,000 letters were unaltered by an edit of another field.
+- A file's owner, group and extended attribute, which a save kept. A dangling link, two copies
+  creating one file, and a folder that was missing, moved or deleted. All of this ran as root, so a
+  refusal for lack of permission wasn't tried.
+
+### For the owner to decide
+Each starts from example.json, on 6 Jan 2027. The numbers go on from the first review's.
+
+6. **Deleting an item hands out its worked days again.** Promise #5 by P2. Record (3, 10, 4) on #4,
+   which breaks that promise, and then delete #4, as you would if it were canceled. P1 is planned with
+   17 of its 18 build days, though 10 have been spent, and it says "Promises mended (1): #5". Deleting
+   a finished item frees its days too. You asked that deleting remove the records, but also that
+   nothing be planned into days that are used up. Should `d` warn of this, or keep the days charged?
+7. **If the file's folder is deleted, nothing says that the plan is the last copy.** Each change says
+   "The change may or may not have been saved: … no such file or folder". None is saved, and `q` quits
+   without a word. NOTES.md says that the second change after a file is deleted saves the whole plan.
+   That works only once you've made the folder again. Should the screen say so?
+8. **A correction can look accepted and not be saved.** Record 1 build day on #3. Open a second copy,
+   and change that record to 2. In the first, record 1 again. The form closes, and the screen still
+   reads "Recorded #3's days" and "1 build", but the file has 2. A form that changes nothing on this
+   screen doesn't look at the file, much as in case 2. Should it?
+
+Also seen: a save parts the file from its other hard links, which keep the old plan.
