@@ -785,6 +785,51 @@ test "reopening an item keeps its records, and deleting it removes them" {
   expect screen.press("1" + selecting(6) + "d" + home).contains("4/5 17/18 8.5/9 now")
 }
 
+const stays_charged = "Its spent days stay charged."
+
+test "a deleted item's recorded days stay charged, through undo, redo and a restart" {
+  var screen = open_example()
+  _ = screen.press(selecting(5) + promising("P2"))
+  expect screen.press(recording(4, "3 10 4")).contains("Promises broken (1): #5")
+  (before, cut_line) = (saved(), "P1 4 Jan – 17 Jan 2027 5/5 18/18 7/9 now")
+
+  text = screen.press("d")
+  expect outline(screen.app, "1")[0] == cut_line and screen.planned_in(1) == [1]
+  expect text.contains("Its promise to Fabrikam by 31 Jan 2027 is dropped.\n{stays_charged}")
+  expect screen.app.impact.sooner.is_empty() and screen.app.impact.recovered.is_empty()
+  expect screen.press(selecting(5)).contains("In P3, ready by 12 Feb 2027.")
+  expect screen.press("").contains("but 12 days late.")
+
+  expect not screen.press("u").contains(stays_charged) and saved() == before
+  expect outline(screen.app, "1")[0] == cut_line
+  expect screen.press("r").contains(stays_charged)
+  screen = reopen(day(2))
+  expect screen.press("").contains(cut_line) and screen.planned_in(1) == [1]
+  expect report.text(screen.app.board.value).contains("(Design 5/5, Build 18/18, Test 7/9)")
+}
+
+test "the days that finishing charged stay after a deletion, unless the item is reopened first" {
+  var screen = open_example()
+  text = screen.press(selecting(3) + "x5d")
+  expect screen.press("1").contains("4/5 17/18 8.5/9 now") and screen.planned_in(1) == [1, 2]
+  expect text.contains(stays_charged)
+
+  expect not screen.press("u5x1" + selecting(3) + "d").contains("spent days")
+  expect screen.press(home).contains("4/5 15/18 7/9 now")
+}
+
+test "a deleted item's days stay with their dates when the periods move" {
+  var screen = open_example()
+  text = screen.press(recording(6, "0 2 0") + "d" + home)
+  expect text.contains("4/5 17/18 7/9 now") and screen.planned_in(1) == [1, 2]
+  expect text.contains("31 Jan 2027 3/5 12/18 5.5/8") and screen.planned_in(2) == [3, 4]
+
+  to_first_day = "\r\t\t\t" + clear
+  expect screen.press(to_first_day + "2027-01-11\r").contains("24 Jan 2027 4/5 17/18 8.5/9")
+  expect screen.planned_in(1) == [1, 2, 3]
+  expect screen.press(to_first_day + "2027-01-04\r").contains("4/5 17/18 7/9 now")
+}
+
 test "the form lists the latest records, newest first" {
   var screen = open_example(today: 12)
   for on in [5, 9, 3, 8, 4, 7, 6] {
