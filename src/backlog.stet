@@ -2,10 +2,11 @@
 part proofs/backlog
 
 import time { Date }
-import ./calendar { Calendar }
+import ./calendar { Calendar, Period }
 import ./effort { Effort, Specialty }
 import ./item { Id, Item, are_halves, has_valid_records, is_too_small, remaining, worked }
 import ./ranking { has_under_way_first, is_needed_by, is_well_ranked }
+import ./supply { spent }
 
 pub type ItemCount = Int where it >= 0
 
@@ -32,6 +33,13 @@ pub type Backlog {
   // The next item's number is one that no item has ever had, not even a deleted one.
   claim every item in @items { Int(item.id) <= @last_id }
   claim every method { @last_id >= old @last_id }
+  // Days that were spent stay spent, on their dates. Only entering, editing or reopening an item
+  // can change them.
+  claim every method except [append, update, put, requeue] {
+    every period: Period, specialty: Specialty {
+      spent(@items, period, specialty) == spent(old @items, period, specialty)
+    }
+  }
 
 // The rules that an item has to keep whatever the others are.
 pub spec fn is_valid_item(item: Item) -> Bool {
