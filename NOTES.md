@@ -30,6 +30,7 @@ None.
 16. Moving an item that isn't under way never changes the period of one that is.
 17. Splitting an item alters no other, and leaves the others in their order.
 18. Whatever needed an item that's split, or was promised of it, still waits for both halves.
+19. Days that were spent stay spent: deleting an item never frees them for other work.
 
 ## Other rules
 - An item's allowed periods are those that haven't ended, don't end before its "not before" date,
@@ -78,8 +79,11 @@ None.
   before" for its first. Clearing a promise there brings no message.
 - The lists of promises are about unfinished work alone. The Finished tab marks an item LATE if it
   was finished after its promised day, and shows the selected item's promise.
-- Deleting an unfinished item says that its promise is dropped, until the next key, and asks for no
-  confirmation. Redoing the deletion says so again. Undoing an item's addition doesn't.
+- A deleted item's records, and its days left if it was finished, stay charged to their dates, even
+  dates that are in no period. Only undo takes them back.
+- Deleting an item asks for no confirmation. Until the next key, it says that an unfinished item's
+  promise is dropped, and that any spent days stay charged. Redoing the deletion says so again.
+  Undoing an item's addition doesn't. A long message takes the lines that it needs from the list.
 - A change breaks a promise if it has slipped now and hadn't before, even if it was only just made.
   It mends one that had slipped if the plan now meets its date, even a new date. Withdrawing a
   promise, or finishing or deleting its item, does neither.
@@ -104,5 +108,5 @@ None.
 - Undo goes back to the start of the session. A move that's only being previewed is never saved.
 - A new file can be read only by its owner. A save keeps a file's permissions.
 - A file that's damaged, has unknown fields or breaks a rule is refused with exit code 1, and left
-  alone. That includes two records of an item for one day, and a record of no days. Records may be
-  in any order.
+  alone. That includes two records of an item for one day, and an item's record of no days. Records
+  may be in any order. Deleted items' days are in `deleted_work`, which a file may leave out.

@@ -265,7 +265,7 @@ pub fn App.delete_selected(edit self) {
   var draft = copy @board.backlog, warning = ""
   summary = if @selected_item() is some(item) {
     draft.remove(item.id) catch e { return @show_problem("{e}") }
-    warning = words.dropped_promise(item) else ""
+    warning = words.deletion_warning(item)
     "Deleted #{item.id} {item.title}"
   } else if @selected_period() is some(at) and at == draft.calendar.periods.size - 1 {
     draft.calendar.remove_last()
@@ -384,6 +384,7 @@ fn App.switch_to(
   claim if succeeds {
     @board.backlog.items == old changed.items
       and @board.backlog.calendar == old changed.calendar
+      and @board.backlog.deleted_work == old changed.deleted_work
       and result.value == old @board.backlog
       and any store.File.save(_, saved) returned _ { saved == @board.backlog }
   }

@@ -4,7 +4,7 @@ part proofs/backlog
 import time { Date }
 import ./calendar { Calendar, Period }
 import ./effort { Effort, Specialty }
-import ./item { Id, Item, are_halves, has_valid_records, is_too_small, remaining, worked }
+import ./item { Id, Item, Record, are_halves, has_valid_records, is_too_small, remaining, worked }
 import ./ranking { has_under_way_first, is_needed_by, is_well_ranked }
 import ./supply { spent }
 
@@ -15,6 +15,8 @@ pub type Backlog {
   pub calendar: Calendar,
   // The highest number that an item has ever had, or 0.
   pub readonly last_id: ItemCount = 0,
+  // The days that were spent on items that have since been deleted. A day may be here many times.
+  pub readonly deleted_work: List<Record> = [],
 }
   // An item never ranks above something it depends on.
   claim is_well_ranked(@items)
@@ -33,11 +35,13 @@ pub type Backlog {
   // The next item's number is one that no item has ever had, not even a deleted one.
   claim every item in @items { Int(item.id) <= @last_id }
   claim every method { @last_id >= old @last_id }
+  claim every method except [remove] { @deleted_work == old @deleted_work }
   // Days that were spent stay spent, on their dates. Only entering, editing or reopening an item
   // can change them.
   claim every method except [append, update, put, requeue] {
     every period: Period, specialty: Specialty {
-      spent(@items, period, specialty) == spent(old @items, period, specialty)
+      spent(@items, @deleted_work, period, specialty)
+        == spent(old @items, old @deleted_work, period, specialty)
     }
   }
 
@@ -95,8 +99,12 @@ pub Refusal is Shown {
   }
 }
 
-pub fn Backlog.new(take calendar: Calendar, last_id: ItemCount = 0) -> Backlog {
-  Backlog { calendar, last_id }
+pub fn Backlog.new(
+  take calendar: Calendar,
+  last_id: ItemCount = 0,
+  take deleted_work: List<Record> = [],
+) -> Backlog {
+  Backlog { calendar, last_id, deleted_work }
 }
 
 pub fn Backlog.position(self, id: Id) -> Size? { @items.find_where(item => item.id == id) }
@@ -403,7 +411,8 @@ pub fn Backlog.remove(edit self, id: Id) {
     fail Refusal.still_needed(id, dependent.id)
   }
 
-  @items.remove(@find(id))
+  item = @items.remove(@find(id))
+  @deleted_work += item.work_done()
 }
 
 fn check_item(item: Item) {

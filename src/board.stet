@@ -16,8 +16,8 @@ pub type Board {
   // The plan is never out of date.
   claim @supply.periods == @backlog.calendar.periods and @supply.today == @today
   claim every at, period in @supply.periods {
-    supply.is_free(@supply.free[at], period, @backlog.items)
-      and supply.is_spent(@supply.used[at], period, @backlog.items)
+    supply.is_free(@supply.free[at], period, @backlog.items, @backlog.deleted_work)
+      and supply.is_spent(@supply.used[at], period, @backlog.items, @backlog.deleted_work)
   }
   claim @plan.placements.map(each => each.item)
     == @backlog.items.filter(item => item.finished_on is none)
@@ -32,7 +32,8 @@ pub type Board {
   claim every at, period in @backlog.calendar.periods {
     every specialty: Specialty {
       plan.load(@plan.placements, at, specialty) <= max(
-        period.days.days(specialty).units - supply.spent(@backlog.items, period, specialty),
+        period.days.days(specialty).units
+          - supply.spent(@backlog.items, @backlog.deleted_work, period, specialty),
         0,
       )
     }
@@ -52,7 +53,7 @@ pub type Board {
 pub fn Board.new(take backlog: Backlog, today: Date) -> Board {
   claim result.backlog == old backlog and result.today == today
 
-  days = Supply.new(backlog.calendar, backlog.items, today)
+  days = Supply.new(backlog.calendar, backlog.items, backlog.deleted_work, today)
   poured = plan.pour(ranking.unfinished(backlog.items), days)
   Board { backlog, today, supply: days, plan: poured }
 }
@@ -68,7 +69,8 @@ pub fn Board.taken(self, at: Size, specialty: Specialty) -> Total {
 
   // They're those that are planned for it, or were worked or finished in it.
   claim result
-    == plan.load(@plan.placements, at, specialty) + supply.spent(@backlog.items, period, specialty)
+    == plan.load(@plan.placements, at, specialty)
+      + supply.spent(@backlog.items, @backlog.deleted_work, period, specialty)
 
   planned = @supply.free[at].days(specialty) - @plan.room[at].days(specialty)
   @supply.used[at].total(specialty) + planned.units
@@ -80,7 +82,8 @@ pub fn Board.is_overrun(self, at: Size, specialty: Specialty) -> Bool {
 
   // Planned work never causes an overrun, or hides one.
   claim result
-    == (supply.spent(@backlog.items, period, specialty) > period.days.days(specialty).units)
+    == (supply.spent(@backlog.items, @backlog.deleted_work, period, specialty)
+      > period.days.days(specialty).units)
 
   @taken(at, specialty) > @period(at).days.days(specialty).units
 }

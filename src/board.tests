@@ -46,9 +46,10 @@ test "an item with no days left stays in the plan, even in a period that it has 
   expect board.plan.placements[5].slot == :period(0) and board.is_overrun(0, :building)
 }
 
-test "a period's days are those that were worked, finished or planned in it" (
+test "a period's days are those that were worked, finished or planned in it, deleted or not" (
   histories: [List<(u8, SmallEffort)>; 6],
   finished: List<u8>,
+  deleted: [Bool; 6],
   today: u8,
 ) {
   var backlog = shop()
@@ -59,12 +60,19 @@ test "a period's days are those that were worked, finished or planned in it" (
     })
   }
 
+  items = copy backlog.items
+  for at, item in reverse items {
+    if deleted[at] {
+      backlog.remove(item.id) catch :still_needed(_, _) {}
+    }
+  }
+
   board = Board.new(backlog, day(today % 45))
   for at in 0..3 {
     (first, last) = (day(14 * at), day(14 * at + 13))
     here = board.plan.placements.filter(each => each.slot == :period(at)).map(each => each.item)
-      + backlog.items.filter(item => item.finished_on is some(on) and first <= on <= last)
-    records = backlog.items.flat_map(item => item.records).filter(each => first <= each.day <= last)
+      + items.filter(item => item.finished_on is some(on) and first <= on <= last)
+    records = items.flat_map(item => item.records).filter(each => first <= each.day <= last)
     for specialty in Specialty.all {
       expect board.all_taken(at).days(specialty)
         == here.sum(item => model_left(item, specialty))

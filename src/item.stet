@@ -64,6 +64,13 @@ pub fn Item.days_left(self) -> Effort {
   left
 }
 
+// The days that have been spent on it: its records, and its days left if it has been finished.
+pub fn Item.work_done(self) -> List<Record> {
+  day = @finished_on else return @records
+  days = @days_left()
+  if days == Effort {} { @records } else { @records + [Record { day, days }] }
+}
+
 // Half of its days left would round down to nothing in every specialty.
 pub spec fn is_too_small(item: Item) -> Bool {
   every specialty: Specialty { remaining(item, specialty) < 2 }

@@ -8,7 +8,8 @@ fn work(number: Int, estimate: Effort, needs: [Int] = []) -> Item {
 }
 
 fn slots(items: [Item], days: [Effort], today: Date = monday) -> List<Slot> {
-  pour(items, Supply.new(Calendar.of(monday, days), [], today)).placements.map(each => each.slot)
+  pour(items, Supply.new(Calendar.of(monday, days), [], [], today)).placements
+    .map(each => each.slot)
 }
 
 test "one full specialty is enough to push an item to the next period" {

@@ -6,7 +6,7 @@ import time { Date }
 import ./backlog { Backlog, ItemCount, can_follow }
 import ./calendar { Calendar }
 import ./effort { Effort }
-import ./item { Item }
+import ./item { Item, Record }
 
 // A file may have been edited by hand, so it's read into this record, and its items are then
 // entered one by one under the backlog's rules.
@@ -15,6 +15,7 @@ data Saved {
   periods: List<Effort> = [],
   last_id: ItemCount = 0,
   items: List<Item> = [],
+  deleted_work: List<Record> = [],
 }
 
 Saved is Json { is_saved = true }
@@ -29,6 +30,7 @@ fn to_saved(backlog: Backlog) -> Saved {
     periods: backlog.calendar.periods.map(period => period.days),
     last_id: backlog.last_id,
     items: backlog.items,
+    deleted_work: backlog.deleted_work,
   }
 }
 
@@ -49,6 +51,7 @@ fn restore(saved: Saved) -> Backlog {
       and every at, item in saved.items { can_follow(item, saved.items[..at]) })
   claim if succeeds {
     result.items == saved.items
+      and result.deleted_work == saved.deleted_work
       and result.calendar.start == saved.start
       and result.calendar.periods.map(period => period.days) == saved.periods
       and if every item in saved.items { Int(item.id) <= saved.last_id } {
@@ -56,7 +59,8 @@ fn restore(saved: Saved) -> Backlog {
       }
   }
 
-  var backlog = Backlog.new(Calendar.of(saved.start, saved.periods), saved.last_id)
+  var backlog =
+    Backlog.new(Calendar.of(saved.start, saved.periods), saved.last_id, saved.deleted_work)
   for item in saved.items { backlog.append(item) }
   backlog
 }

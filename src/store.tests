@@ -103,6 +103,8 @@ test "what's saved reads back the same" (
   }
 
   expect decode(encode(backlog)) == backlog
+  while backlog.items.last()?.id is some(id) { backlog.remove(id) }
+  expect decode(encode(backlog)) == backlog
 }
 
 test "the smallest and largest days and dates read back the same" {

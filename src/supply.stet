@@ -28,9 +28,11 @@ pub type Supply {
   claim @free.size == @periods.size and @used.size == @periods.size
   claim every at, period in @periods { @free[at].fits_in(period.days) }
 
-// The work that was done during a period, in hundredths of a day.
-pub spec fn spent(items: [Item], period: Period, specialty: Specialty) -> Int {
+// The work that was done during a period, in hundredths of a day. `deleted` is the work of items
+// that have been deleted.
+pub spec fn spent(items: [Item], deleted: [Record], period: Period, specialty: Specialty) -> Int {
   items.sum(item => charged(item, period.first_day, period.last_day, specialty))
+    + recorded(deleted, period.first_day, period.last_day, specialty)
 }
 
 // An item's records for these days, and its days left if it was finished on one of them.
@@ -73,43 +75,45 @@ pub spec fn charged_to(periods: [Period], item: Item, specialty: Specialty) -> I
   periods.sum(period => charged(item, period.first_day, period.last_day, specialty))
 }
 
-pub spec fn is_free(free: Effort, period: Period, items: [Item]) -> Bool {
+pub spec fn is_free(free: Effort, period: Period, items: [Item], deleted: [Record]) -> Bool {
   every specialty: Specialty {
     free.days(specialty).units
-      == max(period.days.days(specialty).units - spent(items, period, specialty), 0)
+      == max(period.days.days(specialty).units - spent(items, deleted, period, specialty), 0)
   }
 }
 
-pub spec fn is_spent(used: Spent, period: Period, items: [Item]) -> Bool {
-  every specialty: Specialty { used.total(specialty) == spent(items, period, specialty) }
+pub spec fn is_spent(used: Spent, period: Period, items: [Item], deleted: [Record]) -> Bool {
+  every specialty: Specialty {
+    used.total(specialty) == spent(items, deleted, period, specialty)
+  }
 }
 
-pub fn Supply.new(calendar: Calendar, items: [Item], today: Date) -> Supply {
+pub fn Supply.new(calendar: Calendar, items: [Item], deleted: [Record], today: Date) -> Supply {
   claim result.periods == calendar.periods and result.today == today
-  claim every at, period in calendar.periods { is_free(result.free[at], period, items) }
-  claim every at, period in calendar.periods { is_spent(result.used[at], period, items) }
+  claim every at, period in calendar.periods { is_free(result.free[at], period, items, deleted) }
+  claim every at, period in calendar.periods { is_spent(result.used[at], period, items, deleted) }
 
   periods = calendar.periods
-  used = work_done(calendar, items)
+  used = work_done(calendar, items, deleted)
   free = List.filled_by(periods.size, at => free_days(periods[at].days, used[at]))
   Supply { periods, free, used, today }
 }
 
-fn work_done(calendar: Calendar, items: [Item]) -> List<Spent> {
+fn work_done(calendar: Calendar, items: [Item], deleted: [Record]) -> List<Spent> {
   claim result.size == calendar.periods.size
-  claim every at, period in calendar.periods { is_spent(result[at], period, items) }
+  claim every at, period in calendar.periods { is_spent(result[at], period, items, deleted) }
 
   var used = List.filled(calendar.periods.size, Spent { design: 0, building: 0, testing: 0 })
   for seen, item in items {
     invariant used.size == calendar.periods.size
-    invariant every at, period in calendar.periods { is_spent(used[at], period, items[..seen]) }
+    invariant every at, period in calendar.periods { is_spent(used[at], period, items[..seen], []) }
 
     for count, record in item.records {
       invariant used.size == calendar.periods.size
       invariant every at, period in calendar.periods {
         every specialty: Specialty {
           used[at].total(specialty)
-            == spent(items[..seen], period, specialty)
+            == spent(items[..seen], [], period, specialty)
               + recorded(item.records[..count], period.first_day, period.last_day, specialty)
         }
       }
@@ -118,6 +122,15 @@ fn work_done(calendar: Calendar, items: [Item]) -> List<Spent> {
     }
 
     if item.finished_on is some(day) { charge(edit used, calendar, day, item.days_left()) }
+  }
+
+  for seen, record in deleted {
+    invariant used.size == calendar.periods.size
+    invariant every at, period in calendar.periods {
+      is_spent(used[at], period, items, deleted[..seen])
+    }
+
+    charge(edit used, calendar, record.day, record.days)
   }
 
   used

@@ -24,9 +24,12 @@ pub fn show(edit app: App) {
   app.selected = rows.show(app)
   if next_step(app) is some(hint) { ui.text(hint, style: rows.caution) }
   ui.separator()
-  ui.column(height: :fixed(details_height(app.board.value)), () => {
-    if app.notice.is_empty() { details(app) } else { ui.text(app.notice, style: rows.alarm) }
-  })
+  height = details_height(app.board.value)
+  if app.notice.is_empty() {
+    ui.column(height: :fixed(height), () => details(app))
+  } else {
+    notice(app.notice, height)
+  }
 
   impact_summary(app)
   help_line(app)
@@ -132,6 +135,14 @@ fn next_step(app: App) -> Str? {
 // as the selection moves.
 fn details_height(board: Board) -> Size {
   if board.plan.placements.all(each => each.item.records.is_empty()) { 3 } else { 4 }
+}
+
+// It stands in for the details, and takes any more lines that it needs from the list.
+fn notice(text: Str, min_height: Size) {
+  ui.row(() => {
+    ui.column(width: :fixed(0), height: :fixed(min_height), () => {})
+    ui.text(text, style: rows.alarm, width: :fill)
+  })
 }
 
 // A few lines about the selected row.

@@ -776,13 +776,12 @@ test "an item is too large only while its days left are" {
   expect screen.press(selecting(12)).contains("#12 Push notifications 1 4 2 no room")
 }
 
-test "reopening an item keeps its records, and deleting it removes them" {
+test "reopening an item keeps its records" {
   var screen = open_example()
   _ = screen.press(recording(6, "0 2 0"))
   before = saved()
   expect screen.press("x5w").contains("Select an unfinished item")
   expect screen.press("x").contains("Reopened #6") and saved() == before
-  expect screen.press("1" + selecting(6) + "d" + home).contains("4/5 17/18 8.5/9 now")
 }
 
 const stays_charged = "Its spent days stay charged."
@@ -828,6 +827,35 @@ test "a deleted item's days stay with their dates when the periods move" {
   expect screen.press(to_first_day + "2027-01-11\r").contains("24 Jan 2027 4/5 17/18 8.5/9")
   expect screen.planned_in(1) == [1, 2, 3]
   expect screen.press(to_first_day + "2027-01-04\r").contains("4/5 17/18 7/9 now")
+}
+
+test "d speaks of spent days just if there are some, and a removed record leaves none" {
+  (keys, has_days) = each(
+    (selecting(3) + estimating("0 0 0") + "x5", false),
+    (recording(3, "0 1 0") + recording(3, "0 0 0"), false),
+    (recording(3, "0 1 0", on: "2026-12-01"), true),
+    (recording(3, "0 2 1.5") + "x5", true),
+  )
+
+  var screen = open_example()
+  text = screen.press(keys + "d")
+  expect text.contains("Deleted #3") and text.contains(stays_charged) == has_days
+  expect saved().deleted_work.size == if has_days { 1 } else { 0 }
+}
+
+test "at 80 by 24, spent days hide nothing of a dropped promise, however long its customer's name" {
+  customer = "Fabrikam" + " and partners".repeat(each(0, 4, 13, 20, 40))
+  var screen = open_example()
+  _ = screen.press(recording(4, "0 1 0") + "\r" + down.repeat(7) + clear + customer + "\r")
+  text = screen.press("d").replace("\n", " ")
+  expect text.contains("Its promise to {customer} by 31 Jan 2027 is dropped. {stays_charged}")
+  expect text.contains("Deleted #4 Product search") and text.contains("q quit")
+}
+
+test "a short message leaves the list as long as it was" {
+  var screen = open_example()
+  above = screen.press("").cut_text("─\n").0
+  expect screen.press("d").starts_with("{above}─\nSelect an item or the last period")
 }
 
 test "the form lists the latest records, newest first" {
@@ -1274,8 +1302,9 @@ fn expected_cut_line(board: Board, at: Size) -> Text {
   (first, last) = (day(14 * at), day(14 * at + 13))
   work = board.plan.placements.filter(each => each.slot == :period(at)).map(each => each.item)
     + board.backlog.items.filter(item => item.finished_on is some(on) and first <= on <= last)
-  records =
-    board.backlog.items.flat_map(item => item.records).filter(each => first <= each.day <= last)
+  records = (
+    board.backlog.items.flat_map(item => item.records) + board.backlog.deleted_work
+  ).filter(each => first <= each.day <= last)
   usage = Specialty.all.map(specialty => {
     days = board.period(at).days.days(specialty)
     taken =

@@ -107,8 +107,13 @@ pub fn no_sooner_rank(board: Board, id: Id) -> Text {
   message
 }
 
-// What to say when an item is deleted, or none if that drops no promise.
-pub fn dropped_promise(item: Item) -> Text? {
-  if item.finished_on is not none { return none }
-  "Its promise {terms(try item.promise)} is dropped."
+// What to say when an item is deleted, which may be nothing.
+pub fn deletion_warning(item: Item) -> Text {
+  var lines = List<Text>()
+  if item.finished_on is none and item.promise is some(promise) {
+    lines.push("Its promise {terms(promise)} is dropped.")
+  }
+
+  if not item.work_done().is_empty() { lines.push("Its spent days stay charged.") }
+  lines.join("\n")
 }

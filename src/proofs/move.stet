@@ -86,6 +86,7 @@ proof fn lowest_is_well_ranked(items: [Item], from: Size, others: Set<Id>) {
 
 proof fn same_supply(base: Board, board: Board) {
   require is_permutation(board.backlog.items, base.backlog.items)
+  require board.backlog.deleted_work == base.backlog.deleted_work
   require board.backlog.calendar == base.backlog.calendar and board.today == base.today
   claim board.supply == base.supply
 
