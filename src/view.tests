@@ -360,6 +360,25 @@ test "the delivery day follows the day of the week on which a period ends" {
   expect text.contains("P1 3 Jan – 16 Jan 2027") and text.contains("ready by 15 Jan 2027.")
 }
 
+fn waiting_until(date: Str) -> Text { "\r" + down.repeat(5) + clear + date + "\r" }
+
+test "a not-before date on a period's closing weekend means the next period, whatever today is" {
+  var screen = open_example()
+  text = screen.press(selecting(3) + promising("2027-01-15") + waiting_until("2027-01-15"))
+  expect text.contains("In P1, ready by 15 Jan 2027.\nPromised by 15 Jan 2027.")
+
+  expect screen.press(waiting_until(each("2027-01-16", "2027-01-17")))
+    .contains("In P2, ready by 29 Jan 2027.\nPromised by 15 Jan 2027, but 14 days late.")
+  expect screen.planned_in(2) == [3, 4, 6]
+  expect screen.press("s").contains("No higher rank would deliver #3 sooner.")
+
+  var on_sunday = reopen(day(13))
+  expect on_sunday.press(selecting(3)).contains("In P2, ready by 29 Jan 2027.")
+
+  _ = screen.press(home + "\r\t\t\t" + clear + "2027-01-06\r")
+  expect screen.press(selecting(3)).contains("In P1, ready by 19 Jan 2027.")
+}
+
 test "a change says what it pushed out, in brief and in the Changes tab" {
   var screen = open(shop_with_promises())
   expect screen.press("\r\t" + clear + "7\r").contains("""
