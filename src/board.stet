@@ -38,6 +38,12 @@ pub type Board {
       )
     }
   }
+  // No item is shown as ready before it may start.
+  claim every each in @plan.placements {
+    if each.slot is :period(at) and each.item.not_before is some(date) {
+      @backlog.calendar.periods.get(at) is some(period) and period.delivery_day(@today) >= date
+    }
+  }
   // Nothing is planned unless each of its prerequisites is finished, or is planned no later.
   claim every each in @plan.placements {
     every need in each.item.needs {
