@@ -31,10 +31,12 @@ None.
 17. Splitting an item alters no other, and leaves the others in their order.
 18. Whatever needed an item that's split, or was promised of it, still waits for both halves.
 19. Days that were spent stay spent: deleting an item never frees them for other work.
+20. No unfinished item is shown as ready before its "not before" date.
 
 ## Other rules
-- An item's allowed periods are those that haven't ended, don't end before its "not before" date,
-  and aren't earlier than any of its prerequisites. So it may share a period with a prerequisite.
+- An item's allowed periods are those that haven't ended, whose last Monday to Friday is on or after
+  its "not before" date, whatever today is, and that aren't earlier than any of its prerequisites.
+  So it may share a period with a prerequisite.
 - A period has its entered days, less the days recorded in it and the days that were left of the
   items finished in it. Days that merely pass aren't taken off. A record for a day that's in no
   period is charged to none.

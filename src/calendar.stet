@@ -11,6 +11,11 @@ pub data Period { first_day: Date, last_day: Date, days: Effort }
 // How many days ago the latest Monday to Friday was. Holidays aren't known.
 fn days_since_working_day(day: Date) -> Size { max(day.weekday() - friday, 0) }
 
+// None if it would be before the year 0, and so before any date that it's compared with.
+fn Period.last_working_day(self) -> Date? {
+  @last_day.plus_days(-days_since_working_day(@last_day))
+}
+
 // When the period's work is delivered: on its last Monday to Friday, or today if that's later.
 pub fn Period.delivery_day(self, today: Date) -> Date {
   claim today <= result <= max(@last_day, today)
@@ -19,8 +24,14 @@ pub fn Period.delivery_day(self, today: Date) -> Date {
     if result < day <= @last_day { day.weekday() > 5 }
   }
 
-  // A working day before the year 0 has no date, but is before today too.
-  max(@last_day.plus_days(-days_since_working_day(@last_day)) else today, today)
+  max(@last_working_day() else today, today)
+}
+
+// Whether the period's last Monday to Friday is on or after this date.
+pub fn Period.works_until(self, date: Date) -> Bool {
+  claim result == any day: Date { date <= day <= @last_day and day.weekday() <= 5 }
+
+  @last_working_day() is some(last) and last >= date
 }
 
 pub type Calendar { pub readonly start: Date, pub readonly periods: List<Period> = [] }

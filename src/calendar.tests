@@ -44,3 +44,11 @@ test "work is delivered on its period's last Monday to Friday, or today if that'
     expect period.delivery_day(today) == (working + [today]).max()
   }
 }
+
+test "a period works until its last Monday to Friday, whichever day of the week it ends on" {
+  period = Calendar.of(in_january(each(1..=7)), [Effort {}]).periods[0]
+  working = period.first_day.through(period.last_day).filter(day => day.weekday() is 1..=5)
+  for date in in_january(1).through(in_january(31)) {
+    expect period.works_until(date) == working.any(day => day >= date)
+  }
+}

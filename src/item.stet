@@ -17,7 +17,7 @@ pub data Item {
   estimate: Effort = Effort {},
   // The item's prerequisites.
   needs: List<Id> = [],
-  // The item can't go in a period that ends before this.
+  // The item can't go in a period whose last Monday to Friday is before this.
   not_before: Date? = none,
   promise: Promise? = none,
   finished_on: Date? = none,

@@ -47,7 +47,7 @@ pub spec fn load(placements: [Placement], period: Int, specialty: Specialty) -> 
 pub spec fn could_go(item: Item, at: Int, above: [Placement], supply: Supply) -> Bool {
   0 <= at < supply.periods.size
     and supply.periods[at].last_day >= supply.today
-    and (if item.not_before is some(date) { supply.periods[at].last_day >= date })
+    and (if item.not_before is some(date) { supply.periods[at].works_until(date) })
     and (every other in above {
       if item.needs.has(other.item.id) { other.slot is :period(before) and before <= at }
     })
@@ -212,5 +212,5 @@ fn is_too_large(item: Item, supply: Supply) -> Bool {
 }
 
 pub fn is_open(period: Period, item: Item, today: Date) -> Bool {
-  period.last_day >= today and period.last_day >= (item.not_before else today)
+  period.last_day >= today and (item.not_before.map(date => period.works_until(date)) else true)
 }

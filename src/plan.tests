@@ -58,13 +58,21 @@ test "a period takes work until its last day is over" {
 }
 
 test "an item waits for its not-before date" {
-  for (offset, slot) in [(13, Slot.period(0)), (14, Slot.period(1)), (100_000, Slot.no_room)] {
+  for (offset, slot) in [
+    (11, Slot.period(0)),
+    (12, Slot.period(1)),
+    (13, Slot.period(1)),
+    (14, Slot.period(1)),
+    (26, Slot.no_room),
+    (100_000, Slot.no_room),
+  ] {
     item = Item { ..work(1, five_each), not_before: day(offset) }
     expect slots([item], [five_each, five_each]) == [slot]
   }
 }
 
 // This works from the spec's words, and counts days from the start instead of using the calendar.
+// A period's last Friday is its twelfth day.
 fn model_slots(items: [Item], days: [Effort], today: Int) -> List<Slot> {
   var found = List<Slot>()
   coming = List.filled_by(days.size, at => at).filter(at => today < 14 * (at + 1))
@@ -74,7 +82,7 @@ fn model_slots(items: [Item], days: [Effort], today: Int) -> List<Slot> {
     })
 
     usable = fits.filter(at => {
-      (item.not_before else monday) < day(14 * (at + 1))
+      (item.not_before else monday) <= day(14 * at + 11)
         and item.needs.all(need => found[Int(need) - 1] is :period(p) and p <= at)
         and Specialty.all.all(s => {
           var total = model_left(item, s)
