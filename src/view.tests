@@ -1166,6 +1166,37 @@ test "the whole list of keys fits at 80 by 24" {
   )
 }
 
+const reloaded = "The file was changed elsewhere, and has been reloaded."
+
+test "s and Space reload a file that has changed, and preview nothing until they're pressed again" {
+  var mine = open_example()
+  _ = mine.press("n\r" + selecting(6))
+  var theirs = reopen(day(2))
+  _ = theirs.press(selecting(4) + "d")
+  found = copy Fs.files["backlog.json"]
+
+  text = mine.press(each("s", " "))
+  expect mine.app.mode is :browsing and text.contains("{reloaded} Try again.")
+  expect mine.planned_in(2) == [5, 6] and mine.app.undo.is_empty()
+
+  preview = mine.press("s")
+  expect mine.ranking()[..5] == [1, 6, 2, 3, 5] and preview.contains("Order history 1 5 2 P2→P1")
+  expect preview.contains("Pushed out (1): #2 Saved payment cards (P1→P2)")
+  expect Fs.files["backlog.json"] == found
+}
+
+test "with a missing or unreadable file, a preview is of the screen's plan, and isn't saved" {
+  (found, refusal) = each((none, "moved or deleted"), (some("half"), "can't be read"))
+  var screen = open_example()
+  before = saved()
+  _ = Fs.files.swap_remove("backlog.json")
+  if found is some(text) { Fs.files["backlog.json"] = copy text.bytes }
+
+  expect screen.press(selecting(6) + each("s", " s")).contains("#6 Order history 1 5 2 P3→P2")
+  expect screen.press("\r").contains(refusal) and screen.app.board.backlog == before
+  expect Fs.files.get("backlog.json")?.utf8() == found
+}
+
 // Single keys, and a few whole edits, since random keys would rarely fill in a form.
 table Keys     | text: Str {
   up           | "\x1b[A"
