@@ -1253,6 +1253,45 @@ test "whatever is pressed, the screen agrees with the file" (steps: List<Step>) 
   }
 }
 
+// Each kind of change that someone else can make, after `open_two`, and none at all.
+fn any_change() -> Text {
+  each(
+    "",
+    "d",
+    "x",
+    "b",
+    "h",
+    "u",
+    "r",
+    "aNew\r",
+    "n\r",
+    "\r!\r",
+    "w\t1\r",
+    " {end}\r",
+    "{up}\r1\r",
+  )
+}
+
+// My screen and theirs, on one file. They have #1 selected, and a change to undo and one to redo.
+fn open_two() -> (Screen, Screen) {
+  var theirs = open(shop_with_promises())
+  _ = theirs.press("n\rn\ru" + home + down)
+  (reopen(), theirs)
+}
+
+test "whatever someone else did, s and Space answer from the file's plan, and don't write it" {
+  var (mine, theirs) = open_two()
+  _ = mine.press(each("1" + selecting(1), "2" + selecting(5), "3" + selecting(3)))
+  _ = theirs.press(any_change())
+  (found, is_stale) = (copy Fs.files["backlog.json"], mine.app.board.backlog != saved())
+
+  text = mine.press(each("s", " "))
+  expect saved()
+    == if mine.app.mode is :moving(move, _) { move.base.backlog } else { mine.app.board.backlog }
+  expect text.contains("changed elsewhere") == is_stale and Fs.files["backlog.json"] == found
+  if is_stale { expect mine.app.mode is :browsing }
+}
+
 // The first word of the details, which names the selected item or period.
 fn Screen.selected_name(edit self) -> Text {
   below = @press("").cut_text("─\n").1 else panic("there's no separator")
