@@ -96,8 +96,8 @@ None.
   the period that's under way stands for today. Finishing dates needn't follow prerequisites. A file
   with a future finishing date or record is still read.
 - A change that can't be saved isn't made. If a failing disk leaves it unclear whether the file has
-  the change, the screen says so and keeps the old plan. If the file has it, the next save reloads
-  it.
+  the change, the screen says so and keeps the old plan. If the file has it, that counts as someone
+  else's change.
 - A save waits while another copy of the program is in the middle of one, and gives up after 15 s.
 - Someone else's change to the file is noticed at the next save: the file is reloaded, undo is
   forgotten, and the change has to be made again. An open form stays open, and shows their changes.
@@ -105,6 +105,9 @@ None.
   already has just the same change, or the selected line has gone, the screen says that instead. A
   move is dropped, so its item has to be picked up again. The form for `w` goes by their record for
   the day that's typed in it. If they've already begun or paused the item, `b` says that.
+- `s` and Space look at the file before they start a preview. If it has changed, they reload it as a
+  save does, and preview nothing until they're pressed again. If it's missing or can't be read, they
+  go by the screen's plan, and leave that for the next save to notice. Looking never writes the file.
 - If the file has been moved or deleted, the next change is refused and the plan stays on the
   screen. The change after that saves the whole plan under the old name.
 - Undo goes back to the start of the session. A move that's only being previewed is never saved.

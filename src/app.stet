@@ -278,9 +278,14 @@ pub fn App.delete_selected(edit self) {
 }
 
 pub fn App.start_move(edit self) {
+  claim never uses files except [files.read]
+
   if @selected_row() is not some(:ranked(_)) {
     return @show_problem("Select an unfinished item to move.")
   }
+
+  // A preview is often read and then canceled, so it can't leave this to a save.
+  if @reload_if_changed("Try again.") { return }
 
   if not @tab.lists_all { @open_tab(:plan) }
   @mode = :moving(Move.new(@board, @selected_id() else panic("the row is an item's")), @impact)
@@ -300,6 +305,8 @@ pub fn App.adjust_move(edit self, adjust: fn(edit Move)) {
 
 // Starts a move if none is being tried.
 pub fn App.make_sooner(edit self) {
+  claim never uses files except [files.read]
+
   was_browsing = @mode is :browsing
   if was_browsing { @start_move() }
   :moving(move, _) = @mode else return
@@ -413,8 +420,7 @@ fn App.switch_to(
   replaced
 }
 
-// Takes up what someone else has saved, and returns what to tell the user, who was trying to save
-// `wanted`. She's given the `advice` on what to do next only if nothing else is in its way.
+// Reloads after a save of `wanted` was refused, and returns what to tell the user.
 fn App.reload(edit self, wanted: Backlog, advice: Str) -> Text {
   theirs = @file.load(@board.today) catch e {
     return "Not changed. The file was edited elsewhere, and can't be read: {e.reason}"
@@ -424,15 +430,28 @@ fn App.reload(edit self, wanted: Backlog, advice: Str) -> Text {
     return "Not changed. The file was moved or deleted. The next change saves this plan again."
   }
 
+  is_wanted = theirs == wanted
+  message = @take_up(theirs, advice)
+  if not is_wanted { return message }
+
+  @mode = :browsing
+  "The file already has this change, and has been reloaded."
+}
+
+// Returns true if someone else has saved a change, which the screen then shows and tells of.
+fn App.reload_if_changed(edit self, advice: Str) -> Bool {
+  theirs = @file.load_if_changed() else return false
+  @show_problem(@take_up(theirs, advice))
+  true
+}
+
+// Shows what someone else has saved, and returns what to tell the user. She's given the `advice` on
+// what to do next only if nothing else is in its way.
+fn App.take_up(edit self, take theirs: Backlog, advice: Str) -> Text {
   // Going back to any of these versions would erase their change.
   (@undo, @redo) = ([], [])
   chosen = @selected_name()
   @show(Board.new(theirs, @board.today), "Changed elsewhere")
-  if @board.backlog == wanted {
-    @mode = :browsing
-    return "The file already has this change, and has been reloaded."
-  }
-
   if edit @mode is :editing(open) {
     dropped = open.catch_up(@board.backlog, @board.today)
     if not dropped.is_empty() {

@@ -86,6 +86,18 @@ pub fn File.load(edit self, today: Date) -> Backlog {
   backlog
 }
 
+// What someone else has saved since the file was last seen, if anything. A file that's missing or
+// can't be read is left for the next save to notice.
+pub fn File.load_if_changed(edit self) -> Backlog? {
+  claim if result is none { @last_seen.bytes == old @last_seen.bytes }
+
+  found = file_changes.snapshot(@path) catch _ { return none }
+  if found.bytes == @last_seen.bytes { return none }
+  backlog = decode(try found.bytes) catch _ { return none }
+  @last_seen = Frozen.of(found)
+  backlog
+}
+
 // Whether the file was there when it was last seen.
 pub fn File.exists(self) -> Bool { @last_seen.bytes is not none }
 

@@ -652,8 +652,9 @@ test "I'm not told to try again to undo what a reload has made final" {
 
 test "a move that a reload has dropped says to pick the item up again" {
   var mine = open(shop()), theirs = reopen()
+  _ = mine.press(pick_up_export + home)
   _ = theirs.press("aTheirs\r")
-  expect mine.press(pick_up_export + home + "\r").contains("Pick #5 up again.")
+  expect mine.press("\r").contains("Pick #5 up again.")
   _ = mine.press(" " + home + "\r")
   expect ids(saved().items) == [4, 5, 1, 2, 3, 6, 7]
 }
@@ -1351,8 +1352,10 @@ test "I'm never told to try again when the file already has my change" {
     down + " " + down + "\r",
   )
   var mine = open(shop()), theirs = reopen()
+  last = keys.size - 1
+  _ = mine.press(keys[..last])
   _ = theirs.press(keys)
-  expect not mine.press(keys).contains("Try again") and mine.app.mode is :browsing
+  expect not mine.press(keys[last..]).contains("Try again") and mine.app.mode is :browsing
   expect mine.app.board.backlog == theirs.app.board.backlog and saved() == mine.app.board.backlog
 }
 
