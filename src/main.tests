@@ -2,7 +2,10 @@
 import clock { FakeClock }
 import sockets { FakeSignals }
 import system { FakeDisk, FakeEnv, FakeLog, FakeStdin, FakeStdout }
+import tasks
 import unix { FakeTerminal }
+import extra/tui
+import ./item { Item, Promise }
 import ./samples { shop, shop_with_promises }
 
 with Env = FakeEnv { vars: Map(), arguments: ["backlog.json"] },
@@ -101,4 +104,54 @@ test "a key that was meant for a period that has just ended isn't used on anothe
   Clock.jump_after(5s, 24h * 28)
   Stdin.after(10s, "dq")
   expect main() == 0 and store.decode(Fs.files["backlog.json"]) == backlog
+}
+
+const example: [u8] = embed "../example.json"
+
+// What the terminal shows now, with runs of spaces and rules shortened.
+fn screen() -> Text {
+  var pane = tui.Pane.new(80, 24, 0)
+  _ = pane.push(Stdout.out)
+  pane.frame(0)
+    .text()
+    .lines()
+    .map(line => line.replace("━", "").words().list().join(" "))
+    .join("\n")
+}
+
+// Five seconds before the end of 6 Jan 2027.
+const before_midnight = 1_799_279_995_000
+
+test "a preview that's open at midnight is canceled by the next key, or within a minute"
+    with Clock = FakeClock { ms: before_midnight } {
+  run_as_written()
+  var backlog = store.decode(example)
+  backlog.calendar.set_period(
+    0,
+    Date { year: 2026, month: 12, day: 24 },
+    backlog.calendar.periods[0].days,
+  )
+  promise = Promise { by: Date { year: 2027, month: 1, day: 6 }, to: "Contoso" }
+  _ = backlog.update(Item { ..backlog.items[8], promise })
+  Fs.files["backlog.json"] = store.encode(backlog).into_bytes()
+
+  (key, wait) = each(("\r", 3s), (" ", 3s), ("s", 3s), ("\x1b[A", 3s), ("", 60s))
+  Stdin.after(1s, "/#9\rsss")
+  Stdin.after(6s, key)
+  Stdin.after(70s, "3")
+  Stdin.after(80s, "\x03")
+  _ = tasks.all(main, () => {
+    _ = tasks.sleep(4s)
+    expect screen().contains("In P1, ready by 6 Jan 2027.")
+
+    _ = tasks.sleep(1s + wait)
+    text = screen()
+    expect text.contains("A new day began. Pick #9 up again.")
+    expect not text.contains("Moving #9") and not text.contains("Item #9")
+
+    _ = tasks.sleep(70s - wait)
+    expect screen().contains("4 slipped") and not screen().contains("On track")
+  })
+
+  expect Fs.files["backlog.json"] == store.encode(backlog)
 }
