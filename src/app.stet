@@ -93,12 +93,19 @@ pub fn App.open_tab(edit self, tab: Tab) {
 
 // A move is left to finish against the plan that it began with.
 pub fn App.set_today(edit self, today: Date) {
+  // Nothing that was worked out for another day stays on the screen, or is saved.
+  claim @board.today == today
+  claim if today != old @board.today { @mode is not :moving(_, _) }
+  claim never uses files
+
   if @mode is :moving(_, _) { return }
   if today != @board.today { @show(Board.new(@board.backlog, today), "A new day began") }
 }
 
 // Catches up with the date. Returns false if that took away the line that a key was meant for.
 pub fn App.prepare_for_key(edit self, today: Date) -> Bool {
+  claim @board.today == today
+
   chosen = @selected_name()
   @set_today(today)
   @mode is not :browsing or @selected_name() == chosen

@@ -1451,7 +1451,7 @@ test "whatever is pressed, the tabs draw the plan and what the latest change did
     if action is :press(lines, keys) {
       _ = screen.press(down.repeat(lines % 8) + keys.text)
       if screen.app.mode is :editing(_) { _ = screen.press(escape) }
-    } else if action is :wait(days) and screen.app.mode is :browsing {
+    } else if action is :wait(days) {
       today += days % 15
       screen.app.set_today(day(today))
     }
