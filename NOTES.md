@@ -13,7 +13,7 @@ None.
    never planned ahead of a prerequisite.
 5. Anything whose days left are too large for every period is flagged. Only `h` splits an item.
 6. An unfinished item's promise is listed as slipped exactly when the item has no delivery day, or
-   one after the promised day. A promise whose day has passed is never on track.
+   one after the promised day. A promise whose day has passed is never on track, even in a preview.
 7. A change that I see accepted is in my file, and it never overwrites someone else's.
 8. A change reports every item that it pushes out and every promise that it breaks or mends, and no
    other.
@@ -71,6 +71,9 @@ None.
 - When a period ends, its line disappears and its unfinished work flows into the next ones. Today is
   the local date. `--today` replaces it, also as the day on which `x` finishes an item. A key is
   ignored if the date has just changed and that takes away the selected line.
+- When the date changes, an open preview is canceled, unsaved, within a minute or at the next key,
+  and the screen says to pick the item up again. That key does nothing else, unless it's Ctrl-C. Once
+  the message is showing, keys work as usual.
 - Lowering an item takes along the items that depend on it.
 - Giving an item a prerequisite that ranks below it lifts that prerequisite, and its own, to just
   above it. They keep their order. A circle is refused.

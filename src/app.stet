@@ -91,24 +91,29 @@ pub fn App.open_tab(edit self, tab: Tab) {
   @list_rows(if tab.lists_all { id } else { none })
 }
 
-// A move is left to finish against the plan that it began with.
 pub fn App.set_today(edit self, today: Date) {
   // Nothing that was worked out for another day stays on the screen, or is saved.
   claim @board.today == today
   claim if today != old @board.today { @mode is not :moving(_, _) }
   claim never uses files
 
-  if @mode is :moving(_, _) { return }
-  if today != @board.today { @show(Board.new(@board.backlog, today), "A new day began") }
+  if today == @board.today { return }
+  if @mode is :moving(move, _) {
+    @notice = "A new day began. Pick #{move.id} up again."
+    @cancel_move()
+  }
+
+  @show(Board.new(@board.backlog, today), "A new day began")
 }
 
-// Catches up with the date. Returns false if that took away the line that a key was meant for.
+// Catches up with the date. Returns false if that took away the line or the preview that a key was
+// meant for.
 pub fn App.prepare_for_key(edit self, today: Date) -> Bool {
   claim @board.today == today
 
-  chosen = @selected_name()
+  (chosen, was_moving) = (@selected_name(), @mode is :moving(_, _))
   @set_today(today)
-  @mode is not :browsing or @selected_name() == chosen
+  @mode is not :browsing or (not was_moving and @selected_name() == chosen)
 }
 
 fn App.show(edit self, take board: Board, summary: Str, carried: [Item] = []) {

@@ -45,7 +45,10 @@ fn run_on_screen(edit app: App, today: Today) -> ui.Ending {
     ui.run(edit app, (edit draft, edit provider) => with ui.View = edit provider {
       // The timer alone would be late after the machine has slept.
       if ui.every("date", 1m) { draft.set_today(today.date()) }
-      ui.intercept_keys(_ => not draft.prepare_for_key(today.date()))
+      ui.intercept_keys(event => {
+        not draft.prepare_for_key(today.date()) and event is not :key(:char('c'), :ctrl)
+      })
+
       view.show(edit draft)
     })
   })

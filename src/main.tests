@@ -86,8 +86,9 @@ test "however and whenever the date changes, the next key acts on the new one"
   run_as_written()
   Fs.files["backlog.json"] = store.encode(shop()).into_bytes()
 
-  // The date changes while the list is shown, or during a move, a search or a form.
-  (opening, closing) = each(("2", ""), ("2 ", "\r"), ("2/#1", "\r"), ("2\r", "\r"))
+  // The date changes while the list is shown, or during a move, a search or a form. The move may
+  // have been canceled by then, so its key is one that's harmless in the list.
+  (opening, closing) = each(("2", ""), ("2 ", "\x1b[A"), ("2/#1", "\r"), ("2\r", "\r"))
   Stdin.after(1s, opening)
   Clock.jump_after(5s, each(-24h, 24h, 24h * 14))
   Stdin.after(each(6s, 70s), closing + "xq")
@@ -147,6 +148,9 @@ test "a preview that's open at midnight is canceled by the next key, or within a
     _ = tasks.sleep(1s + wait)
     text = screen()
     expect text.contains("A new day began. Pick #9 up again.")
+    expect text.contains("Period\nP2 7 Jan – 20 Jan 2027 4/5 15/18 7/8 now")
+    expect text.contains("1 #1 Faster checkout 2 8 3 P1→P2 SLIPPED")
+    expect text.contains("2 #2 Saved payment cards 2 7 4 P1→P2")
     expect not text.contains("Moving #9") and not text.contains("Item #9")
 
     _ = tasks.sleep(70s - wait)
@@ -154,4 +158,14 @@ test "a preview that's open at midnight is canceled by the next key, or within a
   })
 
   expect Fs.files["backlog.json"] == store.encode(backlog)
+}
+
+test "Ctrl-C still quits a preview that's open at midnight"
+    with Clock = FakeClock { ms: before_midnight } {
+  run_as_written()
+  Fs.files["backlog.json"] = copy example
+  Stdin.after(1s, "2 ")
+  Stdin.after(6s, "\x03")
+  Stdin.after(7s, "q")
+  expect main() == 130
 }

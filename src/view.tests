@@ -419,6 +419,19 @@ test "Esc puts everything back" {
   expect screen.app.board.backlog == shop_with_promises() and saved() == shop_with_promises()
 }
 
+test "a new day cancels a preview, whichever tab is open, and the item can be picked up again" {
+  var screen = open(shop_with_promises())
+  _ = screen.press(pick_up_export + home + each("1", "2", "3", "4", "5"))
+  expect screen.app.prepare_for_key(monday) and screen.app.mode is :moving(_, _)
+
+  today = day(each(-1, 1, 14))
+  expect not screen.app.prepare_for_key(today) and screen.app.prepare_for_key(today)
+  expect screen.press("").contains("A new day began. Pick #5 up again.")
+  expect screen.app.board.value == Board.new(shop_with_promises(), today)
+  expect saved() == shop_with_promises() and screen.app.undo.is_empty()
+  expect screen.press("1" + selecting(5) + " " + home + "\r").contains("Lifted #5")
+}
+
 test "a move that can't be saved isn't made" {
   var screen = open(shop())
   Fs.free_bytes = 0
