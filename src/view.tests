@@ -1211,6 +1211,24 @@ test "with a missing or unreadable file, a preview is of the screen's plan, and 
   expect Fs.files.get("backlog.json")?.utf8() == found
 }
 
+test "a form that changes nothing on my screen still notices someone else's change" {
+  var mine = open_example()
+  _ = mine.press(recording(3, "0 1 0"))
+  var second = reopen(day(2))
+  _ = second.press(recording(3, "0 2 0"))
+
+  text = mine.press(recording(3, "0 1 0"))
+  expect mine.app.mode is :editing(_) and text.contains(reloaded)
+  expect text.contains("6 Jan 2027 0 design, 2 build, 0 test")
+  _ = mine.press("\x1b[Z{clear}1\r")  // Shift-Tab goes back to the build days.
+  expect saved_item(3).records.map(each => each.days) == [samples.effort(0, 1, 0)]
+
+  var third = reopen(day(2))
+  _ = third.press(selecting(6) + "\r{clear}Past orders\r")
+  expect mine.press(selecting(6) + "\r\r").contains("Title Past orders")
+  expect mine.app.mode is :editing(_)
+}
+
 // Single keys, and a few whole edits, since random keys would rarely fill in a form.
 table Keys     | text: Str {
   up           | "\x1b[A"
