@@ -1305,9 +1305,9 @@ fn any_change() -> Text {
 }
 
 // My screen and theirs, on one file. They have #1 selected, and a change to undo and one to redo.
-fn open_two() -> (Screen, Screen) {
+fn open_two(earlier_keys: Str = "") -> (Screen, Screen) {
   var theirs = open(shop_with_promises())
-  _ = theirs.press("n\rn\ru" + home + down)
+  _ = theirs.press(earlier_keys + "n\rn\ru" + home + down)
   (reopen(), theirs)
 }
 
@@ -1328,6 +1328,66 @@ test "whatever someone else did, s and Space answer from the file's plan, and do
 fn Screen.selected_name(edit self) -> Text {
   below = @press("").cut_text("─\n").1 else panic("there's no separator")
   Text(below.words().first() else "")
+}
+
+// Opens each form, and retypes what's there or types nothing. #6 has the records of `with_records`.
+fn unchanged_form() -> Text {
+  each(
+    home + "\r",
+    home + "\r{clear}4.0",
+    selecting(6) + "\r",
+    selecting(6) + "\r ",
+    selecting(6) + "w",
+    selecting(6) + "w{clear}2027-01-01\t1",
+    selecting(6) + "w{clear}2027-01-02\t2",
+  )
+}
+
+const with_records = recording(6, "1", on: "2027-01-01") + recording(6, "2", on: "2027-01-02")
+
+test "whatever someone else did, Enter in a form or a preview notices, even with nothing to save" {
+  var (mine, theirs) = open_two(with_records)
+  is_form = each(true, false)
+  mistaken = [home + "\rx", "a", "nx", selecting(6) + "\r\t\t\t\t7", selecting(6) + "w\t9"]
+  _ = mine.press(
+    if not is_form {
+      down + " "
+    } else if each(true, false) {
+      unchanged_form()
+    } else {
+      each(mistaken)
+    }
+  )
+
+  _ = theirs.press(any_change())
+  (found, is_stale) = (copy Fs.files["backlog.json"], mine.app.board.backlog != saved())
+  text = mine.press("\r")
+  expect mine.app.board.backlog == saved() and Fs.files["backlog.json"] == found
+  expect (text.contains("elsewhere") or text.contains("Someone else has changed")) == is_stale
+  if is_stale { expect (mine.app.mode is :editing(_)) == is_form }
+}
+
+test "if nobody has changed anything, a form just closes, with nothing to save or undo" {
+  var (screen, _) = open_two(with_records)
+  Fs.free_bytes = 0
+  _ = screen.press(unchanged_form() + "\r")
+  expect screen.app.mode is :browsing and screen.press("u").contains("nothing to undo")
+}
+
+test "a form with no change doesn't close while the file is missing or unreadable" {
+  var (screen, _) = open_two(with_records)
+  (before, is_missing) = (saved(), each(true, false))
+  _ = Fs.files.swap_remove("backlog.json")
+  if not is_missing { Fs.files["backlog.json"] = copy "half".bytes }
+
+  expect screen.press(unchanged_form() + "\r").contains("Not changed")
+  expect Fs.files.has("backlog.json") != is_missing
+  _ = screen.press("\r")
+  if is_missing {
+    expect screen.app.mode is :browsing and saved() == before and screen.app.undo.is_empty()
+  } else {
+    expect screen.app.mode is :editing(_) and Fs.files["backlog.json"] == "half"
+  }
 }
 
 test "whatever someone else did, the key that I'm told to try again is for the same line" {
