@@ -108,6 +108,11 @@ None.
   already has just the same change, or the selected line has gone, the screen says that instead. A
   move is dropped, so its item has to be picked up again. The form for `w` goes by their record for
   the day that's typed in it. If they've already begun or paused the item, `b` says that.
+- Enter in a form notices such a change even if the form changes nothing or has a mistake in it, and
+  so does keeping a move that goes nowhere. If neither side has changed anything, the form closes
+  with nothing to undo. Otherwise a form that changes nothing is treated as a save, also if the file
+  is missing or can't be read. In the form for `w`, retyping the old days doesn't count as changing
+  them, so theirs are filled in.
 - `s` and Space look at the file before they start a preview. If it has changed, they reload it as a
   save does, and preview nothing until they're pressed again. If it's missing or can't be read, they
   go by the screen's plan, and leave that for the next save to notice. Looking never writes the file.

@@ -194,6 +194,9 @@ pub fn App.submit(edit self) -> Field? {
   :editing(open) = @mode else return none
   var draft = copy @board.backlog
   applied = open.apply(edit draft, @board.today) catch e {
+    // The refusal may be out of date.
+    if @reload_if_changed("Try again.") { return none }
+
     (problem, field) = match e {
       form.Invalid(invalid) => (invalid.message, invalid.field)
       backlog.Refusal(refusal) => ("{refusal}", none)
@@ -342,7 +345,11 @@ pub fn App.keep_move(edit self) {
   summary = "{if move.is_upward() { "Lifted" } else { "Lowered" }} #{move.id}"
   advice = "Pick #{move.id} up again."
   @cancel_move()
-  @commit(draft, summary, carried, advice) catch e { @show_problem(e.message) }
+  if draft == @board.backlog {
+    _ = @reload_if_changed(advice)
+  } else {
+    @commit(draft, summary, carried, advice) catch e { @show_problem(e.message) }
+  }
 }
 
 fn App.show_problem(edit self, message: Str) {
@@ -360,7 +367,16 @@ fn App.commit(
   advice: Str = "Try again.",
   warning: Str = "",
 ) {
-  if changed == @board.backlog { return }
+  // It never looks accepted without a look at the file.
+  claim if succeeds {
+    store.File.save returned _ or store.File.is_unchanged returned true
+  }
+
+  // What's no change on the screen still has to be saved if the file no longer agrees.
+  if changed == @board.backlog {
+    if not @file.is_unchanged() { _ = @switch_to(changed, summary, advice) }
+    return
+  }
 
   left = @switch_to(changed, summary, advice, carried)
   @undo.push(Version { backlog: left, summary, warning })

@@ -203,7 +203,8 @@ fn Form.record(self, edit backlog: Backlog, id: Id, today: Date) -> Applied {
     testing: read_days(:testing, @typed(:testing)),
   }
 
-  item.record(day, days)
+  // Replacing a record with itself would reorder the records, and so count as a change.
+  if days != days_on(item.records, day) { item.record(day, days) }
   action = if days == Effort {} { "Removed" } else { "Recorded" }
   Applied {
     summary: "{action} #{id}'s days for {words.date(day)}",

@@ -98,6 +98,12 @@ pub fn File.load_if_changed(edit self) -> Backlog? {
   backlog
 }
 
+// Whether the file is there now, and holds what it did when it was last seen.
+pub fn File.is_unchanged(self) -> Bool {
+  found = file_changes.snapshot(@path) catch _ { return false }
+  @exists() and found.bytes == @last_seen.bytes
+}
+
 // Whether the file was there when it was last seen.
 pub fn File.exists(self) -> Bool { @last_seen.bytes is not none }
 

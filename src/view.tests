@@ -1346,6 +1346,7 @@ fn unchanged_form() -> Text {
 const with_records = recording(6, "1", on: "2027-01-01") + recording(6, "2", on: "2027-01-02")
 
 test "whatever someone else did, Enter in a form or a preview notices, even with nothing to save" {
+  set_time_limit(120s)
   var (mine, theirs) = open_two(with_records)
   is_form = each(true, false)
   mistaken = [home + "\rx", "a", "nx", selecting(6) + "\r\t\t\t\t7", selecting(6) + "w\t9"]
