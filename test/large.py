@@ -19,15 +19,21 @@ def effort(design, building, testing):
     return {"design": design, "building": building, "testing": testing}
 
 
-def save(items):
-    periods = [effort(30, 70, 40)] * 260
+def save(items, deleted_work=()):
+    backlog = {"start": "2027-01-04", "periods": [effort(30, 70, 40)] * 260, "items": items}
+    if deleted_work:
+        backlog["deleted_work"] = deleted_work
     with open("large.json", "w") as file:
-        json.dump({"start": "2027-01-04", "periods": periods, "items": items}, file)
+        json.dump(backlog, file)
+
+
+def saved():
+    with open("large.json") as file:
+        return json.load(file)
 
 
 def ranking():
-    with open("large.json") as file:
-        return json.load(file)["items"]
+    return saved()["items"]
 
 
 rng = random.Random(1)
@@ -110,6 +116,17 @@ try:
     press("u", "Undone")
     press("b", "Paus")  # The rest of the word is on the screen already, and may not be drawn again.
     assert ranking()[COUNT // 2]["id"] == COUNT and not ranking()[COUNT // 2]["under_way"]
+
+    # As many items again have been deleted, and have left their days behind.
+    deleted_work = [record for item in items for record in item["records"]]
+    save(items, deleted_work)
+    press(" ", "elsewhere")
+    press("\x1b[F\r", "Title")
+    items[-1]["title"] = "Retitled"
+    save(items, deleted_work)
+    press("\r", "Retitled")
+    press("\rd", "charged.")
+    assert len(ranking()) == COUNT - 1 and len(saved()["deleted_work"]) == len(deleted_work) + 3
 
     os.write(keyboard, b"q")
     try:
