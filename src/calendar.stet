@@ -31,7 +31,8 @@ pub fn Period.delivery_day(self, today: Date) -> Date {
 pub fn Period.works_until(self, date: Date) -> Bool {
   claim result == any day: Date { date <= day <= @last_day and day.weekday() <= 5 }
 
-  @last_working_day() is some(last) and last >= date
+  // The first test is much quicker, and rules out most periods.
+  @last_day >= date and @last_working_day() is some(last) and last >= date
 }
 
 pub type Calendar { pub readonly start: Date, pub readonly periods: List<Period> = [] }
