@@ -9,7 +9,7 @@ import ./item { Item, Promise }
 import ./samples { shop, shop_with_promises }
 
 with Env = FakeEnv { vars: Map(), arguments: ["backlog.json"] },
-  Fs, Disk = FakeDisk.new(),
+  Fs, Disk, FileInfo = FakeDisk.new(),
   Log = FakeLog.new(),
   Signals = FakeSignals.new(),
   Stdin = FakeStdin { input: [], stays_open: true },

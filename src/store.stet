@@ -1,5 +1,6 @@
 // The backlog's file, which is JSON.
 import file_changes { Snapshot }
+import io
 import json { Json }
 import tasks
 import time { Date }
@@ -91,17 +92,24 @@ pub fn File.load(edit self, today: Date) -> Backlog {
 pub fn File.load_if_changed(edit self) -> Backlog? {
   claim if result is none { @last_seen.bytes == old @last_seen.bytes }
 
-  found = file_changes.snapshot(@path) catch _ { return none }
-  if found.bytes == @last_seen.bytes { return none }
-  backlog = decode(try found.bytes) catch _ { return none }
-  @last_seen = Frozen.of(found)
+  bytes = try @look()
+  if @last_seen.bytes == bytes { return none }
+  backlog = decode(bytes) catch _ { return none }
+  @last_seen = Frozen.of(Snapshot { bytes })
   backlog
 }
 
 // Whether the file is there now, and holds what it did when it was last seen.
-pub fn File.is_unchanged(self) -> Bool {
-  found = file_changes.snapshot(@path) catch _ { return false }
-  @exists() and found.bytes == @last_seen.bytes
+pub fn File.is_unchanged(self) -> Bool { @look() is some(bytes) and @last_seen.bytes == bytes }
+
+// What the file holds now, or none if it's missing or can't be read.
+fn File.look(self) -> List<u8>? {
+  {
+    // Reading a named pipe again would wait for ever.
+    if io.stat(@path)?.kind == :file { file_changes.snapshot(@path).bytes } else { none }
+  } catch _ {
+    none
+  }
 }
 
 // Whether the file was there when it was last seen.

@@ -12,7 +12,7 @@ import ./samples {
 }
 import ./store
 
-with Fs, Disk = FakeDisk.new()
+with Fs, Disk, FileInfo = FakeDisk.new()
 
 const escape = "\x1b"
 const clear = "\x15"
