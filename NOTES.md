@@ -14,7 +14,8 @@ None.
 5. Anything whose days left are too large for every period is flagged. Only `h` splits an item.
 6. An unfinished item's promise is listed as slipped exactly when the item has no delivery day, or
    one after the promised day. A promise whose day has passed is never on track, even in a preview.
-7. A change that I see accepted is in my file, and it never overwrites someone else's.
+7. A change that I see accepted is in my file, and it never overwrites someone else's. This can't
+   cover another program's write in the instant of a save.
 8. A change reports every item that it pushes out and every promise that it breaks or mends, and no
    other.
 9. Periods last fourteen days and follow each other, so no work is charged twice.
@@ -23,8 +24,8 @@ None.
 12. If any lift among its own kind, under way or not, would deliver my item sooner, `s` finds it,
     and lifts no further than it has to.
 13. A cut line shows exactly the days that were worked, finished or planned in its period.
-14. Every day of an item's estimate is counted once: as worked, or else as finished or left. Its days
-    left are its estimate less its records, and are never negative.
+14. Every day of an item's estimate is counted once: as worked, or else as finished or left. Its
+    days left are its estimate less its records, and are never negative.
 15. Items under way rank above all other unfinished items, and need only items that are finished or
     under way. A finished item isn't under way.
 16. Moving an item that isn't under way never changes the period of one that is.
@@ -72,8 +73,8 @@ None.
   the local date. `--today` replaces it, also as the day on which `x` finishes an item. A key is
   ignored if the date has just changed and that takes away the selected line.
 - When the date changes, an open preview is canceled, unsaved, within a minute or at the next key,
-  and the screen says to pick the item up again. That key does nothing else, unless it's Ctrl-C. Once
-  the message is showing, keys work as usual.
+  and the screen says to pick the item up again. That key does nothing else, unless it's Ctrl-C.
+  Once the message is showing, keys work as usual.
 - Lowering an item takes along the items that depend on it.
 - Giving an item a prerequisite that ranks below it lifts that prerequisite, and its own, to just
   above it. They keep their order. A circle is refused.
@@ -115,7 +116,8 @@ None.
   them, so theirs are filled in.
 - `s` and Space look at the file before they start a preview. If it has changed, they reload it as a
   save does, and preview nothing until they're pressed again. If it's missing or can't be read, they
-  go by the screen's plan, and leave that for the next save to notice. Looking never writes the file.
+  go by the screen's plan, and leave that for the next save to notice. Looking never writes the
+  file.
 - If the file has been moved or deleted, the next change is refused and the plan stays on the
   screen. The change after that saves the whole plan under the old name.
 - Undo goes back to the start of the session. A move that's only being previewed is never saved.

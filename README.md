@@ -42,7 +42,7 @@ is saved as you make it. The screen is laid out for 80 columns or more.
 | `w` | Record the days worked on the item on one day, in place of any record for that day |
 | `h` | Split the item's days left into halves. The first is a new item, which the original needs |
 | `x` | Mark the item as finished, or reopen it |
-| `d` | Delete the item, or the last period |
+| `d` | Delete the item, or the last period. An item's spent days stay charged |
 | `u`, `r` | Undo, redo |
 | `/` | Find an item by its title, customer or number |
 | `?`, `q` | List the keys, quit |
@@ -54,7 +54,21 @@ Recorded days count against the period that they were worked in. An item's row s
 and only those are planned, or charged when it's finished. Space and `s` keep an item among its own
 kind, under way or not, so lifting other work never pushes out what the team has begun.
 
+Deleting an item frees only an unfinished item's days left. To take back days that were entered by
+mistake, remove the record or reopen the item before you delete it.
+
+Several copies can share a file. Each save, Enter in a form, and `s` or Space before a preview look
+at it first, and reload it if it has changed. A new day cancels an open preview.
+
 NOTES.md has the choices that were made where the brief is silent.
+
+## Limits
+- A record that's dated in the future, as after trying out a later `--today`, can't be removed until
+  that day.
+- If another copy has split an item and changed something else too, `h` on that item reloads and
+  says "Try again." Doing so splits it a second time, which `u` takes back.
+- If the file's folder is deleted, each change says that it may or may not have been saved. None is,
+  until the folder is made again, and quitting gives no warning.
 
 ## What's proved
 The proofs are about the backlog, its plan and the changes that can be made to it. The way there and
@@ -67,11 +81,11 @@ that it asks for, and putting the answer on the screen or in the report. Other g
 - **The plan.** Every unfinished item is in it once, with all its days left. In rank order, each
   goes in the earliest allowed period with room in every specialty, and is left out only if there's
   none.
-  - A period is allowed if it hasn't ended, doesn't end before the item's "not before" date, and is
-    no earlier than that of each unfinished prerequisite. If one of those is left out, so is the
-    item.
-  - A period's room is its days, less those worked, finished or already planned in it. Days that
-    merely pass aren't taken off.
+  - A period is allowed if it hasn't ended, its last Monday to Friday is on or after the item's "not
+    before" date, and it's no earlier than that of each unfinished prerequisite. If one of those is
+    left out, so is the item.
+  - A period's room is its days, less those worked, finished or already planned in it, even on items
+    that have since been deleted. Days that merely pass aren't taken off.
 - **Why an item is left out.** It's too large exactly when there are coming periods and its days
   left would fit in none of them, even an empty one. Otherwise it's waiting if a prerequisite is in
   no period, and it names such a prerequisite. Otherwise there's no room.
@@ -79,14 +93,16 @@ that it asks for, and putting the answer on the screen or in the report. Other g
   leaves the days available in the others alone, though a new first day moves all their dates. That
   the first starts on a Monday is only tested.
 - **Cut lines.** The days taken are exactly those recorded in the period, and the days left of the
-  items planned for it or finished in it. It's overrun exactly when the recorded and finished work
-  is more than it has days for.
-- **Delivery days.** A period delivers on its last Monday to Friday, or today if that's later. So an
-  item whose "not before" date is on the closing weekend can be shown as ready the Friday before.
+  items planned for it or finished in it. Deleted items' spent days are included. It's overrun
+  exactly when the recorded and finished work is more than it has days for.
+- **Delivery days.** A period delivers on its last Monday to Friday, or today if that's later. No
+  unfinished item is delivered before its "not before" date.
 - **Promises.** An unfinished item's promise has slipped exactly when the item is in no period, or
   in one that delivers after the promised day. Otherwise it's on track. One whose day has passed has
   always slipped. Each is listed once, in rank order. A finished item is late exactly when it was
   finished after its promised day. By how many days anything is late is only tested.
+- **A new day.** When the program takes up a new date, the plan becomes that day's, no preview stays
+  open, and no file is touched. That it does so within a minute, or at the next key, is only tested.
 - **What a change does.** Take the items that are unfinished both before and after it. Exactly those
   that are now delivered later, or no longer at all, are listed as pushed out, and the reverse as
   sooner. A promise is listed as broken exactly when it has slipped and its item had no slipped
@@ -108,6 +124,9 @@ that it asks for, and putting the answer on the screen or in the report. Other g
   records never exceed its estimate, and its days left are the rest. Each day of the estimate is
   counted once: as worked, or else as finished or left. Work dated outside every period is charged
   to none.
+- **Spent days.** Deleting, moving, beginning or splitting an item leaves the days that were
+  recorded or finished on each date exactly as they were. That undo and redo bring back the right
+  backlog is only tested.
 - **Adding, editing and deleting.** Each leaves the other items and the periods as they were, except
   that an edit lifts any prerequisites that ranked below the item, direct or not, in their order.
   Apart from a mistake in its form or a failed save, each is refused only for an unknown item, a
@@ -122,7 +141,8 @@ that it asks for, and putting the answer on the screen or in the report. Other g
   - A split is refused exactly when the first half would have no days or there's no number left, and
     then changes nothing.
 - **Saving.** Every save first checks that the file is as the program last read or wrote it. A
-  backlog that's saved always passes the rules for reading one back.
+  backlog that's saved always passes the rules for reading one back. `s`, and picking an item up,
+  never write to the file.
   - Only tested: that each key's change is saved, that the JSON reads back the same, and that the
     program notices when the file has gone. Once it has, a failed save never drops the plan.
   - Not covered: copies of this program take turns to save, but other programs don't. What an editor
@@ -131,8 +151,9 @@ that it asks for, and putting the answer on the screen or in the report. Other g
 ## What's only tested
 - The screen, the keys, the forms, undo and the printed report. After random keys, the Plan,
   Promises and Changes tabs are read back from the screen, and compared with the proved answers.
-- What's said when deleting an item drops its promise.
-- Reloading after someone else's change, and what that does to the selection and an open form.
+- What's said when deleting an item drops its promise, or leaves days charged.
+- Noticing someone else's change before a preview, or at Enter with nothing to save. Reloading after
+  such a change, and what that does to the selection and an open form.
 - That a record or a finishing date isn't in the future. The plan takes every finished item as done,
   whatever its date, so a file with a later date can have work planned ahead of it.
 - Saving, with a failing or full disk, power cuts, and three people on one file. The gate tries only

@@ -94,3 +94,7 @@ Each starts from example.json, on 6 Jan 2027. The numbers go on from the first r
    screen doesn't look at the file, much as in case 2. Should it?
 
 Also seen: a save parts the file from its other hard links, which keep the old plan.
+
+## What the owner decided
+The bug and cases 1, 2, 6 and 8 have been fixed. The rest are accepted: README.md gives cases 3, 4
+and 7 as limits, and rule 7 in NOTES.md allows for case 5.
