@@ -6,7 +6,7 @@ import tasks
 import unix { FakeTerminal }
 import extra/tui
 import ./item { Item, Promise }
-import ./samples { shop, shop_with_promises }
+import ./samples { example, shop, shop_with_promises, squeeze }
 
 with Env = FakeEnv { vars: Map(), arguments: ["backlog.json"] },
   Fs, Disk, FileInfo = FakeDisk.new(),
@@ -107,17 +107,11 @@ test "a key that was meant for a period that has just ended isn't used on anothe
   expect main() == 0 and store.decode(Fs.files["backlog.json"]) == backlog
 }
 
-const example: [u8] = embed "../example.json"
-
-// What the terminal shows now, with runs of spaces and rules shortened.
+// What the terminal shows now.
 fn screen() -> Text {
   var pane = tui.Pane.new(80, 24, 0)
   _ = pane.push(Stdout.out)
-  pane.frame(0)
-    .text()
-    .lines()
-    .map(line => line.replace("━", "").words().list().join(" "))
-    .join("\n")
+  squeeze(pane.frame(0).text())
 }
 
 // Five seconds before the end of 6 Jan 2027.

@@ -1,9 +1,16 @@
-// Backlogs for tests.
+// Backlogs for tests, and the helpers that several files of tests use.
 import time { Date }
 import ./backlog { Backlog }
 import ./calendar { Calendar }
 import ./effort { Days, Effort, Specialty }
 import ./item { Id, Item, Promise }
+
+pub const example: [u8] = embed "../example.json"
+
+// Takes the rules out of a screen's text, and shortens each run of spaces to one.
+pub fn squeeze(screen: Str) -> Text {
+  screen.lines().map(line => line.replace("━", "").words().list().join(" ")).join("\n")
+}
 
 // The first period of each sample starts on this Monday.
 pub const monday = Date { year: 2027, month: 1, day: 4 }

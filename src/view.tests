@@ -1,7 +1,4 @@
-// A Session runs the view with no terminal.
 import system { FakeDisk }
-import time { Date }
-import ./backlog { Backlog }
 import ./effort { Specialty, format_days }
 import ./impact
 import ./item { Id }
@@ -10,7 +7,7 @@ import ./report
 import ./samples {
   backlog_needing, day, ids, model_left, monday, record, shop, shop_with_promises, tight,
 }
-import ./store
+import ./screen_tests/harness { Screen, open, open_example, outline, reopen, saved, saved_item }
 
 with Fs, Disk, FileInfo = FakeDisk.new()
 
@@ -20,34 +17,6 @@ const up = "\x1b[A"
 const home = "\x1b[H"
 const end = "\x1b[F"
 const down = "\x1b[B"
-
-type Screen { app: App, session: ui.Session }
-
-fn reopen(today: Date = monday) -> Screen {
-  Screen { app: App.open(store.File.new("backlog.json"), today), session: ui.Session.new((80, 24)) }
-}
-
-fn open(backlog: Backlog) -> Screen {
-  Fs.files["backlog.json"] = store.encode(backlog).into_bytes()
-  reopen()
-}
-
-const example: [u8] = embed "../example.json"
-
-// Opens example.json on this day of January 2027.
-fn open_example(today: Int = 6) -> Screen {
-  Fs.files["backlog.json"] = copy example
-  reopen(day(today - 4))
-}
-
-fn saved() -> Backlog { store.decode(Fs.files["backlog.json"]) }
-
-// Types the keys, and returns the screen's lines with runs of spaces and rules shortened.
-fn Screen.press(edit self, keys: Str) -> Text {
-  @session.send_keys(keys, uses_alt: false)
-  frame = @session.render((edit provider) => with ui.View = edit provider { show(edit @app) })
-  frame.text().lines().map(line => line.replace("━", "").words().list().join(" ")).join("\n")
-}
 
 test "the plan shows each period's days and items between cut lines" {
   var screen = open(shop())
@@ -488,12 +457,6 @@ test "a finished item leaves the ranking, but its days stay taken until it's dat
   expect screen.press("x").contains("Reopened #1") and saved() == shop()
 }
 
-// The style of the first run of text on the screen that has these words.
-fn Screen.style_of(edit self, text: Str) -> Style? {
-  frame = @session.render((edit provider) => with ui.View = edit provider { show(edit @app) })
-  frame.runs().flat_map(line => line).first_where(run => run.text.contains(text))?.style
-}
-
 test "a cut line shows an overrun, which isn't taken from the next period" {
   var screen = open_example()
   expect screen.press("2xxxx1" + home + down + down).contains("""
@@ -697,8 +660,7 @@ test "the Changes tab opens at the bad news, and the moved item is selected agai
 
 test "the headings line up with their columns" {
   var screen = open(shop())
-  frame =
-    screen.session.render((edit provider) => with ui.View = edit provider { show(edit screen.app) })
+  frame = screen.render()
   lines = frame.text().lines().map(line => Text(line))
   expect lines[1].find_bytes("Period") == lines[3].find_bytes("P1")
 }
@@ -729,18 +691,6 @@ fn selecting(id: Int) -> Text { "/{clear}#{id}\r" }
 fn recording(id: Int, days: Str, on: Str? = none) -> Text {
   retyped = on.map(text => clear + text) else ""
   "{selecting(id)}w{retyped}\t{days.replace(" ", "\t")}\r"
-}
-
-fn Screen.planned_in(self, period: Int) -> List<Int> {
-  ids(
-    @app.board.plan.placements
-      .filter(each => each.slot == :period(period - 1))
-      .map(each => each.item)
-  )
-}
-
-fn Screen.ids_at(self, ranks: [Size]) -> List<Int> {
-  ids(ranks.map(rank => @app.board.plan.placements[rank].item))
 }
 
 test "days worked in a period that has ended aren't taken from the next, even by finishing" {
@@ -934,9 +884,6 @@ test "no days are recorded on an item that someone else has finished or deleted"
 
 fn beginning(numbers: [Int]) -> Text { numbers.map(id => selecting(id) + "b").join("") }
 
-// The ranking on the screen, which may be a preview.
-fn Screen.ranking(self) -> List<Int> { ids(@app.board.plan.placements.map(each => each.item)) }
-
 const stays_first = "Work under way stays first; b pauses it."
 
 test "neither s nor Space takes an item past work of the other kind" {
@@ -1043,11 +990,6 @@ test "I'm not told to try again to begin or pause an item once someone else has"
 }
 
 fn splitting(numbers: [Int]) -> Text { numbers.map(id => selecting(id) + "h").join("") }
-
-fn saved_item(id: Id) -> Item {
-  backlog = saved()
-  backlog.items[backlog.find(id)]
-}
 
 // Edits the selected item's design, build and test days, which have spaces between them.
 fn estimating(days: Str) -> Text { "\r\t{clear}{days.replace(" ", "\t" + clear)}\r" }
@@ -1324,12 +1266,6 @@ test "whatever someone else did, s and Space answer from the file's plan, and do
   if is_stale { expect mine.app.mode is :browsing }
 }
 
-// The first word of the details, which names the selected item or period.
-fn Screen.selected_name(edit self) -> Text {
-  below = @press("").cut_text("─\n").1 else panic("there's no separator")
-  Text(below.words().first() else "")
-}
-
 // Opens each form, and retypes what's there or types nothing. #6 has the records of `with_records`.
 fn unchanged_form() -> Text {
   each(
@@ -1449,22 +1385,6 @@ test "I'm never told to try again when the file already has my change" {
   _ = theirs.press(keys)
   expect not mine.press(keys[last..]).contains("Try again") and mine.app.mode is :browsing
   expect mine.app.board.backlog == theirs.app.board.backlog and saved() == mine.app.board.backlog
-}
-
-// The cut lines and headings that a tab draws, with the number of each item below them.
-fn outline(app: App, tab: Str) -> List<Text> {
-  var screen = Screen { app, session: ui.Session.new((100, 60)) }
-  text = screen.press(tab)
-  var found = List<Text>()
-  for line in text.lines()[2..] {
-    if line.is_empty() { break }
-    if line.starts_with("Promised") { continue }
-
-    parts = line.words().list()
-    found.push(if parts.get(1) is some(id) and id.starts_with("#") { id } else { line })
-  }
-
-  found
 }
 
 fn numbered(heading: Str, board: Board, ranks: [Size]) -> List<Text> {

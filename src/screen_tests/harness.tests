@@ -1,0 +1,90 @@
+// Runs the view with no terminal, on the fake disk that each file of tests provides.
+import system { FakeDisk }
+import time { Date }
+import extra/term_ui as ui
+import extra/tui { Style }
+import ../app { App }
+import ../backlog { Backlog }
+import ../item { Id, Item }
+import ../samples { day, example, ids, monday, squeeze }
+import ../store
+import ../view
+
+with Fs, Disk, FileInfo = FakeDisk.new()
+
+pub data Screen { app: App, session: ui.Session }
+
+// Starts a copy of the program on the file as it is now.
+pub fn reopen(today: Date = monday) -> Screen {
+  Screen { app: App.open(store.File.new("backlog.json"), today), session: ui.Session.new((80, 24)) }
+}
+
+pub fn open(backlog: Backlog) -> Screen {
+  Fs.files["backlog.json"] = store.encode(backlog).into_bytes()
+  reopen()
+}
+
+// Opens example.json on this day of January 2027.
+pub fn open_example(today: Int = 6) -> Screen {
+  Fs.files["backlog.json"] = copy example
+  reopen(day(today - 4))
+}
+
+pub fn saved() -> Backlog { store.decode(Fs.files["backlog.json"]) }
+
+pub fn saved_item(id: Id) -> Item {
+  backlog = saved()
+  backlog.items[backlog.find(id)]
+}
+
+pub fn Screen.render(edit self) -> tui.Frame {
+  @session.render((edit provider) => with ui.View = edit provider { view.show(edit @app) })
+}
+
+// Types the keys, and returns the screen's squeezed text.
+pub fn Screen.press(edit self, keys: Str) -> Text {
+  @session.send_keys(keys, uses_alt: false)
+  squeeze(@render().text())
+}
+
+// The style of the first run of text on the screen that has these words.
+pub fn Screen.style_of(edit self, text: Str) -> Style? {
+  @render().runs().flat_map(line => line).first_where(run => run.text.contains(text))?.style
+}
+
+// The first word of the details, which names the selected item or period.
+pub fn Screen.selected_name(edit self) -> Text {
+  below = @press("").cut_text("─\n").1 else panic("there's no separator")
+  Text(below.words().first() else "")
+}
+
+// The ranking on the screen, which may be a preview.
+pub fn Screen.ranking(self) -> List<Int> { ids(@app.board.plan.placements.map(each => each.item)) }
+
+pub fn Screen.planned_in(self, period: Int) -> List<Int> {
+  ids(
+    @app.board.plan.placements
+      .filter(each => each.slot == :period(period - 1))
+      .map(each => each.item)
+  )
+}
+
+pub fn Screen.ids_at(self, ranks: [Size]) -> List<Int> {
+  ids(ranks.map(rank => @app.board.plan.placements[rank].item))
+}
+
+// The cut lines and headings that a tab draws, with the number of each item below them.
+pub fn outline(app: App, tab: Str) -> List<Text> {
+  var screen = Screen { app, session: ui.Session.new((100, 60)) }
+  text = screen.press(tab)
+  var found = List<Text>()
+  for line in text.lines()[2..] {
+    if line.is_empty() { break }
+    if line.starts_with("Promised") { continue }
+
+    parts = line.words().list()
+    found.push(if parts.get(1) is some(id) and id.starts_with("#") { id } else { line })
+  }
+
+  found
+}
