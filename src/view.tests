@@ -9,14 +9,14 @@ import ./samples {
 }
 import ./screen_tests/harness { Screen, open, open_example, outline, reopen, saved, saved_item }
 
-with Fs, Disk, FileInfo = FakeDisk.new()
+import ./screen_tests/keys {
+  adding, adding_period, beginning, changes_tab, clear, down, editing, end, enter, escape,
+  estimating, finding, finished_tab, home, mark, page_down, page_up, plan_tab, promises_tab,
+  ranking_tab, recording, retyping, selecting, selecting_period, shift_tab, space, tab, typing,
+  typing_days, up,
+}
 
-const escape = "\x1b"
-const clear = "\x15"
-const up = "\x1b[A"
-const home = "\x1b[H"
-const end = "\x1b[F"
-const down = "\x1b[B"
+with Fs, Disk, FileInfo = FakeDisk.new()
 
 test "the plan shows each period's days and items between cut lines" {
   var screen = open(shop())
@@ -37,8 +37,8 @@ test "the plan shows each period's days and items between cut lines" {
 
 test "the selected item is explained, and stays selected in another tab" {
   var screen = open(shop())
-  expect screen.press(down.repeat(7)).contains("#5 Export · needs #4\nIn P3, ready by 12 Feb 2027.")
-  expect screen.press("2" + down).contains("#6 Rewrite\nToo large for any coming period.")
+  expect screen.press(selecting(5)).contains("#5 Export · needs #4\nIn P3, ready by 12 Feb 2027.")
+  expect screen.press(ranking_tab + down).contains("#6 Rewrite\nToo large for any coming period.")
 }
 
 test "when a period ends, its work flows into the next" {
@@ -61,35 +61,48 @@ test "a period keeps its cut line through its last day" {
 
 test "an item that's added is planned, selected and saved" {
   var screen = open(shop())
-  text = screen.press("aTooltips\t1\t\t1\r")
+  text = screen.press("a" + typing(:title, "Tooltips") + typing_days("1", "", "1") + enter)
   expect text.contains("4/4 10/10 5/5") and text.contains("7 #7 Tooltips 1 · 1 P1")
   expect text.contains("#7 Tooltips\nIn P1") and saved().items[6].title == "Tooltips"
 }
 
 test "a mistake keeps the form open at its field, and Esc drops the form" {
   var screen = open(shop())
-  expect screen.press(down + "\r\tx\t\t\r").contains("Give a number of days")
+  expect screen.press(selecting(1) + enter + typing_days("x", "", "") + enter)
+    .contains("Give a number of days")
   expect screen.session.focused_name() == "design"
-  expect screen.press(clear + down.repeat(3) + "1\r").contains("An item can't need itself.")
+  expect screen.press(clear + typing(:needs, "1") + enter).contains("An item can't need itself.")
   expect not screen.press(escape).contains("Item #1") and saved() == shop()
 }
 
 test "a change that can't be saved isn't made, and can be tried again" {
   var screen = open(shop())
   Fs.free_bytes = 0
-  expect screen.press("aTooltips\r").contains("Not changed") and screen.app.board.backlog == shop()
+  expect screen.press(adding("Tooltips")).contains("Not changed")
+    and screen.app.board.backlog == shop()
   Fs.free_bytes = 1 << 20
-  expect screen.press("\r").contains("#7 Tooltips") and saved().items.size == 7
+  expect screen.press(enter).contains("#7 Tooltips") and saved().items.size == 7
 }
 
 test "no kind of change is made, or lost from undo, while the disk is full or the file is damaged" {
   var screen = open(shop())
-  _ = screen.press("n\rn\ru" + home + down)
+  _ = screen.press(adding_period + adding_period + "u" + selecting(1))
   (before, bytes) = (copy screen.app, copy Fs.files["backlog.json"])
   if each(false, true) { Fs.free_bytes = 0 } else { Fs.files["backlog.json"] = copy "half".bytes }
 
   found = copy Fs.files["backlog.json"]
-  keys = each("x", "d", "b", "h", "u", "r", "n\r", "\r!\r", "w\t1\r", " " + down + "\r")
+  keys = each(
+    "x",
+    "d",
+    "b",
+    "h",
+    "u",
+    "r",
+    adding_period,
+    editing(:title, "Retitled"),
+    recording(1, "1", "", ""),
+    space + down + enter,
+  )
   expect screen.press(keys).contains("Not changed") and Fs.files["backlog.json"] == found
   expect screen.app.board.backlog == before.board.backlog
   expect screen.app.undo == before.undo and screen.app.redo == before.redo
@@ -102,7 +115,7 @@ test "no kind of change is made, or lost from undo, while the disk is full or th
 test "a change that's in doubt says so, and turns up at the next save if the file has it" {
   var screen = open(shop())
   faults = "errors(Disk.sync_yielding, 2, failed(other))"
-  expect simulate(replay: faults, () => screen.press(down + "d")).contains("may or may not")
+  expect simulate(replay: faults, () => screen.press(selecting(1) + "d")).contains("may or may not")
   expect screen.app.board.backlog == shop()
   expect screen.press("d").contains("reloaded") and ids(saved().items) == [2, 3, 4, 5, 6]
   expect screen.app.board.backlog == saved()
@@ -110,29 +123,29 @@ test "a change that's in doubt says so, and turns up at the next save if the fil
 
 test "two people on one file both keep their changes" {
   var mine = open(shop()), theirs = reopen()
-  _ = theirs.press("aTheirs\r")
-  expect mine.press("aMine\r").contains("changed elsewhere")
-  _ = mine.press("\r")
+  _ = theirs.press(adding("Theirs"))
+  expect mine.press(adding("Mine")).contains("changed elsewhere")
+  _ = mine.press(enter)
   expect saved().items[6..].map(item => "{item.id} {item.title}") == ["7 Theirs", "8 Mine"]
 }
 
 test "a prerequisite that someone else has just given an item isn't dropped by my form" {
   var mine = open(shop()), theirs = reopen()
-  edit_needs = "2" + down.repeat(3) + "\r\t\t\t\t"
-  _ = mine.press(edit_needs + "1")
-  _ = theirs.press(edit_needs + "3\r")
-  text = mine.press("\r")
-  _ = mine.press("\r")
+  opening = ranking_tab + selecting(4) + enter
+  _ = mine.press(opening + typing(:needs, "1"))
+  _ = theirs.press(opening + typing(:needs, "3") + enter)
+  text = mine.press(enter)
+  _ = mine.press(enter)
   expect saved().items[3].needs == [3]
   expect text.contains("Needs #3") and text.contains(`Needs (you had "1")`)
 }
 
 test "after a reload, a form shows what the file has, and a field can be put back as it was" {
   var mine = open(shop()), theirs = reopen()
-  _ = mine.press(down + "\r!")
-  _ = theirs.press(down + "\r\t" + clear + "4\r")
-  text = mine.press("\r")
-  _ = mine.press("\t" + clear + "2\r")
+  _ = mine.press(selecting(1) + enter + typing(:title, "!"))
+  _ = theirs.press(selecting(1) + editing(:design, "4"))
+  text = mine.press(enter)
+  _ = mine.press(retyping(:design, "2") + enter)
   expect saved().items[0].title == "Checkout!" and saved().items[0].estimate.design == 2
   expect text.contains("Design days 4")
 }
@@ -157,8 +170,8 @@ const period_texts: List<[Text; 3]> = [
 ]
 
 // Retypes every field of a form, with the text that's picked for it.
-fn retyping(texts: [[Text; 3]], picks: [u8; 8]) -> Text {
-  List.filled_by(texts.size, at => clear + texts[at][picks[at] % 3]).join("\t")
+fn retyping_all(texts: [[Text; 3]], picks: [u8; 8]) -> Text {
+  List.filled_by(texts.size, at => clear + texts[at][picks[at] % 3]).join(tab)
 }
 
 test "when two people edit one thing, a field keeps the first change that was saved to it" (
@@ -167,23 +180,23 @@ test "when two people edit one thing, a field keeps the first change that was sa
   their_picks: [u8; 8],
 ) {
   (keys, texts) = if is_item {
-    ("2" + down + down + "\r", item_texts)
+    (ranking_tab + selecting(3) + enter, item_texts)
   } else {
-    ("\r", period_texts)
+    (selecting_period(1) + enter, period_texts)
   }
 
   var mine = open(shop_with_promises()), theirs = reopen()
-  _ = mine.press(keys + retyping(texts, my_picks))
-  _ = theirs.press(keys + retyping(texts, their_picks) + "\r")
+  _ = mine.press(keys + retyping_all(texts, my_picks))
+  _ = theirs.press(keys + retyping_all(texts, their_picks) + enter)
   expected = List.filled_by(texts.size, at => {
     texts[at][if their_picks[at] % 3 == 0 { my_picks[at] % 3 } else { their_picks[at] % 3 }]
   })
 
   // If the form stays open, it shows what the next Enter will save.
-  _ = mine.press("\r")
+  _ = mine.press(enter)
   if mine.app.mode is :editing(form) {
     expect form.entries.map(entry => entry.text) == expected
-    _ = mine.press("\r")
+    _ = mine.press(enter)
   }
 
   var later = reopen()
@@ -193,16 +206,16 @@ test "when two people edit one thing, a field keeps the first change that was sa
 
 test "I'm not told to try again to delete an item that someone else has just finished" {
   var mine = open(shop()), theirs = reopen()
-  _ = mine.press(down)
-  _ = theirs.press(down + "x")
+  _ = mine.press(selecting(1))
+  _ = theirs.press(selecting(1) + "x")
   text = mine.press("d")
   expect not text.contains("Try again") and text.contains("#1 is no longer in this list.")
 }
 
 test "trying again to delete a period deletes the period, though the lines above it have changed" {
   var mine = open(shop()), theirs = reopen()
-  _ = mine.press(down.repeat(6))
-  _ = theirs.press("aOne\raTwo\r")
+  _ = mine.press(selecting_period(3))
+  _ = theirs.press(adding("One") + adding("Two"))
   expect mine.press("d").contains("Try again")
   _ = mine.press("d")
   expect ids(saved().items) == [1, 2, 3, 4, 5, 6, 7, 8] and saved().calendar.periods.size == 2
@@ -211,22 +224,22 @@ test "trying again to delete a period deletes the period, though the lines above
 test "an item whose save was in doubt isn't added twice" {
   var screen = open(shop())
   faults = "errors(Disk.sync_yielding, 2, failed(other))"
-  expect simulate(replay: faults, () => screen.press("aTooltips\r")).contains("may or may not")
-  text = screen.press("\r")
-  _ = screen.press("\r")
+  expect simulate(replay: faults, () => screen.press(adding("Tooltips"))).contains("may or may not")
+  text = screen.press(enter)
+  _ = screen.press(enter)
   expect saved().items.count(item => item.title == "Tooltips") == 1
   expect text.contains("already has this change")
 }
 
 test "if the file is deleted while it's open, the plan stays, and trying again saves all of it" {
   var screen = open(shop())
-  _ = screen.press("n\r")
+  _ = screen.press(adding_period)
   _ = Fs.files.swap_remove("backlog.json")
-  text = screen.press("aTooltips\r")
+  text = screen.press(adding("Tooltips"))
   expect ids(screen.app.board.backlog.items) == [1, 2, 3, 4, 5, 6]
   expect text.contains("moved or deleted") and not Fs.files.has("backlog.json")
 
-  _ = screen.press("\r")
+  _ = screen.press(enter)
   expect ids(saved().items) == [1, 2, 3, 4, 5, 6, 7]
   expect screen.press("uu").contains("Undone: Added P4") and saved().calendar == shop().calendar
 }
@@ -234,27 +247,27 @@ test "if the file is deleted while it's open, the plan stays, and trying again s
 test "a new file is led to its first period and item" {
   var screen = reopen()
   expect screen.press("").contains("Press n") and not Fs.files.has("backlog.json")
-  expect screen.press("n4\t10\t5\r").contains("Press a")
-  expect screen.press("n\r")
+  expect screen.press("n" + typing_days("4", "10", "5") + enter).contains("Press a")
+  expect screen.press(adding_period)
     .contains("P1 4 Jan – 17 Jan 2027 0/4 0/10 0/5 now\nP2 18 Jan – 31 Jan 2027 0/4 0/10 0/5")
 }
 
 test "fewer days in a period redraw its line" {
   var screen = open(shop())
-  text = screen.press("\r\t" + clear + "7.5\r")
+  text = screen.press(selecting_period(1) + editing(:building, "7.5"))
   expect text.contains("2/4 7/7.5 3/5 now\n1 #1 Checkout 2 5 2 P1\n4 #4 Audit log · 2 1 P2→P1\nP2")
 }
 
 test "changing a period's first day moves them all" {
   var screen = open(shop())
-  to_first_day = "\r\t\t\t" + clear
-  expect screen.press(to_first_day + "9999-12-01\r").contains("outside the years")
-  expect screen.press(clear + "2027-01-11\r").contains("P3 8 Feb – 21 Feb 2027")
+  expect screen.press(selecting_period(1) + editing(:first_day, "9999-12-01"))
+    .contains("outside the years")
+  expect screen.press(clear + "2027-01-11" + enter).contains("P3 8 Feb – 21 Feb 2027")
 }
 
 test "an item that's waiting says what for" {
   var screen = open(shop())
-  text = screen.press(down + "\r\t\t\t\t6\r")
+  text = screen.press(selecting(1) + editing(:needs, "6"))
   expect text.contains("2 #1 Checkout 2 5 2 P1→out") and text.contains("Waiting for #6")
   expect text.contains("Carried along (1): #6 Rewrite")
   screen = reopen()
@@ -262,34 +275,36 @@ test "an item that's waiting says what for" {
 }
 
 test "a form for a period or an item that someone else has deleted changes nothing" {
-  (keys, refusal) =
-    each((down.repeat(6), "Someone else has removed P3."), (down.repeat(9), "There's no item #6."))
+  (keys, refusal) = each(
+    (selecting_period(3), "Someone else has removed P3."),
+    (selecting(6), "There's no item #6."),
+  )
   var mine = open(shop()), theirs = reopen()
-  _ = mine.press(keys + "\r" + clear + "1")
+  _ = mine.press(keys + enter + clear + "1")
   _ = theirs.press(keys + "d")
-  expect mine.press("\r\r").contains(refusal) and saved() == theirs.app.board.backlog
+  expect mine.press(enter + enter).contains(refusal) and saved() == theirs.app.board.backlog
 }
 
 test "a period that two people add at once is added once" {
   var mine = open(shop()), theirs = reopen()
-  _ = theirs.press("n0\r")
-  expect mine.press("n\r\r").contains("P4 is no longer the next period.")
+  _ = theirs.press("n" + typing(:design, "0") + enter)
+  expect mine.press(adding_period + enter).contains("P4 is no longer the next period.")
   expect saved().calendar.periods.map(period => period.days.design) == [4, 4, 4, 40]
 }
 
 test "adding a period doesn't move back a calendar that someone else has moved" {
   var mine = open(shop()), theirs = reopen()
-  _ = theirs.press("\r\t\t\t" + clear + "2027-01-11\r")
-  expect mine.press("n\r").contains("First day 2027-02-22")
-  _ = mine.press("\r")
+  _ = theirs.press(selecting_period(1) + editing(:first_day, "2027-01-11"))
+  expect mine.press(adding_period).contains("First day 2027-02-22")
+  _ = mine.press(enter)
   expect saved().calendar.start == day(7) and saved().calendar.periods.size == 4
 }
 
 test "the promises that slipped are listed first, with how late they are" {
   var screen = open(shop_with_promises())
   expect not screen.press("").contains("slipped")
-  _ = screen.press(down.repeat(2) + "\r" + down.repeat(5) + "P3\r")
-  text = screen.press("3")
+  _ = screen.press(selecting(2) + editing(:not_before, "P3"))
+  text = screen.press(promises_tab)
   expect text.contains("1 slipped · 1 too large")
   expect text.contains("""
     Slipped
@@ -301,42 +316,40 @@ test "the promises that slipped are listed first, with how late they are" {
     """)
 }
 
-fn promising(date: Str) -> Text { "\r" + down.repeat(6) + clear + date + "\r" }
-
 test "a promise for a period's last Friday is on track" {
   var screen = open_example()
-  text = screen.press(down + promising("2027-01-15"))
+  text = screen.press(selecting(1) + editing(:promised_by, "2027-01-15"))
   expect text.contains("In P1, ready by 15 Jan 2027.\nPromised to Northwind by 15 Jan 2027.")
   expect text.contains("Faster checkout 2 8 3 P1 promised")
-  late = screen.press(promising("2027-01-14"))
+  late = screen.press(editing(:promised_by, "2027-01-14"))
   expect late.contains("P1 SLIPPED") and late.contains("by 14 Jan 2027, but 1 day late.")
-  expect screen.press(promising("P1")).contains("Promised to Northwind by 17 Jan 2027.")
+  expect screen.press(editing(:promised_by, "P1")).contains("Promised to Northwind by 17 Jan 2027.")
 }
 
 test "after that Friday, the period's work is ready today" {
   var screen = open_example(today: 16)
-  expect screen.press(down)
+  expect screen.press(selecting(1))
     .contains("In P1, ready by 16 Jan 2027.\nPromised to Northwind by 17 Jan 2027.")
-  expect screen.press(promising("2027-01-15")).contains("by 15 Jan 2027, but 1 day late.")
+  expect screen.press(editing(:promised_by, "2027-01-15"))
+    .contains("by 15 Jan 2027, but 1 day late.")
 }
 
 test "the delivery day follows the day of the week on which a period ends" {
   var screen = open_example()
-  to_first_day = home + "\r\t\t\t" + clear
-  expect screen.press(to_first_day + "2027-01-06\r" + down)
+  expect screen.press(selecting_period(1) + editing(:first_day, "2027-01-06") + selecting(1))
     .contains("ready by 19 Jan 2027.\nPromised to Northwind by 17 Jan 2027, but 2 days late.")
-  text = screen.press(to_first_day + "2027-01-03\r" + down)
+  text = screen.press(selecting_period(1) + editing(:first_day, "2027-01-03") + selecting(1))
   expect text.contains("P1 3 Jan – 16 Jan 2027") and text.contains("ready by 15 Jan 2027.")
 }
 
-fn waiting_until(date: Str) -> Text { "\r" + down.repeat(5) + clear + date + "\r" }
-
 test "a not-before date on a period's closing weekend means the next period, whatever today is" {
   var screen = open_example()
-  text = screen.press(selecting(3) + promising("2027-01-15") + waiting_until("2027-01-15"))
+  text = screen.press(
+    selecting(3) + editing(:promised_by, "2027-01-15") + editing(:not_before, "2027-01-15")
+  )
   expect text.contains("In P1, ready by 15 Jan 2027.\nPromised by 15 Jan 2027.")
 
-  expect screen.press(waiting_until(each("2027-01-16", "2027-01-17")))
+  expect screen.press(editing(:not_before, each("2027-01-16", "2027-01-17")))
     .contains("In P2, ready by 29 Jan 2027.\nPromised by 15 Jan 2027, but 14 days late.")
   expect screen.planned_in(2) == [3, 4, 6]
   expect screen.press("s").contains("No higher rank would deliver #3 sooner.")
@@ -344,53 +357,55 @@ test "a not-before date on a period's closing weekend means the next period, wha
   var on_sunday = reopen(day(13))
   expect on_sunday.press(selecting(3)).contains("In P2, ready by 29 Jan 2027.")
 
-  _ = screen.press(home + "\r\t\t\t" + clear + "2027-01-06\r")
+  _ = screen.press(selecting_period(1) + editing(:first_day, "2027-01-06"))
   expect screen.press(selecting(3)).contains("In P1, ready by 19 Jan 2027.")
 }
 
 test "a change says what it pushed out, in brief and in the Changes tab" {
   var screen = open(shop_with_promises())
-  expect screen.press("\r\t" + clear + "7\r").contains("""
+  expect screen.press(selecting_period(1) + editing(:building, "7")).contains("""
     Edited P1
     Promises broken (2): #2 Gift cards (P1→P2), #3 Search (P2→P3)
     Pushed out (2): #2 Gift cards (P1→P2), #3 Search (P2→P3)
     Sooner (2): #4 Audit log (P2→P1), #5 Export (P3→P2)
     """)
-  expect screen.press("4").contains("Sooner\n4 #4 Audit log · 2 1 P2→P1\n5 #5 Export")
+  expect screen.press(changes_tab).contains("Sooner\n4 #4 Audit log · 2 1 P2→P1\n5 #5 Export")
 }
-
-// Selects #5, which needs #4, and picks it up.
-const pick_up_export = down.repeat(7) + " "
 
 test "a lift is previewed, with what it carries and pushes out, and saved only when it's kept" {
   var screen = open(shop_with_promises())
-  text = screen.press(pick_up_export + home)
+  text = screen.press(selecting(5) + space + home)
   expect text.contains("1 #4 Audit log · 2 1 P2→P1\n2 #5 Export 1 3 0.5 P3→P1\n3 #1 Checkout")
   expect text.contains("If #5 moves here\nPromises broken (2): #2 Gift cards (P1→P2), #3 Search")
   expect text.contains("Carried along (1): #4 Audit log") and saved() == shop_with_promises()
 
-  expect screen.press("\r").contains("Lifted #5\nPromises broken (2)")
+  expect screen.press(enter).contains("Lifted #5\nPromises broken (2)")
   expect ids(saved().items) == [4, 5, 1, 2, 3, 6] and screen.app.selected_id() == 5
-  expect screen.press("4").contains("Carried along\n1 #4 Audit log")
+  expect screen.press(changes_tab).contains("Carried along\n1 #4 Audit log")
 }
 
 test "Page Down and Page Up move an item ten places" {
   var screen = open(backlog_needing(List.filled(25, List<Int>())))
-  _ = screen.press("2 \x1b[6~\x1b[6~\x1b[5~\r")
+  _ = screen.press(ranking_tab + selecting(1) + space + page_down + page_down + page_up + enter)
   expect saved().position(1) == 10
 }
 
 test "Esc puts everything back" {
   var screen = open(shop_with_promises())
-  before = screen.press(down.repeat(7))
-  expect screen.press(" " + up + up + "4" + down) != before
-  expect screen.press(escape + "1").contains("5 #5 Export 1 3 0.5 P3\n")
+  before = screen.press(selecting(5))
+  expect screen.press(space + up + up + changes_tab + down) != before
+  expect screen.press(escape + plan_tab).contains("5 #5 Export 1 3 0.5 P3\n")
   expect screen.app.board.backlog == shop_with_promises() and saved() == shop_with_promises()
 }
 
 test "a new day cancels a preview, whichever tab is open, and the item can be picked up again" {
   var screen = open(shop_with_promises())
-  _ = screen.press(pick_up_export + home + each("1", "2", "3", "4", "5"))
+  _ = screen.press(
+    selecting(5)
+      + space
+      + home
+      + each(plan_tab, ranking_tab, promises_tab, changes_tab, finished_tab)
+  )
   expect screen.app.prepare_for_key(monday) and screen.app.mode is :moving(_, _)
 
   today = day(each(-1, 1, 14))
@@ -398,30 +413,30 @@ test "a new day cancels a preview, whichever tab is open, and the item can be pi
   expect screen.press("").contains("A new day began. Pick #5 up again.")
   expect screen.app.board.value == Board.new(shop_with_promises(), today)
   expect saved() == shop_with_promises() and screen.app.undo.is_empty()
-  expect screen.press("1" + selecting(5) + " " + home + "\r").contains("Lifted #5")
+  expect screen.press(plan_tab + selecting(5) + space + home + enter).contains("Lifted #5")
 }
 
 test "a move that can't be saved isn't made" {
   var screen = open(shop())
   Fs.free_bytes = 0
-  expect screen.press(pick_up_export + up + "\r").contains("Not changed")
+  expect screen.press(selecting(5) + space + up + enter).contains("Not changed")
   expect screen.app.board.backlog == shop()
 }
 
 test "s finds the lift that gains a period, or says that there's none" {
   var screen = open(shop_with_promises())
-  expect screen.press(down + "s").contains("No higher rank would deliver #1 sooner.")
+  expect screen.press(selecting(1) + "s").contains("No higher rank would deliver #1 sooner.")
     and screen.app.mode is :browsing
-  expect screen.press(down.repeat(6) + "s").contains("Promises broken (1): #3 Search (P2→P3)")
+  expect screen.press(selecting(5) + "s").contains("Promises broken (1): #3 Search (P2→P3)")
   expect screen.press("ss").contains("No higher rank would deliver #5 sooner.")
-  _ = screen.press("\r")
+  _ = screen.press(enter)
   expect ids(saved().items) == [1, 4, 5, 2, 3, 6]
 }
 
 test "s previews a step that gains a period, and giving up after it leaves that preview" {
   var screen = open(tight(3, [(0, 7), (2, 4), (4, 1), (3, 1), (2, 0)], last_needs: [2, 3]))
   preview = "4 #5 Item 5 2 · · P3→P2\n5 #4 Item 4 3 1 · P2→P3"
-  expect screen.press("2/#5\rs").contains(preview)
+  expect screen.press(ranking_tab + selecting(5) + "s").contains(preview)
   text = screen.press("s")
   expect text.contains("No higher rank would deliver #5 sooner.") and text.contains(preview)
 }
@@ -429,7 +444,7 @@ test "s previews a step that gains a period, and giving up after it leaves that 
 test "s pushes out no more than the lowest gain does" {
   estimates = [(2, 2), (2, 5), (4, 2), (2, 3), (2, 6), (0, 7), (1, 4)]
   var screen = open(tight(4, estimates, last_needs: [5, 6]))
-  text = screen.press("/#7\rs")
+  text = screen.press(selecting(7) + "s")
   expect text.contains("#7 Item 7 1 4 · P4→P3")
     and text.contains("Pushed out (1): #4 Item 4 (P3→P4)")
 }
@@ -437,7 +452,7 @@ test "s pushes out no more than the lowest gain does" {
 test "pressing s three times on the example gives the screen in README.md" {
   var screen = open_example()
   screen.session.resize((80, 40))  // This needs no scrollbar.
-  expect screen.press("/bulk\rsss").contains("""
+  expect screen.press(finding("bulk") + "sss").contains("""
     P1 4 Jan – 17 Jan 2027 2/5 17/18 8.5/9 now
     1 #7 Roles and permissions 1 6 3 P3→P1
     2 #8 Audit log · 4 2 P4→P1
@@ -450,16 +465,16 @@ test "pressing s three times on the example gives the screen in README.md" {
 
 test "a finished item leaves the ranking, but its days stay taken until it's dated earlier" {
   var screen = open(shop())
-  expect screen.press(down + "x").contains("3/4 10/10 4/5 now\n1 #2 Gift cards 1 5 2 P1\nP2")
-  expect screen.press("5").contains("✓ #1 Checkout 2 5 2 4 Jan 2027")
-  expect screen.press("\r" + down.repeat(8) + clear + "2027-01-03\r")
-    .contains("Sooner (2): #4 Audit")
+  expect screen.press(selecting(1) + "x")
+    .contains("3/4 10/10 4/5 now\n1 #2 Gift cards 1 5 2 P1\nP2")
+  expect screen.press(finished_tab).contains("✓ #1 Checkout 2 5 2 4 Jan 2027")
+  expect screen.press(editing(:finished_on, "2027-01-03")).contains("Sooner (2): #4 Audit")
   expect screen.press("x").contains("Reopened #1") and saved() == shop()
 }
 
 test "a cut line shows an overrun, which isn't taken from the next period" {
   var screen = open_example()
-  expect screen.press("2xxxx1" + home + down + down).contains("""
+  expect screen.press(ranking_tab + "xxxx" + plan_tab + home + selecting(5)).contains("""
     P1 4 Jan – 17 Jan 2027 7/5 27/18 12.5/9 now
     P2 18 Jan – 31 Jan 2027 3/5 13/18 6/8
     1 #5 Gift cards 2 8 4 P2 promised
@@ -474,36 +489,36 @@ test "a cut line shows an overrun, which isn't taken from the next period" {
 
 test "a specialty that's just full isn't colored as an overrun" {
   var screen = open(shop())
-  _ = screen.press("/#6\rx")
+  _ = screen.press(selecting(6) + "x")
   expect screen.style_of("40/10") == rows.alarm
   expect screen.style_of("5/5") == Style { ..rows.caution, bold: true }
 }
 
 test "an item that was finished after its promised day is marked, and isn't listed as slipped" {
   var screen = open_example(today: 20)
-  text = screen.press("2x5")
+  text = screen.press(ranking_tab + selecting(1) + "x" + finished_tab)
   expect text.contains("#1 Faster checkout 2 8 3 20 Jan 2027 LATE")
   expect text.contains("Promised to Northwind by 17 Jan 2027, but finished 3 days late.")
-  expect outline(screen.app, "3") == ["Slipped", "#4", "#5"]
+  expect outline(screen.app, promises_tab) == ["Slipped", "#4", "#5"]
 
-  to_finished_on = "\r" + down.repeat(8) + clear
-  expect screen.press(to_finished_on + "2027-01-18\r").contains("but finished 1 day late.")
-  on_time = screen.press(to_finished_on + each("2027-01-17", "2027-01-05") + "\r")
+  expect screen.press(editing(:finished_on, "2027-01-18")).contains("but finished 1 day late.")
+  on_time = screen.press(editing(:finished_on, each("2027-01-17", "2027-01-05")))
   expect on_time.contains("Promised to Northwind by 17 Jan 2027.") and not on_time.contains("LATE")
 }
 
 test "a finished item's promise may have no customer, and without a promise it's never late" {
   var screen = open(shop_with_promises())
   screen.app.set_today(day(29))
-  text = screen.press("2" + home + "x5")
+  text = screen.press(ranking_tab + selecting(1) + "x" + finished_tab)
   expect not text.contains("LATE") and not text.contains("Promised")
-  expect screen.press("2/#3\rx5").contains("Promised by 31 Jan 2027, but finished 2 days late.")
+  expect screen.press(ranking_tab + selecting(3) + "x" + finished_tab)
+    .contains("Promised by 31 Jan 2027, but finished 2 days late.")
 }
 
 test "a prerequisite can't be dated as finished in a period that hasn't begun" {
   var screen = open(shop())
-  _ = screen.press(down.repeat(5) + "x")
-  text = screen.press("5\r" + down.repeat(8) + clear + "P3\r")
+  _ = screen.press(selecting(4) + "x")
+  text = screen.press(finished_tab + editing(:finished_on, "P3"))
   expect saved().items[3].finished_on == monday and text.contains("can't be after today")
 }
 
@@ -519,39 +534,41 @@ test "any day or period that has begun is accepted as when an item was finished,
   )
 
   var screen = open(shop())
-  _ = screen.press(down + "x")
+  _ = screen.press(selecting(1) + "x")
   screen.app.set_today(today)
-  _ = screen.press("5\r" + down.repeat(8) + clear + text + "\r")
+  _ = screen.press(finished_tab + editing(:finished_on, text))
   expect (screen.app.mode is :browsing) == (first <= today)
   expect saved().items[0].finished_on == if first <= today { min(last, today) } else { monday }
 }
 
 test "a finished prerequisite isn't carried, and holds nothing up" {
   var screen = open(shop())
-  _ = screen.press(down.repeat(5) + "x2")
-  text = screen.press(home + down.repeat(3) + " " + home)
+  _ = screen.press(selecting(4) + "x" + ranking_tab)
+  text = screen.press(selecting(5) + space + home)
   expect text.contains("1 #5 Export 1 3 0.5 P1\n2 #1 Checkout") and not text.contains("Carried")
 }
 
 test "an item isn't finished before its prerequisite" {
   var screen = open(shop())
   refusal = "#5 can't be finished while #4, which it needs, isn't."
-  expect screen.press("2" + down.repeat(4) + "x").contains(refusal) and saved() == shop()
-  expect screen.press(up + "xx5" + down + "x").contains(refusal)
+  expect screen.press(ranking_tab + selecting(5) + "x").contains(refusal) and saved() == shop()
+  expect screen.press(selecting(4) + "x" + selecting(5) + "x" + finished_tab + selecting(4) + "x")
+    .contains(refusal)
 }
 
 test "an item is deleted unless another needs it, and its number isn't used again" {
   var screen = open(shop())
-  expect screen.press("2" + down.repeat(3) + "d").contains("#4 can't be deleted while #5 needs it.")
-  expect screen.press(down + down + "d").contains("Deleted #6 Rewrite")
+  expect screen.press(ranking_tab + selecting(4) + "d")
+    .contains("#4 can't be deleted while #5 needs it.")
+  expect screen.press(selecting(6) + "d").contains("Deleted #6 Rewrite")
   screen = reopen()
-  _ = screen.press("aSmaller rewrite\r")
+  _ = screen.press(adding("Smaller rewrite"))
   expect ids(saved().items) == [1, 2, 3, 4, 5, 7]
 }
 
 test "deleting an item says that its promise is dropped, however long its title" {
   var screen = open_example()
-  _ = screen.press("/#4\r\r" + " and more".repeat(each(0, 20)) + "\r")
+  _ = screen.press(selecting(4) + enter + typing(:title, " and more".repeat(each(0, 20))) + enter)
   (before, dropped) = (saved(), "Its promise to Fabrikam by 31 Jan 2027 is dropped.")
   text = screen.press("d")
   expect text.contains(dropped) and saved().position(4) is none
@@ -559,59 +576,59 @@ test "deleting an item says that its promise is dropped, however long its title"
   expect not screen.press("u").contains("dropped") and saved() == before
   expect screen.press("r").contains(dropped)
 
-  unpromised = screen.press("u/{clear}#6\rd")
+  unpromised = screen.press("u" + selecting(6) + "d")
   expect unpromised.contains("Deleted #6") and not unpromised.contains("Its promise")
 }
 
 test "a promise isn't called dropped if its item was finished, or couldn't be deleted" {
   var screen = open(shop_with_promises())
-  text = screen.press("/#2\rx5d")
+  text = screen.press(selecting(2) + "x" + finished_tab + "d")
   expect text.contains("Deleted #2") and not text.contains("dropped")
 
   Fs.free_bytes = 0
-  expect not screen.press("1/{clear}#3\rd").contains("dropped")
+  expect not screen.press(plan_tab + selecting(3) + "d").contains("dropped")
   Fs.free_bytes = 1 << 20
   expect screen.press("d").contains("Its promise by 31 Jan 2027 is dropped.")
 }
 
 test "undoing an addition doesn't free its number" {
   var screen = open(shop())
-  _ = screen.press("aFirst\r" + each("u", "duu", "uru"))
+  _ = screen.press(adding("First") + each("u", "duu", "uru"))
   screen = reopen()
-  _ = screen.press("aSecond\r")
+  _ = screen.press(adding("Second"))
   expect ids(saved().items) == [1, 2, 3, 4, 5, 6, 8]
 }
 
 test "a form for an item whose addition was undone doesn't edit a newer item" {
   var theirs = open(shop())
-  _ = theirs.press("aFirst\r")
+  _ = theirs.press(adding("First"))
   var mine = reopen()
-  _ = mine.press("/#7\r\r\t3")
-  _ = theirs.press("uaSecond\r")
-  text = mine.press("\r\r")
+  _ = mine.press(selecting(7) + enter + typing(:design, "3"))
+  _ = theirs.press("u" + adding("Second"))
+  text = mine.press(enter + enter)
   expect saved() == theirs.app.board.backlog and text.contains("There's no item #7.")
 }
 
 test "only the last period can be deleted" {
   var screen = open(shop())
-  expect screen.press("d").contains("Select an item or the last period")
-  expect screen.press(down.repeat(6) + "d").contains("Pushed out (1): #5 Export (P3→out)")
+  expect screen.press(selecting_period(1) + "d").contains("Select an item or the last period")
+  expect screen.press(selecting_period(3) + "d").contains("Pushed out (1): #5 Export (P3→out)")
 }
 
 test "changes are undone and redone in order, in the file too" {
   var screen = open(shop())
-  _ = screen.press(pick_up_export + home + "\rd")
+  _ = screen.press(selecting(5) + space + home + enter + "d")
   expect screen.press("uu").contains("Undone: Lifted #5") and saved() == shop()
   expect screen.press("u").contains("nothing to undo")
   expect screen.press("r").contains("Lifted #5") and ids(saved().items) == [4, 5, 1, 2, 3, 6]
-  expect screen.press("n\rr").contains("nothing to redo")
+  expect screen.press(adding_period + "r").contains("nothing to redo")
 }
 
 test "undo never erases someone else's change" {
   var mine = open(shop())
-  _ = mine.press("aMine\r")
+  _ = mine.press(adding("Mine"))
   var theirs = reopen()
-  _ = theirs.press("aTheirs\r")
+  _ = theirs.press(adding("Theirs"))
   expect mine.press("u").contains("changed elsewhere")
     and mine.press("u").contains("nothing to undo")
   expect saved().items.size == 8
@@ -619,43 +636,43 @@ test "undo never erases someone else's change" {
 
 test "I'm not told to try again to undo what a reload has made final" {
   var mine = open(shop())
-  _ = mine.press("aMine\r")
+  _ = mine.press(adding("Mine"))
   var theirs = reopen()
-  _ = theirs.press("aTheirs\r")
+  _ = theirs.press(adding("Theirs"))
   text = mine.press("u")
   expect not text.contains("Try again") and text.contains("Undo is forgotten.")
 }
 
 test "a move that a reload has dropped says to pick the item up again" {
   var mine = open(shop()), theirs = reopen()
-  _ = mine.press(pick_up_export + home)
-  _ = theirs.press("aTheirs\r")
-  expect mine.press("\r").contains("Pick #5 up again.")
-  _ = mine.press(" " + home + "\r")
+  _ = mine.press(selecting(5) + space + home)
+  _ = theirs.press(adding("Theirs"))
+  expect mine.press(enter).contains("Pick #5 up again.")
+  _ = mine.press(space + home + enter)
   expect ids(saved().items) == [4, 5, 1, 2, 3, 6, 7]
 }
 
 test "an item is found by its title, customer or number" {
   var screen = open(shop_with_promises())
   for (query, id) in [("AUDIT", 4), ("acme", 2), ("#6", 6), ("ch", 1), ("ch", 3)] {
-    _ = screen.press("/{clear}{query}\r")
+    _ = screen.press(finding(query))
     expect screen.app.selected_id() == Id(id)
   }
 
-  expect screen.press("/x\r").contains(`Nothing in this list matches "chx".`)
+  expect screen.press("/x" + enter).contains(`Nothing in this list matches "chx".`)
 }
 
 test "the help takes every key until it's closed" {
   var screen = open(shop())
-  expect screen.press(down + "?d").contains("Add the next period") and saved() == shop()
+  expect screen.press(selecting(1) + "?d").contains("Add the next period") and saved() == shop()
   expect not screen.press(escape).contains("Add the next period")
 }
 
 test "the Changes tab opens at the bad news, and the moved item is selected again afterward" {
   var screen = open(shop_with_promises())
-  expect screen.press(pick_up_export + home + "4")
+  expect screen.press(selecting(5) + space + home + changes_tab)
     .contains("These promises slipped with the latest")
-  expect screen.press(down + "1").contains("#5 Export · needs #4")
+  expect screen.press(down + plan_tab).contains("#5 Export · needs #4")
 }
 
 test "the headings line up with their columns" {
@@ -669,28 +686,20 @@ test "a row shows the days left, and the edit form and the Finished tab the whol
   var backlog = shop_with_promises()
   record(edit backlog, 2, monday, samples.effort(1, 1.5, 0))
   var screen = open(backlog)
-  text = screen.press(down + down)
+  text = screen.press(selecting(2))
   expect text.contains("2 #2 Gift cards · 3.5 2 P1 promised") and text.contains("""
     #2 Gift cards
     In P1, ready by 15 Jan 2027.
     Promised to Acme by 17 Jan 2027.
     Worked so far: 1 design, 1.5 build, 0 test.
     """)
-  expect screen.press("\r").contains("Build days 5")
+  expect screen.press(enter).contains("Build days 5")
 
-  finished = screen.press(escape + "x5")
+  finished = screen.press(escape + "x" + finished_tab)
   expect finished.contains("✓ #2 Gift cards 1 5 2")
   expect finished.contains(
     "Its days left count against the period it was finished in. Press x to reopen it."
   )
-}
-
-fn selecting(id: Int) -> Text { "/{clear}#{id}\r" }
-
-// `days` are the design, build and test days, with spaces between them.
-fn recording(id: Int, days: Str, on: Str? = none) -> Text {
-  retyped = on.map(text => clear + text) else ""
-  "{selecting(id)}w{retyped}\t{days.replace(" ", "\t")}\r"
 }
 
 test "days worked in a period that has ended aren't taken from the next, even by finishing" {
@@ -700,28 +709,28 @@ test "days worked in a period that has ended aren't taken from the next, even by
   expect screen.planned_in(2) == [2, 4]
   expect screen.press(selecting(10)).contains("No period that it's allowed in has room.")
 
-  text = screen.press(home + recording(2, "2 6 2", on: "P1"))
+  text = screen.press(home + recording(2, "2", "6", "2", on: "P1"))
   expect text.contains("#2 Saved payment cards · 1 2 P2") and text.contains("4/5 16/18 8/8 now")
   expect text.contains("Worked so far: 2 design, 6 build, 2 test.")
   expect text.contains("Recorded #2's days for 17 Jan 2027")
   expect screen.planned_in(2) == [2, 4, 6] and screen.ids_at(screen.app.impact.sooner) == [6, 7, 10]
   expect screen.press("x").contains("4/5 16/18 8/8 now")
-  expect screen.press("5").contains("#2 Saved payment cards 2 7 4")
+  expect screen.press(finished_tab).contains("#2 Saved payment cards 2 7 4")
 }
 
 test "a day's record is replaced, refused, saved and removed" {
   var screen = open_example()
-  expect screen.press(recording(1, "2 5 0")).contains("4/5 17/18 8.5/9 now")
+  expect screen.press(recording(1, "2", "5", "0")).contains("4/5 17/18 8.5/9 now")
   expect screen.press("").contains("#1 Faster checkout · 3 3 P1")
-  expect screen.press(recording(1, "2 3 0")).contains("#1 Faster checkout · 5 3 P1")
+  expect screen.press(recording(1, "2", "3", "0")).contains("#1 Faster checkout · 5 3 P1")
 
   (before, too_many) = (saved(), "#1 can't have more build days worked than estimated.")
   for (keys, refusal) in [
-    (recording(1, "0 5.5 0", on: "2027-01-05"), too_many),
-    (recording(1, "0 1 0", on: "2027-01-07"), "The day it was worked can't be after today."),
-    (recording(1, "0 1 0", on: "P2"), "The day it was worked can't be after today."),
-    (recording(1, "0 1 0", on: ""), "A record needs a day."),
-    ("\r\t\t{clear}2\r", too_many),
+    (recording(1, "0", "5.5", "0", on: "2027-01-05"), too_many),
+    (recording(1, "0", "1", "0", on: "2027-01-07"), "The day it was worked can't be after today."),
+    (recording(1, "0", "1", "0", on: "P2"), "The day it was worked can't be after today."),
+    (recording(1, "0", "1", "0", on: ""), "A record needs a day."),
+    (editing(:building, "2"), too_many),
   ] {
     expect screen.press(keys).contains(refusal) and saved() == before
     _ = screen.press(escape)
@@ -729,7 +738,8 @@ test "a day's record is replaced, refused, saved and removed" {
 
   screen = reopen(day(2))
   expect screen.press("").contains("#1 Faster checkout · 5 3 P1")
-  text = screen.press(recording(1, each("0 0 0", ""), on: each("2027-01-06", "p1")))
+  zero = each("0", "")
+  text = screen.press(recording(1, zero, zero, zero, on: each("2027-01-06", "p1")))
   expect text.contains("#1 Faster checkout 2 8 3 P1") and not text.contains("Worked so far")
   expect text.contains("Removed #1's days for 6 Jan 2027")
 }
@@ -737,33 +747,33 @@ test "a day's record is replaced, refused, saved and removed" {
 test "days worked out of turn push other work out, and can overrun a period" {
   var screen = open_example()
   before = saved()
-  text = screen.press(recording(6, "0 2 0") + home)
+  text = screen.press(recording(6, "0", "2", "0") + home)
   expect screen.planned_in(1) == [1, 2] and text.contains("4/5 17/18 7/9 now")
   expect text.contains("Pushed out (2): #3 Fix rounding on invoices (P1→P2), #5 Gift cards (P2→P3)")
   expect text.contains("#6 Order history (P3→P2)") and ids(saved().items) == ids(before.items)
   expect screen.press("u").contains("Undone: Recorded #6") and saved() == before
 
-  expect screen.press(recording(11, "0 20 0") + home + down).contains("0/5 20/18 0/9 now")
+  expect screen.press(recording(11, "0", "20", "0") + home + down).contains("0/5 20/18 0/9 now")
   expect screen.planned_in(1) == [] and screen.style_of("20/18") == rows.alarm
   expect screen.ids_at(screen.app.impact.slipped) == [1, 4, 5]
 }
 
 test "an item is too large only while its days left are" {
   var screen = open_example()
-  _ = screen.press("n\r")
-  before = outline(screen.app, "1").filter(line => line.starts_with("P"))
-  expect not screen.press(recording(11, "7 42 11", on: "2027-01-01")).contains("too large")
+  _ = screen.press(adding_period)
+  before = outline(screen.app, plan_tab).filter(line => line.starts_with("P"))
+  expect not screen.press(recording(11, "7", "42", "11", on: "2027-01-01")).contains("too large")
   expect screen.planned_in(5) == [11]
-  expect outline(screen.app, "1").filter(line => line.starts_with("P"))
+  expect outline(screen.app, plan_tab).filter(line => line.starts_with("P"))
     == before[..4] + [Text("P5 1 Mar – 14 Mar 2027 5/5 18/18 9/9")]
   expect screen.press(selecting(12)).contains("#12 Push notifications 1 4 2 no room")
 }
 
 test "reopening an item keeps its records" {
   var screen = open_example()
-  _ = screen.press(recording(6, "0 2 0"))
+  _ = screen.press(recording(6, "0", "2", "0"))
   before = saved()
-  expect screen.press("x5w").contains("Select an unfinished item")
+  expect screen.press("x" + finished_tab + "w").contains("Select an unfinished item")
   expect screen.press("x").contains("Reopened #6") and saved() == before
 }
 
@@ -771,19 +781,19 @@ const stays_charged = "Its spent days stay charged."
 
 test "a deleted item's recorded days stay charged, through undo, redo and a restart" {
   var screen = open_example()
-  _ = screen.press(selecting(5) + promising("P2"))
-  expect screen.press(recording(4, "3 10 4")).contains("Promises broken (1): #5")
+  _ = screen.press(selecting(5) + editing(:promised_by, "P2"))
+  expect screen.press(recording(4, "3", "10", "4")).contains("Promises broken (1): #5")
   (before, cut_line) = (saved(), "P1 4 Jan – 17 Jan 2027 5/5 18/18 7/9 now")
 
   text = screen.press("d")
-  expect outline(screen.app, "1")[0] == cut_line and screen.planned_in(1) == [1]
+  expect outline(screen.app, plan_tab)[0] == cut_line and screen.planned_in(1) == [1]
   expect text.contains("Its promise to Fabrikam by 31 Jan 2027 is dropped.\n{stays_charged}")
   expect screen.app.impact.sooner.is_empty() and screen.app.impact.recovered.is_empty()
   expect screen.press(selecting(5)).contains("In P3, ready by 12 Feb 2027.")
   expect screen.press("").contains("but 12 days late.")
 
   expect not screen.press("u").contains(stays_charged) and saved() == before
-  expect outline(screen.app, "1")[0] == cut_line
+  expect outline(screen.app, plan_tab)[0] == cut_line
   expect screen.press("r").contains(stays_charged)
   screen = reopen(day(2))
   expect screen.press("").contains(cut_line) and screen.planned_in(1) == [1]
@@ -792,32 +802,33 @@ test "a deleted item's recorded days stay charged, through undo, redo and a rest
 
 test "the days that finishing charged stay after a deletion, unless the item is reopened first" {
   var screen = open_example()
-  text = screen.press(selecting(3) + "x5d")
-  expect screen.press("1").contains("4/5 17/18 8.5/9 now") and screen.planned_in(1) == [1, 2]
+  text = screen.press(selecting(3) + "x" + finished_tab + "d")
+  expect screen.press(plan_tab).contains("4/5 17/18 8.5/9 now") and screen.planned_in(1) == [1, 2]
   expect text.contains(stays_charged)
 
-  expect not screen.press("u5x1" + selecting(3) + "d").contains("spent days")
+  expect not screen.press("u" + finished_tab + "x" + plan_tab + selecting(3) + "d")
+    .contains("spent days")
   expect screen.press(home).contains("4/5 15/18 7/9 now")
 }
 
 test "a deleted item's days stay with their dates when the periods move" {
   var screen = open_example()
-  text = screen.press(recording(6, "0 2 0") + "d" + home)
+  text = screen.press(recording(6, "0", "2", "0") + "d" + home)
   expect text.contains("4/5 17/18 7/9 now") and screen.planned_in(1) == [1, 2]
   expect text.contains("31 Jan 2027 3/5 12/18 5.5/8") and screen.planned_in(2) == [3, 4]
 
-  to_first_day = "\r\t\t\t" + clear
-  expect screen.press(to_first_day + "2027-01-11\r").contains("24 Jan 2027 4/5 17/18 8.5/9")
+  expect screen.press(selecting_period(1) + editing(:first_day, "2027-01-11"))
+    .contains("24 Jan 2027 4/5 17/18 8.5/9")
   expect screen.planned_in(1) == [1, 2, 3]
-  expect screen.press(to_first_day + "2027-01-04\r").contains("4/5 17/18 7/9 now")
+  expect screen.press(editing(:first_day, "2027-01-04")).contains("4/5 17/18 7/9 now")
 }
 
 test "d speaks of spent days just if there are some, and a removed record leaves none" {
   (keys, has_days) = each(
-    (selecting(3) + estimating("0 0 0") + "x5", false),
-    (recording(3, "0 1 0") + recording(3, "0 0 0"), false),
-    (recording(3, "0 1 0", on: "2026-12-01"), true),
-    (recording(3, "0 2 1.5") + "x5", true),
+    (selecting(3) + estimating("0", "0", "0") + "x" + finished_tab, false),
+    (recording(3, "0", "1", "0") + recording(3, "0", "0", "0"), false),
+    (recording(3, "0", "1", "0", on: "2026-12-01"), true),
+    (recording(3, "0", "2", "1.5") + "x" + finished_tab, true),
   )
 
   var screen = open_example()
@@ -829,7 +840,7 @@ test "d speaks of spent days just if there are some, and a removed record leaves
 test "at 80 by 24, spent days hide nothing of a dropped promise, however long its customer's name" {
   customer = "Fabrikam" + " and partners".repeat(each(0, 4, 13, 20, 40))
   var screen = open_example()
-  _ = screen.press(recording(4, "0 1 0") + "\r" + down.repeat(7) + clear + customer + "\r")
+  _ = screen.press(recording(4, "0", "1", "0") + editing(:promised_to, customer))
   text = screen.press("d").replace("\n", " ")
   expect text.contains("Its promise to {customer} by 31 Jan 2027 is dropped. {stays_charged}")
   expect text.contains("Deleted #4 Product search") and text.contains("q quit")
@@ -844,7 +855,7 @@ test "a short message leaves the list as long as it was" {
 test "the form lists the latest records, newest first" {
   var screen = open_example(today: 12)
   for on in [5, 9, 3, 8, 4, 7, 6] {
-    _ = screen.press(recording(11, "0 {on} 0", on: "2027-01-0{on}"))
+    _ = screen.press(recording(11, "0", "{on}", "0", on: "2027-01-0{on}"))
   }
 
   text = screen.press("w")
@@ -856,33 +867,32 @@ test "the form lists the latest records, newest first" {
 test "my record doesn't overwrite one that someone else has just made for the same day" {
   on = each("2027-01-06", "2027-01-05", "P1")
   var mine = open_example()
-  _ = mine.press(each("", recording(1, "0 1 0", on)))
+  _ = mine.press(each("", recording(1, "0", "1", "0", on)))
   var theirs = reopen(day(2))
-  _ = theirs.press(recording(1, "2 5 0", on))
-  text = mine.press(recording(1, " 3 1", on))
+  _ = theirs.press(recording(1, "2", "5", "0", on))
+  text = mine.press(recording(1, "", "3", "1", on))
   expect text.contains(`Build days (you had "3")`)
     and text.contains("2027 2 design, 5 build, 0 test")
-  _ = mine.press("\r")
+  _ = mine.press(enter)
   expect saved().items[0].records.map(each => each.days) == [samples.effort(2, 5, 1)]
 }
 
 test "two people's records for different days are both kept, if the estimate has room for them" {
   var mine = open_example(), theirs = reopen(day(2))
-  _ = theirs.press(recording(1, "0 5 0", on: "2027-01-05"))
-  expect mine.press(recording(1, "0 4")).contains("Try again")
-  expect mine.press("\r").contains("more build days")
-  expect mine.press(clear + "3\r").contains("Worked so far: 0 design, 8 build, 0 test.")
+  _ = theirs.press(recording(1, "0", "5", "0", on: "2027-01-05"))
+  expect mine.press(recording(1, "0", "4", "")).contains("Try again")
+  expect mine.press(enter).contains("more build days")
+  expect mine.press(retyping(:building, "3") + enter)
+    .contains("Worked so far: 0 design, 8 build, 0 test.")
 }
 
 test "no days are recorded on an item that someone else has finished or deleted" {
   (key, refusal) = each(("x", "Someone else has finished #3."), ("d", "There's no item #3."))
   var mine = open_example(), theirs = reopen(day(2))
   _ = theirs.press(selecting(3) + key)
-  expect mine.press(recording(3, "0 1 0") + "\r").contains(refusal)
+  expect mine.press(recording(3, "0", "1", "0") + enter).contains(refusal)
   expect saved() == theirs.app.board.backlog
 }
-
-fn beginning(numbers: [Int]) -> Text { numbers.map(id => selecting(id) + "b").join("") }
 
 const stays_first = "Work under way stays first; b pauses it."
 
@@ -892,9 +902,9 @@ test "neither s nor Space takes an item past work of the other kind" {
   expect screen.press("s").contains("Bulk export 1 5 2 P4→P2")
   expect screen.ranking() == [1, 2, 3, 7, 8, 9, 4, 5, 6, 10, 11, 12]
   expect screen.press("s").contains("No higher rank would deliver #9 sooner.\n{stays_first}")
-  _ = screen.press(escape + " " + home)
+  _ = screen.press(escape + space + home)
   expect screen.ranking()[..6] == [1, 2, 7, 8, 9, 3]
-  _ = screen.press(escape + selecting(1) + " " + end)
+  _ = screen.press(escape + selecting(1) + space + end)
   expect screen.app.mode is :moving(_, _) and screen.ranking() == List.filled_by(12, at => at + 1)
 }
 
@@ -931,22 +941,23 @@ test "beginning or pausing an item moves it to just below the other work under w
 test "an item under way needs only items that are finished or under way" {
   var screen = open_example()
   _ = screen.press(beginning([1, 2, 3]))
-  (before, to_needs) = (saved(), "\r\t\t\t\t")
+  before = saved()
   expect screen.press(beginning([1])).contains("#2 can't be under way unless #1,")
-  expect screen.press(selecting(3) + to_needs + "6\r").contains("#3 can't be under way unless #6,")
+  expect screen.press(selecting(3) + editing(:needs, "6"))
+    .contains("#3 can't be under way unless #6,")
   expect saved() == before
 
   _ = screen.press(escape + beginning([2]))
   expect screen.ranking()[..4] == [1, 3, 2, 4]
-  _ = screen.press(selecting(1) + to_needs + "3\r")
+  _ = screen.press(selecting(1) + editing(:needs, "3"))
   expect screen.ranking()[..4] == [3, 1, 2, 4]
 }
 
 test "an item that's reopened, by x or by its form, goes below the work under way" {
-  reopening = each("x", "\r" + down.repeat(8) + clear + "\r")
+  reopening = each("x", editing(:finished_on, ""))
   var screen = open_example()
   _ = screen.press(selecting(1) + "x" + selecting(3) + each("x", "bx") + beginning([2, 6]))
-  expect screen.press("5b").contains("Select an unfinished item")
+  expect screen.press(finished_tab + "b").contains("Select an unfinished item")
   expect screen.press(selecting(1) + reopening).contains("#2 can't be under way unless #1,")
   _ = screen.press(escape + selecting(3) + reopening)
   expect screen.ranking()[..5] == [2, 6, 3, 4, 5]
@@ -956,14 +967,22 @@ test "an item that's reopened, by x or by its form, goes below the work under wa
 test "one form can reopen an item and give it prerequisites of both kinds" {
   var screen = open_example()
   _ = screen.press(selecting(1) + "x" + beginning([3, 6]))
-  _ = screen.press("5\r\t\t\t\t6 8\t\t\t\t{clear}\r")
+  _ = screen.press(
+    finished_tab + enter + typing(:needs, "6 8") + retyping(:finished_on, "") + enter
+  )
   expect screen.ranking()[..6] == [3, 6, 7, 8, 1, 2] and saved() == screen.app.board.backlog
 }
 
 test "at 80 by 24, neither being under way nor days worked hides anything else" {
   var screen = open_example()
-  _ = screen.press(beginning([11]) + "\r" + " and more".repeat(10) + "\r" + promising("P2"))
-  text = screen.press(recording(11, "10.25 10.25 10.25"))
+  _ = screen.press(
+    beginning([11])
+      + enter
+      + typing(:title, " and more".repeat(10))
+      + enter
+      + editing(:promised_by, "P2")
+  )
+  text = screen.press(recording(11, "10.25", "10.25", "10.25"))
   expect text.lines()
     .any(line => line.contains("#11 ▸ Rewrite") and line.contains("TOO LARGE SLIPPED"))
   expect text.contains("""
@@ -981,22 +1000,17 @@ test "at 80 by 24, neither being under way nor days worked hides anything else" 
 test "I'm not told to try again to begin or pause an item once someone else has" {
   (keys, state) = each(("", "under way"), ("b", "paused"))
   var mine = open(shop())
-  _ = mine.press(down + keys)
+  _ = mine.press(selecting(1) + keys)
   var theirs = reopen()
-  _ = theirs.press(down + "baTheirs\r")
+  _ = theirs.press(selecting(1) + "b" + adding("Theirs"))
   text = mine.press("b")
   expect text.contains("#1 is already {state}.") and not text.contains("Try again")
   expect saved() == theirs.app.board.backlog
 }
 
-fn splitting(numbers: [Int]) -> Text { numbers.map(id => selecting(id) + "h").join("") }
-
-// Edits the selected item's design, build and test days, which have spaces between them.
-fn estimating(days: Str) -> Text { "\r\t{clear}{days.replace(" ", "\t" + clear)}\r" }
-
 test "h puts the first half above the item, and what needed the item carries both" {
   var screen = open_example()
-  text = screen.press(splitting([8]))
+  text = screen.press(selecting(8) + "h")
   expect screen.ranking()[6..10] == [7, 13, 8, 9] and saved_item(9).needs == [8]
   expect text.contains("8 #13 Audit log (1) · 2 1 P3") and saved_item(13).needs == [7]
   expect text.contains("9 #8 Audit log (2) · 2 1 P4")
@@ -1006,17 +1020,17 @@ test "h puts the first half above the item, and what needed the item carries bot
 
   var restarted = reopen(day(2))
   expect restarted.app.board.plan == screen.app.board.plan
-  _ = restarted.press(selecting(9) + " " + home)
+  _ = restarted.press(selecting(9) + space + home)
   expect restarted.ranking()[..5] == [7, 13, 8, 9, 1]
 }
 
 test "either half can be split again, until the parts fit" {
   var screen = open_example()
-  text = screen.press("n\r".repeat(5) + splitting([11]))
+  text = screen.press(adding_period.repeat(5) + selecting(11) + "h")
   expect text.contains("#13 Rewrite the mobile app (1) 6 30 10 TOO LARGE")
   expect text.contains("#11 Rewrite the mobile app (2) 6 30 10 TOO LARGE")
 
-  _ = screen.press("h" + splitting([13]))
+  _ = screen.press("h" + selecting(13) + "h")
   expect screen.ranking()[10..] == [15, 13, 14, 11, 12]
   expect [5, 6, 7, 8, 9].map(period => screen.planned_in(period)) == [[15], [13], [14], [11], [12]]
   for (id, ending) in [(15, "(1) (1)"), (13, "(1) (2)"), (14, "(2) (1)"), (11, "(2) (2)")] {
@@ -1028,7 +1042,7 @@ test "either half can be split again, until the parts fit" {
 
 test "both halves have the not-before date, and only the second has the promise" {
   var screen = open_example()
-  text = screen.press(selecting(5) + "\r" + down.repeat(5) + "P3\rh")
+  text = screen.press(selecting(5) + editing(:not_before, "P3") + "h")
   expect text.contains("P3 1 Feb – 14 Feb 2027 3/4 14/14 7/7")
   expect text.contains("#13 Gift cards (1) 1 4 2 P3") and saved_item(13).promise is none
   expect text.contains("#5 Gift cards (2) 1 4 2 P3 promised")
@@ -1038,9 +1052,11 @@ test "both halves have the not-before date, and only the second has the promise"
 
 test "a split reports what it pushes out, and is undone in one step that frees no number" {
   var screen = open_example()
-  _ = screen.press(selecting(6) + " " + up.repeat(3) + "\r" + selecting(3) + promising("P1"))
+  _ = screen.press(
+    selecting(6) + space + up.repeat(3) + enter + selecting(3) + editing(:promised_by, "P1")
+  )
   before = saved().items
-  text = screen.press(splitting([6]) + home)
+  text = screen.press(selecting(6) + "h" + home)
   expect text.contains("#13 Order history (1) 0.5 2.5 1 P1") and screen.planned_in(2).has(6)
   expect text.contains("""
     Split #6 into #13 and #6
@@ -1051,33 +1067,33 @@ test "a split reports what it pushes out, and is undone in one step that frees n
   undone = screen.press("u")
   expect undone.contains("#6 Order history 1 5 2") and saved().items == before
   expect undone.contains("Promises mended (1): #3")
-  expect screen.press(splitting([6])).contains("Split #6 into #14 and #6")
+  expect screen.press(selecting(6) + "h").contains("Split #6 into #14 and #6")
 }
 
 test "the first half is rounded down to a hundredth" {
   var screen = open_example()
-  _ = screen.press(selecting(3) + estimating("0.01 0.05 1.25") + "h")
+  _ = screen.press(selecting(3) + estimating("0.01", "0.05", "1.25") + "h")
   expect saved_item(13).estimate == samples.effort(0, 0.02, 0.62)
   expect saved_item(3).estimate == samples.effort(0.01, 0.03, 0.63)
 }
 
 test "an item that's too small isn't split, and uses no number" {
   var screen = open_example()
-  _ = screen.press(selecting(3) + estimating("0.01 0.01 0"))
+  _ = screen.press(selecting(3) + estimating("0.01", "0.01", "0"))
   before = copy Fs.files["backlog.json"]
   expect screen.press("h").contains("#3 is too small to split.")
-  expect Fs.files["backlog.json"] == before and screen.press("aNext\r").contains("Added #13")
+  expect Fs.files["backlog.json"] == before and screen.press(adding("Next")).contains("Added #13")
 }
 
 test "h splits only an unfinished item, and not during a move" {
   var screen = open_example()
   _ = screen.press(selecting(1) + "x")
   before = saved()
-  for keys in ["5h", "1{home}h", "3{home}h"] {
-    expect screen.press(keys).contains("Select an unfinished item to split.")
+  for keys in [finished_tab, plan_tab + home, promises_tab + home] {
+    expect screen.press(keys + "h").contains("Select an unfinished item to split.")
   }
 
-  preview = screen.press("1" + selecting(2) + " ")
+  preview = screen.press(plan_tab + selecting(2) + space)
   expect screen.press("h") == preview and saved() == before
   text = screen.press(escape + "h")
   expect saved_item(13).needs == [1] and screen.planned_in(1) == [13, 2, 3]
@@ -1087,7 +1103,7 @@ test "h splits only an unfinished item, and not during a move" {
 test "both halves of work under way are under way, and its days worked stay where they were" {
   var screen = open_example()
   screen.session.resize((80, 40))  // This needs no scrollbar.
-  text = screen.press(beginning([1, 2]) + recording(1, "2 5 0") + "h")
+  text = screen.press(beginning([1, 2]) + recording(1, "2", "5", "0") + "h")
   expect text.contains("""
     P1 4 Jan – 17 Jan 2027 4/5 17/18 8.5/9 now
     1 #13 ▸ Faster checkout (1) · 1.5 1.5 P1
@@ -1100,17 +1116,28 @@ test "both halves of work under way are under way, and its days worked stay wher
 
 test "a promise is met only once both halves are" {
   var screen = open_example()
-  _ = screen.press("n\r".repeat(2) + selecting(11) + estimating("6 30 10") + promising("P6"))
+  _ = screen.press(
+    adding_period.repeat(2)
+      + selecting(11)
+      + estimating("6", "30", "10")
+      + editing(:promised_by, "P6")
+  )
   expect screen.press("h").contains("Promises mended (1): #11 Rewrite the mobile app (2) (out→P6)")
   expect screen.press("x").contains("#11 can't be finished while #13, which it needs, isn't.")
-  expect screen.press(selecting(13) + estimating("6 30 10")).contains("Promises broken (1): #11")
+  expect screen.press(selecting(13) + estimating("6", "30", "10"))
+    .contains("Promises broken (1): #11")
 }
 
 test "the item that's split stays selected, whichever tab is open" {
-  (keys, tab) = each(("1", Tab.plan), ("2", Tab.ranking), ("3", Tab.promises), ("4", Tab.plan))
+  (keys, shown) = each(
+    (plan_tab, Tab.plan),
+    (ranking_tab, Tab.ranking),
+    (promises_tab, Tab.promises),
+    (changes_tab, Tab.plan),
+  )
   var screen = open_example()
   _ = screen.press(beginning([4]) + keys + selecting(5) + "h")
-  expect screen.app.selected_id() == 5 and screen.app.tab == tab
+  expect screen.app.selected_id() == 5 and screen.app.tab == shown
   expect screen.press("h").contains("Split #5 into #14 and #5")
 }
 
@@ -1126,12 +1153,12 @@ const reloaded = "The file was changed elsewhere, and has been reloaded."
 
 test "s and Space reload a file that has changed, and preview nothing until they're pressed again" {
   var mine = open_example()
-  _ = mine.press("n\r" + selecting(6))
+  _ = mine.press(adding_period + selecting(6))
   var theirs = reopen(day(2))
   _ = theirs.press(selecting(4) + "d")
   found = copy Fs.files["backlog.json"]
 
-  text = mine.press(each("s", " "))
+  text = mine.press(each("s", space))
   expect mine.app.mode is :browsing and text.contains("{reloaded} Try again.")
   expect mine.planned_in(2) == [5, 6] and mine.app.undo.is_empty()
 
@@ -1148,30 +1175,32 @@ test "with a missing or unreadable file, a preview is of the screen's plan, and 
   _ = Fs.files.swap_remove("backlog.json")
   if found is some(text) { Fs.files["backlog.json"] = copy text.bytes }
 
-  expect screen.press(selecting(6) + each("s", " s")).contains("#6 Order history 1 5 2 P3→P2")
-  expect screen.press("\r").contains(refusal) and screen.app.board.backlog == before
+  expect screen.press(selecting(6) + each("s", space + "s"))
+    .contains("#6 Order history 1 5 2 P3→P2")
+  expect screen.press(enter).contains(refusal) and screen.app.board.backlog == before
   expect Fs.files.get("backlog.json")?.utf8() == found
 }
 
 test "a form that changes nothing on my screen still notices someone else's change" {
   var mine = open_example()
-  _ = mine.press(recording(3, "0 1 0"))
+  _ = mine.press(recording(3, "0", "1", "0"))
   var second = reopen(day(2))
-  _ = second.press(recording(3, "0 2 0"))
+  _ = second.press(recording(3, "0", "2", "0"))
 
-  text = mine.press(recording(3, "0 1 0"))
+  text = mine.press(recording(3, "0", "1", "0"))
   expect mine.app.mode is :editing(_) and text.contains(reloaded)
   expect text.contains("6 Jan 2027 0 design, 2 build, 0 test")
-  _ = mine.press("\x1b[Z{clear}1\r")  // Shift-Tab goes back to the build days.
+  _ = mine.press(retyping(:building, "1") + enter)
   expect saved_item(3).records.map(each => each.days) == [samples.effort(0, 1, 0)]
 
   var third = reopen(day(2))
-  _ = third.press(selecting(6) + "\r{clear}Past orders\r")
-  expect mine.press(selecting(6) + "\r\r").contains("Title Past orders")
+  _ = third.press(selecting(6) + editing(:title, "Past orders"))
+  expect mine.press(selecting(6) + enter + enter).contains("Title Past orders")
   expect mine.app.mode is :editing(_)
 }
 
-// Single keys, and a few whole edits, since random keys would rarely fill in a form.
+// Single keys, and a few whole edits, since random keys would rarely fill in a form. They're typed
+// into whatever happens to be open, so they can't ask for a field by its name.
 table Keys     | text: Str {
   up           | "\x1b[A"
   down         | "\x1b[B"
@@ -1237,29 +1266,31 @@ fn any_change() -> Text {
     "h",
     "u",
     "r",
-    "aNew\r",
-    "n\r",
-    "\r!\r",
-    "w\t1\r",
-    " {end}\r",
-    "{up}\r1\r",
+    adding("New"),
+    adding_period,
+    editing(:title, "Retitled"),
+    recording(1, "1", "", ""),
+    space + end + enter,
+    selecting_period(1) + editing(:design, "41"),
   )
 }
 
 // My screen and theirs, on one file. They have #1 selected, and a change to undo and one to redo.
 fn open_two(earlier_keys: Str = "") -> (Screen, Screen) {
   var theirs = open(shop_with_promises())
-  _ = theirs.press(earlier_keys + "n\rn\ru" + home + down)
+  _ = theirs.press(earlier_keys + adding_period + adding_period + "u" + selecting(1))
   (reopen(), theirs)
 }
 
 test "whatever someone else did, s and Space answer from the file's plan, and don't write it" {
   var (mine, theirs) = open_two()
-  _ = mine.press(each("1" + selecting(1), "2" + selecting(5), "3" + selecting(3)))
+  _ = mine.press(
+    each(plan_tab + selecting(1), ranking_tab + selecting(5), promises_tab + selecting(3))
+  )
   _ = theirs.press(any_change())
   (found, is_stale) = (copy Fs.files["backlog.json"], mine.app.board.backlog != saved())
 
-  text = mine.press(each("s", " "))
+  text = mine.press(each("s", space))
   expect saved()
     == if mine.app.mode is :moving(move, _) { move.base.backlog } else { mine.app.board.backlog }
   expect text.contains("changed elsewhere") == is_stale and Fs.files["backlog.json"] == found
@@ -1269,26 +1300,33 @@ test "whatever someone else did, s and Space answer from the file's plan, and do
 // Opens each form, and retypes what's there or types nothing. #6 has the records of `with_records`.
 fn unchanged_form() -> Text {
   each(
-    home + "\r",
-    home + "\r{clear}4.0",
-    selecting(6) + "\r",
-    selecting(6) + "\r ",
+    selecting_period(1) + enter,
+    selecting_period(1) + enter + retyping(:design, "4.0"),
+    selecting(6) + enter,
+    selecting(6) + enter + typing(:title, " "),
     selecting(6) + "w",
-    selecting(6) + "w{clear}2027-01-01\t1",
-    selecting(6) + "w{clear}2027-01-02\t2",
+    selecting(6) + "w" + retyping(:worked_on, "2027-01-01") + typing(:design, "1"),
+    selecting(6) + "w" + retyping(:worked_on, "2027-01-02") + typing(:design, "2"),
   )
 }
 
-const with_records = recording(6, "1", on: "2027-01-01") + recording(6, "2", on: "2027-01-02")
+const with_records =
+  recording(6, "1", "", "", on: "2027-01-01") + recording(6, "2", "", "", on: "2027-01-02")
 
 test "whatever someone else did, Enter in a form or a preview notices, even with nothing to save" {
   set_time_limit(120s)
   var (mine, theirs) = open_two(with_records)
   is_form = each(true, false)
-  mistaken = [home + "\rx", "a", "nx", selecting(6) + "\r\t\t\t\t7", selecting(6) + "w\t9"]
+  mistaken = [
+    selecting_period(1) + enter + typing(:design, "x"),
+    "a",
+    "n" + typing(:design, "x"),
+    selecting(6) + enter + typing(:needs, "7"),
+    selecting(6) + "w" + typing(:design, "9"),
+  ]
   _ = mine.press(
     if not is_form {
-      down + " "
+      selecting(1) + space
     } else if each(true, false) {
       unchanged_form()
     } else {
@@ -1298,7 +1336,7 @@ test "whatever someone else did, Enter in a form or a preview notices, even with
 
   _ = theirs.press(any_change())
   (found, is_stale) = (copy Fs.files["backlog.json"], mine.app.board.backlog != saved())
-  text = mine.press("\r")
+  text = mine.press(enter)
   expect mine.app.board.backlog == saved() and Fs.files["backlog.json"] == found
   expect (text.contains("elsewhere") or text.contains("Someone else has changed")) == is_stale
   if is_stale { expect (mine.app.mode is :editing(_)) == is_form }
@@ -1307,7 +1345,7 @@ test "whatever someone else did, Enter in a form or a preview notices, even with
 test "if nobody has changed anything, a form just closes, with nothing to save or undo" {
   var (screen, _) = open_two(with_records)
   Fs.free_bytes = 0
-  _ = screen.press(unchanged_form() + "\r")
+  _ = screen.press(unchanged_form() + enter)
   expect screen.app.mode is :browsing and screen.press("u").contains("nothing to undo")
 }
 
@@ -1317,9 +1355,9 @@ test "a form with no change doesn't close while the file is missing or unreadabl
   _ = Fs.files.swap_remove("backlog.json")
   if not is_missing { Fs.files["backlog.json"] = copy "half".bytes }
 
-  expect screen.press(unchanged_form() + "\r").contains("Not changed")
+  expect screen.press(unchanged_form() + enter).contains("Not changed")
   expect Fs.files.has("backlog.json") != is_missing
-  _ = screen.press("\r")
+  _ = screen.press(enter)
   if is_missing {
     expect screen.app.mode is :browsing and saved() == before and screen.app.undo.is_empty()
   } else {
@@ -1328,11 +1366,20 @@ test "a form with no change doesn't close while the file is missing or unreadabl
 }
 
 test "whatever someone else did, the key that I'm told to try again is for the same line" {
+  // Each of the plan's ten lines in turn.
   to_line = down.repeat(each(0..10))
   var mine = open(shop()), theirs = reopen()
   _ = mine.press(to_line)
   chosen = mine.selected_name()
-  _ = theirs.press(each(to_line + "d", to_line + "x", down + "d", "aOne\raTwo\r", "\r\t0\r"))
+  _ = theirs.press(
+    each(
+      to_line + "d",
+      to_line + "x",
+      selecting(1) + "d",
+      adding("One") + adding("Two"),
+      selecting_period(1) + enter + typing(:building, "0") + enter,
+    )
+  )
   if mine.press(each("d", "x", "h")).contains("Try again") {
     _ = mine.press(escape)  // This only clears the message.
     expect mine.selected_name() == chosen
@@ -1347,20 +1394,20 @@ test "for every kind of change, I'm told to try again just if the same key would
     ("", "h"),
     ("", "u"),
     ("", "r"),
-    ("aNew", "\r"),
-    ("n", "\r"),
-    ("w\t1", "\r"),
-    ("\r!", "\r"),
-    (up + "\r1", "\r"),
-    (" " + down, "\r"),
-    (" " + down, " "),
-    (down.repeat(6) + "s", "\r"),
+    ("a" + typing(:title, "New"), enter),
+    ("n", enter),
+    ("w" + typing(:design, "1"), enter),
+    (enter + typing(:title, "!"), enter),
+    (selecting_period(1) + enter + typing(:design, "1"), enter),
+    (space + down, enter),
+    (space + down, space),
+    (selecting(5) + "s", enter),
   )
 
   var mine = open(shop())
-  _ = mine.press("n\rn\ru" + home + down + opening)
+  _ = mine.press(adding_period + adding_period + "u" + selecting(1) + opening)
   var theirs = reopen()
-  _ = theirs.press("aTheirs\r")
+  _ = theirs.press(adding("Theirs"))
   is_told = mine.press(key).contains("Try again")
   _ = mine.press(key)
   expect is_told == (saved() != theirs.app.board.backlog)
@@ -1368,16 +1415,16 @@ test "for every kind of change, I'm told to try again just if the same key would
 
 test "I'm never told to try again when the file already has my change" {
   keys = each(
-    down + "d",
-    down + "x",
-    down + "b",
-    down + "h",
-    down + "w\t1\r",
-    "aNew\r",
-    "n\r",
-    "\r1\r",
-    down + "\r!\r",
-    down + " " + down + "\r",
+    selecting(1) + "d",
+    selecting(1) + "x",
+    selecting(1) + "b",
+    selecting(1) + "h",
+    recording(1, "1", "", ""),
+    adding("New"),
+    adding_period,
+    selecting_period(1) + editing(:design, "41"),
+    selecting(1) + editing(:title, "Retitled"),
+    selecting(1) + space + down + enter,
   )
   var mine = open(shop()), theirs = reopen()
   last = keys.size - 1
@@ -1479,8 +1526,32 @@ test "whatever is pressed, the tabs draw the plan and what the latest change did
       (previous, current)
     }
 
-    expect outline(screen.app, "1") == expected_plan(after)
-    expect outline(screen.app, "3") == expected_promises(after)
-    expect outline(screen.app, "4") == expected_changes(before, after, screen.app.impact.carried)
+    expect outline(screen.app, plan_tab) == expected_plan(after)
+    expect outline(screen.app, promises_tab) == expected_promises(after)
+    expect outline(screen.app, changes_tab)
+      == expected_changes(before, after, screen.app.impact.carried)
+  }
+}
+
+test "Tab and the arrows go through a form's fields in order" {
+  (forward, back) = each((tab, shift_tab), (down, up))
+  for (opening, fields) in [
+    (selecting_period(1) + enter, "design building testing first_day"),
+    (selecting(1) + "w", "worked_on design building testing"),
+    ("a", "title design building testing needs not_before promised_by promised_to"),
+    (
+      selecting(1) + "x" + finished_tab + enter,
+      "title design building testing needs not_before promised_by promised_to finished_on",
+    ),
+  ] {
+    var screen = open(shop())
+    names = fields.words().list()
+    for at, name in names {
+      _ = screen.press(if at == 0 { opening } else { forward })
+      expect screen.session.focused_name() == name
+    }
+
+    _ = screen.press(back)
+    expect screen.session.focused_name() == names[names.size - 2]
   }
 }

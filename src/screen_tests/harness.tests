@@ -6,9 +6,11 @@ import extra/tui { Style }
 import ../app { App }
 import ../backlog { Backlog }
 import ../item { Id, Item }
+import ../lists { Row }
 import ../samples { day, example, ids, monday, squeeze }
 import ../store
 import ../view
+import ./keys { down, mark, shift_tab, tab, up }
 
 with Fs, Disk, FileInfo = FakeDisk.new()
 
@@ -43,8 +45,31 @@ pub fn Screen.render(edit self) -> tui.Frame {
 
 // Types the keys, and returns the screen's squeezed text.
 pub fn Screen.press(edit self, keys: Str) -> Text {
-  @session.send_keys(keys, uses_alt: false)
+  for at, piece in keys.split(mark).list() {
+    typed = if at % 2 == 0 { Text(piece) } else { @keys_to(piece) }
+    @session.send_keys(typed, uses_alt: false)
+  }
+
   squeeze(@render().text())
+}
+
+// The keys that reach a field of the open form, or else a line of the list.
+fn Screen.keys_to(edit self, place: Str) -> Text {
+  _ = @render()  // This handles the keys so far.
+  if @app.mode is :editing(form) {
+    names = form.entries.map(entry => Text(entry.field.name))
+    from = names.find(@session.focused_name() else "") else panic("no field has the focus")
+    to = names.find(place) else panic("the form has no {place}")
+    if to < from { shift_tab.repeat(from - to) } else { tab.repeat(to - from) }
+  } else {
+    from = @app.selected
+    to = @app.rows.find_where(row => @name_of(row) == place) else panic("{place} isn't listed")
+    if to < from { up.repeat(from - to) } else { down.repeat(to - from) }
+  }
+}
+
+fn Screen.name_of(self, row: Row) -> Text? {
+  if row is :period(at) { "P{at + 1}" } else { @app.item_in(row).map(item => "#{item.id}") }
 }
 
 // The style of the first run of text on the screen that has these words.
@@ -74,9 +99,9 @@ pub fn Screen.ids_at(self, ranks: [Size]) -> List<Int> {
 }
 
 // The cut lines and headings that a tab draws, with the number of each item below them.
-pub fn outline(app: App, tab: Str) -> List<Text> {
+pub fn outline(app: App, tab_key: Str) -> List<Text> {
   var screen = Screen { app, session: ui.Session.new((100, 60)) }
-  text = screen.press(tab)
+  text = screen.press(tab_key)
   var found = List<Text>()
   for line in text.lines()[2..] {
     if line.is_empty() { break }
