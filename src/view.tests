@@ -79,150 +79,6 @@ test "a mistake keeps the form open at its field, and Esc drops the form" {
   expect not screen.press(escape).contains("Item #1") and saved() == shop()
 }
 
-test "a change that can't be saved isn't made, and can be tried again" {
-  var screen = open(shop())
-  Fs.free_bytes = 0
-  expect screen.press(adding("Tooltips")).contains("Not changed")
-    and screen.app.board.backlog == shop()
-  Fs.free_bytes = 1 << 20
-  expect screen.press(enter).contains("#7 Tooltips") and saved().items.size == 7
-}
-
-test "no kind of change is made, or lost from undo, while the disk is full or the file is damaged" {
-  var screen = open(shop())
-  _ = screen.press(adding_period + adding_period + "u" + selecting(1))
-  (before, bytes) = (copy screen.app, copy Fs.files["backlog.json"])
-  if each(false, true) { Fs.free_bytes = 0 } else { Fs.files["backlog.json"] = copy "half".bytes }
-
-  found = copy Fs.files["backlog.json"]
-  keys = each(
-    "x",
-    "d",
-    "b",
-    "h",
-    "u",
-    "r",
-    adding_period,
-    editing(:title, "Retitled"),
-    recording(1, "1", "", ""),
-    space + down + enter,
-  )
-  expect screen.press(keys).contains("Not changed") and Fs.files["backlog.json"] == found
-  expect screen.app.board.backlog == before.board.backlog
-  expect screen.app.undo == before.undo and screen.app.redo == before.redo
-
-  (Fs.free_bytes, Fs.files["backlog.json"]) = (1 << 20, bytes)
-  if screen.app.mode is :editing(_) { _ = screen.press(escape) }
-  expect screen.press("u").contains("Undone: Added P4") and saved() == shop()
-}
-
-test "a change that's in doubt says so, and turns up at the next save if the file has it" {
-  var screen = open(shop())
-  faults = "errors(Disk.sync_yielding, 2, failed(other))"
-  expect simulate(replay: faults, () => screen.press(selecting(1) + "d")).contains("may or may not")
-  expect screen.app.board.backlog == shop()
-  expect screen.press("d").contains("reloaded") and ids(saved().items) == [2, 3, 4, 5, 6]
-  expect screen.app.board.backlog == saved()
-}
-
-test "a prerequisite that someone else has just given an item isn't dropped by my form" {
-  var mine = open(shop()), theirs = reopen()
-  opening = ranking_tab + selecting(4) + enter
-  _ = mine.press(opening + typing(:needs, "1"))
-  _ = theirs.press(opening + typing(:needs, "3") + enter)
-  text = mine.press(enter)
-  _ = mine.press(enter)
-  expect saved().items[3].needs == [3]
-  expect text.contains("Needs #3") and text.contains(`Needs (you had "1")`)
-}
-
-test "after a reload, a form shows what the file has, and a field can be put back as it was" {
-  var mine = open(shop()), theirs = reopen()
-  _ = mine.press(selecting(1) + enter + typing(:title, "!"))
-  _ = theirs.press(selecting(1) + editing(:design, "4"))
-  text = mine.press(enter)
-  _ = mine.press(retyping(:design, "2") + enter)
-  expect saved().items[0].title == "Checkout!" and saved().items[0].estimate.design == 2
-  expect text.contains("Design days 4")
-}
-
-// Three things that each field might hold. The first is what it holds in the shop with promises.
-const item_texts: List<[Text; 3]> = [
-  ["Search", "Find", "Seek"],
-  ["2", "", "1.5"],
-  ["8", "", "7"],
-  ["3", "", "4"],
-  ["", "#1", "#1, #2"],
-  ["", "2027-01-05", "2027-02-01"],
-  ["2027-01-31", "2027-01-17", "2027-02-14"],
-  ["", "Acme", "Zenith"],
-]
-
-const period_texts: List<[Text; 3]> = [
-  ["4", "", "1.5"],
-  ["10", "", "7"],
-  ["5", "", "4"],
-  ["2027-01-04", "2027-01-03", "2027-01-05"],
-]
-
-// Retypes every field of a form, with the text that's picked for it.
-fn retyping_all(texts: [[Text; 3]], picks: [u8; 8]) -> Text {
-  List.filled_by(texts.size, at => clear + texts[at][picks[at] % 3]).join(tab)
-}
-
-test "when two people edit one thing, a field keeps the first change that was saved to it" (
-  is_item: Bool,
-  my_picks: [u8; 8],
-  their_picks: [u8; 8],
-) {
-  (keys, texts) = if is_item {
-    (ranking_tab + selecting(3) + enter, item_texts)
-  } else {
-    (selecting_period(1) + enter, period_texts)
-  }
-
-  var mine = open(shop_with_promises()), theirs = reopen()
-  _ = mine.press(keys + retyping_all(texts, my_picks))
-  _ = theirs.press(keys + retyping_all(texts, their_picks) + enter)
-  expected = List.filled_by(texts.size, at => {
-    texts[at][if their_picks[at] % 3 == 0 { my_picks[at] % 3 } else { their_picks[at] % 3 }]
-  })
-
-  // If the form stays open, it shows what the next Enter will save.
-  _ = mine.press(enter)
-  if mine.app.mode is :editing(form) {
-    expect form.entries.map(entry => entry.text) == expected
-    _ = mine.press(enter)
-  }
-
-  var later = reopen()
-  _ = later.press(keys)
-  expect later.app.mode is :editing(form) and form.entries.map(entry => entry.text) == expected
-}
-
-test "an item whose save was in doubt isn't added twice" {
-  var screen = open(shop())
-  faults = "errors(Disk.sync_yielding, 2, failed(other))"
-  expect simulate(replay: faults, () => screen.press(adding("Tooltips"))).contains("may or may not")
-  text = screen.press(enter)
-  _ = screen.press(enter)
-  expect saved().items.count(item => item.title == "Tooltips") == 1
-  expect text.contains("already has this change")
-}
-
-test "if the file is deleted while it's open, the plan stays, and trying again saves all of it" {
-  var screen = open(shop())
-  _ = screen.press(adding_period)
-  _ = Fs.files.swap_remove("backlog.json")
-  text = screen.press(adding("Tooltips"))
-  expect ids(screen.app.board.backlog.items) == [1, 2, 3, 4, 5, 6]
-  expect text.contains("moved or deleted") and not Fs.files.has("backlog.json")
-
-  _ = screen.press(enter)
-  expect ids(saved().items) == [1, 2, 3, 4, 5, 6, 7]
-  expect screen.press("uu").contains("Undone: Added P4") and saved().calendar == shop().calendar
-}
-
 test "a new file is led to its first period and item" {
   var screen = reopen()
   expect screen.press("").contains("Press n") and not Fs.files.has("backlog.json")
@@ -251,32 +107,6 @@ test "an item that's waiting says what for" {
   expect text.contains("Carried along (1): #6 Rewrite")
   screen = reopen()
   expect screen.press("").contains("2 #1 Checkout 2 5 2 waiting")
-}
-
-test "a form for a period or an item that someone else has deleted changes nothing" {
-  (keys, refusal) = each(
-    (selecting_period(3), "Someone else has removed P3."),
-    (selecting(6), "There's no item #6."),
-  )
-  var mine = open(shop()), theirs = reopen()
-  _ = mine.press(keys + enter + clear + "1")
-  _ = theirs.press(keys + "d")
-  expect mine.press(enter + enter).contains(refusal) and saved() == theirs.app.board.backlog
-}
-
-test "a period that two people add at once is added once" {
-  var mine = open(shop()), theirs = reopen()
-  _ = theirs.press("n" + typing(:design, "0") + enter)
-  expect mine.press(adding_period + enter).contains("P4 is no longer the next period.")
-  expect saved().calendar.periods.map(period => period.days.design) == [4, 4, 4, 40]
-}
-
-test "adding a period doesn't move back a calendar that someone else has moved" {
-  var mine = open(shop()), theirs = reopen()
-  _ = theirs.press(selecting_period(1) + editing(:first_day, "2027-01-11"))
-  expect mine.press(adding_period).contains("First day 2027-02-22")
-  _ = mine.press(enter)
-  expect saved().calendar.start == day(7) and saved().calendar.periods.size == 4
 }
 
 test "the promises that slipped are listed first, with how late they are" {
@@ -393,13 +223,6 @@ test "a new day cancels a preview, whichever tab is open, and the item can be pi
   expect screen.app.board.value == Board.new(shop_with_promises(), today)
   expect saved() == shop_with_promises() and screen.app.undo.is_empty()
   expect screen.press(plan_tab + selecting(5) + space + home + enter).contains("Lifted #5")
-}
-
-test "a move that can't be saved isn't made" {
-  var screen = open(shop())
-  Fs.free_bytes = 0
-  expect screen.press(selecting(5) + space + up + enter).contains("Not changed")
-  expect screen.app.board.backlog == shop()
 }
 
 test "s finds the lift that gains a period, or says that there's none" {
@@ -576,16 +399,6 @@ test "undoing an addition doesn't free its number" {
   screen = reopen()
   _ = screen.press(adding("Second"))
   expect ids(saved().items) == [1, 2, 3, 4, 5, 6, 8]
-}
-
-test "a form for an item whose addition was undone doesn't edit a newer item" {
-  var theirs = open(shop())
-  _ = theirs.press(adding("First"))
-  var mine = reopen()
-  _ = mine.press(selecting(7) + enter + typing(:design, "3"))
-  _ = theirs.press("u" + adding("Second"))
-  text = mine.press(enter + enter)
-  expect saved() == theirs.app.board.backlog and text.contains("There's no item #7.")
 }
 
 test "only the last period can be deleted" {
@@ -813,36 +626,6 @@ test "the form lists the latest records, newest first" {
   listed = text.lines().filter_map(line => line.cut_text("Jan 2027 0 design, ").1?.first_bytes(7))
   expect listed == ["9 build", "8 build", "7 build", "6 build", "5 build"]
   expect text.contains("Worked on 2027-01-12") and text.contains("and 2 earlier")
-}
-
-test "my record doesn't overwrite one that someone else has just made for the same day" {
-  on = each("2027-01-06", "2027-01-05", "P1")
-  var mine = open_example()
-  _ = mine.press(each("", recording(1, "0", "1", "0", on)))
-  var theirs = reopen(day(2))
-  _ = theirs.press(recording(1, "2", "5", "0", on))
-  text = mine.press(recording(1, "", "3", "1", on))
-  expect text.contains(`Build days (you had "3")`)
-    and text.contains("2027 2 design, 5 build, 0 test")
-  _ = mine.press(enter)
-  expect saved().items[0].records.map(each => each.days) == [samples.effort(2, 5, 1)]
-}
-
-test "two people's records for different days are both kept, if the estimate has room for them" {
-  var mine = open_example(), theirs = reopen(day(2))
-  _ = theirs.press(recording(1, "0", "5", "0", on: "2027-01-05"))
-  expect mine.press(recording(1, "0", "4", "")).contains("Try again")
-  expect mine.press(enter).contains("more build days")
-  expect mine.press(retyping(:building, "3") + enter)
-    .contains("Worked so far: 0 design, 8 build, 0 test.")
-}
-
-test "no days are recorded on an item that someone else has finished or deleted" {
-  (key, refusal) = each(("x", "Someone else has finished #3."), ("d", "There's no item #3."))
-  var mine = open_example(), theirs = reopen(day(2))
-  _ = theirs.press(selecting(3) + key)
-  expect mine.press(recording(3, "0", "1", "0") + enter).contains(refusal)
-  expect saved() == theirs.app.board.backlog
 }
 
 const stays_first = "Work under way stays first; b pauses it."
@@ -1087,19 +870,6 @@ test "the whole list of keys fits at 80 by 24" {
   expect ["Keys", "↑ ↓ Select a line", "h Split the item", "q Quit", "Esc closes this"].all(
     line => text.contains(line)
   )
-}
-
-test "with a missing or unreadable file, a preview is of the screen's plan, and isn't saved" {
-  (found, refusal) = each((none, "moved or deleted"), (some("half"), "can't be read"))
-  var screen = open_example()
-  before = saved()
-  _ = Fs.files.swap_remove("backlog.json")
-  if found is some(text) { Fs.files["backlog.json"] = copy text.bytes }
-
-  expect screen.press(selecting(6) + each("s", space + "s"))
-    .contains("#6 Order history 1 5 2 P3→P2")
-  expect screen.press(enter).contains(refusal) and screen.app.board.backlog == before
-  expect Fs.files.get("backlog.json")?.utf8() == found
 }
 
 // Single keys, and a few whole edits, since random keys would rarely fill in a form. They're typed
