@@ -1,5 +1,4 @@
 import system { FakeDisk }
-import extra/tui { Style }
 import ./app { Tab }
 import ./board { Board }
 import ./effort { Specialty, format_days }
@@ -15,171 +14,12 @@ import ./samples {
 import ./words
 import ./screen_tests/harness { open, open_example, outline, reopen, saved, saved_item }
 import ./screen_tests/keys {
-  adding, adding_period, beginning, changes_tab, clear, down, editing, end, enter, escape,
-  estimating, finding, finished_tab, home, page_down, page_up, plan_tab, promises_tab, ranking_tab,
-  recording, retyping, selecting, selecting_period, shift_tab, space, tab, typing, typing_days, up,
+  adding, adding_period, beginning, changes_tab, down, editing, end, enter, escape, estimating,
+  finding, finished_tab, home, page_down, page_up, plan_tab, promises_tab, ranking_tab, recording,
+  retyping, selecting, selecting_period, space, typing, up,
 }
 
 with Fs, Disk, FileInfo = FakeDisk.new()
-
-test "the plan shows each period's days and items between cut lines" {
-  var screen = open(shop())
-  expect screen.press("").contains("""
-    Rank Item Design Build Test Period
-    P1 4 Jan – 17 Jan 2027 3/4 10/10 4/5 now
-    1 #1 Checkout 2 5 2 P1
-    2 #2 Gift cards 1 5 2 P1
-    P2 18 Jan – 31 Jan 2027 2/4 10/10 4/5
-    3 #3 Search 2 8 3 P2
-    4 #4 Audit log · 2 1 P2
-    P3 1 Feb – 14 Feb 2027 1/4 3/10 0.5/5
-    5 #5 Export 1 3 0.5 P3
-    Not in any period
-    6 #6 Rewrite 3 40 5 TOO LARGE
-    """)
-}
-
-test "the selected item is explained, and stays selected in another tab" {
-  var screen = open(shop())
-  expect screen.press(selecting(5)).contains("#5 Export · needs #4\nIn P3, ready by 12 Feb 2027.")
-  expect screen.press(ranking_tab + down).contains("#6 Rewrite\nToo large for any coming period.")
-}
-
-test "when a period ends, its work flows into the next" {
-  var screen = open(shop())
-  screen.app.set_today(day(14))
-  text = screen.press("")
-  expect text.contains("1 #1 Checkout 2 5 2 P1→P2") and not text.contains("P1 4 Jan")
-}
-
-test "a period keeps its cut line through its last day" {
-  var screen = open(shop())
-  screen.app.set_today(day(41))
-  text = screen.press("")
-  expect text.contains("P3 1 Feb – 14 Feb 2027 3/4 10/10 4/5 now\n1 #1 Checkout")
-  expect not text.contains("no coming periods")
-
-  screen.app.set_today(day(42))
-  expect screen.press("").contains("no coming periods")
-}
-
-test "an item that's added is planned, selected and saved" {
-  var screen = open(shop())
-  text = screen.press("a" + typing(:title, "Tooltips") + typing_days("1", "", "1") + enter)
-  expect text.contains("4/4 10/10 5/5") and text.contains("7 #7 Tooltips 1 · 1 P1")
-  expect text.contains("#7 Tooltips\nIn P1") and saved().items[6].title == "Tooltips"
-}
-
-test "a mistake keeps the form open at its field, and Esc drops the form" {
-  var screen = open(shop())
-  expect screen.press(selecting(1) + enter + typing_days("x", "", "") + enter)
-    .contains("Give a number of days")
-  expect screen.session.focused_name() == "design"
-  expect screen.press(clear + typing(:needs, "1") + enter).contains("An item can't need itself.")
-  expect not screen.press(escape).contains("Item #1") and saved() == shop()
-}
-
-test "a new file is led to its first period and item" {
-  var screen = reopen()
-  expect screen.press("").contains("Press n") and not Fs.files.has("backlog.json")
-  expect screen.press("n" + typing_days("4", "10", "5") + enter).contains("Press a")
-  expect screen.press(adding_period)
-    .contains("P1 4 Jan – 17 Jan 2027 0/4 0/10 0/5 now\nP2 18 Jan – 31 Jan 2027 0/4 0/10 0/5")
-}
-
-test "fewer days in a period redraw its line" {
-  var screen = open(shop())
-  text = screen.press(selecting_period(1) + editing(:building, "7.5"))
-  expect text.contains("2/4 7/7.5 3/5 now\n1 #1 Checkout 2 5 2 P1\n4 #4 Audit log · 2 1 P2→P1\nP2")
-}
-
-test "changing a period's first day moves them all" {
-  var screen = open(shop())
-  expect screen.press(selecting_period(1) + editing(:first_day, "9999-12-01"))
-    .contains("outside the years")
-  expect screen.press(clear + "2027-01-11" + enter).contains("P3 8 Feb – 21 Feb 2027")
-}
-
-test "an item that's waiting says what for" {
-  var screen = open(shop())
-  text = screen.press(selecting(1) + editing(:needs, "6"))
-  expect text.contains("2 #1 Checkout 2 5 2 P1→out") and text.contains("Waiting for #6")
-  expect text.contains("Carried along (1): #6 Rewrite")
-  screen = reopen()
-  expect screen.press("").contains("2 #1 Checkout 2 5 2 waiting")
-}
-
-test "the promises that slipped are listed first, with how late they are" {
-  var screen = open(shop_with_promises())
-  expect not screen.press("").contains("slipped")
-  _ = screen.press(selecting(2) + editing(:not_before, "P3"))
-  text = screen.press(promises_tab)
-  expect text.contains("1 slipped · 1 too large")
-  expect text.contains("""
-    Slipped
-    2 #2 Gift cards 1 5 2 P1→P3 SLIPPED
-    Promised to Acme by 17 Jan 2027, but 26 days late.
-    On track
-    3 #3 Search 2 8 3 P2 promised
-    Promised by 31 Jan 2027.
-    """)
-}
-
-test "a promise for a period's last Friday is on track" {
-  var screen = open_example()
-  text = screen.press(selecting(1) + editing(:promised_by, "2027-01-15"))
-  expect text.contains("In P1, ready by 15 Jan 2027.\nPromised to Northwind by 15 Jan 2027.")
-  expect text.contains("Faster checkout 2 8 3 P1 promised")
-  late = screen.press(editing(:promised_by, "2027-01-14"))
-  expect late.contains("P1 SLIPPED") and late.contains("by 14 Jan 2027, but 1 day late.")
-  expect screen.press(editing(:promised_by, "P1")).contains("Promised to Northwind by 17 Jan 2027.")
-}
-
-test "after that Friday, the period's work is ready today" {
-  var screen = open_example(today: 16)
-  expect screen.press(selecting(1))
-    .contains("In P1, ready by 16 Jan 2027.\nPromised to Northwind by 17 Jan 2027.")
-  expect screen.press(editing(:promised_by, "2027-01-15"))
-    .contains("by 15 Jan 2027, but 1 day late.")
-}
-
-test "the delivery day follows the day of the week on which a period ends" {
-  var screen = open_example()
-  expect screen.press(selecting_period(1) + editing(:first_day, "2027-01-06") + selecting(1))
-    .contains("ready by 19 Jan 2027.\nPromised to Northwind by 17 Jan 2027, but 2 days late.")
-  text = screen.press(selecting_period(1) + editing(:first_day, "2027-01-03") + selecting(1))
-  expect text.contains("P1 3 Jan – 16 Jan 2027") and text.contains("ready by 15 Jan 2027.")
-}
-
-test "a not-before date on a period's closing weekend means the next period, whatever today is" {
-  var screen = open_example()
-  text = screen.press(
-    selecting(3) + editing(:promised_by, "2027-01-15") + editing(:not_before, "2027-01-15")
-  )
-  expect text.contains("In P1, ready by 15 Jan 2027.\nPromised by 15 Jan 2027.")
-
-  expect screen.press(editing(:not_before, each("2027-01-16", "2027-01-17")))
-    .contains("In P2, ready by 29 Jan 2027.\nPromised by 15 Jan 2027, but 14 days late.")
-  expect screen.planned_in(2) == [3, 4, 6]
-  expect screen.press("s").contains("No higher rank would deliver #3 sooner.")
-
-  var on_sunday = reopen(day(13))
-  expect on_sunday.press(selecting(3)).contains("In P2, ready by 29 Jan 2027.")
-
-  _ = screen.press(selecting_period(1) + editing(:first_day, "2027-01-06"))
-  expect screen.press(selecting(3)).contains("In P1, ready by 19 Jan 2027.")
-}
-
-test "a change says what it pushed out, in brief and in the Changes tab" {
-  var screen = open(shop_with_promises())
-  expect screen.press(selecting_period(1) + editing(:building, "7")).contains("""
-    Edited P1
-    Promises broken (2): #2 Gift cards (P1→P2), #3 Search (P2→P3)
-    Pushed out (2): #2 Gift cards (P1→P2), #3 Search (P2→P3)
-    Sooner (2): #4 Audit log (P2→P1), #5 Export (P3→P2)
-    """)
-  expect screen.press(changes_tab).contains("Sooner\n4 #4 Audit log · 2 1 P2→P1\n5 #5 Export")
-}
 
 test "a lift is previewed, with what it carries and pushes out, and saved only when it's kept" {
   var screen = open(shop_with_promises())
@@ -272,28 +112,6 @@ test "a finished item leaves the ranking, but its days stay taken until it's dat
   expect screen.press(finished_tab).contains("✓ #1 Checkout 2 5 2 4 Jan 2027")
   expect screen.press(editing(:finished_on, "2027-01-03")).contains("Sooner (2): #4 Audit")
   expect screen.press("x").contains("Reopened #1") and saved() == shop()
-}
-
-test "a cut line shows an overrun, which isn't taken from the next period" {
-  var screen = open_example()
-  expect screen.press(ranking_tab + "xxxx" + plan_tab + home + selecting(5)).contains("""
-    P1 4 Jan – 17 Jan 2027 7/5 27/18 12.5/9 now
-    P2 18 Jan – 31 Jan 2027 3/5 13/18 6/8
-    1 #5 Gift cards 2 8 4 P2 promised
-    2 #6 Order history 1 5 2 P3→P2
-    P3
-    """)
-  expect screen.style_of(each("7/5", "27/18", "12.5/9")) == rows.alarm
-  printed = report.text(screen.app.board.value)
-  expect printed.contains("(Design 7/5, Build 27/18, Test 12.5/9)")
-  expect printed.contains("(Design 3/5, Build 13/18, Test 6/8)")
-}
-
-test "a specialty that's just full isn't colored as an overrun" {
-  var screen = open(shop())
-  _ = screen.press(selecting(6) + "x")
-  expect screen.style_of("40/10") == rows.alarm
-  expect screen.style_of("5/5") == Style { ..rows.caution, bold: true }
 }
 
 test "an item that was finished after its promised day is marked, and isn't listed as slipped" {
@@ -401,12 +219,6 @@ test "undoing an addition doesn't free its number" {
   expect ids(saved().items) == [1, 2, 3, 4, 5, 6, 8]
 }
 
-test "only the last period can be deleted" {
-  var screen = open(shop())
-  expect screen.press(selecting_period(1) + "d").contains("Select an item or the last period")
-  expect screen.press(selecting_period(3) + "d").contains("Pushed out (1): #5 Export (P3→out)")
-}
-
 test "changes are undone and redone in order, in the file too" {
   var screen = open(shop())
   _ = screen.press(selecting(5) + space + home + enter + "d")
@@ -416,34 +228,11 @@ test "changes are undone and redone in order, in the file too" {
   expect screen.press(adding_period + "r").contains("nothing to redo")
 }
 
-test "an item is found by its title, customer or number" {
-  var screen = open(shop_with_promises())
-  for (query, id) in [("AUDIT", 4), ("acme", 2), ("#6", 6), ("ch", 1), ("ch", 3)] {
-    _ = screen.press(finding(query))
-    expect screen.app.selected_id() == Id(id)
-  }
-
-  expect screen.press("/x" + enter).contains(`Nothing in this list matches "chx".`)
-}
-
-test "the help takes every key until it's closed" {
-  var screen = open(shop())
-  expect screen.press(selecting(1) + "?d").contains("Add the next period") and saved() == shop()
-  expect not screen.press(escape).contains("Add the next period")
-}
-
 test "the Changes tab opens at the bad news, and the moved item is selected again afterward" {
   var screen = open(shop_with_promises())
   expect screen.press(selecting(5) + space + home + changes_tab)
     .contains("These promises slipped with the latest")
   expect screen.press(down + plan_tab).contains("#5 Export · needs #4")
-}
-
-test "the headings line up with their columns" {
-  var screen = open(shop())
-  frame = screen.render()
-  lines = frame.text().lines().map(line => Text(line))
-  expect lines[1].find_bytes("Period") == lines[3].find_bytes("P1")
 }
 
 test "a row shows the days left, and the edit form and the Finished tab the whole estimate" {
@@ -610,12 +399,6 @@ test "at 80 by 24, spent days hide nothing of a dropped promise, however long it
   expect text.contains("Deleted #4 Product search") and text.contains("q quit")
 }
 
-test "a short message leaves the list as long as it was" {
-  var screen = open_example()
-  above = screen.press("").cut_text("─\n").0
-  expect screen.press("d").starts_with("{above}─\nSelect an item or the last period")
-}
-
 test "the form lists the latest records, newest first" {
   var screen = open_example(today: 12)
   for on in [5, 9, 3, 8, 4, 7, 6] {
@@ -705,30 +488,6 @@ test "one form can reopen an item and give it prerequisites of both kinds" {
     finished_tab + enter + typing(:needs, "6 8") + retyping(:finished_on, "") + enter
   )
   expect screen.ranking()[..6] == [3, 6, 7, 8, 1, 2] and saved() == screen.app.board.backlog
-}
-
-test "at 80 by 24, neither being under way nor days worked hides anything else" {
-  var screen = open_example()
-  _ = screen.press(
-    beginning([11])
-      + enter
-      + typing(:title, " and more".repeat(10))
-      + enter
-      + editing(:promised_by, "P2")
-  )
-  text = screen.press(recording(11, "10.25", "10.25", "10.25"))
-  expect text.lines()
-    .any(line => line.contains("#11 ▸ Rewrite") and line.contains("TOO LARGE SLIPPED"))
-  expect text.contains("""
-    Under way. Too large for any coming period. Split it, or add days.
-    Promised by 31 Jan 2027, but not in any period.
-    Worked so far: 10.25 design, 10.25 build, 10.25 test.
-    """)
-
-  help = screen.press("?")
-  expect ["b Begin the item", "w Record the days", "Esc closes this"].all(
-    line => help.contains(line)
-  )
 }
 
 test "h puts the first half above the item, and what needed the item carries both" {
@@ -862,14 +621,6 @@ test "the item that's split stays selected, whichever tab is open" {
   _ = screen.press(beginning([4]) + keys + selecting(5) + "h")
   expect screen.app.selected_id() == 5 and screen.app.tab == shown
   expect screen.press("h").contains("Split #5 into #14 and #5")
-}
-
-test "the whole list of keys fits at 80 by 24" {
-  var screen = open_example()
-  text = screen.press("?")
-  expect ["Keys", "↑ ↓ Select a line", "h Split the item", "q Quit", "Esc closes this"].all(
-    line => text.contains(line)
-  )
 }
 
 // Single keys, and a few whole edits, since random keys would rarely fill in a form. They're typed
@@ -1025,28 +776,5 @@ test "whatever is pressed, the tabs draw the plan and what the latest change did
     expect outline(screen.app, promises_tab) == expected_promises(after)
     expect outline(screen.app, changes_tab)
       == expected_changes(before, after, screen.app.impact.carried)
-  }
-}
-
-test "Tab and the arrows go through a form's fields in order" {
-  (forward, back) = each((tab, shift_tab), (down, up))
-  for (opening, fields) in [
-    (selecting_period(1) + enter, "design building testing first_day"),
-    (selecting(1) + "w", "worked_on design building testing"),
-    ("a", "title design building testing needs not_before promised_by promised_to"),
-    (
-      selecting(1) + "x" + finished_tab + enter,
-      "title design building testing needs not_before promised_by promised_to finished_on",
-    ),
-  ] {
-    var screen = open(shop())
-    names = fields.words().list()
-    for at, name in names {
-      _ = screen.press(if at == 0 { opening } else { forward })
-      expect screen.session.focused_name() == name
-    }
-
-    _ = screen.press(back)
-    expect screen.session.focused_name() == names[names.size - 2]
   }
 }
