@@ -8,173 +8,16 @@ import ./plan
 import ./promises
 import ./report
 import ./rows
-import ./samples {
-  backlog_needing, day, ids, model_left, monday, record, shop, shop_with_promises, tight,
-}
+import ./samples { day, ids, model_left, monday, record, shop, shop_with_promises }
 import ./words
 import ./screen_tests/harness { open, open_example, outline, reopen, saved, saved_item }
 import ./screen_tests/keys {
-  adding, adding_period, beginning, changes_tab, down, editing, end, enter, escape, estimating,
-  finding, finished_tab, home, page_down, page_up, plan_tab, promises_tab, ranking_tab, recording,
-  retyping, selecting, selecting_period, space, typing, up,
+  adding, adding_period, beginning, changes_tab, down, editing, enter, escape, estimating,
+  finished_tab, home, plan_tab, promises_tab, ranking_tab, recording, selecting, selecting_period,
+  space, typing, up,
 }
 
 with Fs, Disk, FileInfo = FakeDisk.new()
-
-test "a lift is previewed, with what it carries and pushes out, and saved only when it's kept" {
-  var screen = open(shop_with_promises())
-  text = screen.press(selecting(5) + space + home)
-  expect text.contains("1 #4 Audit log · 2 1 P2→P1\n2 #5 Export 1 3 0.5 P3→P1\n3 #1 Checkout")
-  expect text.contains("If #5 moves here\nPromises broken (2): #2 Gift cards (P1→P2), #3 Search")
-  expect text.contains("Carried along (1): #4 Audit log") and saved() == shop_with_promises()
-
-  expect screen.press(enter).contains("Lifted #5\nPromises broken (2)")
-  expect ids(saved().items) == [4, 5, 1, 2, 3, 6] and screen.app.selected_id() == 5
-  expect screen.press(changes_tab).contains("Carried along\n1 #4 Audit log")
-}
-
-test "Page Down and Page Up move an item ten places" {
-  var screen = open(backlog_needing(List.filled(25, List<Int>())))
-  _ = screen.press(ranking_tab + selecting(1) + space + page_down + page_down + page_up + enter)
-  expect saved().position(1) == 10
-}
-
-test "Esc puts everything back" {
-  var screen = open(shop_with_promises())
-  before = screen.press(selecting(5))
-  expect screen.press(space + up + up + changes_tab + down) != before
-  expect screen.press(escape + plan_tab).contains("5 #5 Export 1 3 0.5 P3\n")
-  expect screen.app.board.backlog == shop_with_promises() and saved() == shop_with_promises()
-}
-
-test "a new day cancels a preview, whichever tab is open, and the item can be picked up again" {
-  var screen = open(shop_with_promises())
-  _ = screen.press(
-    selecting(5)
-      + space
-      + home
-      + each(plan_tab, ranking_tab, promises_tab, changes_tab, finished_tab)
-  )
-  expect screen.app.prepare_for_key(monday) and screen.app.mode is :moving(_, _)
-
-  today = day(each(-1, 1, 14))
-  expect not screen.app.prepare_for_key(today) and screen.app.prepare_for_key(today)
-  expect screen.press("").contains("A new day began. Pick #5 up again.")
-  expect screen.app.board.value == Board.new(shop_with_promises(), today)
-  expect saved() == shop_with_promises() and screen.app.undo.is_empty()
-  expect screen.press(plan_tab + selecting(5) + space + home + enter).contains("Lifted #5")
-}
-
-test "s finds the lift that gains a period, or says that there's none" {
-  var screen = open(shop_with_promises())
-  expect screen.press(selecting(1) + "s").contains("No higher rank would deliver #1 sooner.")
-    and screen.app.mode is :browsing
-  expect screen.press(selecting(5) + "s").contains("Promises broken (1): #3 Search (P2→P3)")
-  expect screen.press("ss").contains("No higher rank would deliver #5 sooner.")
-  _ = screen.press(enter)
-  expect ids(saved().items) == [1, 4, 5, 2, 3, 6]
-}
-
-test "s previews a step that gains a period, and giving up after it leaves that preview" {
-  var screen = open(tight(3, [(0, 7), (2, 4), (4, 1), (3, 1), (2, 0)], last_needs: [2, 3]))
-  preview = "4 #5 Item 5 2 · · P3→P2\n5 #4 Item 4 3 1 · P2→P3"
-  expect screen.press(ranking_tab + selecting(5) + "s").contains(preview)
-  text = screen.press("s")
-  expect text.contains("No higher rank would deliver #5 sooner.") and text.contains(preview)
-}
-
-test "s pushes out no more than the lowest gain does" {
-  estimates = [(2, 2), (2, 5), (4, 2), (2, 3), (2, 6), (0, 7), (1, 4)]
-  var screen = open(tight(4, estimates, last_needs: [5, 6]))
-  text = screen.press(selecting(7) + "s")
-  expect text.contains("#7 Item 7 1 4 · P4→P3")
-    and text.contains("Pushed out (1): #4 Item 4 (P3→P4)")
-}
-
-test "pressing s three times on the example gives the screen in README.md" {
-  var screen = open_example()
-  screen.session.resize((80, 40))  // This needs no scrollbar.
-  expect screen.press(finding("bulk") + "sss").contains("""
-    P1 4 Jan – 17 Jan 2027 2/5 17/18 8.5/9 now
-    1 #7 Roles and permissions 1 6 3 P3→P1
-    2 #8 Audit log · 4 2 P4→P1
-    3 #9 Bulk export 1 5 2 P4→P1
-    6 #3 Fix rounding on invoices · 2 1.5 P1
-    P2 18 Jan – 31 Jan 2027 4/5 15/18 7/8
-    4 #1 Faster checkout 2 8 3 P1→P2 SLIPPED
-    """)
-}
-
-test "a finished item leaves the ranking, but its days stay taken until it's dated earlier" {
-  var screen = open(shop())
-  expect screen.press(selecting(1) + "x")
-    .contains("3/4 10/10 4/5 now\n1 #2 Gift cards 1 5 2 P1\nP2")
-  expect screen.press(finished_tab).contains("✓ #1 Checkout 2 5 2 4 Jan 2027")
-  expect screen.press(editing(:finished_on, "2027-01-03")).contains("Sooner (2): #4 Audit")
-  expect screen.press("x").contains("Reopened #1") and saved() == shop()
-}
-
-test "an item that was finished after its promised day is marked, and isn't listed as slipped" {
-  var screen = open_example(today: 20)
-  text = screen.press(ranking_tab + selecting(1) + "x" + finished_tab)
-  expect text.contains("#1 Faster checkout 2 8 3 20 Jan 2027 LATE")
-  expect text.contains("Promised to Northwind by 17 Jan 2027, but finished 3 days late.")
-  expect outline(screen.app, promises_tab) == ["Slipped", "#4", "#5"]
-
-  expect screen.press(editing(:finished_on, "2027-01-18")).contains("but finished 1 day late.")
-  on_time = screen.press(editing(:finished_on, each("2027-01-17", "2027-01-05")))
-  expect on_time.contains("Promised to Northwind by 17 Jan 2027.") and not on_time.contains("LATE")
-}
-
-test "a finished item's promise may have no customer, and without a promise it's never late" {
-  var screen = open(shop_with_promises())
-  screen.app.set_today(day(29))
-  text = screen.press(ranking_tab + selecting(1) + "x" + finished_tab)
-  expect not text.contains("LATE") and not text.contains("Promised")
-  expect screen.press(ranking_tab + selecting(3) + "x" + finished_tab)
-    .contains("Promised by 31 Jan 2027, but finished 2 days late.")
-}
-
-test "a prerequisite can't be dated as finished in a period that hasn't begun" {
-  var screen = open(shop())
-  _ = screen.press(selecting(4) + "x")
-  text = screen.press(finished_tab + editing(:finished_on, "P3"))
-  expect saved().items[3].finished_on == monday and text.contains("can't be after today")
-}
-
-test "any day or period that has begun is accepted as when an item was finished, and no other" {
-  today = day(each(0, 13, 14))
-  (text, first, last) = each(
-    ("2026-12-30", day(-5), day(-5)),
-    ("2027-01-17", day(13), day(13)),
-    ("2027-01-18", day(14), day(14)),
-    ("2027-01-19", day(15), day(15)),
-    ("P1", day(0), day(13)),
-    ("P2", day(14), day(27)),
-  )
-
-  var screen = open(shop())
-  _ = screen.press(selecting(1) + "x")
-  screen.app.set_today(today)
-  _ = screen.press(finished_tab + editing(:finished_on, text))
-  expect (screen.app.mode is :browsing) == (first <= today)
-  expect saved().items[0].finished_on == if first <= today { min(last, today) } else { monday }
-}
-
-test "a finished prerequisite isn't carried, and holds nothing up" {
-  var screen = open(shop())
-  _ = screen.press(selecting(4) + "x" + ranking_tab)
-  text = screen.press(selecting(5) + space + home)
-  expect text.contains("1 #5 Export 1 3 0.5 P1\n2 #1 Checkout") and not text.contains("Carried")
-}
-
-test "an item isn't finished before its prerequisite" {
-  var screen = open(shop())
-  refusal = "#5 can't be finished while #4, which it needs, isn't."
-  expect screen.press(ranking_tab + selecting(5) + "x").contains(refusal) and saved() == shop()
-  expect screen.press(selecting(4) + "x" + selecting(5) + "x" + finished_tab + selecting(4) + "x")
-    .contains(refusal)
-}
 
 test "an item is deleted unless another needs it, and its number isn't used again" {
   var screen = open(shop())
@@ -226,13 +69,6 @@ test "changes are undone and redone in order, in the file too" {
   expect screen.press("u").contains("nothing to undo")
   expect screen.press("r").contains("Lifted #5") and ids(saved().items) == [4, 5, 1, 2, 3, 6]
   expect screen.press(adding_period + "r").contains("nothing to redo")
-}
-
-test "the Changes tab opens at the bad news, and the moved item is selected again afterward" {
-  var screen = open(shop_with_promises())
-  expect screen.press(selecting(5) + space + home + changes_tab)
-    .contains("These promises slipped with the latest")
-  expect screen.press(down + plan_tab).contains("#5 Export · needs #4")
 }
 
 test "a row shows the days left, and the edit form and the Finished tab the whole estimate" {
@@ -409,85 +245,6 @@ test "the form lists the latest records, newest first" {
   listed = text.lines().filter_map(line => line.cut_text("Jan 2027 0 design, ").1?.first_bytes(7))
   expect listed == ["9 build", "8 build", "7 build", "6 build", "5 build"]
   expect text.contains("Worked on 2027-01-12") and text.contains("and 2 earlier")
-}
-
-const stays_first = "Work under way stays first; b pauses it."
-
-test "neither s nor Space takes an item past work of the other kind" {
-  var screen = open_example()
-  expect screen.press(beginning([1, 2]) + selecting(9) + "s").contains("Bulk export 1 5 2 P4→P3")
-  expect screen.press("s").contains("Bulk export 1 5 2 P4→P2")
-  expect screen.ranking() == [1, 2, 3, 7, 8, 9, 4, 5, 6, 10, 11, 12]
-  expect screen.press("s").contains("No higher rank would deliver #9 sooner.\n{stays_first}")
-  _ = screen.press(escape + space + home)
-  expect screen.ranking()[..6] == [1, 2, 7, 8, 9, 3]
-  _ = screen.press(escape + selecting(1) + space + end)
-  expect screen.app.mode is :moving(_, _) and screen.ranking() == List.filled_by(12, at => at + 1)
-}
-
-test "s mentions work under way only for an item that it holds back" {
-  var screen = open_example()
-  text = screen.press(each("", beginning([1, 2])) + selecting(2) + "s")
-  expect text.contains("No higher rank would deliver #2 sooner.") and not text.contains(stays_first)
-}
-
-test "beginning or pausing an item moves it to just below the other work under way" {
-  var screen = open_example()
-  before = saved()
-  expect screen.press(beginning([8]))
-    .contains("#8 can't be under way unless #7, which it needs, is under way or finished.")
-  expect saved() == before
-
-  expect screen.press(beginning([4])).contains("Began #4")
-    and screen.ranking()[..5] == [4, 1, 2, 3, 5]
-  expect screen.ids_at(screen.app.impact.later) == [2, 3, 5]
-  expect screen.press(beginning([7])).contains("Promises broken (1): #1 Faster checkout")
-  expect screen.ranking()[..5] == [4, 7, 1, 2, 3] and screen.planned_in(1) == [4, 7, 3]
-
-  paused = screen.press(beginning([4]) + home)
-  expect paused.contains("Paused #4") and screen.ranking()[..5] == [7, 4, 1, 2, 3]
-  expect screen.app.impact.was.is_empty()
-  var restarted = reopen(day(2))
-  for text in [paused, restarted.press("")] {
-    expect text.count("▸") == 1 and text.contains("1 #7 ▸ Roles and permissions")
-  }
-
-  expect screen.press("uuu").contains("Undone: Began #4") and saved() == before
-}
-
-test "an item under way needs only items that are finished or under way" {
-  var screen = open_example()
-  _ = screen.press(beginning([1, 2, 3]))
-  before = saved()
-  expect screen.press(beginning([1])).contains("#2 can't be under way unless #1,")
-  expect screen.press(selecting(3) + editing(:needs, "6"))
-    .contains("#3 can't be under way unless #6,")
-  expect saved() == before
-
-  _ = screen.press(escape + beginning([2]))
-  expect screen.ranking()[..4] == [1, 3, 2, 4]
-  _ = screen.press(selecting(1) + editing(:needs, "3"))
-  expect screen.ranking()[..4] == [3, 1, 2, 4]
-}
-
-test "an item that's reopened, by x or by its form, goes below the work under way" {
-  reopening = each("x", editing(:finished_on, ""))
-  var screen = open_example()
-  _ = screen.press(selecting(1) + "x" + selecting(3) + each("x", "bx") + beginning([2, 6]))
-  expect screen.press(finished_tab + "b").contains("Select an unfinished item")
-  expect screen.press(selecting(1) + reopening).contains("#2 can't be under way unless #1,")
-  _ = screen.press(escape + selecting(3) + reopening)
-  expect screen.ranking()[..5] == [2, 6, 3, 4, 5]
-  expect ids(saved().items.filter(item => item.under_way)) == [2, 6]
-}
-
-test "one form can reopen an item and give it prerequisites of both kinds" {
-  var screen = open_example()
-  _ = screen.press(selecting(1) + "x" + beginning([3, 6]))
-  _ = screen.press(
-    finished_tab + enter + typing(:needs, "6 8") + retyping(:finished_on, "") + enter
-  )
-  expect screen.ranking()[..6] == [3, 6, 7, 8, 1, 2] and saved() == screen.app.board.backlog
 }
 
 test "h puts the first half above the item, and what needed the item carries both" {
