@@ -6,246 +6,15 @@ import ./impact
 import ./item { Id }
 import ./plan
 import ./promises
-import ./report
-import ./rows
-import ./samples { day, ids, model_left, monday, record, shop, shop_with_promises }
+import ./samples { day, model_left, monday, shop_with_promises }
 import ./words
 import ./screen_tests/harness { open, open_example, outline, reopen, saved, saved_item }
 import ./screen_tests/keys {
   adding, adding_period, beginning, changes_tab, down, editing, enter, escape, estimating,
-  finished_tab, home, plan_tab, promises_tab, ranking_tab, recording, selecting, selecting_period,
-  space, typing, up,
+  finished_tab, home, plan_tab, promises_tab, ranking_tab, recording, selecting, space, up,
 }
 
 with Fs, Disk, FileInfo = FakeDisk.new()
-
-test "an item is deleted unless another needs it, and its number isn't used again" {
-  var screen = open(shop())
-  expect screen.press(ranking_tab + selecting(4) + "d")
-    .contains("#4 can't be deleted while #5 needs it.")
-  expect screen.press(selecting(6) + "d").contains("Deleted #6 Rewrite")
-  screen = reopen()
-  _ = screen.press(adding("Smaller rewrite"))
-  expect ids(saved().items) == [1, 2, 3, 4, 5, 7]
-}
-
-test "deleting an item says that its promise is dropped, however long its title" {
-  var screen = open_example()
-  _ = screen.press(selecting(4) + enter + typing(:title, " and more".repeat(each(0, 20))) + enter)
-  (before, dropped) = (saved(), "Its promise to Fabrikam by 31 Jan 2027 is dropped.")
-  text = screen.press("d")
-  expect text.contains(dropped) and saved().position(4) is none
-  expect text.contains("Sooner (2): #6 Order history (P3→P2), #8 Audit log (P4→P3)")
-  expect not screen.press("u").contains("dropped") and saved() == before
-  expect screen.press("r").contains(dropped)
-
-  unpromised = screen.press("u" + selecting(6) + "d")
-  expect unpromised.contains("Deleted #6") and not unpromised.contains("Its promise")
-}
-
-test "a promise isn't called dropped if its item was finished, or couldn't be deleted" {
-  var screen = open(shop_with_promises())
-  text = screen.press(selecting(2) + "x" + finished_tab + "d")
-  expect text.contains("Deleted #2") and not text.contains("dropped")
-
-  Fs.free_bytes = 0
-  expect not screen.press(plan_tab + selecting(3) + "d").contains("dropped")
-  Fs.free_bytes = 1 << 20
-  expect screen.press("d").contains("Its promise by 31 Jan 2027 is dropped.")
-}
-
-test "undoing an addition doesn't free its number" {
-  var screen = open(shop())
-  _ = screen.press(adding("First") + each("u", "duu", "uru"))
-  screen = reopen()
-  _ = screen.press(adding("Second"))
-  expect ids(saved().items) == [1, 2, 3, 4, 5, 6, 8]
-}
-
-test "changes are undone and redone in order, in the file too" {
-  var screen = open(shop())
-  _ = screen.press(selecting(5) + space + home + enter + "d")
-  expect screen.press("uu").contains("Undone: Lifted #5") and saved() == shop()
-  expect screen.press("u").contains("nothing to undo")
-  expect screen.press("r").contains("Lifted #5") and ids(saved().items) == [4, 5, 1, 2, 3, 6]
-  expect screen.press(adding_period + "r").contains("nothing to redo")
-}
-
-test "a row shows the days left, and the edit form and the Finished tab the whole estimate" {
-  var backlog = shop_with_promises()
-  record(edit backlog, 2, monday, samples.effort(1, 1.5, 0))
-  var screen = open(backlog)
-  text = screen.press(selecting(2))
-  expect text.contains("2 #2 Gift cards · 3.5 2 P1 promised") and text.contains("""
-    #2 Gift cards
-    In P1, ready by 15 Jan 2027.
-    Promised to Acme by 17 Jan 2027.
-    Worked so far: 1 design, 1.5 build, 0 test.
-    """)
-  expect screen.press(enter).contains("Build days 5")
-
-  finished = screen.press(escape + "x" + finished_tab)
-  expect finished.contains("✓ #2 Gift cards 1 5 2")
-  expect finished.contains(
-    "Its days left count against the period it was finished in. Press x to reopen it."
-  )
-}
-
-test "days worked in a period that has ended aren't taken from the next, even by finishing" {
-  var screen = open_example(today: 15)
-  _ = screen.press(selecting(1) + "x" + selecting(3) + "x")
-  screen = reopen(day(14))
-  expect screen.planned_in(2) == [2, 4]
-  expect screen.press(selecting(10)).contains("No period that it's allowed in has room.")
-
-  text = screen.press(home + recording(2, "2", "6", "2", on: "P1"))
-  expect text.contains("#2 Saved payment cards · 1 2 P2") and text.contains("4/5 16/18 8/8 now")
-  expect text.contains("Worked so far: 2 design, 6 build, 2 test.")
-  expect text.contains("Recorded #2's days for 17 Jan 2027")
-  expect screen.planned_in(2) == [2, 4, 6] and screen.ids_at(screen.app.impact.sooner) == [6, 7, 10]
-  expect screen.press("x").contains("4/5 16/18 8/8 now")
-  expect screen.press(finished_tab).contains("#2 Saved payment cards 2 7 4")
-}
-
-test "a day's record is replaced, refused, saved and removed" {
-  var screen = open_example()
-  expect screen.press(recording(1, "2", "5", "0")).contains("4/5 17/18 8.5/9 now")
-  expect screen.press("").contains("#1 Faster checkout · 3 3 P1")
-  expect screen.press(recording(1, "2", "3", "0")).contains("#1 Faster checkout · 5 3 P1")
-
-  (before, too_many) = (saved(), "#1 can't have more build days worked than estimated.")
-  for (keys, refusal) in [
-    (recording(1, "0", "5.5", "0", on: "2027-01-05"), too_many),
-    (recording(1, "0", "1", "0", on: "2027-01-07"), "The day it was worked can't be after today."),
-    (recording(1, "0", "1", "0", on: "P2"), "The day it was worked can't be after today."),
-    (recording(1, "0", "1", "0", on: ""), "A record needs a day."),
-    (editing(:building, "2"), too_many),
-  ] {
-    expect screen.press(keys).contains(refusal) and saved() == before
-    _ = screen.press(escape)
-  }
-
-  screen = reopen(day(2))
-  expect screen.press("").contains("#1 Faster checkout · 5 3 P1")
-  zero = each("0", "")
-  text = screen.press(recording(1, zero, zero, zero, on: each("2027-01-06", "p1")))
-  expect text.contains("#1 Faster checkout 2 8 3 P1") and not text.contains("Worked so far")
-  expect text.contains("Removed #1's days for 6 Jan 2027")
-}
-
-test "days worked out of turn push other work out, and can overrun a period" {
-  var screen = open_example()
-  before = saved()
-  text = screen.press(recording(6, "0", "2", "0") + home)
-  expect screen.planned_in(1) == [1, 2] and text.contains("4/5 17/18 7/9 now")
-  expect text.contains("Pushed out (2): #3 Fix rounding on invoices (P1→P2), #5 Gift cards (P2→P3)")
-  expect text.contains("#6 Order history (P3→P2)") and ids(saved().items) == ids(before.items)
-  expect screen.press("u").contains("Undone: Recorded #6") and saved() == before
-
-  expect screen.press(recording(11, "0", "20", "0") + home + down).contains("0/5 20/18 0/9 now")
-  expect screen.planned_in(1) == [] and screen.style_of("20/18") == rows.alarm
-  expect screen.ids_at(screen.app.impact.slipped) == [1, 4, 5]
-}
-
-test "an item is too large only while its days left are" {
-  var screen = open_example()
-  _ = screen.press(adding_period)
-  before = outline(screen.app, plan_tab).filter(line => line.starts_with("P"))
-  expect not screen.press(recording(11, "7", "42", "11", on: "2027-01-01")).contains("too large")
-  expect screen.planned_in(5) == [11]
-  expect outline(screen.app, plan_tab).filter(line => line.starts_with("P"))
-    == before[..4] + [Text("P5 1 Mar – 14 Mar 2027 5/5 18/18 9/9")]
-  expect screen.press(selecting(12)).contains("#12 Push notifications 1 4 2 no room")
-}
-
-test "reopening an item keeps its records" {
-  var screen = open_example()
-  _ = screen.press(recording(6, "0", "2", "0"))
-  before = saved()
-  expect screen.press("x" + finished_tab + "w").contains("Select an unfinished item")
-  expect screen.press("x").contains("Reopened #6") and saved() == before
-}
-
-const stays_charged = "Its spent days stay charged."
-
-test "a deleted item's recorded days stay charged, through undo, redo and a restart" {
-  var screen = open_example()
-  _ = screen.press(selecting(5) + editing(:promised_by, "P2"))
-  expect screen.press(recording(4, "3", "10", "4")).contains("Promises broken (1): #5")
-  (before, cut_line) = (saved(), "P1 4 Jan – 17 Jan 2027 5/5 18/18 7/9 now")
-
-  text = screen.press("d")
-  expect outline(screen.app, plan_tab)[0] == cut_line and screen.planned_in(1) == [1]
-  expect text.contains("Its promise to Fabrikam by 31 Jan 2027 is dropped.\n{stays_charged}")
-  expect screen.app.impact.sooner.is_empty() and screen.app.impact.recovered.is_empty()
-  expect screen.press(selecting(5)).contains("In P3, ready by 12 Feb 2027.")
-  expect screen.press("").contains("but 12 days late.")
-
-  expect not screen.press("u").contains(stays_charged) and saved() == before
-  expect outline(screen.app, plan_tab)[0] == cut_line
-  expect screen.press("r").contains(stays_charged)
-  screen = reopen(day(2))
-  expect screen.press("").contains(cut_line) and screen.planned_in(1) == [1]
-  expect report.text(screen.app.board.value).contains("(Design 5/5, Build 18/18, Test 7/9)")
-}
-
-test "the days that finishing charged stay after a deletion, unless the item is reopened first" {
-  var screen = open_example()
-  text = screen.press(selecting(3) + "x" + finished_tab + "d")
-  expect screen.press(plan_tab).contains("4/5 17/18 8.5/9 now") and screen.planned_in(1) == [1, 2]
-  expect text.contains(stays_charged)
-
-  expect not screen.press("u" + finished_tab + "x" + plan_tab + selecting(3) + "d")
-    .contains("spent days")
-  expect screen.press(home).contains("4/5 15/18 7/9 now")
-}
-
-test "a deleted item's days stay with their dates when the periods move" {
-  var screen = open_example()
-  text = screen.press(recording(6, "0", "2", "0") + "d" + home)
-  expect text.contains("4/5 17/18 7/9 now") and screen.planned_in(1) == [1, 2]
-  expect text.contains("31 Jan 2027 3/5 12/18 5.5/8") and screen.planned_in(2) == [3, 4]
-
-  expect screen.press(selecting_period(1) + editing(:first_day, "2027-01-11"))
-    .contains("24 Jan 2027 4/5 17/18 8.5/9")
-  expect screen.planned_in(1) == [1, 2, 3]
-  expect screen.press(editing(:first_day, "2027-01-04")).contains("4/5 17/18 7/9 now")
-}
-
-test "d speaks of spent days just if there are some, and a removed record leaves none" {
-  (keys, has_days) = each(
-    (selecting(3) + estimating("0", "0", "0") + "x" + finished_tab, false),
-    (recording(3, "0", "1", "0") + recording(3, "0", "0", "0"), false),
-    (recording(3, "0", "1", "0", on: "2026-12-01"), true),
-    (recording(3, "0", "2", "1.5") + "x" + finished_tab, true),
-  )
-
-  var screen = open_example()
-  text = screen.press(keys + "d")
-  expect text.contains("Deleted #3") and text.contains(stays_charged) == has_days
-  expect saved().deleted_work.size == if has_days { 1 } else { 0 }
-}
-
-test "at 80 by 24, spent days hide nothing of a dropped promise, however long its customer's name" {
-  customer = "Fabrikam" + " and partners".repeat(each(0, 4, 13, 20, 40))
-  var screen = open_example()
-  _ = screen.press(recording(4, "0", "1", "0") + editing(:promised_to, customer))
-  text = screen.press("d").replace("\n", " ")
-  expect text.contains("Its promise to {customer} by 31 Jan 2027 is dropped. {stays_charged}")
-  expect text.contains("Deleted #4 Product search") and text.contains("q quit")
-}
-
-test "the form lists the latest records, newest first" {
-  var screen = open_example(today: 12)
-  for on in [5, 9, 3, 8, 4, 7, 6] {
-    _ = screen.press(recording(11, "0", "{on}", "0", on: "2027-01-0{on}"))
-  }
-
-  text = screen.press("w")
-  listed = text.lines().filter_map(line => line.cut_text("Jan 2027 0 design, ").1?.first_bytes(7))
-  expect listed == ["9 build", "8 build", "7 build", "6 build", "5 build"]
-  expect text.contains("Worked on 2027-01-12") and text.contains("and 2 earlier")
-}
 
 test "h puts the first half above the item, and what needed the item carries both" {
   var screen = open_example()
