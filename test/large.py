@@ -1,18 +1,14 @@
 #!/usr/bin/env python3
 """Drives the built program, $PROGRAM, through a backlog of 5,000 items and ten years of periods."""
-import fcntl
 import json
 import os
-import pty
 import random
-import select
-import struct
 import subprocess
-import termios
-import time
+
+from terminal import Terminal
 
 COUNT = 5000
-command = [os.environ["PROGRAM"], "large.json", "--today", "2027-01-06"]
+arguments = ["large.json", "--today", "2027-01-06"]
 
 
 def effort(design, building, testing):
@@ -49,29 +45,13 @@ items = [
 ]
 save(items)
 
-report = subprocess.run(command + ["--print"], capture_output=True, text=True, check=True).stdout
+command = [os.environ["PROGRAM"], *arguments, "--print"]
+report = subprocess.run(command, capture_output=True, text=True, check=True).stdout
 assert f"{COUNT}. #{COUNT} Item {COUNT}" in report and "Promises that slipped" in report
 
-keyboard, terminal = pty.openpty()
-fcntl.ioctl(terminal, termios.TIOCSWINSZ, struct.pack("4H", 40, 120, 0, 0))
-program = subprocess.Popen(command, stdin=terminal, stdout=terminal)
-os.close(terminal)
-
-
-def press(keys, expected):
-    """Types the keys, and waits until the text is drawn. Returns how long that took."""
-    started, drawn = time.monotonic(), b""
-    os.write(keyboard, keys.encode())
-    while expected.encode() not in drawn:
-        assert select.select([keyboard], [], [], 30)[0], f"{expected!r} wasn't drawn"
-        drawn += os.read(keyboard, 65536)
-    seconds = time.monotonic() - started
-    print(f"{seconds:.2f} s: {expected}")
-    return seconds
-
-
-try:
-    press("", "q quit")
+with Terminal(arguments, lines=40, columns=120) as terminal:
+    press = terminal.press
+    terminal.wait_for("q quit")
     press("2\x1b[Fs", f"If #{COUNT} moves here")
     press("\x1b[H\r", f"Lifted #{COUNT}")
     chain = list(range(10, COUNT + 1, 10))
@@ -128,12 +108,4 @@ try:
     press("\rd", "charged.")
     assert len(ranking()) == COUNT - 1 and len(saved()["deleted_work"]) == len(deleted_work) + 3
 
-    os.write(keyboard, b"q")
-    try:
-        while os.read(keyboard, 65536):
-            pass
-    except OSError:
-        pass  # On Linux, this is how a read says that the program has closed the terminal.
-    assert program.wait() == 0
-finally:
-    program.kill()
+    terminal.quit()
