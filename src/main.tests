@@ -60,6 +60,31 @@ test "--print needs no terminal, but does need the file" {
   expect main() == 0 and Stdout.out.contains("Promised to Acme by 17 Jan 2027, but 12 days late.")
 }
 
+// The example, with a `deleted_work` of two entries for 5 Jan, each of so many build days.
+fn with_deleted_work(days: Str) -> List<u8> {
+  entry = `{"day": "2027-01-05", "days": {"building": ` + days + "}}"
+  example.replace(`"items"`, `"deleted_work": [` + entry + ", " + entry + `], "items"`)
+}
+
+test "deleted items' days in a file are all charged, even two for one day" {
+  Fs.files["backlog.json"] = with_deleted_work("2")
+  Env.arguments = ["backlog.json", "--print", "--today", "2027-01-06"]
+  expect main() == 0
+  expect Stdout.out.contains("""
+    (Design 2/5, Build 14/18, Test 4.5/9)
+      1. #1 Faster checkout (2, 8, 3)
+      3. #3 Fix rounding on invoices (0, 2, 1.5)
+
+    """)
+}
+
+test "a file with negative days in deleted_work is refused, and left alone" {
+  Fs.files["backlog.json"] = with_deleted_work("-1")
+  Env.arguments = ["backlog.json", "--print"]
+  expect main() == 1 and Fs.files["backlog.json"] == with_deleted_work("-1")
+  expect Log.lines.any(line => line.contains("can't be negative"))
+}
+
 test "the plan moves on when a period ends while the program is open" {
   run_as_written()
   set_time_limit(120s)

@@ -5,7 +5,7 @@ import ../samples { day, ids, shop, shop_with_promises }
 import ./harness { open, open_example, outline, reopen, saved }
 import ./keys {
   adding, editing, enter, estimating, finished_tab, home, plan_tab, ranking_tab, recording,
-  selecting, selecting_period, typing,
+  selecting, selecting_period, typing, typing_days,
 }
 
 with Fs, Disk, FileInfo = FakeDisk.new()
@@ -45,6 +45,16 @@ test "a promise isn't called dropped if its item was finished, or couldn't be de
   expect not screen.press(plan_tab + selecting(3) + "d").contains("dropped")
   Fs.free_bytes = 1 << 20
   expect screen.press("d").contains("Its promise by 31 Jan 2027 is dropped.")
+}
+
+test "undoing an addition says nothing of its promise, though deleting the item does" {
+  var screen = open_example()
+  _ = screen.press("a" + typing(:title, "Rush") + typing_days("0", "1", "0"))
+  _ = screen.press(typing(:promised_by, "P1") + typing(:promised_to, "Acme") + enter)
+  undone = screen.press("u")
+  expect undone.contains("Undone: Added #13") and not undone.contains("Its promise")
+  expect screen.press("r" + selecting(13) + "d")
+    .contains("Its promise to Acme by 17 Jan 2027 is dropped.")
 }
 
 test "a deleted item's recorded days stay charged, through undo, redo and a restart" {

@@ -2,7 +2,7 @@
 import system { FakeDisk }
 import ../samples { day, monday, shop, shop_with_promises }
 import ./harness { open, open_example, outline, saved }
-import ./keys { editing, finished_tab, promises_tab, ranking_tab, selecting }
+import ./keys { editing, finished_tab, plan_tab, promises_tab, ranking_tab, selecting }
 
 with Fs, Disk, FileInfo = FakeDisk.new()
 
@@ -13,6 +13,14 @@ test "a finished item leaves the ranking, but its days stay taken until it's dat
   expect screen.press(finished_tab).contains("✓ #1 Checkout 2 5 2 4 Jan 2027")
   expect screen.press(editing(:finished_on, "2027-01-03")).contains("Sooner (2): #4 Audit")
   expect screen.press("x").contains("Reopened #1") and saved() == shop()
+}
+
+test "the Finished tab starts empty, and lists the most recently finished first" {
+  var screen = open_example()
+  expect screen.press(finished_tab).contains("There's nothing in this list.")
+  _ = screen.press(plan_tab + selecting(1) + "x" + selecting(3) + "x" + selecting(6) + "x")
+  _ = screen.press(finished_tab + selecting(6) + editing(:finished_on, "2027-01-04"))
+  expect outline(screen.app, finished_tab) == ["#3", "#1", "#6"]
 }
 
 test "an item isn't finished before its prerequisite" {

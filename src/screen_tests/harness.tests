@@ -72,6 +72,13 @@ fn Screen.name_of(self, row: Row) -> Text? {
   if row is :period(at) { "P{at + 1}" } else { @app.item_in(row).map(item => "#{item.id}") }
 }
 
+// Clicks on these words in the screen's top line.
+pub fn Screen.click(edit self, words: Str) -> Text {
+  top = Text(@render().text().lines()[0])
+  column = 1 + (top.find_bytes(words) else panic("the top line has no {words}"))
+  @press("\x1b[<0;{column};1M\x1b[<0;{column};1m")
+}
+
 // The style of the first run of text on the screen that has these words.
 pub fn Screen.style_of(edit self, text: Str) -> Style? {
   @render().runs().flat_map(line => line).first_where(run => run.text.contains(text))?.style

@@ -2,7 +2,7 @@
 import system { FakeDisk }
 import ../board { Board }
 import ../samples { backlog_needing, day, ids, monday, shop, shop_with_promises, tight }
-import ./harness { open, open_example, saved }
+import ./harness { open, open_example, outline, saved }
 import ./keys {
   changes_tab, down, enter, escape, finding, finished_tab, home, page_down, page_up, plan_tab,
   promises_tab, ranking_tab, selecting, space, up,
@@ -20,6 +20,17 @@ test "a lift is previewed, with what it carries and pushes out, and saved only w
   expect screen.press(enter).contains("Lifted #5\nPromises broken (2)")
   expect ids(saved().items) == [4, 5, 1, 2, 3, 6] and screen.app.selected_id() == 5
   expect screen.press(changes_tab).contains("Carried along\n1 #4 Audit log")
+}
+
+test "a lowered item carries what needs it, and a click opens all that the move did" {
+  var screen = open_example()
+  expect screen.press(selecting(1) + space + down + down + enter).contains("Lowered #1")
+  expect screen.ranking()[..5] == [3, 4, 1, 2, 5]
+
+  _ = screen.click("4 Changes")
+  expect screen.app.tab == :changes
+  expect outline(screen.app, changes_tab).join(" ")
+    == "Promises broken #1 Pushed out #1 #2 #5 Carried along #2 Sooner #4 #6"
 }
 
 test "Page Down and Page Up move an item ten places" {

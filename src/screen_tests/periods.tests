@@ -4,8 +4,10 @@ import extra/tui { Style }
 import ../report
 import ../rows
 import ../samples { day, shop }
-import ./harness { open, open_example }
-import ./keys { clear, editing, enter, home, plan_tab, ranking_tab, selecting, selecting_period }
+import ./harness { open, open_example, outline, reopen, saved }
+import ./keys {
+  clear, editing, enter, home, plan_tab, ranking_tab, selecting, selecting_period, space,
+}
 
 with Fs, Disk, FileInfo = FakeDisk.new()
 
@@ -40,10 +42,41 @@ test "changing a period's first day moves them all" {
   expect screen.press(clear + "2027-01-11" + enter).contains("P3 8 Feb – 21 Feb 2027")
 }
 
+test "periods that ended without being entered are added with no days" {
+  _ = open_example()
+  var screen = reopen(day(87))  // 1 Apr 2027
+  offer = screen.press("n")
+  expect [
+    "new period P7",
+    "Design days 5",
+    "Build days 18",
+    "Test days 9",
+    "First day 2027-03-29",
+  ].all(line => offer.contains(line))
+
+  _ = screen.press(enter)
+  expect outline(screen.app, plan_tab).filter(line => line.starts_with("P"))
+    == ["P7 29 Mar – 11 Apr 2027 4/5 17/18 8.5/9 now"]
+  expect screen.planned_in(7) == [1, 2, 3]
+  expect saved().calendar.periods[4..6].all(period => period.days == samples.effort(0, 0, 0))
+}
+
 test "only the last period can be deleted" {
   var screen = open(shop())
   expect screen.press(selecting_period(1) + "d").contains("Select an item or the last period")
   expect screen.press(selecting_period(3) + "d").contains("Pushed out (1): #5 Export (P3→out)")
+}
+
+test "a cut line can't be finished or moved" {
+  (key, refusal) = each(
+    ("x", "Select an item to finish."),
+    (space, "Select an unfinished item to move."),
+    ("s", "Select an unfinished item to move."),
+  )
+  var screen = open_example()
+  before = copy Fs.files["backlog.json"]
+  expect screen.press(selecting_period(1) + key).contains(refusal)
+  expect Fs.files["backlog.json"] == before
 }
 
 test "a cut line shows an overrun, which isn't taken from the next period" {

@@ -64,6 +64,18 @@ test "I'm not told to try again to undo what a reload has made final" {
   expect not text.contains("Try again") and text.contains("Undo is forgotten.")
 }
 
+test "redo never erases someone else's change" {
+  var mine = open_example()
+  _ = mine.press(selecting(3) + "xu")
+  var theirs = reopen(day(2))
+  _ = theirs.press(selecting(6) + editing(:title, "Past orders"))
+
+  text = mine.press("r")
+  expect text.contains("{reloaded} Redo is forgotten.") and text.contains("#6 Past orders")
+  expect mine.ranking().has(3) and saved_item(3).finished_on is none
+  expect mine.press("r").contains("There's nothing to redo.")
+}
+
 test "a move that a reload has dropped says to pick the item up again" {
   var mine = open(shop()), theirs = reopen()
   _ = mine.press(selecting(5) + space + home)
