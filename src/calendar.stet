@@ -8,6 +8,11 @@ const friday = 5
 // `days` is the time that the team has available.
 pub data Period { first_day: Date, last_day: Date, days: Effort }
 
+// A coming period is one that hasn't ended, so the present one counts.
+pub fn Period.is_coming(self, today: Date) -> Bool { @last_day >= today }
+
+pub fn Period.has_begun(self, today: Date) -> Bool { @first_day <= today }
+
 // How many days ago the latest Monday to Friday was. Holidays aren't known.
 fn days_since_working_day(day: Date) -> Size { max(day.weekday() - friday, 0) }
 

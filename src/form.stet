@@ -319,7 +319,7 @@ fn read_date(field: Field, text: Str, calendar: Calendar, day_of: fn(Period) -> 
 // it's the present one.
 fn read_past_date(field: Field, text: Str, calendar: Calendar, today: Date, done: Str) -> Date? {
   day = try read_date(field, text, calendar, period => {
-    if period.first_day <= today { min(period.last_day, today) } else { period.last_day }
+    if period.has_begun(today) { min(period.last_day, today) } else { period.last_day }
   })
 
   if day > today {

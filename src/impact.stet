@@ -3,7 +3,7 @@ import time { Date }
 import ./board { Board }
 import ./item { Id, Item }
 import ./plan { Placement, Slot, are_ranks }
-import ./promises { is_broken, is_kept, is_ready_by }
+import ./promises { is_kept, is_ready_by, is_slipped }
 
 // Each list of ranks is in rank order, and counts from 0 in the new plan.
 pub data Impact {
@@ -15,9 +15,10 @@ pub data Impact {
   carried: List<Size> = [],
   later: List<Size> = [],
   sooner: List<Size> = [],
-  // The promises that have slipped and hadn't before, and those that had and are now kept.
-  slipped: List<Size> = [],
-  recovered: List<Size> = [],
+  // The promises that have slipped and hadn't before.
+  broken: List<Size> = [],
+  // The promises that had slipped and are now kept.
+  mended: List<Size> = [],
 }
 
 // Whether the first plan delivers an item on a day by which the second doesn't.
@@ -40,8 +41,8 @@ pub spec fn is_brought_forward(before: Board, after: Board, now: Placement) -> B
   }
 }
 
-pub spec fn was_broken(before: Board, now: Placement) -> Bool {
-  any then in before.plan.placements { then.item.id == now.item.id and is_broken(before, then) }
+pub spec fn was_slipped(before: Board, now: Placement) -> Bool {
+  any then in before.plan.placements { then.item.id == now.item.id and is_slipped(before, then) }
 }
 
 // Only an item that's now earlier or later has its old slot recorded.
@@ -59,11 +60,11 @@ pub fn compare(before: Board, after: Board, summary: Str, carried: [Item]) -> Im
   claim are_ranks(result.later, plan, now => is_pushed_out(before, after, now))
   claim are_ranks(result.sooner, plan, now => is_brought_forward(before, after, now))
   claim are_ranks(
-    result.slipped,
+    result.broken,
     plan,
-    now => is_broken(after, now) and not was_broken(before, now),
+    now => is_slipped(after, now) and not was_slipped(before, now),
   )
-  claim are_ranks(result.recovered, plan, now => is_kept(after, now) and was_broken(before, now))
+  claim are_ranks(result.mended, plan, now => is_kept(after, now) and was_slipped(before, now))
   claim are_ranks(result.carried, plan, now => carried.any(item => item.id == now.item.id))
   claim every now in plan { is_old_slot(result.was.get(now.item.id), before, after, now) }
 
@@ -71,7 +72,7 @@ pub fn compare(before: Board, after: Board, summary: Str, carried: [Item]) -> Im
   claim every rank, now in plan {
     every then in before.plan.placements {
       if then.item == now.item and is_kept(before, then) and not is_kept(after, now) {
-        result.slipped.has(rank) and result.later.has(rank)
+        result.broken.has(rank) and result.later.has(rank)
       }
     }
   }
@@ -85,14 +86,14 @@ pub fn compare(before: Board, after: Board, summary: Str, carried: [Item]) -> Im
     invariant are_ranks(impact.later, done, each => is_pushed_out(before, after, each))
     invariant are_ranks(impact.sooner, done, each => is_brought_forward(before, after, each))
     invariant are_ranks(
-      impact.slipped,
+      impact.broken,
       done,
-      each => is_broken(after, each) and not was_broken(before, each),
+      each => is_slipped(after, each) and not was_slipped(before, each),
     )
     invariant are_ranks(
-      impact.recovered,
+      impact.mended,
       done,
-      each => is_kept(after, each) and was_broken(before, each),
+      each => is_kept(after, each) and was_slipped(before, each),
     )
     invariant are_ranks(impact.carried, done, each => carried.any(item => item.id == each.item.id))
     invariant every each in done {
@@ -103,8 +104,8 @@ pub fn compare(before: Board, after: Board, summary: Str, carried: [Item]) -> Im
 
     change = change_to(now, before, after, old_ranks)
     if carried_ids.has(now.item.id) { impact.carried.push(rank) }
-    if change.has_slipped { impact.slipped.push(rank) }
-    if change.has_recovered { impact.recovered.push(rank) }
+    if change.is_broken { impact.broken.push(rank) }
+    if change.is_mended { impact.mended.push(rank) }
     if change.is_later { impact.later.push(rank) }
     if change.is_sooner { impact.sooner.push(rank) }
     if change.was is some(slot) { impact.was[now.item.id] = slot }
@@ -118,8 +119,8 @@ data Change {
   was: Slot? = none,
   is_later: Bool = false,
   is_sooner: Bool = false,
-  has_slipped: Bool,
-  has_recovered: Bool = false,
+  is_broken: Bool,
+  is_mended: Bool = false,
 }
 
 fn change_to(now: Placement, before: Board, after: Board, old_ranks: Map<Id, Int>) -> Change {
@@ -128,19 +129,20 @@ fn change_to(now: Placement, before: Board, after: Board, old_ranks: Map<Id, Int
   claim is_old_slot(result.was, before, after, now)
   claim result.is_later == is_pushed_out(before, after, now)
   claim result.is_sooner == is_brought_forward(before, after, now)
-  claim result.has_slipped == (is_broken(after, now) and not was_broken(before, now))
-  claim result.has_recovered == (is_kept(after, now) and was_broken(before, now))
+  claim result.is_broken == (is_slipped(after, now) and not was_slipped(before, now))
+  claim result.is_mended == (is_kept(after, now) and was_slipped(before, now))
 
   has_slipped = promises.has_slipped(after, now)
-  then = before.plan.placements[old_ranks.get(now.item.id) else return Change { has_slipped }]
+  then =
+    before.plan.placements[old_ranks.get(now.item.id) else return Change { is_broken: has_slipped }]
   had_slipped = promises.has_slipped(before, then)
   (old_day, new_day) = (promises.ready_on(before, then), promises.ready_on(after, now))
   Change {
     was: if old_day != new_day { then.slot } else { none },
     is_later: is_later(new_day, old_day),
     is_sooner: is_later(old_day, new_day),
-    has_slipped: has_slipped and not had_slipped,
-    has_recovered: had_slipped and promises.is_on_track(after, now),
+    is_broken: has_slipped and not had_slipped,
+    is_mended: had_slipped and promises.is_on_track(after, now),
   }
 }
 

@@ -17,10 +17,10 @@ test "a lift reports what it pushes out, and undoing it the opposite" {
     and lift.was.get(3) == :period(1)
     and not lift.was.has(1)
   expect ids_at(after, lift.sooner) == [4, 5] and ids_at(after, lift.later) == [2, 3]
-  expect ids_at(after, lift.slipped) == [2, 3] and lift.recovered == []
+  expect ids_at(after, lift.broken) == [2, 3] and lift.mended == []
 
   back = compare(after, before, "Undid it", [])
-  expect ids_at(before, back.later) == [4, 5] and ids_at(before, back.recovered) == [2, 3]
+  expect ids_at(before, back.later) == [4, 5] and ids_at(before, back.mended) == [2, 3]
 }
 
 test "an item that falls out of the plan is later, and one that was already out isn't" {
@@ -37,7 +37,7 @@ test "moving the calendar delays items that stay in their period" {
   backlog.calendar.set_period(0, day(1), backlog.calendar.periods[0].days)
   delay =
     compare(Board.new(shop_with_promises(), monday), Board.new(backlog, monday), "Edited P1", [])
-  expect delay.later == [0, 1, 2, 3, 4] and delay.slipped == [1, 2]
+  expect delay.later == [0, 1, 2, 3, 4] and delay.broken == [1, 2]
 }
 
 // What it does to #2's promise, which has slipped, to give it this one instead.
@@ -49,7 +49,7 @@ fn after_repromising(promise: Promise?) -> Impact {
 }
 
 test "a slipped promise is mended by a date that the plan meets, and not by withdrawing it" {
-  expect after_repromising(Promise { by: day(25) }).recovered == [1]
+  expect after_repromising(Promise { by: day(25) }).mended == [1]
   expect after_repromising(each(none, some(Promise { by: day(24) })))
     == Impact { summary: "Edited #2" }
 }
@@ -58,14 +58,14 @@ test "a new item's promise can be broken from the start, but the item isn't push
   var backlog = shop_with_promises()
   backlog.append(Item { id: 7, title: "Rushed", promise: Promise { by: day(10) } })
   (before, after) = (Board.new(shop_with_promises(), monday), Board.new(backlog, monday))
-  expect compare(before, after, "Added #7", []) == Impact { summary: "Added #7", slipped: [6] }
+  expect compare(before, after, "Added #7", []) == Impact { summary: "Added #7", broken: [6] }
   expect compare(after, before, "Undid it", []) == Impact { summary: "Undid it" }
 }
 
 test "a promise that had already slipped isn't broken again by a longer delay" {
   before = Board.new(shop_with_promises(), day(14))
   impact = compare(before, Board.new(shop_with_promises(), day(28)), "A new day began", [])
-  expect impact.later == [0, 1, 2, 3] and impact.slipped == []
+  expect impact.later == [0, 1, 2, 3] and impact.broken == []
 }
 
 test "an item is sooner or later only if its delivery day changes" {

@@ -9,10 +9,10 @@ pub table Heading | title: Str          | is_bad: Bool | explanation: Str {
   slipped         | "Slipped"           | true         | "The plan doesn't deliver these by the promised day."
   on_track        | "On track"          | false        | "The plan delivers these by the promised day."
   carried         | "Carried along"     | false        | "These moved to keep items below their prerequisites."
-  newly_slipped   | "Promises broken"   | true         | "These promises slipped with the latest change."
+  broken          | "Promises broken"   | true         | "These promises slipped with the latest change."
   later           | "Pushed out"        | true         | "The latest change delays these."
   sooner          | "Sooner"            | false        | "The latest change brings these forward."
-  recovered       | "Promises mended"   | false        | "These promises had slipped before the latest change."
+  mended          | "Promises mended"   | false        | "These promises had slipped before the latest change."
 }
 
 pub type Row =
@@ -39,7 +39,7 @@ pub fn plan_rows(board: Board) -> List<Row> {
 
   var rows = List<Row>()
   for at, period in periods {
-    if period.last_day >= board.today { rows.push(:period(at)) }
+    if period.is_coming(board.today) { rows.push(:period(at)) }
     rows.extend(inside[at])
   }
 
@@ -57,11 +57,11 @@ pub fn promise_rows(board: Board) -> List<Row> {
 // The ranks that a change has touched, with the bad news first.
 pub fn changes(impact: Impact) -> List<(Heading, List<Size>)> {
   [
-    (Heading.newly_slipped, impact.slipped),
+    (Heading.broken, impact.broken),
     (Heading.later, impact.later),
     (Heading.carried, impact.carried),
     (Heading.sooner, impact.sooner),
-    (Heading.recovered, impact.recovered),
+    (Heading.mended, impact.mended),
   ].filter(((_, ranks)) => not ranks.is_empty())
 }
 

@@ -205,12 +205,12 @@ fn is_too_large(item: Item, supply: Supply) -> Bool {
   claim result == fits_nowhere(item, supply)
 
   left = item.days_left()
-  supply.periods.any(period => period.last_day >= supply.today)
+  supply.periods.any(period => period.is_coming(supply.today))
     and not supply.periods.any(
-      period => period.last_day >= supply.today and left.fits_in(period.days)
+      period => period.is_coming(supply.today) and left.fits_in(period.days)
     )
 }
 
 pub fn is_open(period: Period, item: Item, today: Date) -> Bool {
-  period.last_day >= today and (item.not_before.map(date => period.works_until(date)) else true)
+  period.is_coming(today) and (item.not_before.map(date => period.works_until(date)) else true)
 }

@@ -16,7 +16,7 @@ pub spec fn is_kept(board: Board, each: Placement) -> Bool {
   each.item.promise is some(promise) and is_ready_by(board, each, promise.by)
 }
 
-pub spec fn is_broken(board: Board, each: Placement) -> Bool {
+pub spec fn is_slipped(board: Board, each: Placement) -> Bool {
   each.item.promise is some(promise) and not is_ready_by(board, each, promise.by)
 }
 
@@ -26,7 +26,7 @@ pub fn ready_on(board: Board, each: Placement) -> Date? {
 }
 
 pub fn has_slipped(board: Board, each: Placement) -> Bool {
-  claim result == is_broken(board, each)
+  claim result == is_slipped(board, each)
 
   promise = each.item.promise else return false
   ready = ready_on(board, each) else return true
@@ -42,7 +42,7 @@ pub fn is_on_track(board: Board, each: Placement) -> Bool {
 
 // Returns the rank of each item whose promise has slipped, counting from 0.
 pub fn slipped(board: Board) -> List<Size> {
-  claim are_ranks(result, board.plan.placements, each => is_broken(board, each))
+  claim are_ranks(result, board.plan.placements, each => is_slipped(board, each))
   claim every rank, each in board.plan.placements {
     result.has(rank)
       == (each.item.promise is some(promise)

@@ -21,7 +21,7 @@ pub spec fn has_under_way_first(items: [Item]) -> Bool {
 }
 
 // Two rankings can be joined, if no queued item comes before work under way across the join.
-pub proof fn split_has_under_way_first(above: [Item], middle: [Item], below: [Item]) {
+pub proof fn joining_keeps_under_way_first(above: [Item], middle: [Item], below: [Item]) {
   require has_under_way_first(above) and has_under_way_first(below)
   require (every item in above + middle { not item.is_queued() })
     or every item in middle + below { not item.under_way }

@@ -77,8 +77,9 @@ fn period_line(board: Board, at: Size, widths: Widths) {
       ui.label(words.usage(board, at, specialty), style: style, align: :right, width: width)
     })
 
-    is_under_way = board.period(at).first_day <= board.today
-    ui.label(if is_under_way { " now" } else { "" }, style: line_style, width: :fixed(status_width))
+    // Only coming periods have a line, so one that has begun is the present one.
+    is_present = board.period(at).has_begun(board.today)
+    ui.label(if is_present { " now" } else { "" }, style: line_style, width: :fixed(status_width))
   })
 }
 

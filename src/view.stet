@@ -120,7 +120,7 @@ fn warnings(board: Board) -> List<Text> {
 // Says what's missing before there can be a plan.
 fn next_step(app: App) -> Str? {
   board = app.board.value
-  if not board.backlog.calendar.periods.any(period => period.last_day >= board.today) {
+  if not board.backlog.calendar.periods.any(period => period.is_coming(board.today)) {
     "There are no coming periods. Press n to enter the team's days for one."
   } else if board.backlog.items.is_empty() {
     "There's no work yet. Press a to add an item."

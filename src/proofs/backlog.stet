@@ -90,7 +90,7 @@ proof fn begun_is_in_place(
   spec (above, in_way, below) = (before[..to], before[to..at], before[at + 1..])
   spec passed = in_way.filter(other => not is_needed_by(other, item, carried))
   prove before == above + in_way + [before[at]] + below
-  ranking.split_has_under_way_first(above + carried, [item], passed + below)
+  ranking.joining_keeps_under_way_first(above + carried, [item], passed + below)
   prove others_under_way(above, item) == unfinished(above) and others_queued(above, item) == []
   prove others_under_way(before[to..], item) == []
   prove every other in in_way {

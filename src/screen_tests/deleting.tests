@@ -66,7 +66,7 @@ test "a deleted item's recorded days stay charged, through undo, redo and a rest
   text = screen.press("d")
   expect outline(screen.app, plan_tab)[0] == cut_line and screen.planned_in(1) == [1]
   expect text.contains("Its promise to Fabrikam by 31 Jan 2027 is dropped.\n{stays_charged}")
-  expect screen.app.impact.sooner.is_empty() and screen.app.impact.recovered.is_empty()
+  expect screen.app.impact.sooner.is_empty() and screen.app.impact.mended.is_empty()
   expect screen.press(selecting(5)).contains("In P3, ready by 12 Feb 2027.")
   expect screen.press("").contains("but 12 days late.")
 

@@ -125,11 +125,11 @@ fn expected_promises(board: Board) -> List<Text> {
 
 fn expected_changes(before: Board, after: Board, carried: [Size]) -> List<Text> {
   change = impact.compare(before, after, "", [])
-  numbered("Promises broken", after, change.slipped)
+  numbered("Promises broken", after, change.broken)
     + numbered("Pushed out", after, change.later)
     + numbered("Carried along", after, carried)
     + numbered("Sooner", after, change.sooner)
-    + numbered("Promises mended", after, change.recovered)
+    + numbered("Promises mended", after, change.mended)
 }
 
 // A key that's pressed after going down so many lines, or a wait of so many days.

@@ -94,7 +94,7 @@ test "days worked out of turn push other work out, and can overrun a period" {
 
   expect screen.press(recording(11, "0", "20", "0") + home + down).contains("0/5 20/18 0/9 now")
   expect screen.planned_in(1) == [] and screen.style_of("20/18") == rows.alarm
-  expect screen.ids_at(screen.app.impact.slipped) == [1, 4, 5]
+  expect screen.ids_at(screen.app.impact.broken) == [1, 4, 5]
 }
 
 test "an item is too large only while its days left are" {
