@@ -1,5 +1,6 @@
-// Everything that the product lead has entered, and the changes that she can make to it.
-part proofs/backlog
+// Everything that the product lead has entered, and the changes that she can make to it. A spec
+// function that says what one change does is just below that change.
+part backlog/refusals, backlog/rules, proofs/backlog
 
 import time { Date }
 import ./calendar { Calendar, Period }
@@ -45,60 +46,6 @@ pub type Backlog {
     }
   }
 
-// The rules that an item has to keep whatever the others are.
-pub spec fn is_valid_item(item: Item) -> Bool {
-  has_valid_records(item) and not (item.under_way and item.finished_on is not none)
-}
-
-// A finished item needs only finished items, and one under way only those or others under way.
-pub spec fn keeps_work_order(item: Item, other: Item) -> Bool {
-  if item.needs.has(other.id) {
-    (if item.finished_on is not none { other.finished_on is not none })
-      and if item.under_way { other.finished_on is not none or other.under_way }
-  }
-}
-
-pub type Refusal =
-  | id_taken(Id)
-  | not_above(item: Id, need: Id)
-  | unknown(Id)
-  | circular(item: Id, need: Id)
-  | finished_first(item: Id, need: Id)
-  | begun_first(item: Id, need: Id)
-  | below_queued(item: Id, queued: Id)
-  | finished_and_under_way(Id)
-  | still_needed(item: Id, by: Id)
-  | too_small(Id)
-  | out_of_ids
-  | overworked(Id, Specialty)
-  | recorded_twice(Id, Date)
-  | empty_record(Id, Date)
-
-pub Refusal is Shown {
-  fn text(self) -> Text {
-    match self {
-      :id_taken(id) => "There are two items numbered #{id}."
-      :not_above(item, need) => "#{item} needs #{need}, which isn't ranked above it."
-      :unknown(id) => "There's no item #{id}."
-      :circular(item, need) if item == need => "An item can't need itself."
-      :circular(item, need) => "#{need} already depends on #{item}."
-      :finished_first(item, need) =>
-        "#{item} can't be finished while #{need}, which it needs, isn't."
-      :begun_first(item, need) =>
-        "#{item} can't be under way unless #{need}, which it needs, is under way or finished."
-      :below_queued(item, queued) => "#{item} is under way, but ranks below #{queued}, which isn't."
-      :finished_and_under_way(id) => "#{id} can't be both finished and under way."
-      :still_needed(item, by) => "#{item} can't be deleted while #{by} needs it."
-      :too_small(id) => "#{id} is too small to split."
-      :out_of_ids => "There are no item numbers left."
-      :overworked(id, specialty) =>
-        "#{id} can't have more {specialty.word} days worked than estimated."
-      :recorded_twice(id, day) => "#{id} has two records for {day}."
-      :empty_record(id, day) => "#{id} has a record of no days for {day}."
-    }
-  }
-}
-
 pub fn Backlog.new(
   take calendar: Calendar,
   last_id: ItemCount = 0,
@@ -109,6 +56,8 @@ pub fn Backlog.new(
 
 pub fn Backlog.position(self, id: Id) -> Size? { @items.find_where(item => item.id == id) }
 
+pub fn Backlog.find(self, id: Id) -> Size { @position(id) else fail Refusal.unknown(id) }
+
 pub fn Backlog.next_id(self) -> Id {
   claim if @last_id < Int.max_value() { succeeds and Int(result) > @last_id } else { fails }
 
@@ -117,18 +66,6 @@ pub fn Backlog.next_id(self) -> Id {
 
 // Keeps every number up to this one from being given to a new item.
 pub fn Backlog.retire_ids(edit self, last_id: ItemCount) { @last_id = max(@last_id, last_id) }
-
-// Whether an item can go below these without breaking a rule of the backlog.
-pub spec fn can_follow(item: Item, above: [Item]) -> Bool {
-  is_valid_item(item)
-    and (every other in above { other.id != item.id and keeps_work_order(item, other) })
-    and (if item.under_way {
-      every other in above { not other.is_queued() }
-    })
-    and every need in item.needs {
-      any other in above { other.id == need }
-    }
-}
 
 // Puts an item at the bottom of the ranking.
 pub fn Backlog.append(edit self, take item: Item) {
@@ -154,6 +91,26 @@ pub fn Backlog.append(edit self, take item: Item) {
 
   @last_id = max(@last_id, Int(item.id))
   @items.push(item)
+}
+
+pub fn Backlog.remove(edit self, id: Id) {
+  claim succeeds
+    == ((any item in old @items { item.id == id })
+      and every item in old @items { not item.needs.has(id) })
+  claim if succeeds {
+    @items == (old @items).filter(item => item.id != id)
+      and @calendar == old @calendar
+      and @last_id == old @last_id
+  } else {
+    self == old self
+  }
+
+  if @items.first_where(other => other.needs.has(id)) is some(dependent) {
+    fail Refusal.still_needed(id, dependent.id)
+  }
+
+  item = @items.remove(@find(id))
+  @deleted_work += item.work_done()
 }
 
 // Moves the item at `from` up or down, past everything as far as `to`. Returns the other items that
@@ -205,9 +162,16 @@ pub fn Backlog.update(edit self, item: Item) -> List<Item> {
   lifted
 }
 
-// Beginning, pausing and reopening can move an item, so they're left to `begin` and `requeue`.
-pub fn can_stay_in_place(was: Item, item: Item) -> Bool {
-  item.finished_on is not none or item.is_same_kind(was)
+// `item` has replaced the one with its id, as if it had been lifted there from the bottom. So it
+// has carried just those below that it needs, directly or not, and both groups keep their order.
+pub spec fn is_update(before: [Item], item: Item, after: [Item], lifted: [Item]) -> Bool {
+  any at in 0..before.size { is_update_at(at, before, item, after, lifted) }
+}
+
+spec fn is_update_at(at: Int, before: [Item], item: Item, after: [Item], lifted: [Item]) -> Bool {
+  0 <= at < before.size
+    and before[at].id == item.id
+    and ranking.is_lift(before[..at], before[at + 1..], item, [], after, lifted)
 }
 
 // Puts the item under way, just below the others that are. Of its prerequisites, only finished ones
@@ -244,6 +208,20 @@ pub fn Backlog.begin(edit self, at: Size) {
   @put(to + carried.size, item)
 }
 
+// Of the unfinished items, the others that are under way come first, then `item`, and then the
+// rest. Both groups keep their order.
+pub spec fn is_just_below_under_way(item: Item, before: [Item], after: [Item]) -> Bool {
+  unfinished(after) == others_under_way(before, item) + [item] + others_queued(before, item)
+}
+
+spec fn others_under_way(items: [Item], item: Item) -> [Item] {
+  items.filter(other => other.under_way and other.id != item.id)
+}
+
+spec fn others_queued(items: [Item], item: Item) -> [Item] {
+  items.filter(other => other.is_queued() and other.id != item.id)
+}
+
 // Pauses or reopens the item. It stays in its place, unless there's work under way below that.
 pub fn Backlog.requeue(edit self, at: Size) {
   require at < @items.size
@@ -266,90 +244,6 @@ pub fn Backlog.requeue(edit self, at: Size) {
   @check_edit(item)
   to = max(at, @items.find_last_where(other => other.under_way) else at)
   @items = @items[..at] + @items[at + 1..to + 1] + [item] + @items[to + 1..]
-}
-
-// Of the unfinished items, the others that are under way come first, then `item`, and then the
-// rest. Both groups keep their order.
-pub spec fn is_just_below_under_way(item: Item, before: [Item], after: [Item]) -> Bool {
-  unfinished(after) == others_under_way(before, item) + [item] + others_queued(before, item)
-}
-
-spec fn unfinished(items: [Item]) -> [Item] { items.filter(other => other.finished_on is none) }
-
-spec fn others_under_way(items: [Item], item: Item) -> [Item] {
-  items.filter(other => other.under_way and other.id != item.id)
-}
-
-spec fn others_queued(items: [Item], item: Item) -> [Item] {
-  items.filter(other => other.is_queued() and other.id != item.id)
-}
-
-// Refuses a new version of an item that would break a rule wherever it was ranked.
-fn Backlog.check_edit(self, item: Item) {
-  claim succeeds == is_valid_edit(item, @items)
-
-  check_item(item)
-  if item.needs.has(item.id) { fail Refusal.circular(item.id, item.id) }
-  for seen, need in item.needs {
-    // Each prerequisite so far is in the backlog, and is at least as far along as the item.
-    invariant every id in item.needs[..seen] {
-      any other in @items { other.id == id and keeps_work_order(item, other) }
-    }
-
-    check_work_order(item, @items[@find(need)])
-  }
-
-  for other in @items {
-    if other.needs.has(item.id) { check_work_order(other, item) }
-  }
-}
-
-// `item` is the new version of the one at `start`. Lifts all that it needs from below, directly or
-// not, to just above it, and returns them. A circle is refused.
-fn Backlog.lift_needs(edit self, start: Size, item: Item) -> List<Item> {
-  require start < @items.size and @items[start].id == item.id
-  proved require is_valid_edit(item, @items) and can_stay_in_place(@items[start], item)
-  spec first = old @items
-  spec below = first[start + 1..]
-
-  claim is_permutation(@items, first) and @calendar == old @calendar and @last_id == old @last_id
-  claim if succeeds {
-    result == below.filter(other => is_needed_by(other, item, result))
-      and @items
-        == first[..start]
-          + result
-          + [first[start]]
-          + below.filter(other => not is_needed_by(other, item, result))
-  } else {
-    self == old self and makes_circle(item, first)
-  }
-
-  lifted = ranking.prerequisites_among(@items[start + 1..], item)
-  if lifted.any(other => other.needs.has(item.id)) {
-    proof circle_is_found(item, first, start, lifted)
-    fail Refusal.circular(item.id, @need_that_depends_on(start, item))
-  }
-
-  ids = Set.of(lifted.map(other => other.id))
-  prove not ids.has(item.id)
-  proof filter_same(below, other => ids.has(other.id), other => is_needed_by(other, item, lifted))
-  prove if not item.is_queued() {
-    every other in lifted { not other.is_queued() }
-  } by {
-    no_need_is_queued(item, below, lifted)
-  }
-
-  prove first[start..].filter(other => ids.has(other.id)) == lifted
-  proof ranking.regrouping_keeps_under_way_first(first, start, first.size, ids)
-  @items = @items[..start] + ranking.partition(@items[start..], ids)
-  lifted
-}
-
-// Which of an item's new prerequisites closes a circle, so that the refusal can name it.
-fn Backlog.need_that_depends_on(self, start: Size, item: Item) -> Id {
-  others = ranking.independent_of_first(@items[start..])
-  @items[start..].first_where(other => item.needs.has(other.id) and not others.has(other.id))?.id
-    else panic("there's a circle")
 }
 
 // Puts the item's two halves in its place, and returns the number of the first, which is new.
@@ -395,67 +289,46 @@ pub spec fn is_split(before: [Item], at: Int, after: [Item]) -> Bool {
     and after == before[..at] + [after[at], after[at + 1]] + before[at + 1..]
 }
 
-pub fn Backlog.remove(edit self, id: Id) {
-  claim succeeds
-    == ((any item in old @items { item.id == id })
-      and every item in old @items { not item.needs.has(id) })
+// `item` is the new version of the one at `start`. Lifts all that it needs from below, directly or
+// not, to just above it, and returns them. A circle is refused.
+fn Backlog.lift_needs(edit self, start: Size, item: Item) -> List<Item> {
+  require start < @items.size and @items[start].id == item.id
+  proved require is_valid_edit(item, @items) and can_stay_in_place(@items[start], item)
+  spec first = old @items
+  spec below = first[start + 1..]
+
+  claim is_permutation(@items, first) and @calendar == old @calendar and @last_id == old @last_id
   claim if succeeds {
-    @items == (old @items).filter(item => item.id != id)
-      and @calendar == old @calendar
-      and @last_id == old @last_id
+    result == below.filter(other => is_needed_by(other, item, result))
+      and @items
+        == first[..start]
+          + result
+          + [first[start]]
+          + below.filter(other => not is_needed_by(other, item, result))
   } else {
-    self == old self
+    self == old self and makes_circle(item, first)
   }
 
-  if @items.first_where(other => other.needs.has(id)) is some(dependent) {
-    fail Refusal.still_needed(id, dependent.id)
+  lifted = ranking.prerequisites_among(@items[start + 1..], item)
+  if lifted.any(other => other.needs.has(item.id)) {
+    proof circle_is_found(item, first, start, lifted)
+    fail Refusal.circular(item.id, @need_that_depends_on(start, item))
   }
 
-  item = @items.remove(@find(id))
-  @deleted_work += item.work_done()
+  ids = Set.of(lifted.map(other => other.id))
+  prove not ids.has(item.id)
+  proof filter_same(below, other => ids.has(other.id), other => is_needed_by(other, item, lifted))
+  prove if not item.is_queued() {
+    every other in lifted { not other.is_queued() }
+  } by {
+    no_need_is_queued(item, below, lifted)
+  }
+
+  prove first[start..].filter(other => ids.has(other.id)) == lifted
+  proof ranking.regrouping_keeps_under_way_first(first, start, first.size, ids)
+  @items = @items[..start] + ranking.partition(@items[start..], ids)
+  lifted
 }
-
-fn check_item(item: Item) {
-  claim succeeds == is_valid_item(item)
-
-  if item.under_way and item.finished_on is not none {
-    fail Refusal.finished_and_under_way(item.id)
-  }
-
-  var left = item.estimate, seen = Set<Date>()
-  for at, record in item.records {
-    invariant every specialty: Specialty {
-      worked(item.records[..at], specialty) + left.days(specialty).units
-        == item.estimate.days(specialty).units
-    }
-
-    invariant every day: Date {
-      seen.has(day) == any other in item.records[..at] { other.day == day }
-    }
-
-    if record.days == Effort {} { fail Refusal.empty_record(item.id, record.day) }
-    if seen.has(record.day) { fail Refusal.recorded_twice(item.id, record.day) }
-    for specialty in Specialty.all {
-      if record.days.days(specialty) > left.days(specialty) {
-        proof excess_stays(item, at, specialty)
-        fail Refusal.overworked(item.id, specialty)
-      }
-    }
-
-    seen.add(record.day)
-    left = left.less(record.days)
-  }
-}
-
-fn check_work_order(item: Item, need: Item) {
-  if item.finished_on is not none and need.finished_on is none {
-    fail Refusal.finished_first(item.id, need.id)
-  }
-
-  if item.under_way and need.is_queued() { fail Refusal.begun_first(item.id, need.id) }
-}
-
-pub fn Backlog.find(self, id: Id) -> Size { @position(id) else fail Refusal.unknown(id) }
 
 fn Backlog.put(edit self, at: Size, take item: Item) {
   require at < @items.size and @items[at].id == item.id
@@ -472,38 +345,4 @@ fn Backlog.put(edit self, at: Size, take item: Item) {
   claim @calendar == old @calendar and @last_id == old @last_id
 
   @items[at] = item
-}
-
-// `item` has replaced the one with its id, as if it had been lifted there from the bottom. So it
-// has carried just those below that it needs, directly or not, and both groups keep their order.
-pub spec fn is_update(before: [Item], item: Item, after: [Item], lifted: [Item]) -> Bool {
-  any at in 0..before.size { is_update_at(at, before, item, after, lifted) }
-}
-
-spec fn is_update_at(at: Int, before: [Item], item: Item, after: [Item], lifted: [Item]) -> Bool {
-  0 <= at < before.size
-    and before[at].id == item.id
-    and ranking.is_lift(before[..at], before[at + 1..], item, [], after, lifted)
-}
-
-spec fn are_needed(lifted: [Item], item: Item, below: [Item]) -> Bool {
-  every each in lifted { below.has(each) and is_needed_by(each, item, lifted) }
-}
-
-pub spec fn is_valid_edit(item: Item, items: [Item]) -> Bool {
-  is_valid_item(item)
-    and not item.needs.has(item.id)
-    and (every need in item.needs {
-      any other in items { other.id == need }
-    })
-    and every other in items {
-      other.id == item.id or (keeps_work_order(item, other) and keeps_work_order(other, item))
-    }
-}
-
-// Whether the item would need itself, by way of some of these well-ranked items.
-pub spec fn makes_circle(item: Item, items: [Item]) -> Bool {
-  any chain: List<Item> {
-    are_needed(chain, item, items) and any each in chain { each.needs.has(item.id) }
-  }
 }

@@ -3,7 +3,7 @@
 part proofs/move
 
 import time { Date }
-import ./backlog { Backlog }
+import ./backlog { Backlog, unfinished }
 import ./board { Board }
 import ./effort { Specialty }
 import ./impact

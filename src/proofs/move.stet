@@ -16,8 +16,6 @@ spec fn unfinished_among(items: [Item], ids: Set<Id>) -> [Item] {
   items.filter(item => item.finished_on is none and ids.has(item.id))
 }
 
-spec fn unfinished(items: [Item]) -> [Item] { items.filter(item => item.finished_on is none) }
-
 spec fn among(items: [Item], ids: Set<Id>) -> [Item] { items.filter(item => ids.has(item.id)) }
 
 spec fn is_prepared(lifts: Trial, ranks: [Size], base: Board, from: Size) -> Bool {
