@@ -283,7 +283,7 @@ pub fn App.delete_selected(edit self) {
     warning = words.deletion_warning(item)
     "Deleted #{item.id} {item.title}"
   } else if @selected_period() is some(at) and at == draft.calendar.periods.size - 1 {
-    draft.calendar.remove_last()
+    draft.remove_last_period()
     "Deleted {words.period_name(at)}"
   } else {
     return @show_problem("Select an item or the last period to delete.")

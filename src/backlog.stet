@@ -13,7 +13,7 @@ pub type ItemCount = Int where it >= 0
 
 pub type Backlog {
   pub readonly items: List<Item> = [],
-  pub calendar: Calendar,
+  pub readonly calendar: Calendar,
   // The highest number that an item has ever had, or 0.
   pub readonly last_id: ItemCount = 0,
   // The days that were spent on items that have since been deleted. A day may be here many times.
@@ -36,6 +36,9 @@ pub type Backlog {
   // The next item's number is one that no item has ever had, not even a deleted one.
   claim every item in @items { Int(item.id) <= @last_id }
   claim every method { @last_id >= old @last_id }
+  // Each change leaves these as they were, unless it's named here.
+  claim every method except [append, split, retire_ids] { @last_id == old @last_id }
+  claim every method except [set_period, remove_last_period] { @calendar == old @calendar }
   claim every method except [remove] { @deleted_work == old @deleted_work }
   // Days that were spent stay spent, on their dates. Only entering, editing or reopening an item
   // can change them.
@@ -71,9 +74,7 @@ pub fn Backlog.retire_ids(edit self, last_id: ItemCount) { @last_id = max(@last_
 pub fn Backlog.append(edit self, take item: Item) {
   claim succeeds == can_follow(old item, old @items)
   claim if succeeds {
-    @items == old @items + [old item]
-      and @calendar == old @calendar
-      and @last_id == max(old @last_id, Int(old item.id))
+    @items == old @items + [old item] and @last_id == max(old @last_id, Int(old item.id))
   } else {
     self == old self
   }
@@ -99,8 +100,6 @@ pub fn Backlog.remove(edit self, id: Id) {
       and every item in old @items { not item.needs.has(id) })
   claim if succeeds {
     @items == (old @items).filter(item => item.id != id)
-      and @calendar == old @calendar
-      and @last_id == old @last_id
   } else {
     self == old self
   }
@@ -120,7 +119,6 @@ pub fn Backlog.move(edit self, from: Size, to: Size) -> List<Item> {
   claim is_permutation(@items, old @items)
   claim ranking.is_move(old @items, from, to, @items, result)
   claim every item in result { item.id != (old @items)[from].id }
-  claim @calendar == old @calendar and @last_id == old @last_id
 
   spec before = @items
   if to <= from {
@@ -140,13 +138,7 @@ pub fn Backlog.move(edit self, from: Size, to: Size) -> List<Item> {
 // above it. Returns the items that were lifted. If it's refused, nothing changes.
 pub fn Backlog.update(edit self, item: Item) -> List<Item> {
   proved require every other in @items { other.id != item.id or can_stay_in_place(other, item) }
-  claim if succeeds {
-    is_update(old @items, item, @items, result)
-      and @calendar == old @calendar
-      and @last_id == old @last_id
-  } else {
-    self == old self
-  }
+  claim if succeeds { is_update(old @items, item, @items, result) } else { self == old self }
 
   // It's refused only for an unknown item, its records, the order of work or a circle.
   claim if fails {
@@ -185,8 +177,6 @@ pub fn Backlog.begin(edit self, at: Size) {
   claim if succeeds {
     is_just_below_under_way(begun, first, @items)
       and is_permutation(@items, first.with_item_at(at, begun))
-      and @calendar == old @calendar
-      and @last_id == old @last_id
   } else {
     self == old self
   }
@@ -234,8 +224,6 @@ pub fn Backlog.requeue(edit self, at: Size) {
       (to == at or first[to].under_way)
         and @items == first[..at] + first[at + 1..to + 1] + [queued] + first[to + 1..]
     })
-      and @calendar == old @calendar
-      and @last_id == old @last_id
   } else {
     self == old self
   }
@@ -255,7 +243,6 @@ pub fn Backlog.split(edit self, at: Size) -> Id {
   claim if succeeds {
     is_split(before, at, @items)
       and @items[at].id == result
-      and @calendar == old @calendar
       and @last_id == old @last_id + 1
       and Int(result) == @last_id
   } else {
@@ -289,6 +276,12 @@ pub spec fn is_split(before: [Item], at: Int, after: [Item]) -> Bool {
     and after == before[..at] + [after[at], after[at + 1]] + before[at + 1..]
 }
 
+pub fn Backlog.set_period(edit self, at: Size, first_day: Date, days: Effort) {
+  @calendar.set_period(at, first_day, days)
+}
+
+pub fn Backlog.remove_last_period(edit self) { @calendar.remove_last() }
+
 // `item` is the new version of the one at `start`. Lifts all that it needs from below, directly or
 // not, to just above it, and returns them. A circle is refused.
 fn Backlog.lift_needs(edit self, start: Size, item: Item) -> List<Item> {
@@ -297,7 +290,7 @@ fn Backlog.lift_needs(edit self, start: Size, item: Item) -> List<Item> {
   spec first = old @items
   spec below = first[start + 1..]
 
-  claim is_permutation(@items, first) and @calendar == old @calendar and @last_id == old @last_id
+  claim is_permutation(@items, first)
   claim if succeeds {
     result == below.filter(other => is_needed_by(other, item, result))
       and @items
@@ -342,7 +335,6 @@ fn Backlog.put(edit self, at: Size, take item: Item) {
   }
 
   claim @items == (old @items).with_item_at(at, old item)
-  claim @calendar == old @calendar and @last_id == old @last_id
 
   @items[at] = item
 }

@@ -180,13 +180,13 @@ pub fn Form.apply(self, edit backlog: Backlog, today: Date) -> Applied {
         fail Invalid { message: "{words.period_name(at)} is no longer the next period." }
       }
 
-      @set_period(edit backlog.calendar, at, first_day, days)
+      @set_period(edit backlog, at, first_day, days)
       Applied { summary: "Added {words.period_name(at)}", period: at }
     }
     :period(at) => {
       period = backlog.calendar.periods.get(at)
         else fail Invalid { message: "Someone else has removed {words.period_name(at)}." }
-      @set_period(edit backlog.calendar, at, period.first_day, period.days)
+      @set_period(edit backlog, at, period.first_day, period.days)
       Applied { summary: "Edited {words.period_name(at)}", period: at }
     }
   }
@@ -218,7 +218,7 @@ fn Form.worked_on(self, calendar: Calendar, today: Date) -> Date {
     else fail Invalid { field: :worked_on, message: "A record needs a day." }
 }
 
-fn Form.set_period(self, edit calendar: Calendar, at: Size, old_first_day: Date, old_days: Effort) {
+fn Form.set_period(self, edit backlog: Backlog, at: Size, old_first_day: Date, old_days: Effort) {
   var first_day = old_first_day, days = old_days
   @fill_effort(edit days)
   if @changed(:first_day) is some(text) {
@@ -226,7 +226,7 @@ fn Form.set_period(self, edit calendar: Calendar, at: Size, old_first_day: Date,
       else fail Invalid { field: :first_day, message: "Give a date such as 2027-01-18." }
   }
 
-  calendar.set_period(at, first_day, days) catch e {
+  backlog.set_period(at, first_day, days) catch e {
     fail Invalid { field: :first_day, message: "{e}" }
   }
 }

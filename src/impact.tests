@@ -26,7 +26,7 @@ test "a lift reports what it pushes out, and undoing it the opposite" {
 test "an item that falls out of the plan is later, and one that was already out isn't" {
   before = Board.new(shop_with_promises(), monday)
   var backlog = shop_with_promises()
-  backlog.calendar.set_period(2, day(28), Effort {})
+  backlog.set_period(2, day(28), Effort {})
   after = Board.new(backlog, monday)
   expect ids_at(after, compare(before, after, "Edited P3", []).later) == [5]
   expect ids_at(before, compare(after, before, "Undid it", []).sooner) == [5]
@@ -34,7 +34,7 @@ test "an item that falls out of the plan is later, and one that was already out 
 
 test "moving the calendar delays items that stay in their period" {
   var backlog = shop_with_promises()
-  backlog.calendar.set_period(0, day(1), backlog.calendar.periods[0].days)
+  backlog.set_period(0, day(1), backlog.calendar.periods[0].days)
   delay =
     compare(Board.new(shop_with_promises(), monday), Board.new(backlog, monday), "Edited P1", [])
   expect delay.later == [0, 1, 2, 3, 4] and delay.broken == [1, 2]
@@ -73,6 +73,6 @@ test "an item is sooner or later only if its delivery day changes" {
   friday = Board.new(backlog, day(11))
   expect compare(friday, Board.new(backlog, day(12)), "", []).later == [0, 1]
 
-  backlog.calendar.set_period(0, day(each(-1, -2)), backlog.calendar.periods[0].days)
+  backlog.set_period(0, day(each(-1, -2)), backlog.calendar.periods[0].days)
   expect compare(friday, Board.new(backlog, day(11)), "", []) == Impact {}
 }

@@ -90,7 +90,7 @@ test "the plan moves on when a period ends while the program is open" {
   set_time_limit(120s)
   start = time.date(Clock.now()).plus_days(-13) else panic("that's no date")
   var backlog = shop_with_promises()
-  backlog.calendar.set_period(0, start, backlog.calendar.periods[0].days)
+  backlog.set_period(0, start, backlog.calendar.periods[0].days)
   Fs.files["backlog.json"] = store.encode(backlog).into_bytes()
   Stdin.after(25h, "q")
   expect main() == 0 and Stdout.out.contains("P1→P2")
@@ -125,7 +125,7 @@ test "a key that was meant for a period that has just ended isn't used on anothe
     with Clock = FakeClock.new() {
   run_as_written()
   var backlog = shop()
-  backlog.calendar.set_period(0, time.date(Clock.now()), backlog.calendar.periods[0].days)
+  backlog.set_period(0, time.date(Clock.now()), backlog.calendar.periods[0].days)
   Fs.files["backlog.json"] = store.encode(backlog).into_bytes()
   Clock.jump_after(5s, 24h * 28)
   Stdin.after(10s, "dq")
@@ -146,11 +146,7 @@ test "a preview that's open at midnight is canceled by the next key, or within a
     with Clock = FakeClock { ms: before_midnight } {
   run_as_written()
   var backlog = store.decode(example)
-  backlog.calendar.set_period(
-    0,
-    Date { year: 2026, month: 12, day: 24 },
-    backlog.calendar.periods[0].days,
-  )
+  backlog.set_period(0, Date { year: 2026, month: 12, day: 24 }, backlog.calendar.periods[0].days)
   promise = Promise { by: Date { year: 2027, month: 1, day: 6 }, to: "Contoso" }
   _ = backlog.update(Item { ..backlog.items[8], promise })
   Fs.files["backlog.json"] = store.encode(backlog).into_bytes()
