@@ -419,7 +419,7 @@ fn App.switch_to(
   claim if succeeds {
     @board.backlog.items == old changed.items
       and @board.backlog.calendar == old changed.calendar
-      and @board.backlog.deleted_work == old changed.deleted_work
+      and @board.backlog.spent_on_deleted == old changed.spent_on_deleted
       and result.value == old @board.backlog
       and any store.File.save(_, saved) returned _ { saved == @board.backlog }
   }

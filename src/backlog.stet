@@ -5,9 +5,11 @@ part backlog/refusals, backlog/rules, proofs/backlog
 import time { Date }
 import ./calendar { Calendar, Period }
 import ./effort { Effort, Specialty }
-import ./item { Id, Item, Record, are_halves, has_valid_records, is_too_small, remaining, worked }
+import ./item {
+  Id, Item, Record, are_halves, charged, has_valid_records, is_too_small, recorded, remaining,
+  worked,
+}
 import ./ranking { has_under_way_first, is_needed_by, is_well_ranked }
-import ./supply { spent }
 
 pub type ItemCount = Int where it >= 0
 
@@ -17,7 +19,7 @@ pub type Backlog {
   // The highest number that an item has ever had, or 0.
   pub readonly last_id: ItemCount = 0,
   // The days that were spent on items that have since been deleted. A day may be here many times.
-  pub readonly deleted_work: List<Record> = [],
+  pub readonly spent_on_deleted: List<Record> = [],
 }
   // An item never ranks above something it depends on.
   claim is_well_ranked(@items)
@@ -39,27 +41,46 @@ pub type Backlog {
   // Each change leaves these as they were, unless it's named here.
   claim every method except [append, split, retire_ids] { @last_id == old @last_id }
   claim every method except [set_period, remove_last_period] { @calendar == old @calendar }
-  claim every method except [remove] { @deleted_work == old @deleted_work }
+  claim every method except [remove] { @spent_on_deleted == old @spent_on_deleted }
   // Days that were spent stay spent, on their dates. Only entering, editing or reopening an item
   // can change them.
   claim every method except [append, update, put, requeue] {
     every period: Period, specialty: Specialty {
-      spent(@items, @deleted_work, period, specialty)
-        == spent(old @items, old @deleted_work, period, specialty)
+      spent(self, period, specialty) == spent(old self, period, specialty)
     }
   }
 
 pub fn Backlog.new(
   take calendar: Calendar,
   last_id: ItemCount = 0,
-  take deleted_work: List<Record> = [],
+  take spent_on_deleted: List<Record> = [],
 ) -> Backlog {
-  Backlog { calendar, last_id, deleted_work }
+  Backlog { calendar, last_id, spent_on_deleted }
 }
 
 pub fn Backlog.position(self, id: Id) -> Size? { @items.find_where(item => item.id == id) }
 
 pub fn Backlog.find(self, id: Id) -> Size { @position(id) else fail Refusal.unknown(id) }
+
+// All the days that have been spent, on the items that are here and on those that were deleted.
+pub fn Backlog.spent_days(self) -> List<Record> {
+  claim every period: Period, specialty: Specialty {
+    recorded(result, period.first_day, period.last_day, specialty) == spent(self, period, specialty)
+  }
+
+  var days = copy @spent_on_deleted
+  for seen, item in @items {
+    invariant every first: Date, last: Date, specialty: Specialty {
+      recorded(days, first, last, specialty)
+        == recorded(@spent_on_deleted, first, last, specialty)
+          + @items[..seen].sum(each => charged(each, first, last, specialty))
+    }
+
+    days += item.spent_days()
+  }
+
+  days
+}
 
 pub fn Backlog.next_id(self) -> Id {
   claim if @last_id < Int.max_value() { succeeds and Int(result) > @last_id } else { fails }
@@ -109,7 +130,7 @@ pub fn Backlog.remove(edit self, id: Id) {
   }
 
   item = @items.remove(@find(id))
-  @deleted_work += item.work_done()
+  @spent_on_deleted += item.spent_days()
 }
 
 // Moves the item at `from` up or down, past everything as far as `to`. Returns the other items that
@@ -318,8 +339,12 @@ fn Backlog.lift_needs(edit self, start: Size, item: Item) -> List<Item> {
   }
 
   prove first[start..].filter(other => ids.has(other.id)) == lifted
+  prove first[start..].filter(other => not ids.has(other.id))
+    == [first[start]] + below.filter(other => not is_needed_by(other, item, lifted))
   proof ranking.regrouping_keeps_under_way_first(first, start, first.size, ids)
   @items = @items[..start] + ranking.partition(@items[start..], ids)
+  prove is_permutation(@items, first)
+  proof needs_stay_present(first, @items)
   lifted
 }
 

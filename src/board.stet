@@ -1,6 +1,6 @@
 // A backlog together with its plan.
 import time { Date }
-import ./backlog { Backlog }
+import ./backlog { Backlog, spent }
 import ./calendar { Period }
 import ./effort { Specialty, Total }
 import ./plan { Plan }
@@ -16,8 +16,8 @@ pub type Board {
   // The plan is never out of date.
   claim @supply.periods == @backlog.calendar.periods and @supply.today == @today
   claim every at, period in @supply.periods {
-    supply.is_free(@supply.free[at], period, @backlog.items, @backlog.deleted_work)
-      and supply.is_spent(@supply.used[at], period, @backlog.items, @backlog.deleted_work)
+    supply.is_free(@supply.free[at], period, @backlog)
+      and supply.is_spent(@supply.spent[at], period, @backlog)
   }
   claim @plan.placements.map(each => each.item)
     == @backlog.items.filter(item => item.finished_on is none)
@@ -28,14 +28,11 @@ pub type Board {
     plan.is_right_slot(each.item, each.slot, @plan.placements[..rank], @supply)
   }
   claim plan.is_room_left(@plan.room, @plan.placements, @supply)
-  // No work is planned for days that a period doesn't have, or that are used up.
+  // No work is planned for days that a period doesn't have, or that have been spent.
   claim every at, period in @backlog.calendar.periods {
     every specialty: Specialty {
-      plan.load(@plan.placements, at, specialty) <= max(
-        period.days.days(specialty).units
-          - supply.spent(@backlog.items, @backlog.deleted_work, period, specialty),
-        0,
-      )
+      plan.load(@plan.placements, at, specialty)
+        <= max(period.days.days(specialty).units - spent(@backlog, period, specialty), 0)
     }
   }
   // No item is shown as ready before it may start.
@@ -59,7 +56,7 @@ pub type Board {
 pub fn Board.new(take backlog: Backlog, today: Date) -> Board {
   claim result.backlog == old backlog and result.today == today
 
-  days = Supply.new(backlog.calendar, backlog.items, backlog.deleted_work, today)
+  days = Supply.new(backlog, today)
   poured = plan.pour(ranking.unfinished(backlog.items), days)
   Board { backlog, today, supply: days, plan: poured }
 }
@@ -73,13 +70,11 @@ pub fn Board.taken(self, at: Size, specialty: Specialty) -> Total {
   require at < @backlog.calendar.periods.size
   spec period = @backlog.calendar.periods[at]
 
-  // They're those that are planned for it, or were worked or finished in it.
-  claim result
-    == plan.load(@plan.placements, at, specialty)
-      + supply.spent(@backlog.items, @backlog.deleted_work, period, specialty)
+  // They're those that are planned for it, or were spent in it.
+  claim result == plan.load(@plan.placements, at, specialty) + spent(@backlog, period, specialty)
 
   planned = @supply.free[at].days(specialty) - @plan.room[at].days(specialty)
-  @supply.used[at].total(specialty) + planned.units
+  @supply.spent[at].total(specialty) + planned.units
 }
 
 pub fn Board.is_overrun(self, at: Size, specialty: Specialty) -> Bool {
@@ -87,9 +82,7 @@ pub fn Board.is_overrun(self, at: Size, specialty: Specialty) -> Bool {
   spec period = @backlog.calendar.periods[at]
 
   // Planned work never causes an overrun, or hides one.
-  claim result
-    == (supply.spent(@backlog.items, @backlog.deleted_work, period, specialty)
-      > period.days.days(specialty).units)
+  claim result == (spent(@backlog, period, specialty) > period.days.days(specialty).units)
 
   @taken(at, specialty) > @period(at).days.days(specialty).units
 }

@@ -4,8 +4,7 @@
 pub type Amount = Decimal(2)
 pub type Days = Amount where it >= 0, "can't be negative"
 
-// Hundredths of a day. Finished work has no limit, so its estimates may add up to more than Days
-// can hold.
+// Hundredths of a day. Spent days have no limit, so they may add up to more than Days can hold.
 pub type Total = i128 where it >= 0
 
 pub table Specialty | title: Str | word: Str {

@@ -64,8 +64,32 @@ pub fn Item.days_left(self) -> Effort {
   left
 }
 
-// The days that have been spent on it: its records, and its days left if it has been finished.
-pub fn Item.work_done(self) -> List<Record> {
+// What an item spent between two dates, in hundredths of a day: its records for those days, and its
+// days left if it was finished on one of them.
+pub spec fn charged(item: Item, first: Date, last: Date, specialty: Specialty) -> Int {
+  recorded(item.records, first, last, specialty)
+    + if item.finished_on is some(day) and first <= day <= last {
+      remaining(item, specialty)
+    } else {
+      0
+    }
+}
+
+// What the records for the days between two dates add up to.
+pub spec fn recorded(records: [Record], first: Date, last: Date, specialty: Specialty) -> Int {
+  records.sum(record => if first <= record.day <= last {
+    record.days.days(specialty).units
+  } else {
+    0
+  })
+}
+
+// The days that have been spent on it, each with its date.
+pub fn Item.spent_days(self) -> List<Record> {
+  claim every first: Date, last: Date, specialty: Specialty {
+    recorded(result, first, last, specialty) == charged(self, first, last, specialty)
+  }
+
   day = @finished_on else return @records
   days = @days_left()
   if days == Effort {} { @records } else { @records + [Record { day, days }] }

@@ -217,7 +217,7 @@ pub fn Move.is_upward(self) -> Bool { @stops[@at] <= @from }
 pub fn Move.outcome(self) -> (Backlog, List<Item>) {
   claim ranking.is_move(@base.backlog.items, @from, @stops[@at], result.0.items, result.1)
   claim result.0.calendar == @base.backlog.calendar and result.0.last_id == @base.backlog.last_id
-  claim result.0.deleted_work == @base.backlog.deleted_work
+  claim result.0.spent_on_deleted == @base.backlog.spent_on_deleted
 
   // Moving an item that isn't under way never changes the period of one that is.
   claim every board: Board {

@@ -1,3 +1,4 @@
+import ./backlog { Backlog }
 import ./calendar { Calendar }
 import ./samples { Sketch, SmallEffort, day, effort, items_from, model_left, monday }
 
@@ -8,7 +9,7 @@ fn work(number: Int, estimate: Effort, needs: [Int] = []) -> Item {
 }
 
 fn slots(items: [Item], days: [Effort], today: Date = monday) -> List<Slot> {
-  pour(items, Supply.new(Calendar.of(monday, days), [], [], today)).placements
+  pour(items, Supply.new(Backlog.new(Calendar.of(monday, days)), today)).placements
     .map(each => each.slot)
 }
 

@@ -16,6 +16,7 @@ data Saved {
   periods: List<Effort> = [],
   last_id: ItemCount = 0,
   items: List<Item> = [],
+  // The backlog's `spent_on_deleted`, under the name that files have for it.
   deleted_work: List<Record> = [],
 }
 
@@ -31,7 +32,7 @@ fn to_saved(backlog: Backlog) -> Saved {
     periods: backlog.calendar.periods.map(period => period.days),
     last_id: backlog.last_id,
     items: backlog.items,
-    deleted_work: backlog.deleted_work,
+    deleted_work: backlog.spent_on_deleted,
   }
 }
 
@@ -52,7 +53,7 @@ fn restore(saved: Saved) -> Backlog {
       and every at, item in saved.items { can_follow(item, saved.items[..at]) })
   claim if succeeds {
     result.items == saved.items
-      and result.deleted_work == saved.deleted_work
+      and result.spent_on_deleted == saved.deleted_work
       and result.calendar.start == saved.start
       and result.calendar.periods.map(period => period.days) == saved.periods
       and if every item in saved.items { Int(item.id) <= saved.last_id } {

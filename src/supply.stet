@@ -2,11 +2,12 @@
 part proofs/supply
 
 import time { Date }
+import ./backlog { Backlog, spent }
 import ./calendar { Calendar, Period }
 import ./effort { Amount, Days, Effort, Specialty, Total }
-import ./item { Item, Record, has_valid_records, remaining, worked }
+import ./item { Item, Record, charged, has_valid_records, recorded, remaining }
 
-// The work that was recorded or finished during a period.
+// The days that were spent during a period, by recording them or by finishing an item.
 pub data Spent { design: Total, building: Total, testing: Total }
 
 pub fn Spent.total(self, specialty: Specialty) -> Total {
@@ -19,42 +20,17 @@ pub fn Spent.total(self, specialty: Specialty) -> Total {
 
 pub type Supply {
   pub readonly periods: List<Period>,
-  // Each period's days, less those that are used. Without that, recording days or finishing an item
-  // would hand them out a second time.
+  // Each period's days, less those that are spent. Without that, recording days or finishing an
+  // item would hand them out a second time.
   pub readonly free: List<Effort>,
-  pub readonly used: List<Spent>,
+  pub readonly spent: List<Spent>,
   pub readonly today: Date,
 }
-  claim @free.size == @periods.size and @used.size == @periods.size
+  claim @free.size == @periods.size and @spent.size == @periods.size
   claim every at, period in @periods { @free[at].fits_in(period.days) }
 
-// The work that was done during a period, in hundredths of a day. `deleted` is the work of items
-// that have been deleted.
-pub spec fn spent(items: [Item], deleted: [Record], period: Period, specialty: Specialty) -> Int {
-  items.sum(item => charged(item, period.first_day, period.last_day, specialty))
-    + recorded(deleted, period.first_day, period.last_day, specialty)
-}
-
-// An item's records for these days, and its days left if it was finished on one of them.
-pub spec fn charged(item: Item, first: Date, last: Date, specialty: Specialty) -> Int {
-  recorded(item.records, first, last, specialty)
-    + if item.finished_on is some(day) and first <= day <= last {
-      remaining(item, specialty)
-    } else {
-      0
-    }
-}
-
-pub spec fn recorded(records: [Record], first: Date, last: Date, specialty: Specialty) -> Int {
-  records.sum(record => if first <= record.day <= last {
-    record.days.days(specialty).units
-  } else {
-    0
-  })
-}
-
 // Every day of an item's estimate is counted once: as worked, or else as finished or left. Only
-// work that was done outside the calendar is charged to no period.
+// days that were spent outside the calendar are charged to no period.
 pub proof fn each_day_is_counted_once(item: Item, calendar: Calendar, specialty: Specialty) {
   require has_valid_records(item) and calendar.periods.size > 0
 
@@ -75,84 +51,63 @@ pub spec fn charged_to(periods: [Period], item: Item, specialty: Specialty) -> I
   periods.sum(period => charged(item, period.first_day, period.last_day, specialty))
 }
 
-pub spec fn is_free(free: Effort, period: Period, items: [Item], deleted: [Record]) -> Bool {
+pub spec fn is_free(free: Effort, period: Period, backlog: Backlog) -> Bool {
   every specialty: Specialty {
     free.days(specialty).units
-      == max(period.days.days(specialty).units - spent(items, deleted, period, specialty), 0)
+      == max(period.days.days(specialty).units - spent(backlog, period, specialty), 0)
   }
 }
 
-pub spec fn is_spent(used: Spent, period: Period, items: [Item], deleted: [Record]) -> Bool {
-  every specialty: Specialty {
-    used.total(specialty) == spent(items, deleted, period, specialty)
+pub spec fn is_spent(totals: Spent, period: Period, backlog: Backlog) -> Bool {
+  every specialty: Specialty { totals.total(specialty) == spent(backlog, period, specialty) }
+}
+
+pub fn Supply.new(backlog: Backlog, today: Date) -> Supply {
+  claim result.periods == backlog.calendar.periods and result.today == today
+  claim every at, period in result.periods { is_free(result.free[at], period, backlog) }
+  claim every at, period in result.periods { is_spent(result.spent[at], period, backlog) }
+
+  periods = backlog.calendar.periods
+  totals = total_by_period(backlog.spent_days(), backlog.calendar)
+  free = List.filled_by(periods.size, at => free_days(periods[at].days, totals[at]))
+  Supply { periods, free, spent: totals, today }
+}
+
+fn total_by_period(spent_days: [Record], calendar: Calendar) -> List<Spent> {
+  claim are_totals(result, spent_days, calendar)
+
+  var totals = List.filled(calendar.periods.size, Spent { design: 0, building: 0, testing: 0 })
+  for seen, record in spent_days {
+    invariant are_totals(totals, spent_days[..seen], calendar)
+
+    edit total = totals[calendar.period_of(record.day) else continue]
+    total.design += record.days.design.units
+    total.building += record.days.building.units
+    total.testing += record.days.testing.units
   }
+
+  totals
 }
 
-pub fn Supply.new(calendar: Calendar, items: [Item], deleted: [Record], today: Date) -> Supply {
-  claim result.periods == calendar.periods and result.today == today
-  claim every at, period in calendar.periods { is_free(result.free[at], period, items, deleted) }
-  claim every at, period in calendar.periods { is_spent(result.used[at], period, items, deleted) }
-
-  periods = calendar.periods
-  used = work_done(calendar, items, deleted)
-  free = List.filled_by(periods.size, at => free_days(periods[at].days, used[at]))
-  Supply { periods, free, used, today }
-}
-
-fn work_done(calendar: Calendar, items: [Item], deleted: [Record]) -> List<Spent> {
-  claim result.size == calendar.periods.size
-  claim every at, period in calendar.periods { is_spent(result[at], period, items, deleted) }
-
-  var used = List.filled(calendar.periods.size, Spent { design: 0, building: 0, testing: 0 })
-  for seen, item in items {
-    invariant used.size == calendar.periods.size
-    invariant every at, period in calendar.periods { is_spent(used[at], period, items[..seen], []) }
-
-    for count, record in item.records {
-      invariant used.size == calendar.periods.size
-      invariant every at, period in calendar.periods {
-        every specialty: Specialty {
-          used[at].total(specialty)
-            == spent(items[..seen], [], period, specialty)
-              + recorded(item.records[..count], period.first_day, period.last_day, specialty)
-        }
-      }
-
-      charge(edit used, calendar, record.day, record.days)
+spec fn are_totals(totals: [Spent], spent_days: [Record], calendar: Calendar) -> Bool {
+  totals.size == calendar.periods.size and every at, period in calendar.periods {
+    every specialty: Specialty {
+      totals[at].total(specialty)
+        == recorded(spent_days, period.first_day, period.last_day, specialty)
     }
-
-    if item.finished_on is some(day) { charge(edit used, calendar, day, item.days_left()) }
   }
-
-  for seen, record in deleted {
-    invariant used.size == calendar.periods.size
-    invariant every at, period in calendar.periods {
-      is_spent(used[at], period, items, deleted[..seen])
-    }
-
-    charge(edit used, calendar, record.day, record.days)
-  }
-
-  used
 }
 
-fn charge(edit used: List<Spent>, calendar: Calendar, day: Date, days: Effort) {
-  edit work = used[calendar.period_of(day) else return]
-  work.design += days.design.units
-  work.building += days.building.units
-  work.testing += days.testing.units
-}
-
-fn free_days(days: Effort, work: Spent) -> Effort {
+fn free_days(days: Effort, totals: Spent) -> Effort {
   claim result.fits_in(days) and every specialty: Specialty {
-    result.days(specialty).units == max(days.days(specialty).units - work.total(specialty), 0)
+    result.days(specialty).units == max(days.days(specialty).units - totals.total(specialty), 0)
   }
 
   Effort {
-    design: days_left(days.design, work.design),
-    building: days_left(days.building, work.building),
-    testing: days_left(days.testing, work.testing),
+    design: unspent(days.design, totals.design),
+    building: unspent(days.building, totals.building),
+    testing: unspent(days.testing, totals.testing),
   }
 }
 
-fn days_left(days: Days, work: Total) -> Days { Amount.units(Int(max(days.units - work, 0))) }
+fn unspent(days: Days, total: Total) -> Days { Amount.units(Int(max(days.units - total, 0))) }

@@ -114,6 +114,6 @@ pub fn deletion_warning(item: Item) -> Text {
     lines.push("Its promise {terms(promise)} is dropped.")
   }
 
-  if not item.work_done().is_empty() { lines.push("Its spent days stay charged.") }
+  if not item.spent_days().is_empty() { lines.push("Its spent days stay charged.") }
   lines.join("\n")
 }

@@ -1,4 +1,4 @@
-// The terms in which the backlog's claims say what's allowed.
+// The terms in which the backlog's rules are stated.
 part of backlog
 
 // The rules that an item has to keep whatever the others are.
@@ -54,3 +54,9 @@ spec fn are_needed(lifted: [Item], item: Item, below: [Item]) -> Bool {
 }
 
 pub spec fn unfinished(items: [Item]) -> [Item] { items.filter(item => item.finished_on is none) }
+
+// The days that were spent during a period, in hundredths of a day.
+pub spec fn spent(backlog: Backlog, period: Period, specialty: Specialty) -> Int {
+  backlog.items.sum(item => charged(item, period.first_day, period.last_day, specialty))
+    + recorded(backlog.spent_on_deleted, period.first_day, period.last_day, specialty)
+}

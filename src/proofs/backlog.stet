@@ -45,6 +45,22 @@ proof fn circle_is_found(item: Item, items: [Item], start: Size, lifted: List<It
   prove are_needed(lifted, item, items)
 }
 
+// Reordering the items loses no prerequisite.
+proof fn needs_stay_present(before: [Item], after: [Item]) {
+  require is_permutation(after, before)
+  require every item in before {
+    every need in item.needs {
+      any other in before { other.id == need }
+    }
+  }
+
+  claim every item in after {
+    every need in item.needs {
+      any other in after { other.id == need }
+    }
+  }
+}
+
 // Later records can only add to the days worked.
 proof fn excess_stays(item: Item, at: Size, specialty: Specialty) {
   require at < item.records.size

@@ -84,17 +84,18 @@ proof fn lowest_is_well_ranked(items: [Item], from: Size, others: Set<Id>) {
 
 proof fn same_supply(base: Board, board: Board) {
   require is_permutation(board.backlog.items, base.backlog.items)
-  require board.backlog.deleted_work == base.backlog.deleted_work
+  require board.backlog.spent_on_deleted == base.backlog.spent_on_deleted
   require board.backlog.calendar == base.backlog.calendar and board.today == base.today
   claim board.supply == base.supply
 
   prove every at in 0..base.supply.periods.size {
-    board.supply.free[at] == base.supply.free[at] and board.supply.used[at] == base.supply.used[at]
+    board.supply.free[at] == base.supply.free[at]
+      and board.supply.spent[at] == base.supply.spent[at]
   } by {
     spec (a, b) = (board.supply, base.supply)
     prove every specialty: Specialty {
       a.free[at].days(specialty) == b.free[at].days(specialty)
-        and a.used[at].total(specialty) == b.used[at].total(specialty)
+        and a.spent[at].total(specialty) == b.spent[at].total(specialty)
     }
   }
 }

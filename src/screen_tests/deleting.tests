@@ -112,7 +112,7 @@ test "d speaks of spent days just if there are some, and a removed record leaves
   var screen = open_example()
   text = screen.press(keys + "d")
   expect text.contains("Deleted #3") and text.contains(stays_charged) == has_days
-  expect saved().deleted_work.size == if has_days { 1 } else { 0 }
+  expect saved().spent_on_deleted.size == if has_days { 1 } else { 0 }
 }
 
 test "at 80 by 24, spent days hide nothing of a dropped promise, however long its customer's name" {

@@ -89,7 +89,7 @@ fn expected_cut_line(board: Board, at: Size) -> Text {
   work = board.plan.placements.filter(each => each.slot == :period(at)).map(each => each.item)
     + board.backlog.items.filter(item => item.finished_on is some(on) and first <= on <= last)
   records = (
-    board.backlog.items.flat_map(item => item.records) + board.backlog.deleted_work
+    board.backlog.items.flat_map(item => item.records) + board.backlog.spent_on_deleted
   ).filter(each => first <= each.day <= last)
   usage = Specialty.all.map(specialty => {
     days = board.period(at).days.days(specialty)
