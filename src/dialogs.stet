@@ -31,7 +31,7 @@ fn fields(edit open: Form) -> Bool {
   }
 
   ui.text(open.problem, style: alarm)
-  if open.subject is :record(_, records) { latest_records(records) }
+  if open.subject is :record(item) { latest_records(item.records) }
   is_submitted
 }
 

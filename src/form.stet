@@ -21,16 +21,19 @@ pub table Field | label: Str    | hint: Str {
   first_day     | "First day"   | "a date; changing it moves every period"
 }
 
-// `initial` is what the backlog has. Only an entry whose text differs from that is applied, except
-// in a record, which is replaced whole.
-pub data Entry { field: Field, initial: Text, text: Text }
+pub data Entry { field: Field, text: Text }
 
+// What a form is about, as the backlog had it when the form opened or last caught up.
 pub type Subject =
   | new_item
-  | item(Id)
-  | record(Id, seen: List<Record>)
-  | new_period(Size, opened_on: Date, Effort)
-  | period(Size)
+  | item(Item)
+  // The days worked on this item, on the day that's typed in the form.
+  | record(Item)
+  | new_period(Offer)
+  | period(at: Size, period: Period)
+
+// The period that was next on the day when the form opened, and the days that it's offered.
+pub data Offer { at: Size, opened_on: Date, first_day: Date, days: Effort }
 
 pub data Form { subject: Subject, title: Text, entries: List<Entry>, problem: Text = "" }
 
@@ -39,7 +42,7 @@ pub data Invalid { field: Field? = none, message: Text }
 // What a form did. `lifted` are the prerequisites that had to move up.
 pub data Applied { summary: Text, item: Id? = none, period: Size? = none, lifted: List<Item> = [] }
 
-fn entry(field: Field, text: Str) -> Entry { Entry { field, initial: text, text } }
+fn entry(field: Field, text: Str) -> Entry { Entry { field, text } }
 
 fn effort_entries(effort: Effort) -> List<Entry> {
   [
@@ -62,25 +65,32 @@ fn item_entries(item: Item) -> List<Entry> {
   entries
 }
 
+fn period_entries(first_day: Date, days: Effort) -> List<Entry> {
+  effort_entries(days) + [date_entry(:first_day, first_day)]
+}
+
+// A field that isn't there counts as blank, like the "Finished on" of an item that was reopened.
+fn text_of(entries: [Entry], field: Field) -> Str {
+  entries.first_where(each => each.field == field)?.text else ""
+}
+
+fn blank_item(id: Id = 1) -> Item { Item { id, title: "" } }
+
 pub fn Form.for_new_item() -> Form {
-  Form { subject: :new_item, title: "New item", entries: item_entries(Item { id: 1, title: "" }) }
+  Form { subject: :new_item, title: "New item", entries: item_entries(blank_item()) }
 }
 
 pub fn Form.for_item(item: Item) -> Form {
-  Form { subject: :item(item.id), title: "Item #{item.id}", entries: item_entries(item) }
+  Form { subject: :item(item), title: "Item #{item.id}", entries: item_entries(item) }
 }
 
 // It opens with no days, so that today's aren't carried over to another day that's typed.
 pub fn Form.for_record(item: Item, today: Date) -> Form {
   Form {
-    subject: :record(item.id, item.records),
+    subject: :record(item),
     title: "Days worked on #{item.id}",
     entries: [date_entry(:worked_on, today)] + effort_entries(Effort {}),
   }
-}
-
-fn period_entries(first_day: Date, days: Effort) -> List<Entry> {
-  effort_entries(days) + [date_entry(:first_day, first_day)]
 }
 
 // A new period is offered the same days as the last one.
@@ -88,7 +98,7 @@ pub fn Form.for_new_period(calendar: Calendar, today: Date) -> Form {
   (at, first_day) = calendar.next_period(today)
   days = calendar.periods.last()?.days else Effort {}
   Form {
-    subject: :new_period(at, today, days),
+    subject: :new_period(Offer { at, opened_on: today, first_day, days }),
     title: "Days available in the new period {words.period_name(at)}",
     entries: period_entries(first_day, days),
   }
@@ -96,112 +106,135 @@ pub fn Form.for_new_period(calendar: Calendar, today: Date) -> Form {
 
 pub fn Form.for_period(at: Size, period: Period) -> Form {
   Form {
-    subject: :period(at),
+    subject: :period(at, period),
     title: "Days available in {words.period_name(at)}",
     entries: period_entries(period.first_day, period.days),
   }
 }
 
+// The same subject as the backlog has it now. This fails if someone else has taken it away.
+fn Subject.latest(self, backlog: Backlog) -> Subject {
+  match self {
+    :new_item => :new_item
+    :item(item) => :item(backlog.items[backlog.find(item.id)])
+    :record(item) => :record(backlog.items[backlog.find(item.id)])
+    :new_period(offer) => {
+      (next, first_day) = backlog.calendar.next_period(offer.opened_on) catch e {
+        fail Invalid { message: "{e}" }
+      }
+
+      if next != offer.at {
+        fail Invalid { message: "{words.period_name(offer.at)} is no longer the next period." }
+      }
+
+      :new_period(Offer { ..offer, first_day })
+    }
+    :period(at, _) => {
+      period = backlog.calendar.periods.get(at)
+        else fail Invalid { message: "Someone else has removed {words.period_name(at)}." }
+      :period(at, period)
+    }
+  }
+}
+
+// What the subject has in each field, and so what the form would overwrite.
+fn Form.stored(self, calendar: Calendar, today: Date) -> List<Entry> {
+  match @subject {
+    :new_item => item_entries(blank_item())
+    :item(item) => item_entries(item)
+    :record(item) => {
+      day = @worked_on(calendar, today) catch _ { return [] }
+      effort_entries(days_on(item.records, day))
+    }
+    :new_period(offer) => period_entries(offer.first_day, offer.days)
+    :period(_, period) => period_entries(period.first_day, period.days)
+  }
+}
+
+fn Form.worked_on(self, calendar: Calendar, today: Date) -> Date {
+  read_past_date(:worked_on, unicode.trim(text_of(@entries, :worked_on)), calendar, today, "worked")
+    else fail Invalid { field: :worked_on, message: "A record needs a day." }
+}
+
 // Shows someone else's changes, after the backlog has been reloaded. Where a field was also typed
 // in here, theirs wins, and this returns the entry as it had been typed.
 pub fn Form.catch_up(edit self, backlog: Backlog, today: Date) -> List<Entry> {
-  :record(id, seen) =
-    copy @subject else return @take_changes(copy @entries, @entries_in(backlog) else return [])
+  earlier = @stored(backlog.calendar, today)
 
-  // What this form would overwrite is the record for the day that's typed in it.
-  records = backlog.items[backlog.position(id) else return []].records
-  @subject = :record(id, records)
-  day = @worked_on(backlog.calendar, today) catch _ { return [] }
-  @take_changes(effort_entries(days_on(seen, day)), effort_entries(days_on(records, day)))
-}
+  // If the subject has gone, `apply` will say so.
+  @subject = @subject.latest(backlog) catch _ { return [] }
+  latest = @stored(backlog.calendar, today)
 
-// Takes each field that differs between what the backlog had and what it has now.
-fn Form.take_changes(edit self, earlier: [Entry], latest: [Entry]) -> List<Entry> {
   var dropped = List<Entry>()
   for edit each in @entries {
-    (was, theirs) = (initial_text(earlier, each.field), initial_text(latest, each.field))
+    (was, theirs) = (text_of(earlier, each.field), text_of(latest, each.field))
     if theirs == was { continue }
 
     if each.text != was and each.text != theirs { dropped.push(each) }
-    each = entry(each.field, theirs)
+    each.text = theirs
   }
 
   dropped
 }
 
-// An item that has been reopened has no "Finished on".
-fn initial_text(entries: [Entry], field: Field) -> Str {
-  entries.first_where(each => each.field == field)?.initial else ""
+// The entries whose text differs from what's stored. Only those are applied.
+data Edits { entries: List<Entry> }
+
+fn Form.edits(self, calendar: Calendar, today: Date) -> Edits {
+  stored = @stored(calendar, today)
+  Edits { entries: @entries.filter(each => each.text != text_of(stored, each.field)) }
 }
 
-// The entries that the form would open with now, or none if it no longer applies.
-fn Form.entries_in(self, backlog: Backlog) -> List<Entry>? {
-  match @subject {
-    :new_item | :record(_, _) => none
-    :item(id) => item_entries(backlog.items[try backlog.position(id)])
-    :new_period(at, opened_on, days) => {
-      (next, first_day) = backlog.calendar.next_period(opened_on) catch _ { return none }
-      if next == at { period_entries(first_day, days) } else { none }
-    }
-    :period(at) => {
-      period = try backlog.calendar.periods.get(at)
-      period_entries(period.first_day, period.days)
-    }
-  }
+fn Edits.changed(self, field: Field) -> Str? {
+  unicode.trim(try @entries.first_where(each => each.field == field)?.text)
 }
 
 // A refusal may leave the backlog half changed, so pass a copy.
 pub fn Form.apply(self, edit backlog: Backlog, today: Date) -> Applied {
-  match @subject {
-    :new_item => {
-      var item = Item { id: backlog.next_id(), title: "" }
-      backlog.append(item)
-      @fill_item(edit item, backlog.calendar, today)
-      Applied { summary: "Added #{item.id}", item: item.id, lifted: backlog.update(item) }
-    }
-    :item(id) => {
-      at = backlog.find(id)
-      var item = copy backlog.items[at]
-      @fill_item(edit item, backlog.calendar, today)
-      if item.finished_on is none and backlog.items[at].finished_on is not none {
-        backlog.requeue(at)
+  edits = @edits(backlog.calendar, today)
+  match @subject.latest(backlog) {
+    :new_item => edits.add_item(edit backlog, today)
+    :item(item) => edits.edit_item(edit backlog, item.id, today)
+    :record(item) => {
+      if item.finished_on is not none {
+        fail Invalid { message: "Someone else has finished #{item.id}." }
       }
 
-      Applied { summary: "Edited #{id}", item: id, lifted: backlog.update(item) }
+      day = @worked_on(backlog.calendar, today)
+      edits.record(edit backlog, item.id, day)
     }
-    :record(id, _) => @record(edit backlog, id, today)
-    :new_period(at, opened_on, days) => {
-      // Someone else may have changed the calendar since the form opened.
-      (next, first_day) = backlog.calendar.next_period(opened_on) catch e {
-        fail Invalid { message: "{e}" }
-      }
-
-      if next != at {
-        fail Invalid { message: "{words.period_name(at)} is no longer the next period." }
-      }
-
-      @set_period(edit backlog, at, first_day, days)
-      Applied { summary: "Added {words.period_name(at)}", period: at }
+    :new_period(offer) => {
+      edits.set_period(edit backlog, offer.at, offer.first_day, offer.days)
+      Applied { summary: "Added {words.period_name(offer.at)}", period: offer.at }
     }
-    :period(at) => {
-      period = backlog.calendar.periods.get(at)
-        else fail Invalid { message: "Someone else has removed {words.period_name(at)}." }
-      @set_period(edit backlog, at, period.first_day, period.days)
+    :period(at, period) => {
+      edits.set_period(edit backlog, at, period.first_day, period.days)
       Applied { summary: "Edited {words.period_name(at)}", period: at }
     }
   }
 }
 
-fn Form.record(self, edit backlog: Backlog, id: Id, today: Date) -> Applied {
-  var item = copy backlog.items[backlog.find(id)]
-  if item.finished_on is not none { fail Invalid { message: "Someone else has finished #{id}." } }
+// The item goes in blank and is then edited, so that a wrong prerequisite is refused in an edit's
+// words. `append` would say that it isn't ranked above the item, which only suits a file.
+fn Edits.add_item(self, edit backlog: Backlog, today: Date) -> Applied {
+  var item = blank_item(backlog.next_id())
+  backlog.append(item)
+  @fill_item(edit item, backlog.calendar, today)
+  Applied { summary: "Added #{item.id}", item: item.id, lifted: backlog.update(item) }
+}
 
-  day = @worked_on(backlog.calendar, today)
-  days = Effort {
-    design: read_days(:design, @typed(:design)),
-    building: read_days(:building, @typed(:building)),
-    testing: read_days(:testing, @typed(:testing)),
-  }
+fn Edits.edit_item(self, edit backlog: Backlog, id: Id, today: Date) -> Applied {
+  at = backlog.find(id)
+  var item = copy backlog.items[at]
+  @fill_item(edit item, backlog.calendar, today)
+  if item.finished_on is none and backlog.items[at].finished_on is not none { backlog.requeue(at) }
+  Applied { summary: "Edited #{id}", item: id, lifted: backlog.update(item) }
+}
+
+fn Edits.record(self, edit backlog: Backlog, id: Id, day: Date) -> Applied {
+  var item = copy backlog.items[backlog.find(id)]
+  var days = days_on(item.records, day)
+  @fill_effort(edit days)
 
   // Replacing a record with itself would reorder the records, and so count as a change.
   if days != days_on(item.records, day) { item.record(day, days) }
@@ -213,12 +246,7 @@ fn Form.record(self, edit backlog: Backlog, id: Id, today: Date) -> Applied {
   }
 }
 
-fn Form.worked_on(self, calendar: Calendar, today: Date) -> Date {
-  read_past_date(:worked_on, @typed(:worked_on), calendar, today, "worked")
-    else fail Invalid { field: :worked_on, message: "A record needs a day." }
-}
-
-fn Form.set_period(self, edit backlog: Backlog, at: Size, old_first_day: Date, old_days: Effort) {
+fn Edits.set_period(self, edit backlog: Backlog, at: Size, old_first_day: Date, old_days: Effort) {
   var first_day = old_first_day, days = old_days
   @fill_effort(edit days)
   if @changed(:first_day) is some(text) {
@@ -231,17 +259,7 @@ fn Form.set_period(self, edit backlog: Backlog, at: Size, old_first_day: Date, o
   }
 }
 
-fn Form.typed(self, field: Field) -> Str {
-  found = @entries.first_where(each => each.field == field) else panic("the form has this field")
-  unicode.trim(found.text)
-}
-
-fn Form.changed(self, field: Field) -> Str? {
-  found = try @entries.first_where(each => each.field == field and each.text != each.initial)
-  unicode.trim(found.text)
-}
-
-fn Form.fill_item(self, edit item: Item, calendar: Calendar, today: Date) {
+fn Edits.fill_item(self, edit item: Item, calendar: Calendar, today: Date) {
   if @changed(:title) is some(text) { item.title = text }
   if item.title.is_empty() {
     fail Invalid { field: :title, message: "An item needs a title." }
@@ -263,7 +281,7 @@ fn Form.fill_item(self, edit item: Item, calendar: Calendar, today: Date) {
 }
 
 // Clearing the date withdraws the promise.
-fn Form.promise(self, current: Promise?, calendar: Calendar) -> Promise? {
+fn Edits.promise(self, current: Promise?, calendar: Calendar) -> Promise? {
   var by = current?.by
   if @changed(:promised_by) is some(text) {
     by = read_date(:promised_by, text, calendar, period => period.last_day)
@@ -275,7 +293,7 @@ fn Form.promise(self, current: Promise?, calendar: Calendar) -> Promise? {
   fail Invalid { field: :promised_by, message: "A promise needs a date." }
 }
 
-fn Form.fill_effort(self, edit effort: Effort) {
+fn Edits.fill_effort(self, edit effort: Effort) {
   if @changed(:design) is some(text) { effort.design = read_days(:design, text) }
   if @changed(:building) is some(text) { effort.building = read_days(:building, text) }
   if @changed(:testing) is some(text) { effort.testing = read_days(:testing, text) }

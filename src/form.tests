@@ -44,6 +44,11 @@ test "a mistake names its field" {
   }
 }
 
+test "a new item's wrong prerequisite is refused as it is in an edit" {
+  expect added([(:needs, "9")]) fails :unknown(9)
+  expect added([(:needs, "7")]) fails :circular(7, 7)
+}
+
 test "fields that weren't touched keep what the backlog has now" {
   var backlog = shop()
   form = filled(Form.for_item(backlog.items[0]), [(:design, ""), (:needs, "3")])
@@ -63,5 +68,6 @@ test "a promise needs a date, and is withdrawn with it" {
   expect added([(:promised_to, "Acme")]) fails Invalid { field: :promised_by, .. }
 
   form = filled(Form.for_item(promised), [(:promised_by, "")])
-  expect form.promise(promised.promise, shop().calendar) is none
+  calendar = shop().calendar
+  expect form.edits(calendar, monday).promise(promised.promise, calendar) is none
 }
