@@ -1,0 +1,29 @@
+// Undo and redo.
+part of app
+
+// A backlog to go back or forward to, and the change that would be undone or redone. `warning` is
+// shown whenever that change is made.
+pub data Version { backlog: Frozen<Backlog>, summary: Text, warning: Text }
+
+pub fn App.undo_change(edit self) {
+  Version { backlog, summary, warning } =
+    copy (@undo.last() else return @show_problem("There's nothing to undo."))
+  left = @switch_to(backlog.value, "Undone: {summary}", "Undo is forgotten.") catch e {
+    return @show_problem(e.message)
+  }
+
+  _ = @undo.pop()
+  @redo.push(Version { backlog: left, summary, warning })
+}
+
+pub fn App.redo_change(edit self) {
+  Version { backlog, summary, warning } =
+    copy (@redo.last() else return @show_problem("There's nothing to redo."))
+  left = @switch_to(backlog.value, summary, "Redo is forgotten.") catch e {
+    return @show_problem(e.message)
+  }
+
+  _ = @redo.pop()
+  @undo.push(Version { backlog: left, summary, warning })
+  @notice = warning
+}
