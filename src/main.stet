@@ -71,7 +71,7 @@ pub fn main() -> u8 {
   }
 
   if options.print {
-    if not app.file.exists() { return io.report(1, "cutlines: there's no such backlog") }
+    if not app.file.was_found() { return io.report(1, "cutlines: there's no such backlog") }
     Console.print(report.text(app.board.value))
     return 0
   }

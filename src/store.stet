@@ -74,6 +74,9 @@ pub fn File.new(take path: Path) -> File {
   File { path, last_seen: Frozen.of(Snapshot { bytes: none }) }
 }
 
+// Whether the file was there when it was last read or written. This doesn't look again.
+pub fn File.was_found(self) -> Bool { @last_seen.bytes is not none }
+
 // A file that doesn't exist yet holds an empty backlog.
 pub fn File.load(edit self, today: Date) -> Backlog {
   found = file_changes.snapshot(@path) catch e { fail Unreadable { reason: e.unquoted() } }
@@ -88,8 +91,8 @@ pub fn File.load(edit self, today: Date) -> Backlog {
   backlog
 }
 
-// What someone else has saved since the file was last seen, if anything. A file that's missing or
-// can't be read is left for the next save to notice.
+// What someone else has saved since the file was last seen, if anything. It's also none if the
+// file is missing or can't be read.
 pub fn File.load_if_changed(edit self) -> Backlog? {
   claim if result is none { @last_seen.bytes == old @last_seen.bytes }
 
@@ -100,8 +103,10 @@ pub fn File.load_if_changed(edit self) -> Backlog? {
   backlog
 }
 
-// Whether the file is there now, and holds what it did when it was last seen.
-pub fn File.is_unchanged(self) -> Bool { @look() is some(bytes) and @last_seen.bytes == bytes }
+// Looks whether the file is there now, and holds what it did when it was last seen.
+pub fn File.is_unchanged_on_disk(self) -> Bool {
+  @look() is some(bytes) and @last_seen.bytes == bytes
+}
 
 // What the file holds now, or none if it's missing or can't be read.
 fn File.look(self) -> List<u8>? {
@@ -112,9 +117,6 @@ fn File.look(self) -> List<u8>? {
     none
   }
 }
-
-// Whether the file was there when it was last seen.
-pub fn File.exists(self) -> Bool { @last_seen.bytes is not none }
 
 pub type NotSaved =
   | changed_elsewhere

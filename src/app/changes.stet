@@ -27,8 +27,10 @@ pub fn App.submit(edit self) -> Field? {
   :editing(open) = @mode else return none
   var draft = copy @board.backlog
   applied = open.apply(edit draft, @board.today) catch e {
-    // The refusal may be out of date.
-    if @reload_if_changed("Try again.") { return none }
+    @check_file() catch reloaded {
+      @show_problem(reloaded.message)
+      return none
+    }
 
     (problem, field) = match e {
       form.Invalid(invalid) => (invalid.message, invalid.field)
@@ -39,7 +41,7 @@ pub fn App.submit(edit self) -> Field? {
     return field
   }
 
-  @commit(draft, applied.summary, applied.lifted) catch e {
+  @commit(Change { backlog: draft, summary: applied.summary, carried: applied.lifted }) catch e {
     @show_problem(e.message)
     return none
   }
@@ -67,7 +69,7 @@ pub fn App.toggle_finished(edit self) {
     return @show_problem("{e}")
   }
 
-  @commit(draft, summary) catch e { @show_problem(e.message) }
+  @commit(Change { backlog: draft, summary }) catch e { @show_problem(e.message) }
 }
 
 // Begins the selected item, or pauses it if it's under way.
@@ -84,7 +86,8 @@ pub fn App.toggle_under_way(edit self) {
     return @show_problem("{e}")
   }
 
-  @commit(draft, "{if was_queued { "Began" } else { "Paused" }} #{id}") catch e {
+  summary = "{if was_queued { "Began" } else { "Paused" }} #{id}"
+  @commit(Change { backlog: draft, summary }) catch e {
     // If a reload has brought in the same change, trying again would take it back.
     if @selected_unfinished() is some(now) and now.id == id and now.is_queued() != was_queued {
       state = if was_queued { "under way" } else { "paused" }
@@ -100,7 +103,8 @@ pub fn App.split_selected(edit self) {
 
   var draft = copy @board.backlog
   first = draft.split(draft.find(id)) catch e { return @show_problem("{e}") }
-  @commit(draft, "Split #{id} into #{first} and #{id}") catch e { return @show_problem(e.message) }
+  summary = "Split #{id} into #{first} and #{id}"
+  @commit(Change { backlog: draft, summary }) catch e { return @show_problem(e.message) }
 
   // The Changes tab lists the item only if the split has changed its delivery day.
   if @selected_id() != id {
@@ -122,5 +126,5 @@ pub fn App.delete_selected(edit self) {
     return @show_problem("Select an item or the last period to delete.")
   }
 
-  @commit(draft, summary, warning: warning) catch e { @show_problem(e.message) }
+  @commit(Change { backlog: draft, summary, warning }) catch e { @show_problem(e.message) }
 }

@@ -8,9 +8,7 @@ pub fn App.start_move(edit self) {
     return @show_problem("Select an unfinished item to move.")
   }
 
-  // A preview is often read and then canceled, so it can't leave this to a save.
-  if @reload_if_changed("Try again.") { return }
-
+  @check_file() catch e { return @show_problem(e.message) }
   if not @tab.lists_all { @open_tab(:plan) }
   @mode = :moving(Move.new(@board, @selected_id() else panic("the row is an item's")), @impact)
   @adjust_move(_ => {})
@@ -54,9 +52,7 @@ pub fn App.keep_move(edit self) {
   summary = "{if move.is_upward() { "Lifted" } else { "Lowered" }} #{move.id}"
   advice = "Pick #{move.id} up again."
   @cancel_move()
-  if draft == @board.backlog {
-    _ = @reload_if_changed(advice)
-  } else {
-    @commit(draft, summary, carried, advice) catch e { @show_problem(e.message) }
+  @commit_move(Change { backlog: draft, summary, carried, advice }) catch e {
+    @show_problem(e.message)
   }
 }
