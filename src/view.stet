@@ -52,8 +52,8 @@ fn browsing_keys(edit app: App) {
   if ui.is_pressed(:char('n')) { app.add_period() }
   if ui.is_pressed(:enter) { app.edit_selected() }
   if ui.is_pressed(:char('d')) { app.delete_selected() }
-  if ui.is_pressed(:char('u')) { app.undo_change() }
-  if ui.is_pressed(:char('r')) { app.redo_change() }
+  if ui.is_pressed(:char('u')) { app.retrace(:undo) }
+  if ui.is_pressed(:char('r')) { app.retrace(:redo) }
   if ui.is_pressed(:char('/')) { app.mode = :searching }
   if ui.is_pressed(:char('?')) { app.mode = :reading_help }
   if ui.is_pressed(:char('q')) { ui.quit() }

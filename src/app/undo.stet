@@ -11,33 +11,31 @@ fn App.remember(edit self, take replaced: Version) {
   @redo.clear()
 }
 
-pub fn App.undo_change(edit self) {
-  Version { backlog, summary, warning } =
-    copy (@undo.last() else return @show_problem("There's nothing to undo."))
-  left = @switch_to(Change {
-    backlog: backlog.value,
-    summary: "Undone: {summary}",
-    advice: "Undo is forgotten.",
-  }) catch e {
-    return @show_problem(e.message)
-  }
-
-  _ = @undo.pop()
-  @redo.push(Version { backlog: left, summary, warning })
+pub table Direction | summary_prefix: Str | advice: Str {
+  undo              | "Undone: "          | "Undo is forgotten."
+  redo              | ""                  | "Redo is forgotten."
 }
 
-pub fn App.redo_change(edit self) {
-  Version { backlog, summary, warning } =
-    copy (@redo.last() else return @show_problem("There's nothing to redo."))
-  left = @switch_to(Change {
+fn Direction.opposite(self) -> Direction {
+  if self == :undo { :redo } else { :undo }
+}
+
+fn App.versions(self, direction: Direction) -> edit List<Version> {
+  if direction == :undo { @undo } else { @redo }
+}
+
+// Goes to the nearest version in this direction, and keeps the one that it leaves for the other.
+pub fn App.retrace(edit self, direction: Direction) {
+  Version { backlog, summary, warning } = copy (@versions(direction).last()
+    else return @show_problem("There's nothing to {direction.name}."))
+  change = Change {
     backlog: backlog.value,
-    summary,
-    warning,
-    advice: "Redo is forgotten.",
-  }) catch e {
-    return @show_problem(e.message)
+    summary: direction.summary_prefix + summary,
+    warning: if direction == :redo { warning } else { "" },
+    advice: direction.advice,
   }
 
-  _ = @redo.pop()
-  @undo.push(Version { backlog: left, summary, warning })
+  replaced = @switch_to(change) catch e { return @show_problem(e.message) }
+  _ = @versions(direction).pop()
+  @versions(direction.opposite()).push(Version { backlog: replaced, summary, warning })
 }
