@@ -62,26 +62,6 @@ pub fn Backlog.position(self, id: Id) -> Size? { @items.find_where(item => item.
 
 pub fn Backlog.find(self, id: Id) -> Size { @position(id) else fail Refusal.unknown(id) }
 
-// All the days that have been spent, on the items that are here and on those that were deleted.
-pub fn Backlog.spent_days(self) -> List<Record> {
-  claim every period: Period, specialty: Specialty {
-    recorded(result, period.first_day, period.last_day, specialty) == spent(self, period, specialty)
-  }
-
-  var days = copy @spent_on_deleted
-  for seen, item in @items {
-    invariant every first: Date, last: Date, specialty: Specialty {
-      recorded(days, first, last, specialty)
-        == recorded(@spent_on_deleted, first, last, specialty)
-          + @items[..seen].sum(each => charged(each, first, last, specialty))
-    }
-
-    days += item.spent_days()
-  }
-
-  days
-}
-
 pub fn Backlog.next_id(self) -> Id {
   claim if @last_id < Int.max_value() { succeeds and Int(result) > @last_id } else { fails }
 

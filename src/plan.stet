@@ -94,11 +94,11 @@ pub spec fn is_earliest(item: Item, slot: Slot, above: [Placement], supply: Supp
 }
 
 // `items` are the unfinished ones, so a prerequisite that isn't among them holds nothing up.
-pub fn pour(items: [Item], supply: Supply) -> Plan {
+pub fn pour(take items: List<Item>, supply: Supply) -> Plan {
   proved require is_well_ranked(items)
 
   // Every item is in the plan once, whole.
-  claim result.placements.map(each => each.item) == items
+  claim result.placements.map(each => each.item) == old items
 
   // Each goes in the earliest allowed period with room, and is left out only if there is none.
   claim every rank, each in result.placements {
@@ -125,8 +125,8 @@ pub fn pour(items: [Item], supply: Supply) -> Plan {
 
   var placements = List<Placement>(), slots = Map<Id, Slot>()
   var room = copy supply.free
-  for rank, item in items {
-    invariant placements.map(each => each.item) == items[..rank]
+  for rank, item in take items {
+    invariant placements.map(each => each.item) == (old items)[..rank]
 
     // An item's slot depends only on the items above it, so later ones can't make it wrong.
     invariant every r, each in placements {

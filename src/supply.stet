@@ -68,34 +68,63 @@ pub fn Supply.new(backlog: Backlog, today: Date) -> Supply {
   claim every at, period in result.periods { is_spent(result.spent[at], period, backlog) }
 
   periods = backlog.calendar.periods
-  totals = total_by_period(backlog.spent_days(), backlog.calendar)
+  totals = total_by_period(backlog)
   free = List.filled_by(periods.size, at => free_days(periods[at].days, totals[at]))
   Supply { periods, free, spent: totals, today }
 }
 
-fn total_by_period(spent_days: [Record], calendar: Calendar) -> List<Spent> {
-  claim are_totals(result, spent_days, calendar)
+// Gathering all the days in one list first would slow a large backlog's previews.
+fn total_by_period(backlog: Backlog) -> List<Spent> {
+  spec periods = backlog.calendar.periods
 
-  var totals = List.filled(calendar.periods.size, Spent { design: 0, building: 0, testing: 0 })
+  claim result.size == periods.size
+  claim every at, period in periods { is_spent(result[at], period, backlog) }
+
+  var totals =
+    List.filled(backlog.calendar.periods.size, Spent { design: 0, building: 0, testing: 0 })
+  charge(edit totals, backlog.calendar, backlog.spent_on_deleted)
+  for seen, item in backlog.items {
+    invariant totals.size == periods.size
+    invariant every at, period in periods {
+      every specialty: Specialty {
+        totals[at].total(specialty)
+          == recorded(backlog.spent_on_deleted, period.first_day, period.last_day, specialty)
+            + backlog.items[..seen].sum(
+              each => charged(each, period.first_day, period.last_day, specialty)
+            )
+      }
+    }
+
+    charge(edit totals, backlog.calendar, item.spent_days())
+  }
+
+  totals
+}
+
+fn charge(edit totals: List<Spent>, calendar: Calendar, spent_days: [Record]) {
+  proved require totals.size == calendar.periods.size
+  claim is_charged(old totals, totals, calendar, spent_days)
+
   for seen, record in spent_days {
-    invariant are_totals(totals, spent_days[..seen], calendar)
+    invariant is_charged(old totals, totals, calendar, spent_days[..seen])
 
     edit total = totals[calendar.period_of(record.day) else continue]
     total.design += record.days.design.units
     total.building += record.days.building.units
     total.testing += record.days.testing.units
   }
-
-  totals
 }
 
-spec fn are_totals(totals: [Spent], spent_days: [Record], calendar: Calendar) -> Bool {
-  totals.size == calendar.periods.size and every at, period in calendar.periods {
-    every specialty: Specialty {
-      totals[at].total(specialty)
-        == recorded(spent_days, period.first_day, period.last_day, specialty)
+spec fn is_charged(before: [Spent], after: [Spent], calendar: Calendar, days: [Record]) -> Bool {
+  before.size == after.size
+    and after.size == calendar.periods.size
+    and every at, period in calendar.periods {
+      every specialty: Specialty {
+        after[at].total(specialty)
+          == before[at].total(specialty)
+            + recorded(days, period.first_day, period.last_day, specialty)
+      }
     }
-  }
 }
 
 fn free_days(days: Effort, totals: Spent) -> Effort {
