@@ -1,9 +1,22 @@
 # Cut lines
 
-A ranked backlog that pours work into coming two-week periods, by the days that the team has for
-design, building and testing. When a customer asks for something sooner, lift it: its unfinished
-prerequisites come along, the lines between periods are redrawn, and you see what's pushed out and
-which promises slip before you commit to it.
+When a customer asks for something sooner, a product lead needs to know what that will push out.
+This terminal program tells her. She keeps one ranked list of work, with estimates for design,
+building and testing, and enters the days that the team has in each two-week period. The program
+pours the work into those periods in rank order, and draws a cut line between one and the next.
+
+When she lifts an item, its unfinished prerequisites come along and the lines are redrawn. She sees
+what's pushed out, and which promises slip, before she keeps the move.
+
+## Trying it
+Build the program, and open a copy of the example:
+
+    stet build
+    cp example.json tmp/demo.json
+    tmp/main tmp/demo.json --today 2027-01-06
+
+Say that a customer wants "Bulk export" now. Press `/`, type `bulk` and press Enter to find it. Then
+press `s` three times, to lift it by a period each time. The list now begins like this:
 
 ```
 Rank Item                              Design  Build   Test  Period
@@ -16,17 +29,28 @@ Rank Item                              Design  Build   Test  Period
    4 #1  Faster checkout                    2      8      3  P1→P2      SLIPPED
 ```
 
-## Running it
+Bulk export has moved from P4 to P1, along with the two items that it needs. That takes Faster
+checkout's place, so its promise has slipped. #3 ranks lower, but is small enough to fill the gap
+that's left. Each cut line shows the days that are taken, out of those that the period has.
 
-    stet build
-    cp example.json tmp/demo.json
-    tmp/main tmp/demo.json --today 2027-01-06
-
-To get the screen above, press `/`, type `bulk` and Enter, and press `s` three times. Enter keeps
-the move, and Esc drops it. Then print the plan and the promises that slipped:
+This is only a preview, which Esc would drop. Press Enter to keep it, and `q` to quit. Then print
+the plan:
 
     tmp/main tmp/demo.json --today 2027-01-06 --print
 
+The report ends with what she has to tell her other customers:
+
+```
+Promises that slipped
+  #1 Faster checkout
+     Promised to Northwind by 17 Jan 2027, but 12 days late.
+  #4 Product search
+     Promised to Fabrikam by 31 Jan 2027, but 12 days late.
+  #5 Gift cards
+     Promised to Northwind by 14 Feb 2027, but 12 days late.
+```
+
+## Using it
 To start your own backlog, name a file that doesn't exist yet, and leave out `--today`. Each change
 is saved as you make it. The screen is laid out for 80 columns or more.
 
@@ -47,20 +71,21 @@ is saved as you make it. The screen is laid out for 80 columns or more.
 | `/` | Find an item by its title, customer or number |
 | `?`, `q` | List the keys, quit |
 
-Work is delivered on the last Monday to Friday of its period, or today if that's later. A cut line
-that recorded or finished work has overrun shows the true total, such as 27/18, in red.
+Work is delivered on the last Monday to Friday of its period, or today if that's later.
 
-Recorded days count against the period that they were worked in. An item's row shows its days left,
-and only those are planned, or charged when it's finished. Space and `s` keep an item among its own
-kind, under way or not, so lifting other work never pushes out what the team has begun.
-
-Deleting an item frees only an unfinished item's days left. To take back days that were entered by
+Days are *spent* when you record them, and an item's days left are spent when you finish it. They
+count against the period that holds that date. An item's row shows its days left, and only those are
+planned. If a period has spent more days than it has, its cut line shows the true total, such as
+27/18, in red. Deleting an item doesn't free its spent days. To take back days that were entered by
 mistake, remove the record or reopen the item before you delete it.
 
-Several copies can share a file. Each save, Enter in a form, and `s` or Space before a preview look
-at it first, and reload it if it has changed. A new day cancels an open preview.
+Space and `s` keep an item among its own kind, under way or not, so lifting other work never pushes
+out what the team has begun.
 
-NOTES.md has the choices that were made where the brief is silent.
+Several copies of the program can share a file. If someone else has changed it, your copy reloads it
+and tells you, instead of saving over their change.
+
+NOTES.md has the finer rules.
 
 ## Limits
 - A record that's dated in the future, as after trying out a later `--today`, can't be removed until
@@ -69,112 +94,64 @@ NOTES.md has the choices that were made where the brief is silent.
   says "Try again." Doing so splits it a second time, which `u` takes back.
 - If the file's folder is deleted, each change says that it may or may not have been saved. None is,
   until the folder is made again, and quitting gives no warning.
+- A backlog that comes through a named pipe can be read but not edited. There, `x` or Enter in a
+  form gives no answer, and Ctrl-C doesn't end the wait after `x`.
 
 ## What's proved
-The proofs are about the backlog, its plan and the changes that can be made to it. The way there and
-back is only tested: finding today's date, reading a key or a form, choosing the item and the change
-that it asks for, and putting the answer on the screen or in the report. Other gaps are named below.
+`stet prove` proves these for every backlog. They're about the plan that's worked out and the changes
+that are made to it, and don't reach as far as the keys or the screen.
 
-- **The ranking.** No item ranks above something it depends on, every prerequisite exists, and no
-  item is finished while a prerequisite isn't. That holds after any change, and in any file that's
-  accepted. The days on which they were finished aren't compared.
-- **The plan.** Every unfinished item is in it once, with all its days left. In rank order, each
-  goes in the earliest allowed period with room in every specialty, and is left out only if there's
-  none.
-  - A period is allowed if it hasn't ended, its last Monday to Friday is on or after the item's "not
-    before" date, and it's no earlier than that of each unfinished prerequisite. If one of those is
-    left out, so is the item.
-  - A period's room is its days, less those worked, finished or already planned in it, even on items
-    that have since been deleted. Days that merely pass aren't taken off.
-- **Why an item is left out.** It's too large exactly when there are coming periods and its days
-  left would fit in none of them, even an empty one. Otherwise it's waiting if a prerequisite is in
-  no period, and it names such a prerequisite. Otherwise there's no room.
-- **Periods.** Each lasts fourteen days, and the next begins the day after. Entering or editing one
-  leaves the days available in the others alone, though a new first day moves all their dates. That
-  the first starts on a Monday is only tested.
-- **Cut lines.** The days taken are exactly those recorded in the period, and the days left of the
-  items planned for it or finished in it. Deleted items' spent days are included. It's overrun
-  exactly when the recorded and finished work is more than it has days for.
-- **Delivery days.** A period delivers on its last Monday to Friday, or today if that's later. No
-  unfinished item is delivered before its "not before" date.
-- **Promises.** An unfinished item's promise has slipped exactly when the item is in no period, or
-  in one that delivers after the promised day. Otherwise it's on track. One whose day has passed has
-  always slipped. Each is listed once, in rank order. A finished item is late exactly when it was
-  finished after its promised day. By how many days anything is late is only tested.
-- **A new day.** When the program takes up a new date, the plan becomes that day's, no preview stays
-  open, and no file is touched. That it does so within a minute, or at the next key, is only tested.
-- **What a change does.** Take the items that are unfinished both before and after it. Exactly those
-  that are now delivered later, or no longer at all, are listed as pushed out, and the reverse as
-  sooner. A promise is listed as broken exactly when it has slipped and its item had no slipped
-  promise before, and as mended exactly when the item had one and is now on track. That the right
-  two plans are compared is only tested.
-- **Moves.** A lift takes along exactly the prerequisites that it would have passed, direct or not.
-  Those keep their order, and so do the items that it passes. Lowering does the same with
-  dependents. No move or preview loses, doubles or alters an item, or misreports what it carried.
-- **`s`.** Of the higher places that Space can reach, it stops at the lowest one that delivers the
-  item sooner. It gives up, and moves nothing, exactly when there's none. There's a place at
-  every item of the same kind, under way or not, except the item's own prerequisites and dependents.
-- **Work under way.** It's unfinished, ranks above all other unfinished items, and needs only items
-  that are finished or under way. A move stays among its own kind, and moving other work never
-  changes the period of an item that's under way.
-- **Beginning, pausing and reopening.** Each is refused exactly when it would break a rule about
-  prerequisites. Otherwise the item goes just below the other work under way, except that a reopened
-  item stays in its old place if that's lower. The other unfinished items keep their order.
-- **Days worked.** A record replaces just the one for its day, and all zeros removes it. An item's
-  records never exceed its estimate, and its days left are the rest. Each day of the estimate is
-  counted once: as worked, or else as finished or left. Work dated outside every period is charged
-  to none.
-- **Spent days.** Deleting, moving, beginning or splitting an item leaves the days that were
-  recorded or finished on each date exactly as they were. That undo and redo bring back the right
-  backlog is only tested.
-- **Adding, editing and deleting.** Each leaves the other items and the periods as they were, except
-  that an edit lifts any prerequisites that ranked below the item, direct or not, in their order.
-  Apart from a mistake in its form or a failed save, each is refused only for an unknown item, a
-  circle of prerequisites or another of these rules, and then changes nothing. No number is used
-  twice, even after an undo, unless the file is replaced from outside.
-- **Splitting.** No day is lost or added, and the other items, their order and the periods stay as
-  they were.
-  - The first half has a new number, half of the days left, rounded down, and the same prerequisites
-    and "not before" date. It ranks just above the original, and is under way if that is.
-  - The original keeps the rest of the days, its promise and its records, and now needs the first
-    half. Its promise, and whatever needed it, wait for both halves.
-  - A split is refused exactly when the first half would have no days or there's no number left, and
-    then changes nothing.
-- **Saving.** Every save first checks that the file is as the program last read or wrote it. A
-  backlog that's saved always passes the rules for reading one back. `s`, and picking an item up,
-  never write to the file.
-  - Only tested: that each key's change is saved, that the JSON reads back the same, and that the
-    program notices when the file has gone. Once it has, a failed save never drops the plan.
-  - Not covered: copies of this program take turns to save, but other programs don't. What an editor
-    writes in the instant between the check and the save is lost.
+- No item ranks above something that it needs, or is finished while that isn't.
+- In rank order, each unfinished item goes whole into the earliest allowed period with room. It's
+  left out only if there's none, and is given the true reason. It's never planned ahead of a
+  prerequisite, or ready before its "not before" date.
+- Periods last fourteen days and follow each other. None is planned beyond the days that it has
+  left, and the days that it counts as taken are exactly those spent or planned in it.
+- No day of an estimate is counted twice. Moving, beginning, splitting or deleting an item frees no
+  spent days.
+- An unfinished item's promise has slipped exactly when the plan doesn't deliver it by that day.
+- Comparing two plans finds exactly the items that are pushed out or sooner, and the promises that
+  are broken or mended.
+- A move takes along exactly the prerequisites or dependents that it has to, and loses or alters no
+  item. Of the places that Space can reach, `s` finds the lowest that delivers the item sooner,
+  whenever there is one.
+- Work under way ranks above the other unfinished work, and moving that never changes its period.
+- Adding, editing, deleting or splitting an item alters no other, though an edit may lift its
+  prerequisites. A split loses no days, and whatever needed the item waits for both halves.
+- A save replaces the file only if it still holds what the program last saw there. `s`, and picking
+  an item up, never write it.
 
 ## What's only tested
-- The screen, the keys, the forms, undo and the printed report. After random keys, the Plan,
-  Promises and Changes tabs are read back from the screen, and compared with the proved answers.
-- What's said when deleting an item drops its promise, or leaves days charged.
-- Noticing someone else's change before a preview, or at Enter with nothing to save. Reloading after
-  such a change, and what that does to the selection and an open form.
-- That a record or a finishing date isn't in the future. The plan takes every finished item as done,
-  whatever its date, so a file with a later date can have work planned ahead of it.
-- Saving, with a failing or full disk, power cuts, and three people on one file. The gate tries only
-  some of the faults with three. For more, run `stet test src/store.tests --for 1m`.
-- That the program doesn't panic. Some indexes and sums are checked at run time, as is that only an
-  unfinished item is picked up, begun or split. None of the rules above rests on a check of its own
-  answer.
-- Size: with 5,000 items and ten years of periods, a key took about 0.05 s. `s` took 0.2 s to try
-  every place and give up, and 0.5 s for an item with 2,500 prerequisites. That rose to 1.7 s when
-  their estimates were chosen so that none was smaller than another in every specialty. With ten
-  records on every item, a change took under 0.1 s.
+`stet test --scripts` runs the tests.
+
+- The keys, the forms, undo, the screen and the printed report are tested. That includes choosing
+  the two plans to compare, and by how many days a promise is late. After random keys, the screen is
+  read back and compared with the proved answers.
+- Finding today's date is tested, as are noticing a new day and refusing a future date in a form.
+- It's tested that each change is saved and reads back the same, with a failing or full disk and
+  with power cuts. So are noticing someone else's change, reloading it, and three people on one
+  file. For a longer search of those faults, run `stet test src/store.tests --for 1m`.
+- That the program doesn't panic is only tested.
+- Speed is measured with 5,000 items and ten years of periods. A key takes under 0.1 s, and `s` up
+  to 0.5 s for an item with 2,500 prerequisites, or 1.7 s with the worst estimates that were found.
 
 ## The code
 | In src/ | What it has |
 |-|-|
-| effort, item, calendar | Days by specialty, items and their records, and periods |
-| ranking, backlog | The order of items, and the changes that keep it |
-| supply, plan, board | The days that are free, and pouring work into them |
+| main | The command line, today's date and the terminal |
+| effort, item, calendar | Days by specialty, an item and the days that it has spent, and periods |
+| ranking, backlog | The order of items, and the changes that can be made to a backlog |
+| backlog/ | The terms of the backlog's rules, and its refusals |
+| supply, plan, board | Each period's spent and free days, and pouring work into them |
 | promises, impact, move | What slipped, what a change did, and a move that's being tried |
 | trial | An item's period at each rank, worked out quickly for `s` |
 | proofs/ | The longer proofs, such as why a trial agrees with the whole plan |
 | store | The JSON file |
-| app, form, lists | The state of the interface, and what the user can do to it |
-| view, rows, dialogs, words, report | The screen and the printed report |
+| app | The state of the interface |
+| app/ | Selecting, each key's change, previews and undo. app/file says when the file is looked at |
+| form, lists | What a form does, and the lines that each tab lists |
+| view, rows, dialogs, words, report | The screen, its keys and the printed report |
+| screen_tests/ | Tests of the screen, by subject. keys names what they press, and harness runs it |
+
+A module's own tests are in the .tests file beside it. samples.tests has the backlogs that they
+share, and crashes.tests kills the program as it saves. The scripts in test/ run the built program.
