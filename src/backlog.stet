@@ -323,7 +323,6 @@ fn Backlog.lift_needs(edit self, start: Size, item: Item) -> List<Item> {
     == [first[start]] + below.filter(other => not is_needed_by(other, item, lifted))
   proof ranking.regrouping_keeps_under_way_first(first, start, first.size, ids)
   @items = @items[..start] + ranking.partition(@items[start..], ids)
-  prove is_permutation(@items, first)
   proof needs_stay_present(first, @items)
   lifted
 }

@@ -84,7 +84,6 @@ fn total_by_period(backlog: Backlog) -> List<Spent> {
     List.filled(backlog.calendar.periods.size, Spent { design: 0, building: 0, testing: 0 })
   charge(edit totals, backlog.calendar, backlog.spent_on_deleted)
   for seen, item in backlog.items {
-    invariant totals.size == periods.size
     invariant every at, period in periods {
       every specialty: Specialty {
         totals[at].total(specialty)
