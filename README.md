@@ -89,11 +89,14 @@ NOTES.md has the finer rules.
 
 ## Limits
 - A record that's dated in the future, as after trying out a later `--today`, can't be removed until
-  that day.
+  that day. An item with a future finishing date counts as done, so work that needs it can be
+  planned before then.
 - If another copy has split an item and changed something else too, `h` on that item reloads and
   says "Try again." Doing so splits it a second time, which `u` takes back.
 - If the file's folder is deleted, each change says that it may or may not have been saved. None is,
   until the folder is made again, and quitting gives no warning.
+- Copies of this program take turns to save, but other programs don't. What an editor writes in the
+  instant of a save is lost.
 - A backlog that comes through a named pipe can be read but not edited. There, `x` or Enter in a
   form gives no answer, and Ctrl-C doesn't end the wait after `x`.
 
@@ -103,8 +106,8 @@ that are made to it, and don't reach as far as the keys or the screen.
 
 - No item ranks above something that it needs, or is finished while that isn't.
 - In rank order, each unfinished item goes whole into the earliest allowed period with room. It's
-  left out only if there's none, and is given the true reason. It's never planned ahead of a
-  prerequisite, or ready before its "not before" date.
+  left out only if there's none, and is given the true reason. It's never planned ahead of an
+  unfinished prerequisite, or ready before its "not before" date.
 - Periods last fourteen days and follow each other. None is planned beyond the days that it has
   left, and the days that it counts as taken are exactly those spent or planned in it.
 - No day of an estimate is counted twice. Moving, beginning, splitting or deleting an item frees no
@@ -118,8 +121,8 @@ that are made to it, and don't reach as far as the keys or the screen.
 - Work under way ranks above the other unfinished work, and moving that never changes its period.
 - Adding, editing, deleting or splitting an item alters no other, though an edit may lift its
   prerequisites. A split loses no days, and whatever needed the item waits for both halves.
-- A save replaces the file only if it still holds what the program last saw there. `s`, and picking
-  an item up, never write it.
+- Every save first checks that the file holds what the program last saw there. `s`, and picking an
+  item up, never write it.
 
 ## What's only tested
 `stet test --scripts` runs the tests.
